@@ -1,0 +1,41 @@
+# Notes
+
+## Open questions
+The brief is silent on these. Each says what the app does for now.
+- **In what order do one day's reports count?** A report has a date and no time, so a block's reports for one day count as one pickup, which is a full cleaning if any of them says so. A partial pickup on the day of a full cleaning therefore belongs to the stretch that ends that day.
+- **What is a block's rate once it has several stretches?** All their pieces over all their days, so a long stretch weighs more than a short one. Old stretches never drop out.
+- **What if a partial pickup finds more than was estimated?** The estimate falls to zero and grows again from that day. The rate doesn't move until the next full cleaning.
+- **Who is the leader?** Whoever starts a neighborhood, until they hand it to someone in its crew. Anyone with an account can start one.
+
+## Rules that always hold
+Who may see and do what:
+- Someone outside a neighborhood's crew sees nothing of it. With its current invitation link they see its name and its leader's, and can join.
+- A volunteer sees the neighborhood's blocks, reports and crew, reports their own pickups, and can leave.
+- Only the leader changes the neighborhood and its blocks, sees or replaces the invitation link, removes a volunteer, or hands over the lead.
+- The site's staff and admins look after accounts. That gives them nothing in any neighborhood.
+
+Reports:
+- Only the author or the leader can change or delete a report.
+- Nobody reports in someone else's name, and a correction never changes the author.
+- Nobody reports a pickup for a day that hasn't come yet in the neighborhood.
+- Every report is for a block of its own neighborhood, so a block that has reports is never deleted.
+- A neighborhood always has one leader, who is in its crew.
+
+Figures:
+- A rate counts everything collected after one full cleaning through the next, including partial pickups.
+- A block's first full cleaning only starts the clock. Nothing collected on or before that day is in a rate.
+- A block has no rate and no estimate until it has been fully cleaned on two different days.
+- An estimate is never below zero, and is zero on the day of a full cleaning.
+
+## Other rules that a user would notice
+- Today's estimate is the rate times the days since the last full cleaning, less the partial pickups since, rounded to a whole piece.
+- "Today" is the date in the neighborhood's time zone, which the leader sets.
+- A block "litters fast" if its rate is at least one and a half times the median of the neighborhood's active blocks, and at least one piece a day.
+- A block is "long neglected" from 60 days after its last full cleaning.
+- A report has 0 to 100,000 pieces, and a date in 2000 or later. Zero is only for a block that was found clean, and counts as a full cleaning.
+- A report that was last corrected by someone other than its author says by whom.
+- No two blocks in a neighborhood have the same name, whatever the capitals.
+- A retired block keeps its reports, which can still be corrected. It takes no new ones, and is left out of the neighborhood's figures.
+- Someone who leaves or is removed can no longer see or change their reports, which stay under their name.
+- Removing a volunteer replaces the invitation link, so that they can't come back by the old one.
+- A neighborhood can only be deleted while it has no blocks and no volunteers.
