@@ -1,0 +1,44 @@
+// Starting a neighborhood, and listing the ones that someone belongs to.
+import calls
+import tzdata
+import server/backend { Tx, User }
+import ./access
+import ./account
+import ./state { Membership, Neighborhood, PlaceName, State }
+
+pub data Settings { name: PlaceName, zone: Text }
+
+pub data Summary { key id: Text, settings: Settings, leader: Text, is_leader: Bool, crew_size: Int }
+
+fn summary(db: State, member: access.Member) -> Summary {
+  Neighborhood { name, zone, leader_id } = member.neighborhood
+  Summary {
+    id: member.neighborhood_id,
+    settings: Settings { name, zone },
+    leader: account.name_of(db, leader_id),
+    is_leader: member.is_leader(),
+    crew_size: db.crew.count_under(member.neighborhood_id),
+  }
+}
+
+export query mine(user: User, db: State) -> List<Summary> {
+  access.memberships(db, user).map(member => summary(db, member))
+}
+
+// Whoever starts a neighborhood leads it. Returns its id.
+export mutation start(user: User, edit db: State, edit tx: Tx, settings: Settings) -> Text {
+  Settings { name, zone } = settings
+  check_zone(zone)
+  id = tx.new_id()
+  db.neighborhoods.insert(id, Neighborhood { name, zone, leader_id: user.id })
+  db.crew.insert((id, user.id), Membership { since: tx.now })
+  id
+}
+
+export query zones(_user: User) -> List<Text> { tzdata.names() }
+
+fn check_zone(zone: Str) {
+  if tzdata.load(zone) is none {
+    fail calls.invalid("Choose a time zone from the list, such as America/Chicago.", field: "zone")
+  }
+}
