@@ -1,0 +1,120 @@
+// Turns a block's hauls into the rate at which it gets dirty again.
+import time { DayNumber }
+
+// What was collected on a day, and whether the block was left fully clean.
+pub data Haul { day: DayNumber, pieces: Size, is_full: Bool }
+
+// The time from one full cleaning to a later one. `pieces` is everything that was collected after
+// the day `from`, through the day `to`.
+pub data Stretch { from: DayNumber, to: DayNumber, pieces: Size } where from < to
+
+pub fn Stretch.days(self) -> Int { @to - @from }
+
+pub fn Stretch.per_day(self) -> F64 { F64(@pieces) / F64(@days()) }
+
+// The stretch from a block's first full cleaning to its latest, which gives the block's rate. The
+// hauls may be in any order.
+pub fn overall(hauls: [Haul]) -> Stretch? {
+  // There's a rate just when the block has been fully cleaned on two different days.
+  claim (result is not none) == any a in hauls {
+    any b in hauls { a.is_full and b.is_full and a.day < b.day }
+  }
+
+  // It runs from the first full cleaning to the last.
+  claim if result is some(rate) {
+    is_cleaned_on(hauls, rate.from) and is_cleaned_on(hauls, rate.to) and every haul in hauls {
+      if haul.is_full { rate.from <= haul.day <= rate.to }
+    }
+  }
+
+  claim if result is some(rate) { rate.pieces == collected(hauls, rate.from, rate.to) }
+
+  cleanings = hauls.filter(haul => haul.is_full)
+  first = try cleanings.min_by(haul => haul.day)
+  last = try cleanings.max_by(haul => haul.day)
+  if first.day == last.day { return none }
+
+  var pieces: Size = 0
+  for haul in hauls {
+    if haul.day > first.day and haul.day <= last.day { pieces += haul.pieces }
+  }
+
+  Stretch { from: first.day, to: last.day, pieces }
+}
+
+// A block's hauls in order, with one for each day that had any. Reports have no time of day, so
+// this keeps the order in which they were typed from mattering.
+pub type History { pub readonly days: List<Haul> }
+  claim every j in 0..@days.size {
+    every i in 0..j { @days[i].day < @days[j].day }
+  }
+
+pub fn History.new(hauls: [Haul]) -> History {
+  var days = List<Haul>()
+  for haul in hauls.sorted_by(it => it.day) {
+    if days.last() is some(last) and last.day >= haul.day {
+      days[days.size - 1] = last.together_with(haul)
+    } else {
+      days.push(haul)
+    }
+  }
+
+  History { days }
+}
+
+fn Haul.together_with(self, other: Haul) -> Haul {
+  Haul { day: @day, pieces: @pieces + other.pieces, is_full: @is_full or other.is_full }
+}
+
+// The stretches from each full cleaning to the next, oldest first.
+pub fn History.stretches(self) -> List<Stretch> {
+  claim every stretch in result { stretch.pieces == collected(@days, stretch.from, stretch.to) }
+
+  var stretches = List<Stretch>(), cleaned_on: DayNumber? = none, pieces: Size = 0
+  for at, haul in @days {
+    invariant every done in stretches { done.pieces == collected(@days, done.from, done.to) }
+    invariant if cleaned_on is some(start) {
+      pieces == collected_after(@days[..at], start)
+        and every i in at..@days.size { start < @days[i].day }
+    }
+
+    pieces += haul.pieces
+    if haul.is_full {
+      if cleaned_on is some(from) {
+        proof later_days_add_nothing(@days, from, haul.day, at + 1)
+        stretches.push(Stretch { from, to: haul.day, pieces })
+      }
+
+      cleaned_on = haul.day
+      pieces = 0
+    }
+  }
+
+  stretches
+}
+
+// ## The brief's words, for the claims
+
+spec fn collected(hauls: [Haul], after_day: Int, through_day: Int) -> Int {
+  hauls.sum(haul => if after_day < haul.day <= through_day { Int(haul.pieces) } else { 0 })
+}
+
+spec fn is_cleaned_on(hauls: [Haul], day: Int) -> Bool {
+  any haul in hauls { haul.is_full and haul.day == day }
+}
+
+pub spec fn collected_after(hauls: [Haul], day: Int) -> Int {
+  hauls.sum(haul => if day < haul.day { Int(haul.pieces) } else { 0 })
+}
+
+// If just the first `count` hauls are through `to`, the rest add nothing to a stretch that ends
+// then.
+proof fn later_days_add_nothing(hauls: [Haul], from: Int, to: Int, count: Int) {
+  require 0 <= count <= hauls.size
+  require every i in 0..hauls.size { (i < count) == (hauls[i].day <= to) }
+  claim collected(hauls, from, to) == collected_after(hauls[..count], from)
+
+  if hauls.size > 0 {
+    later_days_add_nothing(hauls[..hauls.size - 1], from, to, min(count, hauls.size - 1))
+  }
+}
