@@ -1,0 +1,31 @@
+import ./rates { NearHaul, full, hauls_of, partial }
+
+fn corners(hauls: [Haul]) -> List<(Int, Int)> {
+  outline(teeth(History(hauls))).map(point => (point.day, point.pieces))
+}
+
+test "the line starts at the first full cleaning, and drops by each haul" {
+  hauls = [partial(1, 9), full(2, 500), partial(7, 10), full(12, 30), partial(15, 5)]
+  expect corners(hauls) == [(2, 0), (7, 20), (7, 10), (12, 30), (12, 0), (15, 12), (15, 7)]
+  expect corners([full(2, 500), partial(7, 10)]) == [(2, 0)]
+}
+
+test "an early pickup that beats the rate is drawn in full" {
+  expect corners([full(0, 1), partial(1, 90), full(10, 10)])
+    == [(0, 0), (1, 90), (1, 0), (10, 10), (10, 0)]
+}
+
+test "the line never goes below zero, and only falls at a pickup" (drawn: List<NearHaul>) {
+  points = outline(teeth(History(hauls_of(drawn))))
+  for i, point in points {
+    expect point.pieces >= 0
+    if i > 0 and points[i - 1].day != point.day { expect points[i - 1].pieces <= point.pieces }
+  }
+}
+
+test "a window keeps the tooth before it" {
+  all = teeth(History([full(0, 1), full(5, 1), full(9, 1)]))
+  expect since(all, 6).map(it => it.haul.day) == [5, 9]
+  expect since(all, 50).map(it => it.haul.day) == [9]
+  expect since([], 6).is_empty()
+}
