@@ -2,13 +2,15 @@
 // test the user themselves.
 import calls
 import server/backend { User }
-import ./state { Neighborhood, State }
+import server/private_rows { Private, Reader }
+import ./state { Invitation, Neighborhood, State }
 
 // A caller who is in a neighborhood's crew. Only this module can make one.
 pub check Member {
   pub readonly user_id: Text,
   pub readonly neighborhood_id: Text,
   pub readonly neighborhood: Neighborhood,
+  reader: Reader,
 }
 
 // A stranger gets the same answer whether or not the neighborhood exists.
@@ -17,10 +19,16 @@ const not_in_crew = "You aren't in that neighborhood's crew. Ask its leader for 
 pub fn member(db: State, user: User, neighborhood_id: Str) -> Member {
   claim succeeds
     == (db.crew.has((neighborhood_id, user.id)) and db.neighborhoods.has(neighborhood_id))
+  claim if succeeds { result.reader.owner == neighborhood_id }
 
   if not db.crew.has((neighborhood_id, user.id)) { fail calls.not_found(not_in_crew) }
   neighborhood = db.neighborhoods.get(neighborhood_id) else fail calls.not_found(not_in_crew)
-  Member { user_id: user.id, neighborhood_id, neighborhood }
+  Member {
+    user_id: user.id,
+    neighborhood_id,
+    neighborhood,
+    reader: private_rows.read_as(neighborhood_id),
+  }
 }
 
 pub fn leader(db: State, user: User, neighborhood_id: Str) -> Member {
@@ -37,3 +45,24 @@ pub fn memberships(db: State, user: User) -> List<Member> {
 }
 
 pub fn Member.is_leader(self) -> Bool { @neighborhood.leader_id == @user_id }
+
+// ## The crew
+
+pub fn crew_ids(db: State, caller: Member) -> List<Text> {
+  db.crew.all().under(caller.neighborhood_id).keys().map(ids => ids.1)
+}
+
+pub fn invitation_code(db: State, caller: Member) -> Text? {
+  claim if result is not none { caller.neighborhood.leader_id == caller.user_id }
+
+  if not caller.is_leader() { return none }
+  stored = try db.invitations.get(caller.neighborhood_id)
+  stored.read(caller.reader)?.code
+}
+
+// Returns the neighborhood to someone who has its current link.
+pub fn invited_to(db: State, neighborhood_id: Str, code: Str) -> Neighborhood {
+  is_current = db.invitations.get(neighborhood_id) == Private(neighborhood_id, Invitation { code })
+  if is_current and db.neighborhoods.get(neighborhood_id) is some(place) { return place }
+  fail calls.not_found("That invitation link doesn't work. Ask the leader for the current one.")
+}

@@ -4,6 +4,7 @@ import tzdata
 import server/backend { Tx, User }
 import ./access
 import ./account
+import ./crew
 import ./state { Membership, Neighborhood, PlaceName, State }
 
 pub data Settings { name: PlaceName, zone: Text }
@@ -32,6 +33,7 @@ export mutation start(user: User, edit db: State, edit tx: Tx, settings: Setting
   id = tx.new_id()
   db.neighborhoods.insert(id, Neighborhood { name, zone, leader_id: user.id })
   db.crew.insert((id, user.id), Membership { since: tx.now })
+  crew.replace_invitation(edit db, edit tx, id)
   id
 }
 

@@ -1,6 +1,7 @@
 // What the server saves, and the rules that it follows. Rows are held in memory, and each change is
 // synced to a log on disk before the reply is sent.
 import server/members
+import server/private_rows { Private }
 import server/saved_state
 import server/store
 import ./roles { Role }
@@ -15,6 +16,9 @@ pub type PlaceName = Text
 // `zone` is a time zone's name, such as America/Chicago.
 pub data Neighborhood { name: PlaceName, zone: Text, leader_id: Text }
 
+// Whoever has a link with this code can join the crew.
+pub data Invitation { code: Text }
+
 pub data Membership { since: Moment }
 
 pub data CrewIndexes { user: store.Index<Text> }
@@ -23,10 +27,12 @@ pub CrewIndexes is store.Indexes<(Text, Text), Membership> {
   fn add_keys(edit self, ids: (Text, Text), _membership: Membership) { @user.add(ids.1) }
 }
 
+// A private row's owner is its neighborhood.
 pub type State {
   // By user id. Show these to others, and not email addresses.
   pub names: store.Table<Text, UserName> = store.Table(),
-  pub neighborhoods: store.Table<Text, Neighborhood> = store.Table(),  // by id
+  pub neighborhoods: store.Table<Text, Neighborhood> = store.Table(),       // by id
+  pub invitations: store.Table<Text, Private<Invitation>> = store.Table(),  // by neighborhood
 
   // By neighborhood and user. The leader is in the crew too.
   pub crew: store.Table<(Text, Text), Membership, store.InMemory, CrewIndexes> = store.Table(),
@@ -56,7 +62,7 @@ pub State is saved_state.Stored {
   // nothing is saved. `proved require` has `stet prove` show that no mutation can break it.
   fn rules(before: State, after: State, edit tx: saved_state.Tx) {
     // A new table won't compile until it's listed here.
-    State { names, neighborhoods, crew: _ } = after
+    State { names, neighborhoods, invitations, crew } = after
 
     only_own_name = names.all_changes(before.names, (member_id, _, _) => member_id == tx.user_id)
     tx.guard_rule(
@@ -68,6 +74,23 @@ pub State is saved_state.Stored {
       neighborhoods.all_old_rows(before.neighborhoods, place => place.leader_id == tx.user_id)
     kept_neighborhoods = tx.keeps_rule("only the leader changes a neighborhood", by_its_leader)
     proved require kept_neighborhoods
+
+    leader_invites = invitations.all_changes(before.invitations, (id, _, _) => {
+      before.is_leader(id, tx.user_id) or after.is_leader(id, tx.user_id)
+    })
+
+    kept_invitations = tx.keeps_rule("only the leader replaces the invitation", leader_invites)
+    proved require kept_invitations
+
+    by_self_or_leader = crew.all_changes(before.crew, (ids, _, membership) => {
+      ids.1 == tx.user_id or (membership is none and before.is_leader(ids.0, tx.user_id))
+    })
+
+    kept_crew = tx.keeps_rule(
+      "people join by themselves, and only the leader removes them",
+      by_self_or_leader,
+    )
+    proved require kept_crew
   }
 
   // These are also tested on all the saved rows when a new release starts.

@@ -36,3 +36,16 @@ test "the leader is in the crew" {
   expect not is_allowed("lea", db => db.neighborhoods.put("elm", led_by("mal")))
   expect not is_allowed("lea", db => db.crew.remove(("elm", "lea")))
 }
+
+test "only the leader replaces the invitation" {
+  invitation = Private("elm", Invitation { code: "new" })
+  expect is_allowed("lea", db => db.invitations.put("elm", invitation))
+  expect not is_allowed("ann", db => db.invitations.put("elm", invitation))
+}
+
+test "people join by themselves, and only the leader removes them" {
+  expect is_allowed("cy", db => db.crew.put(("elm", "cy"), membership))
+  expect not is_allowed("lea", db => db.crew.put(("elm", "cy"), membership))
+  expect is_allowed(each("ann", "lea"), db => db.crew.remove(("elm", "ann")))
+  expect not is_allowed("bo", db => db.crew.remove(("elm", "ann")))
+}

@@ -12,6 +12,7 @@ pub view StartDialog(on.close) {
   <FormDialog title="Start a neighborhood" on.close={on.close()}>
     <form
       on.submit={
+        // allow(unchecked-edit): the form only suggests the device's time zone.
         id = await Server.neighborhoods.start(form)
         router.push("/n/{id}")
       }

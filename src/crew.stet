@@ -1,0 +1,77 @@
+// Joining and leaving a neighborhood's crew. In each export, `id` is the neighborhood's.
+import calls
+import server/backend { Tx, User }
+import server/private_rows { Private }
+import ./access
+import ./account
+import ./state { Invitation, Membership, State }
+
+pub data Volunteer { key id: Text, name: Text, is_leader: Bool, is_me: Bool }
+
+// Only the leader gets the invitation's code.
+pub data Crew { people: List<Volunteer>, invitation_code: Text? }
+
+// All that someone learns from an invitation before they accept it.
+pub data Welcome { neighborhood: Text, leader: Text, has_joined: Bool }
+
+export query list(user: User, db: State, id: Text) -> Crew {
+  member = access.member(db, user, id)
+  people = access.crew_ids(db, member).map(person_id => Volunteer {
+    id: person_id,
+    name: account.name_of(db, person_id),
+    is_leader: person_id == member.neighborhood.leader_id,
+    is_me: person_id == user.id,
+  })
+
+  Crew { people, invitation_code: access.invitation_code(db, member) }
+}
+
+export query welcome(user: User, db: State, id: Text, code: Text) -> Welcome {
+  place = access.invited_to(db, id, code)
+  Welcome {
+    neighborhood: place.name,
+    leader: account.name_of(db, place.leader_id),
+    has_joined: db.crew.has((id, user.id)),
+  }
+}
+
+export mutation join(user: User, edit db: State, edit tx: Tx, id: Text, code: Text) {
+  _ = access.invited_to(db, id, code)
+  if not db.crew.has((id, user.id)) { db.crew.insert((id, user.id), Membership { since: tx.now }) }
+}
+
+export mutation leave(user: User, edit db: State, id: Text) {
+  if access.member(db, user, id).is_leader() {
+    fail calls.invalid("Hand the lead to someone else before you leave.")
+  }
+
+  db.crew.remove((id, user.id))
+}
+
+export mutation remove(user: User, edit db: State, edit tx: Tx, id: Text, person_id: Text) {
+  _ = access.leader(db, user, id)
+  if person_id == user.id {
+    fail calls.invalid("Hand the lead to someone else before you leave.")
+  }
+
+  db.crew.remove((id, person_id))
+
+  // They may still have the link that they joined by, even if they've just left by themselves.
+  replace_invitation(edit db, edit tx, id)
+}
+
+export mutation hand_over(user: User, edit db: State, id: Text, person_id: Text) {
+  leader = access.leader(db, user, id)
+  if not db.crew.has((id, person_id)) { fail calls.invalid("They're no longer in the crew.") }
+  db.neighborhoods.put(id, state.Neighborhood { ..leader.neighborhood, leader_id: person_id })
+}
+
+export mutation replace_link(user: User, edit db: State, edit tx: Tx, id: Text) {
+  _ = access.leader(db, user, id)
+  replace_invitation(edit db, edit tx, id)
+}
+
+pub fn replace_invitation(edit db: State, edit tx: Tx, id: Str) {
+  // The store's ids can't be guessed, so one serves as the code.
+  db.invitations.put(id, Private(id, Invitation { code: tx.new_id() }))
+}

@@ -1,0 +1,72 @@
+import server/scenarios { TestClient }
+import ./account { joined, signed_in }
+import ./main { play }
+import ./neighborhoods { start_elmwood }
+
+with scenarios
+
+pub fn code_of(leader: TestClient, id: Str) -> Text {
+  leader.send(Server.crew.list(id)).invitation_code else panic("a leader gets the code")
+}
+
+// Makes an account for someone, who then joins by the leader's link.
+pub fn volunteer(leader: TestClient, id: Str, name: Str) -> TestClient {
+  person = joined(name)
+  person.send(Server.crew.join(id, code_of(leader, id)))
+  person
+}
+
+pub fn id_in_crew(person: TestClient, id: Str) -> Text {
+  person.send(Server.crew.list(id)).people.filter(it => it.is_me)[0].id
+}
+
+test "only the current link lets someone in, and only the leader sees it" {
+  play(() => {
+    (lea, mal) = (joined("lea"), signed_in("admin"))
+    (id, other_id) = (start_elmwood(lea), start_elmwood(mal))
+    (ann, old_code) = (volunteer(lea, id, "ann"), code_of(lea, id))
+    expect ann.send(Server.crew.list(id)).invitation_code is none
+    expect ann.send(Server.crew.replace_link(id)) fails e and e.kind is :forbidden
+
+    lea.send(Server.crew.replace_link(id))
+    for code in [old_code, code_of(mal, other_id), ""] {
+      expect mal.send(Server.crew.welcome(id, code)) fails e and e.kind is :not_found
+      expect mal.send(Server.crew.join(id, code)) fails e and e.kind is :not_found
+    }
+
+    expect mal.send(Server.crew.list(id)) fails e and e.kind is :not_found
+  })
+}
+
+test "someone whom the leader removes can't come back by their old link" {
+  play(() => {
+    lea = joined("lea")
+    id = start_elmwood(lea)
+    (ann, bo, code) = (volunteer(lea, id, "ann"), volunteer(lea, id, "bo"), code_of(lea, id))
+    removal = Server.crew.remove(id, id_in_crew(bo, id))
+    expect ann.send(removal) fails e and e.kind is :forbidden
+    lea.send(removal)
+    expect bo.send(Server.crew.list(id)) fails e and e.kind is :not_found
+    expect bo.send(Server.crew.join(id, code)) fails e and e.kind is :not_found
+  })
+}
+
+test "the leader can only leave after handing the lead to someone in the crew" {
+  play(() => {
+    lea = joined("lea")
+    id = start_elmwood(lea)
+    (ann, bo) = (volunteer(lea, id, "ann"), volunteer(lea, id, "bo"))
+    (ann_id, bo_id) = (id_in_crew(ann, id), id_in_crew(bo, id))
+    bo.send(Server.crew.leave(id))
+    expect lea.send(Server.crew.leave(id)) fails e and e.message.starts_with("Hand the lead")
+    expect lea.send(Server.crew.remove(id, id_in_crew(lea, id))) fails e and e.kind is :invalid
+    expect lea.send(Server.crew.hand_over(id, bo_id)) fails e and e.kind is :invalid
+    expect ann.send(Server.crew.hand_over(id, ann_id)) fails e and e.kind is :forbidden
+
+    lea.send(Server.crew.hand_over(id, ann_id))
+    expect lea.send(Server.crew.replace_link(id)) fails e and e.kind is :forbidden
+    lea.send(Server.crew.leave(id))
+    expect ann.send(Server.crew.list(id)).people.map(it => (it.name, it.is_leader))
+      == [("ann", true)]
+  })
+}
