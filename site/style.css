@@ -21,6 +21,7 @@
   stroke-linejoin: round;
 }
 
+.brand span { overflow: hidden; text-overflow: ellipsis; white-space: nowrap }
 .form-dialog { width: 30rem }
 
 .sign-in { width: 100%; max-width: 24rem; margin-inline: auto }

@@ -1,5 +1,6 @@
-import server/scenarios { TestClient }
-import ./account { joined, signed_in }
+import test_tabs { css, open_tab }
+import server/scenarios { TestClient, becomes_true }
+import ./account { join_by_form, joined, signed_in }
 import ./main { play }
 import ./neighborhoods { start_elmwood }
 
@@ -68,5 +69,43 @@ test "the leader can only leave after handing the lead to someone in the crew" {
     lea.send(Server.crew.leave(id))
     expect ann.send(Server.crew.list(id)).people.map(it => (it.name, it.is_leader))
       == [("ann", true)]
+  })
+}
+
+// ## Through the page
+
+test "a visitor follows the leader's link, makes an account, joins, and leaves" with test_tabs {
+  play(() => {
+    lea = joined("lea")
+    id = start_elmwood(lea)
+    (leaders_tab, path) = (lea.open_tab("/n/{id}/crew"), "/join/{id}/{code_of(lea, id)}")
+    expect leaders_tab.value("Invitation link").ends_with(path)
+
+    tab = open_tab(path, browser: "phone")
+    join_by_form(tab, "ann")
+    tab.click("Join the crew")
+    expect tab.address() == "/n/{id}"
+    expect becomes_true(15s, () => leaders_tab.is_visible("Options for ann"))
+
+    tab.visit("/n/{id}/crew")
+    expect not tab.is_visible("Invitation link") and tab.count(css("li button")) == 0
+    tab.click("Leave the crew")
+    tab.click("Leave")
+    expect tab.is_visible("You aren't in a crew yet")
+  })
+}
+
+test "the leader removes one volunteer, and hands the lead to another" with test_tabs {
+  play(() => {
+    lea = joined("lea")
+    id = start_elmwood(lea)
+    (ann, bo) = (volunteer(lea, id, "ann"), volunteer(lea, id, "bo"))
+    (tab, bos_tab) = (lea.open_tab("/n/{id}/crew"), bo.open_tab("/n/{id}/crew"))
+    for step in ["Options for bo", "Remove from the crew", "Remove"] { tab.click(step) }
+    expect becomes_true(15s, () => bos_tab.has_text(css("h1"), "You aren't in that neighborhood"))
+
+    for step in ["Options for ann", "Hand over the lead", "Hand over"] { tab.click(step) }
+    expect tab.is_visible("Leave the crew") and not tab.is_visible("Invitation link")
+    expect ann.send(Server.neighborhoods.one(id)).is_leader
   })
 }

@@ -26,6 +26,10 @@ export query mine(user: User, db: State) -> List<Summary> {
   access.memberships(db, user).map(member => summary(db, member))
 }
 
+export query one(user: User, db: State, id: Text) -> Summary {
+  summary(db, access.member(db, user, id))
+}
+
 // Whoever starts a neighborhood leads it. Returns its id.
 export mutation start(user: User, edit db: State, edit tx: Tx, settings: Settings) -> Text {
   Settings { name, zone } = settings

@@ -41,12 +41,12 @@ pub view AccountLayout(children: view()) in Layout {
   </div>
 }
 
-pub view Brand() {
+pub view Brand(name: Str = "How Fast Litter Returns") {
   <a class="brand" href="/">
     <svg class="logo" viewBox="0 0 24 24" aria-hidden="true">
       <path d="M2 19 11 9v10L22 5v14"/>
     </svg>
-    "How Fast Litter Returns"
+    <span>{name}</span>
   </a>
 }
 

@@ -1,0 +1,116 @@
+// Who is in the crew. The leader invites and removes people here, and a volunteer can leave.
+import avatar { Avatar }
+import browser { window }
+import icons { Icon }
+import router
+import widgets/dialog
+import widgets/menus
+import widgets/toasts
+import ../../src/crew { Volunteer }
+import ./neighborhood_layout { NeighborhoodLayout }
+
+view CrewScreen(id: Text) at "/n/{id}/crew" in NeighborhoodLayout {
+  live roster = await Server.crew.list(id)
+  live am_leader = @roster.people.any(person => person.is_me and person.is_leader)
+
+  <main class="flow narrow">
+    <header>
+      <h1>"Crew"</h1>
+      if not @am_leader {
+        <button on.click={await leave(id)}>"Leave the crew"</button>
+      }
+    </header>
+    if @roster.invitation_code is some(code) { <InvitationCard id={id} code={code}/> }
+    <ul class="list">
+      for person in @roster.people {
+        <li>
+          <Avatar name={person.name}/>
+          <div class="person">
+            {person.name}
+            if person.is_me { " (you)" }
+          </div>
+          if person.is_leader {
+            <span class="badge primary">"Leader"</span>
+          } else if @am_leader {
+            <VolunteerMenu id={id} person={person}/>
+          }
+        </li>
+      }
+    </ul>
+  </main>
+}
+
+view InvitationCard(id: Text, code: Text) {
+  var origin: Text = window.origin
+  live link = "{@origin}/join/{id}/{code}"
+
+  <div class="card stack">
+    <h2>"Invite volunteers"</h2>
+    <p class="muted">
+      "Anyone who has this link can join the crew, see its reports and add their own."
+    </p>
+    <input aria-label="Invitation link" readonly value={@link} data-never-store=""/>
+    <div class="row">
+      <button class="primary" on.click={await copy_link(@link)}>
+        <Icon name={icons.link}/>
+        "Copy link"
+      </button>
+      <button class="ghost" on.click={await replace_link(id)}>"Replace link"</button>
+    </div>
+  </div>
+}
+
+view VolunteerMenu(id: Text, person: Volunteer) {
+  <menus.Menu class="ghost icon" aria-label="Options for {person.name}">
+    view label() { <Icon name={icons.ellipsis}/> }
+    <menus.MenuItem on.click={await hand_over(id, person)}>"Hand over the lead"</menus.MenuItem>
+    <menus.MenuItem on.click={await remove(id, person)}>"Remove from the crew"</menus.MenuItem>
+  </menus.Menu>
+}
+
+fn copy_link(link: Text) {
+  if await Clipboard.write(link) {
+    toasts.show("Copied the link.", kind: :success)
+  } else {
+    toasts.show("The link couldn't be copied. Select it and copy it yourself.", kind: :error)
+  }
+}
+
+fn replace_link(id: Text) {
+  detail = "The old link will stop working. People who have already joined stay in the crew."
+  if await dialog.confirm("Replace the invitation link?", detail: detail, accept: "Replace") {
+    await Server.crew.replace_link(id)
+  }
+}
+
+fn hand_over(id: Text, person: Volunteer) {
+  detail = "You'll become a volunteer, and only they can hand the lead back."
+  if await dialog.confirm("Make {person.name} the leader?", detail: detail, accept: "Hand over") {
+    await Server.crew.hand_over(id, person.id)
+  }
+}
+
+fn remove(id: Text, person: Volunteer) {
+  detail = "Their reports stay. The invitation link is replaced, so that they can't use it again."
+  if await dialog.confirm(
+    "Remove {person.name}?",
+    detail: detail,
+    accept: "Remove",
+    is_destructive: true,
+  ) {
+    await Server.crew.remove(id, person.id)
+  }
+}
+
+fn leave(id: Text) {
+  detail = "Your reports stay, and you'll need an invitation link to come back."
+  if await dialog.confirm(
+    "Leave this crew?",
+    detail: detail,
+    accept: "Leave",
+    is_destructive: true,
+  ) {
+    await Server.crew.leave(id)
+    router.replace("/")
+  }
+}

@@ -1,0 +1,30 @@
+// Goes around the screens that are about one neighborhood.
+import icons { Icon }
+import router
+import ../../src/account
+import ../../src/neighborhoods
+import ./layout { AccountMenu, Brand, Layout }
+
+pub view NeighborhoodLayout(id: Text, children: view()) at "/n/{id}" in Layout {
+  live name = await Server.account.my_name()
+  live place = await Server.neighborhoods.one(id)
+  live section: Text = router.segments().get(2) else "blocks"
+
+  // Shows what the rest of the crew does meanwhile.
+  task live { await Server.follow_changes() }
+
+  <title>{@place.settings.name}</title>
+  <div class="shell">
+    <header>
+      <Brand name={@place.settings.name}/>
+      <nav>
+        <a href="/n/{id}/crew" aria-current={if @section == "crew" { "page" }}>
+          <Icon name={icons.users}/>
+          "Crew"
+        </a>
+      </nav>
+      <AccountMenu name={@name}/>
+    </header>
+    children()
+  </div>
+}
