@@ -3,7 +3,7 @@
 import calls
 import server/backend { User }
 import server/private_rows { Private, Reader }
-import ./state { Invitation, Neighborhood, State }
+import ./state { Block, Invitation, Neighborhood, State }
 
 // A caller who is in a neighborhood's crew. Only this module can make one.
 pub check Member {
@@ -65,4 +65,18 @@ pub fn invited_to(db: State, neighborhood_id: Str, code: Str) -> Neighborhood {
   is_current = db.invitations.get(neighborhood_id) == Private(neighborhood_id, Invitation { code })
   if is_current and db.neighborhoods.get(neighborhood_id) is some(place) { return place }
   fail calls.not_found("That invitation link doesn't work. Ask the leader for the current one.")
+}
+
+// ## Blocks
+
+// The neighborhood's blocks by id, in the order that they were listed.
+pub fn blocks(db: State, caller: Member) -> Map<Text, Block> {
+  var found = Map<Text, Block>()
+  for row in db.blocks.all().under(caller.neighborhood_id) { found[row.key().1] = row.value() }
+  found
+}
+
+pub fn block(db: State, caller: Member, block_id: Str) -> Block {
+  db.blocks.get((caller.neighborhood_id, block_id))
+    else fail calls.not_found("That block isn't in this neighborhood's list.")
 }

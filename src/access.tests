@@ -1,28 +1,49 @@
+import calls { Edit }
 import server/access_test { Customer }
-import server/scenarios { anonymous }
+import server/scenarios { TestClient, anonymous }
 import server/two_worlds
 import ./account { joined, signed_in }
+import ./blocks
+import ./crew { code_of, id_in_crew, volunteer }
 import ./main { play }
+import ./neighborhoods { Settings }
 import ./people { invited }
 
 // This fails if a user can see or change what's another's, or use what's only for staff. It finds
 // each export by itself.
 test "each route keeps users apart" with scenarios {
   set_time_limit(5m)
-  access_test.run(play, set_up_users, [
-    :shared("/_calls/account/join"),
-    :shared("/_calls/reset/*"),
-    :shared("/_calls/neighborhoods/zones"),
-
-    // An invitation works for whoever has its link. crew.tests tries wrong and old ones.
-    :shared_input("POST /_calls/crew/welcome", "id"),
-    :shared_input("POST /_calls/crew/welcome", "code"),
-    :shared_input("POST /_calls/crew/join", "id"),
-    :shared_input("POST /_calls/crew/join", "code"),
-  ])
+  access_test.run(play, set_up_users, exceptions)
 }
 
-// The test above lets a `:shared` route send anything. This one plays a scene twice, changing only
+// This set-up has no staff, who could disable the leader before the removal.
+test "someone who is removed from a crew keeps no access to it" with scenarios {
+  set_time_limit(5m)
+  more: List<access_test.Exception> = [
+    :untested("/_calls/people/*"),  // The test above has these.
+
+    // The test gives the leaver current links to the leader's other neighborhoods, which rightly
+    // work. crew.tests shows that the link they joined by doesn't.
+    :outlives_removal("POST /_calls/crew/welcome"),
+    :outlives_removal("POST /_calls/crew/join"),
+  ]
+
+  access_test.run(play, set_up_removal, exceptions + more)
+}
+
+const exceptions: List<access_test.Exception> = [
+  :shared("/_calls/account/join"),
+  :shared("/_calls/reset/*"),
+  :shared("/_calls/neighborhoods/zones"),
+
+  // An invitation works for whoever has its link. crew.tests tries wrong and old ones.
+  :shared_input("POST /_calls/crew/welcome", "id"),
+  :shared_input("POST /_calls/crew/welcome", "code"),
+  :shared_input("POST /_calls/crew/join", "id"),
+  :shared_input("POST /_calls/crew/join", "code"),
+]
+
+// The tests above let a `:shared` route send anything. This one plays a scene twice, changing only
 // a secret, and fails if any route then sends an outsider something different.
 test "only staff can tell what a member's email address is" with scenarios {
   set_time_limit(5m)
@@ -50,11 +71,36 @@ fn set_up_users(name: Str) -> Customer {
   expect signed_out.post("/_calls/sign_out", "").status() == 204
   ((clerk, _), (leaver, leaver_id)) =
     (invited("clerk-{name}", :staff), invited("left-{name}", :staff))
+  (_, helper) = set_up_neighborhood(user, name)
   Customer {
-    people: [user],
+    people: [user, helper],
     staff: [copy admin, copy clerk],  // They may see every user's data.
     staff_only: ["/_calls/people/*"],
     refused: [(signed_out, "/_calls/account/my_name"), (clerk, only_for_admins)],
     leavers: [(leaver, admin.new_call(Server.people.set_disabled(leaver_id, true)))],
   }
+}
+
+fn set_up_removal(name: Str) -> Customer {
+  leader = joined(name)
+  (id, helper) = set_up_neighborhood(leader, name)
+  removal = leader.new_call(Server.crew.remove(id, id_in_crew(helper, id)))
+  Customer { people: [leader], leavers: [(helper, removal)] }
+}
+
+// Returns the neighborhood's id and a volunteer. It sends each call that the test can't make up.
+fn set_up_neighborhood(leader: TestClient, name: Str) -> (Text, TestClient) {
+  id = leader.send(Server.neighborhoods.start(Settings { name: "{name} Hill", zone: "UTC" }))
+  leader.send(Server.blocks.add(id, "{name} Street"))
+  block = copy leader.send(Server.blocks.list(id))[0]
+  noted = blocks.Details { ..block.details, note: "By {name}'s shop" }
+  _ = leader.send(Server.blocks.update(id, block.id, Edit.of(block.details, noted)))
+  leader.send(Server.blocks.set_retired(id, block.id, false))
+
+  helper = volunteer(leader, id, "helper-{name}")
+  leader.send(Server.crew.hand_over(id, id_in_crew(helper, id)))
+  leader.send(Server.crew.leave(id))
+  leader.send(Server.crew.join(id, code_of(helper, id)))
+  helper.send(Server.crew.hand_over(id, id_in_crew(leader, id)))
+  (id, helper)
 }

@@ -1,5 +1,5 @@
-// Starting a neighborhood, and listing the ones that someone belongs to.
-import calls
+// Starting, changing and listing neighborhoods.
+import calls { Edit }
 import tzdata
 import server/backend { Tx, User }
 import ./access
@@ -39,6 +39,26 @@ export mutation start(user: User, edit db: State, edit tx: Tx, settings: Setting
   db.crew.insert((id, user.id), Membership { since: tx.now })
   crew.replace_invitation(edit db, edit tx, id)
   id
+}
+
+export mutation update(user: User, edit db: State, id: Text, change: Edit<Settings>) -> Settings {
+  saved = access.leader(db, user, id).neighborhood
+  settings = change.over(Settings { name: saved.name, zone: saved.zone })
+  check_zone(settings.zone)
+  db.neighborhoods.put(id, Neighborhood { ..saved, name: settings.name, zone: settings.zone })
+  settings
+}
+
+// This is for one that was started by mistake, so it can never take anyone's reports with it.
+export mutation delete(user: User, edit db: State, id: Text) {
+  _ = access.leader(db, user, id)
+  if db.blocks.count_under(id) > 0 or db.crew.count_under(id) > 1 {
+    fail calls.invalid("A neighborhood that has blocks or volunteers can't be deleted.")
+  }
+
+  db.crew.remove((id, user.id))
+  db.invitations.remove(id)
+  db.neighborhoods.remove(id)
 }
 
 export query zones(_user: User) -> List<Text> { tzdata.names() }

@@ -1,6 +1,8 @@
 import test_tabs { css, open_tab }
 import server/scenarios { TestClient }
 import ./account { join_by_form, joined }
+import ./blocks
+import ./crew { volunteer }
 import ./main { play }
 
 // Starts the neighborhood Elmwood, and returns its id.
@@ -26,5 +28,41 @@ test "a time zone has to be a real one" with scenarios {
   play(() => {
     expect start_elmwood(joined("lea"), zone: "Mars/Olympus") fails e
       and e.message.starts_with("Choose a time zone")
+  })
+}
+
+test "the leader changes the settings, and deletes an empty neighborhood"
+    with scenarios, test_tabs {
+  play(() => {
+    lea = joined("lea")
+    id = start_elmwood(lea)
+    tab = lea.open_tab("/n/{id}/manage")
+    tab.type("Neighborhood name", "Oakwood")
+    tab.type("Time zone", "new york")
+    tab.click("America/New_York")
+    tab.click("Save settings")
+    expect lea.send(Server.neighborhoods.one(id)).settings
+      == Settings { name: "Oakwood", zone: "America/New_York" }
+
+    tab.click("Delete this neighborhood")
+    tab.click("Delete")
+    expect tab.is_visible("You aren't in a crew yet")
+  })
+}
+
+test "a volunteer can't change a neighborhood, and one that's in use isn't deleted" with scenarios {
+  play(() => {
+    lea = joined("lea")
+    id = start_elmwood(lea)
+    ann = volunteer(lea, id, "ann")
+    seen = ann.send(Server.neighborhoods.one(id)).settings
+    renaming = Server.neighborhoods.update(id, Edit.of(seen, Settings { ..seen, name: "Mine" }))
+    expect ann.send(renaming) fails e and e.kind is :forbidden
+    expect ann.send(Server.neighborhoods.delete(id)) fails e and e.kind is :forbidden
+    expect lea.send(Server.neighborhoods.delete(id)) fails e and e.kind is :invalid
+
+    ann.send(Server.crew.leave(id))
+    lea.send(Server.blocks.add(id, "Oak St"))
+    expect lea.send(Server.neighborhoods.delete(id)) fails e and e.kind is :invalid
   })
 }

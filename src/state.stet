@@ -1,5 +1,6 @@
 // What the server saves, and the rules that it follows. Rows are held in memory, and each change is
 // synced to a log on disk before the reply is sent.
+import unicode
 import server/members
 import server/private_rows { Private }
 import server/saved_state
@@ -27,6 +28,18 @@ pub CrewIndexes is store.Indexes<(Text, Text), Membership> {
   fn add_keys(edit self, ids: (Text, Text), _membership: Membership) { @user.add(ids.1) }
 }
 
+pub type Note = Text where it.char_count() <= 300, "Keep the note to 300 characters."
+
+pub data Block { name: PlaceName, note: Note = "", is_retired: Bool = false }
+
+pub data BlockIndexes { name: store.Index<(Text, Text)> }
+
+pub BlockIndexes is store.Indexes<(Text, Text), Block> {
+  fn add_keys(edit self, ids: (Text, Text), block: Block) {
+    @name.add_unique((ids.0, unicode.name_key(block.name)))
+  }
+}
+
 // A private row's owner is its neighborhood.
 pub type State {
   // By user id. Show these to others, and not email addresses.
@@ -36,6 +49,9 @@ pub type State {
 
   // By neighborhood and user. The leader is in the crew too.
   pub crew: store.Table<(Text, Text), Membership, store.InMemory, CrewIndexes> = store.Table(),
+
+  // By neighborhood and id.
+  pub blocks: store.Table<(Text, Text), Block, store.InMemory, BlockIndexes> = store.Table(),
 }
 
 pub State is store.Tables
@@ -62,7 +78,7 @@ pub State is saved_state.Stored {
   // nothing is saved. `proved require` has `stet prove` show that no mutation can break it.
   fn rules(before: State, after: State, edit tx: saved_state.Tx) {
     // A new table won't compile until it's listed here.
-    State { names, neighborhoods, invitations, crew } = after
+    State { names, neighborhoods, invitations, crew, blocks } = after
 
     only_own_name = names.all_changes(before.names, (member_id, _, _) => member_id == tx.user_id)
     tx.guard_rule(
@@ -91,6 +107,11 @@ pub State is saved_state.Stored {
       by_self_or_leader,
     )
     proved require kept_crew
+
+    leader_lists =
+      blocks.all_changes(before.blocks, (ids, _, _) => before.is_leader(ids.0, tx.user_id))
+    kept_blocks = tx.keeps_rule("only the leader changes the blocks", leader_lists)
+    proved require kept_blocks
   }
 
   // These are also tested on all the saved rows when a new release starts.

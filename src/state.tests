@@ -10,6 +10,7 @@ fn elm() -> State {
   var db = State {}
   db.neighborhoods.insert("elm", led_by("lea"))
   for user_id in ["lea", "ann", "bo"] { db.crew.insert(("elm", user_id), membership) }
+  db.blocks.insert(("elm", "oak"), Block { name: "Oak St" })
   db
 }
 
@@ -48,4 +49,10 @@ test "people join by themselves, and only the leader removes them" {
   expect not is_allowed("lea", db => db.crew.put(("elm", "cy"), membership))
   expect is_allowed(each("ann", "lea"), db => db.crew.remove(("elm", "ann")))
   expect not is_allowed("bo", db => db.crew.remove(("elm", "ann")))
+}
+
+test "only the leader changes the blocks" {
+  ids = ("elm", each("oak", "new"))
+  expect is_allowed("lea", db => db.blocks.put(ids, Block { name: "Ash St" }))
+  expect not is_allowed("ann", db => db.blocks.put(ids, Block { name: "Ash St" }))
 }

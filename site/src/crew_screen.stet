@@ -41,8 +41,11 @@ view CrewScreen(id: Text) at "/n/{id}/crew" in NeighborhoodLayout {
 }
 
 view InvitationCard(id: Text, code: Text) {
-  var origin: Text = window.origin
+  var origin = ""
   live link = "{@origin}/join/{id}/{code}"
+
+  // The server draws this view too, and has no window.
+  task read_origin { @origin = window.origin }
 
   <div class="card stack">
     <h2>"Invite volunteers"</h2>

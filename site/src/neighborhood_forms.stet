@@ -1,9 +1,11 @@
 // The forms for a neighborhood's name and time zone.
+import editing { Draft }
 import locale
 import router
 import text_search
 import widgets/combobox
-import ../../src/neighborhoods
+import widgets/toasts
+import ../../src/neighborhoods { Summary }
 import ./layout { Field, FormButtons, FormDialog }
 
 pub view StartDialog(on.close) {
@@ -18,13 +20,30 @@ pub view StartDialog(on.close) {
       }
     >
       <Field label="Neighborhood name" name="name" required autofocus autocomplete="off"/>
-      <ZoneField zone={@zone} on.change={@zone = value}/>
+      <ZoneField name="zone" zone={@zone} on.change={@zone = value}/>
       <FormButtons submit="Start" on.cancel={on.close()}/>
     </form>
   </FormDialog>
 }
 
-view ZoneField(zone: Str, on.change: Text) {
+pub view SettingsForm(place: Summary) {
+  var draft = Draft.of(place.settings)
+
+  <form
+    edits={edit @draft}
+    key={place.id}
+    on.submit={
+      await Server.neighborhoods.update(place.id, form)
+      toasts.show("Saved the settings.", kind: :success)
+    }
+  >
+    <Field label="Neighborhood name" value={edit @draft.name} required/>
+    <ZoneField zone={@draft.zone.text()} on.change={@draft.zone.set(value)}/>
+    <footer><button>"Save settings"</button></footer>
+  </form>
+}
+
+view ZoneField(zone: Str, on.change: Text, ...input) {
   live zones = Server.neighborhoods.zones()
   live matches = (@zones else []).filter(name => text_search.contains(name, zone.replace(" ", "_")))
 
@@ -32,12 +51,12 @@ view ZoneField(zone: Str, on.change: Text) {
     <label>
       "Time zone"
       <combobox.Combobox
-        name="zone"
         aria-label="Time zone"
         text={zone}
         options={@matches}
         on.input={on.change(value)}
         on.pick={on.change(value)}
+        ...
       >
         view row(name) { {name} }
       </combobox.Combobox>

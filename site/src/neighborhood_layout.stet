@@ -22,6 +22,12 @@ pub view NeighborhoodLayout(id: Text, children: view()) at "/n/{id}" in Layout {
           <Icon name={icons.users}/>
           "Crew"
         </a>
+        if @place.is_leader {
+          <a href="/n/{id}/manage" aria-current={if @section == "manage" { "page" }}>
+            <Icon name={icons.settings}/>
+            "Manage"
+          </a>
+        }
       </nav>
       <AccountMenu name={@name}/>
     </header>

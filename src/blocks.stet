@@ -1,0 +1,76 @@
+// The leader's list of blocks. In each export, `id` is the neighborhood's.
+import calls { Edit, Seen }
+import unicode
+import server/backend { Tx, User }
+import ./access
+import ./state { Block, Note, PlaceName, State }
+
+pub data Details { name: PlaceName, note: Note }
+pub data ListedBlock { key id: Text, details: Details, is_retired: Bool }
+
+// One name on each line.
+pub type BlockNames = Text
+  where not it.is_blank() and it.lines().size <= 200, "Enter from 1 to 200 blocks at a time."
+
+pub fn ListedBlock.new(id: Str, block: Block) -> ListedBlock {
+  Block { name, note, is_retired } = block
+  ListedBlock { id, details: Details { name, note }, is_retired }
+}
+
+export query list(user: User, db: State, id: Text) -> List<ListedBlock> {
+  access.blocks(db, access.member(db, user, id))
+    .map((block_id, block) => ListedBlock(block_id, block))
+}
+
+export mutation add(user: User, edit db: State, edit tx: Tx, id: Text, names: BlockNames) {
+  _ = access.leader(db, user, id)
+  for line in names.lines() {
+    typed = unicode.trim(line)
+    if typed.is_empty() { continue }
+    name = PlaceName.of(typed)
+      else fail calls.invalid("Keep each name to 80 characters.", field: "names")
+    if id_named(db, id, name) is not none { fail calls.invalid(taken(name), field: "names") }
+    db.blocks.insert((id, tx.new_id()), Block { name })
+  }
+}
+
+export mutation update(
+  user: User,
+  edit db: State,
+  id: Text,
+  block_id: Text,
+  change: Edit<Details>,
+) -> Details {
+  saved = access.block(db, access.leader(db, user, id), block_id)
+  details = change.over(ListedBlock(block_id, saved).details)
+  if id_named(db, id, details.name) is some(holder) and holder != block_id {
+    fail calls.invalid(taken(details.name), field: "name")
+  }
+
+  db.blocks.put((id, block_id), Block { ..saved, name: details.name, note: details.note })
+  details
+}
+
+export mutation set_retired(
+  user: User,
+  edit db: State,
+  id: Text,
+  block_id: Text,
+  is_retired: Bool,
+) {
+  saved = access.block(db, access.leader(db, user, id), block_id)
+  db.blocks.put((id, block_id), Block { ..saved, is_retired })
+}
+
+export mutation delete(user: User, edit db: State, id: Text, seen: Seen<ListedBlock>) {
+  (leader, block_id) = (access.leader(db, user, id), seen.value.id)
+  seen.check_unchanged(ListedBlock(block_id, access.block(db, leader, block_id)))
+  db.blocks.remove((id, block_id))
+}
+
+fn id_named(db: State, id: Str, name: Str) -> Text? {
+  (ids, _) = try db.blocks.find(it => it.name, (id, unicode.name_key(name)))
+  ids.1
+}
+
+fn taken(name: Str) -> Text { "“{name}” would be in the list twice." }

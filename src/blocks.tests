@@ -1,0 +1,78 @@
+import test_tabs { css }
+import server/scenarios { TestClient }
+import ./account { joined }
+import ./crew { volunteer }
+import ./main { play }
+import ./neighborhoods { start_elmwood }
+
+with scenarios
+
+// Lea leads Elmwood, where Ann and Bo volunteer. `market` and `mill` are its blocks' ids.
+pub data Elmwood {
+  id: Text,
+  lea: TestClient,
+  ann: TestClient,
+  bo: TestClient,
+  market: Text,
+  mill: Text,
+}
+
+pub fn elmwood(zone: Str = "UTC") -> Elmwood {
+  lea = joined("lea")
+  id = start_elmwood(lea, zone)
+  (ann, bo) = (volunteer(lea, id, "ann"), volunteer(lea, id, "bo"))
+  lea.send(Server.blocks.add(id, "Market St\nMill Lane"))
+  listed = lea.send(Server.blocks.list(id))
+  Elmwood { id, lea, ann, bo, market: listed[0].id, mill: listed[1].id }
+}
+
+test "the leader lists, edits, retires and deletes blocks" with test_tabs {
+  play(() => {
+    lea = joined("lea")
+    tab = lea.open_tab("/n/{start_elmwood(lea)}/manage")
+    tab.type("New blocks, one on each line", " Oak St \n\nAsh St\nElm St")
+    tab.click("Add blocks")
+    expect tab.texts(css("li > div")) == ["Oak St", "Ash St", "Elm St"]
+
+    for step in ["Options for Oak St", "Edit"] { tab.click(step) }
+    tab.type("Block name", "ASH ST")
+    tab.click("Save")
+    expect tab.is_visible("“ASH ST” would be in the list twice.")
+    tab.type("Block name", "OAK ST")
+    tab.click("Save")
+
+    for step in ["Options for Ash St", "Delete", "Delete", "Options for Elm St", "Retire"] {
+      tab.click(step)
+    }
+
+    expect tab.texts(css("li > div")) == ["OAK ST", "Elm St"] and tab.is_visible("Retired")
+    for step in ["Options for Elm St", "Bring back"] { tab.click(step) }
+    expect not tab.is_visible("Retired")
+  })
+}
+
+test "a list that repeats a name adds nothing" {
+  play(() => {
+    Elmwood { id, lea, .. } = elmwood()
+    for names in ["Oak St\nmill lane", "Oak St\nOak St"] {
+      expect lea.send(Server.blocks.add(id, names)) fails e and e.message.contains("twice")
+    }
+
+    expect lea.send(Server.blocks.list(id)).size == 2
+  })
+}
+
+test "a volunteer can't change the blocks" with test_tabs {
+  play(() => {
+    Elmwood { id, ann, market, .. } = elmwood()
+    seen = copy ann.send(Server.blocks.list(id))[0]
+    change = Edit.of(seen.details, Details { name: "Mine", note: "" })
+    expect ann.send(Server.blocks.add(id, "Oak St")) fails e and e.kind is :forbidden
+    expect ann.send(Server.blocks.update(id, market, change)) fails e and e.kind is :forbidden
+    expect ann.send(Server.blocks.set_retired(id, market, true)) fails e and e.kind is :forbidden
+    expect ann.send(Server.blocks.delete(id, Seen.of(seen))) fails e and e.kind is :forbidden
+
+    tab = ann.open_tab("/n/{id}/manage")
+    expect not tab.is_visible("Manage") and not tab.is_visible("Add blocks")
+  })
+}
