@@ -3,7 +3,7 @@
 import calls
 import server/backend { User }
 import server/private_rows { Private, Reader }
-import ./state { Block, Invitation, Neighborhood, State }
+import ./state { Block, Invitation, Neighborhood, Report, State }
 
 // A caller who is in a neighborhood's crew. Only this module can make one.
 pub check Member {
@@ -79,4 +79,39 @@ pub fn blocks(db: State, caller: Member) -> Map<Text, Block> {
 pub fn block(db: State, caller: Member, block_id: Str) -> Block {
   db.blocks.get((caller.neighborhood_id, block_id))
     else fail calls.not_found("That block isn't in this neighborhood's list.")
+}
+
+// ## Reports
+
+// The neighborhood's reports by id, in the order that they were made.
+pub fn reports(db: State, caller: Member) -> Map<Text, Report> {
+  read_reports(db, caller, db.reports.all().under(caller.neighborhood_id).keys())
+}
+
+pub fn reports_for(db: State, caller: Member, block_id: Str) -> Map<Text, Report> {
+  rows = db.reports.all_with_key(it => it.block, (caller.neighborhood_id, block_id))
+  read_reports(db, caller, rows.keys())
+}
+
+fn read_reports(db: State, caller: Member, keys: [(Text, Text)]) -> Map<Text, Report> {
+  Map.of(keys, ids => (ids.1, report(db, caller, ids.1) else panic("it was just listed")))
+}
+
+fn report(db: State, caller: Member, report_id: Str) -> Report? {
+  stored = try db.reports.get((caller.neighborhood_id, report_id))
+  stored.read(caller.reader)
+}
+
+// The lists ask this too, so the page offers only what the server would allow.
+pub fn Member.may_change(self, saved: Report) -> Bool {
+  saved.author_id == @user_id or @is_leader()
+}
+
+pub fn report_to_change(db: State, caller: Member, report_id: Str) -> Report {
+  saved = report(db, caller, report_id) else fail calls.not_found("That report has been deleted.")
+  if not caller.may_change(saved) {
+    fail calls.forbidden("Only its author or the leader can change a report.")
+  }
+
+  saved
 }

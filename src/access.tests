@@ -1,4 +1,4 @@
-import calls { Edit }
+import calls { Edit, Seen }
 import server/access_test { Customer }
 import server/scenarios { TestClient, anonymous }
 import server/two_worlds
@@ -8,6 +8,7 @@ import ./crew { code_of, id_in_crew, volunteer }
 import ./main { play }
 import ./neighborhoods { Settings }
 import ./people { invited }
+import ./reports { pickup }
 
 // This fails if a user can see or change what's another's, or use what's only for staff. It finds
 // each export by itself.
@@ -102,5 +103,17 @@ fn set_up_neighborhood(leader: TestClient, name: Str) -> (Text, TestClient) {
   leader.send(Server.crew.leave(id))
   leader.send(Server.crew.join(id, code_of(helper, id)))
   helper.send(Server.crew.hand_over(id, id_in_crew(leader, id)))
+  set_up_reports(helper, id, reports.Pickup {
+    ..pickup(block.id, "2027-02-01", 9),
+    note: "{name}'s cups",
+  })
+
   (id, helper)
+}
+
+fn set_up_reports(author: TestClient, id: Str, first: reports.Pickup) {
+  (kept_id, deleted_id) =
+    (author.send(Server.reports.add(id, first)), author.send(Server.reports.add(id, first)))
+  _ = author.send(Server.reports.update(id, kept_id, Edit.of(first, first)))
+  author.send(Server.reports.delete(id, deleted_id, Seen.of(first)))
 }

@@ -65,6 +65,10 @@ export mutation set_retired(
 export mutation delete(user: User, edit db: State, id: Text, seen: Seen<ListedBlock>) {
   (leader, block_id) = (access.leader(db, user, id), seen.value.id)
   seen.check_unchanged(ListedBlock(block_id, access.block(db, leader, block_id)))
+  if db.reports.count_by(it => it.block, (id, block_id)) > 0 {
+    fail calls.invalid("That block has reports, so it can't be deleted. You can retire it instead.")
+  }
+
   db.blocks.remove((id, block_id))
 }
 

@@ -17,8 +17,12 @@ import ./people
 import ./routes
 import ./state { database }
 
-// Only someone in a neighborhood's crew gets to look inside its private rows.
-claim never uses private_rows.read_as except [access.member]
+// Apart from the rules, only a neighborhood's crew gets to look inside its private rows.
+claim never uses private_rows.read_as except [
+  access.member,
+  state.State.rules,
+  state.State.invariants,
+]
 
 fn main() {
   system.private_file_modes()  // so that this machine's other users can't read what it saves

@@ -1,5 +1,7 @@
 // What the server saves, and the rules that it follows. Rows are held in memory, and each change is
 // synced to a log on disk before the reply is sent.
+import time { Date }
+import tzdata
 import unicode
 import server/members
 import server/private_rows { Private }
@@ -16,6 +18,11 @@ pub type PlaceName = Text
 
 // `zone` is a time zone's name, such as America/Chicago.
 pub data Neighborhood { name: PlaceName, zone: Text, leader_id: Text }
+
+pub fn Neighborhood.date_at(self, now: Moment) -> Date {
+  zone = tzdata.load(@zone) else panic("a zone is checked before it's saved")
+  zone.to_local(now).date
+}
 
 // Whoever has a link with this code can join the crew.
 pub data Invitation { code: Text }
@@ -40,6 +47,31 @@ pub BlockIndexes is store.Indexes<(Text, Text), Block> {
   }
 }
 
+pub type Pieces = Int where 0 <= it <= 100_000, "Enter a number from 0 to 100,000."
+
+// This catches a year that was typed as 27, which would wreck a block's rate.
+pub type PickupDate = Date where it.year >= 2000, "Check the year, which has to be 2000 or later."
+
+// `is_full` says that the block was left fully clean. `changed_by` is whoever saved it last.
+pub data Report {
+  block_id: Text,
+  date: PickupDate,
+  pieces: Pieces,
+  is_full: Bool,
+  note: Note,
+  author_id: Text,
+  changed_by: Text,
+} where pieces > 0 or is_full
+
+pub data ReportIndexes { block: store.Index<(Text, Text)> }
+
+pub ReportIndexes is store.Indexes<(Text, Text), Private<Report>> {
+  fn add_keys(edit self, ids: (Text, Text), stored: Private<Report>) {
+    block_id = copy stored.read_for_index(@block).block_id
+    @block.add((ids.0, block_id))
+  }
+}
+
 // A private row's owner is its neighborhood.
 pub type State {
   // By user id. Show these to others, and not email addresses.
@@ -52,6 +84,10 @@ pub type State {
 
   // By neighborhood and id.
   pub blocks: store.Table<(Text, Text), Block, store.InMemory, BlockIndexes> = store.Table(),
+
+  // By neighborhood and id. They're private, since they say who was where on which day.
+  pub reports: store.Table<(Text, Text), Private<Report>, store.InMemory, ReportIndexes> =
+    store.Table(),
 }
 
 pub State is store.Tables
@@ -78,7 +114,7 @@ pub State is saved_state.Stored {
   // nothing is saved. `proved require` has `stet prove` show that no mutation can break it.
   fn rules(before: State, after: State, edit tx: saved_state.Tx) {
     // A new table won't compile until it's listed here.
-    State { names, neighborhoods, invitations, crew, blocks } = after
+    State { names, neighborhoods, invitations, crew, blocks, reports } = after
 
     only_own_name = names.all_changes(before.names, (member_id, _, _) => member_id == tx.user_id)
     tx.guard_rule(
@@ -112,11 +148,47 @@ pub State is saved_state.Stored {
       blocks.all_changes(before.blocks, (ids, _, _) => before.is_leader(ids.0, tx.user_id))
     kept_blocks = tx.keeps_rule("only the leader changes the blocks", leader_lists)
     proved require kept_blocks
+
+    by_author_or_leader = reports.all_changes(before.reports, (ids, old_row, _) => {
+      if not before.crew.has((ids.0, tx.user_id)) { return false }
+      stored = old_row else return true
+      author_id = stored.read(private_rows.read_as(ids.0))?.author_id
+      author_id == tx.user_id or before.is_leader(ids.0, tx.user_id)
+    })
+
+    kept_reports = tx.keeps_rule(
+      "only the crew reports, and only the author or the leader changes a report",
+      by_author_or_leader,
+    )
+    proved require kept_reports
+
+    names_its_author = reports.all_changes(before.reports, (ids, old_row, new_row) => {
+      (stored, reader) = (new_row else return true, private_rows.read_as(ids.0))
+      author_id = stored.read(reader)?.author_id
+      if old_row is some(was) {
+        author_id == was.read(reader)?.author_id
+      } else {
+        author_id == tx.user_id
+      }
+    })
+
+    kept_authors = tx.keeps_rule("a report is always in its author's name", names_its_author)
+    proved require kept_authors
+
+    has_happened = reports.all_changes(before.reports, (ids, _, new_row) => {
+      stored = new_row else return true
+      stored.read(private_rows.read_as(ids.0)) is some(report)
+        and neighborhoods.get(ids.0) is some(place)
+        and report.date <= place.date_at(tx.now)
+    })
+
+    kept_dates = tx.keeps_rule("nobody reports a day that hasn't come", has_happened)
+    proved require kept_dates
   }
 
   // These are also tested on all the saved rows when a new release starts.
   fn invariants(before: State, after: State, edit checks: saved_state.Checks) {
-    State { neighborhoods, crew, .. } = after
+    State { neighborhoods, crew, blocks, reports, .. } = after
 
     leader_is_in_crew = neighborhoods.all_changes(before.neighborhoods, (id, _, saved) => {
       place = saved else return true
@@ -127,7 +199,22 @@ pub State is saved_state.Stored {
       membership is not none or not after.is_leader(ids.0, ids.1)
     })
 
-    checks.guard_rule("the leader is in the crew", leader_is_in_crew and leader_stays)
+    kept_leader = checks.keeps_rule("the leader is in the crew", leader_is_in_crew and leader_stays)
+    proved require kept_leader
+
+    has_block = reports.all_changes(before.reports, (ids, _, new_row) => {
+      stored = new_row else return true
+      stored.read(private_rows.read_as(ids.0)) is some(report)
+        and blocks.has((ids.0, report.block_id))
+    })
+
+    block_stays = blocks.all_changes(before.blocks, (ids, _, block) => {
+      block is not none or reports.count_by(it => it.block, ids) == 0
+    })
+
+    kept_references =
+      checks.keeps_rule("a report's block is in its neighborhood", has_block and block_stays)
+    proved require kept_references
   }
 }
 
