@@ -4,7 +4,7 @@ import calls { Edit, Seen }
 import server/backend { Tx, User }
 import server/private_rows { Private }
 import ./access { Member }
-import ./state { Note, PickupDate, Pieces, Report, State }
+import ./state { Block, Note, PickupDate, Pieces, Report, State }
 
 // The part of a report that its author fills in.
 pub data Pickup { block_id: Text, date: PickupDate, pieces: Pieces, is_full: Bool, note: Note }
@@ -17,7 +17,7 @@ pub fn Pickup.new(report: Report) -> Pickup {
 // Returns the report's id.
 export mutation add(user: User, edit db: State, edit tx: Tx, id: Text, pickup: Pickup) -> Text {
   member = access.member(db, user, id)
-  check_takes_reports(db, member, pickup.block_id)
+  check_takes_reports(access.block(db, member, pickup.block_id))
   report = checked_report(member, pickup, user.id, tx.now)
   report_id = tx.new_id()
   db.reports.insert((id, report_id), Private(id, report))
@@ -39,7 +39,8 @@ export mutation update(
   // Saving the form as it was isn't a correction.
   if pickup == Pickup(saved) { return pickup }
 
-  if pickup.block_id != saved.block_id { check_takes_reports(db, member, pickup.block_id) }
+  block = access.block(db, member, pickup.block_id)
+  if pickup.block_id != saved.block_id { check_takes_reports(block) }
   report = checked_report(member, pickup, saved.author_id, tx.now)
   db.reports.put((id, report_id), Private(id, report))
   pickup
@@ -51,8 +52,8 @@ export mutation delete(user: User, edit db: State, id: Text, report_id: Text, se
   db.reports.remove((id, report_id))
 }
 
-fn check_takes_reports(db: State, member: Member, block_id: Str) {
-  if access.block(db, member, block_id).is_retired {
+fn check_takes_reports(block: Block) {
+  if block.is_retired {
     fail calls.invalid("The leader has retired that block, so it takes no new reports.")
   }
 }
