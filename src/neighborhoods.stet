@@ -1,7 +1,8 @@
 // Starting, changing and listing neighborhoods.
 import calls { Edit }
+import time { Date }
 import tzdata
-import server/backend { Tx, User }
+import server/backend { Now, Tx, User }
 import ./access
 import ./account
 import ./crew
@@ -28,6 +29,10 @@ export query mine(user: User, db: State) -> List<Summary> {
 
 export query one(user: User, db: State, id: Text) -> Summary {
   summary(db, access.member(db, user, id))
+}
+
+export query today(user: User, db: State, now: Now, id: Text) -> Date {
+  access.member(db, user, id).neighborhood.date_at(now)
 }
 
 // Whoever starts a neighborhood leads it. Returns its id.

@@ -6,12 +6,15 @@ import server/private_rows { Private }
 import ./access { Member }
 import ./state { Block, Note, PickupDate, Pieces, Report, State }
 
+// This isn't a Bool, so that a form can start with neither answer chosen.
+pub type Outcome = full | partial
+
 // The part of a report that its author fills in.
-pub data Pickup { block_id: Text, date: PickupDate, pieces: Pieces, is_full: Bool, note: Note }
+pub data Pickup { block_id: Text, date: PickupDate, pieces: Pieces, outcome: Outcome, note: Note }
 
 pub fn Pickup.new(report: Report) -> Pickup {
   Report { block_id, date, pieces, is_full, note, .. } = report
-  Pickup { block_id, date, pieces, is_full, note }
+  Pickup { block_id, date, pieces, outcome: if is_full { :full } else { :partial }, note }
 }
 
 // Returns the report's id.
@@ -59,7 +62,8 @@ fn check_takes_reports(block: Block) {
 }
 
 fn checked_report(member: Member, pickup: Pickup, author_id: Str, now: Moment) -> Report {
-  Pickup { block_id, date, pieces, is_full, note } = pickup
+  Pickup { block_id, date, pieces, outcome, note } = pickup
+  is_full = outcome is :full
   if date > member.neighborhood.date_at(now) {
     fail calls.invalid("That day hasn't come yet in this neighborhood.", field: "date")
   }

@@ -10,9 +10,9 @@ import ./neighborhoods { start_elmwood }
 with scenarios
 
 // A scene starts on 2027-03-01, just after 09:00 UTC.
-pub fn pickup(block_id: Str, on_date: Str, pieces: Pieces, is_full: Bool = true) -> Pickup {
+pub fn pickup(block_id: Str, on_date: Str, pieces: Pieces, outcome: Outcome = :full) -> Pickup {
   date = Date.parse(on_date) else panic("a test's date is valid")
-  Pickup { block_id, date, pieces, is_full, note: "" }
+  Pickup { block_id, date, pieces, outcome, note: "" }
 }
 
 test "only its author or the leader can change a report" {

@@ -7,6 +7,7 @@ import ./blocks
 import ./crew
 import ./neighborhoods
 import ./people
+import ./report_log
 import ./reports
 import ./reset
 import ./state { database }
@@ -25,6 +26,7 @@ pub fn add(edit router: backend.Router) {
   crew.add_routes(edit router)
   neighborhoods.add_routes(edit router)
   people.add_routes(edit router)
+  report_log.add_routes(edit router)
   reports.add_routes(edit router)
   reset.add_routes(edit router)
   backend.add_sign_out(edit router, database)

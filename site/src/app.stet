@@ -9,6 +9,7 @@ import ./home_screen
 import ./join_screen
 import ./manage_screen
 import ./people_screen
+import ./reports_screen
 import ./reset_screens
 import ./sign_in { SignInForm }
 

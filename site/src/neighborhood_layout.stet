@@ -18,6 +18,10 @@ pub view NeighborhoodLayout(id: Text, children: view()) at "/n/{id}" in Layout {
     <header>
       <Brand name={@place.settings.name}/>
       <nav>
+        <a href="/n/{id}/reports" aria-current={if @section == "reports" { "page" }}>
+          <Icon name={icons.clipboard_list}/>
+          "Reports"
+        </a>
         <a href="/n/{id}/crew" aria-current={if @section == "crew" { "page" }}>
           <Icon name={icons.users}/>
           "Crew"

@@ -1,0 +1,114 @@
+// The forms for reporting a pickup and for correcting a report.
+import editing { Draft }
+import icons { Icon }
+import time { Date }
+import widgets/toasts
+import ../../src/blocks { ListedBlock }
+import ../../src/neighborhoods
+import ../../src/report_log { Entry }
+import ../../src/reports { Pickup }
+import ./layout { Field, FormButtons, FormDialog }
+
+// With a `block_id`, the form starts with that block chosen.
+pub view ReportButton(id: Text, listed: List<ListedBlock>, block_id: Text = "") {
+  // The form is open while this is set. It's fetched afresh, since the page may be a day old.
+  var today: Date? = none
+
+  <button class="primary" on.click={@today = await Server.neighborhoods.today(id)}>
+    <Icon name={icons.plus}/>
+    "Report a pickup"
+  </button>
+  if @today is some(today) {
+    <NewReport id={id} listed={listed} block_id={block_id} today={today} on.close={@today = none}/>
+  }
+}
+
+view NewReport(id: Text, listed: List<ListedBlock>, block_id: Text, today: Date, on.close) {
+  var draft = Draft<Pickup>.blank().preset((edit new) => {
+    new.block_id.set(block_id)
+    editing.enter(edit new.date, "{today}")
+  })
+
+  <FormDialog title="Your pickup" on.close={on.close()}>
+    <form
+      edits={edit @draft}
+      key={block_id}
+      on.submit={
+        _ = await Server.reports.add(id, form)
+        toasts.show("Thank you! Your pickup is saved.", kind: :success)
+        on.close()
+      }
+    >
+      <PickupFields pickup={edit @draft} choices={listed.filter(block => not block.is_retired)}/>
+      <FormButtons submit="Save report" on.cancel={on.close()}/>
+    </form>
+  </FormDialog>
+}
+
+pub view ReportEditor(id: Text, listed: List<ListedBlock>, entry: Entry, on.close) {
+  var draft = Draft.of(entry.pickup)
+  live choices = listed.filter(block => not block.is_retired or block.id == entry.pickup.block_id)
+
+  <FormDialog title="Correct {entry.author}'s report" on.close={on.close()}>
+    <form
+      edits={edit @draft}
+      key={entry.id}
+      on.submit={
+        await Server.reports.update(id, entry.id, form)
+        on.close()
+      }
+    >
+      <PickupFields pickup={edit @draft} choices={@choices}/>
+      <FormButtons submit="Save changes" on.cancel={on.close()}/>
+    </form>
+  </FormDialog>
+}
+
+view PickupFields(edit pickup: Draft<Pickup>, choices: List<ListedBlock>) {
+  <div>
+    <label>
+      "Which block?"
+      <select value={edit @pickup.block_id} required>
+        <option value="">"Choose a block"</option>
+        for block in choices { <option value={block.id}>{block.details.name}</option> }
+      </select>
+    </label>
+  </div>
+  <div class="pair">
+    <Field label="Day" type="date" value={edit @pickup.date} required/>
+    <Field label="Pieces collected" inputmode="numeric" value={edit @pickup.pieces} required/>
+  </div>
+
+  // Neither answer is chosen at first, since a wrong one would skew the block's rate.
+  <fieldset>
+    <legend>"Was the block left fully clean?"</legend>
+    <div class="pair">
+      <label class="choice">
+        <input
+          type="radio"
+          value="full"
+          aria-label="Yes, fully clean"
+          checked={edit @pickup.outcome}
+        />
+        <span>"Yes, fully clean" <small>"Nothing was left."</small></span>
+      </label>
+      <label class="choice">
+        <input
+          type="radio"
+          value="partial"
+          aria-label="No, only part"
+          checked={edit @pickup.outcome}
+        />
+        <span>"No, only part" <small>"It still counts."</small></span>
+      </label>
+    </div>
+  </fieldset>
+  <Field
+    label="Note (optional)"
+    value={edit @pickup.note}
+    placeholder="Mostly cups by the bus stop"
+  />
+  <small class="muted">
+    "If you went as a group, make sure that each piece is only reported once."
+  </small>
+}

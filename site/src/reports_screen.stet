@@ -1,0 +1,45 @@
+// Every report in a neighborhood. The table's search, order and page are kept in the address.
+import extra/data_table { Query }
+import ../../src/blocks
+import ../../src/report_log
+import ./neighborhood_layout { NeighborhoodLayout }
+import ./report_forms { ReportButton }
+import ./report_table { ReportTable }
+
+view ReportsScreen(
+  id: Text,
+  edit search: Text = "",
+  edit filter: Text = "",
+  edit sort: Text = "",
+  edit page: Int = 1,
+  edit page_size: Int = 25,
+) at "/n/{id}/reports" in NeighborhoodLayout {
+  live listed = await Server.blocks.list(id)
+  live found = await Server.report_log.page(id, none, Query {
+    search: @search,
+    filter: @filter,
+    sort: @sort,
+    page: @page,
+    page_size: @page_size,
+  })
+
+  <main class="flow">
+    <header>
+      <h1>"Reports"</h1>
+      if @listed.any(block => not block.is_retired) { <ReportButton id={id} listed={@listed}/> }
+    </header>
+    <ReportTable
+      id={id}
+      listed={@listed}
+      found={@found}
+      query={Query {
+        search: @search,
+        filter: @filter,
+        sort: @sort,
+        page: @page,
+        page_size: @page_size,
+      }}
+      on.query={(@search, @filter, @sort, @page, @page_size) = value.parts()}
+    />
+  </main>
+}

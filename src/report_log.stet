@@ -1,0 +1,68 @@
+// The list of a neighborhood's reports, a page at a time.
+import fields
+import text_search
+import extra/data_table { Query, ServerPage }
+import extra/text_order
+import server/backend { User }
+import ./access { Member }
+import ./account
+import ./reports { Pickup }
+import ./state { Report, State }
+
+// `corrected_by` names whoever changed the report last, unless that was its author.
+pub data Entry {
+  key id: Text,
+  pickup: Pickup,
+  block: Text,
+  author: Text,
+  corrected_by: Text?,
+  is_mine: Bool,
+  may_change: Bool,
+}
+
+pub Entry is fields.Fields
+
+// With a `block_id`, this lists just that block's reports.
+export query page(
+  user: User,
+  db: State,
+  id: Text,
+  block_id: Text?,
+  query: Query,
+) -> ServerPage<Entry> {
+  member = access.member(db, user, id)
+  saved = match block_id {
+    some(wanted) => access.reports_for(db, member, wanted)
+    none => access.reports(db, member)
+  }
+
+  var found = saved.map((report_id, report) => entry(db, member, report_id, report))
+  if query.filter_value("mine") == "yes" { found.retain(it => it.is_mine) }
+  for word in query.search_words() {
+    found.retain(it => text_search.contains("{it.block} {it.author} {it.pickup.note}", word))
+  }
+
+  order = query.order("-date")
+  match order.field {
+    "block" => text_order.sort_by(edit found, it => it.block)
+    "author" => text_order.sort_by(edit found, it => it.author)
+    "pieces" => found.sort_by(it => it.pickup.pieces)
+    else => found.sort_by(it => it.pickup.date)
+  }
+
+  if order.is_descending { found.reverse() }
+  query.page_of(found)
+}
+
+fn entry(db: State, member: Member, id: Str, report: Report) -> Entry {
+  was_corrected = report.changed_by != report.author_id
+  Entry {
+    id,
+    pickup: Pickup(report),
+    block: access.block(db, member, report.block_id).name,
+    author: account.name_of(db, report.author_id),
+    corrected_by: if was_corrected { account.name_of(db, report.changed_by) } else { none },
+    is_mine: report.author_id == member.user_id,
+    may_change: member.may_change(report),
+  }
+}

@@ -1,0 +1,129 @@
+import calls { Edit }
+import test_tabs { BrowserTab, css }
+import server/scenarios { kill, start, wait }
+import ./blocks { Elmwood, elmwood }
+import ./main { play }
+import ./reports { pickup }
+
+with scenarios, test_tabs
+
+pub fn column(tab: BrowserTab, number: Int) -> List<Text> {
+  tab.texts(css(".reports tbody td:nth-child({number})"))
+}
+
+fn fill_in(tab: BrowserTab, pieces: Str, outcome: Str) {
+  tab.click("Report a pickup")
+  tab.type("Which block?", "Mill Lane")
+  tab.type("Pieces collected", pieces)
+  tab.click(outcome)
+}
+
+test "a volunteer reports a pickup, the leader corrects it, and its author deletes it" {
+  play(() => {
+    Elmwood { id, lea, ann, bo, .. } = elmwood()
+    tab = ann.open_tab("/n/{id}/reports")
+    fill_in(tab, "1200", "Yes, fully clean")
+    tab.click("Save report")
+    expect tab.texts(css("tbody td"))[..5]
+      == ["Mar 1, 2027", "Mill Lane", "1,200", "Fully clean", "ann"]
+    expect bo.open_tab("/n/{id}/reports").count(css("tbody button")) == 0
+
+    leaders_tab = lea.open_tab("/n/{id}/reports")
+    leaders_tab.click(css("tbody button"))
+    leaders_tab.click("Correct")
+    leaders_tab.type("Pieces collected", "12")
+    leaders_tab.click("No, only part")
+    leaders_tab.click("Save changes")
+    wait(15s)
+    expect tab.texts(css("tbody td"))[2..5] == ["12", "Partial", "ann (corrected by lea)"]
+
+    // Ann may not have noticed the correction, so her first try is stopped.
+    deleting = ["Options for 12 pieces from Mill Lane", "Delete", "Delete"]
+    for step in deleting { tab.click(step) }
+    expect tab.has_text(css("body"), "this has changed since you opened it")
+    for step in deleting { tab.click(step) }
+    expect tab.is_visible("No pickups have been reported yet.")
+  })
+}
+
+test "each mistake in a report is explained" {
+  play(() => {
+    Elmwood { id, ann, .. } = elmwood()
+    tab = ann.open_tab("/n/{id}/reports")
+    fill_in(tab, "5", "No, only part")
+    mistakes = [
+      ("2027-03-02", "5", "That day hasn't come yet in this neighborhood."),
+      ("1027-03-01", "5", "Check the year, which has to be 2000 or later."),
+      ("2027-03-01", "-5", "Enter a number from 0 to 100,000."),
+      ("2027-03-01", "0", "Enter at least 1, or say that the block was fully clean."),
+    ]
+    for (day, pieces, message) in mistakes {
+      tab.type("Day", day)
+      tab.type("Pieces collected", pieces)
+      tab.click("Save report")
+      expect tab.is_visible(message)
+    }
+  })
+}
+
+test "the form doesn't guess whether the block was left clean" {
+  play(() => {
+    Elmwood { id, ann, .. } = elmwood()
+    tab = ann.open_tab("/n/{id}/reports")
+    fill_in(tab, "5", "Save report")
+    expect not tab.is_checked("Yes, fully clean") and not tab.is_checked("No, only part")
+    expect ann.send(Server.report_log.page(id, none, Query {})).total == 0
+  })
+}
+
+test "a report is saved once whatever the network does, and outlasts a restart" {
+  play(() => {
+    Elmwood { id, ann, .. } = elmwood()
+    tab = ann.open_tab("/n/{id}/reports")
+    fill_in(tab, "0", "Yes, fully clean")
+    tab.set_network(each(:lost_request(1), :lost_reply(1), :repeat(5s)))
+    tab.click("Save report")
+    wait(45s)
+    kill()
+    start([])
+    expect ann.send(Server.report_log.page(id, none, Query {})).total == 1
+    expect not tab.is_visible("Save report")
+  })
+}
+
+test "a correction doesn't overwrite one that was made while its form was open" {
+  play(() => {
+    Elmwood { id, lea, ann, mill, .. } = elmwood()
+    first = pickup(mill, "2027-02-01", 9)
+    report_id = ann.send(Server.reports.add(id, first))
+    tab = ann.open_tab("/n/{id}/reports")
+    for step in ["Options for 9 pieces from Mill Lane", "Correct"] { tab.click(step) }
+    tab.type("Pieces collected", "19")
+    _ = lea.send(Server.reports.update(id, report_id, Edit.of(first, Pickup {
+      ..first,
+      pieces: 90,
+    })))
+
+    tab.click("Save changes")
+    expect tab.has_text(css("dialog"), "while you were editing")
+    expect ann.send(Server.report_log.page(id, none, Query {})).rows[0].pickup.pieces == 90
+  })
+}
+
+test "the newest day comes first, and the list can be sorted, searched and narrowed" {
+  play(() => {
+    Elmwood { id, ann, bo, market, mill, .. } = elmwood()
+    _ = ann.send(Server.reports.add(id, pickup(market, "2027-02-10", 100)))
+    _ = bo.send(Server.reports.add(id, pickup(mill, "2027-02-20", 30)))
+    _ = ann.send(Server.reports.add(id, pickup(mill, "2027-02-01", 7)))
+    tab = ann.open_tab("/n/{id}/reports")
+    expect column(tab, 3) == ["30", "100", "7"]
+    tab.click("Pieces")
+    expect column(tab, 3) == ["7", "30", "100"]
+    tab.click("Only mine")
+    expect column(tab, 3) == ["7", "100"]
+    tab.type("Search reports", "mill")
+    wait(1s)
+    expect column(tab, 3) == ["7"]
+  })
+}
