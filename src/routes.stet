@@ -5,6 +5,7 @@ import ./account
 import ./account_mail
 import ./blocks
 import ./crew
+import ./litter
 import ./neighborhoods
 import ./people
 import ./report_log
@@ -24,6 +25,7 @@ pub fn add(edit router: backend.Router) {
   account.add_routes(edit router)
   blocks.add_routes(edit router)
   crew.add_routes(edit router)
+  litter.add_routes(edit router)
   neighborhoods.add_routes(edit router)
   people.add_routes(edit router)
   report_log.add_routes(edit router)
