@@ -1,6 +1,9 @@
+import test_tabs { css }
 import server/scenarios { wait }
+import ./account { joined }
 import ./blocks { Elmwood, elmwood }
 import ./main { play }
+import ./neighborhoods { start_elmwood }
 import ./reports { pickup }
 
 with scenarios
@@ -36,5 +39,84 @@ test "the estimates grow by each block's rate as the days pass" {
     expect ann.send(Server.litter.overview(id)).blocks.map(it => it.reading.lying) == [80, 150]
     wait(48h)
     expect ann.send(Server.litter.overview(id)).blocks.map(it => it.reading.lying) == [104, 153]
+  })
+}
+
+// ## The overview
+
+test "a fast block stands apart from a neglected one" with test_tabs {
+  play(() => {
+    Elmwood { id, ann, .. } = littered_elmwood()
+    tab = ann.open_tab("/n/{id}")
+    expect tab.texts(css("h1")) == ["About 230 pieces are lying out there"]
+    expect tab.texts(css("hgroup p")) == ["Monday, March 1, 2027 · 13.5 more land each day"]
+    expect tab.texts(css(".block h2")) == ["Mill Lane", "Market St"]
+    expect tab.texts(css(".block .badge")) == ["Long neglected", "Litters fast"]
+    expect tab.texts(css(".block dd")) == ["150", "1.5", "100", "80", "12", "8"]
+
+    tab.click("Fastest")
+    expect tab.texts(css(".block h2")) == ["Market St", "Mill Lane"]
+    tab.click("Longest wait")
+    expect tab.texts(css(".block h2")) == ["Mill Lane", "Market St"]
+    tab.click("Name")
+    expect tab.texts(css(".block h2")) == ["Market St", "Mill Lane"]
+  })
+}
+
+test "the small charts share one scale, which leaves out the first hauls" with test_tabs {
+  play(() => {
+    Elmwood { id, ann, .. } = littered_elmwood()
+    tab = ann.open_tab("/n/{id}")
+    expect tab.texts(css(".levels span")) == ["0", "100", "200", "0", "100", "200"]
+
+    // A point is the days from the left edge, which is 150 days ago, and the pieces below the top.
+    expect tab.attribute(css(".block:first-child .measured polyline"), "points")
+      == "30,200 50,170 50,200"
+    expect tab.attribute(css(".block:first-child .estimated polyline"), "points") == "50,200 150,50"
+  })
+}
+
+test "an open overview follows others' reports, the date, and a block's retirement" with test_tabs {
+  play(() => {
+    Elmwood { id, lea, ann, bo, mill, .. } = littered_elmwood()
+    wait(14h)
+    tab = ann.open_tab("/n/{id}")
+    _ = bo.send(Server.reports.add(id, pickup(mill, "2027-03-01", 210)))
+    wait(15s)
+    expect tab.texts(css(".block dd")) == ["80", "12", "8", "0", "2", "0"]
+    wait(75m)
+    expect tab.texts(css(".block dd")) == ["92", "12", "9", "2", "2", "1"]
+
+    lea.send(Server.blocks.set_retired(id, mill, true))
+    wait(15s)
+    expect tab.texts(css("h1")) == ["About 92 pieces are lying out there"]
+    expect tab.texts(css(".block h2")) == ["Market St"] and not tab.is_visible("Litters fast")
+  })
+}
+
+test "a block that has no rate says what it needs, and isn't in the total" with test_tabs {
+  play(() => {
+    Elmwood { id, lea, .. } = littered_elmwood()
+    lea.send(Server.blocks.add(id, "Ash St\nBay St"))
+    bay = copy lea.send(Server.blocks.list(id))[3].id
+    _ = lea.send(Server.reports.add(id, pickup(bay, "2027-02-26", 999)))
+    tab = lea.open_tab("/n/{id}")
+    expect tab.texts(css("h1")) == ["About 230 pieces are lying out there"]
+    expect tab.has_text(css("hgroup p"), "Not counting 2 blocks with no rate yet")
+    expect tab.texts(css(".block dd"))[6..] == ["–", "–", "–", "–", "–", "3"]
+    expect tab.texts(css(".block .waiting")) == [
+      "A first full cleaning will start the clock.",
+      "The clock is running. The next full cleaning gives a rate.",
+    ]
+  })
+}
+
+test "a new neighborhood asks its leader for blocks" with test_tabs {
+  play(() => {
+    lea = joined("lea")
+    tab = lea.open_tab("/n/{start_elmwood(lea)}")
+    expect not tab.is_visible("Report a pickup")
+    tab.click("List the blocks")
+    expect tab.is_visible("Add blocks")
   })
 }

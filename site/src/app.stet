@@ -8,6 +8,7 @@ import ./crew_screen
 import ./home_screen
 import ./join_screen
 import ./manage_screen
+import ./overview_screen
 import ./people_screen
 import ./reports_screen
 import ./reset_screens

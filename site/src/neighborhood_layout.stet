@@ -13,11 +13,23 @@ pub view NeighborhoodLayout(id: Text, children: view()) at "/n/{id}" in Layout {
   // Shows what the rest of the crew does meanwhile.
   task live { await Server.follow_changes() }
 
+  // The estimates also move at midnight, when nobody has saved anything.
+  task follow_the_date {
+    loop {
+      await sleep(10m)
+      Server.refresh()
+    }
+  }
+
   <title>{@place.settings.name}</title>
   <div class="shell">
     <header>
       <Brand name={@place.settings.name}/>
       <nav>
+        <a href="/n/{id}" aria-current={if @section == "blocks" { "page" }}>
+          <Icon name={icons.map}/>
+          "Blocks"
+        </a>
         <a href="/n/{id}/reports" aria-current={if @section == "reports" { "page" }}>
           <Icon name={icons.clipboard_list}/>
           "Reports"

@@ -1,0 +1,13 @@
+.block { position: relative; display: grid; grid-template-rows: 1fr auto auto; align-items: start; gap: 0.7rem }
+.block:has(:global(a:hover)) { border-color: var(--primary) }
+h2 { margin-inline-end: auto; font-size: 1.05rem; overflow-wrap: anywhere }
+
+/* A link in the title covers the whole card. */
+h2 :global(a) { color: inherit; text-decoration: none }
+h2 :global(a::after) { content: ""; position: absolute; inset: 0; z-index: 1 }
+
+.figures { display: grid; grid-template-columns: repeat(3, auto); gap: 0.5rem; max-width: 30rem; margin: 0 }
+.figures div { display: flex; flex-direction: column-reverse; justify-content: flex-end }
+dt { color: var(--muted-foreground); font-size: 0.78rem; font-weight: 400 }
+dd { margin: 0; font-size: 1.65rem; font-weight: 650; line-height: 1.2; font-variant-numeric: tabular-nums }
+.littered { color: var(--litter) }

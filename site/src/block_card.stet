@@ -1,0 +1,44 @@
+// A block at a glance: its three figures and its chart.
+import icons { Icon }
+import ../../share/readings { Reading }
+import ./chart { Chart }
+import ./chart_scale { Scale }
+import ./wording
+
+// The children are the card's title.
+pub view BlockCard(reading: Reading, typical_rate: F64?, scale: Scale, children: view()) {
+  <article class="card block">
+    <div class="row">
+      <h2>children()</h2>
+      <Badges reading={reading} typical_rate={typical_rate}/>
+    </div>
+    <Figures reading={reading}/>
+    <Chart reading={reading} scale={scale}/>
+  </article>
+}
+
+pub view Badges(reading: Reading, typical_rate: F64?) {
+  if reading.is_fast(typical_rate) {
+    <span class="badge danger"><Icon name={icons.trending_up}/>"Litters fast"</span>
+  }
+  if reading.is_neglected() {
+    <span class="badge warning"><Icon name={icons.hourglass}/>"Long neglected"</span>
+  }
+}
+
+pub view Figures(reading: Reading) {
+  <dl class="figures">
+    <div>
+      <dt>"lying there today"</dt>
+      <dd class.littered={(reading.lying else 0) > 0}>{reading.lying?.with_commas() else "–"}</dd>
+    </div>
+    <div>
+      <dt>"pieces a day"</dt>
+      <dd>{reading.rate.map(rate => wording.rate(rate.per_day())) else "–"}</dd>
+    </div>
+    <div>
+      <dt>"days since clean"</dt>
+      <dd>{reading.days_since_clean()?.with_commas() else "–"}</dd>
+    </div>
+  </dl>
+}

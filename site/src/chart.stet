@@ -1,0 +1,97 @@
+// A block's sawtooth chart. The lines are an SVG that stretches to fit, and the labels and dots are
+// placed over it, so that they keep their size on any screen.
+import ../../share/readings { Reading }
+import ../../share/sawtooth { Point, Tooth }
+import ./chart_scale { Scale }
+import ./wording
+
+pub view Chart(reading: Reading, scale: Scale, is_large: Bool = false) {
+  live lines = chart_scale.measured_and_estimated(reading)
+  live teeth = reading.teeth.filter(tooth => scale.first_day() <= tooth.haul.day <= scale.today)
+
+  <div class="chart" class.large={is_large} role="img" aria-label={summary(reading)}>
+    <div class="levels">
+      for level in [0, scale.top / 2, scale.top] {
+        <span style.bottom="{scale.up(level)}%">{level.with_commas()}</span>
+      }
+    </div>
+    <div class="plot">
+      <svg viewBox="0 0 {scale.days} {scale.top}" preserveAspectRatio="none">
+        <g class="measured"><Area points={@lines.0} scale={scale}/></g>
+        <g class="estimated"><Area points={@lines.1} scale={scale}/></g>
+      </svg>
+      for tooth in @teeth key tooth.haul.day {
+        <Marker tooth={tooth} starts_clock={tooth.haul.day == clock_start(reading)} scale={scale}/>
+      }
+      if reading.lying is some(pieces) {
+        <i
+          class="dot today"
+          style.left="100%"
+          style.bottom="{scale.up(pieces)}%"
+          data-tip="Today: about {wording.pieces(pieces)}"
+        ></i>
+      } else {
+        <p class="waiting">{summary(reading)}</p>
+      }
+    </div>
+    <div class="days">
+      for day in scale.labeled_days(4) {
+        <span style.left="{scale.across(day)}%">
+          if day == scale.today {
+            "Today"
+          } else {
+            "{wording.day(day, if scale.days > 365 { :short } else { :month_and_day })}"
+          }
+        </span>
+      }
+    </div>
+  </div>
+}
+
+view Area(points: List<Point>, scale: Scale) {
+  if points.first() is some(first) and points.last() is some(last) {
+    floor = [Point { day: last.day, pieces: 0 }, Point { day: first.day, pieces: 0 }]
+    <polygon points="{scale.svg_points(points)} {scale.svg_points(floor)}"/>
+    <polyline points={scale.svg_points(points)}/>
+  }
+}
+
+// A haul that isn't on the line is drawn as a stem, since nobody knows how it built up.
+view Marker(tooth: Tooth, starts_clock: Bool, scale: Scale) {
+  live is_on_line = tooth.left is not none and not starts_clock
+  live across = scale.across(tooth.haul.day)
+  live up = scale.up((tooth.left else 0) + tooth.haul.pieces)
+  live outcome: Str = if starts_clock {
+    "started the clock"
+  } else if tooth.haul.is_full {
+    "left fully clean"
+  } else {
+    "partial pickup"
+  }
+
+  if not @is_on_line {
+    <i class="stem" style.left="{@across}%" style.height="{@up}%"></i>
+  }
+  <i
+    class="dot haul"
+    class.partial={not tooth.haul.is_full}
+    class.uncounted={not @is_on_line}
+    style.left="{@across}%"
+    style.bottom="{@up}%"
+    data-tip="{wording.day(tooth.haul.day)}: {wording.pieces(tooth.haul.pieces)}, {@outcome}"
+  ></i>
+}
+
+fn clock_start(reading: Reading) -> Int? {
+  if reading.rate is some(rate) { rate.from } else { reading.cleaned_on }
+}
+
+fn summary(reading: Reading) -> Text {
+  if reading.rate is some(rate) and reading.lying is some(pieces) {
+    "Litter climbs by {wording.rate(rate.per_day())} a day, to about {wording.pieces(pieces)} today."
+  } else if reading.cleaned_on is none {
+    "A first full cleaning will start the clock."
+  } else {
+    "The clock is running. The next full cleaning gives a rate."
+  }
+}
