@@ -120,3 +120,62 @@ test "a new neighborhood asks its leader for blocks" with test_tabs {
     expect tab.is_visible("Add blocks")
   })
 }
+
+// ## One block
+
+test "a block's screen shows how its rate and its estimate are worked out" with test_tabs {
+  play(() => {
+    Elmwood { id, ann, market, .. } = littered_elmwood()
+    tab = ann.open_tab("/n/{id}")
+    tab.click("Market St")
+    expect tab.texts(css(".figures dd")) == ["80", "12", "8"] and tab.is_visible("Litters fast")
+    expect tab.texts(css(".working strong"))
+      == ["240 pieces ÷ 20 days = 12 a day", "12 a day × 8 days ≈ 96 pieces"]
+    expect tab.has_text(
+      css(".working"),
+      "Partial pickups have taken 16 since, which leaves about 80.",
+    )
+    expect tab.texts(css(".stretches td")) == [
+      "Feb 11 – Feb 21, 2027", "150", "10", "15",
+      "Feb 1 – Feb 11, 2027", "90", "10", "9",
+    ]
+    expect tab.count(css(".reports tbody tr")) == 7
+
+    tab.click("Report a pickup")
+    expect tab.value("Which block?") == market
+  })
+}
+
+test "a block's chart drops by each haul, and ends at today's estimate" with test_tabs {
+  play(() => {
+    Elmwood { id, ann, market, .. } = littered_elmwood()
+    tab = ann.open_tab("/n/{id}/blocks/{market}")
+    tab.click("30 days")
+    expect tab.texts(css(".days span")) == ["Feb 1", "Feb 15", "Today"]
+
+    // The left edge is January 30, and the top is 200 pieces.
+    expect tab.attribute(css(".measured polyline"), "points")
+      == "2,200 6,164 6,184 12,130 12,200 22,50 22,200"
+    expect tab.attribute(css(".estimated polyline"), "points") == "22,200 26,152 26,168 30,120"
+    expect tab.attribute(css(".plot .uncounted:not(.partial)"), "data-tip")
+      == "Feb 1, 2027: 700 pieces, started the clock"
+  })
+}
+
+test "deleting the first full cleaning makes the next one start the clock" with test_tabs {
+  play(() => {
+    Elmwood { id, lea, market, .. } = littered_elmwood()
+    tab = lea.open_tab("/n/{id}/blocks/{market}")
+    for step in ["Options for 700 pieces from Market St", "Delete", "Delete"] { tab.click(step) }
+    expect tab.texts(css(".figures dd")) == ["104", "15", "8"]
+  })
+}
+
+test "a block's screen works before it has any reports" with test_tabs {
+  play(() => {
+    Elmwood { id, ann, market, .. } = elmwood()
+    tab = ann.open_tab("/n/{id}/blocks/{market}?period=everything")
+    expect tab.is_visible("A first full cleaning will start the clock.")
+    expect tab.is_visible("No pickups have been reported yet.")
+  })
+}

@@ -56,3 +56,7 @@ polyline {
   font-size: 0.82rem;
   text-align: center;
 }
+
+.legend { --gap: 0.3rem 1.2rem; margin: 0; padding: 0; color: var(--muted-foreground); font-size: 0.8rem }
+.legend li { display: flex; align-items: center; gap: 0.4rem }
+.dashes { width: 1.2rem; border-top: 2px dashed }

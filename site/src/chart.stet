@@ -48,6 +48,15 @@ pub view Chart(reading: Reading, scale: Scale, is_large: Bool = false) {
   </div>
 }
 
+pub view Legend() {
+  <ul class="row legend">
+    <li><i class="dot haul"></i>"Full cleaning"</li>
+    <li><i class="dot haul partial"></i>"Partial pickup"</li>
+    <li><i class="dot uncounted"></i>"Not in a rate"</li>
+    <li><i class="dashes estimated"></i>"Estimate"</li>
+  </ul>
+}
+
 view Area(points: List<Point>, scale: Scale) {
   if points.first() is some(first) and points.last() is some(last) {
     floor = [Point { day: last.day, pieces: 0 }, Point { day: first.day, pieces: 0 }]

@@ -1,0 +1,110 @@
+// One block: its chart, how its figures are worked out, and its reports.
+import extra/data_table { Query }
+import ../../share/readings { Reading }
+import ../../src/blocks
+import ../../src/litter
+import ../../src/report_log
+import ./block_card { Badges, Figures }
+import ./chart { Chart, Legend }
+import ./chart_scale { Scale }
+import ./neighborhood_layout { NeighborhoodLayout }
+import ./report_forms { ReportButton }
+import ./report_table { ReportTable }
+import ./working { StretchTable, Working }
+
+table Period | label: Str | days: Int? {
+  month      | "30 days"  | 30
+  half_year  | "6 months" | 183
+  everything | "All"      | none
+}
+
+view BlockScreen(
+  id: Text,
+  block_id: Text,
+  edit period: Period = :half_year,
+  edit search: Text = "",
+  edit filter: Text = "",
+  edit sort: Text = "",
+  edit page: Int = 1,
+  edit page_size: Int = 10,
+) at "/n/{id}/blocks/{block_id}" in NeighborhoodLayout {
+  live record = await Server.litter.record(id, block_id)
+  live listed = await Server.blocks.list(id)
+  live found = await Server.report_log.page(id, block_id, Query {
+    search: @search,
+    filter: @filter,
+    sort: @sort,
+    page: @page,
+    page_size: @page_size,
+  })
+
+  live details = @record.block.details
+
+  <title>{@details.name}</title>
+  <main class="flow">
+    <header>
+      <hgroup>
+        <h1>{@details.name}</h1>
+        if not @details.note.is_blank() { <p>{@details.note}</p> }
+      </hgroup>
+      if @record.block.is_retired {
+        <span class="badge">"Retired"</span>
+      } else {
+        <Badges reading={@record.reading} typical_rate={@record.typical_rate}/>
+        <ReportButton id={id} listed={@listed} block_id={block_id}/>
+      }
+    </header>
+    <ChartCard reading={@record.reading} period={edit @period}/>
+    if @record.reading.rate is some(rate) {
+      <div class="columns">
+        <Working reading={@record.reading} rate={rate} typical_rate={@record.typical_rate}/>
+        <StretchTable stretches={@record.stretches}/>
+      </div>
+    }
+    <section>
+      <h2>"Reports for this block"</h2>
+      <ReportTable
+        id={id}
+        listed={@listed}
+        found={@found}
+        query={Query {
+          search: @search,
+          filter: @filter,
+          sort: @sort,
+          page: @page,
+          page_size: @page_size,
+        }}
+        shows_block={false}
+        on.query={(@search, @filter, @sort, @page, @page_size) = value.parts()}
+      />
+    </section>
+  </main>
+}
+
+view ChartCard(reading: Reading, edit period: Period) {
+  <div class="card stack">
+    <Figures reading={reading}/>
+    <Chart
+      reading={reading}
+      scale={Scale([reading], reading.today, days_shown(reading, @period))}
+      is_large
+    />
+    <div class="row">
+      <Legend/>
+      <div class="segmented end" role="group" aria-label="Period">
+        for choice in Period.all {
+          <button aria-pressed={choice == @period} on.click={@period = choice}>
+            {choice.label}
+          </button>
+        }
+      </div>
+    </div>
+  </div>
+}
+
+// A chart goes back a month at least, and otherwise no more than a week before the first haul.
+fn days_shown(reading: Reading, period: Period) -> Int {
+  first_day = reading.teeth.first()?.haul.day else reading.today
+  whole = max(30, reading.today - first_day + 7)
+  min(whole, period.days else whole)
+}

@@ -1,0 +1,83 @@
+// Shows the sums behind a block's rate and estimate, so that anyone can check them.
+import fields
+import time { DayNumber }
+import extra/data_table
+import ../../share/estimates
+import ../../share/rates { Stretch }
+import ../../share/readings { Reading }
+import ./wording
+
+pub view Working(reading: Reading, rate: Stretch, typical_rate: F64?) {
+  live per_day = wording.rate(rate.per_day())
+  live days = reading.days_since_clean() else 0
+  live fallen = estimates.nearest_whole(rate.pieces * @days, rate.days())
+  live taken = reading.teeth.filter(it => it.haul.day > rate.to).sum(it => it.haul.pieces)
+
+  <section class="working">
+    <h2>"How it's worked out"</h2>
+    <p>
+      <strong>
+        "{wording.pieces(rate.pieces)} ÷ {wording.days(rate.days())} = {@per_day} a day"
+      </strong>
+      "That's everything collected after the clock started on {wording.day(rate.from)}, through the full cleaning on {wording.day(rate.to)}."
+      if typical_rate is some(typical) {
+        " A typical block here gets {wording.rate(typical)} a day."
+      }
+    </p>
+    <p>
+      <strong>"{@per_day} a day × {wording.days(@days)} ≈ {wording.pieces(@fallen)}"</strong>
+      "That's what should have landed since the block was last fully clean."
+      if @taken > 0 and reading.lying is some(lying) {
+        " Partial pickups have taken {@taken.with_commas()} since, which leaves about {lying.with_commas()}."
+        if lying > @fallen - @taken {
+          " One found more than expected, so the count began again from zero."
+        }
+      }
+    </p>
+  </section>
+}
+
+data StretchRow { from: DayNumber, to: DayNumber, pieces: Int, days: Int, per_day: F64 }
+
+StretchRow is fields.Fields
+
+pub view StretchTable(stretches: List<Stretch>) {
+  var query = data_table.Query { page_size: 10 }
+  live rows = stretches.map(it => StretchRow {
+    from: it.from,
+    to: it.to,
+    pieces: it.pieces,
+    days: it.days(),
+    per_day: it.per_day(),
+  })
+
+  live columns = [
+    data_table.column("to", "Stretch"),
+    data_table.column("pieces", "Collected", numeric: true),
+    data_table.column("days", "Days", numeric: true),
+    data_table.column("per_day", "A day", numeric: true),
+  ]
+  live table = data_table.table(
+    @rows,
+    row => "{row.to}",
+    @columns,
+    @query,
+    default_sort: "-to",
+    on.query: @query = value,
+  )
+
+  <section class="wide stretches">
+    <h2>"From one full cleaning to the next"</h2>
+    <data_table.Table table={@table} label="Stretches between full cleanings" cards={false}>
+      view cell(row, field) {
+        match field {
+          "to" => "{wording.day(row.from, if row.days < 365 { :month_and_day } else { :medium })} – {wording.day(row.to)}"
+          "pieces" => "{row.pieces.with_commas()}"
+          "days" => "{row.days.with_commas()}"
+          else => <b>{wording.rate(row.per_day)}</b>
+        }
+      }
+    </data_table.Table>
+    if stretches.size > 10 { <data_table.Footer table={@table}/> }
+  </section>
+}
