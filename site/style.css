@@ -22,6 +22,7 @@
 }
 
 .brand span { overflow: hidden; text-overflow: ellipsis; white-space: nowrap }
+.narrow form { max-width: none }
 .form-dialog { width: 30rem }
 
 .sign-in { width: 100%; max-width: 24rem; margin-inline: auto }

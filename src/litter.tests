@@ -152,6 +152,7 @@ test "a block's chart drops by each haul, and ends at today's estimate" with tes
     tab = ann.open_tab("/n/{id}/blocks/{market}")
     tab.click("30 days")
     expect tab.texts(css(".days span")) == ["Feb 1", "Feb 15", "Today"]
+    expect tab.texts(css(".off-scale")) == ["↑ 700"]
 
     // The left edge is January 30, and the top is 200 pieces.
     expect tab.attribute(css(".measured polyline"), "points")

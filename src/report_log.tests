@@ -127,3 +127,21 @@ test "the newest day comes first, and the list can be sorted, searched and narro
     expect column(tab, 3) == ["7"]
   })
 }
+
+test "a correction can be finished after newer reports have pushed its row to the next page" {
+  play(() => {
+    Elmwood { id, ann, bo, mill, .. } = elmwood()
+    _ = ann.send(Server.reports.add(id, pickup(mill, "2027-02-01", 9)))
+    tab = ann.open_tab("/n/{id}/reports")
+    for step in ["Options for 9 pieces from Mill Lane", "Correct"] { tab.click(step) }
+    tab.type("Pieces collected", "19")
+    for _ in 0..25 {
+      _ = bo.send(Server.reports.add(id, pickup(mill, "2027-02-02", 1)))
+    }
+
+    wait(15s)
+    tab.click("Save changes")
+    tab.click("Next page")
+    expect column(tab, 3) == ["19"]
+  })
+}

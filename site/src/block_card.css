@@ -1,4 +1,4 @@
-.block { position: relative; display: grid; grid-template-rows: 1fr auto auto; align-items: start; gap: 0.7rem }
+.block { position: relative; display: grid; grid-template-rows: 1fr auto auto; align-items: start; gap: 0.4rem }
 .block:has(:global(a:hover)) { border-color: var(--primary) }
 h2 { margin-inline-end: auto; font-size: 1.05rem; overflow-wrap: anywhere }
 

@@ -1,7 +1,7 @@
 .chart {
   display: grid;
   grid-template: 6rem 1.4rem / 2.2rem 1fr;
-  padding: 0.5rem 0.3rem 0 0;
+  padding: 0.9rem 0.3rem 0 0;
   color: var(--muted-foreground);
   font-size: 0.72rem;
 }
@@ -44,6 +44,8 @@ polyline {
 
 .chart:not(.large) .haul { display: none }
 .stem { position: absolute; bottom: 0; border-left: 2px dotted; translate: -50%; opacity: 0.55 }
+.off-scale { position: absolute; bottom: 100%; translate: -50%; white-space: nowrap }
+.large .off-scale { margin-bottom: 0.3rem }
 
 .waiting {
   position: absolute;

@@ -89,6 +89,9 @@ view Marker(tooth: Tooth, starts_clock: Bool, scale: Scale) {
     style.bottom="{@up}%"
     data-tip="{wording.day(tooth.haul.day)}: {wording.pieces(tooth.haul.pieces)}, {@outcome}"
   ></i>
+  if tooth.haul.pieces > scale.top {
+    <span class="off-scale" style.left="{@across}%">"↑ {tooth.haul.pieces.with_commas()}"</span>
+  }
 }
 
 fn clock_start(reading: Reading) -> Int? {

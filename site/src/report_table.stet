@@ -9,6 +9,7 @@ import ../../src/blocks { ListedBlock }
 import ../../src/report_log { Entry }
 import ../../src/reports
 import ./report_forms { ReportEditor }
+import ./wording
 
 // `found` is the server's answer to `query`, or to the one before while that's on its way.
 pub view ReportTable(
@@ -19,6 +20,7 @@ pub view ReportTable(
   shows_block: Bool = true,
   on.query: Query,
 ) {
+  var correcting: Entry? = none
   live columns = [
     data_table.column("date", "Date"),
     data_table.column("block", "Block", hidden: not shows_block),
@@ -60,20 +62,26 @@ pub view ReportTable(
     <data_table.Table table={@table} label="Reported pickups" empty={@empty}>
       view cell(entry, field) {
         if field != "actions" {
-          <Cell entry={entry} field={field}/>
+          <Cell id={id} entry={entry} field={field}/>
         } else if entry.may_change {
-          <ReportMenu id={id} listed={listed} entry={entry} key={entry.id}/>
+          <ReportMenu id={id} entry={entry} key={entry.id} on.correct={@correcting = entry}/>
         }
       }
     </data_table.Table>
-    <data_table.Footer table={@table}/>
+    if found.total > 0 { <data_table.Footer table={@table}/> }
   </div>
+
+  // The form stays open even if other people's reports push its row off this page.
+  if @correcting is some(opened) {
+    latest = found.rows.first_where(entry => entry.id == opened.id) else opened
+    <ReportEditor id={id} listed={listed} entry={latest} on.close={@correcting = none}/>
+  }
 }
 
-view Cell(entry: Entry, field: Str) {
+view Cell(id: Text, entry: Entry, field: Str) {
   match field {
     "date" => "{locale.date(entry.pickup.date)}"
-    "block" => "{entry.block}"
+    "block" => <a href="/n/{id}/blocks/{entry.pickup.block_id}">{entry.block}</a>
     "pieces" => "{entry.pickup.pieces.with_commas()}"
     "outcome" if entry.pickup.outcome is :full => <span class="badge success">"Fully clean"</span>
     "outcome" => <span class="badge">"Partial"</span>
@@ -81,14 +89,15 @@ view Cell(entry: Entry, field: Str) {
       {entry.author}
       if entry.corrected_by is some(name) { <small class="muted">" (corrected by {name})"</small> }
     </span>
-    else => <span class="muted note">{entry.pickup.note}</span>
+    else => <span class="muted note" class.blank={entry.pickup.note.is_blank()}>
+      {entry.pickup.note}
+    </span>
   }
 }
 
-view ReportMenu(id: Text, listed: List<ListedBlock>, entry: Entry) {
+view ReportMenu(id: Text, entry: Entry, on.correct) {
   live decision = calls.deciding_on(entry.pickup)
-  live summary = "{entry.pickup.pieces.with_noun("piece", "pieces")} from {entry.block}"
-  var is_editing = false
+  live summary = "{wording.pieces(entry.pickup.pieces)} from {entry.block}"
 
   fn delete() {
     detail = "{entry.author} reported {@summary}. The block's rate will be worked out without it."
@@ -104,10 +113,7 @@ view ReportMenu(id: Text, listed: List<ListedBlock>, entry: Entry) {
 
   <menus.Menu class="ghost icon small" aria-label="Options for {@summary}">
     view label() { <Icon name={icons.ellipsis}/> }
-    <menus.MenuItem on.click={@is_editing = true}>"Correct"</menus.MenuItem>
+    <menus.MenuItem on.click={on.correct()}>"Correct"</menus.MenuItem>
     <menus.MenuItem on.click={await delete()}>"Delete"</menus.MenuItem>
   </menus.Menu>
-  if @is_editing {
-    <ReportEditor id={id} listed={listed} entry={entry} on.close={@is_editing = false}/>
-  }
 }

@@ -1,6 +1,6 @@
 // Shows the sums behind a block's rate and estimate, so that anyone can check them.
 import fields
-import time { DayNumber }
+import time { Date }
 import extra/data_table
 import ../../share/estimates
 import ../../share/rates { Stretch }
@@ -37,15 +37,15 @@ pub view Working(reading: Reading, rate: Stretch, typical_rate: F64?) {
   </section>
 }
 
-data StretchRow { from: DayNumber, to: DayNumber, pieces: Int, days: Int, per_day: F64 }
+data StretchRow { label: Text, to: Date, pieces: Int, days: Int, per_day: F64 }
 
 StretchRow is fields.Fields
 
 pub view StretchTable(stretches: List<Stretch>) {
   var query = data_table.Query { page_size: 10 }
   live rows = stretches.map(it => StretchRow {
-    from: it.from,
-    to: it.to,
+    label: dates_of(it),
+    to: Date.from_day_number(it.to),
     pieces: it.pieces,
     days: it.days(),
     per_day: it.per_day(),
@@ -53,7 +53,7 @@ pub view StretchTable(stretches: List<Stretch>) {
 
   live columns = [
     data_table.column("to", "Stretch"),
-    data_table.column("pieces", "Collected", numeric: true),
+    data_table.column("pieces", "Pieces", numeric: true),
     data_table.column("days", "Days", numeric: true),
     data_table.column("per_day", "A day", numeric: true),
   ]
@@ -66,12 +66,12 @@ pub view StretchTable(stretches: List<Stretch>) {
     on.query: @query = value,
   )
 
-  <section class="wide stretches">
+  <section class="stretches">
     <h2>"From one full cleaning to the next"</h2>
     <data_table.Table table={@table} label="Stretches between full cleanings" cards={false}>
       view cell(row, field) {
         match field {
-          "to" => "{wording.day(row.from, if row.days < 365 { :month_and_day } else { :medium })} – {wording.day(row.to)}"
+          "to" => <span class="dates">{row.label}</span>
           "pieces" => "{row.pieces.with_commas()}"
           "days" => "{row.days.with_commas()}"
           else => <b>{wording.rate(row.per_day)}</b>
@@ -80,4 +80,11 @@ pub view StretchTable(stretches: List<Stretch>) {
     </data_table.Table>
     if stretches.size > 10 { <data_table.Footer table={@table}/> }
   </section>
+}
+
+// The year is only written once if both ends have the same one.
+fn dates_of(stretch: Stretch) -> Text {
+  is_one_year = Date.from_day_number(stretch.from).year == Date.from_day_number(stretch.to).year
+  start = wording.day(stretch.from, if is_one_year { :month_and_day } else { :medium })
+  "{start} – {wording.day(stretch.to)}"
 }

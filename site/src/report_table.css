@@ -1,0 +1,8 @@
+.note, a { white-space: normal; overflow-wrap: anywhere }
+a { display: inline-block; min-width: 10rem; color: inherit; font-weight: 500; text-decoration: none }
+a:hover { text-decoration: underline }
+
+/* On a phone each row is a card, where a blank note would leave a label with nothing after it. */
+@media (width < 40rem) {
+  .reports :global(td:has(.blank)) { display: none }
+}
