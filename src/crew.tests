@@ -82,6 +82,7 @@ test "a visitor follows the leader's link, makes an account, joins, and leaves" 
     expect leaders_tab.value("Invitation link").ends_with(path)
 
     tab = open_tab(path, browser: "phone")
+    expect tab.has_text(css(".alert"), "You're invited")
     join_by_form(tab, "ann")
     tab.click("Join the crew")
     expect tab.address() == "/n/{id}"

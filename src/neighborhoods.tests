@@ -10,6 +10,14 @@ pub fn start_elmwood(leader: TestClient, zone: Str = "UTC") -> Text {
   leader.send(Server.neighborhoods.start(Settings { name: "Elmwood", zone }))
 }
 
+test "a visitor is shown how a fast block differs from a neglected one" with scenarios, test_tabs {
+  play(() => {
+    tab = open_tab("/")
+    expect tab.texts(css(".block .badge")) == ["Litters fast", "Long neglected"]
+    expect tab.texts(css(".block dd")) == ["120", "12", "10", "120", "1.5", "80"]
+  })
+}
+
 test "a newcomer starts a neighborhood, and leads it" with scenarios, test_tabs {
   play(() => {
     tab = open_tab("/")
