@@ -21,11 +21,13 @@
   stroke-linejoin: round;
 }
 
+.shell > header > .brand { margin-inline-start: 0 }
 .brand span { overflow: hidden; text-overflow: ellipsis; white-space: nowrap }
 .narrow form { max-width: none }
 .form-dialog { width: 30rem }
 
 .sign-in { width: 100%; max-width: 24rem; margin-inline: auto }
+.sign-in button { width: 100% }
 .signed-out { visibility: hidden }
 .sign-in-again { width: 26rem; border: 0; background: none; box-shadow: none }
 .sign-in-again[open] { display: grid; gap: 1rem }
