@@ -6,24 +6,38 @@ import ./access
 import ./account
 import ./state { Invitation, Membership, State }
 
-pub data Volunteer { key id: Text, name: Text, is_leader: Bool, is_me: Bool }
+pub data Tally { pickups: Int = 0, pieces: Int = 0 }
+pub data Volunteer { key id: Text, name: Text, is_leader: Bool, is_me: Bool, tally: Tally }
 
-// Only the leader gets the invitation's code.
-pub data Crew { people: List<Volunteer>, invitation_code: Text? }
+// `total` includes the people who have left. Only the leader gets the invitation's code.
+pub data Crew { people: List<Volunteer>, total: Tally, invitation_code: Text? }
 
 // All that someone learns from an invitation before they accept it.
 pub data Welcome { neighborhood: Text, leader: Text, has_joined: Bool }
 
 export query list(user: User, db: State, id: Text) -> Crew {
   member = access.member(db, user, id)
-  people = access.crew_ids(db, member).map(person_id => Volunteer {
+  var total = Tally {}, by_author = Map<Text, Tally>()
+  for _, report in access.reports(db, member) {
+    total.count(report.pieces)
+    by_author.get_or_insert(report.author_id, Tally {}).count(report.pieces)
+  }
+
+  var people = access.crew_ids(db, member).map(person_id => Volunteer {
     id: person_id,
     name: account.name_of(db, person_id),
     is_leader: person_id == member.neighborhood.leader_id,
     is_me: person_id == user.id,
+    tally: by_author.get(person_id) else Tally {},
   })
 
-  Crew { people, invitation_code: access.invitation_code(db, member) }
+  people.sort_by(person => -person.tally.pieces)
+  Crew { people, total, invitation_code: access.invitation_code(db, member) }
+}
+
+fn Tally.count(edit self, pieces: Int) {
+  @pickups += 1
+  @pieces += pieces
 }
 
 export query welcome(user: User, db: State, id: Text, code: Text) -> Welcome {

@@ -1,6 +1,8 @@
 import test_tabs { css, open_tab }
 import server/scenarios { TestClient, becomes_true }
 import ./account { join_by_form, joined, signed_in }
+import ./blocks { Elmwood }
+import ./litter { littered_elmwood }
 import ./main { play }
 import ./neighborhoods { start_elmwood }
 
@@ -108,5 +110,18 @@ test "the leader removes one volunteer, and hands the lead to another" with test
     for step in ["Options for ann", "Hand over the lead", "Hand over"] { tab.click(step) }
     expect tab.is_visible("Leave the crew") and not tab.is_visible("Invitation link")
     expect ann.send(Server.neighborhoods.one(id)).is_leader
+  })
+}
+
+test "the crew's screen adds up each person's pickups, and the total keeps a leaver's"
+    with test_tabs {
+  play(() => {
+    Elmwood { id, ann, bo, .. } = littered_elmwood()
+    tab = ann.open_tab("/n/{id}/crew")
+    expect tab.texts(css(".person small"))
+      == ["956 pieces in 5 pickups", "455 pieces in 4 pickups", "No pickups yet"]
+    bo.send(Server.crew.leave(id))
+    tab.reload()
+    expect tab.count(css(".person")) == 2 and tab.is_visible("1,411 pieces in 9 pickups")
   })
 }

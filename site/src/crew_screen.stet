@@ -6,8 +6,9 @@ import router
 import widgets/dialog
 import widgets/menus
 import widgets/toasts
-import ../../src/crew { Volunteer }
+import ../../src/crew { Tally, Volunteer }
 import ./neighborhood_layout { NeighborhoodLayout }
+import ./wording
 
 view CrewScreen(id: Text) at "/n/{id}/crew" in NeighborhoodLayout {
   live roster = await Server.crew.list(id)
@@ -15,7 +16,10 @@ view CrewScreen(id: Text) at "/n/{id}/crew" in NeighborhoodLayout {
 
   <main class="flow narrow">
     <header>
-      <h1>"Crew"</h1>
+      <hgroup>
+        <h1>"Crew"</h1>
+        <p>{describe(@roster.total)}</p>
+      </hgroup>
       if not @am_leader {
         <button on.click={await leave(id)}>"Leave the crew"</button>
       }
@@ -28,10 +32,10 @@ view CrewScreen(id: Text) at "/n/{id}/crew" in NeighborhoodLayout {
           <div class="person">
             {person.name}
             if person.is_me { " (you)" }
+            if person.is_leader { " " <span class="badge primary">"Leader"</span> }
+            <small>{describe(person.tally)}</small>
           </div>
-          if person.is_leader {
-            <span class="badge primary">"Leader"</span>
-          } else if @am_leader {
+          if @am_leader and not person.is_me {
             <VolunteerMenu id={id} person={person}/>
           }
         </li>
@@ -69,6 +73,11 @@ view VolunteerMenu(id: Text, person: Volunteer) {
     <menus.MenuItem on.click={await hand_over(id, person)}>"Hand over the lead"</menus.MenuItem>
     <menus.MenuItem on.click={await remove(id, person)}>"Remove from the crew"</menus.MenuItem>
   </menus.Menu>
+}
+
+fn describe(tally: Tally) -> Text {
+  if tally.pickups == 0 { return "No pickups yet" }
+  "{wording.pieces(tally.pieces)} in {tally.pickups.with_noun("pickup", "pickups")}"
 }
 
 fn copy_link(link: Text) {
