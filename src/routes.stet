@@ -1,6 +1,7 @@
 // The server's routes.
 import server/backend
 import server/http
+import server/verbs { Verbs }
 import ./account
 import ./account_mail
 import ./blocks
@@ -11,6 +12,7 @@ import ./people
 import ./report_log
 import ./reports
 import ./reset
+import ./spreadsheet
 import ./state { database }
 
 // To keep one user from filling the server, add `calls_per_tenant` (`stet doc OVERLOAD`).
@@ -31,6 +33,7 @@ pub fn add(edit router: backend.Router) {
   report_log.add_routes(edit router)
   reports.add_routes(edit router)
   reset.add_routes(edit router)
+  router.read("GET /downloads/:id/reports.csv", spreadsheet.download)
   backend.add_sign_out(edit router, database)
   router.background(() => account_mail.send_codes(database))
   router.background(() => account_mail.send_links(database))

@@ -1,4 +1,5 @@
 // Every report in a neighborhood. The table's search, order and page are kept in the address.
+import icons { Icon }
 import extra/data_table { Query }
 import ../../src/blocks
 import ../../src/report_log
@@ -26,6 +27,9 @@ view ReportsScreen(
   <main class="flow">
     <header>
       <h1>"Reports"</h1>
+      <a class="button" href="/downloads/{id}/reports.csv" rel="external">
+        <Icon name={icons.download}/>"Download all"
+      </a>
       if @listed.any(block => not block.is_retired) { <ReportButton id={id} listed={@listed}/> }
     </header>
     <ReportTable
