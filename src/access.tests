@@ -1,10 +1,12 @@
 import calls { Edit, Seen }
 import server/access_test { Customer }
+import server/request_search
 import server/scenarios { TestClient, anonymous }
 import server/two_worlds
 import ./account { joined, signed_in }
-import ./blocks
+import ./blocks { Elmwood, elmwood }
 import ./crew { code_of, id_in_crew, volunteer }
+import ./litter
 import ./main { play }
 import ./neighborhoods { Settings }
 import ./people { invited }
@@ -56,6 +58,34 @@ test "only staff can tell what a member's email address is" with scenarios {
       () => admin.post_call(Server.people.invite("Ann", "ann@example.com", :member)),
       () => admin.post_call(Server.people.invite("Ann", "amy@example.com", :member)),
     )
+  })
+}
+
+test "someone who has been removed can't tell what the crew reports" with scenarios {
+  set_time_limit(5m)
+  two_worlds.run(play, worlds => {
+    Elmwood { id, lea, ann, bo, market, .. } = elmwood()
+    lea.send(Server.crew.remove(id, id_in_crew(bo, id)))
+    _ = worlds.secretly_either(
+      owner: ann,
+      outsiders: [copy bo],
+      () => ann.post_call(Server.reports.add(id, pickup(market, "2027-02-01", 9))),
+      () => ann.post_call(Server.reports.add(id, pickup(market, "2027-02-20", 70))),
+    )
+
+    expect bo.send(Server.litter.overview(id)) fails e and e.kind is :not_found
+    expect bo.send(Server.litter.record(id, market)) fails e and e.kind is :not_found
+    expect bo.send(Server.crew.leave(id)) fails e and e.kind is :not_found
+  })
+}
+
+// This sends generated requests, and fails if one panics or is only stopped by `State.rules`.
+test "no request breaks a rule" (seed: request_search.Seed) with scenarios {
+  set_time_limit(10m)
+  request_search.run(play, seed, name => {
+    leader = joined(name)
+    (_, helper) = set_up_neighborhood(leader, name)
+    Customer { people: [leader, helper] }
   })
 }
 
@@ -114,6 +144,10 @@ fn set_up_neighborhood(leader: TestClient, name: Str) -> (Text, TestClient) {
 fn set_up_reports(author: TestClient, id: Str, first: reports.Pickup) {
   (kept_id, deleted_id) =
     (author.send(Server.reports.add(id, first)), author.send(Server.reports.add(id, first)))
-  _ = author.send(Server.reports.update(id, kept_id, Edit.of(first, first)))
+  _ = author.send(Server.reports.update(id, kept_id, Edit.of(first, reports.Pickup {
+    ..first,
+    pieces: 3,
+  })))
+
   author.send(Server.reports.delete(id, deleted_id, Seen.of(first)))
 }
