@@ -10,6 +10,14 @@ pub fn lying(history: History, day: DayNumber) -> Int? {
   // Nobody is sent to a block that was fully cleaned that very day.
   claim if any haul in history.days { haul.is_full and haul.day == day } { (result else 0) == 0 }
 
+  // If nothing has been picked up since, it's the rate times the days, to the nearest piece.
+  claim if rates.overall(history.days) is some(past)
+      and result is some(pieces)
+      and day >= past.to
+      and every haul in history.days { haul.day <= past.to } {
+    -past.days() <= 2 * (pieces * past.days() - past.pieces * (day - past.to)) <= past.days()
+  }
+
   rate = try rates.overall(history.days)
   nearest_whole(shares_lying(history, rate, day), rate.days())
 }
@@ -18,11 +26,15 @@ pub fn lying(history: History, day: DayNumber) -> Int? {
 // A pickup that finds more than was expected leaves nothing, and the litter builds up from there.
 fn shares_lying(history: History, rate: Stretch, day: DayNumber) -> Int {
   claim 0 <= result <= rate.pieces * max(0, day - rate.to)
+  claim if every haul in history.days { haul.day <= rate.to } {
+    result == rate.pieces * max(0, day - rate.to)
+  }
 
   var shares = 0, counted_to = rate.to
   for haul in history.days {
     invariant rate.to <= counted_to <= max(rate.to, day)
     invariant 0 <= shares <= rate.pieces * (counted_to - rate.to)
+    invariant counted_to == rate.to or any other in history.days { other.day > rate.to }
 
     if counted_to < haul.day <= day {
       fallen = rate.pieces * (haul.day - counted_to)

@@ -50,9 +50,35 @@ pub type History { pub readonly days: List<Haul> }
   }
 
 pub fn History.new(hauls: [Haul]) -> History {
+  // No piece and no full cleaning is lost, added or moved to another day.
+  claim every from: Int {
+    every to: Int {
+      collected(result.days, from, to) == collected(hauls, from, to)
+    }
+  }
+
+  claim every day: Int { is_cleaned_on(result.days, day) == is_cleaned_on(hauls, day) }
+
+  in_order = hauls.sorted_by(it => it.day)
   var days = List<Haul>()
-  for haul in hauls.sorted_by(it => it.day) {
-    if days.last() is some(last) and last.day >= haul.day {
+  for at, haul in in_order {
+    invariant every from: Int {
+      every to: Int {
+        collected(days, from, to) == collected(in_order[..at], from, to)
+      }
+    }
+
+    invariant every day: Int {
+      is_cleaned_on(days, day) == is_cleaned_on(in_order[..at], day)
+    }
+
+    invariant every j in 0..days.size {
+      every i in 0..j { days[i].day < days[j].day }
+    }
+
+    invariant days.is_empty() or (at > 0 and days[days.size - 1].day == in_order[at - 1].day)
+
+    if days.last() is some(last) and last.day == haul.day {
       days[days.size - 1] = last.together_with(haul)
     } else {
       days.push(haul)
@@ -100,10 +126,10 @@ spec fn collected(hauls: [Haul], after_day: Int, through_day: Int) -> Int {
 }
 
 spec fn is_cleaned_on(hauls: [Haul], day: Int) -> Bool {
-  any haul in hauls { haul.is_full and haul.day == day }
+  hauls.count(haul => haul.is_full and haul.day == day) > 0
 }
 
-pub spec fn collected_after(hauls: [Haul], day: Int) -> Int {
+spec fn collected_after(hauls: [Haul], day: Int) -> Int {
   hauls.sum(haul => if day < haul.day { Int(haul.pieces) } else { 0 })
 }
 
