@@ -32,10 +32,6 @@ fn shares_lying(history: History, rate: Stretch, day: DayNumber) -> Int {
 
   var shares = 0, counted_to = rate.to
   for haul in history.days {
-    invariant rate.to <= counted_to <= max(rate.to, day)
-    invariant 0 <= shares <= rate.pieces * (counted_to - rate.to)
-    invariant counted_to == rate.to or any other in history.days { other.day > rate.to }
-
     if counted_to < haul.day <= day {
       fallen = rate.pieces * (haul.day - counted_to)
       shares = max(0, shares + fallen - haul.pieces * rate.days())

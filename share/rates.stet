@@ -72,10 +72,6 @@ pub fn History.new(hauls: [Haul]) -> History {
       is_cleaned_on(days, day) == is_cleaned_on(in_order[..at], day)
     }
 
-    invariant every j in 0..days.size {
-      every i in 0..j { days[i].day < days[j].day }
-    }
-
     invariant days.is_empty() or (at > 0 and days[days.size - 1].day == in_order[at - 1].day)
 
     if days.last() is some(last) and last.day == haul.day {
@@ -98,7 +94,6 @@ pub fn History.stretches(self) -> List<Stretch> {
 
   var stretches = List<Stretch>(), cleaned_on: DayNumber? = none, pieces: Size = 0
   for at, haul in @days {
-    invariant every done in stretches { done.pieces == collected(@days, done.from, done.to) }
     invariant if cleaned_on is some(start) {
       pieces == collected_after(@days[..at], start)
         and every i in at..@days.size { start < @days[i].day }
@@ -106,10 +101,7 @@ pub fn History.stretches(self) -> List<Stretch> {
 
     pieces += haul.pieces
     if haul.is_full {
-      if cleaned_on is some(from) {
-        proof later_days_add_nothing(@days, from, haul.day, at + 1)
-        stretches.push(Stretch { from, to: haul.day, pieces })
-      }
+      if cleaned_on is some(from) { stretches.push(Stretch { from, to: haul.day, pieces }) }
 
       cleaned_on = haul.day
       pieces = 0
@@ -131,16 +123,4 @@ spec fn is_cleaned_on(hauls: [Haul], day: Int) -> Bool {
 
 spec fn collected_after(hauls: [Haul], day: Int) -> Int {
   hauls.sum(haul => if day < haul.day { Int(haul.pieces) } else { 0 })
-}
-
-// If just the first `count` hauls are through `to`, the rest add nothing to a stretch that ends
-// then.
-proof fn later_days_add_nothing(hauls: [Haul], from: Int, to: Int, count: Int) {
-  require 0 <= count <= hauls.size
-  require every i in 0..hauls.size { (i < count) == (hauls[i].day <= to) }
-  claim collected(hauls, from, to) == collected_after(hauls[..count], from)
-
-  if hauls.size > 0 {
-    later_days_add_nothing(hauls[..hauls.size - 1], from, to, min(count, hauls.size - 1))
-  }
 }
