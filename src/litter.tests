@@ -12,8 +12,8 @@ with scenarios
 // - Market St gathered 90 pieces in 10 days and then 150 in 10, which is 12 a day. It was fully
 //   cleaned 8 days ago, and 16 pieces have been picked up since, so 12 × 8 − 16 = 80 are left.
 // - Mill Lane gathered 30 pieces in 20 days, and has been left for 100, so it has 150.
-pub fn littered_elmwood() -> Elmwood {
-  place = elmwood()
+pub fn littered_elmwood(zone: Str = "UTC") -> Elmwood {
+  place = elmwood(zone)
   pickups = [
     pickup(place.market, "2027-02-21", 150),
     pickup(place.market, "2027-01-30", 25, outcome: :partial),
@@ -42,6 +42,15 @@ test "the estimates grow by each block's rate as the days pass" {
   })
 }
 
+test "today is the date in the neighborhood's own time zone" {
+  play(() => {
+    Elmwood { id, ann, market, .. } = littered_elmwood(zone: "Pacific/Honolulu")
+    expect "{ann.send(Server.neighborhoods.today(id))}" == "2027-02-28"
+    expect ann.send(Server.litter.overview(id)).blocks[0].reading.lying == 68
+    expect ann.send(Server.litter.record(id, market)).reading.lying == 68
+  })
+}
+
 // ## The overview
 
 test "a fast block stands apart from a neglected one" with test_tabs {
@@ -60,6 +69,18 @@ test "a fast block stands apart from a neglected one" with test_tabs {
     expect tab.texts(css(".block h2")) == ["Mill Lane", "Market St"]
     tab.click("Name")
     expect tab.texts(css(".block h2")) == ["Market St", "Mill Lane"]
+  })
+}
+
+test "a fast block soon overtakes one that has waited longer" with test_tabs {
+  play(() => {
+    Elmwood { id, ann, mill, .. } = littered_elmwood()
+    _ = ann.send(Server.reports.add(id, pickup(mill, "2027-03-01", 65, outcome: :partial)))
+    wait(24h)
+    tab = ann.open_tab("/n/{id}")
+    expect tab.texts(css(".block h2")) == ["Market St", "Mill Lane"]
+    tab.click("Longest wait")
+    expect tab.texts(css(".block h2")) == ["Mill Lane", "Market St"]
   })
 }
 
@@ -160,6 +181,28 @@ test "a block's chart drops by each haul, and ends at today's estimate" with tes
     expect tab.attribute(css(".estimated polyline"), "points") == "22,200 26,152 26,168 30,120"
     expect tab.attribute(css(".plot .uncounted:not(.partial)"), "data-tip")
       == "Feb 1, 2027: 700 pieces, started the clock"
+  })
+}
+
+test "a partial pickup's dot is at the top of its tooth" with test_tabs {
+  play(() => {
+    Elmwood { id, ann, market, .. } = littered_elmwood()
+    tab = ann.open_tab("/n/{id}/blocks/{market}?period=month")
+
+    // It was 6 days into the chart's 30, when 36 of the chart's 200 pieces had gathered.
+    style = tab.attribute(css(`[data-tip^="Feb 5"]`), "style") else ""
+    expect style.contains("left: 20%") and style.contains("bottom: 18%")
+  })
+}
+
+test "a partial pickup that finds more than the estimate is explained" with test_tabs {
+  play(() => {
+    Elmwood { id, ann, market, .. } = littered_elmwood()
+    tab = ann.open_tab("/n/{id}/blocks/{market}")
+    expect not tab.has_text(css(".working"), "more than expected")
+    _ = ann.send(Server.reports.add(id, pickup(market, "2027-02-27", 300, outcome: :partial)))
+    tab.reload()
+    expect tab.has_text(css(".working"), "which leaves about 24. One found more than expected")
   })
 }
 

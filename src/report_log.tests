@@ -145,3 +145,20 @@ test "a correction can be finished after newer reports have pushed its row to th
     expect column(tab, 3) == ["19"]
   })
 }
+
+test "a retired block's report can still be corrected" {
+  play(() => {
+    Elmwood { id, lea, ann, mill, .. } = elmwood()
+    _ = ann.send(Server.reports.add(id, pickup(mill, "2027-02-01", 9)))
+    lea.send(Server.blocks.set_retired(id, mill, true))
+    tab = ann.open_tab("/n/{id}/reports")
+    for step in ["Options for 9 pieces from Mill Lane", "Correct"] { tab.click(step) }
+    expect tab.texts(css("dialog option")) == ["Choose a block", "Market St", "Mill Lane"]
+    tab.type("Pieces collected", "19")
+    tab.click("Save changes")
+    expect column(tab, 3) == ["19"]
+
+    tab.click("Report a pickup")
+    expect tab.texts(css("dialog option")) == ["Choose a block", "Market St"]
+  })
+}
