@@ -6,6 +6,7 @@ The brief is silent on these. Each says what the app does for now.
 - **What is a block's rate once it has several stretches?** All their pieces over all their days, so a long stretch weighs more than a short one. Old stretches never drop out.
 - **What if a partial pickup finds more than was estimated?** The estimate falls to zero and grows again from that day. The rate doesn't move until the next full cleaning.
 - **Who is the leader?** Whoever starts a neighborhood, until they hand it to someone in its crew. Anyone with an account can start one.
+- **What if a leader disappears without handing over?** Volunteers can go on reporting, but nobody can take the lead, not even an admin.
 
 ## Rules that always hold
 Who may see and do what:
@@ -32,6 +33,8 @@ Figures:
 - "Today" is the date in the neighborhood's time zone, which the leader sets.
 - A block "litters fast" if its rate is at least one and a half times the median of the neighborhood's active blocks, and at least one piece a day.
 - A block is "long neglected" from 60 days after its last full cleaning.
+- The neighborhood's small charts cover 150 days on one scale. A first full cleaning's haul doesn't set that scale, and shows its number if it's off the top.
+- Anyone in the crew can download all of its reports as a spreadsheet.
 - A report has 0 to 100,000 pieces, and a date in 2000 or later. Zero is only for a block that was found clean, and counts as a full cleaning.
 - A report that was last corrected by someone other than its author says by whom.
 - No two blocks in a neighborhood have the same name, whatever the capitals.
