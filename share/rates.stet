@@ -12,6 +12,11 @@ pub fn Stretch.days(self) -> Int { @to - @from }
 
 pub fn Stretch.per_day(self) -> F64 { F64(@pieces) / F64(@days()) }
 
+// Rates are compared as fractions, since `per_day` rounds.
+pub fn Stretch.is_slower_than(self, other: Stretch) -> Bool {
+  i128(@pieces) * other.days() < i128(other.pieces) * @days()
+}
+
 // The stretch from a block's first full cleaning to its latest, which gives the block's rate. The
 // hauls may be in any order.
 pub fn overall(hauls: [Haul]) -> Stretch? {

@@ -39,15 +39,26 @@ pub fn Reading.is_neglected(self) -> Bool {
   @days_since_clean() is some(days) and days >= days_until_neglected
 }
 
+// A median is halfway between two rates, which are the same one if the number of rates is odd. It
+// keeps them whole, since in floating point 1.5 × 1.1 is more than 1.65.
+pub data Median { lower: Stretch, upper: Stretch }
+
+pub fn Median.per_day(self) -> F64 { (@lower.per_day() + @upper.per_day()) / 2.0 }
+
 // `typical` is the neighborhood's `typical_rate`.
-pub fn Reading.is_fast(self, typical: F64?) -> Bool {
-  @rate is some(rate) and typical is some(median) and rate.per_day() >= max(1.0, 1.5 * median)
+pub fn Reading.is_fast(self, typical: Median?) -> Bool {
+  rate = @rate else return false
+  Median { lower, upper } = typical else return false
+  median_pieces = i128(lower.pieces) * upper.days() + i128(upper.pieces) * lower.days()
+  median_days = 2 * lower.days() * upper.days()
+  rate.pieces >= rate.days()
+    and 2 * i128(rate.pieces) * median_days >= 3 * median_pieces * rate.days()
 }
 
 // The median rate of the blocks that have one.
-pub fn typical_rate(all: [Reading]) -> F64? {
-  var per_day = all.filter_map(reading => reading.rate?.per_day())
-  if per_day.is_empty() { return none }
-  per_day.sort_with((a, b) => a < b)
-  (per_day[(per_day.size - 1) / 2] + per_day[per_day.size / 2]) / 2.0
+pub fn typical_rate(all: [Reading]) -> Median? {
+  var known = all.filter_map(reading => reading.rate)
+  if known.is_empty() { return none }
+  known.sort_with((a, b) => a.is_slower_than(b))
+  Median { lower: known[(known.size - 1) / 2], upper: known[known.size / 2] }
 }

@@ -1,17 +1,45 @@
 import ./rates { full, partial }
 
-fn in_ten_days(pieces: Size) -> Reading { Reading(History([full(0, 500), full(10, pieces)]), 10) }
+fn gathering(pieces: Size, days: DayNumber) -> Reading {
+  Reading(History([full(0, 500), full(days, pieces)]), days)
+}
+
+fn in_ten_days(pieces: Size) -> Reading { gathering(pieces, 10) }
 
 test "the typical rate is the median of the blocks that have a rate" {
   unrated = Reading(History([]), 10)
   expect typical_rate([unrated]) is none
-  expect typical_rate([in_ten_days(900), in_ten_days(10), unrated, in_ten_days(20)]) == 2.0
-  expect typical_rate([in_ten_days(40), in_ten_days(10)]) == 2.5
+  expect typical_rate([in_ten_days(900), in_ten_days(10), unrated, in_ten_days(20)])?.per_day()
+    == 2.0
+  expect typical_rate([in_ten_days(40), in_ten_days(10)])?.per_day() == 2.5
+  expect typical_rate([gathering(90, 90), gathering(9, 3), gathering(10, 1)])?.per_day() == 3.0
 }
 
 test "a fast block has half as much again as a typical one, and at least a piece a day" {
-  expect in_ten_days(30).is_fast(2.0) and not in_ten_days(29).is_fast(2.0)
-  expect in_ten_days(10).is_fast(0.0) and not in_ten_days(9).is_fast(0.0)
+  (two_a_day, spotless) = (typical_rate([in_ten_days(20)]), typical_rate([in_ten_days(0)]))
+  expect in_ten_days(30).is_fast(two_a_day) and not in_ten_days(29).is_fast(two_a_day)
+  expect in_ten_days(10).is_fast(spotless) and not in_ten_days(9).is_fast(spotless)
+}
+
+test "1.65 a day is fast beside a median of 1.1, which floating point can't hold" {
+  expect gathering(33, 20).is_fast(typical_rate([gathering(11, 10)]))
+}
+
+test "a block is fast right on the edge, and not with one piece fewer" {
+  for pieces in 30..60 {
+    for days in 1..30 {
+      // Halfway between pieces / days and 10 / 7 is (7 × pieces + 10 × days) / (14 × days).
+      typical = typical_rate([gathering(pieces, days), gathering(10, 7)])
+      on_edge = 3 * (7 * pieces + 10 * days)
+      expect gathering(on_edge, 28 * days).is_fast(typical)
+      expect not gathering(on_edge - 1, 28 * days).is_fast(typical)
+    }
+  }
+}
+
+test "the largest rates are compared without overflow" {
+  (slow, fast) = (gathering(2 << 50, 2_000_000), gathering(3 << 50, 2_000_000))
+  expect fast.is_fast(typical_rate([slow, fast, slow]))
 }
 
 test "a block is neglected 60 days after a full cleaning, whatever was picked up since" {

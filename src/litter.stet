@@ -2,7 +2,7 @@
 // in all of them at once.
 import server/backend { Now, User }
 import ../share/rates { Haul, History, Stretch }
-import ../share/readings { Reading }
+import ../share/readings { Median, Reading }
 import ../share/sawtooth
 import ./access { Member }
 import ./blocks { ListedBlock }
@@ -14,11 +14,11 @@ pub data BlockRecord {
   block: ListedBlock,
   reading: Reading,
   stretches: List<Stretch>,
-  typical_rate: F64?,
+  typical_rate: Median?,
 }
 
 // `blocks` has the retired ones too, which `typical_rate` leaves out.
-pub data Overview { blocks: List<BlockReading>, typical_rate: F64? }
+pub data Overview { blocks: List<BlockReading>, typical_rate: Median? }
 
 export query overview(user: User, db: State, now: Now, id: Text) -> Overview {
   overview_for(db, access.member(db, user, id), now)

@@ -72,6 +72,22 @@ test "a fast block stands apart from a neglected one" with test_tabs {
   })
 }
 
+test "a block at exactly one and a half times the median litters fast" with test_tabs {
+  play(() => {
+    // The median of 3.3 and 1.1 a day is 2.2.
+    Elmwood { id, ann, market, mill, .. } = elmwood()
+    for (block_id, pieces) in [(market, 33), (mill, 11)] {
+      _ = ann.send(Server.reports.add(id, pickup(block_id, "2027-02-01", 5)))
+      _ = ann.send(Server.reports.add(id, pickup(block_id, "2027-02-11", pieces)))
+    }
+
+    tab = ann.open_tab("/n/{id}")
+    expect tab.texts(css(".block .badge")) == ["Litters fast"]
+    tab.click("Market St")
+    expect tab.is_visible("Litters fast") and tab.has_text(css(".working"), "gets 2.2 a day")
+  })
+}
+
 test "a fast block soon overtakes one that has waited longer" with test_tabs {
   play(() => {
     Elmwood { id, ann, mill, .. } = littered_elmwood()

@@ -1,12 +1,12 @@
 // A block at a glance: its three figures and its chart.
 import icons { Icon }
-import ../../share/readings { Reading }
+import ../../share/readings { Median, Reading }
 import ./chart { Chart }
 import ./chart_scale { Scale }
 import ./wording
 
 // The children are the card's title.
-pub view BlockCard(reading: Reading, typical_rate: F64?, scale: Scale, children: view()) {
+pub view BlockCard(reading: Reading, typical_rate: Median?, scale: Scale, children: view()) {
   <article class="card block">
     <div class="row">
       <h2>children()</h2>
@@ -17,7 +17,7 @@ pub view BlockCard(reading: Reading, typical_rate: F64?, scale: Scale, children:
   </article>
 }
 
-pub view Badges(reading: Reading, typical_rate: F64?) {
+pub view Badges(reading: Reading, typical_rate: Median?) {
   if reading.is_fast(typical_rate) {
     <span class="badge danger"><Icon name={icons.trending_up}/>"Litters fast"</span>
   }

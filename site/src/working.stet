@@ -4,10 +4,10 @@ import time { Date }
 import extra/data_table
 import ../../share/estimates
 import ../../share/rates { Stretch }
-import ../../share/readings { Reading }
+import ../../share/readings { Median, Reading }
 import ./wording
 
-pub view Working(reading: Reading, rate: Stretch, typical_rate: F64?) {
+pub view Working(reading: Reading, rate: Stretch, typical_rate: Median?) {
   live per_day = wording.rate(rate.per_day())
   live days = reading.days_since_clean() else 0
   live fallen = estimates.nearest_whole(rate.pieces * @days, rate.days())
@@ -21,7 +21,7 @@ pub view Working(reading: Reading, rate: Stretch, typical_rate: F64?) {
       </strong>
       "That's everything collected after the clock started on {wording.day(rate.from)}, through the full cleaning on {wording.day(rate.to)}."
       if typical_rate is some(typical) {
-        " A typical block here gets {wording.rate(typical)} a day."
+        " A typical block here gets {wording.rate(typical.per_day())} a day."
       }
     </p>
     <p>
