@@ -1,4 +1,6 @@
 // How a block stands today, and how it compares with its neighbors.
+part proofs/readings
+
 import time { DayNumber }
 import ./estimates
 import ./rates { History, Stretch }
@@ -47,6 +49,13 @@ pub fn Median.per_day(self) -> F64 { (@lower.per_day() + @upper.per_day()) / 2.0
 
 // `typical` is the neighborhood's `typical_rate`.
 pub fn Reading.is_fast(self, typical: Median?) -> Bool {
+  // It gets at least a piece a day, and at least one and a half times the median.
+  claim result
+    == (@rate is some(own)
+      and typical is some(median)
+      and Fraction.of(own).is_at_least(Fraction { over: 1, under: 1 })
+      and Fraction.of(own).is_at_least(median.exactly().times(3, 2)))
+
   rate = @rate else return false
   Median { lower, upper } = typical else return false
   median_pieces = i128(lower.pieces) * upper.days() + i128(upper.pieces) * lower.days()
@@ -57,8 +66,60 @@ pub fn Reading.is_fast(self, typical: Median?) -> Bool {
 
 // The median rate of the blocks that have one.
 pub fn typical_rate(all: [Reading]) -> Median? {
+  claim (result is none) == every reading in all { reading.rate is none }
+
+  spec rated = all.filter_map(reading => reading.rate)
+  claim if result is some(median) {
+    has_rank(rated, median.lower, (rated.size - 1) / 2)
+      and has_rank(rated, median.upper, rated.size / 2)
+  }
+
   var known = all.filter_map(reading => reading.rate)
   if known.is_empty() { return none }
+  proof rates_are_ordered(known)
   known.sort_with((a, b) => a.is_slower_than(b))
+  proof sorting_gives_rank(rated, known, (known.size - 1) / 2)
+  proof sorting_gives_rank(rated, known, known.size / 2)
   Median { lower: known[(known.size - 1) / 2], upper: known[known.size / 2] }
+}
+
+// A block is never called fast while a dirtier one isn't.
+pub proof fn dirtier_is_fast_too(one: Reading, other: Reading, typical: Median?) {
+  claim if one.is_fast(typical)
+      and one.rate is some(rate)
+      and other.rate is some(others)
+      and Fraction.of(others).is_at_least(Fraction.of(rate)) {
+    other.is_fast(typical)
+  }
+}
+
+// ## Exact arithmetic, for the claims
+
+spec data Fraction { over: Int, under: Int }
+
+spec fn Fraction.of(rate: Stretch) -> Fraction {
+  Fraction { over: rate.pieces, under: rate.to - rate.from }
+}
+
+spec fn Fraction.plus(self, other: Fraction) -> Fraction {
+  Fraction { over: @over * other.under + other.over * @under, under: @under * other.under }
+}
+
+spec fn Fraction.times(self, over: Int, under: Int) -> Fraction {
+  Fraction { over: @over * over, under: @under * under }
+}
+
+spec fn Fraction.is_at_least(self, other: Fraction) -> Bool {
+  @over * other.under >= other.over * @under
+}
+
+spec fn Median.exactly(self) -> Fraction {
+  Fraction.of(@lower).plus(Fraction.of(@upper)).times(1, 2)
+}
+
+// Whether `rate` would be at the index `rank`, if the rates were lined up from the slowest.
+spec fn has_rank(rated: [Stretch], rate: Stretch, rank: Int) -> Bool {
+  slower = rated.count(other => not Fraction.of(other).is_at_least(Fraction.of(rate)))
+  no_faster = rated.count(other => Fraction.of(rate).is_at_least(Fraction.of(other)))
+  slower <= rank < no_faster
 }

@@ -1,0 +1,38 @@
+// Lemmas for the claims on the median.
+part of readings
+
+// Comparing fractions is a valid order to sort by.
+proof fn rates_are_ordered(rated: [Stretch]) {
+  claim is_strict_weak_order(rated, (a, b) => a.is_slower_than(b))
+
+  prove every a in rated {
+    every b in rated {
+      every c in rated {
+        if a.is_slower_than(c) { a.is_slower_than(b) or b.is_slower_than(c) }
+      }
+    }
+  } by {
+    falls_on_one_side(a, b, c)
+  }
+}
+
+proof fn falls_on_one_side(a: Stretch, b: Stretch, c: Stretch) {
+  claim if a.is_slower_than(c) { a.is_slower_than(b) or b.is_slower_than(c) }
+}
+
+proof fn sorting_gives_rank(rated: [Stretch], in_order: [Stretch], rank: Int) {
+  require is_permutation(in_order, rated) and in_order.sorted((a, b) => a.is_slower_than(b))
+  require 0 <= rank < in_order.size
+  claim has_rank(rated, in_order[rank], rank)
+
+  rate = Fraction.of(in_order[rank])
+  prove every other in in_order[rank..] { Fraction.of(other).is_at_least(rate) }
+  prove every other in in_order[..rank + 1] { rate.is_at_least(Fraction.of(other)) }
+  count_join(in_order[..rank], in_order[rank..], other => not Fraction.of(other).is_at_least(rate))
+  count_join(
+    in_order[..rank + 1],
+    in_order[rank + 1..],
+    other => rate.is_at_least(Fraction.of(other)),
+  )
+  prove has_rank(in_order, in_order[rank], rank)
+}
