@@ -1,4 +1,6 @@
 // Turns a block's hauls into the rate at which it gets dirty again.
+part proofs/rates
+
 import time { DayNumber }
 
 // What was collected on a day, and whether the block was left fully clean.
@@ -97,11 +99,34 @@ fn Haul.together_with(self, other: Haul) -> Haul {
 pub fn History.stretches(self) -> List<Stretch> {
   claim every stretch in result { stretch.pieces == collected(@days, stretch.from, stretch.to) }
 
+  // Each runs from one full cleaning through the next, and begins where the one before it ended.
+  claim every stretch in result { joins_cleanings(@days, stretch.from, stretch.to) }
+  claim every i in 1..result.size { result[i - 1].to == result[i].from }
+
+  // Together they have all of the rate's days and pieces.
+  claim if overall(@days) returns none { result.is_empty() }
+  claim if overall(@days) returns some(rate) {
+    result.first()?.from == rate.from
+      and result.last()?.to == rate.to
+      and result.sum(stretch => Int(stretch.pieces)) == rate.pieces
+  }
+
   var stretches = List<Stretch>(), cleaned_on: DayNumber? = none, pieces: Size = 0
   for at, haul in @days {
     invariant if cleaned_on is some(start) {
       pieces == collected_after(@days[..at], start)
         and every i in at..@days.size { start < @days[i].day }
+    }
+
+    invariant match cleaned_on {
+      some(start) => is_cleaned_on(@days, start)
+        and (stretches.last()?.to else start) == start
+        and every i in 0..at {
+          if @days[i].is_full {
+            (stretches.first()?.from else start) <= @days[i].day <= start
+          }
+        }
+      none => stretches.is_empty() and every i in 0..at { not @days[i].is_full }
     }
 
     pieces += haul.pieces
@@ -113,17 +138,24 @@ pub fn History.stretches(self) -> List<Stretch> {
     }
   }
 
+  proof joined_stretches_add_up(@days, stretches)
   stretches
 }
 
 // ## The brief's words, for the claims
 
-spec fn collected(hauls: [Haul], after_day: Int, through_day: Int) -> Int {
+pub spec fn collected(hauls: [Haul], after_day: Int, through_day: Int) -> Int {
   hauls.sum(haul => if after_day < haul.day <= through_day { Int(haul.pieces) } else { 0 })
 }
 
-spec fn is_cleaned_on(hauls: [Haul], day: Int) -> Bool {
+pub spec fn is_cleaned_on(hauls: [Haul], day: Int) -> Bool {
   hauls.count(haul => haul.is_full and haul.day == day) > 0
+}
+
+spec fn joins_cleanings(hauls: [Haul], from: Int, to: Int) -> Bool {
+  is_cleaned_on(hauls, from)
+    and is_cleaned_on(hauls, to)
+    and every haul in hauls { not (haul.is_full and from < haul.day < to) }
 }
 
 spec fn collected_after(hauls: [Haul], day: Int) -> Int {
