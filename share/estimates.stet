@@ -1,6 +1,8 @@
 // Estimates how much litter is lying on a block.
+part proofs/estimates
+
 import time { DayNumber }
-import ./rates { History, Stretch }
+import ./rates { Haul, History, Stretch }
 
 // The pieces lying there at the end of `day`, or none if the block has no rate yet.
 pub fn lying(history: History, day: DayNumber) -> Int? {
@@ -18,7 +20,22 @@ pub fn lying(history: History, day: DayNumber) -> Int? {
     -past.days() <= 2 * (pieces * past.days() - past.pieces * (day - past.to)) <= past.days()
   }
 
+  // In any case, it's what counting day by day comes to, to the nearest piece.
+  claim if rates.overall(history.days) is some(past) and result is some(pieces) {
+    rounds_to(shares_day_by_day(history.days, past, day), past.to - past.from, pieces)
+  }
+
+  // Picking up litter never adds to the estimate, and never takes off more than was picked up.
+  claim if rates.overall(history.days) is some(past) and result is some(pieces) and day >= past.to {
+    every fallen: Int {
+      if rounds_to(past.pieces * (day - past.to), past.days(), fallen) {
+        fallen - rates.collected(history.days, past.to, day) <= pieces <= fallen
+      }
+    }
+  }
+
   rate = try rates.overall(history.days)
+  proof pickups_take_no_more(history.days, rate, day)
   nearest_whole(shares_lying(history, rate, day), rate.days())
 }
 
@@ -30,18 +47,46 @@ fn shares_lying(history: History, rate: Stretch, day: DayNumber) -> Int {
     result == rate.pieces * max(0, day - rate.to)
   }
 
+  claim result == shares_day_by_day(history.days, rate, day)
+
   var shares = 0, counted_to = rate.to
-  for haul in history.days {
+  for at, haul in history.days {
+    invariant shares == shares_day_by_day(history.days, rate, counted_to)
+    invariant rate.to <= counted_to <= max(rate.to, day)
+    invariant every i in 0..at { not (counted_to < history.days[i].day <= day) }
+
     if counted_to < haul.day <= day {
+      proof grows_between_hauls(history.days, rate, counted_to, haul.day - 1)
+      proof rates.collected_on_its_day(history, at)
       fallen = rate.pieces * (haul.day - counted_to)
       shares = max(0, shares + fallen - haul.pieces * rate.days())
       counted_to = haul.day
     }
   }
 
+  proof grows_between_hauls(history.days, rate, counted_to, max(counted_to, day))
   shares + rate.pieces * max(0, day - counted_to)
 }
 
 pub fn nearest_whole(shares: Int, per_piece: Int) -> Int {
+  claim if shares >= 0 and per_piece > 0 { rounds_to(shares, per_piece, result) }
+
   (2 * shares + per_piece) / (2 * per_piece)
+}
+
+// ## The rule in NOTES.md, for the claims
+
+// Each day after the last full cleaning adds a day's litter, and then that day's pickups take what
+// they found, or all that there is.
+pub spec fn shares_day_by_day(hauls: [Haul], rate: Stretch, day: Int) -> Int {
+  decreases max(0, day - rate.to)
+
+  if day <= rate.to { return 0 }
+  taken = rates.collected(hauls, day - 1, day) * (rate.to - rate.from)
+  max(0, shares_day_by_day(hauls, rate, day - 1) + rate.pieces - taken)
+}
+
+// A half is rounded up.
+pub spec fn rounds_to(shares: Int, per_piece: Int, pieces: Int) -> Bool {
+  -per_piece < 2 * (pieces * per_piece - shares) <= per_piece
 }

@@ -11,6 +11,11 @@ test "a partial pickup comes off the estimate, which then grows again" {
   expect lying(History([full(0, 500), full(10, 20), partial(15, 400)]), 20) == 10
 }
 
+test "a pickup that's dated after the day isn't taken off yet" {
+  history = History([full(0, 500), full(10, 20), partial(15, 4)])
+  expect [14, 15].map(day => lying(history, day)) == [8, 6]
+}
+
 test "the estimate is that of a block where litter falls day by day" (drawn: List<NearHaul>) {
   hauls = hauls_of(drawn)
   rate = rates.overall(hauls) else return

@@ -19,3 +19,12 @@ proof fn joined_stretches_add_up(hauls: [Haul], joined: [Stretch]) {
     collected_splits(hauls, joined[0].from, joined[0].to, joined[joined.size - 1].to)
   }
 }
+
+pub proof fn collected_on_its_day(history: History, at: Int) {
+  require 0 <= at < history.days.size
+
+  spec haul = history.days[at]
+  claim collected(history.days, haul.day - 1, haul.day) == haul.pieces
+
+  prove collected(history.days.without(at), haul.day - 1, haul.day) == 0
+}
