@@ -22,7 +22,7 @@ pub fn lying(history: History, day: DayNumber) -> Int? {
 
   // In any case, it's what counting day by day comes to, to the nearest piece.
   claim if rates.overall(history.days) is some(past) and result is some(pieces) {
-    rounds_to(shares_day_by_day(history.days, past, day), past.to - past.from, pieces)
+    is_estimate(history.days, past, day, pieces)
   }
 
   // Picking up litter never adds to the estimate, and never takes off more than was picked up.
@@ -75,6 +75,10 @@ pub fn nearest_whole(shares: Int, per_piece: Int) -> Int {
 }
 
 // ## The rule in NOTES.md, for the claims
+
+pub spec fn is_estimate(hauls: [Haul], rate: Stretch, day: Int, pieces: Int) -> Bool {
+  rounds_to(shares_day_by_day(hauls, rate, day), rate.to - rate.from, pieces)
+}
 
 // Each day after the last full cleaning adds a day's litter, and then that day's pickups take what
 // they found, or all that there is.

@@ -35,6 +35,7 @@ pub fn overall(hauls: [Haul]) -> Stretch? {
   }
 
   claim if result is some(rate) { rate.pieces == collected(hauls, rate.from, rate.to) }
+  claim every rate: Stretch { (result == rate) == is_rate(hauls, rate) }
 
   cleanings = hauls.filter(haul => haul.is_full)
   first = try cleanings.min_by(haul => haul.day)
@@ -97,11 +98,18 @@ fn Haul.together_with(self, other: Haul) -> Haul {
 
 // The stretches from each full cleaning to the next, oldest first.
 pub fn History.stretches(self) -> List<Stretch> {
-  claim every stretch in result { stretch.pieces == collected(@days, stretch.from, stretch.to) }
-
   // Each runs from one full cleaning through the next, and begins where the one before it ended.
-  claim every stretch in result { joins_cleanings(@days, stretch.from, stretch.to) }
+  claim every stretch in result { is_stretch(@days, stretch) }
   claim every i in 1..result.size { result[i - 1].to == result[i].from }
+
+  // Every full cleaning but the last begins one.
+  claim every a in @days {
+    every b in @days {
+      if a.is_full and b.is_full and a.day < b.day {
+        any stretch in result { stretch.from == a.day }
+      }
+    }
+  }
 
   // Together they have all of the rate's days and pieces.
   claim if overall(@days) returns none { result.is_empty() }
@@ -129,9 +137,20 @@ pub fn History.stretches(self) -> List<Stretch> {
       none => stretches.is_empty() and every i in 0..at { not @days[i].is_full }
     }
 
+    invariant every stretch in stretches { is_stretch(@days, stretch) }
+    invariant every i in 0..at {
+      if @days[i].is_full and @days[i].day != cleaned_on {
+        any stretch in stretches { stretch.from == @days[i].day }
+      }
+    }
+
     pieces += haul.pieces
     if haul.is_full {
-      if cleaned_on is some(from) { stretches.push(Stretch { from, to: haul.day, pieces }) }
+      if cleaned_on is some(from) {
+        prove pieces == collected(@days, from, haul.day)
+        prove is_stretch(@days, Stretch { from, to: haul.day, pieces })
+        stretches.push(Stretch { from, to: haul.day, pieces })
+      }
 
       cleaned_on = haul.day
       pieces = 0
@@ -152,10 +171,24 @@ pub spec fn is_cleaned_on(hauls: [Haul], day: Int) -> Bool {
   hauls.count(haul => haul.is_full and haul.day == day) > 0
 }
 
-spec fn joins_cleanings(hauls: [Haul], from: Int, to: Int) -> Bool {
-  is_cleaned_on(hauls, from)
-    and is_cleaned_on(hauls, to)
-    and every haul in hauls { not (haul.is_full and from < haul.day < to) }
+// From the first full cleaning through the last.
+pub spec fn is_rate(hauls: [Haul], rate: Stretch) -> Bool {
+  is_measured(hauls, rate) and every day: Int {
+    if is_cleaned_on(hauls, day) { rate.from <= day <= rate.to }
+  }
+}
+
+// From one full cleaning through the next.
+pub spec fn is_stretch(hauls: [Haul], stretch: Stretch) -> Bool {
+  is_measured(hauls, stretch) and every day: Int {
+    if is_cleaned_on(hauls, day) { not (stretch.from < day < stretch.to) }
+  }
+}
+
+spec fn is_measured(hauls: [Haul], stretch: Stretch) -> Bool {
+  is_cleaned_on(hauls, stretch.from)
+    and is_cleaned_on(hauls, stretch.to)
+    and stretch.pieces == collected(hauls, stretch.from, stretch.to)
 }
 
 spec fn collected_after(hauls: [Haul], day: Int) -> Int {

@@ -11,19 +11,52 @@ pub data Tooth { haul: Haul, left: Int? }
 pub data Point { day: Int, pieces: Int }
 
 pub fn teeth(history: History) -> List<Tooth> {
+  claim result.map(tooth => tooth.haul) == history.days
+  claim every tooth in result { has_right_height(history.days, tooth) }
+  claim every tooth in result { (tooth.left else 0) >= 0 }
+
   stretch_from = Map.of(history.stretches(), stretch => (stretch.from, stretch))
   var found = List<Tooth>(), cleaned_on: DayNumber? = none, collected = 0
-  for haul in history.days {
+  for at, haul in history.days {
+    invariant every tooth in found { has_right_height(history.days, tooth) }
+    invariant match cleaned_on {
+      some(start) => rates.is_cleaned_on(history.days, start)
+        and at > 0
+        and start <= history.days[at - 1].day
+        and collected == rates.collected(history.days, start, history.days[at - 1].day)
+        and every i in 0..at {
+          if history.days[i].is_full { history.days[i].day <= start }
+        }
+      none => every i in 0..at { not history.days[i].is_full }
+    }
+
     if haul.is_full {
       (cleaned_on, collected) = (haul.day, 0)
       found.push(Tooth { haul, left: 0 })
     } else if cleaned_on is some(start) {
       collected += haul.pieces
+      proof rates.collected_through_next(history, start, at)
       left: Int? = match stretch_from.get(start) {
         some(stretch) => left_within(stretch, haul.day, collected)
         none => estimates.lying(history, haul.day)
       }
 
+      prove if stretch_from.get(start) is some(stretch) {
+        rates.is_stretch(history.days, stretch) and stretch.from == start
+      }
+
+      prove if stretch_from.get(start) is some(stretch) { haul.day < stretch.to }
+      prove if stretch_from.get(start) is some(stretch) {
+        left is some(n) and is_left_within(history.days, stretch, haul.day, n)
+      }
+
+      prove if not stretch_from.has(start) {
+        every other in history.days {
+          if other.is_full { other.day <= start }
+        }
+      }
+
+      prove has_right_height(history.days, Tooth { haul, left })
       found.push(Tooth { haul, left })
     } else {
       found.push(Tooth { haul, left: none })
@@ -35,14 +68,44 @@ pub fn teeth(history: History) -> List<Tooth> {
 
 // A finished stretch is drawn at its own rate, so that it ends at just what was found.
 fn left_within(stretch: Stretch, day: DayNumber, collected: Int) -> Int {
+  claim if day >= stretch.from {
+    estimates.rounds_to(
+      max(0, stretch.pieces * (day - stretch.from) - collected * stretch.days()),
+      stretch.days(),
+      result,
+    )
+  }
+
   fallen = estimates.nearest_whole(stretch.pieces * (day - stretch.from), stretch.days())
   max(0, fallen - collected)
 }
 
 // The line through the teeth whose heights are known.
 pub fn outline(drawn: [Tooth]) -> List<Point> {
+  // It touches the foot of each of those teeth, and drops there by just that day's haul.
+  spec known = drawn.filter(tooth => tooth.left is not none)
+  claim result.size == max(0, 2 * known.size - 1)
+  claim every i, tooth in known {
+    result[2 * i].day == tooth.haul.day and result[2 * i].pieces == tooth.left
+  }
+
+  claim every i in 1..known.size {
+    result[2 * i - 1].day == result[2 * i].day
+      and result[2 * i - 1].pieces - result[2 * i].pieces == known[i].haul.pieces
+  }
+
   var points = List<Point>()
-  for tooth in drawn {
+  for at, tooth in drawn {
+    spec done = drawn[..at].filter(it => it.left is not none)
+
+    invariant points.size == 2 * done.size
+    invariant every i, it in done {
+      points[2 * i + 1].day == it.haul.day
+        and points[2 * i + 1].pieces == it.left
+        and points[2 * i].day == it.haul.day
+        and points[2 * i].pieces - points[2 * i + 1].pieces == it.haul.pieces
+    }
+
     left = tooth.left else continue
     points.push(Point { day: tooth.haul.day, pieces: left + tooth.haul.pieces })
     points.push(Point { day: tooth.haul.day, pieces: left })
@@ -55,5 +118,39 @@ pub fn outline(drawn: [Tooth]) -> List<Point> {
 
 // The teeth from `day` on, and the one before, from which the line comes in.
 pub fn since(all: [Tooth], day: Int) -> List<Tooth> {
+  claim result.size <= all.size and result == all[all.size - result.size..]
+  claim if all.sorted((a, b) => a.haul.day < b.haul.day) {
+    (every i in 1..result.size { result[i].haul.day >= day })
+      and (result.size == all.size or result.first() is some(first) and first.haul.day < day)
+  }
+
   all[max(0, all.partition_point(tooth => tooth.haul.day < day) - 1)..]
+}
+
+// ## What a chart should show, for the claims
+
+pub spec fn has_right_height(hauls: [Haul], tooth: Tooth) -> Bool {
+  day = tooth.haul.day
+  if tooth.haul.is_full { return tooth.left == 0 }
+  match tooth.left {
+    some(left) => (any stretch: Stretch {
+      rates.is_stretch(hauls, stretch) and is_left_within(hauls, stretch, day, left)
+    })
+      or any rate: Stretch {
+        rates.is_rate(hauls, rate)
+          and rate.to < day
+          and estimates.is_estimate(hauls, rate, day, left)
+      }
+    none => every rate: Stretch {
+      if rates.is_rate(hauls, rate) { day < rate.from }
+    }
+  }
+}
+
+// It's what had fallen by then at the stretch's own rate, less what had been picked up.
+spec fn is_left_within(hauls: [Haul], stretch: Stretch, day: Int, left: Int) -> Bool {
+  (fallen, taken) =
+    (stretch.pieces * (day - stretch.from), rates.collected(hauls, stretch.from, day))
+  stretch.from < day < stretch.to
+    and estimates.rounds_to(max(0, fallen - taken * stretch.days()), stretch.days(), left)
 }

@@ -23,6 +23,26 @@ test "the line never goes below zero, and only falls at a pickup" (drawn: List<N
   }
 }
 
+test "the line drops by each day's pieces, and to zero at each full cleaning" (
+  drawn: List<NearHaul>,
+) {
+  // With these two there's always a rate, and drawn hauls fall before, between and after them.
+  hauls = hauls_of(drawn) + [full(4, 30), full(14, 70)]
+  points = outline(teeth(History(hauls)))
+  for day in 0..=20 {
+    heights = points.filter(it => it.day == day).map(it => it.pieces)
+    that_day = hauls.filter(it => it.day == day)
+    is_full = that_day.any(it => it.is_full)
+    if that_day.is_empty() or not hauls.any(it => it.is_full and it.day < day) {
+      expect heights == List.filled(Int(is_full), 0)
+    } else {
+      expect heights is [top, foot]
+        and top - foot == that_day.sum(it => it.pieces)
+        and (foot == 0 or not is_full)
+    }
+  }
+}
+
 test "a window keeps the tooth before it" {
   all = teeth(History([full(0, 1), full(5, 1), full(9, 1)]))
   expect since(all, 6).map(it => it.haul.day) == [5, 9]

@@ -28,3 +28,15 @@ pub proof fn collected_on_its_day(history: History, at: Int) {
 
   prove collected(history.days.without(at), haul.day - 1, haul.day) == 0
 }
+
+pub proof fn collected_through_next(history: History, from: Int, at: Int) {
+  require 0 < at < history.days.size and from <= history.days[at - 1].day
+
+  spec earlier = history.days[at - 1].day
+  spec haul = history.days[at]
+  claim collected(history.days, from, haul.day)
+    == collected(history.days, from, earlier) + haul.pieces
+
+  prove collected(history.days.without(at), earlier, haul.day) == 0
+  collected_splits(history.days, from, earlier, haul.day)
+}
