@@ -59,13 +59,7 @@ pub type History { pub readonly days: List<Haul> }
 
 pub fn History.new(hauls: [Haul]) -> History {
   // No piece and no full cleaning is lost, added or moved to another day.
-  claim every from: Int {
-    every to: Int {
-      collected(result.days, from, to) == collected(hauls, from, to)
-    }
-  }
-
-  claim every day: Int { is_cleaned_on(result.days, day) == is_cleaned_on(hauls, day) }
+  claim agree(result.days, hauls)
 
   in_order = hauls.sorted_by(it => it.day)
   var days = List<Haul>()
@@ -98,18 +92,7 @@ fn Haul.together_with(self, other: Haul) -> Haul {
 
 // The stretches from each full cleaning to the next, oldest first.
 pub fn History.stretches(self) -> List<Stretch> {
-  // Each runs from one full cleaning through the next, and begins where the one before it ended.
-  claim every stretch in result { is_stretch(@days, stretch) }
-  claim every i in 1..result.size { result[i - 1].to == result[i].from }
-
-  // Every full cleaning but the last begins one.
-  claim every a in @days {
-    every b in @days {
-      if a.is_full and b.is_full and a.day < b.day {
-        any stretch in result { stretch.from == a.day }
-      }
-    }
-  }
+  claim are_stretches(@days, result)
 
   // Together they have all of the rate's days and pieces.
   claim if overall(@days) returns none { result.is_empty() }
@@ -171,6 +154,22 @@ pub spec fn is_cleaned_on(hauls: [Haul], day: Int) -> Bool {
   hauls.count(haul => haul.is_full and haul.day == day) > 0
 }
 
+pub spec fn has_pickup_on(hauls: [Haul], day: Int) -> Bool {
+  is_cleaned_on(hauls, day) or collected(hauls, day - 1, day) > 0
+}
+
+// Whether `total` stands for all of its day's hauls.
+pub spec fn is_whole_day(hauls: [Haul], total: Haul) -> Bool {
+  total.pieces == collected(hauls, total.day - 1, total.day)
+    and total.is_full == is_cleaned_on(hauls, total.day)
+}
+
+pub spec fn agree(hauls: [Haul], others: [Haul]) -> Bool {
+  (every day: Int { is_cleaned_on(hauls, day) == is_cleaned_on(others, day) }) and every from: Int {
+    every to: Int { collected(hauls, from, to) == collected(others, from, to) }
+  }
+}
+
 // From the first full cleaning through the last.
 pub spec fn is_rate(hauls: [Haul], rate: Stretch) -> Bool {
   is_measured(hauls, rate) and every day: Int {
@@ -183,6 +182,19 @@ pub spec fn is_stretch(hauls: [Haul], stretch: Stretch) -> Bool {
   is_measured(hauls, stretch) and every day: Int {
     if is_cleaned_on(hauls, day) { not (stretch.from < day < stretch.to) }
   }
+}
+
+// Each begins where the one before it ended, and every full cleaning but the last begins one.
+pub spec fn are_stretches(hauls: [Haul], all: [Stretch]) -> Bool {
+  (every stretch in all { is_stretch(hauls, stretch) })
+    and (every i in 1..all.size { all[i - 1].to == all[i].from })
+    and every day: Int {
+      every later: Int {
+        if is_cleaned_on(hauls, day) and is_cleaned_on(hauls, later) and day < later {
+          any stretch in all { stretch.from == day }
+        }
+      }
+    }
 }
 
 spec fn is_measured(hauls: [Haul], stretch: Stretch) -> Bool {

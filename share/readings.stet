@@ -3,7 +3,7 @@ part proofs/readings
 
 import time { DayNumber }
 import ./estimates
-import ./rates { History, Stretch }
+import ./rates { Haul, History, Stretch }
 import ./sawtooth { Tooth }
 
 pub const days_until_neglected = 60
@@ -21,6 +21,9 @@ pub data Reading {
 }
 
 pub fn Reading.new(history: History, today: DayNumber) -> Reading {
+  claim result.today == today and result.has_figures_of(history.days)
+  claim sawtooth.is_chart_of(history.days, result.teeth)
+
   Reading {
     today,
     cleaned_on: history.days.last_where(haul => haul.is_full)?.day,
@@ -38,6 +41,8 @@ pub fn Reading.days_since_clean(self) -> Int? {
 }
 
 pub fn Reading.is_neglected(self) -> Bool {
+  claim result == (@cleaned_on is some(day) and day + 60 <= @today)
+
   @days_since_clean() is some(days) and days >= days_until_neglected
 }
 
@@ -93,7 +98,24 @@ pub proof fn dirtier_is_fast_too(one: Reading, other: Reading, typical: Median?)
   }
 }
 
-// ## Exact arithmetic, for the claims
+// ## For the claims
+
+// Whether its last full cleaning, its rate and its estimate are the ones that these hauls give.
+pub spec fn Reading.has_figures_of(self, hauls: [Haul]) -> Bool {
+  has_last_cleaning = match @cleaned_on {
+    some(last) => rates.is_cleaned_on(hauls, last) and every day: Int {
+      if day > last { not rates.is_cleaned_on(hauls, day) }
+    }
+    none => every day: Int { not rates.is_cleaned_on(hauls, day) }
+  }
+
+  has_last_cleaning and match @rate {
+    some(rate) => rates.is_rate(hauls, rate)
+      and @lying is some(pieces)
+      and estimates.is_estimate(hauls, rate, @today, pieces)
+    none => @lying is none and every rate: Stretch { not rates.is_rate(hauls, rate) }
+  }
+}
 
 spec data Fraction { over: Int, under: Int }
 

@@ -1,4 +1,6 @@
 // The shape of a block's chart, which climbs as litter falls and drops at each pickup.
+part proofs/sawtooth
+
 import time { DayNumber }
 import ./estimates
 import ./rates { Haul, History, Stretch }
@@ -12,7 +14,7 @@ pub data Point { day: Int, pieces: Int }
 
 pub fn teeth(history: History) -> List<Tooth> {
   claim result.map(tooth => tooth.haul) == history.days
-  claim every tooth in result { has_right_height(history.days, tooth) }
+  claim is_chart_of(history.days, result)
   claim every tooth in result { (tooth.left else 0) >= 0 }
 
   stretch_from = Map.of(history.stretches(), stretch => (stretch.from, stretch))
@@ -63,6 +65,7 @@ pub fn teeth(history: History) -> List<Tooth> {
     }
   }
 
+  proof has_every_day(history, found)
   found
 }
 
@@ -129,7 +132,30 @@ pub fn since(all: [Tooth], day: Int) -> List<Tooth> {
 
 // ## What a chart should show, for the claims
 
-pub spec fn has_right_height(hauls: [Haul], tooth: Tooth) -> Bool {
+pub spec fn is_chart_of(hauls: [Haul], drawn: [Tooth]) -> Bool {
+  are_right(hauls, drawn) and every day: DayNumber { is_shown(hauls, drawn, day) }
+}
+
+pub spec fn is_chart_since(hauls: [Haul], drawn: [Tooth], first_day: Int) -> Bool {
+  are_right(hauls, drawn)
+    and every day: DayNumber { day < first_day or is_shown(hauls, drawn, day) }
+}
+
+spec fn is_shown(hauls: [Haul], drawn: [Tooth], day: Int) -> Bool {
+  not rates.has_pickup_on(hauls, day) or any tooth in drawn { tooth.haul.day == day }
+}
+
+spec fn are_right(hauls: [Haul], drawn: [Tooth]) -> Bool {
+  are_in_order = every j in 0..drawn.size {
+    every i in 0..j { drawn[i].haul.day < drawn[j].haul.day }
+  }
+
+  are_in_order and every tooth in drawn {
+    rates.is_whole_day(hauls, tooth.haul) and has_right_height(hauls, tooth)
+  }
+}
+
+spec fn has_right_height(hauls: [Haul], tooth: Tooth) -> Bool {
   day = tooth.haul.day
   if tooth.haul.is_full { return tooth.left == 0 }
   match tooth.left {

@@ -40,3 +40,9 @@ pub proof fn collected_through_next(history: History, from: Int, at: Int) {
   prove collected(history.days.without(at), earlier, haul.day) == 0
   collected_splits(history.days, from, earlier, haul.day)
 }
+
+pub proof fn same_stretches(hauls: [Haul], others: [Haul]) {
+  require agree(hauls, others)
+  claim every it: Stretch { is_rate(hauls, it) == is_rate(others, it) }
+  claim every it: Stretch { is_stretch(hauls, it) == is_stretch(others, it) }
+}

@@ -1,5 +1,13 @@
-// Lemmas for the claims on the median.
+// Lemmas for the claims on a reading and on the median.
 part of readings
+
+pub proof fn same_figures(hauls: [Haul], others: [Haul], reading: Reading) {
+  require rates.agree(hauls, others) and reading.has_figures_of(hauls)
+  claim reading.has_figures_of(others)
+
+  rates.same_stretches(hauls, others)
+  estimates.same_shares(hauls, others, reading.today)
+}
 
 // Comparing fractions is a valid order to sort by.
 proof fn rates_are_ordered(rated: [Stretch]) {
