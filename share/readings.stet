@@ -71,14 +71,9 @@ pub fn Reading.is_fast(self, typical: Median?) -> Bool {
 
 // The median rate of the blocks that have one.
 pub fn typical_rate(all: [Reading]) -> Median? {
-  claim (result is none) == every reading in all { reading.rate is none }
+  claim is_median_of(all, result)
 
   spec rated = all.filter_map(reading => reading.rate)
-  claim if result is some(median) {
-    has_rank(rated, median.lower, (rated.size - 1) / 2)
-      and has_rank(rated, median.upper, rated.size / 2)
-  }
-
   var known = all.filter_map(reading => reading.rate)
   if known.is_empty() { return none }
   proof rates_are_ordered(known)
@@ -137,6 +132,13 @@ spec fn Fraction.is_at_least(self, other: Fraction) -> Bool {
 
 spec fn Median.exactly(self) -> Fraction {
   Fraction.of(@lower).plus(Fraction.of(@upper)).times(1, 2)
+}
+
+pub spec fn is_median_of(all: [Reading], typical: Median?) -> Bool {
+  median = typical else return every reading in all { reading.rate is none }
+  rated = all.filter_map(reading => reading.rate)
+  has_rank(rated, median.lower, (rated.size - 1) / 2)
+    and has_rank(rated, median.upper, rated.size / 2)
 }
 
 // Whether `rate` would be at the index `rank`, if the rates were lined up from the slowest.

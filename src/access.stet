@@ -11,7 +11,7 @@ pub check Member {
   pub readonly neighborhood_id: Text,
   pub readonly neighborhood: Neighborhood,
   reader: Reader,
-}
+} where reader.owner == neighborhood_id
 
 // A stranger gets the same answer whether or not the neighborhood exists.
 const not_in_crew = "You aren't in that neighborhood's crew. Ask its leader for an invitation."
@@ -71,9 +71,22 @@ pub fn invited_to(db: State, neighborhood_id: Str, code: Str) -> Neighborhood {
 
 // The neighborhood's blocks by id, in the order that they were listed.
 pub fn blocks(db: State, caller: Member) -> Map<Text, Block> {
-  var found = Map<Text, Block>()
-  for row in db.blocks.all().under(caller.neighborhood_id) { found[row.key().1] = row.value() }
-  found
+  claim every block_id: Text {
+    result.get(block_id) == db.blocks.row((caller.neighborhood_id, block_id))
+  }
+
+  rows = db.blocks.all().under(caller.neighborhood_id).to_list()
+  prove every (ids, listed) in rows {
+    ids.0 == caller.neighborhood_id and db.blocks.row(ids) == listed
+  }
+
+  prove every block_id: Text {
+    if db.blocks.row((caller.neighborhood_id, block_id)) is not none {
+      rows.map(row => row.0).has((caller.neighborhood_id, block_id))
+    }
+  }
+
+  Map.of(rows, ((ids, listed)) => (ids.1, listed))
 }
 
 pub fn block(db: State, caller: Member, block_id: Str) -> Block {
@@ -89,11 +102,36 @@ pub fn reports(db: State, caller: Member) -> Map<Text, Report> {
 }
 
 pub fn reports_for(db: State, caller: Member, block_id: Str) -> Map<Text, Report> {
-  rows = db.reports.all_with_key(it => it.block, (caller.neighborhood_id, block_id))
-  read_reports(db, caller, rows.keys())
+  claim are_reports_for(db, caller.neighborhood_id, block_id, result)
+
+  id = caller.neighborhood_id
+  keys = db.reports.all_with_key(it => it.block, (id, block_id)).keys()
+  prove every ids in keys {
+    ids.0 == id and if saved_report(db, id, ids.1) is some(saved) { saved.block_id == block_id }
+  }
+
+  prove every report_id: Text {
+    if saved_report(db, id, report_id) is some(saved) and saved.block_id == block_id {
+      db.reports.rows_with(it => it.block, (id, block_id)).has((id, report_id))
+    }
+  }
+
+  prove every report_id: Text {
+    if saved_report(db, id, report_id) is some(saved) and saved.block_id == block_id {
+      keys.has((id, report_id))
+    }
+  }
+
+  read_reports(db, caller, keys)
 }
 
 fn read_reports(db: State, caller: Member, keys: [(Text, Text)]) -> Map<Text, Report> {
+  claim every ids in keys { result.has(ids.1) }
+  claim every report_id, found in result {
+    saved_report(db, caller.neighborhood_id, report_id) == found
+      and any ids in keys { ids.1 == report_id }
+  }
+
   Map.of(keys, ids => (ids.1, report(db, caller, ids.1) else panic("it was just listed")))
 }
 
@@ -114,4 +152,26 @@ pub fn report_to_change(db: State, caller: Member, report_id: Str) -> Report {
   }
 
   saved
+}
+
+// ## For the claims
+
+pub spec fn saved_report(db: State, neighborhood_id: Text, report_id: Text) -> Report? {
+  stored = try db.reports.row((neighborhood_id, report_id))
+  stored.read(private_rows.read_as(neighborhood_id))
+}
+
+// Whether `found` has every saved report for the block, and no others.
+pub spec fn are_reports_for(
+  db: State,
+  neighborhood_id: Text,
+  block_id: Text,
+  found: Map<Text, Report>,
+) -> Bool {
+  every report_id: Text {
+    match saved_report(db, neighborhood_id, report_id) {
+      some(saved) if saved.block_id == block_id => found.get(report_id) == saved
+      else => not found.has(report_id)
+    }
+  }
 }

@@ -1,12 +1,15 @@
 // Each block's rate, estimate and chart. None of it is saved, so a correction to any report shows
 // in all of them at once.
+part proofs/litter
+
+import time { DayNumber }
 import server/backend { Now, User }
 import ../share/rates { Haul, History, Stretch }
 import ../share/readings { Median, Reading }
 import ../share/sawtooth
 import ./access { Member }
 import ./blocks { ListedBlock }
-import ./state { State }
+import ./state { Report, State }
 
 pub data BlockReading { block: ListedBlock, reading: Reading }
 
@@ -21,34 +24,82 @@ pub data BlockRecord {
 pub data Overview { blocks: List<BlockReading>, typical_rate: Median? }
 
 export query overview(user: User, db: State, now: Now, id: Text) -> Overview {
+  claim if succeeds {
+    db.neighborhoods.row(id) is some(place)
+      and is_overview_of(db, id, place.date_at(now).day_number(), result)
+  }
+
   overview_for(db, access.member(db, user, id), now)
 }
 
 export query record(user: User, db: State, now: Now, id: Text, block_id: Text) -> BlockRecord {
+  claim if succeeds {
+    result.block.id == block_id and is_listed(db, id, result.block) and is_record_of(db, id, result)
+  }
+
+  claim if succeeds {
+    db.neighborhoods.row(id) is some(place)
+      and result.reading.today == place.date_at(now).day_number()
+  }
+
+  claim if succeeds {
+    any whole: Overview {
+      is_overview_of(db, id, result.reading.today, whole)
+        and result.typical_rate == whole.typical_rate
+    }
+  }
+
   member = access.member(db, user, id)
   block = ListedBlock(block_id, access.block(db, member, block_id))
   history = history_of(db, member, block_id)
-  BlockRecord {
+  found = BlockRecord {
     block,
     reading: Reading(history, member.neighborhood.date_at(now).day_number()),
     stretches: history.stretches(),
     typical_rate: overview_for(db, member, now).typical_rate,
   }
+
+  proof record_follows_reports(db, id, history, found)
+  found
 }
 
 fn overview_for(db: State, member: Member, now: Moment) -> Overview {
+  claim is_overview_of(
+    db,
+    member.neighborhood_id,
+    member.neighborhood.date_at(now).day_number(),
+    result,
+  )
+
   today = member.neighborhood.date_at(now).day_number()
-  all = access.blocks(db, member).map((block_id, block) => {
-    var reading = Reading(history_of(db, member, block_id), today)
-    reading.teeth = sawtooth.since(reading.teeth, today - readings.recent_days)
-    BlockReading { block: ListedBlock(block_id, block), reading }
+  all = access.blocks(db, member).map((block_id, block) => BlockReading {
+    block: ListedBlock(block_id, block),
+    reading: recent_reading(db, member, block_id, today),
   })
+
+  prove every it in all { is_listed(db, member.neighborhood_id, it.block) }
+  prove every it in all { it.reading.today == today }
+  prove every it in all {
+    is_recent_reading(db, member.neighborhood_id, it.block.id, it.reading)
+  }
 
   active = all.filter(it => not it.block.is_retired).map(it => it.reading)
   Overview { blocks: all, typical_rate: readings.typical_rate(active) }
 }
 
+fn recent_reading(db: State, member: Member, block_id: Str, today: DayNumber) -> Reading {
+  claim result.today == today and is_recent_reading(db, member.neighborhood_id, block_id, result)
+
+  history = history_of(db, member, block_id)
+  var reading = Reading(history, today)
+  reading.teeth = sawtooth.since(reading.teeth, today - readings.recent_days)
+  proof reading_follows_reports(db, member.neighborhood_id, block_id, history, reading)
+  reading
+}
+
 fn history_of(db: State, member: Member, block_id: Str) -> History {
+  claim is_history_of(db, member.neighborhood_id, block_id, result.days)
+
   hauls = access.reports_for(db, member, block_id).map((_, report) => Haul {
     day: report.date.day_number(),
     pieces: report.pieces,
@@ -56,4 +107,64 @@ fn history_of(db: State, member: Member, block_id: Str) -> History {
   })
 
   History(hauls)
+}
+
+// ## What the replies should say about the saved rows, for the claims
+
+// It has every block of the neighborhood, and the median of those that aren't retired.
+spec fn is_overview_of(db: State, id: Text, today: DayNumber, sent: Overview) -> Bool {
+  has_each_block = every block_id: Text {
+    if db.blocks.row((id, block_id)) is not none {
+      any it in sent.blocks { it.block.id == block_id }
+    }
+  }
+
+  are_right = every it in sent.blocks {
+    is_listed(db, id, it.block)
+      and it.reading.today == today
+      and is_recent_reading(db, id, it.block.id, it.reading)
+  }
+
+  active = sent.blocks.filter(it => not it.block.is_retired).map(it => it.reading)
+  has_each_block
+    and sent.blocks.all_distinct(it => it.block.id)
+    and are_right
+    and readings.is_median_of(active, sent.typical_rate)
+}
+
+spec fn is_listed(db: State, id: Text, sent: ListedBlock) -> Bool {
+  db.blocks.row((id, sent.id)) is some(saved)
+    and sent.details.name == saved.name
+    and sent.is_retired == saved.is_retired
+}
+
+spec fn is_recent_reading(db: State, id: Text, block_id: Text, sent: Reading) -> Bool {
+  any saved: Map<Text, Report> {
+    access.are_reports_for(db, id, block_id, saved)
+      and sent.has_figures_of(hauls_in(saved))
+      and sawtooth.is_chart_since(hauls_in(saved), sent.teeth, sent.today - 150)
+  }
+}
+
+spec fn is_record_of(db: State, id: Text, sent: BlockRecord) -> Bool {
+  any saved: Map<Text, Report> {
+    access.are_reports_for(db, id, sent.block.id, saved)
+      and sent.reading.has_figures_of(hauls_in(saved))
+      and sawtooth.is_chart_of(hauls_in(saved), sent.reading.teeth)
+      and rates.are_stretches(hauls_in(saved), sent.stretches)
+  }
+}
+
+spec fn is_history_of(db: State, id: Text, block_id: Text, days: [Haul]) -> Bool {
+  any saved: Map<Text, Report> {
+    access.are_reports_for(db, id, block_id, saved) and rates.agree(days, hauls_in(saved))
+  }
+}
+
+spec fn hauls_in(saved: Map<Text, Report>) -> [Haul] {
+  saved.entry_list().map(it => Haul {
+    day: it.value.date.day_number(),
+    pieces: it.value.pieces,
+    is_full: it.value.is_full,
+  })
 }

@@ -19,8 +19,9 @@ proof fn has_every_day(history: History, drawn: [Tooth]) {
 }
 
 pub proof fn same_chart(hauls: [Haul], others: [Haul], drawn: [Tooth]) {
-  require rates.agree(hauls, others) and is_chart_of(hauls, drawn)
-  claim is_chart_of(others, drawn)
+  require rates.agree(hauls, others) and are_right(hauls, drawn)
+  claim are_right(others, drawn)
+  claim every day: DayNumber { is_shown(others, drawn, day) == is_shown(hauls, drawn, day) }
 
   prove every tooth in drawn { has_right_height(others, tooth) } by {
     same_height(hauls, others, tooth)
