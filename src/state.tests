@@ -1,6 +1,7 @@
 // These tests break each rule on purpose. The mutations never do, so nothing else would notice if
 // a rule were weakened or removed.
 
+const allowed = "allowed"
 const membership = Membership { since: Moment.epoch() }
 
 fn led_by(leader_id: Str) -> Neighborhood { Neighborhood { name: "Elm", zone: "UTC", leader_id } }
@@ -31,71 +32,82 @@ fn elm() -> State {
   db
 }
 
-fn is_allowed(user_id: Str, role: Int = 0, make_edit: fn(edit State)) -> Bool {
+// It names the rule that refuses an edit, so that one rule can't hide the loss of another.
+fn verdict(user_id: Str, role: Int = 0, make_edit: fn(edit State)) -> Text {
   before = elm()
   var after = copy before, tx = saved_state.fake_tx(user_id, today.start_of_day(), role)
   make_edit(edit after)
   saved_state.run_rules(before, after, edit tx)
-  tx.broken_rule is none
+  if tx.broken_rule is some(broken) { "{broken.text()}" } else { allowed }
 }
 
 test "only staff can set someone else's name" {
-  expect is_allowed("ann", db => db.names.put("ann", "Ann"))
-  expect not is_allowed("bo", db => db.names.put("ann", "Ann"))
-  expect is_allowed("bo", Role.staff.rank(), db => db.names.put("ann", "Ann"))
+  rule = "only staff can set someone else's name"
+  expect verdict("ann", db => db.names.put("ann", "Ann")) == allowed
+  expect verdict("bo", db => db.names.put("ann", "Ann")) == rule
+  expect verdict("bo", Role.staff.rank(), db => db.names.put("ann", "Ann")) == allowed
 }
 
 test "only the leader changes a neighborhood" {
-  expect is_allowed("lea", db => db.neighborhoods.put("elm", led_by("ann")))
-  expect not is_allowed("ann", Role.admin.rank(), db => db.neighborhoods.put("elm", led_by("ann")))
+  expect verdict("lea", db => db.neighborhoods.put("elm", led_by("ann"))) == allowed
+  expect verdict("ann", Role.admin.rank(), db => db.neighborhoods.put("elm", led_by("ann")))
+    == "only the leader changes a neighborhood"
 }
 
 test "the leader is in the crew" {
-  expect not is_allowed("lea", db => db.neighborhoods.put("elm", led_by("mal")))
-  expect not is_allowed("lea", db => db.crew.remove(("elm", "lea")))
+  rule = "the leader is in the crew"
+  expect verdict("lea", db => db.neighborhoods.put("elm", led_by("mal"))) == rule
+  expect verdict("lea", db => db.crew.remove(("elm", "lea"))) == rule
 }
 
 test "only the leader replaces the invitation" {
   invitation = Private("elm", Invitation { code: "new" })
-  expect is_allowed("lea", db => db.invitations.put("elm", invitation))
-  expect not is_allowed("ann", db => db.invitations.put("elm", invitation))
+  expect verdict("lea", db => db.invitations.put("elm", invitation)) == allowed
+  expect verdict("ann", db => db.invitations.put("elm", invitation))
+    == "only the leader replaces the invitation"
 }
 
 test "people join by themselves, and only the leader removes them" {
-  expect is_allowed("cy", db => db.crew.put(("elm", "cy"), membership))
-  expect not is_allowed("lea", db => db.crew.put(("elm", "cy"), membership))
-  expect is_allowed(each("ann", "lea"), db => db.crew.remove(("elm", "ann")))
-  expect not is_allowed("bo", db => db.crew.remove(("elm", "ann")))
+  rule = "people join by themselves, and only the leader removes them"
+  expect verdict("cy", db => db.crew.put(("elm", "cy"), membership)) == allowed
+  expect verdict("lea", db => db.crew.put(("elm", "cy"), membership)) == rule
+  expect verdict(each("ann", "lea"), db => db.crew.remove(("elm", "ann"))) == allowed
+  expect verdict("bo", db => db.crew.remove(("elm", "ann"))) == rule
 }
 
 test "only the leader changes the blocks" {
   ids = ("elm", each("oak", "new"))
-  expect is_allowed("lea", db => db.blocks.put(ids, Block { name: "Ash St" }))
-  expect not is_allowed("ann", db => db.blocks.put(ids, Block { name: "Ash St" }))
+  expect verdict("lea", db => db.blocks.put(ids, Block { name: "Ash St" })) == allowed
+  expect verdict("ann", db => db.blocks.put(ids, Block { name: "Ash St" }))
+    == "only the leader changes the blocks"
 }
 
 test "only the crew reports, and only the author or the leader changes a report" {
+  rule = "only the crew reports, and only the author or the leader changes a report"
   for user_id in ["ann", "lea", "bo", "mal", ""] {
-    may_change = user_id == "ann" or user_id == "lea"
-    expect is_allowed(user_id, db => db.reports.put(("elm", "1"), report_by("ann"))) == may_change
-    expect is_allowed(user_id, db => db.reports.remove(("elm", "1"))) == may_change
+    expected = if user_id == "ann" or user_id == "lea" { allowed } else { rule }
+    expect verdict(user_id, db => db.reports.put(("elm", "1"), report_by("ann"))) == expected
+    expect verdict(user_id, db => db.reports.remove(("elm", "1"))) == expected
   }
 
-  expect not is_allowed("mal", db => db.reports.put(("elm", "2"), report_by("mal")))
+  expect verdict("mal", db => db.reports.put(("elm", "2"), report_by("mal"))) == rule
 }
 
 test "a report is always in its author's name" {
-  expect is_allowed("bo", db => db.reports.put(("elm", "2"), report_by("bo")))
-  expect not is_allowed("lea", db => db.reports.put(("elm", "2"), report_by("bo")))
-  expect not is_allowed("lea", db => db.reports.put(("elm", "1"), report_by("lea")))
+  rule = "a report is always in its author's name"
+  expect verdict("bo", db => db.reports.put(("elm", "2"), report_by("bo"))) == allowed
+  expect verdict("lea", db => db.reports.put(("elm", "2"), report_by("bo"))) == rule
+  expect verdict("lea", db => db.reports.put(("elm", "1"), report_by("lea"))) == rule
 }
 
 test "nobody reports a day that hasn't come" {
   early = report_by("ann", date: Date { ..today, day: 2 })
-  expect not is_allowed("ann", db => db.reports.put(("elm", each("1", "2")), early))
+  expect verdict("ann", db => db.reports.put(("elm", each("1", "2")), early))
+    == "nobody reports a day that hasn't come"
 }
 
 test "a report's block is in its neighborhood" {
-  expect not is_allowed("ann", db => db.reports.put(("elm", "1"), report_by("ann", block_id: "x")))
-  expect not is_allowed("lea", db => db.blocks.remove(("elm", "oak")))
+  rule = "a report's block is in its neighborhood"
+  expect verdict("ann", db => db.reports.put(("elm", "1"), report_by("ann", block_id: "x"))) == rule
+  expect verdict("lea", db => db.blocks.remove(("elm", "oak"))) == rule
 }
