@@ -51,7 +51,9 @@ export query welcome(user: User, db: State, id: Text, code: Text) -> Welcome {
 
 export mutation join(user: User, edit db: State, edit tx: Tx, id: Text, code: Text) {
   _ = access.invited_to(db, id, code)
-  if not db.crew.has((id, user.id)) { db.crew.insert((id, user.id), Membership { since: tx.now }) }
+  if not db.crew.has((id, user.id)) {
+    db.crew.insert((id, user.id), Membership { since: tx.now, shown_code: Private(id, code) })
+  }
 }
 
 export mutation leave(user: User, edit db: State, id: Text) {
@@ -87,5 +89,9 @@ export mutation replace_link(user: User, edit db: State, edit tx: Tx, id: Text) 
 
 pub fn replace_invitation(edit db: State, edit tx: Tx, id: Str) {
   // The store's ids can't be guessed, so one serves as the code.
-  db.invitations.put(id, Private(id, Invitation { code: tx.new_id() }))
+  fresh = Private(id, Invitation { code: tx.new_id() })
+
+  // A proof doesn't know that the store's ids never repeat.
+  if db.invitations.get(id) == fresh { panic("a new id is new") }
+  db.invitations.put(id, fresh)
 }

@@ -27,7 +27,9 @@ pub fn Neighborhood.date_at(self, now: Moment) -> Date {
 // Whoever has a link with this code can join the crew.
 pub data Invitation { code: Text }
 
-pub data Membership { since: Moment }
+// `shown_code` is the code that they came with, which the rules hold against the invitation.
+// Whoever started the neighborhood has none, and nor has anyone who joined before codes were saved.
+pub data Membership { since: Moment, shown_code: Private<Text>? = none }
 
 pub data CrewIndexes { user: store.Index<Text> }
 
@@ -143,6 +145,41 @@ pub State is saved_state.Stored {
       by_self_or_leader,
     )
     proved require kept_crew
+
+    is_invited = crew.all_changes(before.crew, (ids, old_row, new_row) => {
+      membership = new_row else return true
+      if old_row is not none { return true }
+      if not before.neighborhoods.has(ids.0) { return after.is_leader(ids.0, ids.1) }
+      reader = private_rows.read_as(ids.0)
+      shown = membership.shown_code else return false
+      invitation = before.invitations.get(ids.0) else return false
+      shown.read(reader) is some(code) and invitation.read(reader)?.code == code
+    })
+
+    kept_joining = tx.keeps_rule("only the current link lets someone join a crew", is_invited)
+    proved require kept_joining
+
+    shuts_out = crew.all_changes(before.crew, (ids, _, membership) => {
+      if membership is not none or ids.1 == tx.user_id { return true }
+      invitations.get(ids.0) != before.invitations.get(ids.0)
+    })
+
+    kept_removals = tx.keeps_rule("a removal replaces the link", shuts_out)
+    proved require kept_removals
+
+    // Otherwise, whoever started one with the same id would be let in to what was left.
+    was_empty = neighborhoods.all_changes(before.neighborhoods, (id, _, place) => {
+      place is not none
+        or (before.blocks.count_under(id) == 0
+          and before.crew.count_under(id) <= 1
+          and blocks.count_under(id) == 0
+          and crew.count_under(id) == 0
+          and not invitations.has(id))
+    })
+
+    kept_deletions =
+      tx.keeps_rule("only an empty neighborhood is deleted, and nothing of it stays", was_empty)
+    proved require kept_deletions
 
     leader_lists =
       blocks.all_changes(before.blocks, (ids, _, _) => before.is_leader(ids.0, tx.user_id))

@@ -6,6 +6,12 @@ const membership = Membership { since: Moment.epoch() }
 
 fn led_by(leader_id: Str) -> Neighborhood { Neighborhood { name: "Elm", zone: "UTC", leader_id } }
 
+fn invitation(code: Str) -> Private<Invitation> { Private("elm", Invitation { code }) }
+
+fn showing(code: Text) -> Membership {
+  Membership { ..membership, shown_code: Private("elm", code) }
+}
+
 const today = Date { year: 2027, month: 3, day: 1 }
 
 fn report_by(author_id: Str, block_id: Str = "oak", date: PickupDate = today) -> Private<Report> {
@@ -26,9 +32,20 @@ fn report_by(author_id: Str, block_id: Str = "oak", date: PickupDate = today) ->
 fn elm() -> State {
   var db = State {}
   db.neighborhoods.insert("elm", led_by("lea"))
+  db.invitations.insert("elm", invitation("current"))
   for user_id in ["lea", "ann", "bo"] { db.crew.insert(("elm", user_id), membership) }
   db.blocks.insert(("elm", "oak"), Block { name: "Oak St" })
   db.reports.insert(("elm", "1"), report_by("ann", date: Date { ..today, month: 2 }))
+
+  // She has also started three that have little or nothing in them.
+  for id in ["empty", "with a block", "with Bo"] {
+    db.neighborhoods.insert(id, led_by("lea"))
+    db.invitations.insert(id, Private(id, Invitation { code: id }))
+    db.crew.insert((id, "lea"), membership)
+  }
+
+  db.blocks.insert(("with a block", "ash"), Block { name: "Ash St" })
+  db.crew.insert(("with Bo", "bo"), membership)
   db
 }
 
@@ -61,18 +78,58 @@ test "the leader is in the crew" {
 }
 
 test "only the leader replaces the invitation" {
-  invitation = Private("elm", Invitation { code: "new" })
-  expect verdict("lea", db => db.invitations.put("elm", invitation)) == allowed
-  expect verdict("ann", db => db.invitations.put("elm", invitation))
+  expect verdict("lea", db => db.invitations.put("elm", invitation("new"))) == allowed
+  expect verdict("ann", db => db.invitations.put("elm", invitation("new")))
     == "only the leader replaces the invitation"
+}
+
+fn remove_ann(edit db: State, next_code: Str) {
+  db.crew.remove(("elm", "ann"))
+  db.invitations.put("elm", invitation(next_code))
 }
 
 test "people join by themselves, and only the leader removes them" {
   rule = "people join by themselves, and only the leader removes them"
-  expect verdict("cy", db => db.crew.put(("elm", "cy"), membership)) == allowed
-  expect verdict("lea", db => db.crew.put(("elm", "cy"), membership)) == rule
-  expect verdict(each("ann", "lea"), db => db.crew.remove(("elm", "ann"))) == allowed
+  expect verdict("cy", db => db.crew.put(("elm", "cy"), showing("current"))) == allowed
+  expect verdict("lea", db => db.crew.put(("elm", "cy"), showing("current"))) == rule
+  expect verdict("ann", db => db.crew.remove(("elm", "ann"))) == allowed
+  expect verdict("lea", db => remove_ann(edit db, "new")) == allowed
   expect verdict("bo", db => db.crew.remove(("elm", "ann"))) == rule
+}
+
+test "only the current link lets someone join a crew" {
+  rule = "only the current link lets someone join a crew"
+  for uninvited in [membership, showing("earlier"), showing("")] {
+    expect verdict("mal", Role.admin.rank(), db => db.crew.put(("elm", "mal"), uninvited)) == rule
+  }
+
+  expect verdict("mal", db => db.crew.put(("ash", "mal"), membership)) == rule
+  starting = verdict("cy", db => {
+    db.neighborhoods.put("ash", led_by("cy"))
+    db.crew.put(("ash", "cy"), membership)
+  })
+
+  expect starting == allowed
+}
+
+test "a removal replaces the link" {
+  rule = "a removal replaces the link"
+  expect verdict("lea", db => db.crew.remove(("elm", "ann"))) == rule
+  expect verdict("lea", db => remove_ann(edit db, "current")) == rule
+}
+
+fn delete_all_of(edit db: State, id: Str) {
+  db.neighborhoods.remove(id)
+  db.invitations.remove(id)
+  for ids in db.crew.all().under(id).keys() { db.crew.remove(ids) }
+  for ids in db.blocks.all().under(id).keys() { db.blocks.remove(ids) }
+}
+
+test "only an empty neighborhood is deleted, and nothing of it stays" {
+  rule = "only an empty neighborhood is deleted, and nothing of it stays"
+  expect verdict("lea", db => delete_all_of(edit db, "empty")) == allowed
+  expect verdict("lea", db => db.neighborhoods.remove("empty")) == rule
+  expect verdict("lea", db => delete_all_of(edit db, each("with a block", "with Bo"))) == rule
 }
 
 test "only the leader changes the blocks" {
