@@ -212,6 +212,24 @@ pub State is saved_state.Stored {
     kept_authors = tx.keeps_rule("a report is always in its author's name", names_its_author)
     proved require kept_authors
 
+    names_its_editor = reports.all_changes(before.reports, (ids, _, new_row) => {
+      stored = new_row else return true
+      stored.read(private_rows.read_as(ids.0))?.changed_by == tx.user_id
+    })
+
+    kept_editors = tx.keeps_rule("a report names whoever saved it last", names_its_editor)
+    proved require kept_editors
+
+    block_is_active = reports.all_changes(before.reports, (ids, old_row, new_row) => {
+      (stored, reader) = (new_row else return true, private_rows.read_as(ids.0))
+      block_id = stored.read(reader)?.block_id else return false
+      if old_row is some(was) and was.read(reader)?.block_id == block_id { return true }
+      blocks.get((ids.0, block_id))?.is_retired != true
+    })
+
+    kept_retirements = tx.keeps_rule("a retired block takes no new reports", block_is_active)
+    proved require kept_retirements
+
     has_happened = reports.all_changes(before.reports, (ids, _, new_row) => {
       stored = new_row else return true
       stored.read(private_rows.read_as(ids.0)) is some(report)

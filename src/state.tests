@@ -14,21 +14,26 @@ fn showing(code: Text) -> Membership {
 
 const today = Date { year: 2027, month: 3, day: 1 }
 
-fn report_by(author_id: Str, block_id: Str = "oak", date: PickupDate = today) -> Private<Report> {
-  report = Report {
+fn report_by(
+  author_id: Str,
+  block_id: Str = "oak",
+  date: PickupDate = today,
+  editor_id: Str? = none,
+) -> Private<Report> {
+  changed_by = editor_id else author_id
+  Private("elm", Report {
     block_id,
     date,
     pieces: 5,
     is_full: true,
     note: "",
     author_id,
-    changed_by: author_id,
-  }
-
-  Private("elm", report)
+    changed_by,
+  })
 }
 
-// Lea leads the neighborhood "elm", where Ann and Bo volunteer. Ann has made one report.
+// Lea leads the neighborhood "elm", where Ann and Bo volunteer. Ann has made a report for each
+// of its blocks, one of which is retired.
 fn elm() -> State {
   var db = State {}
   db.neighborhoods.insert("elm", led_by("lea"))
@@ -36,8 +41,10 @@ fn elm() -> State {
   for user_id in ["lea", "ann", "bo"] { db.crew.insert(("elm", user_id), membership) }
   db.blocks.insert(("elm", "oak"), Block { name: "Oak St" })
   db.reports.insert(("elm", "1"), report_by("ann", date: Date { ..today, month: 2 }))
+  db.blocks.insert(("elm", "old"), Block { name: "Old St", is_retired: true })
+  db.reports.insert(("elm", "0"), report_by("ann", "old", date: Date { ..today, month: 2 }))
 
-  // She has also started three that have little or nothing in them.
+  // Lea has also started three that have little or nothing in them.
   for id in ["empty", "with a block", "with Bo"] {
     db.neighborhoods.insert(id, led_by("lea"))
     db.invitations.insert(id, Private(id, Invitation { code: id }))
@@ -143,7 +150,8 @@ test "only the crew reports, and only the author or the leader changes a report"
   rule = "only the crew reports, and only the author or the leader changes a report"
   for user_id in ["ann", "lea", "bo", "mal", ""] {
     expected = if user_id == "ann" or user_id == "lea" { allowed } else { rule }
-    expect verdict(user_id, db => db.reports.put(("elm", "1"), report_by("ann"))) == expected
+    corrected = report_by("ann", editor_id: user_id)
+    expect verdict(user_id, db => db.reports.put(("elm", "1"), corrected)) == expected
     expect verdict(user_id, db => db.reports.remove(("elm", "1"))) == expected
   }
 
@@ -155,6 +163,21 @@ test "a report is always in its author's name" {
   expect verdict("bo", db => db.reports.put(("elm", "2"), report_by("bo"))) == allowed
   expect verdict("lea", db => db.reports.put(("elm", "2"), report_by("bo"))) == rule
   expect verdict("lea", db => db.reports.put(("elm", "1"), report_by("lea"))) == rule
+}
+
+test "a report names whoever saved it last" {
+  rule = "a report names whoever saved it last"
+  expect verdict("lea", db => db.reports.put(("elm", "1"), report_by("ann"))) == rule
+  blamed = report_by("ann", editor_id: "lea")
+  expect verdict("ann", db => db.reports.put(("elm", each("1", "2")), blamed)) == rule
+}
+
+test "a retired block takes no new reports, and its old ones can be corrected or moved" {
+  rule = "a retired block takes no new reports"
+  expect verdict("ann", db => db.reports.put(("elm", each("1", "2")), report_by("ann", "old")))
+    == rule
+  expect verdict("ann", db => db.reports.put(("elm", "0"), report_by("ann", each("old", "oak"))))
+    == allowed
 }
 
 test "nobody reports a day that hasn't come" {
