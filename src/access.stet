@@ -156,6 +156,17 @@ pub fn report_to_change(db: State, caller: Member, report_id: Str) -> Report {
 
 // ## For the claims
 
+pub spec fn is_in_crew(db: State, neighborhood_id: Text, user_id: Text) -> Bool {
+  db.crew.row((neighborhood_id, user_id)) is not none
+    and db.neighborhoods.row(neighborhood_id) is not none
+}
+
+pub spec fn current_code(db: State, neighborhood_id: Text) -> Text? {
+  if db.neighborhoods.row(neighborhood_id) is none { return none }
+  stored = try db.invitations.row(neighborhood_id)
+  stored.read(private_rows.read_as(neighborhood_id))?.code
+}
+
 pub spec fn saved_report(db: State, neighborhood_id: Text, report_id: Text) -> Report? {
   stored = try db.reports.row((neighborhood_id, report_id))
   stored.read(private_rows.read_as(neighborhood_id))

@@ -41,6 +41,8 @@ fn Tally.count(edit self, pieces: Int) {
 }
 
 export query welcome(user: User, db: State, id: Text, code: Text) -> Welcome {
+  claim succeeds == (access.current_code(db, id) == code)
+
   place = access.invited_to(db, id, code)
   Welcome {
     neighborhood: place.name,
@@ -50,6 +52,9 @@ export query welcome(user: User, db: State, id: Text, code: Text) -> Welcome {
 }
 
 export mutation join(user: User, edit db: State, edit tx: Tx, id: Text, code: Text) {
+  claim succeeds == (access.current_code(old db, id) == code)
+  claim if succeeds { access.is_in_crew(db, id, user.id) }
+
   _ = access.invited_to(db, id, code)
   if not db.crew.has((id, user.id)) {
     db.crew.insert((id, user.id), Membership { since: tx.now, shown_code: Private(id, code) })
@@ -65,6 +70,11 @@ export mutation leave(user: User, edit db: State, id: Text) {
 }
 
 export mutation remove(user: User, edit db: State, edit tx: Tx, id: Text, person_id: Text) {
+  claim succeeds == (leads(old db, id, user.id) and person_id != user.id)
+  claim if succeeds {
+    not access.is_in_crew(db, id, person_id) and has_new_link(old db, db, id)
+  }
+
   _ = access.leader(db, user, id)
   if person_id == user.id {
     fail calls.invalid("Hand the lead to someone else before you leave.")
@@ -83,6 +93,9 @@ export mutation hand_over(user: User, edit db: State, id: Text, person_id: Text)
 }
 
 export mutation replace_link(user: User, edit db: State, edit tx: Tx, id: Text) {
+  claim succeeds == leads(old db, id, user.id)
+  claim if succeeds { has_new_link(old db, db, id) }
+
   _ = access.leader(db, user, id)
   replace_invitation(edit db, edit tx, id)
 }
@@ -94,4 +107,14 @@ pub fn replace_invitation(edit db: State, edit tx: Tx, id: Str) {
   // A proof doesn't know that the store's ids never repeat.
   if db.invitations.get(id) == fresh { panic("a new id is new") }
   db.invitations.put(id, fresh)
+}
+
+// ## For the claims
+
+spec fn leads(db: State, id: Text, user_id: Text) -> Bool {
+  access.is_in_crew(db, id, user_id) and db.neighborhoods.row(id)?.leader_id == user_id
+}
+
+spec fn has_new_link(before: State, after: State, id: Text) -> Bool {
+  access.current_code(after, id) is some(code) and access.current_code(before, id) != code
 }

@@ -13,12 +13,24 @@ pub type Outcome = full | partial
 pub data Pickup { block_id: Text, date: PickupDate, pieces: Pieces, outcome: Outcome, note: Note }
 
 pub fn Pickup.new(report: Report) -> Pickup {
+  claim says(report, result)
+
   Report { block_id, date, pieces, is_full, note, .. } = report
   Pickup { block_id, date, pieces, outcome: if is_full { :full } else { :partial }, note }
 }
 
 // Returns the report's id.
 export mutation add(user: User, edit db: State, edit tx: Tx, id: Text, pickup: Pickup) -> Text {
+  claim succeeds
+    == (access.is_in_crew(old db, id, user.id)
+      and is_valid(old db, id, pickup, old tx.now)
+      and takes_reports(old db, id, pickup.block_id))
+  claim if succeeds {
+    access.saved_report(db, id, result) is some(saved)
+      and says(saved, pickup)
+      and db.reports.differs_only_at(old db.reports, (id, result))
+  }
+
   member = access.member(db, user, id)
   check_takes_reports(access.block(db, member, pickup.block_id))
   report = checked_report(member, pickup, user.id, tx.now)
@@ -35,6 +47,19 @@ export mutation update(
   report_id: Text,
   change: Edit<Pickup>,
 ) -> Pickup {
+  claim succeeds
+    == (access.saved_report(old db, id, report_id) is some(was)
+      and may_change(old db, id, user.id, was)
+      and change.over(Pickup(was)) returns typed
+      and is_fair_correction(old db, id, was, typed, old tx.now))
+  claim if succeeds {
+    access.saved_report(old db, id, report_id) is some(was)
+      and change.over(Pickup(was)) == result
+      and access.saved_report(db, id, report_id) is some(corrected)
+      and says(corrected, result)
+      and db.reports.differs_only_at(old db.reports, (id, report_id))
+  }
+
   member = access.member(db, user, id)
   saved = access.report_to_change(db, member, report_id)
   pickup = change.over(Pickup(saved))
@@ -50,6 +75,15 @@ export mutation update(
 }
 
 export mutation delete(user: User, edit db: State, id: Text, report_id: Text, seen: Seen<Pickup>) {
+  claim succeeds
+    == (access.saved_report(old db, id, report_id) is some(was)
+      and may_change(old db, id, user.id, was)
+      and seen.check_unchanged(Pickup(was)) succeeds)
+  claim if succeeds {
+    db.reports.row((id, report_id)) is none
+      and db.reports.differs_only_at(old db.reports, (id, report_id))
+  }
+
   saved = access.report_to_change(db, access.member(db, user, id), report_id)
   seen.check_unchanged(Pickup(saved))
   db.reports.remove((id, report_id))
@@ -73,4 +107,36 @@ fn checked_report(member: Member, pickup: Pickup, author_id: Str, now: Moment) -
   }
 
   Report { block_id, date, pieces, is_full, note, author_id, changed_by: member.user_id }
+}
+
+// ## What should be accepted and saved, for the claims
+
+spec fn is_valid(db: State, id: Text, pickup: Pickup, now: Moment) -> Bool {
+  db.blocks.row((id, pickup.block_id)) is not none
+    and (pickup.pieces > 0 or pickup.outcome is :full)
+    and db.neighborhoods.row(id) is some(place)
+    and pickup.date <= place.date_at(now)
+}
+
+spec fn takes_reports(db: State, id: Text, block_id: Text) -> Bool {
+  db.blocks.row((id, block_id))?.is_retired == false
+}
+
+spec fn is_fair_correction(db: State, id: Text, was: Report, typed: Pickup, now: Moment) -> Bool {
+  if says(was, typed) { return true }
+  is_valid(db, id, typed, now)
+    and (typed.block_id == was.block_id or takes_reports(db, id, typed.block_id))
+}
+
+spec fn may_change(db: State, id: Text, user_id: Text, saved: Report) -> Bool {
+  access.is_in_crew(db, id, user_id)
+    and (saved.author_id == user_id or db.neighborhoods.row(id)?.leader_id == user_id)
+}
+
+spec fn says(saved: Report, pickup: Pickup) -> Bool {
+  saved.block_id == pickup.block_id
+    and saved.date == pickup.date
+    and saved.pieces == pickup.pieces
+    and saved.is_full == (pickup.outcome is :full)
+    and saved.note == pickup.note
 }
