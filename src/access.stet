@@ -14,7 +14,7 @@ pub check Member {
 } where reader.owner == neighborhood_id
 
 // A stranger gets the same answer whether or not the neighborhood exists.
-const not_in_crew = "You aren't in that neighborhood's crew. Ask its leader for an invitation."
+pub const not_in_crew = "You aren't in that neighborhood's crew. Ask its leader for an invitation."
 
 pub fn member(db: State, user: User, neighborhood_id: Str) -> Member {
   claim succeeds
@@ -60,11 +60,13 @@ pub fn invitation_code(db: State, caller: Member) -> Text? {
   stored.read(caller.reader)?.code
 }
 
+pub const dead_link = "That invitation link doesn't work. Ask the leader for the current one."
+
 // Returns the neighborhood to someone who has its current link.
 pub fn invited_to(db: State, neighborhood_id: Str, code: Str) -> Neighborhood {
   is_current = db.invitations.get(neighborhood_id) == Private(neighborhood_id, Invitation { code })
   if is_current and db.neighborhoods.get(neighborhood_id) is some(place) { return place }
-  fail calls.not_found("That invitation link doesn't work. Ask the leader for the current one.")
+  fail calls.not_found(dead_link)
 }
 
 // ## Blocks

@@ -1,4 +1,5 @@
 import calls { Edit, Seen }
+import extra/data_table { Query }
 import server/access_test { Customer }
 import server/request_search
 import server/scenarios { TestClient, anonymous }
@@ -10,6 +11,7 @@ import ./litter
 import ./main { play }
 import ./neighborhoods { Settings }
 import ./people { invited }
+import ./report_log
 import ./reports { pickup }
 
 // This fails if a user can see or change what's another's, or use what's only for staff. It finds
@@ -76,6 +78,48 @@ test "someone who has been removed can't tell what the crew reports" with scenar
     expect bo.send(Server.litter.overview(id)) fails e and e.kind is :not_found
     expect bo.send(Server.litter.record(id, market)) fails e and e.kind is :not_found
     expect bo.send(Server.crew.leave(id)) fails e and e.kind is :not_found
+  })
+}
+
+// The first test lets staff see everything, which is right for accounts and wrong for reports.
+test "an admin can't tell what a crew reports" with scenarios {
+  set_time_limit(5m)
+  two_worlds.run(play, worlds => {
+    Elmwood { id, ann, market, .. } = elmwood()
+    admin = signed_in("admin")
+    _ = worlds.secretly_either(
+      owner: ann,
+      outsiders: [copy admin],
+      () => ann.post_call(Server.reports.add(id, pickup(market, "2027-02-01", 9))),
+      () => ann.post_call(Server.reports.add(id, pickup(market, "2027-02-20", 70))),
+    )
+
+    expect admin.send(Server.litter.record(id, market)) fails e and e.kind is :not_found
+  })
+}
+
+// two_worlds can't test this, since it would hand the volunteer the link that the leader sees.
+test "no reply to a volunteer has the current link" with scenarios {
+  play(() => {
+    Elmwood { id, lea, ann, market, .. } = litter.littered_elmwood()
+    joined_by = code_of(lea, id)
+    lea.send(Server.crew.replace_link(id))
+    replies = [
+      ann.post_call(Server.neighborhoods.mine()),
+      ann.post_call(Server.neighborhoods.one(id)),
+      ann.post_call(Server.crew.list(id)),
+      ann.post_call(Server.blocks.list(id)),
+      ann.post_call(Server.litter.overview(id)),
+      ann.post_call(Server.litter.record(id, market)),
+      ann.post_call(Server.report_log.page(id, none, Query {})),
+      ann.get("/downloads/{id}/reports.csv"),
+      ann.post_call(Server.crew.welcome(id, joined_by)),
+      ann.post_call(Server.crew.join(id, joined_by)),
+      ann.post_call(Server.crew.replace_link(id)),
+    ]
+    expect replies.map(it => it.status()) == [200, 200, 200, 200, 200, 200, 200, 200, 404, 404, 403]
+    code = code_of(lea, id)
+    for reply in replies { expect not reply.contains(code) }
   })
 }
 

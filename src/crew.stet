@@ -1,5 +1,5 @@
 // Joining and leaving a neighborhood's crew. In each export, `id` is the neighborhood's.
-import calls
+import calls { CallError }
 import server/backend { Tx, User }
 import server/private_rows { Private }
 import ./access
@@ -16,6 +16,12 @@ pub data Crew { people: List<Volunteer>, total: Tally, invitation_code: Text? }
 pub data Welcome { neighborhood: Text, leader: Text, has_joined: Bool }
 
 export query list(user: User, db: State, id: Text) -> Crew {
+  // Only the leader is sent the link.
+  claim if succeeds {
+    result.invitation_code
+      == if leads(db, id, user.id) { access.current_code(db, id) } else { none }
+  }
+
   member = access.member(db, user, id)
   var total = Tally {}, by_author = Map<Text, Tally>()
   for _, report in access.reports(db, member) {
@@ -42,6 +48,7 @@ fn Tally.count(edit self, pieces: Int) {
 
 export query welcome(user: User, db: State, id: Text, code: Text) -> Welcome {
   claim succeeds == (access.current_code(db, id) == code)
+  claim if fails CallError(refusal) { refusal == calls.not_found(access.dead_link) }
 
   place = access.invited_to(db, id, code)
   Welcome {

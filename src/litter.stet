@@ -24,6 +24,7 @@ pub data BlockRecord {
 pub data Overview { blocks: List<BlockReading>, typical_rate: Median? }
 
 export query overview(user: User, db: State, now: Now, id: Text) -> Overview {
+  claim succeeds == access.is_in_crew(db, id, user.id)
   claim if succeeds {
     db.neighborhoods.row(id) is some(place)
       and is_overview_of(db, id, place.date_at(now).day_number(), result)
@@ -33,6 +34,8 @@ export query overview(user: User, db: State, now: Now, id: Text) -> Overview {
 }
 
 export query record(user: User, db: State, now: Now, id: Text, block_id: Text) -> BlockRecord {
+  claim succeeds
+    == (access.is_in_crew(db, id, user.id) and db.blocks.row((id, block_id)) is not none)
   claim if succeeds {
     result.block.id == block_id and is_listed(db, id, result.block) and is_record_of(db, id, result)
   }

@@ -24,6 +24,10 @@ fn summary(db: State, member: access.Member) -> Summary {
 }
 
 export query mine(user: User, db: State) -> List<Summary> {
+  claim if succeeds {
+    every it in result { access.is_in_crew(db, it.id, user.id) }
+  }
+
   access.memberships(db, user).map(member => summary(db, member))
 }
 
