@@ -1,9 +1,10 @@
+import calls { Edit }
 import test_tabs { css }
 import server/scenarios { wait }
 import ./account { joined }
 import ./blocks { Elmwood, elmwood }
 import ./main { play }
-import ./neighborhoods { start_elmwood }
+import ./neighborhoods { Settings, start_elmwood }
 import ./reports { pickup }
 
 with scenarios
@@ -219,6 +220,30 @@ test "a partial pickup that finds more than the estimate is explained" with test
     _ = ann.send(Server.reports.add(id, pickup(market, "2027-02-27", 300, outcome: :partial)))
     tab.reload()
     expect tab.has_text(css(".working"), "which leaves about 24. One found more than expected")
+  })
+}
+
+test "the sums and the chart agree when a new time zone puts reports ahead of today"
+    with test_tabs {
+  play(() => {
+    Elmwood { id, lea, market, mill, .. } = littered_elmwood()
+    _ = lea.send(Server.reports.add(id, pickup(mill, "2027-03-01", 210)))
+    _ = lea.send(Server.reports.add(id, pickup(market, "2027-03-01", 30, outcome: :partial)))
+    seen = lea.send(Server.neighborhoods.one(id)).settings
+    _ = lea.send(Server.neighborhoods.update(id, Edit.of(seen, Settings {
+      ..seen,
+      zone: "Pacific/Honolulu",
+    })))
+
+    tab = lea.open_tab("/n/{id}/blocks/{market}?period=month")
+    expect tab.has_text(css(".working"), "have taken 16 since, which leaves about 68.")
+    expect not tab.has_text(css(".working"), "more than expected")
+    expect tab.attribute(css(".estimated polyline"), "points") == "23,200 27,152 27,168 30,132"
+
+    tab.visit("/n/{id}/blocks/{mill}?period=month")
+    expect tab.texts(css(".figures dd")) == ["0", "2", "0"]
+    expect tab.attribute(css(".measured polyline"), "points")
+      == "-89,300 -69,270 -69,300 30,90 30,300 30,300"
   })
 }
 

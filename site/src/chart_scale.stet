@@ -29,7 +29,15 @@ expect [0, 10, 11, 150, 801].map(round_above) == [10, 10, 20, 200, 1000]
 
 // A block's whole line, which ends at today's estimate.
 pub fn line(reading: Reading) -> List<Point> {
+  claim every point in result { point.day <= reading.today }
+  claim if reading.lying is some(pieces) { result.last() == Point { day: reading.today, pieces } }
+
+  // Reports can be ahead of today if the leader has just moved the time zone west. As in the
+  // estimate, a full cleaning then counts as today's, and a pickup after it waits for its day.
+  last_day = max(reading.today, reading.cleaned_on else reading.today)
   var points = sawtooth.outline(reading.teeth)
+    .filter(point => point.day <= last_day)
+    .map(point => Point { ..point, day: min(point.day, reading.today) })
   if reading.lying is some(pieces) { points.push(Point { day: reading.today, pieces }) }
   points
 }
@@ -37,7 +45,8 @@ pub fn line(reading: Reading) -> List<Point> {
 // The line up to the last full cleaning, which was measured, and from then on, which is estimated.
 pub fn measured_and_estimated(reading: Reading) -> (List<Point>, List<Point>) {
   points = line(reading)
-  cleaned_at = points.find_last_where(point => point.day == reading.cleaned_on) else return ([], [])
+  cleaned_on = reading.cleaned_on.map(day => min(day, reading.today))
+  cleaned_at = points.find_last_where(point => point.day == cleaned_on) else return ([], [])
   (points[..cleaned_at + 1], points[cleaned_at..])
 }
 
