@@ -76,3 +76,15 @@ test "a volunteer can't change the blocks" with test_tabs {
     expect not tab.is_visible("Manage") and not tab.is_visible("Add blocks")
   })
 }
+
+test "renaming a retired block leaves it retired" {
+  play(() => {
+    Elmwood { id, lea, market, .. } = elmwood()
+    lea.send(Server.blocks.set_retired(id, market, true))
+    (seen, renamed) =
+      (Details { name: "Market St", note: "" }, Details { name: "Old Market", note: "Closed" })
+    _ = lea.send(Server.blocks.update(id, market, Edit.of(seen, renamed)))
+    expect lea.send(Server.blocks.list(id))[0]
+      == ListedBlock { id: market, details: renamed, is_retired: true }
+  })
+}

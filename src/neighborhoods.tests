@@ -34,7 +34,13 @@ test "a newcomer starts a neighborhood, and leads it" with scenarios, test_tabs 
 
 test "a time zone has to be a real one" with scenarios {
   play(() => {
-    expect start_elmwood(joined("lea"), zone: "Mars/Olympus") fails e
+    lea = joined("lea")
+    expect start_elmwood(lea, zone: "Mars/Olympus") fails e
+      and e.message.starts_with("Choose a time zone")
+
+    seen = Settings { name: "Elmwood", zone: "UTC" }
+    moving = Edit.of(seen, Settings { ..seen, zone: "Mars/Olympus" })
+    expect lea.send(Server.neighborhoods.update(start_elmwood(lea), moving)) fails e
       and e.message.starts_with("Choose a time zone")
   })
 }

@@ -46,6 +46,16 @@ test "a volunteer reports a pickup, the leader corrects it, and its author delet
   })
 }
 
+test "saving a report as it was isn't a correction" {
+  play(() => {
+    Elmwood { id, lea, ann, mill, .. } = elmwood()
+    made = pickup(mill, "2027-02-01", 9)
+    report_id = ann.send(Server.reports.add(id, made))
+    _ = lea.send(Server.reports.update(id, report_id, Edit.of(made, made)))
+    expect ann.send(Server.report_log.page(id, none, Query {})).rows[0].corrected_by is none
+  })
+}
+
 test "each mistake in a report is explained" {
   play(() => {
     Elmwood { id, ann, .. } = elmwood()

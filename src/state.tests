@@ -137,6 +137,17 @@ test "only an empty neighborhood is deleted, and nothing of it stays" {
   expect verdict("lea", db => delete_all_of(edit db, "empty")) == allowed
   expect verdict("lea", db => db.neighborhoods.remove("empty")) == rule
   expect verdict("lea", db => delete_all_of(edit db, each("with a block", "with Bo"))) == rule
+  keeping_link = verdict("lea", db => {
+    db.neighborhoods.remove("empty")
+    db.crew.remove(("empty", "lea"))
+  })
+
+  keeping_leader = verdict("lea", db => {
+    db.neighborhoods.remove("empty")
+    db.invitations.remove("empty")
+  })
+
+  expect keeping_link == rule and keeping_leader == rule
 }
 
 test "only the leader changes the blocks" {
@@ -184,6 +195,35 @@ test "nobody reports a day that hasn't come" {
   early = report_by("ann", date: Date { ..today, day: 2 })
   expect verdict("ann", db => db.reports.put(("elm", each("1", "2")), early))
     == "nobody reports a day that hasn't come"
+}
+
+test "a day that has come in UTC may not have come in the neighborhood" {
+  refusal = verdict("lea", db => {
+    db.neighborhoods.put("elm", Neighborhood { ..led_by("lea"), zone: "America/Chicago" })
+    db.reports.put(("elm", "2"), report_by("lea"))
+  })
+
+  expect refusal == "nobody reports a day that hasn't come"
+}
+
+test "the day turns at the neighborhood's midnight, in summer time too" {
+  midnights = [
+    ("America/Chicago", "2027-03-14T06:00:00Z", "2027-03-13", "2027-03-14"),
+    ("America/Chicago", "2027-03-15T05:00:00Z", "2027-03-14", "2027-03-15"),
+    ("Asia/Kolkata", "2027-12-31T18:30:00Z", "2027-12-31", "2028-01-01"),
+  ]
+  for (zone, written, ending, beginning) in midnights {
+    place = Neighborhood { ..led_by("lea"), zone }
+    midnight = time.parse(written) else panic("a test's time is valid")
+    expect "{place.date_at(midnight - 1s)}" == ending and "{place.date_at(midnight)}" == beginning
+  }
+}
+
+test "a report has up to 100,000 pieces, and a date in 2000 or later" {
+  expect [-1, 0, 100_000, 100_001].map(it => Pieces.of(it) is not none)
+    == [false, true, true, false]
+  expect PickupDate.of(Date { year: 1999, month: 12, day: 31 }) is none
+  expect PickupDate.of(Date { year: 2000, month: 1, day: 1 }) is not none
 }
 
 test "a report's block is in its neighborhood" {
