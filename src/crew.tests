@@ -1,3 +1,4 @@
+import tasks
 import test_tabs { css, open_tab }
 import server/scenarios { TestClient, becomes_true }
 import ./account { join_by_form, joined, signed_in }
@@ -51,6 +52,26 @@ test "someone whom the leader removes can't come back by their old link" {
     lea.send(removal)
     expect bo.send(Server.crew.list(id)) fails e and e.kind is :not_found
     expect bo.send(Server.crew.join(id, code)) fails e and e.kind is :not_found
+  })
+}
+
+test "someone can't dodge their removal by leaving and joining again as it happens" {
+  play(() => {
+    lea = joined("lea")
+    id = start_elmwood(lea)
+    (bo, code) = (volunteer(lea, id, "bo"), code_of(lea, id))
+    bo_id = id_in_crew(bo, id)
+    simulate(only: [], () => {
+      replies = tasks.map_index(3, i => match i {
+        0 => bo.post_call(Server.crew.leave(id))
+        1 => lea.post_call(Server.crew.remove(id, bo_id))
+        else => bo.post_call(Server.crew.join(id, code))
+      })
+
+      expect replies[1].status() == 200 and replies.all(it => it.status() is 200 | 404)
+      expect lea.send(Server.crew.list(id)).people.map(it => it.name) == ["lea"]
+      expect bo.send(Server.crew.join(id, code)) fails e and e.kind is :not_found
+    })
   })
 }
 

@@ -89,3 +89,21 @@ test "if the author and the leader correct a report at once, just one is saved" 
     })
   })
 }
+
+test "if a block is deleted just as it's reported, only one of those is saved" {
+  play(() => {
+    Elmwood { id, lea, ann, market, .. } = elmwood()
+    seen = Seen.of(copy lea.send(Server.blocks.list(id))[0])
+    simulate(only: [], () => {
+      replies = tasks.map_index(2, i => match i {
+        0 => ann.post_call(Server.reports.add(id, pickup(market, "2027-02-01", 9)))
+        else => lea.post_call(Server.blocks.delete(id, seen))
+      })
+
+      (pickups, listed) =
+        (lea.send(Server.crew.list(id)).total.pickups, lea.send(Server.blocks.list(id)).size)
+      expect (replies[0].status(), replies[1].status(), pickups, listed) is (200, 400, 1, 2)
+        | (404, 200, 0, 1)
+    })
+  })
+}
