@@ -47,6 +47,7 @@ pub fn teeth(history: History) -> List<Tooth> {
         rates.is_stretch(history.days, stretch) and stretch.from == start
       }
 
+      prove start < haul.day and collected == rates.collected(history.days, start, haul.day)
       prove if stretch_from.get(start) is some(stretch) { haul.day < stretch.to }
       prove if stretch_from.get(start) is some(stretch) {
         left is some(n) and is_left_within(history.days, stretch, haul.day, n)

@@ -28,6 +28,8 @@ export mutation add(user: User, edit db: State, edit tx: Tx, id: Text, pickup: P
   claim if succeeds {
     access.saved_report(db, id, result) is some(saved)
       and says(saved, pickup)
+      and saved.author_id == user.id
+      and saved.changed_by == user.id
       and db.reports.differs_only_at(old db.reports, (id, result))
   }
 
