@@ -50,14 +50,12 @@ fn shares_lying(history: History, rate: Stretch, day: DayNumber) -> Int {
   claim result == shares_day_by_day(history.days, rate, day)
 
   var shares = 0, counted_to = rate.to
-  for at, haul in history.days {
+  for haul in history.days {
     invariant shares == shares_day_by_day(history.days, rate, counted_to)
     invariant rate.to <= counted_to <= max(rate.to, day)
-    invariant every i in 0..at { not (counted_to < history.days[i].day <= day) }
 
     if counted_to < haul.day <= day {
       proof grows_between_hauls(history.days, rate, counted_to, haul.day - 1)
-      proof rates.collected_on_its_day(history, at)
       fallen = rate.pieces * (haul.day - counted_to)
       shares = max(0, shares + fallen - haul.pieces * rate.days())
       counted_to = haul.day

@@ -76,7 +76,6 @@ pub fn typical_rate(all: [Reading]) -> Median? {
   spec rated = all.filter_map(reading => reading.rate)
   var known = all.filter_map(reading => reading.rate)
   if known.is_empty() { return none }
-  proof rates_are_ordered(known)
   known.sort_with((a, b) => a.is_slower_than(b))
   proof sorting_gives_rank(rated, known, (known.size - 1) / 2)
   proof sorting_gives_rank(rated, known, known.size / 2)

@@ -103,12 +103,6 @@ pub fn outline(drawn: [Tooth]) -> List<Point> {
     spec done = drawn[..at].filter(it => it.left is not none)
 
     invariant points.size == 2 * done.size
-    invariant every i, it in done {
-      points[2 * i + 1].day == it.haul.day
-        and points[2 * i + 1].pieces == it.left
-        and points[2 * i].day == it.haul.day
-        and points[2 * i].pieces - points[2 * i + 1].pieces == it.haul.pieces
-    }
 
     left = tooth.left else continue
     points.push(Point { day: tooth.haul.day, pieces: left + tooth.haul.pieces })

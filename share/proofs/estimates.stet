@@ -21,24 +21,3 @@ proof fn pickups_take_no_more(hauls: [Haul], rate: Stretch, day: Int) {
     rates.collected_splits(hauls, rate.to, day - 1, day)
   }
 }
-
-pub proof fn same_shares(hauls: [Haul], others: [Haul], day: DayNumber) {
-  require rates.agree(hauls, others)
-  claim every rate: Stretch {
-    shares_day_by_day(hauls, rate, day) == shares_day_by_day(others, rate, day)
-  }
-
-  prove every rate: Stretch {
-    shares_day_by_day(hauls, rate, day) == shares_day_by_day(others, rate, day)
-  } by {
-    same_shares_at(hauls, others, rate, day)
-  }
-}
-
-proof fn same_shares_at(hauls: [Haul], others: [Haul], rate: Stretch, day: DayNumber) {
-  require rates.agree(hauls, others)
-  decreases max(0, day - rate.to)
-  claim shares_day_by_day(hauls, rate, day) == shares_day_by_day(others, rate, day)
-
-  if day > rate.to { same_shares_at(hauls, others, rate, day - 1) }
-}

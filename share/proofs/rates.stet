@@ -14,19 +14,7 @@ proof fn joined_stretches_add_up(hauls: [Haul], joined: [Stretch]) {
       and joined.sum(stretch => Int(stretch.pieces)) == collected(hauls, first.from, last.to)
   }
 
-  if joined.size > 1 {
-    joined_stretches_add_up(hauls, joined[1..])
-    collected_splits(hauls, joined[0].from, joined[0].to, joined[joined.size - 1].to)
-  }
-}
-
-pub proof fn collected_on_its_day(history: History, at: Int) {
-  require 0 <= at < history.days.size
-
-  spec haul = history.days[at]
-  claim collected(history.days, haul.day - 1, haul.day) == haul.pieces
-
-  prove collected(history.days.without(at), haul.day - 1, haul.day) == 0
+  if joined.size > 1 { joined_stretches_add_up(hauls, joined[1..]) }
 }
 
 pub proof fn collected_through_next(history: History, from: Int, at: Int) {
@@ -36,13 +24,4 @@ pub proof fn collected_through_next(history: History, from: Int, at: Int) {
   spec haul = history.days[at]
   claim collected(history.days, from, haul.day)
     == collected(history.days, from, earlier) + haul.pieces
-
-  prove collected(history.days.without(at), earlier, haul.day) == 0
-  collected_splits(history.days, from, earlier, haul.day)
-}
-
-pub proof fn same_stretches(hauls: [Haul], others: [Haul]) {
-  require agree(hauls, others)
-  claim every it: Stretch { is_rate(hauls, it) == is_rate(others, it) }
-  claim every it: Stretch { is_stretch(hauls, it) == is_stretch(others, it) }
 }

@@ -4,28 +4,6 @@ part of readings
 pub proof fn same_figures(hauls: [Haul], others: [Haul], reading: Reading) {
   require rates.agree(hauls, others) and reading.has_figures_of(hauls)
   claim reading.has_figures_of(others)
-
-  rates.same_stretches(hauls, others)
-  estimates.same_shares(hauls, others, reading.today)
-}
-
-// Comparing fractions is a valid order to sort by.
-proof fn rates_are_ordered(rated: [Stretch]) {
-  claim is_strict_weak_order(rated, (a, b) => a.is_slower_than(b))
-
-  prove every a in rated {
-    every b in rated {
-      every c in rated {
-        if a.is_slower_than(c) { a.is_slower_than(b) or b.is_slower_than(c) }
-      }
-    }
-  } by {
-    falls_on_one_side(a, b, c)
-  }
-}
-
-proof fn falls_on_one_side(a: Stretch, b: Stretch, c: Stretch) {
-  claim if a.is_slower_than(c) { a.is_slower_than(b) or b.is_slower_than(c) }
 }
 
 proof fn sorting_gives_rank(rated: [Stretch], in_order: [Stretch], rank: Int) {

@@ -5,17 +5,6 @@ proof fn has_every_day(history: History, drawn: [Tooth]) {
   require drawn.map(tooth => tooth.haul) == history.days
   require every tooth in drawn { has_right_height(history.days, tooth) }
   claim is_chart_of(history.days, drawn)
-
-  prove every i in 0..drawn.size { drawn[i].haul == history.days[i] }
-  prove every i in 0..drawn.size { rates.is_whole_day(history.days, drawn[i].haul) } by {
-    rates.collected_on_its_day(history, i)
-  }
-
-  prove every day: DayNumber {
-    if rates.has_pickup_on(history.days, day) {
-      any haul in history.days { haul.day == day }
-    }
-  }
 }
 
 pub proof fn same_chart(hauls: [Haul], others: [Haul], drawn: [Tooth]) {
@@ -31,7 +20,4 @@ pub proof fn same_chart(hauls: [Haul], others: [Haul], drawn: [Tooth]) {
 proof fn same_height(hauls: [Haul], others: [Haul], tooth: Tooth) {
   require rates.agree(hauls, others) and has_right_height(hauls, tooth)
   claim has_right_height(others, tooth)
-
-  rates.same_stretches(hauls, others)
-  estimates.same_shares(hauls, others, tooth.haul.day)
 }

@@ -18,7 +18,6 @@ proof fn reading_follows_reports(
         and sawtooth.is_chart_since(hauls_in(saved), sent.teeth, sent.today - 150)
     }
   } by {
-    readings.same_figures(history.days, hauls_in(saved), sent)
     sawtooth.same_chart(history.days, hauls_in(saved), sent.teeth)
   }
 }
@@ -39,6 +38,5 @@ proof fn record_follows_reports(db: State, id: Text, history: History, sent: Blo
   } by {
     readings.same_figures(history.days, hauls_in(saved), sent.reading)
     sawtooth.same_chart(history.days, hauls_in(saved), sent.reading.teeth)
-    rates.same_stretches(history.days, hauls_in(saved))
   }
 }
