@@ -11,6 +11,8 @@ The brief is silent on these. Each says what the app does for now.
 ## Rules that always hold
 Who may see and do what:
 - Someone outside a neighborhood's crew sees nothing of it. With its current invitation link they see its name and its leader's, and can join.
+- Nobody gets into a crew without its current link, apart from whoever starts the neighborhood.
+- Removing a volunteer replaces the invitation link, so that they can't come back by the old one.
 - A volunteer sees the neighborhood's blocks, reports and crew, reports their own pickups, and can leave.
 - Only the leader changes the neighborhood and its blocks, sees or replaces the invitation link, removes a volunteer, or hands over the lead.
 - The site's staff and admins look after accounts. That gives them nothing in any neighborhood.
@@ -31,7 +33,8 @@ Figures:
 ## Other rules that a user would notice
 - Today's estimate is the rate times the days since the last full cleaning, less the partial pickups since, rounded to a whole piece.
 - "Today" is the date in the neighborhood's time zone, which the leader sets.
-- A block "litters fast" if its rate is at least one and a half times the median of the neighborhood's active blocks, and at least one piece a day.
+- Moving the time zone west can leave a report ahead of today. Until its day comes, a full cleaning counts as today's, a partial pickup after it isn't taken off the estimate, and a correction has to give a day that has come.
+- A block "litters fast" if its rate is at least one and a half times the median of the neighborhood's active blocks, and at least one piece a day. That goes by the exact rates, and not the rounded ones that are shown.
 - A block is "long neglected" from 60 days after its last full cleaning.
 - The neighborhood's small charts cover 150 days on one scale. A first full cleaning's haul doesn't set that scale, and shows its number if it's off the top.
 - Anyone in the crew can download all of its reports as a spreadsheet.
@@ -40,5 +43,4 @@ Figures:
 - No two blocks in a neighborhood have the same name, whatever the capitals.
 - A retired block keeps its reports, which can still be corrected. It takes no new ones, and is left out of the neighborhood's figures.
 - Someone who leaves or is removed can no longer see or change their reports, which stay under their name.
-- Removing a volunteer replaces the invitation link, so that they can't come back by the old one.
 - A neighborhood can only be deleted while it has no blocks and no volunteers.

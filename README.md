@@ -9,29 +9,57 @@ A web app for neighborhood cleanup crews. A leader lists the blocks and shares a
 It needs no settings. Create an account with the code that the server prints in place of mailing it, and start a neighborhood. NOTES.md has the rules, and the questions that the brief left open.
 
 ## What's proved
-For every change that the server can save:
-- Only a report's author or the neighborhood's leader changes or deletes it, and only while they're in the crew.
-- A new report is in the name of the crew member who made it, and keeps that author.
-- No report is saved with a date after the neighborhood's today. Finding today from the time zone is only tested.
-- A report's block is in its own neighborhood, and isn't deleted while it has reports.
-- Only the leader changes a neighborhood, its blocks or its invitation, or removes someone else. The leader is always in the crew.
+The proofs take the store's word for how it keeps rows, and say nothing of a call that panics. They also trust sign-in to say who is calling, and `Neighborhood.date_at` to say what day it is. Both of those are only tested.
 
-For any list of a block's hauls, in any order:
-- There's a rate just when the block has been fully cleaned on two different days.
-- The rate counts exactly the pieces collected after the day of the first full cleaning, through the day of the last, including partial pickups. Each stretch counts exactly those after its first day, through its last.
-- An estimate is never below zero, and is zero on the day of a full cleaning. If nothing has been picked up since the last one, it's the rate times the days, to the nearest piece.
+For every change that the server can save (src/state.stet):
+- Someone only gets into a crew by starting the neighborhood, or by their own request with its current link.
+- Only the leader changes a neighborhood, its blocks or its invitation, or removes someone else. The leader is always in the crew.
+- Nobody is removed by the leader while the link stays as it was. This rests on a check at run time, listed below.
+- A neighborhood is only deleted while it has no blocks or volunteers, and its crew and link go with it.
+- Only a report's author or the neighborhood's leader changes or deletes it, and only while they're in the crew.
+- A new report is in the name of the crew member who made it, keeps that author, and names whoever saved it last.
+- No report is saved with a date after the neighborhood's today, and none is added or moved to a retired block.
+- A report's block is in its own neighborhood, and isn't deleted while it has reports.
+
+For any request to report or to join (src/reports.stet, src/crew.stet):
+- A valid report, correction or deletion from someone who may make it is accepted. It's saved as it was sent, and no other report changes.
+- The current link always lets someone join, and the leader can always replace it or remove a volunteer.
+
+For the figures that the server sends, whatever reports are saved (src/litter.stet, share/):
+- Anyone in the crew gets them. The overview has each block once, and a block's figures come from all of its saved reports and no others.
+- There's a rate just when the block has been fully cleaned on two different days. It counts exactly the pieces collected after the day of the first full cleaning, through the day of the last, including partial pickups.
+- The stretches run from each full cleaning through the next, with none skipped, and each counts exactly its own pieces.
+- The estimate is what counting day by day gives, to the nearest piece: each day since the last full cleaning adds the rate, and each partial pickup takes what it found, down to zero. Pickups never raise it, or lower it by more than they collected.
+- The sawtooth has a tooth for each day with a pickup, which in the overview covers the last 150 days. A full cleaning leaves zero. A partial pickup leaves what had fallen at its stretch's rate less what had been picked up, or the estimate if the stretch hasn't ended, and never less than zero.
+- The typical rate is the exact median of the active blocks that have a rate.
+
+For what the page works out from those. These proofs stop at the values, before anything is drawn:
+- The line drops by exactly each day's haul, at every tooth whose height is known but the first. If there's an estimate, the line ends there.
+- A block "Litters fast" just when it gets at least a piece a day and one and a half times the median, with no rounding. So one is never called fast while a dirtier one isn't.
+- A block is "Long neglected" just when its last full cleaning was 60 days ago or more.
+
+For what's private (src/privacy.stet, src/crew.stet):
+- Someone outside a crew, even an admin, gets one fixed refusal from each query about its neighborhood, and it isn't in their own list. That covers the queries in `privacy.Question`, so add any new one there. It doesn't cover mutations, the spreadsheet or timing.
+- Opening a wrong or old link gets one fixed refusal.
+- The crew's list only has its invitation code filled in for the leader.
+
+## What's checked at run time
+- A new link differs from the one that it replaces. That it can't be guessed, and isn't an even older one, is left to the store's ids.
+- Only staff set someone else's name.
+- No two blocks in a neighborhood have the same name.
+- The limits on names, notes, pieces and dates, as each request is read.
 
 ## What's only tested
-- Finding a block's reports, dividing its pieces by its days, and that the stretches join each full cleaning to the next.
-- The estimate after a partial pickup, which is compared with a day-by-day model.
-- The charts, the labels "Litters fast" and "Long neglected", and everything else that the page shows.
-- That the people who may make a change can, and that only the current link lets someone join.
-- That outsiders and removed volunteers learn nothing. Reports and invitations are also private rows, which the compiler lets only the rules and src/access.stet open.
-- Screens that are out of date, two people saving at once, lost replies, a restart, and a neighborhood of 200 blocks and 10,400 reports.
+- All that the page shows: dividing pieces by days, the totals and the order of the blocks, and scaling and drawing the charts. So is that the line never falls between pickups.
+- The list of reports, the crew's totals and the spreadsheet.
+- That the leader's changes to blocks and settings are accepted and saved as they were sent, as are starting or deleting a neighborhood, leaving it and handing it over.
+- That no mutation or download tells an outsider, an admin or a removed volunteer what was reported, and that no other reply gives a volunteer the link. Reports and invitations are also private rows, which the compiler lets only the rules and src/access.stet open.
+- Screens that are out of date, two people saving at once, a removal that races with a rejoining, lost replies, a restart, and a neighborhood of 200 blocks and 10,400 reports.
 
 ## Where things are
 - share/ has the sums, as pure functions: rates, estimates, the sawtooth, and how blocks compare.
 - src/ is the server. Start at state.stet, which has the saved data and its rules, and access.stet, which says who may see and do what. The .tests files open the page as several people.
+- share/proofs/ and src/proofs/ have the lemmas. Each claim is on its function, and the terms that it uses are at the foot of a file.
 - site/ is the page, which starts in site/src/app.stet.
 
 The page uses Stet's look, data tables, dialogs, menus, toasts, tooltips, combobox and icons. Stet has no chart, so that's drawn here. These parts were left:
