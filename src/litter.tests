@@ -114,6 +114,20 @@ test "the small charts share one scale, which leaves out the first hauls" with t
   })
 }
 
+test "a block whose last pickups are older than its small chart still has a line" with test_tabs {
+  play(() => {
+    Elmwood { id, ann, mill, .. } = elmwood()
+    _ = ann.send(Server.reports.add(id, pickup(mill, "2026-06-01", 400)))
+    _ = ann.send(Server.reports.add(id, pickup(mill, "2026-06-21", 30)))
+    _ = ann.send(Server.reports.add(id, pickup(mill, "2026-07-21", 10, outcome: :partial)))
+
+    // 35 pieces were left 73 days before the left edge, and there are 370 today. The top is 400.
+    tab = ann.open_tab("/n/{id}")
+    expect tab.count(css(".plot polyline")) == 1
+    expect tab.attribute(css(".estimated polyline"), "points") == "-73,365 150,30"
+  })
+}
+
 test "an open overview follows others' reports, the date, and a block's retirement" with test_tabs {
   play(() => {
     Elmwood { id, lea, ann, bo, mill, .. } = littered_elmwood()
