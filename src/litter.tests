@@ -1,5 +1,5 @@
 import calls { Edit }
-import test_tabs { css }
+import test_tabs { BrowserTab, css }
 import server/scenarios { wait }
 import ./account { joined }
 import ./blocks { Elmwood, elmwood }
@@ -125,6 +125,52 @@ test "a block whose last pickups are older than its small chart still has a line
     tab = ann.open_tab("/n/{id}")
     expect tab.count(css(".plot polyline")) == 1
     expect tab.attribute(css(".estimated polyline"), "points") == "-73,365 150,30"
+  })
+}
+
+// The corners of the part of a chart that's in view, each as its days ago and its pieces.
+fn corners_in_view(tab: BrowserTab, chart: Str, part: Str) -> List<(Int, Int)> {
+  line = css("{chart} .{part} polyline")
+  if tab.count(line) == 0 { return [] }
+  [_, _, days, top] = numbers_in(tab.attribute(css("{chart} .plot svg"), "viewBox"))
+    else panic("a viewBox has four numbers")
+  corners =
+    numbers_in(tab.attribute(line, "points")).chunks(2).map(it => (days - it[0], top - it[1]))
+  first = corners.find_where(it => it.0 <= 150) else return []
+  corners[max(0, first - 1)..]
+}
+
+fn numbers_in(attribute: Text?) -> List<Int> {
+  (attribute else "").replace(",", " ").split(' ').list().filter_map(it => it.to_int())
+}
+
+test "a small chart is the last 150 days of the block's whole chart" with test_tabs {
+  set_time_limit(120s)
+  play(() => {
+    // There's a block for each mix of nothing, a full cleaning and a partial pickup on these days,
+    // the last of which is at the small chart's left edge.
+    Elmwood { id, lea, .. } = elmwood()
+    dates = ["2026-07-01", "2026-10-01", "2026-10-02"]
+    lea.send(Server.blocks.add(id, List.filled_by(27, mix => "Mix {mix}").join("\n")))
+    listed = lea.send(Server.blocks.list(id))
+    for mix, block in listed[2..] {
+      _ = lea.send(Server.reports.add(id, pickup(block.id, "2026-06-01", 400)))
+      for i, date in dates {
+        choice = mix / 3.pow(i) % 3
+        if choice == 0 { continue }
+        made = pickup(block.id, date, 40 + i, outcome: if choice == 1 { :full } else { :partial })
+        _ = lea.send(Server.reports.add(id, made))
+      }
+    }
+
+    (small, whole) = (lea.open_tab("/n/{id}"), lea.open_tab("/"))
+    for block in listed[2..] {
+      whole.visit("/n/{id}/blocks/{block.id}?period=everything")
+      for part in ["measured", "estimated"] {
+        expect corners_in_view(small, ".block:has([href$='{block.id}'])", part)
+          == corners_in_view(whole, ".chart", part)
+      }
+    }
   })
 }
 

@@ -44,6 +44,12 @@ pub fn line(reading: Reading) -> List<Point> {
 
 // The line up to the last full cleaning, which was measured, and from then on, which is estimated.
 pub fn measured_and_estimated(reading: Reading) -> (List<Point>, List<Point>) {
+  // Together they're the whole line. They share the point at which they meet.
+  claim result.0[..max(0, result.0.size - 1)] + result.1 == line(reading)
+
+  // A block that has an estimate is never drawn without it.
+  claim if reading.lying is some(pieces) { result.1.last() == Point { day: reading.today, pieces } }
+
   points = line(reading)
   cleaned_on = reading.cleaned_on.map(day => min(day, reading.today))
   cleaned_at = points.find_last_where(point => point.day == cleaned_on) else return ([], [])
