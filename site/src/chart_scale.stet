@@ -52,7 +52,9 @@ pub fn measured_and_estimated(reading: Reading) -> (List<Point>, List<Point>) {
 
   points = line(reading)
   cleaned_on = reading.cleaned_on.map(day => min(day, reading.today))
-  cleaned_at = points.find_last_where(point => point.day == cleaned_on) else return ([], [])
+
+  // A small chart's line can begin after the last full cleaning.
+  cleaned_at = points.find_last_where(point => point.day == cleaned_on) else return ([], points)
   (points[..cleaned_at + 1], points[cleaned_at..])
 }
 
