@@ -28,5 +28,48 @@ def check_long_search():
     assert status == 400 and seconds < 3, f"a long search got {status} after {seconds:.0f} s"
 
 
+def valid_calls():
+    """One for each export that takes any text but an id."""
+    place, block = new_block()
+    settings, details = dict(name="Downtown", zone="UTC"), dict(name="Oak St", note="")
+    pickup = dict(block_id=block, date="2020-01-01", pieces=1, outcome="full", note="")
+    report = call("reports/add", id=place, pickup=pickup)
+    code = call("crew/list", id=place)["invitation_code"]
+    return {
+        "neighborhoods/start": dict(settings=settings),
+        "neighborhoods/update": dict(id=place, change=dict(was=settings, now=settings)),
+        "crew/welcome": dict(id=place, code=code),
+        "crew/join": dict(id=place, code=code),
+        "blocks/add": dict(id=place, names="Ash St"),
+        "blocks/update": dict(id=place, block_id=block, change=dict(was=details, now=details)),
+        "reports/add": dict(id=place, pickup=pickup),
+        "reports/update": dict(id=place, report_id=report, change=dict(was=pickup, now=pickup)),
+        "report_log/page": dict(id=place, block_id=block, query=dict(search="", filter="", sort="")),
+    }
+
+
+def with_each_text_as(text, arguments):
+    for name, value in arguments.items():
+        if isinstance(value, str):
+            yield name, {**arguments, name: text}
+        elif isinstance(value, dict):
+            for path, changed in with_each_text_as(text, value):
+                yield f"{name}.{path}", {**arguments, name: changed}
+
+
+def check_every_long_text():
+    # Its parts are all different, whether it's split at spaces, commas or line ends.
+    long_text = "".join(f"w{n}:a, \n" for n in range(100_000))
+    faults = []
+    for export, valid in valid_calls().items():
+        call(export, **valid)
+        for path, arguments in with_each_text_as(long_text, valid):
+            status, seconds = status_and_seconds(export, arguments)
+            if status >= 500 or seconds >= 3:
+                faults.append(f"{export} with a long {path} got {status} after {seconds:.0f} s")
+    assert not faults, faults
+
+
 with signed_in_to_new_server():
     check_long_search()
+    check_every_long_text()
