@@ -37,6 +37,7 @@ Figures:
 - A block "litters fast" if its rate is at least one and a half times the median of the neighborhood's active blocks, and at least one piece a day. That goes by the exact rates, and not the rounded ones that are shown.
 - A block is "long neglected" from 60 days after its last full cleaning.
 - The neighborhood's small charts cover 150 days on one scale. A first full cleaning's haul doesn't set that scale, and shows its number if it's off the top.
+- A search of the reports has up to 300 characters.
 - Anyone in the crew can download all of its reports as a spreadsheet.
 - A report has 0 to 100,000 pieces, and a date in 2000 or later. Zero is only for a block that was found clean, and counts as a full cleaning.
 - A report that was last corrected by someone other than its author says by whom.

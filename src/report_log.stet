@@ -1,9 +1,11 @@
 // The list of a neighborhood's reports, a page at a time.
+import calls
 import fields
 import text_search
 import extra/data_table { Query, ServerPage }
 import extra/text_order
 import server/backend { User }
+import ../share/searching { longest_search }
 import ./access { Member }
 import ./account
 import ./reports { Pickup }
@@ -31,6 +33,7 @@ export query page(
   query: Query,
 ) -> ServerPage<Entry> {
   member = access.member(db, user, id)
+  check_is_short(query)
   saved = match block_id {
     some(wanted) => access.reports_for(db, member, wanted)
     none => access.reports(db, member)
@@ -38,9 +41,8 @@ export query page(
 
   var found = saved.map((report_id, report) => entry(db, member, report_id, report))
   if query.filter_value("mine") == "yes" { found.retain(it => it.is_mine) }
-  for word in query.search_words() {
-    found.retain(it => text_search.contains("{it.block} {it.author} {it.pickup.note}", word))
-  }
+  words = query.search_words()
+  if not words.is_empty() { found.retain(it => it.has_all(words)) }
 
   order = query.order("-date")
   match order.field {
@@ -52,6 +54,19 @@ export query page(
 
   if order.is_descending { found.reverse() }
   query.page_of(found)
+}
+
+// The time that a Query takes to read grows with the square of its length.
+fn check_is_short(query: Query) {
+  if [query.search, query.filter, query.sort].any(it => it.char_count() > longest_search) {
+    fail calls.invalid("Keep a search to {longest_search} characters.")
+  }
+}
+
+// `words` have been folded.
+fn Entry.has_all(self, words: [Text]) -> Bool {
+  searched = text_search.fold("{@block} {@author} {@pickup.note}")
+  words.all(word => searched.contains(word))
 }
 
 fn entry(db: State, member: Member, id: Str, report: Report) -> Entry {

@@ -138,6 +138,24 @@ test "the newest day comes first, and the list can be sorted, searched and narro
   })
 }
 
+test "a search ignores capitals and accents, and can be as long as a note" {
+  play(() => {
+    Elmwood { id, ann, mill, .. } = elmwood()
+    for note in ["Café cups ".repeat(30), "cups"] {
+      _ = ann.send(Server.reports.add(id, Pickup { ..pickup(mill, "2027-02-01", 9), note }))
+    }
+
+    longest = "CAFE CÜPS ".repeat(30)
+    for (search, total) in [(longest[..], 1), ("ANN cup mill", 2), ("cups bo", 0)] {
+      expect ann.send(Server.report_log.page(id, none, Query { search })).total == total
+    }
+
+    expect ann.send(Server.report_log.page(id, none, Query { search: "{longest}c" })) fails e
+      and e.message == "Keep a search to 300 characters."
+    expect ann.open_tab("/n/{id}/reports").attribute("Search reports", "maxlength") == "300"
+  })
+}
+
 test "a correction can be finished after newer reports have pushed its row to the next page" {
   play(() => {
     Elmwood { id, ann, bo, mill, .. } = elmwood()

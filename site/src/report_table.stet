@@ -5,6 +5,7 @@ import locale
 import extra/data_table { Query }
 import widgets/dialog
 import widgets/menus
+import ../../share/searching { longest_search }
 import ../../src/blocks { ListedBlock }
 import ../../src/report_log { Entry }
 import ../../src/reports
@@ -49,7 +50,7 @@ pub view ReportTable(
 
   <div class="stack reports">
     <div class="row">
-      <data_table.Search table={@table} label="Search reports"/>
+      <data_table.Search table={@table} label="Search reports" maxlength={longest_search}/>
       <label>
         <input
           type="checkbox"
