@@ -1,9 +1,13 @@
 #!/usr/bin/env python3
 """Checks that a request which is cheap to send can't keep the built server busy."""
+import datetime
 import time
 import urllib.error
+from concurrent.futures import ThreadPoolExecutor
 
 from built_server import call, signed_in_to_new_server
+
+DAYS = 9_000
 
 
 def status_and_seconds(export, arguments):
@@ -70,6 +74,30 @@ def check_every_long_text():
     assert not faults, faults
 
 
+def least_seconds(export, **arguments):
+    tries = [status_and_seconds(export, arguments) for _ in range(5)]
+    assert all(status == 200 for status, _ in tries)
+    return min(seconds for _, seconds in tries)
+
+
+def check_long_history():
+    """A block's figures should cost about as much as adding up its reports does."""
+    place, block = new_block()
+
+    def report(day, outcome="partial"):
+        date = str(datetime.date(2000, 1, 1) + datetime.timedelta(day))
+        call("reports/add", id=place, pickup=dict(block_id=block, date=date, pieces=1, outcome=outcome, note=""))
+
+    with ThreadPoolExecutor(8) as pool:
+        list(pool.map(report, range(DAYS)))
+
+    report(0, "full")
+    report(1, "full")
+    times = least_seconds("litter/record", id=place, block_id=block) / least_seconds("crew/list", id=place)
+    assert times < 20, f"the figures took {times:.0f} times as long"
+
+
 with signed_in_to_new_server():
     check_long_search()
     check_every_long_text()
+    check_long_history()
