@@ -91,10 +91,18 @@ def check_long_history():
     with ThreadPoolExecutor(8) as pool:
         list(pool.map(report, range(DAYS)))
 
-    report(0, "full")
-    report(1, "full")
-    times = least_seconds("litter/record", id=place, block_id=block) / least_seconds("crew/list", id=place)
-    assert times < 20, f"the figures took {times:.0f} times as long"
+    # The partial pickups come before any full cleaning, after one, after two, and then between two.
+    # At last, a third of the days have a full cleaning.
+    faults = []
+    for cleanings in [[], [0], [1], [DAYS], range(3, DAYS, 3)]:
+        with ThreadPoolExecutor(8) as pool:
+            list(pool.map(lambda day: report(day, "full"), cleanings))
+        for export, arguments in [("litter/overview", {}), ("litter/record", {"block_id": block})]:
+            times = least_seconds(export, id=place, **arguments) / least_seconds("crew/list", id=place)
+            print(f"{export} took {times:.0f} times as long, with full cleanings on {cleanings}")
+            if times >= 20:
+                faults.append((export, cleanings))
+    assert not faults, faults
 
 
 with signed_in_to_new_server():
