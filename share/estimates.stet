@@ -40,7 +40,6 @@ pub fn lying(history: History, day: DayNumber) -> Int? {
 }
 
 // This counts in shares, of which a piece has `rate.days()`, so that nothing is rounded on the way.
-// A pickup that finds more than was expected leaves nothing, and the litter builds up from there.
 fn shares_lying(history: History, rate: Stretch, day: DayNumber) -> Int {
   claim 0 <= result <= rate.pieces * max(0, day - rate.to)
   claim if every haul in history.days { haul.day <= rate.to } {
@@ -56,14 +55,48 @@ fn shares_lying(history: History, rate: Stretch, day: DayNumber) -> Int {
 
     if counted_to < haul.day <= day {
       proof grows_between_hauls(history.days, rate, counted_to, haul.day - 1)
-      fallen = rate.pieces * (haul.day - counted_to)
-      shares = max(0, shares + fallen - haul.pieces * rate.days())
+      shares = shares_left_by(haul, rate, shares, counted_to)
       counted_to = haul.day
     }
   }
 
   proof grows_between_hauls(history.days, rate, counted_to, max(counted_to, day))
   shares + rate.pieces * max(0, day - counted_to)
+}
+
+// The estimate for each day that has had a pickup since the last full cleaning, all in one pass.
+pub fn after_each_pickup(history: History) -> Map<DayNumber, Int> {
+  claim every haul in history.days {
+    is_estimate_if_due(history.days, haul.day, result.get(haul.day))
+  }
+
+  var by_day = Map<DayNumber, Int>()
+  rate = rates.overall(history.days) else return by_day
+  var shares = 0, counted_to = rate.to
+  for at, haul in history.days {
+    invariant shares == shares_day_by_day(history.days, rate, counted_to)
+    invariant counted_to == if at == 0 { rate.to } else { max(rate.to, history.days[at - 1].day) }
+    invariant every day, pieces in by_day {
+      rate.to < day and is_estimate(history.days, rate, day, pieces)
+    }
+
+    invariant every done in history.days[..at] { done.day <= rate.to or by_day.has(done.day) }
+
+    if counted_to < haul.day {
+      proof grows_between_hauls(history.days, rate, counted_to, haul.day - 1)
+      shares = shares_left_by(haul, rate, shares, counted_to)
+      counted_to = haul.day
+      by_day[haul.day] = nearest_whole(shares, rate.days())
+    }
+  }
+
+  by_day
+}
+
+// A pickup that finds more than was expected leaves nothing, and the litter builds up from there.
+fn shares_left_by(haul: Haul, rate: Stretch, shares: Int, counted_to: DayNumber) -> Int {
+  fallen = rate.pieces * (haul.day - counted_to)
+  max(0, shares + fallen - haul.pieces * rate.days())
 }
 
 pub fn nearest_whole(shares: Int, per_piece: Int) -> Int {
@@ -76,6 +109,18 @@ pub fn nearest_whole(shares: Int, per_piece: Int) -> Int {
 
 pub spec fn is_estimate(hauls: [Haul], rate: Stretch, day: Int, pieces: Int) -> Bool {
   rounds_to(shares_day_by_day(hauls, rate, day), rate.to - rate.from, pieces)
+}
+
+// A day is due an estimate if there's a rate, and it's after the last full cleaning.
+pub spec fn is_estimate_if_due(hauls: [Haul], day: Int, found: Int?) -> Bool {
+  match found {
+    some(pieces) => any rate: Stretch {
+      rates.is_rate(hauls, rate) and rate.to < day and is_estimate(hauls, rate, day, pieces)
+    }
+    none => every rate: Stretch {
+      if rates.is_rate(hauls, rate) { day <= rate.to }
+    }
+  }
 }
 
 // Each day after the last full cleaning adds a day's litter, and then that day's pickups take what

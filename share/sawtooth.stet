@@ -18,6 +18,7 @@ pub fn teeth(history: History) -> List<Tooth> {
   claim every tooth in result { (tooth.left else 0) >= 0 }
 
   stretch_from = Map.of(history.stretches(), stretch => (stretch.from, stretch))
+  estimated = estimates.after_each_pickup(history)
   var found = List<Tooth>(), cleaned_on: DayNumber? = none, collected = 0
   for at, haul in history.days {
     invariant every tooth in found { has_right_height(history.days, tooth) }
@@ -40,7 +41,7 @@ pub fn teeth(history: History) -> List<Tooth> {
       proof rates.collected_through_next(history, start, at)
       left: Int? = match stretch_from.get(start) {
         some(stretch) => left_within(stretch, haul.day, collected)
-        none => estimates.lying(history, haul.day)
+        none => estimated.get(haul.day)
       }
 
       prove if stretch_from.get(start) is some(stretch) {
