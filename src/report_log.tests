@@ -1,6 +1,6 @@
 import calls { Edit }
 import test_tabs { BrowserTab, css }
-import server/scenarios { kill, start, wait }
+import server/scenarios { TestClient, kill, start, wait }
 import ./blocks { Elmwood, elmwood }
 import ./main { play }
 import ./reports { pickup }
@@ -171,6 +171,30 @@ test "a correction can be finished after newer reports have pushed its row to th
     tab.click("Save changes")
     tab.click("Next page")
     expect column(tab, 3) == ["19"]
+  })
+}
+
+// Ann has typed a note, and Lea has meanwhile changed the pieces to 90.
+fn expect_both_corrections_kept(tab: BrowserTab, ann: TestClient, id: Str) {
+  tab.click("Save changes")
+  expect tab.value("Pieces collected") == "90"
+  tab.click("Save changes")
+  saved = ann.send(Server.report_log.page(id, none, Query { search: "cups" })).rows
+  expect saved.map(it => it.pickup.pieces) == [90] and not tab.is_visible("Save changes")
+}
+
+test "a correction can be finished after the leader has moved its report to another block" {
+  play(() => {
+    Elmwood { id, lea, ann, market, mill, .. } = elmwood()
+    first = pickup(mill, "2027-02-01", 9)
+    report_id = ann.send(Server.reports.add(id, first))
+    tab = ann.open_tab("/n/{id}/blocks/{mill}")
+    for step in ["Options for 9 pieces from Mill Lane", "Correct"] { tab.click(step) }
+    tab.type("Note (optional)", "cups")
+    moved = pickup(market, "2027-02-01", 90)
+    _ = lea.send(Server.reports.update(id, report_id, Edit.of(first, moved)))
+    wait(15s)
+    expect_both_corrections_kept(tab, ann, id)
   })
 }
 
