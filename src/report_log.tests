@@ -1,4 +1,4 @@
-import calls { Edit }
+import calls { Edit, Seen }
 import test_tabs { BrowserTab, css }
 import server/scenarios { TestClient, kill, start, wait }
 import ./blocks { Elmwood, elmwood }
@@ -195,6 +195,41 @@ test "a correction can be finished after the leader has moved its report to anot
     _ = lea.send(Server.reports.update(id, report_id, Edit.of(first, moved)))
     wait(15s)
     expect_both_corrections_kept(tab, ann, id)
+  })
+}
+
+test "a correction follows its report, wherever the report's row has gone" {
+  play(() => {
+    Elmwood { id, lea, ann, bo, market, mill, .. } = elmwood()
+    first = pickup(mill, "2027-02-10", 9)
+    _ = bo.send(Server.reports.add(id, pickup(mill, "2027-02-05", 50)))
+    report_id = ann.send(Server.reports.add(id, first))
+
+    // The row stays in the first of these. It leaves the rest by its date, pieces and block.
+    shown = each("", "page_size=1", "page_size=1&sort=pieces", "search=mill")
+    tab = ann.open_tab("/n/{id}/reports?" + shown)
+    for step in ["Options for 9 pieces from Mill Lane", "Correct"] { tab.click(step) }
+    tab.type("Note (optional)", "cups")
+    changed = pickup(market, "2027-02-01", 90)
+    _ = lea.send(Server.reports.update(id, report_id, Edit.of(first, changed)))
+    wait(each(0s, 15s))
+    expect_both_corrections_kept(tab, ann, id)
+  })
+}
+
+test "a correction of a report that has been deleted says so, and keeps what was typed" {
+  play(() => {
+    Elmwood { id, lea, ann, mill, .. } = elmwood()
+    first = pickup(mill, "2027-02-01", 9)
+    report_id = ann.send(Server.reports.add(id, first))
+    tab = ann.open_tab("/n/{id}/reports")
+    for step in ["Options for 9 pieces from Mill Lane", "Correct"] { tab.click(step) }
+    tab.type("Note (optional)", "cups")
+    lea.send(Server.reports.delete(id, report_id, Seen.of(first)))
+    wait(15s)
+    tab.click("Save changes")
+    expect tab.is_visible("That report has been deleted.")
+      and tab.value("Note (optional)") == "cups"
   })
 }
 
