@@ -193,5 +193,6 @@ fn set_up_reports(author: TestClient, id: Str, first: reports.Pickup) {
     pieces: 3,
   })))
 
+  _ = author.send(Server.reports.current(id, kept_id))
   author.send(Server.reports.delete(id, deleted_id, Seen.of(first)))
 }

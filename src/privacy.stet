@@ -8,6 +8,7 @@ import ./crew
 import ./litter
 import ./neighborhoods
 import ./report_log
+import ./reports
 import ./state { State }
 
 // Every query about one neighborhood, apart from `crew.welcome`, which takes its link. Add a case
@@ -20,6 +21,7 @@ pub type Question =
   | overview
   | record(block_id: Text)
   | log(block_id: Text?, query: Query)
+  | report(report_id: Text)
 
 fn ask(user: User, db: State, now: Now, id: Text, question: Question) {
   match question {
@@ -30,6 +32,7 @@ fn ask(user: User, db: State, now: Now, id: Text, question: Question) {
     :overview => _ = litter.overview(user, db, now, id)
     :record(block_id) => _ = litter.record(user, db, now, id, block_id)
     :log(block_id, query) => _ = report_log.page(user, db, id, block_id, query)
+    :report(report_id) => _ = reports.current(user, db, id, report_id)
   }
 }
 

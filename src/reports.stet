@@ -19,6 +19,11 @@ pub fn Pickup.new(report: Report) -> Pickup {
   Pickup { block_id, date, pieces, outcome: if is_full { :full } else { :partial }, note }
 }
 
+// What a report says now, for the form that's correcting it.
+export query current(user: User, db: State, id: Text, report_id: Text) -> Pickup {
+  Pickup(access.report_to_change(db, access.member(db, user, id), report_id))
+}
+
 // Returns the report's id.
 export mutation add(user: User, edit db: State, edit tx: Tx, id: Text, pickup: Pickup) -> Text {
   claim succeeds

@@ -46,8 +46,11 @@ view NewReport(id: Text, listed: List<ListedBlock>, block_id: Text, today: Date,
 }
 
 pub view ReportEditor(id: Text, listed: List<ListedBlock>, entry: Entry, on.close) {
-  var draft = Draft.of(entry.pickup)
-  live choices = listed.filter(block => not block.is_retired or block.id == entry.pickup.block_id)
+  // This follows the report itself, since a change to it can take its row out of the table.
+  live current = Server.reports.current(id, entry.id)
+  live saved = @current else entry.pickup
+  var draft = Draft.of(@saved)
+  live choices = listed.filter(block => not block.is_retired or block.id == @saved.block_id)
 
   <FormDialog title="Correct {entry.author}'s report" on.close={on.close()}>
     <form

@@ -74,8 +74,7 @@ pub view ReportTable(
 
   // The form stays open even if other people's reports push its row off this page.
   if @correcting is some(opened) {
-    latest = found.rows.first_where(entry => entry.id == opened.id) else opened
-    <ReportEditor id={id} listed={listed} entry={latest} on.close={@correcting = none}/>
+    <ReportEditor id={id} listed={listed} entry={opened} on.close={@correcting = none}/>
   }
 }
 
