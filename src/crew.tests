@@ -6,6 +6,7 @@ import ./blocks { Elmwood }
 import ./litter { littered_elmwood }
 import ./main { play }
 import ./neighborhoods { start_elmwood }
+import ./people
 
 with scenarios
 
@@ -92,6 +93,21 @@ test "the leader can only leave after handing the lead to someone in the crew" {
     lea.send(Server.crew.leave(id))
     expect ann.send(Server.crew.list(id)).people.map(it => (it.name, it.is_leader))
       == [("ann", true)]
+  })
+}
+
+test "the lead isn't handed to someone whose account is disabled" {
+  play(() => {
+    (lea, admin) = (joined("lea"), signed_in("admin"))
+    id = start_elmwood(lea)
+    bo_id = id_in_crew(volunteer(lea, id, "bo"), id)
+    admin.send(Server.people.set_disabled(bo_id, true))
+    expect lea.send(Server.crew.hand_over(id, bo_id)) fails e and e.message.contains("disabled")
+    expect lea.send(Server.neighborhoods.one(id)).is_leader
+
+    admin.send(Server.people.set_disabled(bo_id, false))
+    lea.send(Server.crew.hand_over(id, bo_id))
+    expect lea.send(Server.neighborhoods.one(id)).leader == "bo"
   })
 }
 
