@@ -93,7 +93,14 @@ export mutation remove(user: User, edit db: State, edit tx: Tx, id: Text, person
   replace_invitation(edit db, edit tx, id)
 }
 
-export mutation hand_over(user: User, edit db: State, id: Text, person_id: Text) {
+export mutation hand_over(user: User, edit db: State, edit tx: Tx, id: Text, person_id: Text) {
+  // The lead only goes to someone who can use it, since nobody else can hand it back.
+  claim succeeds
+    == (leads(old db, id, user.id)
+      and access.is_in_crew(old db, id, person_id)
+      and (old tx).members.get(person_id)?.disabled == false)
+  claim if succeeds { leads(db, id, person_id) }
+
   leader = access.leader(db, user, id)
   if not db.crew.has((id, person_id)) { fail calls.invalid("They're no longer in the crew.") }
   db.neighborhoods.put(id, state.Neighborhood { ..leader.neighborhood, leader_id: person_id })
