@@ -22,7 +22,7 @@ Reports:
 - Nobody reports in someone else's name, and a correction never changes the author.
 - Nobody reports a pickup for a day that hasn't come yet in the neighborhood.
 - Every report is for a block of its own neighborhood, so a block that has reports is never deleted.
-- A neighborhood always has one leader, who is in its crew.
+- A neighborhood always has one leader, who is in its crew. The lead is never handed to a disabled account.
 
 Figures:
 - A rate counts everything collected after one full cleaning through the next, including partial pickups.

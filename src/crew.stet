@@ -103,6 +103,10 @@ export mutation hand_over(user: User, edit db: State, edit tx: Tx, id: Text, per
 
   leader = access.leader(db, user, id)
   if not db.crew.has((id, person_id)) { fail calls.invalid("They're no longer in the crew.") }
+  if tx.members.get(person_id)?.disabled != false {
+    fail calls.invalid("Their account has been disabled, so they can't lead.")
+  }
+
   db.neighborhoods.put(id, state.Neighborhood { ..leader.neighborhood, leader_id: person_id })
 }
 
