@@ -244,6 +244,16 @@ test "a block's screen shows how its rate and its estimate are worked out" with 
   })
 }
 
+test "the sums add up for a block that gets a piece or two a year" with test_tabs {
+  play(() => {
+    Elmwood { id, ann, mill, .. } = elmwood()
+    _ = ann.send(Server.reports.add(id, pickup(mill, "2026-01-01", 9)))
+    _ = ann.send(Server.reports.add(id, pickup(mill, "2026-09-01", 1)))
+    expect ann.open_tab("/n/{id}/blocks/{mill}").texts(css(".working strong"))
+      == ["1 piece ÷ 243 days = 0.0041 a day", "0.0041 a day × 181 days ≈ 1 piece"]
+  })
+}
+
 test "a block's chart drops by each haul, and ends at today's estimate" with test_tabs {
   play(() => {
     Elmwood { id, ann, market, .. } = littered_elmwood()
