@@ -9,9 +9,11 @@ pub fn pieces(count: Int) -> Text {
 
 pub fn days(count: Int) -> Text { count.with_noun("day", "days") }
 
+pub fn rate(per_day: F64) -> Text { locale.number(per_day, max_decimals: decimals_for(per_day)) }
+
 // A slow block gets a second decimal, so that its rate doesn't read as zero.
-pub fn rate(per_day: F64) -> Text {
-  locale.number(per_day, max_decimals: if per_day < 1.0 { 2 } else { 1 })
+fn decimals_for(per_day: F64) -> messages.Decimals {
+  if per_day < 1.0 { 2 } else { 1 }
 }
 
 pub fn day(number: DayNumber, style: messages.DateStyle = :medium) -> Text {
