@@ -11,9 +11,13 @@ pub fn days(count: Int) -> Text { count.with_noun("day", "days") }
 
 pub fn rate(per_day: F64) -> Text { locale.number(per_day, max_decimals: decimals_for(per_day)) }
 
-// A slow block gets a second decimal, so that its rate doesn't read as zero.
+// A rate keeps at least two of its digits, so that a slow one doesn't read as zero.
 fn decimals_for(per_day: F64) -> messages.Decimals {
-  if per_day < 1.0 { 2 } else { 1 }
+  for decimals in 1..6 {
+    if per_day * F64(10.pow(decimals)) >= 10.0 { return decimals }
+  }
+
+  6
 }
 
 pub fn day(number: DayNumber, style: messages.DateStyle = :medium) -> Text {
