@@ -62,6 +62,23 @@ test "a list that repeats a name adds nothing" {
   })
 }
 
+test "an extra space doesn't make a second block of the same name" {
+  play(() => {
+    Elmwood { id, lea, .. } = elmwood()
+    expect lea.send(Server.blocks.add(id, "Mill  Lane")) fails e and e.message.contains("twice")
+  })
+}
+
+test "blank lines aren't blocks" {
+  play(() => {
+    Elmwood { id, lea, .. } = elmwood()
+    names = List.filled_by(201, n => "Block {n}")
+    expect BlockNames.of(names.join("\n")) is none
+    lea.send(Server.blocks.add(id, "Ash St\n\u{200b}\nOak St"))
+    expect BlockNames.of(names[1..].join("\n\n")) is not none
+  })
+}
+
 test "a volunteer can't change the blocks" with test_tabs {
   play(() => {
     Elmwood { id, ann, market, .. } = elmwood()
