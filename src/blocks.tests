@@ -69,6 +69,21 @@ test "an extra space doesn't make a second block of the same name" {
   })
 }
 
+test "however a name is spaced, adding or renaming a block finds that it's taken" {
+  play(() => {
+    Elmwood { id, lea, market, .. } = elmwood()
+    seen = Details { name: "Market St", note: "" }
+    for gap in [" ", "  ", "\t", "\r", "\u{a0}", "\u{3000}", " \u{200b}", "\u{feff} \u{2060} "] {
+      for name in ["{gap}Mill Lane", "Mill{gap}Lane", "Mill Lane{gap}"] {
+        renaming = Server.blocks.update(id, market, Edit.of(seen, Details { ..seen, name }))
+        expect lea.send(renaming) fails e and e.message.contains("twice")
+        expect lea.send(Server.blocks.add(id, "{gap}\n{name}")) fails e
+          and e.message.contains("twice")
+      }
+    }
+  })
+}
+
 test "blank lines aren't blocks" {
   play(() => {
     Elmwood { id, lea, .. } = elmwood()
