@@ -41,7 +41,7 @@ Figures:
 - Anyone in the crew can download all of its reports as a spreadsheet.
 - A report has 0 to 100,000 pieces, and a date in 2000 or later. Zero is only for a block that was found clean, and counts as a full cleaning.
 - A report that was last corrected by someone other than its author says by whom.
-- No two blocks in a neighborhood have the same name, whatever the capitals.
+- No two blocks in a neighborhood have the same name, whatever the capitals. A block's name is saved with single spaces.
 - A retired block keeps its reports, which can still be corrected. It takes no new ones, and is left out of the neighborhood's figures.
 - Someone who leaves or is removed can no longer see or change their reports, which stay under their name.
 - A neighborhood can only be deleted while it has no blocks and no volunteers.

@@ -10,7 +10,8 @@ pub data ListedBlock { key id: Text, details: Details, is_retired: Bool }
 
 // One name on each line.
 pub type BlockNames = Text
-  where not it.is_blank() and it.lines().size <= 200, "Enter from 1 to 200 blocks at a time."
+  where 1 <= it.lines().count(line => not line.is_blank()) <= 200,
+    "Enter from 1 to 200 blocks at a time."
 
 pub fn ListedBlock.new(id: Str, block: Block) -> ListedBlock {
   Block { name, note, is_retired } = block
@@ -25,9 +26,8 @@ export query list(user: User, db: State, id: Text) -> List<ListedBlock> {
 export mutation add(user: User, edit db: State, edit tx: Tx, id: Text, names: BlockNames) {
   _ = access.leader(db, user, id)
   for line in names.lines() {
-    typed = unicode.trim(line)
-    if typed.is_empty() { continue }
-    name = PlaceName.of(typed)
+    if line.is_blank() { continue }
+    name = PlaceName.of(evenly_spaced(line))
       else fail calls.invalid("Keep each name to 80 characters.", field: "names")
     if id_named(db, id, name) is not none { fail calls.invalid(taken(name), field: "names") }
     db.blocks.insert((id, tx.new_id()), Block { name })
@@ -42,7 +42,8 @@ export mutation update(
   change: Edit<Details>,
 ) -> Details {
   saved = access.block(db, access.leader(db, user, id), block_id)
-  details = change.over(ListedBlock(block_id, saved).details)
+  typed = change.over(ListedBlock(block_id, saved).details)
+  details = Details { ..typed, name: evenly_spaced(typed.name) }
   if id_named(db, id, details.name) is some(holder) and holder != block_id {
     fail calls.invalid(taken(details.name), field: "name")
   }
@@ -70,6 +71,14 @@ export mutation delete(user: User, edit db: State, id: Text, seen: Seen<ListedBl
   }
 
   db.blocks.remove((id, block_id))
+}
+
+// Names that differ only in their spaces look alike on the page, so they're saved alike.
+fn evenly_spaced(name: Str) -> Text {
+  unicode.words(name)
+    .map(word => unicode.trim_where(word, c => c is '\u{200b}' | '\u{2060}' | '\u{feff}'))
+    .filter(word => not word.is_empty())
+    .join(" ")
 }
 
 fn id_named(db: State, id: Str, name: Str) -> Text? {

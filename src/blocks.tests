@@ -84,6 +84,10 @@ test "however a name is spaced, adding or renaming a block finds that it's taken
   })
 }
 
+test "a name is still a name once it's evenly spaced" (name: PlaceName) {
+  expect PlaceName.of(evenly_spaced(name)) is not none
+}
+
 test "blank lines aren't blocks" {
   play(() => {
     Elmwood { id, lea, .. } = elmwood()
