@@ -69,6 +69,9 @@ export mutation join(user: User, edit db: State, edit tx: Tx, id: Text, code: Te
 }
 
 export mutation leave(user: User, edit db: State, id: Text) {
+  claim succeeds == (access.is_in_crew(old db, id, user.id) and not leads(old db, id, user.id))
+  claim if succeeds { has_gone_alone(old db, db, id, user.id) }
+
   if access.member(db, user, id).is_leader() {
     fail calls.invalid("Hand the lead to someone else before you leave.")
   }
@@ -79,7 +82,7 @@ export mutation leave(user: User, edit db: State, id: Text) {
 export mutation remove(user: User, edit db: State, edit tx: Tx, id: Text, person_id: Text) {
   claim succeeds == (leads(old db, id, user.id) and person_id != user.id)
   claim if succeeds {
-    not access.is_in_crew(db, id, person_id) and has_new_link(old db, db, id)
+    has_gone_alone(old db, db, id, person_id) and has_new_link(old db, db, id)
   }
 
   _ = access.leader(db, user, id)
@@ -131,6 +134,13 @@ pub fn replace_invitation(edit db: State, edit tx: Tx, id: Str) {
 
 spec fn leads(db: State, id: Text, user_id: Text) -> Bool {
   access.is_in_crew(db, id, user_id) and db.neighborhoods.row(id)?.leader_id == user_id
+}
+
+// They take nobody else with them, and no report.
+spec fn has_gone_alone(before: State, after: State, id: Text, person_id: Text) -> Bool {
+  not access.is_in_crew(after, id, person_id)
+    and after.crew.differs_only_at(before.crew, (id, person_id))
+    and identical(after.reports, before.reports)
 }
 
 spec fn has_new_link(before: State, after: State, id: Text) -> Bool {

@@ -35,6 +35,7 @@ export mutation add(user: User, edit db: State, edit tx: Tx, id: Text, pickup: P
       and says(saved, pickup)
       and saved.author_id == user.id
       and saved.changed_by == user.id
+      and (old db).reports.row((id, result)) is none
       and db.reports.differs_only_at(old db.reports, (id, result))
   }
 
