@@ -32,6 +32,13 @@ pub fn line(reading: Reading) -> List<Point> {
   claim every point in result { point.day <= reading.today }
   claim if reading.lying is some(pieces) { result.last() == Point { day: reading.today, pieces } }
 
+  // Unless a report is ahead of today, it has each corner of the outline, and no others on the way.
+  claim if sawtooth.outline(reading.teeth) returns corners
+      and every corner in corners { corner.day <= reading.today } {
+    result.size == corners.size + Int(reading.lying is not none)
+      and result[..corners.size] == corners
+  }
+
   // Reports can be ahead of today if the leader has just moved the time zone west. As in the
   // estimate, a full cleaning then counts as today's, and a pickup after it waits for its day.
   last_day = max(reading.today, reading.cleaned_on else reading.today)
