@@ -2,11 +2,14 @@
 
 ## Open questions
 The brief is silent on these. Each says what the app does for now.
-- **In what order do one day's reports count?** A report has a date and no time, so a block's reports for one day count as one pickup, which is a full cleaning if any of them says so. A partial pickup on the day of a full cleaning therefore belongs to the stretch that ends that day.
-- **What is a block's rate once it has several stretches?** All their pieces over all their days, so a long stretch weighs more than a short one. Old stretches never drop out.
-- **What if a partial pickup finds more than was estimated?** The estimate falls to zero and grows again from that day. The rate doesn't move until the next full cleaning.
+- **How much may one account add?** There's no limit, and anyone can make an account. One script added 200,000 reports with the longest notes in two minutes, which took about 400 MB of the server's memory. From 100,000 that neighborhood's report list and spreadsheet failed, and from 200,000 so did its overview and the Crew screen, where the leader would remove the culprit. Reports are deleted one at a time. The alternatives are a quota on reports, blocks and neighborhoods, or accounts by invitation only (share/joining.stet). **Settle this before the site is open to the public.**
+- **In what order do one day's reports count?** A report has a date and no time, so a block's reports for one day count as one pickup, which is a full cleaning if any of them says so. A partial pickup on the day of a full cleaning therefore belongs to the stretch that ends that day. On the day of the first full cleaning it's in no rate, even if it came afterward, when the brief would count it. The alternative is to ask for a time of day.
+- **Is a report that repeats another a mistake?** Both count, so a haul that's entered twice doubles its stretch's rate. The alternative is to ask before saving the same block, day and pieces again.
+- **What is a block's rate once it has several stretches?** All their pieces over all their days, so a long stretch weighs more than a short one. Old stretches never drop out. So after 300 days at 1 piece a day and two weeks at 20, a week's estimate is 13 and not 140. The alternative is to use only recent stretches.
+- **What if a partial pickup finds more than was estimated?** The estimate falls to zero and grows again from that day, so the block shows 0 though the volunteer said that some was left. The rate doesn't move until the next full cleaning. The alternative is to show no estimate until then.
 - **Who is the leader?** Whoever starts a neighborhood, until they hand it to someone in its crew. Anyone with an account can start one.
-- **What if a leader disappears without handing over?** Volunteers can go on reporting, but nobody can take the lead, not even an admin.
+- **What if a leader disappears or is disabled without handing over?** Volunteers can go on reporting, but nobody can take the lead or replace the link, not even an admin. The alternative is to let an admin name a new leader.
+- **May two people in a crew have the same name?** They may, and nothing then tells their reports apart. The alternative is to show the leader their email addresses.
 
 ## Rules that always hold
 Who may see and do what:
@@ -44,4 +47,5 @@ Figures:
 - No two blocks in a neighborhood have the same name, whatever the capitals. A block's name is saved with single spaces.
 - A retired block keeps its reports, which can still be corrected. It takes no new ones, and is left out of the neighborhood's figures.
 - Someone who leaves or is removed can no longer see or change their reports, which stay under their name.
+- Leaving or handing over doesn't replace the link, so whoever has it can still join or pass it on.
 - A neighborhood can only be deleted while it has no blocks and no volunteers.

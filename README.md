@@ -21,9 +21,11 @@ For every change that the server can save (src/state.stet):
 - No report is saved with a date after the neighborhood's today, and none is added or moved to a retired block.
 - A report's block is in its own neighborhood, and isn't deleted while it has reports.
 
-For any request to report or to join (src/reports.stet, src/crew.stet):
+For any request about a report or the crew (src/reports.stet, src/crew.stet):
 - A valid report, correction or deletion from someone who may make it is accepted. It's saved as it was sent, and no other report changes.
 - The current link always lets someone join, and the leader can always replace it or remove a volunteer.
+- A volunteer can always leave. Leaving or being removed changes no report, and nobody else's place in a crew.
+- The lead can be handed to anyone in the crew whose account isn't disabled, and to nobody else.
 
 For the figures that the server sends, whatever reports are saved (src/litter.stet, share/):
 - Anyone in the crew gets them. The overview has each block once, and a block's figures come from all of its saved reports and no others.
@@ -34,7 +36,7 @@ For the figures that the server sends, whatever reports are saved (src/litter.st
 - The typical rate is the exact median of the active blocks that have a rate.
 
 For what the page works out from those. These proofs stop at the values, before anything is drawn:
-- The line drops by exactly each day's haul, at every tooth whose height is known but the first. If there's an estimate, the line ends there.
+- Unless a report is ahead of today, the line drops by exactly each day's haul, at every tooth whose height is known but the first. If there's an estimate, the line ends there. Its solid and dashed parts together are all of it.
 - A block "Litters fast" just when it gets at least a piece a day and one and a half times the median, with no rounding. So one is never called fast while a dirtier one isn't.
 - A block is "Long neglected" just when its last full cleaning was 60 days ago or more.
 
@@ -47,14 +49,15 @@ For what's private (src/privacy.stet, src/crew.stet):
 - A new link differs from the one that it replaces. That it can't be guessed, and isn't an even older one, is left to the store's ids.
 - Only staff set someone else's name.
 - No two blocks in a neighborhood have the same name.
-- The limits on names, notes, pieces and dates, as each request is read.
+- The limits on names, notes, searches, pieces and dates, as each request is read.
 
 ## What's only tested
-- All that the page shows: dividing pieces by days, the totals and the order of the blocks, and scaling and drawing the charts. So is that the line never falls between pickups.
+- All that the page shows: dividing pieces by days, the totals and the order of the blocks, and scaling and drawing the charts. So is that the line never falls between pickups, and that a small chart's line comes in from its left edge.
 - The list of reports, the crew's totals and the spreadsheet.
-- That the leader's changes to blocks and settings are accepted and saved as they were sent, as are starting or deleting a neighborhood, leaving it and handing it over.
-- That no mutation or download tells an outsider, an admin or a removed volunteer what was reported, and that no other reply gives a volunteer the link. Reports and invitations are also private rows, which the compiler lets only the rules and src/access.stet open.
+- That the leader's changes to blocks and settings are accepted and saved, as are starting and deleting a neighborhood. So is that someone's own list has all of their neighborhoods.
+- That no mutation or download tells an outsider, an admin or a removed volunteer what was reported, and that no other reply gives a volunteer the link. Reports and invitations are also private rows, which the compiler lets only the rules, an index and src/access.stet open.
 - Screens that are out of date, two people saving at once, a removal that races with a rejoining, lost replies, a restart, and a neighborhood of 200 blocks and 10,400 reports.
+- That a very long text in a request about a neighborhood, or 9,000 days of pickups on one block, doesn't keep the server busy. Nothing limits how many reports an account adds (NOTES.md).
 
 ## Where things are
 - share/ has the sums, as pure functions: rates, estimates, the sawtooth, and how blocks compare.
