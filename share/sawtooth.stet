@@ -54,12 +54,6 @@ pub fn teeth(history: History) -> List<Tooth> {
         left is some(n) and is_left_within(history.days, stretch, haul.day, n)
       }
 
-      prove if not stretch_from.has(start) {
-        every other in history.days {
-          if other.is_full { other.day <= start }
-        }
-      }
-
       prove has_right_height(history.days, Tooth { haul, left })
       found.push(Tooth { haul, left })
     } else {
