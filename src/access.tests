@@ -104,6 +104,7 @@ test "no reply to a volunteer has the current link" with scenarios {
     Elmwood { id, lea, ann, market, .. } = litter.littered_elmwood()
     joined_by = code_of(lea, id)
     lea.send(Server.crew.replace_link(id))
+    report_id = ann.send(Server.reports.add(id, pickup(market, "2027-02-01", 9)))
     replies = [
       ann.post_call(Server.neighborhoods.mine()),
       ann.post_call(Server.neighborhoods.one(id)),
@@ -112,12 +113,14 @@ test "no reply to a volunteer has the current link" with scenarios {
       ann.post_call(Server.litter.overview(id)),
       ann.post_call(Server.litter.record(id, market)),
       ann.post_call(Server.report_log.page(id, none, Query {})),
+      ann.post_call(Server.reports.current(id, report_id)),
       ann.get("/downloads/{id}/reports.csv"),
       ann.post_call(Server.crew.welcome(id, joined_by)),
       ann.post_call(Server.crew.join(id, joined_by)),
       ann.post_call(Server.crew.replace_link(id)),
     ]
-    expect replies.map(it => it.status()) == [200, 200, 200, 200, 200, 200, 200, 200, 404, 404, 403]
+    expect replies.map(it => it.status())
+      == [200, 200, 200, 200, 200, 200, 200, 200, 200, 404, 404, 403]
     code = code_of(lea, id)
     for reply in replies { expect not reply.contains(code) }
   })
