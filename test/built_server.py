@@ -3,24 +3,44 @@ import contextlib
 import http.cookiejar
 import json
 import os
+import pathlib
+import re
 import subprocess
 import tempfile
 import time
+import urllib.error
 import urllib.request
 import uuid
 
 URL = os.environ["URL"].rstrip("/")
 EMAIL, PASSWORD = "lea@example.com", "a-long-test-password"
-browser = urllib.request.build_opener(
-    urllib.request.ProxyHandler({}), urllib.request.HTTPCookieProcessor(http.cookiejar.CookieJar())
-)
+SERVER_LOG = tempfile.NamedTemporaryFile("a")
 
 
-def call(export, **arguments):
+def new_browser():
+    return urllib.request.build_opener(
+        urllib.request.ProxyHandler({}), urllib.request.HTTPCookieProcessor(http.cookiejar.CookieJar())
+    )
+
+
+browser = new_browser()  # Lea's, who makes each call unless it's `by` someone else
+
+
+def call(export, by=browser, **arguments):
     headers = {"content-type": "application/json", "origin": URL, "idempotency-key": uuid.uuid4().hex}
     request = urllib.request.Request(f"{URL}/_calls/{export}", json.dumps(arguments).encode(), headers)
-    with browser.open(request, timeout=30) as reply:
+    with by.open(request, timeout=30) as reply:
         return json.load(reply)
+
+
+def refusal(export, **arguments):
+    """Returns the reply if the call is refused as invalid, and "" if it's accepted."""
+    try:
+        call(export, **arguments)
+    except urllib.error.HTTPError as reply:
+        assert reply.code == 400, f"{export} got {reply.code}"
+        return reply.read().decode()
+    return ""
 
 
 def timed(export, **arguments):
@@ -28,6 +48,18 @@ def timed(export, **arguments):
     answer = call(export, **arguments)
     print(f"{export} took {1000 * (time.monotonic() - began):.0f} ms")
     return answer
+
+
+def new_account(name):
+    """Returns the browser of someone who has just joined, with the code that the server logged."""
+    person, email = new_browser(), f"{uuid.uuid4().hex}@example.com"
+    call("account/join", by=person, name=name, email=email, password=PASSWORD, code=None)
+    for _ in range(300):
+        if mail := re.search(rf"{email}.*\n.* mail: +(\S+)\n", pathlib.Path(SERVER_LOG.name).read_text()):
+            call("account/join", by=person, name=name, email=email, password=PASSWORD, code=mail[1])
+            return person
+        time.sleep(0.1)
+    raise SystemExit("The server logged no code.")
 
 
 def wait_for_server():
@@ -42,8 +74,8 @@ def wait_for_server():
 @contextlib.contextmanager
 def signed_in_to_new_server():
     with tempfile.TemporaryDirectory() as folder:
-        settings = dict(os.environ, DATA=f"{folder}/data", ADMIN_EMAIL=EMAIL, ADMIN_PASSWORD=PASSWORD)
-        server = subprocess.Popen([os.environ["PROGRAM"]], env=settings, stderr=subprocess.DEVNULL)
+        settings = dict(DATA=f"{folder}/data", ADMIN_EMAIL=EMAIL, ADMIN_PASSWORD=PASSWORD, SMTP="log")
+        server = subprocess.Popen([os.environ["PROGRAM"]], env=os.environ | settings, stderr=SERVER_LOG)
         try:
             wait_for_server()
             call("account/sign_in", email=EMAIL, password=PASSWORD)
