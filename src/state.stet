@@ -7,6 +7,7 @@ import server/members
 import server/private_rows { Private }
 import server/saved_state
 import server/store
+import ./limits
 import ./roles { Role }
 
 // A form shows the message that follows each `where`.
@@ -22,6 +23,12 @@ pub data Neighborhood { name: PlaceName, zone: Text, leader_id: Text }
 pub fn Neighborhood.date_at(self, now: Moment) -> Date {
   zone = tzdata.load(@zone) else panic("a zone is checked before it's saved")
   zone.to_local(now).date
+}
+
+pub data NeighborhoodIndexes { leader: store.Index<Text> }
+
+pub NeighborhoodIndexes is store.Indexes<Text, Neighborhood> {
+  fn add_keys(edit self, _id: Text, place: Neighborhood) { @leader.add(place.leader_id) }
 }
 
 // Whoever has a link with this code can join the crew.
@@ -65,12 +72,13 @@ pub data Report {
   changed_by: Text,
 } where pieces > 0 or is_full
 
-pub data ReportIndexes { block: store.Index<(Text, Text)> }
+pub data ReportIndexes { block: store.Index<(Text, Text)>, author: store.Index<Text> }
 
 pub ReportIndexes is store.Indexes<(Text, Text), Private<Report>> {
   fn add_keys(edit self, ids: (Text, Text), stored: Private<Report>) {
-    block_id = copy stored.read_for_index(@block).block_id
-    @block.add((ids.0, block_id))
+    report = copy stored.read_for_index(@block)
+    @block.add((ids.0, report.block_id))
+    @author.add(report.author_id)
   }
 }
 
@@ -78,7 +86,11 @@ pub ReportIndexes is store.Indexes<(Text, Text), Private<Report>> {
 pub type State {
   // By user id. Show these to others, and not email addresses.
   pub names: store.Table<Text, UserName> = store.Table(),
-  pub neighborhoods: store.Table<Text, Neighborhood> = store.Table(),       // by id
+
+  // By id.
+  pub neighborhoods: store.Table<Text, Neighborhood, store.InMemory, NeighborhoodIndexes> =
+    store.Table(),
+
   pub invitations: store.Table<Text, Private<Invitation>> = store.Table(),  // by neighborhood
 
   // By neighborhood and user. The leader is in the crew too.
@@ -239,6 +251,36 @@ pub State is saved_state.Stored {
 
     kept_dates = tx.keeps_rule("nobody reports a day that hasn't come", has_happened)
     proved require kept_dates
+
+    // The limits only look at what a change adds, so whatever is already over one can be kept,
+    // corrected and deleted.
+    author_has_room = reports.all_changes(before.reports, (ids, old_row, new_row) => {
+      (none, some(stored)) = (old_row, new_row) else return true
+      stored.read(private_rows.read_as(ids.0)) is some(report)
+        and reports.count_by(it => it.author, report.author_id) <= limits.reports_per_account
+    })
+
+    leader_has_room = neighborhoods.all_new_values(
+      before.neighborhoods,
+      place => place.leader_id,
+      id => neighborhoods.count_by(it => it.leader, id) <= limits.neighborhoods_per_leader,
+    )
+
+    kept_account_limits =
+      tx.keeps_rule("no account is taken past a limit", author_has_room and leader_has_room)
+    proved require kept_account_limits
+
+    reports_fit = reports.all_changes(before.reports, (ids, old_row, _) => {
+      old_row is not none or reports.count_under(ids.0) <= limits.reports_per_neighborhood
+    })
+
+    blocks_fit = blocks.all_changes(before.blocks, (ids, old_row, _) => {
+      old_row is not none or blocks.count_under(ids.0) <= limits.blocks_per_neighborhood
+    })
+
+    kept_neighborhood_limits =
+      tx.keeps_rule("no neighborhood is taken past a limit", reports_fit and blocks_fit)
+    proved require kept_neighborhood_limits
   }
 
   // These are also tested on all the saved rows when a new release starts.

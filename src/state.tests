@@ -58,7 +58,10 @@ fn elm() -> State {
 
 // It names the rule that refuses an edit, so that one rule can't hide the loss of another.
 fn verdict(user_id: Str, role: Int = 0, make_edit: fn(edit State)) -> Text {
-  before = elm()
+  verdict_on(elm(), user_id, role, make_edit)
+}
+
+fn verdict_on(before: State, user_id: Str, role: Int = 0, make_edit: fn(edit State)) -> Text {
   var after = copy before, tx = saved_state.fake_tx(user_id, today.start_of_day(), role)
   make_edit(edit after)
   saved_state.run_rules(before, after, edit tx)
@@ -230,4 +233,73 @@ test "a report's block is in its neighborhood" {
   rule = "a report's block is in its neighborhood"
   expect verdict("ann", db => db.reports.put(("elm", "1"), report_by("ann", block_id: "x"))) == rule
   expect verdict("lea", db => db.blocks.remove(("elm", "oak"))) == rule
+}
+
+// ## The limits
+
+const account_limit = "no account is taken past a limit"
+const neighborhood_limit = "no neighborhood is taken past a limit"
+
+// Bo's reports have the ids "bo 0", "bo 1" and so on. Ann still has her two.
+fn flooded_by_bo(count: Int) -> State {
+  var db = elm()
+  for n in 0..count { db.reports.insert(("elm", "bo {n}"), report_by("bo")) }
+  db
+}
+
+fn adding_report(before: State, user_id: Str) -> Text {
+  verdict_on(before, user_id, db => db.reports.put(("elm", "new"), report_by(user_id)))
+}
+
+test "an account is the author of at most 20,000 reports" {
+  expect adding_report(flooded_by_bo(19_999), "bo") == allowed
+  expect adding_report(flooded_by_bo(20_000), "bo") == account_limit
+}
+
+test "a neighborhood holds at most 50,000 reports" {
+  expect adding_report(flooded_by_bo(49_997), "ann") == allowed
+  expect adding_report(flooded_by_bo(49_998), "ann") == neighborhood_limit
+}
+
+fn start_many(edit db: State, leader_id: Str, count: Int) {
+  for n in 0..count {
+    db.neighborhoods.insert("place {n}", led_by(leader_id))
+    db.crew.insert(("place {n}", leader_id), membership)
+  }
+}
+
+test "an account leads at most 10 neighborhoods" {
+  expect verdict("ann", db => start_many(edit db, "ann", 10)) == allowed
+  expect verdict("ann", db => start_many(edit db, "ann", 11)) == account_limit
+
+  var busy = elm()
+  start_many(edit busy, "ann", 10)
+  expect verdict_on(busy, "lea", db => db.neighborhoods.put("elm", led_by("ann"))) == account_limit
+}
+
+fn list_many(edit db: State, count: Int) {
+  for n in 0..count {
+    db.blocks.insert(("elm", "{n}"), Block { name: "Block {n}" })
+  }
+}
+
+test "a neighborhood holds at most 500 blocks, counting retired ones" {
+  expect verdict("lea", db => list_many(edit db, 498)) == allowed
+  expect verdict("lea", db => list_many(edit db, 499)) == neighborhood_limit
+}
+
+test "what's already over the limits can be corrected and deleted" {
+  var over = flooded_by_bo(50_010)
+  start_many(edit over, "lea", 12)
+  list_many(edit over, 510)
+  tidying = verdict_on(over, "lea", db => {
+    db.reports.put(("elm", "bo 0"), report_by("bo", editor_id: "lea"))
+    db.reports.remove(("elm", "bo 1"))
+    db.blocks.put(("elm", "0"), Block { name: "Ash St" })
+    db.blocks.remove(("elm", "1"))
+    db.neighborhoods.put("elm", Neighborhood { ..led_by("lea"), name: "Ash" })
+    db.neighborhoods.put("with Bo", led_by("bo"))
+  })
+
+  expect tidying == allowed
 }
