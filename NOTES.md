@@ -2,7 +2,6 @@
 
 ## Open questions
 The brief is silent on these. Each says what the app does for now.
-- **How much may one account add?** There's no limit, and anyone can make an account. One script added 200,000 reports with the longest notes in two minutes, which took about 400 MB of the server's memory. From 100,000 that neighborhood's report list and spreadsheet failed, and from 200,000 so did its overview and the Crew screen, where the leader would remove the culprit. Reports are deleted one at a time. The alternatives are a quota on reports, blocks and neighborhoods, or accounts by invitation only (share/joining.stet). **Settle this before the site is open to the public.**
 - **In what order do one day's reports count?** A report has a date and no time, so a block's reports for one day count as one pickup, which is a full cleaning if any of them says so. A partial pickup on the day of a full cleaning therefore belongs to the stretch that ends that day. On the day of the first full cleaning it's in no rate, even if it came afterward, when the brief would count it. The alternative is to ask for a time of day.
 - **Is a report that repeats another a mistake?** Both count, so a haul that's entered twice doubles its stretch's rate. The alternative is to ask before saving the same block, day and pieces again.
 - **What is a block's rate once it has several stretches?** All their pieces over all their days, so a long stretch weighs more than a short one. Old stretches never drop out. So after 300 days at 1 piece a day and two weeks at 20, a week's estimate is 13 and not 140. The alternative is to use only recent stretches.
@@ -27,6 +26,12 @@ Reports:
 - Every report is for a block of its own neighborhood, so a block that has reports is never deleted.
 - A neighborhood always has one leader, who is in its crew. The lead is never handed to a disabled account.
 
+Limits:
+- No request takes an account past 20,000 saved reports over all neighborhoods, or past leading 10 neighborhoods, even when two arrive at once.
+- Nor does any take a neighborhood past 50,000 reports or 500 blocks, counting retired ones.
+- A request that would pass a limit saves nothing, and its refusal says which limit.
+- Correcting and deleting work at a limit, and deleting makes room. Data that's already over a limit still opens, and is kept.
+
 Figures:
 - A rate counts everything collected after one full cleaning through the next, including partial pickups.
 - A block's first full cleaning only starts the clock. Nothing collected on or before that day is in a rate.
@@ -49,3 +54,4 @@ Figures:
 - Someone who leaves or is removed can no longer see or change their reports, which stay under their name.
 - Leaving or handing over doesn't replace the link, so whoever has it can still join or pass it on.
 - A neighborhood can only be deleted while it has no blocks and no volunteers.
+- Reports count toward their author's limit even in a neighborhood that they've left.

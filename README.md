@@ -8,6 +8,18 @@ A web app for neighborhood cleanup crews. A leader lists the blocks and shares a
 
 It needs no settings. Create an account with the code that the server prints in place of mailing it, and start a neighborhood. NOTES.md has the rules, and the questions that the brief left open.
 
+## Limits
+| | At most |
+|-|-|
+| Saved reports by one account, over all neighborhoods | 20,000 |
+| Neighborhoods that one account leads, whether started or handed to it | 10 |
+| Reports in a neighborhood | 50,000 |
+| Blocks in a neighborhood, counting retired ones | 500 |
+
+A request that would pass a limit saves nothing, and deleting makes room. Data that's already over one is kept.
+
+Anyone can make an account, so someone could use many to get round these. To close sign-up, set `anyone_may_join` to `false` in share/joining.stet, and release again. Existing accounts go on working, and staff invite new people and disable the culprits at /people.
+
 ## What's proved
 The proofs take the store's word for how it keeps rows, and say nothing of a call that panics. They also trust sign-in to say who is calling, and `Neighborhood.date_at` to say what day it is. Both of those are only tested.
 
@@ -20,12 +32,13 @@ For every change that the server can save (src/state.stet):
 - A new report is in the name of the crew member who made it, keeps that author, and names whoever saved it last.
 - No report is saved with a date after the neighborhood's today, and none is added or moved to a retired block.
 - A report's block is in its own neighborhood, and isn't deleted while it has reports.
+- No account or neighborhood is taken past a limit. An account's reports and neighborhoods are counted by two indexes, and that those file each row under its author or leader is only tested.
 
 For any request about a report or the crew (src/reports.stet, src/crew.stet):
-- A valid report, correction or deletion from someone who may make it is accepted. It's saved as it was sent, and no other report changes.
+- A valid report, correction or deletion from someone who may make it is accepted, unless it's a new report that would pass a limit. It's saved as it was sent, and no other report changes.
 - The current link always lets someone join, and the leader can always replace it or remove a volunteer.
 - A volunteer can always leave. Leaving or being removed changes no report, and nobody else's place in a crew.
-- The lead can be handed to anyone in the crew whose account isn't disabled, and to nobody else.
+- The lead can be handed to anyone in the crew whose account isn't disabled and who leads fewer than 10 neighborhoods, and to nobody else.
 
 For the figures that the server sends, whatever reports are saved (src/litter.stet, share/):
 - Anyone in the crew gets them. The overview has each block once, and a block's figures come from all of its saved reports and no others.
@@ -57,7 +70,7 @@ For what's private (src/privacy.stet, src/crew.stet):
 - That the leader's changes to blocks and settings are accepted and saved, as are starting and deleting a neighborhood. So is that someone's own list has all of their neighborhoods.
 - That no mutation or download tells an outsider, an admin or a removed volunteer what was reported, and that no other reply gives a volunteer the link. Reports and invitations are also private rows, which the compiler lets only the rules, an index and src/access.stet open.
 - Screens that are out of date, two people saving at once, a removal that races with a rejoining, lost replies, a restart, and a neighborhood of 200 blocks and 10,400 reports.
-- That a very long text in a request about a neighborhood, or 9,000 days of pickups on one block, doesn't keep the server busy. Nothing limits how many reports an account adds (NOTES.md).
+- That a very long text in a request about a neighborhood, or 9,000 days of pickups on one block, doesn't keep the server busy.
 
 ## Where things are
 - share/ has the sums, as pure functions: rates, estimates, the sawtooth, and how blocks compare.

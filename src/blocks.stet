@@ -3,6 +3,7 @@ import calls { Edit, Seen }
 import unicode
 import server/backend { Tx, User }
 import ./access
+import ./limits { blocks_per_neighborhood }
 import ./state { Block, Note, PlaceName, State }
 
 pub data Details { name: PlaceName, note: Note }
@@ -26,11 +27,23 @@ export query list(user: User, db: State, id: Text) -> List<ListedBlock> {
 export mutation add(user: User, edit db: State, edit tx: Tx, id: Text, names: BlockNames) {
   _ = access.leader(db, user, id)
   for line in names.lines() {
+    invariant every ids: (Text, Text) {
+      ids.0 == id or db.blocks.row(ids) == (old db).blocks.row(ids)
+    }
+
     if line.is_blank() { continue }
     name = PlaceName.of(evenly_spaced(line))
       else fail calls.invalid("Keep each name to 80 characters.", field: "names")
     if id_named(db, id, name) is not none { fail calls.invalid(taken(name), field: "names") }
     db.blocks.insert((id, tx.new_id()), Block { name })
+  }
+
+  // A refusal saves none of the list.
+  if db.blocks.count_under(id) > blocks_per_neighborhood {
+    fail calls.invalid(
+      "A neighborhood can have at most {blocks_per_neighborhood} blocks, counting retired ones.",
+      field: "names",
+    )
   }
 }
 

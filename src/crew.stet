@@ -4,6 +4,7 @@ import server/backend { Tx, User }
 import server/private_rows { Private }
 import ./access
 import ./account
+import ./limits
 import ./state { Invitation, Membership, State }
 
 pub data Tally { pickups: Int = 0, pieces: Int = 0 }
@@ -96,18 +97,27 @@ export mutation remove(user: User, edit db: State, edit tx: Tx, id: Text, person
   replace_invitation(edit db, edit tx, id)
 }
 
+pub const leading_limit: Text =
+  "An account can lead at most {limits.neighborhoods_per_leader} neighborhoods"
+
 export mutation hand_over(user: User, edit db: State, edit tx: Tx, id: Text, person_id: Text) {
   // The lead only goes to someone who can use it, since nobody else can hand it back.
   claim succeeds
     == (leads(old db, id, user.id)
       and access.is_in_crew(old db, id, person_id)
-      and (old tx).members.get(person_id)?.disabled == false)
+      and (old tx).members.get(person_id)?.disabled == false
+      and (person_id == user.id
+        or (old db).neighborhoods.count_by(it => it.leader, person_id) < 10))
   claim if succeeds { leads(db, id, person_id) }
 
   leader = access.leader(db, user, id)
   if not db.crew.has((id, person_id)) { fail calls.invalid("They're no longer in the crew.") }
   if tx.members.get(person_id)?.disabled != false {
     fail calls.invalid("Their account has been disabled, so they can't lead.")
+  }
+
+  if person_id != user.id and not db.can_lead_another(person_id) {
+    fail calls.invalid("{leading_limit}, so they can't take another.")
   }
 
   db.neighborhoods.put(id, state.Neighborhood { ..leader.neighborhood, leader_id: person_id })

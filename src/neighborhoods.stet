@@ -43,6 +43,10 @@ export query today(user: User, db: State, now: Now, id: Text) -> Date {
 export mutation start(user: User, edit db: State, edit tx: Tx, settings: Settings) -> Text {
   Settings { name, zone } = settings
   check_zone(zone)
+  if not db.can_lead_another(user.id) {
+    fail calls.invalid("{crew.leading_limit}. Hand one over first.")
+  }
+
   id = tx.new_id()
   db.neighborhoods.insert(id, Neighborhood { name, zone, leader_id: user.id })
   db.crew.insert((id, user.id), Membership { since: tx.now })

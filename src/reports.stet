@@ -4,6 +4,7 @@ import calls { Edit, Seen }
 import server/backend { Tx, User }
 import server/private_rows { Private }
 import ./access { Member }
+import ./limits
 import ./state { Block, Note, PickupDate, Pieces, Report, State }
 
 // This isn't a Bool, so that a form can start with neither answer chosen.
@@ -29,7 +30,8 @@ export mutation add(user: User, edit db: State, edit tx: Tx, id: Text, pickup: P
   claim succeeds
     == (access.is_in_crew(old db, id, user.id)
       and is_valid(old db, id, pickup, old tx.now)
-      and takes_reports(old db, id, pickup.block_id))
+      and takes_reports(old db, id, pickup.block_id)
+      and has_room(old db, id, user.id))
   claim if succeeds {
     access.saved_report(db, id, result) is some(saved)
       and says(saved, pickup)
@@ -42,6 +44,7 @@ export mutation add(user: User, edit db: State, edit tx: Tx, id: Text, pickup: P
   member = access.member(db, user, id)
   check_takes_reports(access.block(db, member, pickup.block_id))
   report = checked_report(member, pickup, user.id, tx.now)
+  check_has_room(db, member)
   report_id = tx.new_id()
   db.reports.insert((id, report_id), Private(id, report))
   report_id
@@ -103,6 +106,20 @@ fn check_takes_reports(block: Block) {
   }
 }
 
+fn check_has_room(db: State, author: Member) {
+  if db.reports.count_by(it => it.author, author.user_id) >= limits.reports_per_account {
+    most = limits.reports_per_account.with_commas()
+    fail calls.invalid(
+      "An account can have at most {most} reports, over all neighborhoods. Deleting some makes room."
+    )
+  }
+
+  if db.reports.count_under(author.neighborhood_id) >= limits.reports_per_neighborhood {
+    most = limits.reports_per_neighborhood.with_commas()
+    fail calls.invalid("A neighborhood can have at most {most} reports. Deleting some makes room.")
+  }
+}
+
 fn checked_report(member: Member, pickup: Pickup, author_id: Str, now: Moment) -> Report {
   Pickup { block_id, date, pieces, outcome, note } = pickup
   is_full = outcome is :full
@@ -128,6 +145,10 @@ spec fn is_valid(db: State, id: Text, pickup: Pickup, now: Moment) -> Bool {
 
 spec fn takes_reports(db: State, id: Text, block_id: Text) -> Bool {
   db.blocks.row((id, block_id))?.is_retired == false
+}
+
+spec fn has_room(db: State, id: Text, user_id: Text) -> Bool {
+  db.reports.count_by(it => it.author, user_id) < 20_000 and db.reports.count_under(id) < 50_000
 }
 
 spec fn is_fair_correction(db: State, id: Text, was: Report, typed: Pickup, now: Moment) -> Bool {

@@ -318,3 +318,7 @@ pub State is saved_state.Stored {
 pub fn State.is_leader(self, neighborhood_id: Str, user_id: Str) -> Bool {
   @neighborhoods.get(neighborhood_id) is some(place) and place.leader_id == user_id
 }
+
+pub fn State.can_lead_another(self, user_id: Str) -> Bool {
+  @neighborhoods.count_by(it => it.leader, user_id) < limits.neighborhoods_per_leader
+}
