@@ -1,4 +1,4 @@
-// test/full_account.py tries the limits on reports through the built server.
+// test/full_account.py and test/full_neighborhood.py try the limits on reports.
 import calls { Seen }
 import tasks
 import test_tabs { css }

@@ -1,0 +1,71 @@
+#!/usr/bin/env python3
+"""Fills a neighborhood to its limits with the longest texts, and checks that its screens work."""
+import csv
+import datetime
+import io
+import multiprocessing
+
+from built_server import URL, browser, call, new_account, refusal, signed_in_to_new_server, timed
+
+BLOCKS, REPORTS = 500, 50_000
+CUP = "\N{CUP WITH STRAW}"  # No character takes more bytes.
+NOTE = CUP * 300
+
+
+def volunteer(name):
+    person = new_account(name.rjust(100, CUP))
+    call("crew/join", by=person, id=place, code=call("crew/list", id=place)["invitation_code"])
+    return person
+
+
+def pickup(n):
+    """One block gets all of the reports, which is the most that its own screen can have to read."""
+    date = datetime.date(2000, 1, 1) + datetime.timedelta(n % 9_000)
+    return dict(block_id=block, date=str(date), pieces=n + 1, outcome="full", note=NOTE)
+
+
+def report(n):
+    return refusal("reports/add", by=crew[n % 3], id=place, pickup=pickup(n))
+
+
+def fill_with_reports():
+    # Several arrive at once for the last places.
+    with multiprocessing.get_context("fork").Pool(8) as pool:
+        refusals = [it for it in pool.map(report, range(REPORTS + 8), chunksize=1) if it]
+    assert len(refusals) == 8 and all("50,000 reports" in it for it in refusals), refusals[:9]
+
+
+def check_screens():
+    assert len(timed("litter/overview", id=place)["blocks"]) == BLOCKS
+    assert len(timed("litter/record", id=place, block_id=block)["stretches"]) == 8_999
+    assert timed("crew/list", id=place)["total"]["pickups"] == REPORTS
+    for block_id in [None, block]:
+        for query in [{}, {"sort": "block"}, {"sort": "author"}, {"sort": "pieces"}, {"search": NOTE}]:
+            assert timed("report_log/page", id=place, block_id=block_id, query=query)["total"] == REPORTS
+
+    with browser.open(f"{URL}/downloads/{place}/reports.csv", timeout=30) as sheet:
+        rows = csv.reader(io.TextIOWrapper(sheet, "utf-8-sig"))
+        assert sum(row[5] == NOTE for row in rows) == REPORTS
+
+
+def check_limit():
+    newcomer = volunteer(place, "Di")
+    assert "50,000 reports" in refusal("reports/add", by=newcomer, id=place, pickup=pickup(60_000))
+
+    entry = call("report_log/page", id=place, block_id=None, query={})["rows"][0]
+    corrected = pickup(60_001)
+    call("reports/update", id=place, report_id=entry["id"], change=dict(was=entry["pickup"], now=corrected))
+    call("reports/delete", id=place, report_id=entry["id"], seen=corrected)
+    call("reports/add", by=newcomer, id=place, pickup=pickup(60_000))
+    assert "50,000 reports" in refusal("reports/add", by=newcomer, id=place, pickup=pickup(60_002))
+
+
+with signed_in_to_new_server():
+    place = call("neighborhoods/start", settings={"name": "Downtown", "zone": "UTC"})
+    for first in range(0, BLOCKS, 100):
+        call("blocks/add", id=place, names="\n".join(str(first + n).rjust(80, CUP) for n in range(100)))
+    block = call("blocks/list", id=place)[0]["id"]
+    crew = [volunteer(name) for name in ["Ann", "Bo", "Cy"]]
+    fill_with_reports()
+    check_screens()
+    check_limit()
