@@ -21,6 +21,7 @@ Who may see and do what:
 
 Reports:
 - Only the author or the leader can change or delete a report.
+- Only the leader deletes all of a person's reports at once, and that changes no report of another author or another neighborhood.
 - Nobody reports in someone else's name, and a correction never changes the author.
 - Nobody reports a pickup for a day that hasn't come yet in the neighborhood.
 - Every report is for a block of its own neighborhood, so a block that has reports is never deleted.
@@ -55,3 +56,5 @@ Figures:
 - Leaving or handing over doesn't replace the link, so whoever has it can still join or pass it on.
 - A neighborhood can only be deleted while it has no blocks and no volunteers.
 - Reports count toward their author's limit even in a neighborhood that they've left.
+- On the Crew screen, the leader can delete all of anyone's reports in that neighborhood, even their own. Whoever has left or been removed is listed there for the leader while they still have reports.
+- That confirmation gives the name and the count. If the count has changed since it was shown, nothing is deleted, and the leader is asked again.

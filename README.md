@@ -16,7 +16,7 @@ It needs no settings. Create an account with the code that the server prints in 
 | Reports in a neighborhood | 50,000 |
 | Blocks in a neighborhood, counting retired ones | 500 |
 
-A request that would pass a limit saves nothing, and deleting makes room. Data that's already over one is kept.
+A request that would pass a limit saves nothing, and deleting makes room. Data that's already over one is kept. To clear out junk, a leader can delete all of one person's reports from the Crew screen, even after that person has gone.
 
 Anyone can make an account, so someone could use many to get round these. To close sign-up, set `anyone_may_join` to `false` in share/joining.stet, and release again. Existing accounts go on working, and staff invite new people and disable the culprits at /people.
 
@@ -36,6 +36,7 @@ For every change that the server can save (src/state.stet):
 
 For any request about a report or the crew (src/reports.stet, src/crew.stet):
 - A valid report, correction or deletion from someone who may make it is accepted, unless it's a new report that would pass a limit. It's saved as it was sent, and no other report changes.
+- Only the leader deletes all of a person's reports at once. They all go if the count that was sent is right, and otherwise none do, and the reply has the right count. No report of another author or another neighborhood changes. That the page sends the count that it showed is only tested.
 - The current link always lets someone join, and the leader can always replace it or remove a volunteer.
 - A volunteer can always leave. Leaving or being removed changes no report, and nobody else's place in a crew.
 - The lead can be handed to anyone in the crew whose account isn't disabled and who leads fewer than 10 neighborhoods, and to nobody else.
@@ -69,7 +70,7 @@ For what's private (src/privacy.stet, src/crew.stet):
 - The list of reports, the crew's totals and the spreadsheet.
 - That the leader's changes to blocks and settings are accepted and saved, as are starting and deleting a neighborhood. So is that someone's own list has all of their neighborhoods.
 - That no mutation or download tells an outsider, an admin or a removed volunteer what was reported, and that no other reply gives a volunteer the link. Reports and invitations are also private rows, which the compiler lets only the rules, an index and src/access.stet open.
-- Screens that are out of date, two people saving at once, a removal that races with a rejoining, lost replies, a restart, and a neighborhood of 200 blocks and 10,400 reports.
+- Screens that are out of date, two people saving at once, a removal that races with a rejoining, lost replies, a restart, and a neighborhood at its limits, with the longest notes and names.
 - That a very long text in a request about a neighborhood, or 9,000 days of pickups on one block, doesn't keep the server busy.
 
 ## Where things are

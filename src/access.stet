@@ -3,7 +3,7 @@
 import calls
 import server/backend { User }
 import server/private_rows { Private, Reader }
-import ./state { Block, Invitation, Neighborhood, Report, State }
+import ./state { Block, Invitation, Neighborhood, PickupDate, Pieces, Report, State }
 
 // A caller who is in a neighborhood's crew. Only this module can make one.
 pub check Member {
@@ -98,12 +98,31 @@ pub fn block(db: State, caller: Member, block_id: Str) -> Block {
 
 // ## Reports
 
+// A report without its note. Lists hold these, since a request has too little memory for every
+// note of a flooded neighborhood.
+pub data ReportSummary {
+  block_id: Text,
+  date: PickupDate,
+  pieces: Pieces,
+  is_full: Bool,
+  author_id: Text,
+}
+
+fn ReportSummary.new(saved: Report) -> ReportSummary {
+  claim result.date == saved.date
+    and result.pieces == saved.pieces
+    and result.is_full == saved.is_full
+
+  Report { block_id, date, pieces, is_full, author_id, .. } = saved
+  ReportSummary { block_id, date, pieces, is_full, author_id }
+}
+
 // The neighborhood's reports by id, in the order that they were made.
-pub fn reports(db: State, caller: Member) -> Map<Text, Report> {
+pub fn reports(db: State, caller: Member) -> Map<Text, ReportSummary> {
   read_reports(db, caller, db.reports.all().under(caller.neighborhood_id).keys())
 }
 
-pub fn reports_for(db: State, caller: Member, block_id: Str) -> Map<Text, Report> {
+pub fn reports_for(db: State, caller: Member, block_id: Str) -> Map<Text, ReportSummary> {
   claim are_reports_for(db, caller.neighborhood_id, block_id, result)
 
   id = caller.neighborhood_id
@@ -127,14 +146,38 @@ pub fn reports_for(db: State, caller: Member, block_id: Str) -> Map<Text, Report
   read_reports(db, caller, keys)
 }
 
-fn read_reports(db: State, caller: Member, keys: [(Text, Text)]) -> Map<Text, Report> {
+pub fn report_keys_by(db: State, caller: Member, author_id: Str) -> List<(Text, Text)> {
+  claim are_keys_by(db, caller.neighborhood_id, author_id, result)
+
+  id = caller.neighborhood_id
+  everywhere = db.reports.all_with_key(it => it.author, author_id).keys()
+  prove every report_id: Text {
+    if saved_report(db, id, report_id)?.author_id == author_id {
+      db.reports.rows_with(it => it.author, author_id).has((id, report_id))
+    }
+  }
+
+  prove every report_id: Text {
+    if saved_report(db, id, report_id)?.author_id == author_id { everywhere.has((id, report_id)) }
+  }
+
+  everywhere.filter(ids => ids.0 == id and report(db, caller, ids.1)?.author_id == author_id)
+}
+
+fn read_reports(db: State, caller: Member, keys: [(Text, Text)]) -> Map<Text, ReportSummary> {
   claim every ids in keys { result.has(ids.1) }
   claim every report_id, found in result {
-    saved_report(db, caller.neighborhood_id, report_id) == found
+    saved_report(db, caller.neighborhood_id, report_id) is some(saved)
+      and found == ReportSummary(saved)
       and any ids in keys { ids.1 == report_id }
   }
 
-  Map.of(keys, ids => (ids.1, report(db, caller, ids.1) else panic("it was just listed")))
+  Map.of(keys, ids => (ids.1, ReportSummary(listed_report(db, caller, ids.1))))
+}
+
+// All of a report that `reports` or `reports_for` has listed.
+pub fn listed_report(db: State, caller: Member, report_id: Str) -> Report {
+  report(db, caller, report_id) else panic("it was just listed")
 }
 
 fn report(db: State, caller: Member, report_id: Str) -> Report? {
@@ -163,6 +206,11 @@ pub spec fn is_in_crew(db: State, neighborhood_id: Text, user_id: Text) -> Bool 
     and db.neighborhoods.row(neighborhood_id) is not none
 }
 
+pub spec fn leads(db: State, neighborhood_id: Text, user_id: Text) -> Bool {
+  is_in_crew(db, neighborhood_id, user_id)
+    and db.neighborhoods.row(neighborhood_id)?.leader_id == user_id
+}
+
 pub spec fn current_code(db: State, neighborhood_id: Text) -> Text? {
   if db.neighborhoods.row(neighborhood_id) is none { return none }
   stored = try db.invitations.row(neighborhood_id)
@@ -179,12 +227,25 @@ pub spec fn are_reports_for(
   db: State,
   neighborhood_id: Text,
   block_id: Text,
-  found: Map<Text, Report>,
+  found: Map<Text, ReportSummary>,
 ) -> Bool {
   every report_id: Text {
     match saved_report(db, neighborhood_id, report_id) {
-      some(saved) if saved.block_id == block_id => found.get(report_id) == saved
+      some(saved) if saved.block_id == block_id => found.get(report_id) == ReportSummary(saved)
       else => not found.has(report_id)
     }
+  }
+}
+
+// Whether `keys` has each of the author's reports in the neighborhood once, and no others.
+pub spec fn are_keys_by(
+  db: State,
+  neighborhood_id: Text,
+  author_id: Text,
+  keys: [(Text, Text)],
+) -> Bool {
+  keys.all_distinct(ids => ids) and every ids: (Text, Text) {
+    keys.has(ids)
+      == (ids.0 == neighborhood_id and saved_report(db, ids.0, ids.1)?.author_id == author_id)
   }
 }

@@ -180,6 +180,8 @@ fn set_up_neighborhood(leader: TestClient, name: Str) -> (Text, TestClient) {
   leader.send(Server.crew.leave(id))
   leader.send(Server.crew.join(id, code_of(helper, id)))
   helper.send(Server.crew.hand_over(id, id_in_crew(leader, id)))
+  _ = helper.send(Server.reports.add(id, pickup(block.id, "2027-01-01", 999)))
+  _ = leader.send(Server.reports.delete_all_by(id, id_in_crew(helper, id), 1))
   set_up_reports(helper, id, reports.Pickup {
     ..pickup(block.id, "2027-02-01", 9),
     note: "{name}'s cups",

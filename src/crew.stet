@@ -2,7 +2,7 @@
 import calls { CallError }
 import server/backend { Tx, User }
 import server/private_rows { Private }
-import ./access
+import ./access { leads }
 import ./account
 import ./limits
 import ./state { Invitation, Membership, State }
@@ -10,8 +10,14 @@ import ./state { Invitation, Membership, State }
 pub data Tally { pickups: Int = 0, pieces: Int = 0 }
 pub data Volunteer { key id: Text, name: Text, is_leader: Bool, is_me: Bool, tally: Tally }
 
-// `total` includes the people who have left. Only the leader gets the invitation's code.
-pub data Crew { people: List<Volunteer>, total: Tally, invitation_code: Text? }
+// `former` has those who are no longer in the crew but still have reports, and `total` includes
+// them. Only the leader gets the invitation's code.
+pub data Crew {
+  people: List<Volunteer>,
+  former: List<Volunteer>,
+  total: Tally,
+  invitation_code: Text?,
+}
 
 // All that someone learns from an invitation before they accept it.
 pub data Welcome { neighborhood: Text, leader: Text, has_joined: Bool }
@@ -30,16 +36,31 @@ export query list(user: User, db: State, id: Text) -> Crew {
     by_author.get_or_insert(report.author_id, Tally {}).count(report.pieces)
   }
 
-  var people = access.crew_ids(db, member).map(person_id => Volunteer {
+  former_ids = by_author.keys().filter(author_id => not db.crew.has((id, author_id)))
+  Crew {
+    people: volunteers(db, member, access.crew_ids(db, member), by_author),
+    former: volunteers(db, member, former_ids, by_author),
+    total,
+    invitation_code: access.invitation_code(db, member),
+  }
+}
+
+fn volunteers(
+  db: State,
+  caller: access.Member,
+  ids: [Text],
+  tallies: Map<Text, Tally>,
+) -> List<Volunteer> {
+  var people = ids.map(person_id => Volunteer {
     id: person_id,
     name: account.name_of(db, person_id),
-    is_leader: person_id == member.neighborhood.leader_id,
-    is_me: person_id == user.id,
-    tally: by_author.get(person_id) else Tally {},
+    is_leader: person_id == caller.neighborhood.leader_id,
+    is_me: person_id == caller.user_id,
+    tally: tallies.get(person_id) else Tally {},
   })
 
   people.sort_by(person => -person.tally.pieces)
-  Crew { people, total, invitation_code: access.invitation_code(db, member) }
+  people
 }
 
 fn Tally.count(edit self, pieces: Int) {
@@ -141,10 +162,6 @@ pub fn replace_invitation(edit db: State, edit tx: Tx, id: Str) {
 }
 
 // ## For the claims
-
-spec fn leads(db: State, id: Text, user_id: Text) -> Bool {
-  access.is_in_crew(db, id, user_id) and db.neighborhoods.row(id)?.leader_id == user_id
-}
 
 // They take nobody else with them, and no report.
 spec fn has_gone_alone(before: State, after: State, id: Text, person_id: Text) -> Bool {

@@ -7,9 +7,9 @@ import server/backend { Now, User }
 import ../share/rates { Haul, History, Stretch }
 import ../share/readings { Median, Reading }
 import ../share/sawtooth
-import ./access { Member }
+import ./access { Member, ReportSummary }
 import ./blocks { ListedBlock }
-import ./state { Report, State }
+import ./state { State }
 
 pub data BlockReading { block: ListedBlock, reading: Reading }
 
@@ -142,7 +142,7 @@ spec fn is_listed(db: State, id: Text, sent: ListedBlock) -> Bool {
 }
 
 spec fn is_recent_reading(db: State, id: Text, block_id: Text, sent: Reading) -> Bool {
-  any saved: Map<Text, Report> {
+  any saved: Map<Text, ReportSummary> {
     access.are_reports_for(db, id, block_id, saved)
       and sent.has_figures_of(hauls_in(saved))
       and sawtooth.is_chart_since(hauls_in(saved), sent.teeth, sent.today - 150)
@@ -150,7 +150,7 @@ spec fn is_recent_reading(db: State, id: Text, block_id: Text, sent: Reading) ->
 }
 
 spec fn is_record_of(db: State, id: Text, sent: BlockRecord) -> Bool {
-  any saved: Map<Text, Report> {
+  any saved: Map<Text, ReportSummary> {
     access.are_reports_for(db, id, sent.block.id, saved)
       and sent.reading.has_figures_of(hauls_in(saved))
       and sawtooth.is_chart_of(hauls_in(saved), sent.reading.teeth)
@@ -159,12 +159,12 @@ spec fn is_record_of(db: State, id: Text, sent: BlockRecord) -> Bool {
 }
 
 spec fn is_history_of(db: State, id: Text, block_id: Text, days: [Haul]) -> Bool {
-  any saved: Map<Text, Report> {
+  any saved: Map<Text, ReportSummary> {
     access.are_reports_for(db, id, block_id, saved) and rates.agree(days, hauls_in(saved))
   }
 }
 
-spec fn hauls_in(saved: Map<Text, Report>) -> [Haul] {
+spec fn hauls_in(saved: Map<Text, ReportSummary>) -> [Haul] {
   saved.entry_list().map(it => Haul {
     day: it.value.date.day_number(),
     pieces: it.value.pieces,

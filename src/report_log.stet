@@ -6,10 +6,10 @@ import extra/data_table { Query, ServerPage }
 import extra/text_order
 import server/backend { User }
 import ../share/searching { longest_search }
-import ./access { Member }
+import ./access { Member, ReportSummary }
 import ./account
 import ./reports { Pickup }
-import ./state { Report, State }
+import ./state { State }
 
 // `corrected_by` names whoever changed the report last, unless that was its author.
 pub data Entry {
@@ -39,21 +39,42 @@ export query page(
     none => access.reports(db, member)
   }
 
-  var found = saved.map((report_id, report) => entry(db, member, report_id, report))
-  if query.filter_value("mine") == "yes" { found.retain(it => it.is_mine) }
+  var found = saved.map((report_id, summary) => Row { report_id, summary })
+  if query.filter_value("mine") == "yes" { found.retain(it => it.summary.author_id == user.id) }
   words = query.search_words()
-  if not words.is_empty() { found.retain(it => it.has_all(words)) }
+  if not words.is_empty() {
+    found.retain(it => entry(db, member, it.report_id).has_all(words))
+  }
 
   order = query.order("-date")
   match order.field {
-    "block" => text_order.sort_by(edit found, it => it.block)
-    "author" => text_order.sort_by(edit found, it => it.author)
-    "pieces" => found.sort_by(it => it.pickup.pieces)
-    else => found.sort_by(it => it.pickup.date)
+    "block" => sort_by_name(edit found, it => it.block_id, it => access.block(db, member, it).name)
+    "author" => sort_by_name(edit found, it => it.author_id, it => account.name_of(db, it))
+    "pieces" => found.sort_by(it => it.summary.pieces)
+    else => found.sort_by(it => it.summary.date)
   }
 
   if order.is_descending { found.reverse() }
-  query.page_of(found)
+  shown = query.page_of(found)
+  rows = shown.rows.map(it => entry(db, member, it.report_id))
+  ServerPage { rows, total: shown.total, query: shown.query }
+}
+
+// An Entry has a note and three names, so only the rows that are shown are kept as entries.
+data Row { report_id: Text, summary: ReportSummary }
+
+// Many rows share each name, so its key is only made once.
+fn sort_by_name<E>(
+  edit rows: List<Row>,
+  id_of: fn(ReportSummary) -> Text,
+  name_of: fn(Str) -> Text fails E,
+) {
+  var keys = Map<Text, Text>()
+  for id in Set.of(rows.map(it => id_of(it.summary))) {
+    keys[id] = text_order.sort_key(name_of(id))
+  }
+
+  rows.sort_by(it => keys[id_of(it.summary)][..])
 }
 
 // The time that a Query takes to read grows with the square of its length.
@@ -69,7 +90,8 @@ fn Entry.has_all(self, words: [Text]) -> Bool {
   words.all(word => searched.contains(word))
 }
 
-fn entry(db: State, member: Member, id: Str, report: Report) -> Entry {
+fn entry(db: State, member: Member, id: Str) -> Entry {
+  report = access.listed_report(db, member, id)
   was_corrected = report.changed_by != report.author_id
   Entry {
     id,

@@ -138,6 +138,25 @@ test "the newest day comes first, and the list can be sorted, searched and narro
   })
 }
 
+test "the list sorts blocks and volunteers by name, as people would" {
+  play(() => {
+    Elmwood { id, lea, ann, bo, market, mill } = elmwood()
+    lea.send(Server.blocks.add(id, "mews 10\nMews 9"))
+    listed = lea.send(Server.blocks.list(id))
+    for i, (author, block_id) in [
+      (bo, mill),
+      (lea, listed[2].id),
+      (ann, market),
+      (bo, listed[3].id),
+    ] {
+      _ = author.send(Server.reports.add(id, pickup(block_id, "2027-02-01", i + 1)))
+    }
+
+    expect column(ann.open_tab("/n/{id}/reports?sort=block"), 3) == ["3", "4", "2", "1"]
+    expect column(ann.open_tab("/n/{id}/reports?sort=author"), 3) == ["3", "1", "4", "2"]
+  })
+}
+
 test "a search ignores capitals and accents, and can be as long as a note" {
   play(() => {
     Elmwood { id, ann, mill, .. } = elmwood()

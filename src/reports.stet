@@ -100,6 +100,52 @@ export mutation delete(user: User, edit db: State, id: Text, report_id: Text, se
   db.reports.remove((id, report_id))
 }
 
+pub type Deletion = done | count_changed(now: Int)
+
+// Deletes all of one person's reports in the neighborhood, whether or not they're still in its
+// crew. If there aren't just as many as the leader was shown, it deletes none.
+export mutation delete_all_by(
+  user: User,
+  edit db: State,
+  id: Text,
+  person_id: Text,
+  shown_count: Int,
+) -> Deletion {
+  claim succeeds == access.leads(old db, id, user.id)
+  claim if succeeds {
+    any counted: List<(Text, Text)> {
+      access.are_keys_by(old db, id, person_id, counted)
+        and result == if counted.size == shown_count { :done } else { :count_changed(counted.size) }
+    }
+  }
+
+  claim if fails or result is :count_changed(_) { identical(db.reports, old db.reports) }
+  claim if succeeds and result is :done {
+    every report_id: Text {
+      access.saved_report(db, id, report_id)?.author_id != person_id
+    }
+  }
+
+  // No report of another author or another neighborhood changes.
+  claim every ids: (Text, Text) {
+    if ids.0 != id or access.saved_report(old db, id, ids.1)?.author_id != person_id {
+      db.reports.row(ids) == (old db).reports.row(ids)
+    }
+  }
+
+  theirs = access.report_keys_by(db, access.leader(db, user, id), person_id)
+  if theirs.size != shown_count { return :count_changed(theirs.size) }
+  for at, doomed in theirs {
+    invariant every ids: (Text, Text) {
+      db.reports.row(ids) == if theirs[..at].has(ids) { none } else { (old db).reports.row(ids) }
+    }
+
+    db.reports.remove(doomed)
+  }
+
+  :done
+}
+
 fn check_takes_reports(block: Block) {
   if block.is_retired {
     fail calls.invalid("The leader has retired that block, so it takes no new reports.")

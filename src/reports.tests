@@ -1,9 +1,10 @@
 import tasks
+import test_tabs { css }
 import time { Date }
-import server/scenarios { anonymous, wait }
+import server/scenarios { TestClient, anonymous, wait }
 import ./account { signed_in }
 import ./blocks { Elmwood, elmwood }
-import ./crew
+import ./crew { id_in_crew }
 import ./main { play }
 import ./neighborhoods { start_elmwood }
 
@@ -104,6 +105,119 @@ test "if a block is deleted just as it's reported, only one of those is saved" {
         (lea.send(Server.crew.list(id)).total.pickups, lea.send(Server.blocks.list(id)).size)
       expect (replies[0].status(), replies[1].status(), pickups, listed) is (200, 400, 1, 2)
         | (404, 200, 0, 1)
+    })
+  })
+}
+
+// ## Deleting all of someone's reports
+
+// Ann has 3 reports in Elmwood, where Bo has 1. She has 2 more in her own neighborhood, whose id
+// is returned too.
+fn reported_here_and_elsewhere() -> (Elmwood, Text) {
+  place = elmwood()
+  Elmwood { id, ann, bo, market, mill, .. } = place
+  other_id = start_elmwood(ann)
+  ann.send(Server.blocks.add(other_id, "Oak St"))
+  oak = copy ann.send(Server.blocks.list(other_id))[0].id
+  for i, block_id in [market, mill, market] {
+    _ = ann.send(Server.reports.add(id, pickup(block_id, "2027-02-01", i + 1)))
+  }
+
+  for pieces in 1..=2 {
+    _ = ann.send(Server.reports.add(other_id, pickup(oak, "2027-02-01", pieces)))
+  }
+
+  _ = bo.send(Server.reports.add(id, pickup(market, "2027-02-01", 50)))
+  (place, other_id)
+}
+
+fn count_saved(person: TestClient, id: Str) -> Int {
+  person.send(Server.crew.list(id)).total.pickups
+}
+
+test "the leader is asked again if the count has changed, and can delete after a removal"
+    with test_tabs {
+  play(() => {
+    (Elmwood { id, lea, ann, mill, .. }, other_id) = reported_here_and_elsewhere()
+    tab = lea.open_tab("/n/{id}/crew")
+    for step in ["Options for ann", "Delete all their reports"] { tab.click(step) }
+    _ = ann.send(Server.reports.add(id, pickup(mill, "2027-02-02", 4)))
+
+    // What counts is the number in the question, even once the screen behind it has caught up.
+    wait(each(0s, 15s))
+    expect tab.is_visible("Delete ann's 3 reports?")
+    tab.click("Delete")
+    expect tab.is_visible("Delete ann's 4 reports?") and count_saved(lea, id) == 5
+    expect tab.has_text(css("dialog"), "The count has changed, so nothing was deleted.")
+
+    for step in ["Cancel", "Options for ann", "Remove from the crew", "Remove"] { tab.click(step) }
+    expect tab.texts(css("section .person small")) == ["10 pieces in 4 pickups"]
+    expect count_saved(lea, id) == 5
+
+    tab.click("Options for ann")
+    expect not tab.is_visible("Hand over the lead")
+    for step in ["Delete all their reports", "Delete"] { tab.click(step) }
+    expect tab.is_visible("Deleted 4 reports.") and not tab.is_visible("No longer in the crew")
+    expect tab.texts(css("hgroup p")) == ["50 pieces in 1 pickup"]
+    expect count_saved(ann, other_id) == 2
+  })
+}
+
+test "the leader is still asked again if the person adds a report and leaves meanwhile"
+    with test_tabs {
+  play(() => {
+    (Elmwood { id, lea, ann, mill, .. }, _) = reported_here_and_elsewhere()
+    tab = lea.open_tab("/n/{id}/crew")
+    for step in ["Options for ann", "Delete all their reports"] { tab.click(step) }
+    _ = ann.send(Server.reports.add(id, pickup(mill, "2027-02-02", 4)))
+    ann.send(Server.crew.leave(id))
+    wait(each(0s, 15s))
+    tab.click("Delete")
+    expect tab.is_visible("Delete ann's 4 reports?")
+    tab.click("Delete")
+    expect count_saved(lea, id) == 1
+  })
+}
+
+test "the leader can delete their own reports, and is told if they've already gone" with test_tabs {
+  play(() => {
+    Elmwood { id, lea, mill, .. } = elmwood()
+    _ = lea.send(Server.reports.add(id, pickup(mill, "2027-02-02", 4)))
+    tab = lea.open_tab("/n/{id}/crew")
+    for step in ["Options for lea", "Delete all your reports"] { tab.click(step) }
+    expect tab.is_visible("Delete lea's 1 report?")
+    expect lea.send(Server.reports.delete_all_by(id, id_in_crew(lea, id), 1)) == :done
+    tab.click("Delete")
+    expect tab.is_visible("lea no longer has any reports here.")
+  })
+}
+
+test "only the leader deletes someone's reports at once, and only with the right count" {
+  play(() => {
+    (Elmwood { id, lea, ann, bo, .. }, _) = reported_here_and_elsewhere()
+    ann_id = id_in_crew(ann, id)
+    for (person, status) in [(ann, 403), (bo, 403), (signed_in("admin"), 404), (anonymous(), 401)] {
+      expect person.post_call(Server.reports.delete_all_by(id, ann_id, 3)).status() == status
+    }
+
+    for wrong in [-1, 0, 2, 4, 5] {
+      expect lea.send(Server.reports.delete_all_by(id, ann_id, wrong)) == :count_changed(3)
+    }
+
+    expect count_saved(lea, id) == 4
+  })
+}
+
+test "a report that's added just as its author's others are deleted is never lost" {
+  play(() => {
+    (Elmwood { id, lea, ann, mill, .. }, _) = reported_here_and_elsewhere()
+    ann_id = id_in_crew(ann, id)
+    simulate(only: [], () => {
+      (deletion, _) = tasks.all(
+        () => lea.send(Server.reports.delete_all_by(id, ann_id, 3)),
+        () => ann.send(Server.reports.add(id, pickup(mill, "2027-02-02", 4))),
+      )
+      expect (deletion, count_saved(lea, id)) is (:done, 2) | (:count_changed(4), 5)
     })
   })
 }

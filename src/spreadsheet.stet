@@ -19,7 +19,9 @@ fn report_sheet(db: State, member: Member) -> csv.Writer {
   blocks = access.blocks(db, member)
   var sheet = csv.Writer.for_people(',', [:general, :words, :general, :general, :words, :words])
   sheet.write_row(["Date", "Block", "Pieces", "Left fully clean", "Volunteer", "Note"])
-  for report in access.reports(db, member).values().sorted_by(it => it.date) {
+  dated = access.reports(db, member).map((report_id, summary) => (summary.date, report_id))
+  for (_, report_id) in dated.sorted_by(it => it.0) {
+    report = access.listed_report(db, member, report_id)
     sheet.write_row([
       "{report.date}",
       blocks.get(report.block_id)?.name else panic("a block that has reports isn't deleted"),

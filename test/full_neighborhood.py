@@ -49,7 +49,7 @@ def check_screens():
 
 
 def check_limit():
-    newcomer = volunteer(place, "Di")
+    newcomer = volunteer("Di")
     assert "50,000 reports" in refusal("reports/add", by=newcomer, id=place, pickup=pickup(60_000))
 
     entry = call("report_log/page", id=place, block_id=None, query={})["rows"][0]
@@ -58,6 +58,12 @@ def check_limit():
     call("reports/delete", id=place, report_id=entry["id"], seen=corrected)
     call("reports/add", by=newcomer, id=place, pickup=pickup(60_000))
     assert "50,000 reports" in refusal("reports/add", by=newcomer, id=place, pickup=pickup(60_002))
+
+
+def check_clearing_out():
+    for person in call("crew/list", id=place)["people"]:
+        timed("reports/delete_all_by", id=place, person_id=person["id"], shown_count=person["tally"]["pickups"])
+    assert call("crew/list", id=place)["total"]["pickups"] == 0
 
 
 with signed_in_to_new_server():
@@ -69,3 +75,4 @@ with signed_in_to_new_server():
     fill_with_reports()
     check_screens()
     check_limit()
+    check_clearing_out()

@@ -1,4 +1,5 @@
-// Who is in the crew. The leader invites and removes people here, and a volunteer can leave.
+// Who is in the crew. The leader invites and removes people here, or deletes all of someone's
+// reports. A volunteer can leave.
 import avatar { Avatar }
 import browser { window }
 import icons { Icon }
@@ -7,6 +8,7 @@ import widgets/dialog
 import widgets/menus
 import widgets/toasts
 import ../../src/crew { Tally, Volunteer }
+import ../../src/reports
 import ./neighborhood_layout { NeighborhoodLayout }
 import ./wording
 
@@ -27,21 +29,53 @@ view CrewScreen(id: Text) at "/n/{id}/crew" in NeighborhoodLayout {
     if @roster.invitation_code is some(code) { <InvitationCard id={id} code={code}/> }
     <ul class="list">
       for person in @roster.people {
-        <li>
-          <Avatar name={person.name}/>
-          <div class="person">
-            {person.name}
-            if person.is_me { " (you)" }
-            if person.is_leader { " " <span class="badge primary">"Leader"</span> }
-            <small>{describe(person.tally)}</small>
-          </div>
-          if @am_leader and not person.is_me {
-            <VolunteerMenu id={id} person={person}/>
-          }
-        </li>
+        <PersonRow id={id} person={person} is_in_crew am_leader={@am_leader}/>
       }
     </ul>
+    if @am_leader and not @roster.former.is_empty() {
+      <section>
+        <h2>"No longer in the crew"</h2>
+        <ul class="list">
+          for person in @roster.former {
+            <PersonRow id={id} person={person} is_in_crew={false} am_leader/>
+          }
+        </ul>
+      </section>
+    }
   </main>
+}
+
+view PersonRow(id: Text, person: Volunteer, is_in_crew: Bool, am_leader: Bool) {
+  live is_volunteer = is_in_crew and not person.is_leader
+  live has_reports = person.tally.pickups > 0
+
+  <li>
+    <Avatar name={person.name}/>
+    <div class="person">
+      {person.name}
+      if person.is_me { " (you)" }
+      if person.is_leader { " " <span class="badge primary">"Leader"</span> }
+      <small>{describe(person.tally)}</small>
+    </div>
+    if am_leader and (@is_volunteer or @has_reports) {
+      <menus.Menu class="ghost icon" aria-label="Options for {person.name}">
+        view label() { <Icon name={icons.ellipsis}/> }
+        if @is_volunteer {
+          <menus.MenuItem on.click={await hand_over(id, person)}>
+            "Hand over the lead"
+          </menus.MenuItem>
+          <menus.MenuItem on.click={await remove(id, person)}>
+            "Remove from the crew"
+          </menus.MenuItem>
+        }
+        if @has_reports {
+          <menus.MenuItem on.click={await delete_reports(id, person)}>
+            "Delete all {if person.is_me { "your" } else { "their" }} reports"
+          </menus.MenuItem>
+        }
+      </menus.Menu>
+    }
+  </li>
 }
 
 view InvitationCard(id: Text, code: Text) {
@@ -65,14 +99,6 @@ view InvitationCard(id: Text, code: Text) {
       <button class="ghost" on.click={await replace_link(id)}>"Replace link"</button>
     </div>
   </div>
-}
-
-view VolunteerMenu(id: Text, person: Volunteer) {
-  <menus.Menu class="ghost icon" aria-label="Options for {person.name}">
-    view label() { <Icon name={icons.ellipsis}/> }
-    <menus.MenuItem on.click={await hand_over(id, person)}>"Hand over the lead"</menus.MenuItem>
-    <menus.MenuItem on.click={await remove(id, person)}>"Remove from the crew"</menus.MenuItem>
-  </menus.Menu>
 }
 
 fn describe(tally: Tally) -> Text {
@@ -112,6 +138,27 @@ fn remove(id: Text, person: Volunteer) {
   ) {
     await Server.crew.remove(id, person.id)
   }
+}
+
+// Asks again for as long as the count turns out to have changed.
+fn delete_reports(id: Text, person: Volunteer) {
+  var count = person.tally.pickups, warning = ""
+  while count > 0 {
+    is_confirmed = await dialog.confirm(
+      "Delete {person.name}'s {wording.reports(count)}?",
+      detail: "{warning}The rates here will be worked out without them. This can't be undone.",
+      accept: "Delete",
+      is_destructive: true,
+    )
+    if not is_confirmed { return }
+    match await Server.reports.delete_all_by(id, person.id, count) {
+      :done => return toasts.show("Deleted {wording.reports(count)}.", kind: :success)
+      :count_changed(now) =>
+        (count, warning) = (now, "The count has changed, so nothing was deleted. ")
+    }
+  }
+
+  toasts.show("{person.name} no longer has any reports here.")
 }
 
 fn leave(id: Text) {

@@ -7,6 +7,10 @@ pub fn pieces(count: Int) -> Text {
   "{count.with_commas()} {if count == 1 { "piece" } else { "pieces" }}"
 }
 
+pub fn reports(count: Int) -> Text {
+  "{count.with_commas()} {if count == 1 { "report" } else { "reports" }}"
+}
+
 pub fn days(count: Int) -> Text { count.with_noun("day", "days") }
 
 pub fn rate(per_day: F64) -> Text { locale.number(per_day, max_decimals: decimals_for(per_day)) }

@@ -12,7 +12,7 @@ proof fn reading_follows_reports(
   require sawtooth.is_chart_since(history.days, sent.teeth, sent.today - 150)
   claim is_recent_reading(db, id, block_id, sent)
 
-  prove every saved: Map<Text, Report> {
+  prove every saved: Map<Text, ReportSummary> {
     if rates.agree(history.days, hauls_in(saved)) {
       sent.has_figures_of(hauls_in(saved))
         and sawtooth.is_chart_since(hauls_in(saved), sent.teeth, sent.today - 150)
@@ -29,7 +29,7 @@ proof fn record_follows_reports(db: State, id: Text, history: History, sent: Blo
     and rates.are_stretches(history.days, sent.stretches)
   claim is_record_of(db, id, sent)
 
-  prove every saved: Map<Text, Report> {
+  prove every saved: Map<Text, ReportSummary> {
     if rates.agree(history.days, hauls_in(saved)) {
       sent.reading.has_figures_of(hauls_in(saved))
         and sawtooth.is_chart_of(hauls_in(saved), sent.reading.teeth)
