@@ -1,8 +1,9 @@
 import calls { Edit }
 import test_tabs { BrowserTab, css }
-import server/scenarios { wait }
+import server/scenarios { TestClient, wait }
 import ./account { joined }
 import ./blocks { Elmwood, elmwood }
+import ./crew { volunteer }
 import ./main { play }
 import ./neighborhoods { Settings, start_elmwood }
 import ./reports { pickup }
@@ -32,6 +33,21 @@ pub fn littered_elmwood(zone: Str = "UTC") -> Elmwood {
   }
 
   place
+}
+
+pub data OakStreet { id: Text, oak: Text, ann: TestClient, bo: TestClient }
+
+// Oak St is the only block. Ann fully cleaned it 17 days ago, and again 7 days ago, when she found
+// 20 pieces. So its rate is 2 a day, and its estimate is 14.
+pub fn oak_street() -> OakStreet {
+  lea = joined("lea")
+  id = start_elmwood(lea)
+  (ann, bo) = (volunteer(lea, id, "ann"), volunteer(lea, id, "bo"))
+  lea.send(Server.blocks.add(id, "Oak St"))
+  oak = copy lea.send(Server.blocks.list(id))[0].id
+  _ = ann.send(Server.reports.add(id, pickup(oak, "2027-02-12", 100)))
+  _ = ann.send(Server.reports.add(id, pickup(oak, "2027-02-22", 20)))
+  OakStreet { id, oak, ann, bo }
 }
 
 test "the estimates grow by each block's rate as the days pass" {
