@@ -25,13 +25,22 @@ export query current(user: User, db: State, id: Text, report_id: Text) -> Pickup
   Pickup(access.report_to_change(db, access.member(db, user, id), report_id))
 }
 
-// Returns the report's id.
-export mutation add(user: User, edit db: State, edit tx: Tx, id: Text, pickup: Pickup) -> Text {
+// Returns the report's id. `may_repeat` says that the person has been told of a report just like
+// this one, and wants both to count.
+export mutation add(
+  user: User,
+  edit db: State,
+  edit tx: Tx,
+  id: Text,
+  pickup: Pickup,
+  may_repeat: Bool = false,
+) -> Text {
   claim succeeds
     == (access.is_in_crew(old db, id, user.id)
       and is_valid(old db, id, pickup, old tx.now)
       and takes_reports(old db, id, pickup.block_id)
-      and has_room(old db, id, user.id))
+      and has_room(old db, id, user.id)
+      and (may_repeat or not is_repeat(old db, id, pickup)))
   claim if succeeds {
     access.saved_report(db, id, result) is some(saved)
       and says(saved, pickup)
@@ -195,6 +204,15 @@ spec fn takes_reports(db: State, id: Text, block_id: Text) -> Bool {
 
 spec fn has_room(db: State, id: Text, user_id: Text) -> Bool {
   db.reports.count_by(it => it.author, user_id) < 20_000 and db.reports.count_under(id) < 50_000
+}
+
+spec fn is_repeat(db: State, id: Text, pickup: Pickup) -> Bool {
+  pickup.pieces != 0 and any report_id: Text {
+    access.saved_report(db, id, report_id) is some(saved)
+      and saved.block_id == pickup.block_id
+      and saved.date == pickup.date
+      and saved.pieces == pickup.pieces
+  }
 }
 
 spec fn is_fair_correction(db: State, id: Text, was: Report, typed: Pickup, now: Moment) -> Bool {
