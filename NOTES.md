@@ -3,7 +3,6 @@
 ## Open questions
 The brief is silent on these. Each says what the app does for now.
 - **In what order do one day's reports count?** A report has a date and no time, so a block's reports for one day count as one pickup, which is a full cleaning if any of them says so. A partial pickup on the day of a full cleaning therefore belongs to the stretch that ends that day. On the day of the first full cleaning it's in no rate, even if it came afterward, when the brief would count it. The alternative is to ask for a time of day.
-- **Is a report that repeats another a mistake?** Both count, so a haul that's entered twice doubles its stretch's rate. The alternative is to ask before saving the same block, day and pieces again.
 - **What is a block's rate once it has several stretches?** All their pieces over all their days, so a long stretch weighs more than a short one. Old stretches never drop out. So after 300 days at 1 piece a day and two weeks at 20, a week's estimate is 13 and not 140. The alternative is to use only recent stretches.
 - **What if a partial pickup finds more than was estimated?** The estimate falls to zero and grows again from that day, so the block shows 0 though the volunteer said that some was left. The rate doesn't move until the next full cleaning. The alternative is to show no estimate until then.
 - **Who is the leader?** Whoever starts a neighborhood, until they hand it to someone in its crew. Anyone with an account can start one.
@@ -49,6 +48,8 @@ Figures:
 - A search of the reports has up to 300 characters.
 - Anyone in the crew can download all of its reports as a spreadsheet.
 - A report has 0 to 100,000 pieces, and a date in 2000 or later. Zero is only for a block that was found clean, and counts as a full cleaning.
+- A new report with the same block, date and pieces as a saved one, by anyone, full or partial, is only saved once the person confirms it, and then both count. If they back out, the form keeps what they typed. Nobody is asked about zero pieces, on a correction, or about a report that would be refused anyway.
+- That question says who reported the other. If there are several, it names the authors of the latest ten.
 - A report that was last corrected by someone other than its author says by whom.
 - No two blocks in a neighborhood have the same name, whatever the capitals. A block's name is saved with single spaces.
 - A retired block keeps its reports, which can still be corrected. It takes no new ones, and is left out of the neighborhood's figures.

@@ -35,7 +35,8 @@ For every change that the server can save (src/state.stet):
 - No account or neighborhood is taken past a limit. An account's reports and neighborhoods are counted by two indexes, and that those file each row under its author or leader is only tested.
 
 For any request about a report or the crew (src/reports.stet, src/crew.stet):
-- A valid report, correction or deletion from someone who may make it is accepted, unless it's a new report that would pass a limit. It's saved as it was sent, and no other report changes.
+- A valid report, correction or deletion from someone who may make it is accepted, unless it's a new report that would pass a limit or is an unconfirmed repeat. It's saved as it was sent, and no other report changes.
+- A new report needs confirming just when a saved one has the same block, date and pieces, and those aren't zero. That the page asks first, and whom it names, is only tested.
 - Only the leader deletes all of a person's reports at once. They all go if the count that was sent is right, and otherwise none do, and the reply has the right count. No report of another author or another neighborhood changes. That the page sends the count that it showed is only tested.
 - The current link always lets someone join, and the leader can always replace it or remove a volunteer.
 - A volunteer can always leave. Leaving or being removed changes no report, and nobody else's place in a crew.
@@ -69,7 +70,7 @@ For what's private (src/privacy.stet, src/crew.stet):
 - All that the page shows: dividing pieces by days, the totals and the order of the blocks, and scaling and drawing the charts. So is that the line never falls between pickups, and that a small chart's line comes in from its left edge.
 - The list of reports, the crew's totals and the spreadsheet.
 - That the leader's changes to blocks and settings are accepted and saved, as are starting and deleting a neighborhood. So is that someone's own list has all of their neighborhoods.
-- That no mutation or download tells an outsider, an admin or a removed volunteer what was reported, and that no other reply gives a volunteer the link. Reports and invitations are also private rows, which the compiler lets only the rules, an index and src/access.stet open.
+- That no mutation or download tells an outsider, an admin or a removed volunteer what was reported, and that no other reply gives a volunteer the link. Reports and invitations are also private rows, which the compiler lets only the rules, an index and src/access.stet open. Any of the server's code can search those indexes, which have each report's block, author, date and pieces.
 - Screens that are out of date, two people saving at once, a removal that races with a rejoining, lost replies, a restart, and a neighborhood at its limits, with the longest notes and names.
 - That a very long text in a request about a neighborhood, or 9,000 days of pickups on one block, doesn't keep the server busy.
 

@@ -164,6 +164,39 @@ pub fn report_keys_by(db: State, caller: Member, author_id: Str) -> List<(Text, 
   everywhere.filter(ids => ids.0 == id and report(db, caller, ids.1)?.author_id == author_id)
 }
 
+// Who has reported that haul. It may have been repeated thousands of times, so this only reads the
+// latest ten.
+pub fn authors_of_haul(
+  db: State,
+  caller: Member,
+  block_id: Str,
+  date: PickupDate,
+  pieces: Pieces,
+) -> List<Text> {
+  claim has_haul(db, caller.neighborhood_id, block_id, date, pieces) == (result.size > 0)
+
+  id = caller.neighborhood_id
+  keys = db.reports.all_with_key(it => it.haul, (id, block_id, date, pieces)).keys()
+  prove every ids in keys {
+    ids.0 == id
+      and if saved_report(db, id, ids.1) is some(saved) { is_haul(saved, block_id, date, pieces) }
+  }
+
+  prove every report_id: Text {
+    if saved_report(db, id, report_id) is some(saved) and is_haul(saved, block_id, date, pieces) {
+      db.reports.rows_with(it => it.haul, (id, block_id, date, pieces)).has((id, report_id))
+    }
+  }
+
+  prove every report_id: Text {
+    if saved_report(db, id, report_id) is some(saved) and is_haul(saved, block_id, date, pieces) {
+      keys.has((id, report_id))
+    }
+  }
+
+  keys[max(0, keys.size - 10)..].map(ids => listed_report(db, caller, ids.1).author_id)
+}
+
 fn read_reports(db: State, caller: Member, keys: [(Text, Text)]) -> Map<Text, ReportSummary> {
   claim every ids in keys { result.has(ids.1) }
   claim every report_id, found in result {
@@ -248,4 +281,21 @@ pub spec fn are_keys_by(
     keys.has(ids)
       == (ids.0 == neighborhood_id and saved_report(db, ids.0, ids.1)?.author_id == author_id)
   }
+}
+
+pub spec fn has_haul(
+  db: State,
+  neighborhood_id: Text,
+  block_id: Text,
+  date: PickupDate,
+  pieces: Int,
+) -> Bool {
+  any report_id: Text {
+    saved_report(db, neighborhood_id, report_id) is some(saved)
+      and is_haul(saved, block_id, date, pieces)
+  }
+}
+
+spec fn is_haul(saved: Report, block_id: Text, date: PickupDate, pieces: Int) -> Bool {
+  saved.block_id == block_id and saved.date == date and saved.pieces == pieces
 }

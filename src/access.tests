@@ -180,13 +180,16 @@ fn set_up_neighborhood(leader: TestClient, name: Str) -> (Text, TestClient) {
   leader.send(Server.crew.leave(id))
   leader.send(Server.crew.join(id, code_of(helper, id)))
   helper.send(Server.crew.hand_over(id, id_in_crew(leader, id)))
-  _ = helper.send(Server.reports.add(id, pickup(block.id, "2027-01-01", 999)))
-  _ = leader.send(Server.reports.delete_all_by(id, id_in_crew(helper, id), 1))
+
+  // The tests send these reports again, so they have no pieces, and are never taken for repeats.
   set_up_reports(helper, id, reports.Pickup {
-    ..pickup(block.id, "2027-02-01", 9),
+    ..pickup(block.id, "2027-02-01", 0),
     note: "{name}'s cups",
   })
 
+  junk = pickup(block.id, "2027-01-01", 9, outcome: :partial)
+  _ = leader.send(Server.reports.add(id, junk, may_repeat: true))
+  _ = leader.send(Server.reports.delete_all_by(id, id_in_crew(leader, id), 1))
   (id, helper)
 }
 

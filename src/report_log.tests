@@ -161,7 +161,9 @@ test "a search ignores capitals and accents, and can be as long as a note" {
   play(() => {
     Elmwood { id, ann, mill, .. } = elmwood()
     for note in ["Café cups ".repeat(30), "cups"] {
-      _ = ann.send(Server.reports.add(id, Pickup { ..pickup(mill, "2027-02-01", 9), note }))
+      _ = ann.send(
+        Server.reports.add(id, Pickup { ..pickup(mill, "2027-02-01", 9), note }, may_repeat: true)
+      )
     }
 
     longest = "CAFE CÜPS ".repeat(30)
@@ -183,7 +185,7 @@ test "a correction can be finished after newer reports have pushed its row to th
     for step in ["Options for 9 pieces from Mill Lane", "Correct"] { tab.click(step) }
     tab.type("Pieces collected", "19")
     for _ in 0..25 {
-      _ = bo.send(Server.reports.add(id, pickup(mill, "2027-02-02", 1)))
+      _ = bo.send(Server.reports.add(id, pickup(mill, "2027-02-02", 1), may_repeat: true))
     }
 
     wait(15s)

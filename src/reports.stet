@@ -3,7 +3,9 @@
 import calls { Edit, Seen }
 import server/backend { Tx, User }
 import server/private_rows { Private }
+import ../share/repeats
 import ./access { Member }
+import ./account
 import ./limits
 import ./state { Block, Note, PickupDate, Pieces, Report, State }
 
@@ -54,6 +56,9 @@ export mutation add(
   check_takes_reports(access.block(db, member, pickup.block_id))
   report = checked_report(member, pickup, user.id, tx.now)
   check_has_room(db, member)
+
+  // This comes last, so that nobody is asked about a report that would be refused anyway.
+  if not may_repeat { check_is_no_repeat(db, member, pickup) }
   report_id = tx.new_id()
   db.reports.insert((id, report_id), Private(id, report))
   report_id
@@ -175,6 +180,25 @@ fn check_has_room(db: State, author: Member) {
   }
 }
 
+fn check_is_no_repeat(db: State, member: Member, pickup: Pickup) {
+  if pickup.pieces == 0 { return }
+  author_ids = access.authors_of_haul(db, member, pickup.block_id, pickup.date, pickup.pieces)
+  if author_ids.is_empty() { return }
+  names = names_of(db, member, author_ids)
+  fail calls.invalid("The same block, day and pieces have already been reported by {names}.")
+    .with_code(repeats.refusal_code)
+}
+
+// Two people may have the same name, so this points out the caller's own.
+fn names_of(db: State, caller: Member, user_ids: [Text]) -> Text {
+  var names = List<Text>()
+  for user_id in Set.of(user_ids) {
+    names.push(account.name_of(db, user_id) + if user_id == caller.user_id { " (you)" } else { "" })
+  }
+
+  names.join(" and ")
+}
+
 fn checked_report(member: Member, pickup: Pickup, author_id: Str, now: Moment) -> Report {
   Pickup { block_id, date, pieces, outcome, note } = pickup
   is_full = outcome is :full
@@ -207,12 +231,7 @@ spec fn has_room(db: State, id: Text, user_id: Text) -> Bool {
 }
 
 spec fn is_repeat(db: State, id: Text, pickup: Pickup) -> Bool {
-  pickup.pieces != 0 and any report_id: Text {
-    access.saved_report(db, id, report_id) is some(saved)
-      and saved.block_id == pickup.block_id
-      and saved.date == pickup.date
-      and saved.pieces == pickup.pieces
-  }
+  pickup.pieces != 0 and access.has_haul(db, id, pickup.block_id, pickup.date, pickup.pieces)
 }
 
 spec fn is_fair_correction(db: State, id: Text, was: Report, typed: Pickup, now: Moment) -> Bool {

@@ -72,13 +72,18 @@ pub data Report {
   changed_by: Text,
 } where pieces > 0 or is_full
 
-pub data ReportIndexes { block: store.Index<(Text, Text)>, author: store.Index<Text> }
+pub data ReportIndexes {
+  block: store.Index<(Text, Text)>,
+  author: store.Index<Text>,
+  haul: store.Index<(Text, Text, Date, Int)>,  // by neighborhood, block, date and pieces
+}
 
 pub ReportIndexes is store.Indexes<(Text, Text), Private<Report>> {
   fn add_keys(edit self, ids: (Text, Text), stored: Private<Report>) {
     report = copy stored.read_for_index(@block)
     @block.add((ids.0, report.block_id))
     @author.add(report.author_id)
+    @haul.add((ids.0, report.block_id, report.date, report.pieces))
   }
 }
 

@@ -46,7 +46,7 @@ def valid_calls():
         "crew/join": dict(id=place, code=code),
         "blocks/add": dict(id=place, names="Ash St"),
         "blocks/update": dict(id=place, block_id=block, change=dict(was=details, now=details)),
-        "reports/add": dict(id=place, pickup=pickup),
+        "reports/add": dict(id=place, pickup=pickup, may_repeat=True),
         "reports/update": dict(id=place, report_id=report, change=dict(was=pickup, now=pickup)),
         "report_log/page": dict(id=place, block_id=block, query=dict(search="", filter="", sort="")),
     }
@@ -86,7 +86,8 @@ def check_long_history():
 
     def report(day, outcome="partial"):
         date = str(datetime.date(2000, 1, 1) + datetime.timedelta(day))
-        call("reports/add", id=place, pickup=dict(block_id=block, date=date, pieces=1, outcome=outcome, note=""))
+        pickup = dict(block_id=block, date=date, pieces=1, outcome=outcome, note="")
+        call("reports/add", id=place, pickup=pickup, may_repeat=True)
 
     with ThreadPoolExecutor(8) as pool:
         list(pool.map(report, range(DAYS)))

@@ -2,7 +2,9 @@
 import editing { Draft }
 import icons { Icon }
 import time { Date }
+import widgets/dialog
 import widgets/toasts
+import ../../share/repeats
 import ../../src/blocks { ListedBlock }
 import ../../src/neighborhoods
 import ../../src/report_log { Entry }
@@ -34,7 +36,11 @@ view NewReport(id: Text, listed: List<ListedBlock>, block_id: Text, today: Date,
       edits={edit @draft}
       key={block_id}
       on.submit={
-        _ = await Server.reports.add(id, form)
+        _ = await Server.reports.add(id, form) catch refusal {
+          if refusal.code != repeats.refusal_code { fail refusal }
+          if not await confirm_repeat(refusal.message) { return }
+          await Server.reports.add(id, form, may_repeat: true)
+        }
         toasts.show("Thank you! Your pickup is saved.", kind: :success)
         on.close()
       }
@@ -43,6 +49,15 @@ view NewReport(id: Text, listed: List<ListedBlock>, block_id: Text, today: Date,
       <FormButtons submit="Save report" on.cancel={on.close()}/>
     </form>
   </FormDialog>
+}
+
+fn confirm_repeat(told: Text) -> Bool {
+  await dialog.confirm(
+    "Is this a separate haul?",
+    detail: "{told} If it's the same litter, saving it again would count it twice.",
+    accept: "Count both",
+    decline: "Go back",
+  )
 }
 
 pub view ReportEditor(id: Text, listed: List<ListedBlock>, entry: Entry, on.close) {
