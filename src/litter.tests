@@ -1,4 +1,4 @@
-import calls { Edit }
+import calls { Edit, Seen }
 import test_tabs { BrowserTab, css }
 import server/scenarios { TestClient, wait }
 import ./account { joined }
@@ -348,5 +348,99 @@ test "a block's screen works before it has any reports" with test_tabs {
     tab = ann.open_tab("/n/{id}/blocks/{market}?period=everything")
     expect tab.is_visible("A first full cleaning will start the clock.")
     expect tab.is_visible("No pickups have been reported yet.")
+  })
+}
+
+// ## Estimates that are floors
+
+// The estimate, the rate and any label, which have to be the same on the card and the block's
+// screen.
+fn shown_for(street: OakStreet) -> List<Text> {
+  shown = ["/n/{street.id}", "/n/{street.id}/blocks/{street.oak}"].map(path => {
+    tab = street.ann.open_tab(path)
+    texts = tab.texts(css(".figures dd"))[..2] + tab.texts(css(".figures .badge"))
+    tab.close()
+    texts
+  })
+
+  expect shown[0] == shown[1]
+  shown[0]
+}
+
+test "a partial pickup that takes the whole estimate leaves 0+, until it's deleted" with test_tabs {
+  play(() => {
+    street = oak_street()
+    OakStreet { id, oak, ann, .. } = street
+    var saved = pickup(oak, "2027-03-01", 13, outcome: :partial)
+    report_id = ann.send(Server.reports.add(id, saved))
+    expect shown_for(street) == ["1", "2"]
+    for pieces in [14, 70] {
+      corrected = pickup(oak, "2027-03-01", pieces, outcome: :partial)
+      saved = ann.send(Server.reports.update(id, report_id, Edit.of(saved, corrected)))
+      expect shown_for(street) == ["0+", "2", "Likely more"]
+    }
+
+    ann.send(Server.reports.delete(id, report_id, Seen.of(saved)))
+    expect shown_for(street) == ["14", "2"]
+  })
+}
+
+test "a floor grows, is explained and makes the total a floor, until a full cleaning"
+    with test_tabs {
+  play(() => {
+    street = oak_street()
+    OakStreet { id, oak, ann, .. } = street
+    _ = ann.send(Server.reports.add(id, pickup(oak, "2027-02-26", 70, outcome: :partial)))
+    expect shown_for(street) == ["6+", "2", "Likely more"]
+    tab = ann.open_tab("/n/{id}")
+    expect tab.texts(css("h1")) == ["At least 6 pieces are lying out there"]
+
+    tab.click("Oak St")
+    for words in [
+      "leaves at least 6.",
+      "some litter was left",
+      "full cleaning will bring the rate up to date.",
+    ] {
+      expect tab.has_text(css(".working"), words)
+    }
+
+    expect tab.attribute(css(".dot.today"), "data-tip") == "Today: at least 6 pieces"
+    expect tab.attribute(css(".chart"), "aria-label")
+      == "Litter climbs by 2 a day, to at least 6 pieces today."
+
+    _ = ann.send(Server.reports.add(id, pickup(oak, "2027-03-01", 10)))
+    expect shown_for(street) == ["0", "5.9"]
+    tab.reload()
+    expect tab.is_visible("100 pieces ÷ 17 days = 5.9 a day")
+      and not tab.has_text(css(".working"), "up to date")
+    tab.visit("/n/{id}")
+    expect tab.texts(css("h1")) == ["About 0 pieces are lying out there"]
+  })
+}
+
+test "a floor keeps its place in the order, and a retired one isn't in the total" with test_tabs {
+  play(() => {
+    Elmwood { id, lea, market, .. } = littered_elmwood()
+    _ = lea.send(Server.reports.add(id, pickup(market, "2027-02-27", 300, outcome: :partial)))
+    tab = lea.open_tab("/n/{id}")
+    expect tab.texts(css("h1")) == ["At least 174 pieces are lying out there"]
+    expect tab.texts(css(".block dd")) == ["150", "1.5", "100", "24+", "12", "8"]
+
+    lea.send(Server.blocks.set_retired(id, market, true))
+    tab.reload()
+    expect tab.texts(css("h1")) == ["About 150 pieces are lying out there"]
+    tab.click("Market St")
+    expect tab.is_visible("24+") and tab.is_visible("Likely more")
+  })
+}
+
+test "a pickup that's too old for the small chart still makes a floor" with test_tabs {
+  play(() => {
+    Elmwood { id, ann, mill, .. } = elmwood()
+    _ = ann.send(Server.reports.add(id, pickup(mill, "2026-06-01", 400)))
+    _ = ann.send(Server.reports.add(id, pickup(mill, "2026-06-21", 20)))
+    _ = ann.send(Server.reports.add(id, pickup(mill, "2026-07-01", 50, outcome: :partial)))
+    _ = ann.send(Server.reports.add(id, pickup(mill, "2026-08-01", 3, outcome: :partial)))
+    expect ann.open_tab("/n/{id}").texts(css(".block dd"))[0] == "240+"
   })
 }
