@@ -111,6 +111,16 @@ pub spec fn is_estimate(hauls: [Haul], rate: Stretch, day: Int, pieces: Int) -> 
   rounds_to(shares_day_by_day(hauls, rate, day), rate.to - rate.from, pieces)
 }
 
+// Whether some day after the last full cleaning had a partial pickup, and ended with an estimate
+// of 0.
+pub spec fn has_run_out(hauls: [Haul], rate: Stretch, today: Int) -> Bool {
+  any day: Int {
+    rate.to < day <= today
+      and rates.collected(hauls, day - 1, day) > 0
+      and is_estimate(hauls, rate, day, 0)
+  }
+}
+
 // A day is due an estimate if there's a rate, and it's after the last full cleaning.
 pub spec fn is_estimate_if_due(hauls: [Haul], day: Int, found: Int?) -> Bool {
   match found {

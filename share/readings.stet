@@ -12,11 +12,13 @@ pub const days_until_neglected = 60
 pub const recent_days = 150
 
 // `cleaned_on` is the day of the last full cleaning, and `lying` is the estimate for `today`.
+// `is_floor` says that there's likely more than that.
 pub data Reading {
   today: DayNumber,
   cleaned_on: DayNumber?,
   rate: Stretch?,
   lying: Int?,
+  is_floor: Bool,
   teeth: List<Tooth>,
 }
 
@@ -29,6 +31,7 @@ pub fn Reading.new(history: History, today: DayNumber) -> Reading {
     cleaned_on: history.days.last_where(haul => haul.is_full)?.day,
     rate: rates.overall(history.days),
     lying: estimates.lying(history, today),
+    is_floor: false,
     teeth: sawtooth.teeth(history),
   }
 }
@@ -92,6 +95,16 @@ pub proof fn dirtier_is_fast_too(one: Reading, other: Reading, typical: Median?)
   }
 }
 
+// A block never shows a plain 0 if its last pickup left some litter.
+pub proof fn plain_zero_means_clean(hauls: [Haul], reading: Reading) {
+  require reading.has_figures_of(hauls)
+  claim if reading.lying == 0 and not reading.is_floor {
+    reading.cleaned_on is some(day) and rates.collected(hauls, day, reading.today) == 0
+  }
+
+  if reading.rate is some(rate) { estimates.zero_has_run_out(hauls, rate, reading.today) }
+}
+
 // ## For the claims
 
 // Whether its last full cleaning, its rate and its estimate are the ones that these hauls give.
@@ -107,7 +120,10 @@ pub spec fn Reading.has_figures_of(self, hauls: [Haul]) -> Bool {
     some(rate) => rates.is_rate(hauls, rate)
       and @lying is some(pieces)
       and estimates.is_estimate(hauls, rate, @today, pieces)
-    none => @lying is none and every rate: Stretch { not rates.is_rate(hauls, rate) }
+      and @is_floor == estimates.has_run_out(hauls, rate, @today)
+    none => @lying is none
+      and not @is_floor
+      and every rate: Stretch { not rates.is_rate(hauls, rate) }
   }
 }
 

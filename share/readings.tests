@@ -52,3 +52,17 @@ test "a cleaning that's ahead of today counts as today's" {
   reading = Reading(History([full(0, 5), full(10, 50)]), 9)
   expect reading.days_since_clean() == 0 and reading.lying == 0
 }
+
+test "a floor goes by the estimate as it's rounded" {
+  // A piece is picked up on the first day, by when 1.4 or 1.5 have landed.
+  expect Reading(History([full(0, 5), full(10, 14), partial(11, 1)]), 20).is_floor
+  expect not Reading(History([full(0, 5), full(10, 15), partial(11, 1)]), 20).is_floor
+}
+
+test "only a pickup after the last full cleaning, through today, makes a floor" {
+  floors = [9, 10, 11, 12, 13].map(
+    day => Reading(History([full(0, 5), full(10, 20), partial(day, 70)]), 12).is_floor
+  )
+  expect floors == [false, false, true, true, false]
+  expect not Reading(History([full(0, 5), partial(5, 70)]), 12).is_floor
+}

@@ -21,3 +21,15 @@ proof fn pickups_take_no_more(hauls: [Haul], rate: Stretch, day: Int) {
     rates.collected_splits(hauls, rate.to, day - 1, day)
   }
 }
+
+pub proof fn zero_has_run_out(hauls: [Haul], rate: Stretch, day: Int) {
+  decreases max(0, day - rate.to)
+  claim if is_estimate(hauls, rate, day, 0) and rates.collected(hauls, rate.to, day) > 0 {
+    has_run_out(hauls, rate, day)
+  }
+
+  if day > rate.to {
+    zero_has_run_out(hauls, rate, day - 1)
+    rates.collected_splits(hauls, rate.to, day - 1, day)
+  }
+}
