@@ -4,7 +4,6 @@
 The brief is silent on these. Each says what the app does for now.
 - **In what order do one day's reports count?** A report has a date and no time, so a block's reports for one day count as one pickup, which is a full cleaning if any of them says so. A partial pickup on the day of a full cleaning therefore belongs to the stretch that ends that day. On the day of the first full cleaning it's in no rate, even if it came afterward, when the brief would count it. The alternative is to ask for a time of day.
 - **What is a block's rate once it has several stretches?** All their pieces over all their days, so a long stretch weighs more than a short one. Old stretches never drop out. So after 300 days at 1 piece a day and two weeks at 20, a week's estimate is 13 and not 140. The alternative is to use only recent stretches.
-- **What if a partial pickup finds more than was estimated?** The estimate falls to zero and grows again from that day, so the block shows 0 though the volunteer said that some was left. The rate doesn't move until the next full cleaning. The alternative is to show no estimate until then.
 - **Who is the leader?** Whoever starts a neighborhood, until they hand it to someone in its crew. Anyone with an account can start one.
 - **What if a leader disappears or is disabled without handing over?** Volunteers can go on reporting, but nobody can take the lead or replace the link, not even an admin. The alternative is to let an admin name a new leader.
 - **May two people in a crew have the same name?** They may, and nothing then tells their reports apart. The alternative is to show the leader their email addresses.
@@ -37,9 +36,12 @@ Figures:
 - A block's first full cleaning only starts the clock. Nothing collected on or before that day is in a rate.
 - A block has no rate and no estimate until it has been fully cleaned on two different days.
 - An estimate is never below zero, and is zero on the day of a full cleaning.
+- A block that has had a partial pickup since the day of its last full cleaning never shows a plain 0. Marking a floor changes no rate or estimate.
 
 ## Other rules that a user would notice
 - Today's estimate is the rate times the days since the last full cleaning, less the partial pickups since, rounded to a whole piece.
+- If a partial pickup finds more than was estimated, the estimate falls to zero and grows again from that day. The rate doesn't move until the next full cleaning.
+- An estimate is a floor when some day after the last full cleaning, through today, had a partial pickup and ended with an estimate of 0, as rounded. It's written as "0+" or "6+", with the label "Likely more", and the block's screen says why. A total that includes one begins "At least". Blocks are still ordered by the number alone.
 - "Today" is the date in the neighborhood's time zone, which the leader sets.
 - Moving the time zone west can leave a report ahead of today. Until its day comes, a full cleaning counts as today's, a partial pickup after it isn't taken off the estimate, and a correction has to give a day that has come.
 - A block "litters fast" if its rate is at least one and a half times the median of the neighborhood's active blocks, and at least one piece a day. That goes by the exact rates, and not the rounded ones that are shown.

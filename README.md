@@ -47,6 +47,7 @@ For the figures that the server sends, whatever reports are saved (src/litter.st
 - There's a rate just when the block has been fully cleaned on two different days. It counts exactly the pieces collected after the day of the first full cleaning, through the day of the last, including partial pickups.
 - The stretches run from each full cleaning through the next, with none skipped, and each counts exactly its own pieces.
 - The estimate is what counting day by day gives, to the nearest piece: each day since the last full cleaning adds the rate, and each partial pickup takes what it found, down to zero. Pickups never raise it, or lower it by more than they collected.
+- An estimate is marked as a floor just when some day after the last full cleaning, through today, had a partial pickup and ended with an estimate of 0. So an unmarked 0 means that nothing was picked up on any of those days.
 - The sawtooth has a tooth for each day with a pickup, which in the overview covers the last 150 days. A full cleaning leaves zero. A partial pickup leaves what had fallen at its stretch's rate less what had been picked up, or the estimate if the stretch hasn't ended, and never less than zero.
 - The typical rate is the exact median of the active blocks that have a rate.
 
@@ -67,7 +68,7 @@ For what's private (src/privacy.stet, src/crew.stet):
 - The limits on names, notes, searches, pieces and dates, as each request is read.
 
 ## What's only tested
-- All that the page shows: dividing pieces by days, the totals and the order of the blocks, and scaling and drawing the charts. So is that the line never falls between pickups, and that a small chart's line comes in from its left edge.
+- All that the page shows: dividing pieces by days, the totals, the wording of a floor, the order of the blocks, and scaling and drawing the charts. So is that the line never falls between pickups, and that a small chart's line comes in from its left edge.
 - The list of reports, the crew's totals and the spreadsheet.
 - That the leader's changes to blocks and settings are accepted and saved, as are starting and deleting a neighborhood. So is that someone's own list has all of their neighborhoods.
 - That no mutation or download tells an outsider, an admin or a removed volunteer what was reported, and that no other reply gives a volunteer the link. Reports and invitations are also private rows, which the compiler lets only the rules, an index and src/access.stet open. Any of the server's code can search those indexes, which have each report's block, author, date and pieces.

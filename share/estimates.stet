@@ -39,6 +39,17 @@ pub fn lying(history: History, day: DayNumber) -> Int? {
   nearest_whole(shares_lying(history, rate, day), rate.days())
 }
 
+// Whether there's likely more than the estimate for `day`. A partial pickup leaves some litter, so
+// if one took the estimate to zero, it's too low until the next full cleaning.
+pub fn is_floor(history: History, day: DayNumber) -> Bool {
+  claim result == any rate: Stretch {
+    rates.is_rate(history.days, rate) and has_run_out(history.days, rate, day)
+  }
+
+  left = after_each_pickup(history)
+  history.days.any(haul => haul.day <= day and haul.pieces > 0 and left.get(haul.day) == 0)
+}
+
 // This counts in shares, of which a piece has `rate.days()`, so that nothing is rounded on the way.
 fn shares_lying(history: History, rate: Stretch, day: DayNumber) -> Int {
   claim 0 <= result <= rate.pieces * max(0, day - rate.to)

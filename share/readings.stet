@@ -31,7 +31,7 @@ pub fn Reading.new(history: History, today: DayNumber) -> Reading {
     cleaned_on: history.days.last_where(haul => haul.is_full)?.day,
     rate: rates.overall(history.days),
     lying: estimates.lying(history, today),
-    is_floor: false,
+    is_floor: estimates.is_floor(history, today),
     teeth: sawtooth.teeth(history),
   }
 }

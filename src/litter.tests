@@ -305,7 +305,7 @@ test "a partial pickup that finds more than the estimate is explained" with test
     expect not tab.has_text(css(".working"), "more than expected")
     _ = ann.send(Server.reports.add(id, pickup(market, "2027-02-27", 300, outcome: :partial)))
     tab.reload()
-    expect tab.has_text(css(".working"), "which leaves about 24. One found more than expected")
+    expect tab.has_text(css(".working"), "which leaves at least 24. One found more than expected")
   })
 }
 

@@ -9,5 +9,6 @@ h2 :global(a::after) { content: ""; position: absolute; inset: 0; z-index: 1 }
 .figures { display: grid; grid-template-columns: repeat(3, auto); gap: 0.5rem; max-width: 30rem; margin: 0 }
 .figures div { display: flex; flex-direction: column-reverse; justify-content: flex-end }
 dt { color: var(--muted-foreground); font-size: 0.78rem; font-weight: 400 }
+dt .badge { display: flex; width: fit-content; margin-top: 0.2rem }
 dd { margin: 0; font-size: 1.65rem; font-weight: 650; line-height: 1.2; font-variant-numeric: tabular-nums }
 .littered { color: var(--litter) }

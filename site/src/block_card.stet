@@ -29,8 +29,13 @@ pub view Badges(reading: Reading, typical_rate: Median?) {
 pub view Figures(reading: Reading) {
   <dl class="figures">
     <div>
-      <dt>"lying there today"</dt>
-      <dd class.littered={(reading.lying else 0) > 0}>{reading.lying?.with_commas() else "–"}</dd>
+      <dt>
+        "lying there today"
+        if reading.is_floor { " " <span class="badge warning">"Likely more"</span> }
+      </dt>
+      <dd class.littered={reading.is_floor or (reading.lying else 0) > 0}>
+        "{reading.lying?.with_commas() else "–"}{if reading.is_floor { "+" } else { "" }}"
+      </dd>
     </div>
     <div>
       <dt>"pieces a day"</dt>

@@ -28,7 +28,7 @@ pub view Chart(reading: Reading, scale: Scale, is_large: Bool = false) {
           class="dot today"
           style.left="100%"
           style.bottom="{scale.up(pieces)}%"
-          data-tip="Today: about {wording.pieces(pieces)}"
+          data-tip="Today: {wording.about(reading.is_floor)} {wording.pieces(pieces)}"
         ></i>
       } else {
         <p class="waiting">{summary(reading)}</p>
@@ -100,7 +100,8 @@ fn clock_start(reading: Reading) -> Int? {
 
 fn summary(reading: Reading) -> Text {
   if reading.rate is some(rate) and reading.lying is some(pieces) {
-    "Litter climbs by {wording.rate(rate.per_day())} a day, to about {wording.pieces(pieces)} today."
+    lying = "{wording.about(reading.is_floor)} {wording.pieces(pieces)}"
+    "Litter climbs by {wording.rate(rate.per_day())} a day, to {lying} today."
   } else if reading.cleaned_on is none {
     "A first full cleaning will start the clock."
   } else {

@@ -66,6 +66,7 @@ view OverviewScreen(id: Text, edit order: Order = :litter) at "/n/{id}" in Neigh
 
 view Headline(blocks: List<Reading>, date: Str) {
   live lying = blocks.filter_map(it => it.lying).sum()
+  live about: Str = if blocks.any(it => it.is_floor) { "At least" } else { "About" }
   live per_day = blocks.filter_map(it => it.rate?.per_day()).sum()
   live unrated = blocks.count(it => it.rate is none)
 
@@ -75,7 +76,7 @@ view Headline(blocks: List<Reading>, date: Str) {
       <p>"Clean a block fully on two different days to see how fast its litter returns."</p>
     } else {
       <h1>
-        "About {wording.pieces(@lying)} {if @lying == 1 { "is" } else { "are" }} lying out there"
+        "{@about} {wording.pieces(@lying)} {if @lying == 1 { "is" } else { "are" }} lying out there"
       </h1>
       <p>
         "{date} · {wording.rate(@per_day)} more land each day"

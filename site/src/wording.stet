@@ -11,6 +11,11 @@ pub fn reports(count: Int) -> Text {
   "{count.with_commas()} {if count == 1 { "report" } else { "reports" }}"
 }
 
+// The words that go before an estimate.
+pub fn about(is_floor: Bool) -> Text {
+  if is_floor { "at least" } else { "about" }
+}
+
 pub fn days(count: Int) -> Text { count.with_noun("day", "days") }
 
 pub fn rate(per_day: F64) -> Text { locale.number(per_day, max_decimals: decimals_for(per_day)) }

@@ -29,12 +29,18 @@ pub view Working(reading: Reading, rate: Stretch, typical_rate: Median?) {
       <strong>"{@per_day} a day × {wording.days(@days)} ≈ {wording.pieces(@fallen)}"</strong>
       "That's what should have landed since the block was last fully clean."
       if @taken > 0 and reading.lying is some(lying) {
-        " Partial pickups have taken {@taken.with_commas()} since, which leaves about {lying.with_commas()}."
+        " Partial pickups have taken {@taken.with_commas()} since, which leaves {wording.about(reading.is_floor)} {lying.with_commas()}."
         if lying > @fallen - @taken {
           " One found more than expected, so the count began again from zero."
         }
       }
     </p>
+    if reading.is_floor {
+      <p>
+        <strong>"Why there's likely more"</strong>
+        "A partial pickup took the estimate to 0, though the volunteer said that some litter was left. Nobody knows how much, so it isn't counted. A full cleaning will bring the rate up to date."
+      </p>
+    }
   </section>
 }
 

@@ -18,6 +18,7 @@ proof fn reading_follows_reports(
         and sawtooth.is_chart_since(hauls_in(saved), sent.teeth, sent.today - 150)
     }
   } by {
+    readings.same_figures(history.days, hauls_in(saved), sent)
     sawtooth.same_chart(history.days, hauls_in(saved), sent.teeth)
   }
 }
