@@ -1,12 +1,7 @@
 # Notes
 
 ## Open questions
-The brief is silent on these. Each says what the app does for now.
-- **In what order do one day's reports count?** A report has a date and no time, so a block's reports for one day count as one pickup, which is a full cleaning if any of them says so. A partial pickup on the day of a full cleaning therefore belongs to the stretch that ends that day. On the day of the first full cleaning it's in no rate, even if it came afterward, when the brief would count it. The alternative is to ask for a time of day.
-- **What is a block's rate once it has several stretches?** All their pieces over all their days, so a long stretch weighs more than a short one. Old stretches never drop out. So after 300 days at 1 piece a day and two weeks at 20, a week's estimate is 13 and not 140. The alternative is to use only recent stretches.
-- **Who is the leader?** Whoever starts a neighborhood, until they hand it to someone in its crew. Anyone with an account can start one.
-- **What if a leader disappears or is disabled without handing over?** Volunteers can go on reporting, but nobody can take the lead or replace the link, not even an admin. The alternative is to let an admin name a new leader.
-- **May two people in a crew have the same name?** They may, and nothing then tells their reports apart. The alternative is to show the leader their email addresses.
+None.
 
 ## Rules that always hold
 Who may see and do what:
@@ -16,6 +11,7 @@ Who may see and do what:
 - A volunteer sees the neighborhood's blocks, reports and crew, reports their own pickups, and can leave.
 - Only the leader changes the neighborhood and its blocks, sees or replaces the invitation link, removes a volunteer, or hands over the lead.
 - The site's staff and admins look after accounts. That gives them nothing in any neighborhood.
+- No admin can replace a leader. If one disappears or is disabled, volunteers can go on reporting, but nobody can take the lead or replace the link.
 
 Reports:
 - Only the author or the leader can change or delete a report.
@@ -33,6 +29,8 @@ Limits:
 
 Figures:
 - A rate counts everything collected after one full cleaning through the next, including partial pickups.
+- A rate pools all of a block's stretches: all their pieces over all their days. Old stretches never drop out.
+- Reports have no time of day. A block's reports for one day count as one pickup, which is a full cleaning if any of them says so.
 - A block's first full cleaning only starts the clock. Nothing collected on or before that day is in a rate.
 - A block has no rate and no estimate until it has been fully cleaned on two different days.
 - An estimate is never below zero, and is zero on the day of a full cleaning.
@@ -55,6 +53,8 @@ Figures:
 - A report that was last corrected by someone other than its author says by whom.
 - No two blocks in a neighborhood have the same name, whatever the capitals. A block's name is saved with single spaces.
 - A retired block keeps its reports, which can still be corrected. It takes no new ones, and is left out of the neighborhood's figures.
+- Whoever starts a neighborhood leads it, until they hand it to someone in its crew. Anyone with an account can start one.
+- Two people in a crew may have the same name.
 - Someone who leaves or is removed can no longer see or change their reports, which stay under their name.
 - Leaving or handing over doesn't replace the link, so whoever has it can still join or pass it on.
 - A neighborhood can only be deleted while it has no blocks and no volunteers.

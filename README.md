@@ -6,7 +6,7 @@ A web app for neighborhood cleanup crews. A leader lists the blocks and shares a
     stet test           # runs the tests, and with --scripts also tries the built server
     stet prove          # proves the claims
 
-It needs no settings. Create an account with the code that the server prints in place of mailing it, and start a neighborhood. NOTES.md has the rules, and the questions that the brief left open.
+It needs no settings. Create an account with the code that the server prints in place of mailing it, and start a neighborhood. NOTES.md has the rules.
 
 ## Limits
 | | At most |
@@ -19,6 +19,8 @@ It needs no settings. Create an account with the code that the server prints in 
 A request that would pass a limit saves nothing, and deleting makes room. Data that's already over one is kept. To clear out junk, a leader can delete all of one person's reports from the Crew screen, even after that person has gone.
 
 Anyone can make an account, so someone could use many to get round these. To close sign-up, set `anyone_may_join` to `false` in share/joining.stet, and release again. Existing accounts go on working, and staff invite new people and disable the culprits at /people.
+
+A report has no time of day, so a block's reports for one day count as one pickup. A partial pickup on the day of a full cleaning belongs to the stretch that ends that day, even if it came afterward. On the day of the first full cleaning, it's in no rate.
 
 ## What's proved
 The proofs take the store's word for how it keeps rows, and say nothing of a call that panics. They also trust sign-in to say who is calling, and `Neighborhood.date_at` to say what day it is. Both of those are only tested.
