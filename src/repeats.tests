@@ -54,6 +54,16 @@ test "after backing out, a different count is saved with no question" {
   })
 }
 
+test "a stray Enter doesn't confirm a repeat" {
+  play(() => {
+    OakStreet { id, bo, .. } = oak_street()
+    tab = bo.open_tab("/n/{id}")
+    report_again(tab)
+    tab.press("enter")
+    expect rate_shown(tab) == "2"
+  })
+}
+
 test "a confirmed repeat is saved once whatever the network does, and the next form is blank" {
   play(() => {
     OakStreet { id, bo, .. } = oak_street()

@@ -51,15 +51,16 @@ def timed(export, **arguments):
 
 
 def new_account(name):
-    """Returns the browser of someone who has just joined, with the code that the server logged."""
+    """Returns a new person's browser. They're invited, which also works once sign-up is closed."""
     person, email = new_browser(), f"{uuid.uuid4().hex}@example.com"
-    call("account/join", by=person, name=name, email=email, password=PASSWORD, code=None)
+    call("people/invite", name=name, email=email, role="member")
     for _ in range(300):
-        if mail := re.search(rf"{email}.*\n.* mail: +(\S+)\n", pathlib.Path(SERVER_LOG.name).read_text()):
-            call("account/join", by=person, name=name, email=email, password=PASSWORD, code=mail[1])
+        if mail := re.search(rf"{email}.*\n.*/reset#([^\s\"]+)\"?\n", pathlib.Path(SERVER_LOG.name).read_text()):
+            call("reset/set_password", by=person, code=mail[1], password=PASSWORD)
+            call("account/sign_in", by=person, email=email, password=PASSWORD)
             return person
         time.sleep(0.1)
-    raise SystemExit("The server logged no code.")
+    raise SystemExit("The server logged no invitation.")
 
 
 def wait_for_server():

@@ -1,4 +1,5 @@
-.block { position: relative; display: grid; grid-template-rows: 1fr auto auto; align-items: start; gap: 0.4rem }
+/* Cards that are side by side share their rows, so their figures line up. */
+.block { position: relative; display: grid; grid-row: span 3; grid-template-rows: subgrid; align-items: start; gap: 0.4rem }
 .block:has(:global(a:hover)) { border-color: var(--primary) }
 h2 { margin-inline-end: auto; font-size: 1.05rem; overflow-wrap: anywhere }
 
