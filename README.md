@@ -16,7 +16,7 @@ It needs no settings. Create an account with the code that the server prints in 
 | Reports in a neighborhood | 50,000 |
 | Blocks in a neighborhood, counting retired ones | 500 |
 
-A request that would pass a limit saves nothing, and deleting makes room. Data that's already over one is kept. To clear out junk, a leader can delete all of one person's reports from the Crew screen, even after that person has gone.
+A request that would pass a limit saves nothing, and deleting makes room. Data that's already over one still opens and is kept, though the spreadsheet of a neighborhood that's far over can be too large to download. To clear out junk, a leader can delete all of one person's reports from the Crew screen, even after that person has gone.
 
 Anyone can make an account, so someone could use many to get round these. To close sign-up, set `anyone_may_join` to `false` in share/joining.stet, and release again. Existing accounts go on working, and staff invite new people and disable the culprits at /people.
 
@@ -42,7 +42,7 @@ For any request about a report or the crew (src/reports.stet, src/crew.stet):
 - Only the leader deletes all of a person's reports at once. They all go if the count that was sent is right, and otherwise none do, and the reply has the right count. No report of another author or another neighborhood changes. That the page sends the count that it showed is only tested.
 - The current link always lets someone join, and the leader can always replace it or remove a volunteer.
 - A volunteer can always leave. Leaving or being removed changes no report, and nobody else's place in a crew.
-- The lead can be handed to anyone in the crew whose account isn't disabled and who leads fewer than 10 neighborhoods, and to nobody else.
+- The lead can be handed to someone else just when they're in the crew, their account isn't disabled, and they lead fewer than 10 neighborhoods.
 
 For the figures that the server sends, whatever reports are saved (src/litter.stet, share/):
 - Anyone in the crew gets them. The overview has each block once, and a block's figures come from all of its saved reports and no others.
@@ -71,7 +71,7 @@ For what's private (src/privacy.stet, src/crew.stet):
 
 ## What's only tested
 - All that the page shows: dividing pieces by days, the totals, the wording of a floor, the order of the blocks, and scaling and drawing the charts. So is that the line never falls between pickups, and that a small chart's line comes in from its left edge.
-- The list of reports, the crew's totals and the spreadsheet.
+- The list of reports, the crew's totals, the list of those who have gone, and the spreadsheet.
 - That the leader's changes to blocks and settings are accepted and saved, as are starting and deleting a neighborhood. So is that someone's own list has all of their neighborhoods.
 - That no mutation or download tells an outsider, an admin or a removed volunteer what was reported, and that no other reply gives a volunteer the link. Reports and invitations are also private rows, which the compiler lets only the rules, an index and src/access.stet open. Any of the server's code can search those indexes, which have each report's block, author, date and pieces.
 - Screens that are out of date, two people saving at once, a removal that races with a rejoining, lost replies, a restart, and a neighborhood at its limits, with the longest notes and names.
