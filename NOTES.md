@@ -6,10 +6,12 @@ None.
 ## Rules that always hold
 Who may see and do what:
 - Someone outside a neighborhood's crew sees nothing of it. With its current invitation link they see its name and its leader's, and can join.
+- An outsider who sends a report gets the same refusal whether or not it repeats a saved haul.
 - Nobody gets into a crew without its current link, apart from whoever starts the neighborhood.
 - Removing a volunteer replaces the invitation link, so that they can't come back by the old one.
-- A volunteer sees the neighborhood's blocks, reports and crew, reports their own pickups, and can leave.
+- A volunteer sees the neighborhood's blocks, street changes, reports and crew, reports their own pickups, and can leave.
 - Only the leader changes the neighborhood and its blocks, sees or replaces the invitation link, removes a volunteer, or hands over the lead.
+- Only the leader adds, corrects or deletes a street change, whoever added it.
 - The site's staff and admins look after accounts. That gives them nothing in any neighborhood.
 - No admin can replace a leader. If one disappears or is disabled, volunteers can go on reporting, but nobody can take the lead or replace the link.
 
@@ -21,6 +23,13 @@ Reports:
 - Every report is for a block of its own neighborhood, so a block that has reports is never deleted.
 - A neighborhood always has one leader, who is in its crew. The lead is never handed to a disabled account.
 
+Street changes:
+- A block has at most 20, and one a day, even when two arrive at once.
+- Nobody adds or corrects one to a day that hasn't come yet in the neighborhood.
+- A retired block takes no new ones. Its own can be corrected and deleted.
+- They don't stop a block from being deleted, and go with it. Deleting reports deletes none of them.
+- They never alter a report or take away a block's rate.
+
 Limits:
 - No request takes an account past 20,000 saved reports over all neighborhoods, or past leading 10 neighborhoods, even when two arrive at once.
 - Nor does any take a neighborhood past 50,000 reports or 500 blocks, counting retired ones.
@@ -29,7 +38,10 @@ Limits:
 
 Figures:
 - A rate counts everything collected after one full cleaning through the next, including partial pickups.
-- A rate pools all of a block's stretches: all their pieces over all their days. Old stretches never drop out.
+- A block's street changes cut its history into periods. A stretch is before a change if it ends on or before that date, and after it if it starts on or after that date.
+- Every stretch counts whole in exactly one period, or in none if a street change falls strictly inside it.
+- A period is measured once its stretches cover at least 14 days. Its rate is their pieces over their days.
+- A block's rate is that of its latest measured period. If none is measured, or the block has no street change, it pools all of its stretches: all their pieces over all their days.
 - Reports have no time of day. A block's reports for one day count as one pickup, which is a full cleaning if any of them says so.
 - A block's first full cleaning only starts the clock. Nothing collected on or before that day is in a rate.
 - A block has no rate and no estimate until it has been fully cleaned on two different days.
@@ -37,8 +49,8 @@ Figures:
 - A block that has had a partial pickup since the day of its last full cleaning never shows a plain 0. Marking a floor changes no rate or estimate.
 
 ## Other rules that a user would notice
-- Today's estimate is the rate times the days since the last full cleaning, less the partial pickups since, rounded to a whole piece.
-- If a partial pickup finds more than was estimated, the estimate falls to zero and grows again from that day. The rate doesn't move until the next full cleaning.
+- Today's estimate is the rate times the days since the last full cleaning, less the partial pickups since, rounded to a whole piece. That's so even if the rate's period ended at an earlier cleaning.
+- If a partial pickup finds more than was estimated, the estimate falls to zero and grows again from that day. The pickup is in no rate until the next full cleaning.
 - An estimate is a floor when some day after the last full cleaning, through today, had a partial pickup and ended with an estimate of 0, as rounded. It's written as "0+" or "6+", with the label "Likely more", and the block's screen says why. A total that includes one begins "At least". Blocks are still ordered by the number alone.
 - "Today" is the date in the neighborhood's time zone, which the leader sets.
 - Moving the time zone west can leave a report ahead of today. Until its day comes, a full cleaning counts as today's, a partial pickup after it isn't taken off the estimate, and a correction has to give a day that has come.
@@ -61,3 +73,9 @@ Figures:
 - Reports count toward their author's limit even in a neighborhood that they've left.
 - On the Crew screen, the leader can delete all of anyone's reports in that neighborhood, even their own. Whoever has left or been removed is listed there for the leader while they still have reports.
 - That confirmation gives the name and the count. If the count has changed since it was shown, nothing is deleted, and the leader is asked again.
+- A street change has a label of 1 to 80 characters, not blank, and a date in 2000 or later. It can't be moved to another block.
+- One that a move of time zone leaves ahead of today still counts, and is marked at today on the charts. As with a report, a correction has to give a day that has come.
+- A block that has a rate and a street change says "Still measuring" while its last period isn't measured, even if it's retired. Its screen says which full cleanings are needed.
+- A street change compares the periods just before and just after it. Its result is the first that fits: "Not enough cleanings" if either isn't measured, "Up from 0" if only the earlier rate is zero, "About the same" if both are zero or the percentage rounds to 0, and otherwise "Down 80%" or "Up 25%".
+- That percentage is of the earlier rate, from the exact rates. Its size is rounded to a whole number, halves up, so a fall of 99.5% reads "Down 100%".
+- The list of street changes is newest first, then by block name, and marks retired blocks. Anyone in the crew can download it as a spreadsheet, in which a period that isn't measured has its pieces and days, and a blank rate.
