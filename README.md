@@ -60,8 +60,14 @@ For what the page works out from those. These proofs stop at the values, before 
 
 For what's private (src/privacy.stet, src/crew.stet):
 - Someone outside a crew, even an admin, gets one fixed refusal from each query about its neighborhood, and it isn't in their own list. That covers the queries in `privacy.Question`, so add any new one there. It doesn't cover mutations, the spreadsheet or timing.
+- An outsider who sends a report gets that same refusal, so it doesn't say whether the haul has been reported (src/reports.stet).
 - Opening a wrong or old link gets one fixed refusal.
 - The crew's list only has its invitation code filled in for the leader.
+
+## What the compiler checks
+- Reports and invitations are private rows, which only the rules, the reports' indexes and src/access.stet can open.
+- Only src/state.stet can name the indexes of authors, dates and pieces. Its two searches need the Reader that the check on the crew gives, and are proved to find nothing in another neighborhood. Its count of an account's reports only answers for the caller.
+- The store can't hide everything. Any of the server's code can still list the ids of a neighborhood's or a block's reports, and test an exact guess at a whole row.
 
 ## What's checked at run time
 - A new link differs from the one that it replaces. That it can't be guessed, and isn't an even older one, is left to the store's ids.
@@ -73,7 +79,7 @@ For what's private (src/privacy.stet, src/crew.stet):
 - All that the page shows: dividing pieces by days, the totals, the wording of a floor, the order of the blocks, and scaling and drawing the charts. So is that the line never falls between pickups, and that a small chart's line comes in from its left edge.
 - The list of reports, the crew's totals, the list of those who have gone, and the spreadsheet.
 - That the leader's changes to blocks and settings are accepted and saved, as are starting and deleting a neighborhood. So is that someone's own list has all of their neighborhoods.
-- That no mutation or download tells an outsider, an admin or a removed volunteer what was reported, and that no other reply gives a volunteer the link. Reports and invitations are also private rows, which the compiler lets only the rules, an index and src/access.stet open. Any of the server's code can search those indexes, which have each report's block, author, date and pieces.
+- That no mutation or download tells an outsider, an admin or a removed volunteer what was reported, and that no other reply gives a volunteer the link.
 - Screens that are out of date, two people saving at once, a removal that races with a rejoining, lost replies, a restart, and a neighborhood at its limits, with the longest notes and names.
 - That a very long text in a request about a neighborhood, or 9,000 days of pickups on one block, doesn't keep the server busy.
 

@@ -149,19 +149,8 @@ pub fn reports_for(db: State, caller: Member, block_id: Str) -> Map<Text, Report
 pub fn report_keys_by(db: State, caller: Member, author_id: Str) -> List<(Text, Text)> {
   claim are_keys_by(db, caller.neighborhood_id, author_id, result)
 
-  id = caller.neighborhood_id
-  everywhere = db.reports.all_with_key(it => it.author, author_id).keys()
-  prove every report_id: Text {
-    if saved_report(db, id, report_id)?.author_id == author_id {
-      db.reports.rows_with(it => it.author, author_id).has((id, report_id))
-    }
-  }
-
-  prove every report_id: Text {
-    if saved_report(db, id, report_id)?.author_id == author_id { everywhere.has((id, report_id)) }
-  }
-
-  everywhere.filter(ids => ids.0 == id and report(db, caller, ids.1)?.author_id == author_id)
+  db.report_keys_by(caller.reader, author_id)
+    .filter(ids => report(db, caller, ids.1)?.author_id == author_id)
 }
 
 // Who has reported that haul. It may have been repeated thousands of times, so this only reads the
@@ -175,25 +164,7 @@ pub fn authors_of_haul(
 ) -> List<Text> {
   claim has_haul(db, caller.neighborhood_id, block_id, date, pieces) == (result.size > 0)
 
-  id = caller.neighborhood_id
-  keys = db.reports.all_with_key(it => it.haul, (id, block_id, date, pieces)).keys()
-  prove every ids in keys {
-    ids.0 == id
-      and if saved_report(db, id, ids.1) is some(saved) { is_haul(saved, block_id, date, pieces) }
-  }
-
-  prove every report_id: Text {
-    if saved_report(db, id, report_id) is some(saved) and is_haul(saved, block_id, date, pieces) {
-      db.reports.rows_with(it => it.haul, (id, block_id, date, pieces)).has((id, report_id))
-    }
-  }
-
-  prove every report_id: Text {
-    if saved_report(db, id, report_id) is some(saved) and is_haul(saved, block_id, date, pieces) {
-      keys.has((id, report_id))
-    }
-  }
-
+  keys = db.report_keys_of_haul(caller.reader, block_id, date, pieces)
   keys[max(0, keys.size - 10)..].map(ids => listed_report(db, caller, ids.1).author_id)
 }
 

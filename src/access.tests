@@ -98,6 +98,26 @@ test "an admin can't tell what a crew reports" with scenarios {
   })
 }
 
+test "an outsider's report is refused alike whether or not it repeats a saved haul" with scenarios {
+  play(() => {
+    Elmwood { id, lea, ann, bo, market, .. } = elmwood()
+    lea.send(Server.crew.remove(id, id_in_crew(bo, id)))
+    haul = pickup(market, "2027-02-01", 20)
+    _ = ann.send(Server.reports.add(id, haul))
+    for outsider in [bo, joined("mal"), signed_in("admin")] {
+      for sent in [haul, pickup(market, "2027-02-01", 21), pickup(market, "2027-02-02", 20)] {
+        for may_repeat in [false, true] {
+          reply = outsider.post_call(Server.reports.add(id, sent, may_repeat: may_repeat))
+          expect reply.status() == 404
+          expect reply.body == "\{\"kind\":\"not_found\",\"message\":\"{not_in_crew}\"}"
+        }
+      }
+    }
+
+    expect lea.send(Server.crew.list(id)).total.pickups == 1
+  })
+}
+
 // two_worlds can't test this, since it would hand the volunteer the link that the leader sees.
 test "no reply to a volunteer has the current link" with scenarios {
   play(() => {

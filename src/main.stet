@@ -25,6 +25,8 @@ claim never uses private_rows.read_as except [
   state.State.invariants,
 ]
 
+claim never uses private_rows.Private.read_for_index except [state.ReportIndexes.add_keys]
+
 fn main() {
   system.private_file_modes()  // so that this machine's other users can't read what it saves
   host = settings.host("HOST") else "127.0.0.1"

@@ -1,6 +1,6 @@
 // Reporting a pickup, and correcting or deleting the report. In each export, `id` is the
 // neighborhood's.
-import calls { Edit, Seen }
+import calls { CallError, Edit, Seen }
 import server/backend { Tx, User }
 import server/private_rows { Private }
 import ../share/repeats
@@ -41,7 +41,7 @@ export mutation add(
     == (access.is_in_crew(old db, id, user.id)
       and is_valid(old db, id, pickup, old tx.now)
       and takes_reports(old db, id, pickup.block_id)
-      and has_room(old db, id, user.id)
+      and has_room(old db, id, user)
       and (may_repeat or not is_repeat(old db, id, pickup)))
   claim if succeeds {
     access.saved_report(db, id, result) is some(saved)
@@ -52,10 +52,15 @@ export mutation add(
       and db.reports.differs_only_at(old db.reports, (id, result))
   }
 
+  // An outsider gets one fixed refusal, so they can't ask whether a haul has been reported.
+  claim if not access.is_in_crew(old db, id, user.id) {
+    fails CallError(refusal) and refusal == calls.not_found(access.not_in_crew)
+  }
+
   member = access.member(db, user, id)
   check_takes_reports(access.block(db, member, pickup.block_id))
   report = checked_report(member, pickup, user.id, tx.now)
-  check_has_room(db, member)
+  check_has_room(db, user, id)
 
   // This comes last, so that nobody is asked about a report that would be refused anyway.
   if not may_repeat { check_is_no_repeat(db, member, pickup) }
@@ -166,15 +171,15 @@ fn check_takes_reports(block: Block) {
   }
 }
 
-fn check_has_room(db: State, author: Member) {
-  if db.reports.count_by(it => it.author, author.user_id) >= limits.reports_per_account {
+fn check_has_room(db: State, author: User, id: Str) {
+  if db.count_own_reports(author) >= limits.reports_per_account {
     most = limits.reports_per_account.with_commas()
     fail calls.invalid(
       "An account can have at most {most} reports, over all neighborhoods. Deleting some makes room."
     )
   }
 
-  if db.reports.count_under(author.neighborhood_id) >= limits.reports_per_neighborhood {
+  if db.reports.count_under(id) >= limits.reports_per_neighborhood {
     most = limits.reports_per_neighborhood.with_commas()
     fail calls.invalid("A neighborhood can have at most {most} reports. Deleting some makes room.")
   }
@@ -226,8 +231,8 @@ spec fn takes_reports(db: State, id: Text, block_id: Text) -> Bool {
   db.blocks.row((id, block_id))?.is_retired == false
 }
 
-spec fn has_room(db: State, id: Text, user_id: Text) -> Bool {
-  db.reports.count_by(it => it.author, user_id) < 20_000 and db.reports.count_under(id) < 50_000
+spec fn has_room(db: State, id: Text, user: User) -> Bool {
+  db.count_own_reports(user) < 20_000 and db.reports.count_under(id) < 50_000
 }
 
 spec fn is_repeat(db: State, id: Text, pickup: Pickup) -> Bool {

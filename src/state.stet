@@ -3,8 +3,9 @@
 import time { Date }
 import tzdata
 import unicode
+import server/backend { User }
 import server/members
-import server/private_rows { Private }
+import server/private_rows { Private, Reader }
 import server/saved_state
 import server/store
 import ./limits
@@ -72,8 +73,10 @@ pub data Report {
   changed_by: Text,
 } where pieces > 0 or is_full
 
-pub data ReportIndexes {
-  block: store.Index<(Text, Text)>,
+// An index's keys aren't hidden as a private row is, so other modules can't name the two that say
+// who reported what. They use the lookups at the foot of this file.
+pub type ReportIndexes {
+  pub readonly block: store.Index<(Text, Text)>,
   author: store.Index<Text>,
   haul: store.Index<(Text, Text, Date, Int)>,  // by neighborhood, block, date and pieces
 }
@@ -326,4 +329,50 @@ pub fn State.is_leader(self, neighborhood_id: Str, user_id: Str) -> Bool {
 
 pub fn State.can_lead_another(self, user_id: Str) -> Bool {
   @neighborhoods.count_by(it => it.leader, user_id) < limits.neighborhoods_per_leader
+}
+
+// ## Looking up reports
+
+// These two only search the neighborhood that the Reader is for, so the caller has passed the check
+// on its crew.
+pub fn State.report_keys_by(self, reader: Reader, author_id: Str) -> List<(Text, Text)> {
+  claim every ids in result { ids.0 == reader.owner }
+  claim result.all_distinct(ids => ids)
+  claim every report_id: Text {
+    if @report_in(reader, report_id)?.author_id == author_id {
+      result.has((reader.owner, report_id))
+    }
+  }
+
+  everywhere = @reports.all_with_key(it => it.author, author_id).keys()
+  everywhere.filter(ids => ids.0 == reader.owner)
+}
+
+pub fn State.report_keys_of_haul(
+  self,
+  reader: Reader,
+  block_id: Str,
+  date: Date,
+  pieces: Int,
+) -> List<(Text, Text)> {
+  claim every ids in result { ids.0 == reader.owner and @reports.row(ids) is not none }
+  claim every report_id: Text {
+    if @report_in(reader, report_id) is some(saved) {
+      result.has((reader.owner, report_id))
+        == (saved.block_id == block_id and saved.date == date and saved.pieces == pieces)
+    }
+  }
+
+  haul = (reader.owner, block_id, date, pieces)
+  @reports.all_with_key(it => it.haul, haul).keys()
+}
+
+// This counts over all neighborhoods, so it only answers for the person who is asking.
+pub fn State.count_own_reports(self, user: User) -> Int {
+  @reports.count_by(it => it.author, user.id)
+}
+
+spec fn State.report_in(self, reader: Reader, report_id: Text) -> Report? {
+  stored = try @reports.row((reader.owner, report_id))
+  stored.read(reader)
 }
