@@ -4,100 +4,99 @@ part proofs/estimates
 import time { DayNumber }
 import ./rates { Haul, History, Stretch }
 
-// The pieces lying there at the end of `day`, or none if the block has no rate yet.
-pub fn lying(history: History, day: DayNumber) -> Int? {
-  claim (result is none) == (rates.overall(history.days) is none)
-  claim if result is some(pieces) { pieces >= 0 }
+// An estimate supposes that litter has fallen at `rate` since the last full cleaning. The rate may
+// have been measured up to an earlier one.
+pub data Pace { rate: Stretch, since: DayNumber }
+
+// The pieces lying there at the end of `day`.
+pub fn lying(history: History, pace: Pace, day: DayNumber) -> Int {
+  proved require rates.is_last_cleaning(history.days, pace.since)
+
+  spec past = pace.rate
+  spec fallen_shares = past.pieces * (day - pace.since)
+  claim result >= 0
 
   // Nobody is sent to a block that was fully cleaned that very day.
-  claim if any haul in history.days { haul.is_full and haul.day == day } { (result else 0) == 0 }
+  claim if any haul in history.days { haul.is_full and haul.day == day } { result == 0 }
 
   // If nothing has been picked up since, it's the rate times the days, to the nearest piece.
-  claim if rates.overall(history.days) is some(past)
-      and result is some(pieces)
-      and day >= past.to
-      and every haul in history.days { haul.day <= past.to } {
-    -past.days() <= 2 * (pieces * past.days() - past.pieces * (day - past.to)) <= past.days()
+  claim if day >= pace.since and every haul in history.days { haul.day <= pace.since } {
+    -past.days() <= 2 * (result * past.days() - fallen_shares) <= past.days()
   }
 
   // In any case, it's what counting day by day comes to, to the nearest piece.
-  claim if rates.overall(history.days) is some(past) and result is some(pieces) {
-    is_estimate(history.days, past, day, pieces)
-  }
+  claim is_estimate(history.days, pace, day, result)
 
   // Picking up litter never adds to the estimate, and never takes off more than was picked up.
-  claim if rates.overall(history.days) is some(past) and result is some(pieces) and day >= past.to {
+  claim if day >= pace.since {
     every fallen: Int {
-      if rounds_to(past.pieces * (day - past.to), past.days(), fallen) {
-        fallen - rates.collected(history.days, past.to, day) <= pieces <= fallen
+      if rounds_to(fallen_shares, past.days(), fallen) {
+        fallen - rates.collected(history.days, pace.since, day) <= result <= fallen
       }
     }
   }
 
-  rate = try rates.overall(history.days)
-  proof pickups_take_no_more(history.days, rate, day)
-  nearest_whole(shares_lying(history, rate, day), rate.days())
+  prove day <= pace.since or not rates.is_cleaned_on(history.days, day)
+  proof pickups_take_no_more(history.days, pace, day)
+  nearest_whole(shares_lying(history, pace, day), pace.rate.days())
 }
 
 // Whether there's likely more than the estimate for `day`. A partial pickup leaves some litter, so
 // if one took the estimate to zero, it's too low until the next full cleaning.
-pub fn is_floor(history: History, day: DayNumber) -> Bool {
-  claim result == any rate: Stretch {
-    rates.is_rate(history.days, rate) and has_run_out(history.days, rate, day)
-  }
+pub fn is_floor(history: History, pace: Pace, day: DayNumber) -> Bool {
+  claim result == has_run_out(history.days, pace, day)
 
-  left = after_each_pickup(history)
+  left = after_each_pickup(history, pace)
   history.days.any(haul => haul.day <= day and haul.pieces > 0 and left.get(haul.day) == 0)
 }
 
 // This counts in shares, of which a piece has `rate.days()`, so that nothing is rounded on the way.
-fn shares_lying(history: History, rate: Stretch, day: DayNumber) -> Int {
-  claim 0 <= result <= rate.pieces * max(0, day - rate.to)
-  claim if every haul in history.days { haul.day <= rate.to } {
-    result == rate.pieces * max(0, day - rate.to)
+fn shares_lying(history: History, pace: Pace, day: DayNumber) -> Int {
+  claim 0 <= result <= pace.rate.pieces * max(0, day - pace.since)
+  claim if every haul in history.days { haul.day <= pace.since } {
+    result == pace.rate.pieces * max(0, day - pace.since)
   }
 
-  claim result == shares_day_by_day(history.days, rate, day)
+  claim result == shares_day_by_day(history.days, pace, day)
 
-  var shares = 0, counted_to = rate.to
+  var shares = 0, counted_to = pace.since
   for haul in history.days {
-    invariant shares == shares_day_by_day(history.days, rate, counted_to)
-    invariant rate.to <= counted_to <= max(rate.to, day)
+    invariant shares == shares_day_by_day(history.days, pace, counted_to)
+    invariant pace.since <= counted_to <= max(pace.since, day)
 
     if counted_to < haul.day <= day {
-      proof grows_between_hauls(history.days, rate, counted_to, haul.day - 1)
-      shares = shares_left_by(haul, rate, shares, counted_to)
+      proof grows_between_hauls(history.days, pace, counted_to, haul.day - 1)
+      shares = shares_left_by(haul, pace.rate, shares, counted_to)
       counted_to = haul.day
     }
   }
 
-  proof grows_between_hauls(history.days, rate, counted_to, max(counted_to, day))
-  shares + rate.pieces * max(0, day - counted_to)
+  proof grows_between_hauls(history.days, pace, counted_to, max(counted_to, day))
+  shares + pace.rate.pieces * max(0, day - counted_to)
 }
 
 // The estimate for each day that has had a pickup since the last full cleaning, all in one pass.
-pub fn after_each_pickup(history: History) -> Map<DayNumber, Int> {
+pub fn after_each_pickup(history: History, pace: Pace) -> Map<DayNumber, Int> {
   claim every haul in history.days {
-    is_estimate_if_due(history.days, haul.day, result.get(haul.day))
+    is_estimate_if_due(history.days, pace, haul.day, result.get(haul.day))
   }
 
-  var by_day = Map<DayNumber, Int>()
-  rate = rates.overall(history.days) else return by_day
-  var shares = 0, counted_to = rate.to
+  var by_day = Map<DayNumber, Int>(), shares = 0, counted_to = pace.since
   for at, haul in history.days {
-    invariant shares == shares_day_by_day(history.days, rate, counted_to)
-    invariant counted_to == if at == 0 { rate.to } else { max(rate.to, history.days[at - 1].day) }
+    invariant shares == shares_day_by_day(history.days, pace, counted_to)
+    invariant counted_to
+      == if at == 0 { pace.since } else { max(pace.since, history.days[at - 1].day) }
     invariant every day, pieces in by_day {
-      rate.to < day and is_estimate(history.days, rate, day, pieces)
+      pace.since < day and is_estimate(history.days, pace, day, pieces)
     }
 
-    invariant every done in history.days[..at] { done.day <= rate.to or by_day.has(done.day) }
+    invariant every done in history.days[..at] { done.day <= pace.since or by_day.has(done.day) }
 
     if counted_to < haul.day {
-      proof grows_between_hauls(history.days, rate, counted_to, haul.day - 1)
-      shares = shares_left_by(haul, rate, shares, counted_to)
+      proof grows_between_hauls(history.days, pace, counted_to, haul.day - 1)
+      shares = shares_left_by(haul, pace.rate, shares, counted_to)
       counted_to = haul.day
-      by_day[haul.day] = nearest_whole(shares, rate.days())
+      by_day[haul.day] = nearest_whole(shares, pace.rate.days())
     }
   }
 
@@ -118,40 +117,36 @@ pub fn nearest_whole(shares: Int, per_piece: Int) -> Int {
 
 // ## The rule in NOTES.md, for the claims
 
-pub spec fn is_estimate(hauls: [Haul], rate: Stretch, day: Int, pieces: Int) -> Bool {
-  rounds_to(shares_day_by_day(hauls, rate, day), rate.to - rate.from, pieces)
+pub spec fn is_estimate(hauls: [Haul], pace: Pace, day: Int, pieces: Int) -> Bool {
+  rounds_to(shares_day_by_day(hauls, pace, day), pace.rate.to - pace.rate.from, pieces)
 }
 
 // Whether some day after the last full cleaning had a partial pickup, and ended with an estimate
 // of 0.
-pub spec fn has_run_out(hauls: [Haul], rate: Stretch, today: Int) -> Bool {
+pub spec fn has_run_out(hauls: [Haul], pace: Pace, today: Int) -> Bool {
   any day: Int {
-    rate.to < day <= today
+    pace.since < day <= today
       and rates.collected(hauls, day - 1, day) > 0
-      and is_estimate(hauls, rate, day, 0)
+      and is_estimate(hauls, pace, day, 0)
   }
 }
 
-// A day is due an estimate if there's a rate, and it's after the last full cleaning.
-pub spec fn is_estimate_if_due(hauls: [Haul], day: Int, found: Int?) -> Bool {
+// A day is due an estimate if it's after the last full cleaning.
+pub spec fn is_estimate_if_due(hauls: [Haul], pace: Pace, day: Int, found: Int?) -> Bool {
   match found {
-    some(pieces) => any rate: Stretch {
-      rates.is_rate(hauls, rate) and rate.to < day and is_estimate(hauls, rate, day, pieces)
-    }
-    none => every rate: Stretch {
-      if rates.is_rate(hauls, rate) { day <= rate.to }
-    }
+    some(pieces) => pace.since < day and is_estimate(hauls, pace, day, pieces)
+    none => day <= pace.since
   }
 }
 
 // Each day after the last full cleaning adds a day's litter, and then that day's pickups take what
 // they found, or all that there is.
-pub spec fn shares_day_by_day(hauls: [Haul], rate: Stretch, day: Int) -> Int {
-  decreases max(0, day - rate.to)
+pub spec fn shares_day_by_day(hauls: [Haul], pace: Pace, day: Int) -> Int {
+  decreases max(0, day - pace.since)
 
-  if day <= rate.to { return 0 }
-  taken = rates.collected(hauls, day - 1, day) * (rate.to - rate.from)
-  max(0, shares_day_by_day(hauls, rate, day - 1) + rate.pieces - taken)
+  if day <= pace.since { return 0 }
+  taken = rates.collected(hauls, day - 1, day) * (pace.rate.to - pace.rate.from)
+  max(0, shares_day_by_day(hauls, pace, day - 1) + pace.rate.pieces - taken)
 }
 
 // A half is rounded up.

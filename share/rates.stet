@@ -19,8 +19,7 @@ pub fn Stretch.is_slower_than(self, other: Stretch) -> Bool {
   i128(@pieces) * other.days() < i128(other.pieces) * @days()
 }
 
-// The stretch from a block's first full cleaning to its latest, which gives the block's rate. The
-// hauls may be in any order.
+// The stretch from a block's first full cleaning to its latest. The hauls may be in any order.
 pub fn overall(hauls: [Haul]) -> Stretch? {
   // There's a rate just when the block has been fully cleaned on two different days.
   claim (result is not none) == any a in hauls {
@@ -90,6 +89,16 @@ fn Haul.together_with(self, other: Haul) -> Haul {
   Haul { day: @day, pieces: @pieces + other.pieces, is_full: @is_full or other.is_full }
 }
 
+// The day of the last full cleaning.
+pub fn History.cleaned_on(self) -> DayNumber? {
+  claim match result {
+    some(last) => is_last_cleaning(@days, last)
+    none => every day: Int { not is_cleaned_on(@days, day) }
+  }
+
+  @days.last_where(haul => haul.is_full)?.day
+}
+
 // The stretches from each full cleaning to the next, oldest first.
 pub fn History.stretches(self) -> List<Stretch> {
   claim are_stretches(@days, result)
@@ -152,6 +161,18 @@ pub spec fn collected(hauls: [Haul], after_day: Int, through_day: Int) -> Int {
 
 pub spec fn is_cleaned_on(hauls: [Haul], day: Int) -> Bool {
   hauls.count(haul => haul.is_full and haul.day == day) > 0
+}
+
+pub spec fn is_first_cleaning(hauls: [Haul], first: Int) -> Bool {
+  is_cleaned_on(hauls, first) and every day: Int {
+    if day < first { not is_cleaned_on(hauls, day) }
+  }
+}
+
+pub spec fn is_last_cleaning(hauls: [Haul], last: Int) -> Bool {
+  is_cleaned_on(hauls, last) and every day: Int {
+    if day > last { not is_cleaned_on(hauls, day) }
+  }
 }
 
 pub spec fn has_pickup_on(hauls: [Haul], day: Int) -> Bool {

@@ -2,7 +2,7 @@
 part proofs/readings
 
 import time { DayNumber }
-import ./estimates
+import ./estimates { Pace }
 import ./rates { Haul, History, Stretch }
 import ./sawtooth { Tooth }
 
@@ -11,10 +11,11 @@ pub const days_until_neglected = 60
 // How far back the small charts go. It's long enough to show a block that has been neglected.
 pub const recent_days = 150
 
-// `cleaned_on` is the day of the last full cleaning, and `lying` is the estimate for `today`.
-// `is_floor` says that there's likely more than that.
+// `started_on` and `cleaned_on` are the days of the first and last full cleanings, and `lying` is
+// the estimate for `today`. `is_floor` says that there's likely more than that.
 pub data Reading {
   today: DayNumber,
+  started_on: DayNumber?,
   cleaned_on: DayNumber?,
   rate: Stretch?,
   lying: Int?,
@@ -24,16 +25,23 @@ pub data Reading {
 
 pub fn Reading.new(history: History, today: DayNumber) -> Reading {
   claim result.today == today and result.has_figures_of(history.days)
-  claim sawtooth.is_chart_of(history.days, result.teeth)
+  claim sawtooth.is_chart_of(history.days, result.pace(), result.teeth)
 
+  (rate, cleaned_on) = (rates.overall(history.days), history.cleaned_on())
+  pace = pace_of(rate, cleaned_on)
   Reading {
     today,
-    cleaned_on: history.days.last_where(haul => haul.is_full)?.day,
-    rate: rates.overall(history.days),
-    lying: estimates.lying(history, today),
-    is_floor: estimates.is_floor(history, today),
-    teeth: sawtooth.teeth(history),
+    started_on: history.days.first_where(haul => haul.is_full)?.day,
+    cleaned_on,
+    rate,
+    lying: if pace is some(known) { estimates.lying(history, known, today) } else { none },
+    is_floor: pace is some(known) and estimates.is_floor(history, known, today),
+    teeth: sawtooth.teeth(history, pace),
   }
+}
+
+fn pace_of(rate: Stretch?, cleaned_on: DayNumber?) -> Pace? {
+  Pace { rate: try rate, since: try cleaned_on }
 }
 
 pub fn Reading.days_since_clean(self) -> Int? {
@@ -102,30 +110,34 @@ pub proof fn plain_zero_means_clean(hauls: [Haul], reading: Reading) {
     reading.cleaned_on is some(day) and rates.collected(hauls, day, reading.today) == 0
   }
 
-  if reading.rate is some(rate) { estimates.zero_has_run_out(hauls, rate, reading.today) }
+  if reading.pace() is some(pace) { estimates.zero_has_run_out(hauls, pace, reading.today) }
 }
 
 // ## For the claims
 
-// Whether its last full cleaning, its rate and its estimate are the ones that these hauls give.
+// Whether its first and last full cleanings, its rate and its estimate are the ones that these
+// hauls give.
 pub spec fn Reading.has_figures_of(self, hauls: [Haul]) -> Bool {
-  has_last_cleaning = match @cleaned_on {
-    some(last) => rates.is_cleaned_on(hauls, last) and every day: Int {
-      if day > last { not rates.is_cleaned_on(hauls, day) }
-    }
-    none => every day: Int { not rates.is_cleaned_on(hauls, day) }
+  has_cleanings = match @cleaned_on {
+    some(last) => rates.is_last_cleaning(hauls, last)
+      and @started_on is some(first)
+      and rates.is_first_cleaning(hauls, first)
+    none => @started_on is none and every day: Int { not rates.is_cleaned_on(hauls, day) }
   }
 
-  has_last_cleaning and match @rate {
+  has_cleanings and match @rate {
     some(rate) => rates.is_rate(hauls, rate)
+      and @pace() is some(pace)
       and @lying is some(pieces)
-      and estimates.is_estimate(hauls, rate, @today, pieces)
-      and @is_floor == estimates.has_run_out(hauls, rate, @today)
+      and estimates.is_estimate(hauls, pace, @today, pieces)
+      and @is_floor == estimates.has_run_out(hauls, pace, @today)
     none => @lying is none
       and not @is_floor
       and every rate: Stretch { not rates.is_rate(hauls, rate) }
   }
 }
+
+pub spec fn Reading.pace(self) -> Pace? { Pace { rate: try @rate, since: try @cleaned_on } }
 
 spec data Fraction { over: Int, under: Int }
 

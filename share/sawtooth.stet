@@ -2,7 +2,7 @@
 part proofs/sawtooth
 
 import time { DayNumber }
-import ./estimates
+import ./estimates { Pace }
 import ./rates { Haul, History, Stretch }
 
 // A pickup, and the pieces that were left after it. That's unknown for a partial pickup before the
@@ -12,16 +12,27 @@ pub data Tooth { haul: Haul, left: Int? }
 // A corner of the chart's line.
 pub data Point { day: Int, pieces: Int }
 
-pub fn teeth(history: History) -> List<Tooth> {
+// `pace` is none if the block has no rate. It only sets the heights since the last full cleaning.
+pub fn teeth(history: History, pace: Pace?) -> List<Tooth> {
+  proved require match pace {
+    some(known) => rates.is_last_cleaning(history.days, known.since)
+    none => every whole: Stretch { not rates.is_rate(history.days, whole) }
+  }
+
   claim result.map(tooth => tooth.haul) == history.days
-  claim is_chart_of(history.days, result)
+  claim is_chart_of(history.days, pace, result)
   claim every tooth in result { (tooth.left else 0) >= 0 }
 
   stretch_from = Map.of(history.stretches(), stretch => (stretch.from, stretch))
-  estimated = estimates.after_each_pickup(history)
+  estimated = if pace is some(known) {
+    estimates.after_each_pickup(history, known)
+  } else {
+    Map<DayNumber, Int>()
+  }
+
   var found = List<Tooth>(), cleaned_on: DayNumber? = none, collected = 0
   for at, haul in history.days {
-    invariant every tooth in found { has_right_height(history.days, tooth) }
+    invariant every tooth in found { has_right_height(history.days, pace, tooth) }
     invariant match cleaned_on {
       some(start) => rates.is_cleaned_on(history.days, start)
         and at > 0
@@ -54,14 +65,14 @@ pub fn teeth(history: History) -> List<Tooth> {
         left is some(n) and is_left_within(history.days, stretch, haul.day, n)
       }
 
-      prove has_right_height(history.days, Tooth { haul, left })
+      prove has_right_height(history.days, pace, Tooth { haul, left })
       found.push(Tooth { haul, left })
     } else {
       found.push(Tooth { haul, left: none })
     }
   }
 
-  proof has_every_day(history, found)
+  proof has_every_day(history, pace, found)
   found
 }
 
@@ -122,12 +133,12 @@ pub fn since(all: [Tooth], day: Int) -> List<Tooth> {
 
 // ## What a chart should show, for the claims
 
-pub spec fn is_chart_of(hauls: [Haul], drawn: [Tooth]) -> Bool {
-  are_right(hauls, drawn) and every day: DayNumber { is_shown(hauls, drawn, day) }
+pub spec fn is_chart_of(hauls: [Haul], pace: Pace?, drawn: [Tooth]) -> Bool {
+  are_right(hauls, pace, drawn) and every day: DayNumber { is_shown(hauls, drawn, day) }
 }
 
-pub spec fn is_chart_since(hauls: [Haul], drawn: [Tooth], first_day: Int) -> Bool {
-  are_right(hauls, drawn)
+pub spec fn is_chart_since(hauls: [Haul], pace: Pace?, drawn: [Tooth], first_day: Int) -> Bool {
+  are_right(hauls, pace, drawn)
     and every day: DayNumber { day < first_day or is_shown(hauls, drawn, day) }
 }
 
@@ -135,28 +146,26 @@ spec fn is_shown(hauls: [Haul], drawn: [Tooth], day: Int) -> Bool {
   not rates.has_pickup_on(hauls, day) or any tooth in drawn { tooth.haul.day == day }
 }
 
-spec fn are_right(hauls: [Haul], drawn: [Tooth]) -> Bool {
+spec fn are_right(hauls: [Haul], pace: Pace?, drawn: [Tooth]) -> Bool {
   are_in_order = every j in 0..drawn.size {
     every i in 0..j { drawn[i].haul.day < drawn[j].haul.day }
   }
 
   are_in_order and every tooth in drawn {
-    rates.is_whole_day(hauls, tooth.haul) and has_right_height(hauls, tooth)
+    rates.is_whole_day(hauls, tooth.haul) and has_right_height(hauls, pace, tooth)
   }
 }
 
-spec fn has_right_height(hauls: [Haul], tooth: Tooth) -> Bool {
+spec fn has_right_height(hauls: [Haul], pace: Pace?, tooth: Tooth) -> Bool {
   day = tooth.haul.day
   if tooth.haul.is_full { return tooth.left == 0 }
   match tooth.left {
     some(left) => (any stretch: Stretch {
       rates.is_stretch(hauls, stretch) and is_left_within(hauls, stretch, day, left)
     })
-      or any rate: Stretch {
-        rates.is_rate(hauls, rate)
-          and rate.to < day
-          and estimates.is_estimate(hauls, rate, day, left)
-      }
+      or (pace is some(known)
+        and known.since < day
+        and estimates.is_estimate(hauls, known, day, left))
     none => every rate: Stretch {
       if rates.is_rate(hauls, rate) { day < rate.from }
     }

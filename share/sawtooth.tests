@@ -1,7 +1,10 @@
 import ./rates { NearHaul, full, hauls_of, partial }
+import ./readings { Reading }
+
+fn teeth_of(hauls: [Haul]) -> List<Tooth> { Reading(History(hauls), 0).teeth }
 
 fn corners(hauls: [Haul]) -> List<(Int, Int)> {
-  outline(teeth(History(hauls))).map(point => (point.day, point.pieces))
+  outline(teeth_of(hauls)).map(point => (point.day, point.pieces))
 }
 
 test "the line starts at the first full cleaning, and drops by each haul" {
@@ -16,7 +19,7 @@ test "an early pickup that beats the rate is drawn in full" {
 }
 
 test "the line never goes below zero, and only falls at a pickup" (drawn: List<NearHaul>) {
-  points = outline(teeth(History(hauls_of(drawn))))
+  points = outline(teeth_of(hauls_of(drawn)))
   for i, point in points {
     expect point.pieces >= 0
     if i > 0 and points[i - 1].day != point.day { expect points[i - 1].pieces <= point.pieces }
@@ -28,7 +31,7 @@ test "the line drops by each day's pieces, and to zero at each full cleaning" (
 ) {
   // With these two there's always a rate, and drawn hauls fall before, between and after them.
   hauls = hauls_of(drawn) + [full(4, 30), full(14, 70)]
-  points = outline(teeth(History(hauls)))
+  points = outline(teeth_of(hauls))
   for day in 0..=20 {
     heights = points.filter(it => it.day == day).map(it => it.pieces)
     that_day = hauls.filter(it => it.day == day)
@@ -44,7 +47,7 @@ test "the line drops by each day's pieces, and to zero at each full cleaning" (
 }
 
 test "a window keeps the tooth before it" {
-  all = teeth(History([full(0, 1), full(5, 1), full(9, 1)]))
+  all = teeth_of([full(0, 1), full(5, 1), full(9, 1)])
   expect since(all, 6).map(it => it.haul.day) == [5, 9]
   expect since(all, 50).map(it => it.haul.day) == [9]
   expect since([], 6).is_empty()

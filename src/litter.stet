@@ -145,7 +145,7 @@ spec fn is_recent_reading(db: State, id: Text, block_id: Text, sent: Reading) ->
   any saved: Map<Text, ReportSummary> {
     access.are_reports_for(db, id, block_id, saved)
       and sent.has_figures_of(hauls_in(saved))
-      and sawtooth.is_chart_since(hauls_in(saved), sent.teeth, sent.today - 150)
+      and sawtooth.is_chart_since(hauls_in(saved), sent.pace(), sent.teeth, sent.today - 150)
   }
 }
 
@@ -153,7 +153,7 @@ spec fn is_record_of(db: State, id: Text, sent: BlockRecord) -> Bool {
   any saved: Map<Text, ReportSummary> {
     access.are_reports_for(db, id, sent.block.id, saved)
       and sent.reading.has_figures_of(hauls_in(saved))
-      and sawtooth.is_chart_of(hauls_in(saved), sent.reading.teeth)
+      and sawtooth.is_chart_of(hauls_in(saved), sent.reading.pace(), sent.reading.teeth)
       and rates.are_stretches(hauls_in(saved), sent.stretches)
   }
 }

@@ -21,7 +21,7 @@ pub view Chart(reading: Reading, scale: Scale, is_large: Bool = false) {
         <g class="estimated"><Area points={@lines.1} scale={scale}/></g>
       </svg>
       for tooth in @teeth key tooth.haul.day {
-        <Marker tooth={tooth} starts_clock={tooth.haul.day == clock_start(reading)} scale={scale}/>
+        <Marker tooth={tooth} starts_clock={tooth.haul.day == reading.started_on} scale={scale}/>
       }
       if reading.lying is some(pieces) {
         <i
@@ -92,10 +92,6 @@ view Marker(tooth: Tooth, starts_clock: Bool, scale: Scale) {
   if tooth.haul.pieces > scale.top {
     <span class="off-scale" style.left="{@across}%">"↑ {tooth.haul.pieces.with_commas()}"</span>
   }
-}
-
-fn clock_start(reading: Reading) -> Int? {
-  if reading.rate is some(rate) { rate.from } else { reading.cleaned_on }
 }
 
 fn summary(reading: Reading) -> Text {

@@ -11,8 +11,9 @@ pub view Working(reading: Reading, rate: Stretch, typical_rate: Median?) {
   live per_day = wording.rate(rate.per_day())
   live days = reading.days_since_clean() else 0
   live fallen = estimates.nearest_whole(rate.pieces * @days, rate.days())
-  live taken =
-    reading.teeth.filter(it => rate.to < it.haul.day <= reading.today).sum(it => it.haul.pieces)
+  live taken = reading.teeth
+    .filter(it => reading.today - @days < it.haul.day <= reading.today)
+    .sum(it => it.haul.pieces)
 
   <section class="working">
     <h2>"How it's worked out"</h2>

@@ -9,35 +9,35 @@ proof fn reading_follows_reports(
   sent: Reading,
 ) {
   require is_history_of(db, id, block_id, history.days) and sent.has_figures_of(history.days)
-  require sawtooth.is_chart_since(history.days, sent.teeth, sent.today - 150)
+  require sawtooth.is_chart_since(history.days, sent.pace(), sent.teeth, sent.today - 150)
   claim is_recent_reading(db, id, block_id, sent)
 
   prove every saved: Map<Text, ReportSummary> {
     if rates.agree(history.days, hauls_in(saved)) {
       sent.has_figures_of(hauls_in(saved))
-        and sawtooth.is_chart_since(hauls_in(saved), sent.teeth, sent.today - 150)
+        and sawtooth.is_chart_since(hauls_in(saved), sent.pace(), sent.teeth, sent.today - 150)
     }
   } by {
     readings.same_figures(history.days, hauls_in(saved), sent)
-    sawtooth.same_chart(history.days, hauls_in(saved), sent.teeth)
+    sawtooth.same_chart(history.days, hauls_in(saved), sent.pace(), sent.teeth)
   }
 }
 
 proof fn record_follows_reports(db: State, id: Text, history: History, sent: BlockRecord) {
   require is_history_of(db, id, sent.block.id, history.days)
     and sent.reading.has_figures_of(history.days)
-  require sawtooth.is_chart_of(history.days, sent.reading.teeth)
+  require sawtooth.is_chart_of(history.days, sent.reading.pace(), sent.reading.teeth)
     and rates.are_stretches(history.days, sent.stretches)
   claim is_record_of(db, id, sent)
 
   prove every saved: Map<Text, ReportSummary> {
     if rates.agree(history.days, hauls_in(saved)) {
       sent.reading.has_figures_of(hauls_in(saved))
-        and sawtooth.is_chart_of(hauls_in(saved), sent.reading.teeth)
+        and sawtooth.is_chart_of(hauls_in(saved), sent.reading.pace(), sent.reading.teeth)
         and rates.are_stretches(hauls_in(saved), sent.stretches)
     }
   } by {
     readings.same_figures(history.days, hauls_in(saved), sent.reading)
-    sawtooth.same_chart(history.days, hauls_in(saved), sent.reading.teeth)
+    sawtooth.same_chart(history.days, hauls_in(saved), sent.reading.pace(), sent.reading.teeth)
   }
 }
