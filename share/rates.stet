@@ -193,14 +193,14 @@ pub spec fn agree(hauls: [Haul], others: [Haul]) -> Bool {
 
 // From the first full cleaning through the last.
 pub spec fn is_rate(hauls: [Haul], rate: Stretch) -> Bool {
-  is_measured(hauls, rate) and every day: Int {
+  is_between_cleanings(hauls, rate) and every day: Int {
     if is_cleaned_on(hauls, day) { rate.from <= day <= rate.to }
   }
 }
 
 // From one full cleaning through the next.
 pub spec fn is_stretch(hauls: [Haul], stretch: Stretch) -> Bool {
-  is_measured(hauls, stretch) and every day: Int {
+  is_between_cleanings(hauls, stretch) and every day: Int {
     if is_cleaned_on(hauls, day) { not (stretch.from < day < stretch.to) }
   }
 }
@@ -218,7 +218,7 @@ pub spec fn are_stretches(hauls: [Haul], all: [Stretch]) -> Bool {
     }
 }
 
-spec fn is_measured(hauls: [Haul], stretch: Stretch) -> Bool {
+pub spec fn is_between_cleanings(hauls: [Haul], stretch: Stretch) -> Bool {
   is_cleaned_on(hauls, stretch.from)
     and is_cleaned_on(hauls, stretch.to)
     and stretch.pieces == collected(hauls, stretch.from, stretch.to)

@@ -3,6 +3,7 @@ part proofs/readings
 
 import time { DayNumber }
 import ./estimates { Pace }
+import ./periods
 import ./rates { Haul, History, Stretch }
 import ./sawtooth { Tooth }
 
@@ -12,28 +13,35 @@ pub const days_until_neglected = 60
 pub const recent_days = 150
 
 // `started_on` and `cleaned_on` are the days of the first and last full cleanings, and `lying` is
-// the estimate for `today`. `is_floor` says that there's likely more than that.
+// the estimate for `today`. `is_floor` says that there's likely more than that. `changes` has
+// the days of the block's street changes, oldest first.
 pub data Reading {
   today: DayNumber,
   started_on: DayNumber?,
   cleaned_on: DayNumber?,
+  changes: List<DayNumber>,
   rate: Stretch?,
+  is_still_measuring: Bool,
   lying: Int?,
   is_floor: Bool,
   teeth: List<Tooth>,
 }
 
-pub fn Reading.new(history: History, today: DayNumber) -> Reading {
-  claim result.today == today and result.has_figures_of(history.days)
+pub fn Reading.new(history: History, today: DayNumber, changes: [DayNumber] = []) -> Reading {
+  claim result.today == today and result.changes == changes and result.has_figures_of(history.days)
   claim sawtooth.is_chart_of(history.days, result.pace(), result.teeth)
 
-  (rate, cleaned_on) = (rates.overall(history.days), history.cleaned_on())
+  (rate, cleaned_on) = (periods.block_rate(history, changes), history.cleaned_on())
   pace = pace_of(rate, cleaned_on)
   Reading {
     today,
     started_on: history.days.first_where(haul => haul.is_full)?.day,
     cleaned_on,
+    changes: copy changes,
     rate,
+    is_still_measuring: rate is not none
+      and not changes.is_empty()
+      and not periods.is_last_measured(history, changes),
     lying: if pace is some(known) { estimates.lying(history, known, today) } else { none },
     is_floor: pace is some(known) and estimates.is_floor(history, known, today),
     teeth: sawtooth.teeth(history, pace),
@@ -116,7 +124,7 @@ pub proof fn plain_zero_means_clean(hauls: [Haul], reading: Reading) {
 // ## For the claims
 
 // Whether its first and last full cleanings, its rate and its estimate are the ones that these
-// hauls give.
+// hauls and its street changes give.
 pub spec fn Reading.has_figures_of(self, hauls: [Haul]) -> Bool {
   has_cleanings = match @cleaned_on {
     some(last) => rates.is_last_cleaning(hauls, last)
@@ -126,13 +134,16 @@ pub spec fn Reading.has_figures_of(self, hauls: [Haul]) -> Bool {
   }
 
   has_cleanings and match @rate {
-    some(rate) => rates.is_rate(hauls, rate)
+    some(rate) => periods.is_block_rate(hauls, @changes, rate)
+      and @is_still_measuring
+        == (@changes.size > 0 and not periods.is_measured(hauls, @changes, @changes.size))
       and @pace() is some(pace)
       and @lying is some(pieces)
       and estimates.is_estimate(hauls, pace, @today, pieces)
       and @is_floor == estimates.has_run_out(hauls, pace, @today)
     none => @lying is none
       and not @is_floor
+      and not @is_still_measuring
       and every rate: Stretch { not rates.is_rate(hauls, rate) }
   }
 }

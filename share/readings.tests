@@ -66,3 +66,18 @@ test "only a pickup after the last full cleaning, through today, makes a floor" 
   expect floors == [false, false, true, true, false]
   expect not Reading(History([full(0, 5), partial(5, 70)]), 12).is_floor
 }
+
+test "a block is still measuring if it has a rate and a change, and its last period is short" {
+  (short, long) = (History([full(0, 5), full(13, 26)]), History([full(0, 5), full(14, 28)]))
+  expect Reading(short, 20, changes: [0]).is_still_measuring
+  expect Reading(long, 20, changes: [1]).is_still_measuring
+  expect not Reading(long, 20, changes: [0]).is_still_measuring
+  expect not Reading(short, 20).is_still_measuring
+  expect not Reading(History([full(0, 5)]), 20, changes: [0]).is_still_measuring
+}
+
+test "street changes don't move the teeth of finished stretches, but the estimate's follow" {
+  history = History([full(0, 5), partial(7, 10), full(14, 130), full(28, 28), partial(33, 4)])
+  expect Reading(history, 35).teeth.map(it => it.left) == [0, 60, 0, 0, 26]
+  expect Reading(history, 35, changes: [14]).teeth.map(it => it.left) == [0, 60, 0, 0, 6]
+}
