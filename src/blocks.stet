@@ -83,6 +83,7 @@ export mutation delete(user: User, edit db: State, id: Text, seen: Seen<ListedBl
     fail calls.invalid("That block has reports, so it can't be deleted. You can retire it instead.")
   }
 
+  db.street_changes.remove((id, block_id))
   db.blocks.remove((id, block_id))
 }
 

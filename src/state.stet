@@ -90,6 +90,26 @@ pub ReportIndexes is store.Indexes<(Text, Text), Private<Report>> {
   }
 }
 
+pub type ChangeLabel = Text
+  where not it.is_blank() and it.char_count() <= 80, "Enter a label of up to 80 characters."
+
+pub data StreetChange { id: Text, label: ChangeLabel, date: PickupDate }
+
+// A block's street changes, oldest first, with no two on one day.
+pub type StreetChanges = List<StreetChange> where are_one_a_day(it)
+
+pub fn are_one_a_day(changes: [StreetChange]) -> Bool {
+  claim result == every j in 0..changes.size {
+    every i in 0..j { changes[i].date.day_number() < changes[j].date.day_number() }
+  }
+
+  for at in 1..changes.size {
+    if changes[at - 1].date.day_number() >= changes[at].date.day_number() { return false }
+  }
+
+  true
+}
+
 // A private row's owner is its neighborhood.
 pub type State {
   // By user id. Show these to others, and not email addresses.
@@ -110,6 +130,9 @@ pub type State {
   // By neighborhood and id. They're private, since they say who was where on which day.
   pub reports: store.Table<(Text, Text), Private<Report>, store.InMemory, ReportIndexes> =
     store.Table(),
+
+  // By neighborhood and block. A block's are all in one row, so no key or count gives one away.
+  pub street_changes: store.Table<(Text, Text), Private<StreetChanges>> = store.Table(),
 }
 
 pub State is store.Tables
@@ -136,7 +159,7 @@ pub State is saved_state.Stored {
   // nothing is saved. `proved require` has `stet prove` show that no mutation can break it.
   fn rules(before: State, after: State, edit tx: saved_state.Tx) {
     // A new table won't compile until it's listed here.
-    State { names, neighborhoods, invitations, crew, blocks, reports } = after
+    State { names, neighborhoods, invitations, crew, blocks, reports, street_changes } = after
 
     only_own_name = names.all_changes(before.names, (member_id, _, _) => member_id == tx.user_id)
     tx.guard_rule(
@@ -260,6 +283,37 @@ pub State is saved_state.Stored {
     kept_dates = tx.keeps_rule("nobody reports a day that hasn't come", has_happened)
     proved require kept_dates
 
+    leader_records = street_changes.all_changes(before.street_changes, (ids, _, _) => {
+      before.is_leader(ids.0, tx.user_id)
+    })
+
+    kept_street_changes =
+      tx.keeps_rule("only the leader adds, corrects or deletes a street change", leader_records)
+    proved require kept_street_changes
+
+    were_made = street_changes.all_changes(before.street_changes, (ids, _, _) => {
+      reader = private_rows.read_as(ids.0)
+      earlier = before.street_changes_on(reader, ids.1)
+      after.street_changes_on(reader, ids.1).all(change => {
+        earlier.has(change)
+          or (neighborhoods.get(ids.0) is some(place) and change.date <= place.date_at(tx.now))
+      })
+    })
+
+    kept_change_dates = tx.keeps_rule("no street change is given a day that hasn't come", were_made)
+    proved require kept_change_dates
+
+    none_if_retired = street_changes.all_changes(before.street_changes, (ids, _, _) => {
+      if blocks.get(ids)?.is_retired != true { return true }
+      reader = private_rows.read_as(ids.0)
+      earlier = before.street_changes_on(reader, ids.1)
+      after.street_changes_on(reader, ids.1).all(change => earlier.any(it => it.id == change.id))
+    })
+
+    kept_retired_streets =
+      tx.keeps_rule("a retired block takes no new street changes", none_if_retired)
+    proved require kept_retired_streets
+
     // The limits only look at what a change adds, so whatever is already over one can be kept,
     // corrected and deleted.
     author_has_room = reports.all_changes(before.reports, (ids, old_row, new_row) => {
@@ -289,11 +343,21 @@ pub State is saved_state.Stored {
     kept_neighborhood_limits =
       tx.keeps_rule("no neighborhood is taken past a limit", reports_fit and blocks_fit)
     proved require kept_neighborhood_limits
+
+    changes_fit = street_changes.all_changes(before.street_changes, (ids, _, _) => {
+      reader = private_rows.read_as(ids.0)
+      count = after.street_changes_on(reader, ids.1).size
+      count <= limits.street_changes_per_block
+        or count <= before.street_changes_on(reader, ids.1).size
+    })
+
+    kept_block_limits = tx.keeps_rule("no block is taken past its limit", changes_fit)
+    proved require kept_block_limits
   }
 
   // These are also tested on all the saved rows when a new release starts.
   fn invariants(before: State, after: State, edit checks: saved_state.Checks) {
-    State { neighborhoods, crew, blocks, reports, .. } = after
+    State { neighborhoods, crew, blocks, reports, street_changes, .. } = after
 
     leader_is_in_crew = neighborhoods.all_changes(before.neighborhoods, (id, _, saved) => {
       place = saved else return true
@@ -320,6 +384,20 @@ pub State is saved_state.Stored {
     kept_references =
       checks.keeps_rule("a report's block is in its neighborhood", has_block and block_stays)
     proved require kept_references
+
+    is_on_a_block = street_changes.all_changes(before.street_changes, (ids, _, row) => {
+      row is none or blocks.has(ids)
+    })
+
+    go_with_block = blocks.all_changes(before.blocks, (ids, _, block) => {
+      block is not none or not street_changes.has(ids)
+    })
+
+    kept_streets = checks.keeps_rule(
+      "a street change is on a block, and goes with it",
+      is_on_a_block and go_with_block,
+    )
+    proved require kept_streets
   }
 }
 
@@ -329,6 +407,11 @@ pub fn State.is_leader(self, neighborhood_id: Str, user_id: Str) -> Bool {
 
 pub fn State.can_lead_another(self, user_id: Str) -> Bool {
   @neighborhoods.count_by(it => it.leader, user_id) < limits.neighborhoods_per_leader
+}
+
+pub fn State.street_changes_on(self, reader: Reader, block_id: Str) -> StreetChanges {
+  stored = @street_changes.get((reader.owner, block_id)) else return []
+  stored.read(reader) else []
 }
 
 // ## Looking up reports

@@ -235,6 +235,85 @@ test "a report's block is in its neighborhood" {
   expect verdict("lea", db => db.blocks.remove(("elm", "oak"))) == rule
 }
 
+// ## Street changes
+
+// Each is an id, and a day in February or March.
+fn changes(made: [(Str, Str)]) -> Private<StreetChanges> {
+  listed: StreetChanges = made.map(((id, day)) => StreetChange {
+    id,
+    label: "New bin",
+    date: Date.parse("2027-{day}") else panic("a test's date is valid"),
+  })
+
+  Private("elm", listed)
+}
+
+// Oak St and the retired block each have one, which a move of time zone has left ahead of today.
+fn changed_elm() -> State {
+  var db = elm()
+  for block_id in ["oak", "old"] {
+    db.street_changes.insert(("elm", block_id), changes([("a", "03-02")]))
+  }
+
+  db
+}
+
+fn recording(user_id: Str, block_id: Str, made: [(Str, Str)]) -> Text {
+  verdict_on(
+    changed_elm(),
+    user_id,
+    Role.admin.rank(),
+    db => db.street_changes.put(("elm", block_id), changes(made)),
+  )
+}
+
+test "only the leader adds, corrects or deletes a street change" {
+  rule = "only the leader adds, corrects or deletes a street change"
+  for (user_id, expected) in [("lea", allowed), ("ann", rule), ("mal", rule)] {
+    expect recording(user_id, "oak", [("b", "02-01"), ("a", "03-02")]) == expected
+    expect recording(user_id, "oak", [("a", "02-01")]) == expected
+    expect recording(user_id, "oak", []) == expected
+    expect verdict_on(changed_elm(), user_id, db => db.street_changes.remove(("elm", "oak")))
+      == expected
+  }
+}
+
+test "no street change is given a day that hasn't come" {
+  expect recording("lea", "oak", [("b", "03-01"), ("a", "03-02")]) == allowed
+  expect recording("lea", "oak", [each(("a", "03-03"), ("b", "03-02"))])
+    == "no street change is given a day that hasn't come"
+}
+
+test "a retired block takes no new street changes, and its own can be corrected or deleted" {
+  expect recording("lea", "old", [("b", "02-01")]) == "a retired block takes no new street changes"
+  expect recording("lea", "old", [("a", "02-01")]) == allowed
+    and recording("lea", "old", []) == allowed
+}
+
+test "a street change is on a block, and goes with it" {
+  rule = "a street change is on a block, and goes with it"
+  expect recording("lea", "x", [("a", "02-01")]) == rule
+  var before = elm()
+  before.blocks.insert(("elm", "ash"), Block { name: "Ash St" })
+  before.street_changes.insert(("elm", "ash"), changes([("a", "02-01")]))
+  expect verdict_on(before, "lea", db => db.blocks.remove(("elm", "ash"))) == rule
+}
+
+test "a block has at most 20 street changes, and one a day" {
+  days: List<Text> = List.filled_by(21, n => "02-{(n + 1).zero_pad(2)}")
+  made = days.map(day => (day[..], day[..]))
+  expect recording("lea", "oak", made[..20]) == allowed
+  expect recording("lea", "oak", made) == "no block is taken past its limit"
+
+  bin = StreetChange { id: "a", label: "New bin", date: today }
+  expect StreetChanges.of([bin, StreetChange { ..bin, id: "b" }]) is none
+}
+
+test "a street change's label has 1 to 80 characters, and isn't blank" {
+  labels: List<Text> = ["", " \u{a0}", "x", "é".repeat(80), "x".repeat(81)]
+  expect labels.map(it => ChangeLabel.of(it) is not none) == [false, false, true, true, false]
+}
+
 // ## The limits
 
 const account_limit = "no account is taken past a limit"
