@@ -142,7 +142,7 @@ spec fn is_within(changes: [DayNumber], at: Int, from: Int, to: Int) -> Bool {
 }
 
 // It runs from the period's first full cleaning through its last, and counts just those pieces.
-spec fn is_period(hauls: [Haul], changes: [DayNumber], at: Int, found: Stretch?) -> Bool {
+pub spec fn is_period(hauls: [Haul], changes: [DayNumber], at: Int, found: Stretch?) -> Bool {
   match found {
     some(period) => rates.is_between_cleanings(hauls, period)
       and is_within(changes, at, period.from, period.to)

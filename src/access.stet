@@ -3,7 +3,9 @@
 import calls
 import server/backend { User }
 import server/private_rows { Private, Reader }
-import ./state { Block, Invitation, Neighborhood, PickupDate, Pieces, Report, State }
+import ./state {
+  Block, Invitation, Neighborhood, PickupDate, Pieces, Report, State, StreetChange, StreetChanges,
+}
 
 // A caller who is in a neighborhood's crew. Only this module can make one.
 pub check Member {
@@ -94,6 +96,12 @@ pub fn blocks(db: State, caller: Member) -> Map<Text, Block> {
 pub fn block(db: State, caller: Member, block_id: Str) -> Block {
   db.blocks.get((caller.neighborhood_id, block_id))
     else fail calls.not_found("That block isn't in this neighborhood's list.")
+}
+
+pub fn street_changes(db: State, caller: Member, block_id: Str) -> StreetChanges {
+  claim result == saved_changes(db, caller.neighborhood_id, block_id)
+
+  db.street_changes_on(caller.reader, block_id)
 }
 
 // ## Reports
@@ -224,6 +232,12 @@ pub spec fn current_code(db: State, neighborhood_id: Text) -> Text? {
 pub spec fn saved_report(db: State, neighborhood_id: Text, report_id: Text) -> Report? {
   stored = try db.reports.row((neighborhood_id, report_id))
   stored.read(private_rows.read_as(neighborhood_id))
+}
+
+pub spec fn saved_changes(db: State, neighborhood_id: Text, block_id: Text) -> [StreetChange] {
+  stored = db.street_changes.row((neighborhood_id, block_id)) else return []
+  changes = stored.read(private_rows.read_as(neighborhood_id)) else return []
+  changes
 }
 
 // Whether `found` has every saved report for the block, and no others.

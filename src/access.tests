@@ -13,6 +13,7 @@ import ./neighborhoods { Settings }
 import ./people { invited }
 import ./report_log
 import ./reports { pickup }
+import ./street_changes { ChangeDetails, bin }
 
 // This fails if a user can see or change what's another's, or use what's only for staff. It finds
 // each export by itself.
@@ -210,6 +211,7 @@ fn set_up_neighborhood(leader: TestClient, name: Str) -> (Text, TestClient) {
   junk = pickup(block.id, "2027-01-01", 9, outcome: :partial)
   _ = leader.send(Server.reports.add(id, junk, may_repeat: true))
   _ = leader.send(Server.reports.delete_all_by(id, id_in_crew(leader, id), 1))
+  set_up_street_changes(leader, id, block.id, "{name}'s bin")
   (id, helper)
 }
 
@@ -223,4 +225,13 @@ fn set_up_reports(author: TestClient, id: Str, first: reports.Pickup) {
 
   _ = author.send(Server.reports.current(id, kept_id))
   author.send(Server.reports.delete(id, deleted_id, Seen.of(first)))
+}
+
+fn set_up_street_changes(leader: TestClient, id: Str, block_id: Str, label: state.ChangeLabel) {
+  (kept, deleted) = (ChangeDetails { ..bin(20), label }, ChangeDetails { ..bin(10), label })
+  kept_id = leader.send(Server.street_changes.add(id, block_id, kept))
+  deleted_id = leader.send(Server.street_changes.add(id, block_id, deleted))
+  moved = ChangeDetails { ..bin(21), label }
+  _ = leader.send(Server.street_changes.update(id, block_id, kept_id, Edit.of(kept, moved)))
+  leader.send(Server.street_changes.delete(id, block_id, deleted_id, Seen.of(deleted)))
 }

@@ -4,19 +4,24 @@ part proofs/litter
 
 import time { DayNumber }
 import server/backend { Now, User }
+import ../share/periods { Comparison }
 import ../share/rates { Haul, History, Stretch }
 import ../share/readings { Median, Reading }
 import ../share/sawtooth
 import ./access { Member, ReportSummary }
 import ./blocks { ListedBlock }
-import ./state { State }
+import ./state { State, StreetChange, StreetChanges }
+import ./street_changes { ChangeDetails }
 
 pub data BlockReading { block: ListedBlock, reading: Reading }
+
+pub data ComparedChange { key id: Text, details: ChangeDetails, comparison: Comparison }
 
 pub data BlockRecord {
   block: ListedBlock,
   reading: Reading,
   stretches: List<Stretch>,
+  changes: List<ComparedChange>,
   typical_rate: Median?,
 }
 
@@ -55,10 +60,16 @@ export query record(user: User, db: State, now: Now, id: Text, block_id: Text) -
   member = access.member(db, user, id)
   block = ListedBlock(block_id, access.block(db, member, block_id))
   history = history_of(db, member, block_id)
+  changes = access.street_changes(db, member, block_id)
   found = BlockRecord {
     block,
-    reading: Reading(history, member.neighborhood.date_at(now).day_number()),
+    reading: Reading(
+      history,
+      member.neighborhood.date_at(now).day_number(),
+      changes: days_of(changes),
+    ),
     stretches: history.stretches(),
+    changes: compared(history, changes),
     typical_rate: overview_for(db, member, now).typical_rate,
   }
 
@@ -94,7 +105,8 @@ fn recent_reading(db: State, member: Member, block_id: Str, today: DayNumber) ->
   claim result.today == today and is_recent_reading(db, member.neighborhood_id, block_id, result)
 
   history = history_of(db, member, block_id)
-  var reading = Reading(history, today)
+  changes = access.street_changes(db, member, block_id)
+  var reading = Reading(history, today, changes: days_of(changes))
   reading.teeth = sawtooth.since(reading.teeth, today - readings.recent_days)
   proof reading_follows_reports(db, member.neighborhood_id, block_id, history, reading)
   reading
@@ -110,6 +122,23 @@ fn history_of(db: State, member: Member, block_id: Str) -> History {
   })
 
   History(hauls)
+}
+
+fn compared(history: History, changes: StreetChanges) -> List<ComparedChange> {
+  claim are_compared(history.days, changes, result)
+
+  all = periods.cut(history, days_of(changes))
+  List.filled_by(changes.size, at => ComparedChange {
+    id: changes[at].id,
+    details: ChangeDetails(changes[at]),
+    comparison: Comparison { before: all[at], after: all[at + 1] },
+  })
+}
+
+fn days_of(changes: StreetChanges) -> List<DayNumber> {
+  claim result == days_in(changes) and periods.are_in_order(result)
+
+  changes.map(change => change.date.day_number())
 }
 
 // ## What the replies should say about the saved rows, for the claims
@@ -142,21 +171,36 @@ spec fn is_listed(db: State, id: Text, sent: ListedBlock) -> Bool {
 }
 
 spec fn is_recent_reading(db: State, id: Text, block_id: Text, sent: Reading) -> Bool {
-  any saved: Map<Text, ReportSummary> {
-    access.are_reports_for(db, id, block_id, saved)
-      and sent.has_figures_of(hauls_in(saved))
-      and sawtooth.is_chart_since(hauls_in(saved), sent.pace(), sent.teeth, sent.today - 150)
-  }
+  sent.changes == days_in(access.saved_changes(db, id, block_id))
+    and any saved: Map<Text, ReportSummary> {
+      access.are_reports_for(db, id, block_id, saved)
+        and sent.has_figures_of(hauls_in(saved))
+        and sawtooth.is_chart_since(hauls_in(saved), sent.pace(), sent.teeth, sent.today - 150)
+    }
 }
 
 spec fn is_record_of(db: State, id: Text, sent: BlockRecord) -> Bool {
-  any saved: Map<Text, ReportSummary> {
+  changes = access.saved_changes(db, id, sent.block.id)
+  sent.reading.changes == days_in(changes) and any saved: Map<Text, ReportSummary> {
     access.are_reports_for(db, id, sent.block.id, saved)
       and sent.reading.has_figures_of(hauls_in(saved))
       and sawtooth.is_chart_of(hauls_in(saved), sent.reading.pace(), sent.reading.teeth)
       and rates.are_stretches(hauls_in(saved), sent.stretches)
+      and are_compared(hauls_in(saved), changes, sent.changes)
   }
 }
+
+// Each street change comes with the periods just before and just after it.
+spec fn are_compared(hauls: [Haul], changes: [StreetChange], sent: [ComparedChange]) -> Bool {
+  sent.size == changes.size and every at, it in sent {
+    it.id == changes[at].id
+      and it.details == ChangeDetails(changes[at])
+      and periods.is_period(hauls, days_in(changes), at, it.comparison.before)
+      and periods.is_period(hauls, days_in(changes), at + 1, it.comparison.after)
+  }
+}
+
+spec fn days_in(changes: [StreetChange]) -> [DayNumber] { changes.map(it => it.date.day_number()) }
 
 spec fn is_history_of(db: State, id: Text, block_id: Text, days: [Haul]) -> Bool {
   any saved: Map<Text, ReportSummary> {

@@ -145,7 +145,8 @@ export mutation delete_all_by(
     }
   }
 
-  // No report of another author or another neighborhood changes.
+  // No street change goes, and no report of another author or another neighborhood changes.
+  claim identical(db.street_changes, old db.street_changes)
   claim every ids: (Text, Text) {
     if ids.0 != id or access.saved_report(old db, id, ids.1)?.author_id != person_id {
       db.reports.row(ids) == (old db).reports.row(ids)

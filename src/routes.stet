@@ -14,6 +14,7 @@ import ./reports
 import ./reset
 import ./spreadsheet
 import ./state { database }
+import ./street_changes
 
 // To keep one user from filling the server, add `calls_per_tenant` (`stet doc OVERLOAD`).
 pub fn config() -> http.Config {
@@ -33,6 +34,7 @@ pub fn add(edit router: backend.Router) {
   report_log.add_routes(edit router)
   reports.add_routes(edit router)
   reset.add_routes(edit router)
+  street_changes.add_routes(edit router)
   router.read("GET /downloads/:id/reports.csv", spreadsheet.download)
   backend.add_sign_out(edit router, database)
   router.background(() => account_mail.send_codes(database))

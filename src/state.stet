@@ -385,8 +385,8 @@ pub State is saved_state.Stored {
       checks.keeps_rule("a report's block is in its neighborhood", has_block and block_stays)
     proved require kept_references
 
-    is_on_a_block = street_changes.all_changes(before.street_changes, (ids, _, row) => {
-      row is none or blocks.has(ids)
+    is_on_a_block = street_changes.all_changes(before.street_changes, (ids, old_row, _) => {
+      old_row is not none or blocks.has(ids)
     })
 
     go_with_block = blocks.all_changes(before.blocks, (ids, _, block) => {

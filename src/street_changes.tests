@@ -1,0 +1,204 @@
+import tasks
+import time { Date }
+import server/scenarios { TestClient, anonymous }
+import ./account { joined, signed_in }
+import ./blocks
+import ./crew { id_in_crew, volunteer }
+import ./litter
+import ./main { play }
+import ./neighborhoods { Settings, start_elmwood }
+import ./reports { Outcome, Pickup }
+
+with scenarios
+
+// A scene starts on 2027-03-01.
+pub fn ago(days: Int) -> PickupDate {
+  Date { year: 2027, month: 3, day: 1 }.plus_days(-days) else panic("a test's date is valid")
+}
+
+pub fn bin(days_ago: Int) -> ChangeDetails {
+  ChangeDetails { label: "New bin", date: ago(days_ago) }
+}
+
+pub fn haul(
+  block_id: Str,
+  days_ago: Int,
+  pieces: state.Pieces,
+  outcome: Outcome = :full,
+) -> Pickup {
+  Pickup { block_id, date: ago(days_ago), pieces, outcome, note: "" }
+}
+
+// Lea leads, and Ann volunteers. `last_report` is the id of Oak St's last cleaning.
+pub data Oak { id: Text, oak: Text, lea: TestClient, ann: TestClient, last_report: Text }
+
+// Lea has fully cleaned Oak St four times. With no street change, its rate is 14 and its estimate
+// is 98.
+pub fn cleaned_oak() -> Oak {
+  lea = joined("lea")
+  id = start_elmwood(lea)
+  oak = new_block(lea, id, "Oak St", [(63, 500), (35, 560), (21, 168)])
+  last_report = lea.send(Server.reports.add(id, haul(oak, 7, 56)))
+  Oak { id, oak, ann: volunteer(lea, id, "ann"), lea, last_report }
+}
+
+// Each full cleaning is how many days ago it was, and its pieces. Returns the block's id.
+pub fn new_block(
+  leader: TestClient,
+  id: Str,
+  name: Str,
+  cleanings: [(Int, state.Pieces)] = [],
+) -> Text {
+  leader.send(Server.blocks.add(id, name))
+  block_id = copy leader.send(Server.blocks.list(id)).filter(it => it.details.name == name)[0].id
+  for (days_ago, pieces) in cleanings {
+    _ = leader.send(Server.reports.add(id, haul(block_id, days_ago, pieces)))
+  }
+
+  block_id
+}
+
+pub fn Oak.add(self, details: ChangeDetails) -> Text {
+  @lea.send(Server.street_changes.add(@id, @oak, details))
+}
+
+fn Oak.saved(self) -> List<ChangeDetails> {
+  @ann.send(Server.litter.record(@id, @oak)).changes.map(it => it.details)
+}
+
+test "a block's street changes are kept in order, and never two on a day or one for tomorrow" {
+  play(() => {
+    street = cleaned_oak()
+    Oak { id, oak, lea, .. } = street
+    ids = [28, 0, 40].map(days => street.add(bin(days)))
+    for (days, why) in [(-1, "That day hasn't come"), (28, "already has a street change")] {
+      expect street.add(bin(days)) fails e and e.message.contains(why) and e.field == "date"
+      expect lea.send(
+        Server.street_changes.update(id, oak, ids[2], Edit.of(bin(40), bin(days)))
+      ) fails e and e.message.contains(why)
+    }
+
+    expect street.saved() == [bin(40), bin(28), bin(0)]
+
+    renamed = ChangeDetails { ..bin(28), label: "Two bins" }
+    _ = lea.send(Server.street_changes.update(id, oak, ids[0], Edit.of(bin(28), renamed)))
+    _ = lea.send(Server.street_changes.update(id, oak, ids[2], Edit.of(bin(40), bin(5))))
+    _ = lea.send(Server.street_changes.add(id, new_block(lea, id, "Ash St"), bin(28)))
+    expect street.saved() == [renamed, bin(5), bin(0)]
+  })
+}
+
+test "a correction or deletion from a screen that's out of date saves nothing" {
+  play(() => {
+    street = cleaned_oak()
+    Oak { id, oak, lea, .. } = street
+    bin_id = street.add(bin(28))
+    correction = Server.street_changes.update(id, oak, bin_id, Edit.of(bin(28), bin(30)))
+    _ = lea.send(Server.street_changes.update(id, oak, bin_id, Edit.of(bin(28), bin(35))))
+    expect lea.send(correction) fails e and e.code == "changed_elsewhere"
+    expect lea.send(Server.street_changes.delete(id, oak, bin_id, Seen.of(bin(28)))) fails e
+      and e.code == "changed_elsewhere"
+    expect street.saved() == [bin(35)]
+
+    lea.send(Server.street_changes.delete(id, oak, bin_id, Seen.of(bin(35))))
+    expect lea.send(correction) fails e and e.message == "That street change has been deleted."
+  })
+}
+
+test "of two street changes that arrive at once, just one gets the last place, or the day" {
+  set_time_limit(120s)
+  play(() => {
+    street = cleaned_oak()
+    Oak { id, oak, lea, .. } = street
+    (count, gap, why) = each((19, 1, "at most 20"), (1, 0, "already has"))
+    for days in 0..count { _ = street.add(bin(days)) }
+    simulate(only: [], () => {
+      replies = tasks.map_index(
+        2,
+        i => lea.post_call(Server.street_changes.add(id, oak, bin(30 + i * gap))),
+      )
+      expect replies.map(it => it.status()).sorted() == [200, 400]
+      expect replies.any(it => it.contains(why)) and street.saved().size == count + 1
+    })
+  })
+}
+
+test "a block that's full or retired takes no new street change, but its own can be changed" {
+  play(() => {
+    street = cleaned_oak()
+    Oak { id, oak, lea, .. } = street
+    ids = List.filled_by(20, days => street.add(bin(days)))
+    expect street.add(bin(50)) fails e and e.message.contains("at most 20")
+    lea.send(Server.blocks.set_retired(id, oak, true))
+    _ = lea.send(Server.street_changes.update(id, oak, ids[0], Edit.of(bin(0), bin(40))))
+    lea.send(Server.street_changes.delete(id, oak, ids[1], Seen.of(bin(1))))
+    expect street.add(bin(50)) fails e and e.message.contains("retired")
+
+    lea.send(Server.blocks.set_retired(id, oak, false))
+    _ = street.add(bin(50))
+    expect street.saved()[..3] == [bin(50), bin(40), bin(19)] and street.saved().size == 20
+  })
+}
+
+test "only the current leader adds, corrects or deletes a street change" {
+  play(() => {
+    street = cleaned_oak()
+    Oak { id, oak, lea, ann, .. } = street
+    bin_id = street.add(bin(28))
+    correction = Server.street_changes.update(id, oak, bin_id, Edit.of(bin(28), bin(35)))
+    bo = volunteer(lea, id, "bo")
+    lea.send(Server.crew.hand_over(id, id_in_crew(ann, id)))
+    for (person, status) in [
+      (copy lea, 403),
+      (bo, 403),
+      (signed_in("admin"), 404),
+      (anonymous(), 401),
+    ] {
+      replies = [
+        person.post_call(Server.street_changes.add(id, oak, bin(3))),
+        person.post_call(correction),
+        person.post_call(Server.street_changes.delete(id, oak, bin_id, Seen.of(bin(28)))),
+      ]
+      expect replies.all(it => it.status() == status)
+    }
+
+    expect street.saved() == [bin(28)]
+    _ = ann.send(correction)
+    expect street.saved() == [bin(35)]
+  })
+}
+
+test "a street change that a new time zone leaves ahead of today still counts" {
+  play(() => {
+    street = cleaned_oak()
+    Oak { id, oak, lea, .. } = street
+    bin_id = street.add(bin(0))
+    seen = lea.send(Server.neighborhoods.one(id)).settings
+    _ = lea.send(Server.neighborhoods.update(id, Edit.of(seen, Settings {
+      ..seen,
+      zone: "Pacific/Honolulu",
+    })))
+
+    expect lea.send(Server.litter.record(id, oak)).reading.is_still_measuring
+
+    // It doesn't get in the way of the block's others.
+    _ = street.add(bin(28))
+    _ = lea.send(Server.street_changes.update(id, oak, bin_id, Edit.of(bin(0), bin(0))))
+    renaming = Edit.of(bin(0), ChangeDetails { ..bin(0), label: "Two bins" })
+    expect lea.send(Server.street_changes.update(id, oak, bin_id, renaming)) fails e
+      and e.message.contains("hasn't come")
+    expect street.saved() == [bin(28), bin(0)]
+  })
+}
+
+test "deleting all of the leader's reports deletes no street change, and the block can then go" {
+  play(() => {
+    street = cleaned_oak()
+    Oak { id, lea, .. } = street
+    _ = street.add(bin(28))
+    expect lea.send(Server.reports.delete_all_by(id, id_in_crew(lea, id), 4)) is :done
+    expect street.saved() == [bin(28)]
+    lea.send(Server.blocks.delete(id, Seen.of(copy lea.send(Server.blocks.list(id))[0])))
+    expect lea.send(Server.blocks.list(id)).is_empty()
+  })
+}
