@@ -38,7 +38,10 @@ pub view Figures(reading: Reading) {
       </dd>
     </div>
     <div>
-      <dt>"pieces a day"</dt>
+      <dt>
+        "pieces a day"
+        if reading.is_still_measuring { " " <span class="badge">"Still measuring"</span> }
+      </dt>
       <dd>{reading.rate.map(rate => wording.rate(rate.per_day())) else "–"}</dd>
     </div>
     <div>

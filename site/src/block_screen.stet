@@ -57,8 +57,13 @@ view BlockScreen(
     <ChartCard reading={@record.reading} period={edit @period}/>
     if @record.reading.rate is some(rate) {
       <div class="columns">
-        <Working reading={@record.reading} rate={rate} typical_rate={@record.typical_rate}/>
-        <StretchTable stretches={@record.stretches}/>
+        <Working
+          reading={@record.reading}
+          rate={rate}
+          typical_rate={@record.typical_rate}
+          is_retired={@record.block.is_retired}
+        />
+        <StretchTable stretches={@record.stretches} changes={@record.reading.changes}/>
       </div>
     }
     <section>

@@ -1,14 +1,21 @@
 // Shows the sums behind a block's rate and estimate, so that anyone can check them.
 import fields
-import time { Date }
+import time { Date, DayNumber }
 import extra/data_table
 import ../../share/estimates
+import ../../share/periods
 import ../../share/rates { Stretch }
 import ../../share/readings { Median, Reading }
 import ./wording
 
-pub view Working(reading: Reading, rate: Stretch, typical_rate: Median?) {
+pub view Working(reading: Reading, rate: Stretch, typical_rate: Median?, is_retired: Bool) {
   live per_day = wording.rate(rate.per_day())
+  live start: Str = if rate.from == reading.started_on {
+    "the clock started"
+  } else {
+    "the full cleaning"
+  }
+
   live days = reading.days_since_clean() else 0
   live fallen = estimates.nearest_whole(rate.pieces * @days, rate.days())
   live taken = reading.teeth
@@ -21,7 +28,14 @@ pub view Working(reading: Reading, rate: Stretch, typical_rate: Median?) {
       <strong>
         "{wording.pieces(rate.pieces)} ÷ {wording.days(rate.days())} = {@per_day} a day"
       </strong>
-      "That's everything collected after the clock started on {wording.day(rate.from)}, through the full cleaning on {wording.day(rate.to)}."
+      "That's everything collected after {@start} on {wording.day(rate.from)}, through the full cleaning on {wording.day(rate.to)}."
+      if not reading.changes.is_empty() {
+        if periods.measured(rate) is none or periods.is_split(rate, reading.changes) {
+          " No period before or after a street change is measured yet, so every stretch counts."
+        } else {
+          " Street changes cut this block's history into periods, and that's the latest one that's measured."
+        }
+      }
       if typical_rate is some(typical) {
         " A typical block here gets {wording.rate(typical.per_day())} a day."
       }
@@ -39,17 +53,36 @@ pub view Working(reading: Reading, rate: Stretch, typical_rate: Median?) {
     if reading.is_floor {
       <p>
         <strong>"Why there's likely more"</strong>
-        "A partial pickup took the estimate to 0, though the volunteer said that some litter was left. Nobody knows how much, so it isn't counted. A full cleaning will bring the rate up to date."
+        "A partial pickup took the estimate to 0, though the volunteer said that some litter was left. Nobody knows how much, so it isn't counted."
+        if reading.is_still_measuring {
+          " A full cleaning will start the count afresh."
+        } else {
+          " A full cleaning will bring the rate up to date."
+        }
+      </p>
+    }
+    if reading.is_still_measuring and reading.changes.last() is some(changed_on) {
+      <p>
+        <strong>"Why it's still measuring"</strong>
+        "The time since the street change on {wording.day(changed_on)} has no rate of its own yet. It needs {cleanings_needed(reading, changed_on)}."
+        if is_retired { " This block takes no new reports while it's retired." }
       </p>
     }
   </section>
 }
 
-data StretchRow { label: Text, to: Date, pieces: Int, days: Int, per_day: F64 }
+fn cleanings_needed(reading: Reading, changed_on: DayNumber) -> Text {
+  match reading.teeth.first_where(it => it.haul.is_full and it.haul.day >= changed_on) {
+    some(first) => "a full cleaning on or after {wording.day(first.haul.day + periods.days_to_measure)}, which is {periods.days_to_measure} days from its first"
+    none => "two full cleanings on or after that day, at least {periods.days_to_measure} days apart"
+  }
+}
+
+data StretchRow { label: Text, to: Date, pieces: Int, days: Int, per_day: F64, is_split: Bool }
 
 StretchRow is fields.Fields
 
-pub view StretchTable(stretches: List<Stretch>) {
+pub view StretchTable(stretches: List<Stretch>, changes: List<DayNumber>) {
   var query = data_table.Query { page_size: 10 }
   live rows = stretches.map(it => StretchRow {
     label: dates_of(it),
@@ -57,6 +90,7 @@ pub view StretchTable(stretches: List<Stretch>) {
     pieces: it.pieces,
     days: it.days(),
     per_day: it.per_day(),
+    is_split: periods.is_split(it, changes),
   })
 
   live columns = [
@@ -79,7 +113,12 @@ pub view StretchTable(stretches: List<Stretch>) {
     <data_table.Table table={@table} label="Stretches between full cleanings" cards={false}>
       view cell(row, field) {
         match field {
-          "to" => <span class="dates">{row.label}</span>
+          "to" => <span class="dates">
+            {row.label}
+            if row.is_split {
+              " " <small class="muted">"In no period: a street change falls inside it"</small>
+            }
+          </span>
           "pieces" => "{row.pieces.with_commas()}"
           "days" => "{row.days.with_commas()}"
           else => <b>{wording.rate(row.per_day)}</b>

@@ -1,0 +1,162 @@
+// The figures and results that the page shows for a block that has street changes.
+import calls { Edit, Seen }
+import test_tabs { BrowserTab, css }
+import server/scenarios
+import ./main { play }
+import ./reports
+import ./street_changes { Oak, bin, cleaned_oak, haul, new_block }
+import ./blocks
+
+with scenarios, test_tabs
+
+// Oak St's estimate, rate and labels, which have to be the same on its card and on its screen.
+fn figures(street: Oak) -> List<Text> {
+  tab = street.ann.open_tab("/n/{street.id}")
+  card = ".block:has([href$='{street.oak}'])"
+  on_card = tab.texts(css("{card} dd"))[..2] + tab.texts(css("{card} .badge"))
+  tab.click("Oak St")
+  expect on_card
+    == tab.texts(css(".figures dd"))[..2] + tab.texts(css("main > header .badge, .figures .badge"))
+  tab.close()
+  on_card
+}
+
+fn screen_of(street: Oak) -> BrowserTab {
+  street.ann.open_tab("/n/{street.id}/blocks/{street.oak}")
+}
+
+test "a block's figures follow the period after a street change, until that's deleted" {
+  play(() => {
+    street = cleaned_oak()
+    Oak { id, oak, lea, .. } = street
+    expect figures(street) == ["98", "14"]
+    bin_id = street.add(bin(28))
+    expect figures(street) == ["28", "4"]
+
+    tab = screen_of(street)
+    expect tab.texts(css(".working strong"))
+      == ["56 pieces ÷ 14 days = 4 a day", "4 a day × 7 days ≈ 28 pieces"]
+    expect tab.has_text(
+      css(".working"),
+      "after the full cleaning on Feb 8, 2027, through the full cleaning on Feb 22, 2027.",
+    )
+    expect tab.texts(css(".stretches td")) == [
+      "Feb 8 – Feb 22, 2027",
+      "56",
+      "14",
+      "4",
+      "Jan 25 – Feb 8, 2027 In no period: a street change falls inside it",
+      "168",
+      "14",
+      "12",
+      "Dec 28, 2026 – Jan 25, 2027",
+      "560",
+      "28",
+      "20",
+    ]
+    expect tab.attribute(css(".plot .uncounted"), "data-tip")
+      == "Dec 28, 2026: 500 pieces, started the clock"
+
+    lea.send(Server.street_changes.delete(id, oak, bin_id, Seen.of(bin(28))))
+    expect figures(street) == ["98", "14"]
+  })
+}
+
+test "correcting a street change's date moves the periods" {
+  play(() => {
+    street = cleaned_oak()
+    Oak { id, oak, lea, .. } = street
+    bin_id = street.add(bin(28))
+    var saved = bin(28)
+    cases: List<(Int, List<Text>)> = [
+      (35, ["56", "8"]),
+      (21, ["28", "4"]),
+      (20, ["121", "17.3", "Still measuring"]),
+      (70, ["98", "14"]),
+    ]
+    for (days, shown) in cases {
+      saved = lea.send(Server.street_changes.update(id, oak, bin_id, Edit.of(saved, bin(days))))
+      expect figures(street) == shown
+    }
+  })
+}
+
+test "a last period of 13 days is still being measured, until another full cleaning" {
+  play(() => {
+    street = cleaned_oak()
+    Oak { id, oak, lea, ann, last_report } = street
+    _ = street.add(bin(28))
+    _ = lea.send(
+      Server.reports.update(id, last_report, Edit.of(haul(oak, 7, 56), haul(oak, 8, 56)))
+    )
+    expect figures(street) == ["160", "20", "Still measuring"]
+
+    // The pickups of the later stretches aren't taken off the estimate.
+    tab = screen_of(street)
+    expect tab.texts(css(".working strong"))[..2]
+      == ["560 pieces ÷ 28 days = 20 a day", "20 a day × 8 days ≈ 160 pieces"]
+    expect not tab.has_text(css(".working"), "Partial pickups")
+    expect tab.has_text(css(".working"), "It needs a full cleaning on or after Feb 22, 2027,")
+
+    _ = ann.send(Server.reports.add(id, haul(oak, 0, 28)))
+    expect figures(street) == ["0", "4"]
+    tab.reload()
+    expect tab.is_visible("84 pieces ÷ 21 days = 4 a day")
+      and not tab.has_text(css(".working"), "needs")
+  })
+}
+
+test "floors, totals, the order and the median all follow the new rate" {
+  play(() => {
+    street = cleaned_oak()
+    Oak { id, oak, lea, ann, .. } = street
+    _ = new_block(lea, id, "Ash St", [(20, 9), (10, 40)])
+    _ = ann.send(Server.reports.add(id, haul(oak, 2, 30, outcome: :partial)))
+    tab = ann.open_tab("/n/{id}")
+    expect figures(street) == ["68", "14", "Litters fast"]
+    expect tab.texts(css(".block h2")) == ["Oak St", "Ash St"]
+
+    _ = street.add(bin(28))
+    tab.reload()
+    expect figures(street) == ["8+", "4", "Likely more"]
+    expect tab.texts(css(".block h2")) == ["Ash St", "Oak St"]
+    expect tab.texts(css("h1")) == ["At least 48 pieces are lying out there"]
+    expect tab.has_text(css("hgroup p"), " 8 more land each day")
+    tab.click("Oak St")
+    expect tab.has_text(css(".working"), "A typical block here gets 4 a day.")
+
+    // The next full cleaning can't be promised to move the rate of a block that's still measuring.
+    _ = street.add(bin(1))
+    tab.reload()
+    expect tab.has_text(css(".working"), "A full cleaning will start the count afresh.")
+  })
+}
+
+test "with several street changes, the rate is the latest measured period's" {
+  play(() => {
+    street = cleaned_oak()
+    for days in [35, 21, 3] { _ = street.add(bin(days)) }
+    expect figures(street) == ["28", "4", "Still measuring"]
+    tab = screen_of(street)
+    expect tab.has_text(
+      css(".working"),
+      "two full cleanings on or after that day, at least 14 days apart.",
+    )
+    expect not tab.has_text(css(".stretches"), "In no period")
+
+    street.lea.send(Server.blocks.set_retired(street.id, street.oak, true))
+    tab.reload()
+    expect tab.is_visible("Still measuring") and tab.has_text(css(".working"), "while it's retired")
+  })
+}
+
+test "if no stretch is in a period, they all count" {
+  play(() => {
+    street = cleaned_oak()
+    for days in [50, 28, 10] { _ = street.add(bin(days)) }
+    expect figures(street) == ["98", "14", "Still measuring"]
+    tab = screen_of(street)
+    expect tab.count(css(".stretches td small")) == 3
+    expect tab.has_text(css(".working"), "so every stretch counts.")
+  })
+}
