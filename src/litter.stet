@@ -2,6 +2,7 @@
 // in all of them at once.
 part proofs/litter
 
+import fields
 import time { DayNumber }
 import server/backend { Now, User }
 import ../share/periods { Comparison }
@@ -16,6 +17,8 @@ import ./street_changes { ChangeDetails }
 pub data BlockReading { block: ListedBlock, reading: Reading }
 
 pub data ComparedChange { key id: Text, details: ChangeDetails, comparison: Comparison }
+
+pub ComparedChange is fields.Fields
 
 pub data BlockRecord {
   block: ListedBlock,

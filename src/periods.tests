@@ -6,6 +6,7 @@ import ./main { play }
 import ./reports
 import ./street_changes { Oak, bin, cleaned_oak, haul, new_block }
 import ./blocks
+import ./state
 
 with scenarios, test_tabs
 
@@ -23,6 +24,14 @@ fn figures(street: Oak) -> List<Text> {
 
 fn screen_of(street: Oak) -> BrowserTab {
   street.ann.open_tab("/n/{street.id}/blocks/{street.oak}")
+}
+
+// Newest first.
+fn results(street: Oak) -> List<Text> {
+  tab = screen_of(street)
+  texts = tab.texts(css(".changes .result"))
+  tab.close()
+  texts
 }
 
 test "a block's figures follow the period after a street change, until that's deleted" {
@@ -68,15 +77,16 @@ test "correcting a street change's date moves the periods" {
     Oak { id, oak, lea, .. } = street
     bin_id = street.add(bin(28))
     var saved = bin(28)
-    cases: List<(Int, List<Text>)> = [
-      (35, ["56", "8"]),
-      (21, ["28", "4"]),
-      (20, ["121", "17.3", "Still measuring"]),
-      (70, ["98", "14"]),
+    cases: List<(Int, List<Text>, Text, List<Text>)> = [
+      (35, ["20 a day", "8 a day"], "Down 60%", ["56", "8"]),
+      (21, ["17.3 a day", "4 a day"], "Down 77%", ["28", "4"]),
+      (20, ["17.3 a day"], "Not enough cleanings", ["121", "17.3", "Still measuring"]),
+      (70, ["14 a day"], "Not enough cleanings", ["98", "14"]),
     ]
-    for (days, shown) in cases {
+    for (days, compared, result, shown) in cases {
       saved = lea.send(Server.street_changes.update(id, oak, bin_id, Edit.of(saved, bin(days))))
-      expect figures(street) == shown
+      expect figures(street) == shown and results(street) == [result]
+      expect screen_of(street).texts(css(".period b")) == compared
     }
   })
 }
@@ -96,10 +106,11 @@ test "a last period of 13 days is still being measured, until another full clean
     expect tab.texts(css(".working strong"))[..2]
       == ["560 pieces ÷ 28 days = 20 a day", "20 a day × 8 days ≈ 160 pieces"]
     expect not tab.has_text(css(".working"), "Partial pickups")
+    expect tab.texts(css(".period"))[1] == "Not measured 56 pieces in 13 days"
     expect tab.has_text(css(".working"), "It needs a full cleaning on or after Feb 22, 2027,")
 
     _ = ann.send(Server.reports.add(id, haul(oak, 0, 28)))
-    expect figures(street) == ["0", "4"]
+    expect figures(street) == ["0", "4"] and results(street) == ["Down 80%"]
     tab.reload()
     expect tab.is_visible("84 pieces ÷ 21 days = 4 a day")
       and not tab.has_text(css(".working"), "needs")
@@ -137,6 +148,7 @@ test "with several street changes, the rate is the latest measured period's" {
     street = cleaned_oak()
     for days in [35, 21, 3] { _ = street.add(bin(days)) }
     expect figures(street) == ["28", "4", "Still measuring"]
+    expect results(street) == ["Not enough cleanings", "Down 67%", "Down 40%"]
     tab = screen_of(street)
     expect tab.has_text(
       css(".working"),
@@ -155,8 +167,30 @@ test "if no stretch is in a period, they all count" {
     street = cleaned_oak()
     for days in [50, 28, 10] { _ = street.add(bin(days)) }
     expect figures(street) == ["98", "14", "Still measuring"]
+    expect results(street) == List.filled(3, "Not enough cleanings")
     tab = screen_of(street)
     expect tab.count(css(".stretches td small")) == 3
     expect tab.has_text(css(".working"), "so every stretch counts.")
+  })
+}
+
+test "each kind of result is shown" {
+  play(() => {
+    Oak { id, lea, ann, .. } = cleaned_oak()
+    cases: List<(state.Pieces, state.Pieces, Text)> = [
+      (200, 201, "Up 1%"),
+      (200, 199, "Down 1%"),
+      (14, 0, "Down 100%"),
+      (1000, 1004, "About the same"),
+      (0, 0, "About the same"),
+      (0, 14, "Up from 0"),
+    ]
+    tab = ann.open_tab("/")
+    for n, (before, after, result) in cases {
+      block_id = new_block(lea, id, "Block {n}", [(28, 9), (14, before), (0, after)])
+      _ = lea.send(Server.street_changes.add(id, block_id, bin(14)))
+      tab.visit("/n/{id}/blocks/{block_id}")
+      expect tab.texts(css(".changes .result")) == [result]
+    }
   })
 }

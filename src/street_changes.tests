@@ -1,6 +1,7 @@
 import tasks
+import test_tabs { css }
 import time { Date }
-import server/scenarios { TestClient, anonymous }
+import server/scenarios { TestClient, anonymous, wait }
 import ./account { joined, signed_in }
 import ./blocks
 import ./crew { id_in_crew, volunteer }
@@ -64,6 +65,77 @@ pub fn Oak.add(self, details: ChangeDetails) -> Text {
 
 fn Oak.saved(self) -> List<ChangeDetails> {
   @ann.send(Server.litter.record(@id, @oak)).changes.map(it => it.details)
+}
+
+test "the leader adds, corrects and deletes a street change, and a volunteer sees it"
+    with test_tabs {
+  play(() => {
+    street = cleaned_oak()
+    Oak { id, oak, lea, ann, .. } = street
+    (tab, anns) = (lea.open_tab("/n/{id}/blocks/{oak}"), ann.open_tab("/n/{id}/blocks/{oak}"))
+    tab.click("Add a street change")
+    expect tab.value("Day of the change") == "2027-03-01"
+    expect tab.has_text(css("form"), "A full cleaning on the day of the change wastes no stretch.")
+    tab.type("What changed?", "  ")
+    tab.click("Save")
+    expect tab.is_visible("Enter a label of up to 80 characters.")
+    tab.type("What changed?", "New bin")
+    for (date, why) in [
+      ("1999-12-31", "Check the year, which has to be 2000 or later."),
+      ("2027-03-02", "That day hasn't come yet in this neighborhood."),
+    ] {
+      tab.type("Day of the change", date)
+      tab.click("Save")
+      expect tab.is_visible(why) and street.saved().is_empty()
+    }
+
+    tab.type("Day of the change", "2027-02-01")
+    tab.click("Save")
+    wait(15s)
+    expect anns.texts(css(".changes td"))[..5] == [
+      "Feb 1, 2027",
+      "New bin",
+      "20 a day 560 pieces in 28 days",
+      "4 a day 56 pieces in 14 days",
+      "Down 80%",
+    ]
+    expect anns.count(css(".changes button")) == 0
+
+    for step in ["Options for New bin on Feb 1, 2027", "Correct"] { tab.click(step) }
+    tab.type("Day of the change", "2027-01-25")
+    tab.click("Save")
+    expect tab.is_visible("Down 60%") and street.saved() == [bin(35)]
+
+    for step in ["Options for New bin on Jan 25, 2027", "Delete", "Delete"] { tab.click(step) }
+    expect tab.texts(css(".figures dd")) == ["98", "14", "7"] and street.saved().is_empty()
+  })
+}
+
+test "a block's screen has all 20 of its street changes, even with no reports, or retired"
+    with test_tabs {
+  play(() => {
+    Oak { id, lea, .. } = cleaned_oak()
+    ash = new_block(lea, id, "Ash St")
+    for days in 0..20 { _ = lea.send(Server.street_changes.add(id, ash, bin(days))) }
+    lea.send(Server.blocks.set_retired(id, ash, true))
+    tab = lea.open_tab("/n/{id}/blocks/{ash}")
+    expect tab.texts(css(".period")) == List.filled(40, "Not measured 0 pieces in 0 days")
+    expect tab.is_visible("Options for New bin on Feb 10, 2027")
+    expect not tab.is_visible("Add a street change") and not tab.is_visible("Still measuring")
+  })
+}
+
+test "a street change is saved once whatever the network does" with test_tabs {
+  play(() => {
+    street = cleaned_oak()
+    tab = street.lea.open_tab("/n/{street.id}/blocks/{street.oak}")
+    tab.click("Add a street change")
+    tab.type("What changed?", "New bin")
+    tab.set_network(each(:lost_request(1), :lost_reply(1), :repeat(5s)))
+    tab.click("Save")
+    wait(45s)
+    expect street.saved() == [bin(0)] and not tab.is_visible("Save")
+  })
 }
 
 test "a block's street changes are kept in order, and never two on a day or one for tomorrow" {

@@ -1,10 +1,12 @@
-// One block: its chart, how its figures are worked out, and its reports.
+// One block: its chart, how its figures are worked out, its street changes and its reports.
 import extra/data_table { Query }
 import ../../share/readings { Reading }
 import ../../src/blocks
 import ../../src/litter
+import ../../src/neighborhoods
 import ../../src/report_log
 import ./block_card { Badges, Figures }
+import ./change_table { BlockChanges }
 import ./chart { Chart, Legend }
 import ./chart_scale { Scale }
 import ./neighborhood_layout { NeighborhoodLayout }
@@ -28,6 +30,7 @@ view BlockScreen(
   edit page: Int = 1,
   edit page_size: Int = 10,
 ) at "/n/{id}/blocks/{block_id}" in NeighborhoodLayout {
+  live place = await Server.neighborhoods.one(id)
   live record = await Server.litter.record(id, block_id)
   live listed = await Server.blocks.list(id)
   live found = await Server.report_log.page(id, block_id, Query {
@@ -66,6 +69,7 @@ view BlockScreen(
         <StretchTable stretches={@record.stretches} changes={@record.reading.changes}/>
       </div>
     }
+    <BlockChanges id={id} record={@record} is_leader={@place.is_leader}/>
     <section>
       <h2>"Reports for this block"</h2>
       <ReportTable

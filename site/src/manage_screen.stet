@@ -62,7 +62,12 @@ view BlockRow(id: Text, block: ListedBlock) {
       </menus.MenuItem>
       <menus.MenuItem
         on.click={
-          if await dialog.confirm("Delete {@name}?", accept: "Delete", is_destructive: true) {
+          if await dialog.confirm(
+            "Delete {@name}?",
+            detail: "Any street changes that it has go with it.",
+            accept: "Delete",
+            is_destructive: true,
+          ) {
             await Server.blocks.delete(id, @decision.seen)
           }
         }
