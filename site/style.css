@@ -6,6 +6,7 @@
 :root {
   --radius: 0.7rem;
   --litter: light-dark(#c2500a, #fb9a4b);
+  --street-change: light-dark(#3557c4, #93adff);
 }
 
 .logo {

@@ -4,7 +4,7 @@ import test_tabs { BrowserTab, css }
 import server/scenarios
 import ./main { play }
 import ./reports
-import ./street_changes { Oak, bin, cleaned_oak, haul, new_block }
+import ./street_changes { ChangeDetails, Oak, bin, cleaned_oak, haul, new_block }
 import ./blocks
 import ./state
 
@@ -192,5 +192,35 @@ test "each kind of result is shown" {
       tab.visit("/n/{id}/blocks/{block_id}")
       expect tab.texts(css(".changes .result")) == [result]
     }
+  })
+}
+
+// ## The charts
+
+fn style_of(tab: BrowserTab, selector: Str) -> Text {
+  tab.attribute(css(selector), "style") else ""
+}
+
+test "the charts mark each street change that's in view, and the large one gives its label" {
+  play(() => {
+    street = cleaned_oak()
+    Oak { id, oak, ann, .. } = street
+    tab = ann.open_tab("/n/{id}/blocks/{oak}?period=month")
+    finished = tab.attribute(css(".measured polyline"), "points")
+    expect tab.count(css(".change")) == 0
+    for days in [151, 150, 31, 30, 6] {
+      _ = street.add(ChangeDetails { ..bin(days), label: "Bin {days}" })
+    }
+
+    tab.reload()
+    expect tab.texts(css(".flags p")) == ["Bin 30", "Bin 6"]
+      and tab.count(css(".plot .change")) == 2
+    expect style_of(tab, ".plot .change + .change").contains("left: 80%")
+    expect style_of(tab, ".flags .flipped").contains("margin-right: 20%")
+    expect tab.attribute(css(".measured polyline"), "points") == finished
+
+    tab.visit("/n/{id}")
+    expect tab.count(css(".plot .change")) == 4 and tab.count(css(".flags")) == 0
+    expect style_of(tab, ".plot svg + .change").contains("left: 0%")
   })
 }

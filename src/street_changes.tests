@@ -240,7 +240,7 @@ test "only the current leader adds, corrects or deletes a street change" {
   })
 }
 
-test "a street change that a new time zone leaves ahead of today still counts" {
+test "a street change that a new time zone leaves ahead of today still counts" with test_tabs {
   play(() => {
     street = cleaned_oak()
     Oak { id, oak, lea, .. } = street
@@ -251,7 +251,9 @@ test "a street change that a new time zone leaves ahead of today still counts" {
       zone: "Pacific/Honolulu",
     })))
 
-    expect lea.send(Server.litter.record(id, oak)).reading.is_still_measuring
+    tab = lea.open_tab("/n/{id}/blocks/{oak}")
+    expect tab.is_visible("Still measuring") and tab.texts(css(".flags p")) == ["New bin"]
+    expect (tab.attribute(css(".plot .change"), "style") else "").contains("left: 100%")
 
     // It doesn't get in the way of the block's others.
     _ = street.add(bin(28))

@@ -5,6 +5,7 @@ import ../../src/blocks
 import ../../src/litter
 import ../../src/neighborhoods
 import ../../src/report_log
+import ../../src/street_changes { ChangeDetails }
 import ./block_card { Badges, Figures }
 import ./change_table { BlockChanges }
 import ./chart { Chart, Legend }
@@ -57,7 +58,11 @@ view BlockScreen(
         <ReportButton id={id} listed={@listed} block_id={block_id}/>
       }
     </header>
-    <ChartCard reading={@record.reading} period={edit @period}/>
+    <ChartCard
+      reading={@record.reading}
+      changes={@record.changes.map(it => it.details)}
+      period={edit @period}
+    />
     if @record.reading.rate is some(rate) {
       <div class="columns">
         <Working
@@ -90,16 +95,17 @@ view BlockScreen(
   </main>
 }
 
-view ChartCard(reading: Reading, edit period: Period) {
+view ChartCard(reading: Reading, changes: List<ChangeDetails>, edit period: Period) {
   <div class="card stack">
     <Figures reading={reading}/>
     <Chart
       reading={reading}
       scale={Scale([reading], reading.today, days_shown(reading, @period))}
       is_large
+      labeled={changes}
     />
     <div class="row">
-      <Legend/>
+      <Legend has_changes={not changes.is_empty()}/>
       <div class="segmented end" role="group" aria-label="Period">
         for choice in Period.all {
           <button aria-pressed={choice == @period} on.click={@period = choice}>

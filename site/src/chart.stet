@@ -2,14 +2,22 @@
 // placed over it, so that they keep their size on any screen.
 import ../../share/readings { Reading }
 import ../../share/sawtooth { Point, Tooth }
+import ../../src/street_changes { ChangeDetails }
 import ./chart_scale { Scale }
 import ./wording
 
-pub view Chart(reading: Reading, scale: Scale, is_large: Bool = false) {
+// Each of the reading's street changes is marked, and those that are in `labeled` get a flag too.
+pub view Chart(
+  reading: Reading,
+  scale: Scale,
+  is_large: Bool = false,
+  labeled: List<ChangeDetails> = [],
+) {
   live lines = chart_scale.measured_and_estimated(reading)
   live teeth = reading.teeth.filter(tooth => scale.first_day() <= tooth.haul.day <= scale.today)
 
   <div class="chart" class.large={is_large} role="img" aria-label={summary(reading)}>
+    if is_large { <Flags changes={labeled} scale={scale}/> }
     <div class="levels">
       for level in [0, scale.top / 2, scale.top] {
         <span style.bottom="{scale.up(level)}%">{level.with_commas()}</span>
@@ -20,6 +28,9 @@ pub view Chart(reading: Reading, scale: Scale, is_large: Bool = false) {
         <g class="measured"><Area points={@lines.0} scale={scale}/></g>
         <g class="estimated"><Area points={@lines.1} scale={scale}/></g>
       </svg>
+      for day in reading.changes if day >= scale.first_day() {
+        <i class="change" style.left="{place_of(day, scale)}%"></i>
+      }
       for tooth in @teeth key tooth.haul.day {
         <Marker tooth={tooth} starts_clock={tooth.haul.day == reading.started_on} scale={scale}/>
       }
@@ -48,14 +59,43 @@ pub view Chart(reading: Reading, scale: Scale, is_large: Bool = false) {
   </div>
 }
 
-pub view Legend() {
+pub view Legend(has_changes: Bool) {
   <ul class="row legend">
     <li><i class="dot haul"></i>"Full cleaning"</li>
     <li><i class="dot haul partial"></i>"Partial pickup"</li>
     <li><i class="dot uncounted"></i>"Not in a rate"</li>
     <li><i class="dashes estimated"></i>"Estimate"</li>
+    if has_changes { <li><i class="change"></i>"Street change"</li> }
   </ul>
 }
+
+// Each flag has a row of its own and flies toward the middle, so no two labels ever overlap. Those
+// nearest an edge are highest, so that their poles miss the labels on their own side.
+view Flags(changes: List<ChangeDetails>, scale: Scale) {
+  live shown = changes.filter(it => it.date.day_number() >= scale.first_day())
+  live on_left = @shown.filter(it => place_of(it.date.day_number(), scale) <= 50.0)
+
+  if not @shown.is_empty() {
+    <div class="flags">
+      for change in @on_left key change.date {
+        <p style.margin-left="{place_of(change.date.day_number(), scale)}%">
+          <span>{change.label}</span>
+        </p>
+      }
+      for change in @shown[@on_left.size..].reversed() key change.date {
+        <p
+          class="flipped"
+          style.margin-right="{100.0 - place_of(change.date.day_number(), scale)}%"
+        >
+          <span>{change.label}</span>
+        </p>
+      }
+    </div>
+  }
+}
+
+// A street change can be ahead of today if the leader has just moved the time zone west.
+fn place_of(day: Int, scale: Scale) -> F64 { scale.across(min(day, scale.today)) }
 
 view Area(points: List<Point>, scale: Scale) {
   if points.first() is some(first) and points.last() is some(last) {
