@@ -14,6 +14,7 @@ import ./people { invited }
 import ./report_log
 import ./reports { pickup }
 import ./street_changes { ChangeDetails, bin }
+import ./change_log
 
 // This fails if a user can see or change what's another's, or use what's only for staff. It finds
 // each export by itself.
@@ -99,6 +100,24 @@ test "an admin can't tell what a crew reports" with scenarios {
   })
 }
 
+test "neither an admin nor someone who has been removed can tell what has changed on a street"
+    with scenarios {
+  set_time_limit(5m)
+  two_worlds.run(play, worlds => {
+    Elmwood { id, lea, bo, market, .. } = elmwood()
+    lea.send(Server.crew.remove(id, id_in_crew(bo, id)))
+    _ = worlds.secretly_either(
+      owner: lea,
+      outsiders: [bo, signed_in("admin")],
+      () => lea.post_call(Server.street_changes.add(id, market, bin(28))),
+      () => lea.post_call(Server.street_changes.add(id, market, ChangeDetails {
+        ..bin(3),
+        label: "Sign",
+      })),
+    )
+  })
+}
+
 test "an outsider's report is refused alike whether or not it repeats a saved haul" with scenarios {
   play(() => {
     Elmwood { id, lea, ann, bo, market, .. } = elmwood()
@@ -124,6 +143,7 @@ test "no reply to a volunteer has the current link" with scenarios {
   play(() => {
     Elmwood { id, lea, ann, market, .. } = litter.littered_elmwood()
     joined_by = code_of(lea, id)
+    _ = lea.send(Server.street_changes.add(id, market, bin(18)))
     lea.send(Server.crew.replace_link(id))
     report_id = ann.send(Server.reports.add(id, pickup(market, "2027-02-01", 9)))
     replies = [
@@ -136,12 +156,14 @@ test "no reply to a volunteer has the current link" with scenarios {
       ann.post_call(Server.report_log.page(id, none, Query {})),
       ann.post_call(Server.reports.current(id, report_id)),
       ann.get("/downloads/{id}/reports.csv"),
+      ann.post_call(Server.change_log.page(id, 1, 25)),
+      ann.get("/downloads/{id}/street-changes.csv"),
       ann.post_call(Server.crew.welcome(id, joined_by)),
       ann.post_call(Server.crew.join(id, joined_by)),
       ann.post_call(Server.crew.replace_link(id)),
     ]
     expect replies.map(it => it.status())
-      == [200, 200, 200, 200, 200, 200, 200, 200, 200, 404, 404, 403]
+      == [200, 200, 200, 200, 200, 200, 200, 200, 200, 200, 200, 404, 404, 403]
     code = code_of(lea, id)
     for reply in replies { expect not reply.contains(code) }
   })
@@ -212,6 +234,12 @@ fn set_up_neighborhood(leader: TestClient, name: Str) -> (Text, TestClient) {
   _ = leader.send(Server.reports.add(id, junk, may_repeat: true))
   _ = leader.send(Server.reports.delete_all_by(id, id_in_crew(leader, id), 1))
   set_up_street_changes(leader, id, block.id, "{name}'s bin")
+
+  // This block goes with its street change.
+  leader.send(Server.blocks.add(id, "{name} Close"))
+  closed = copy leader.send(Server.blocks.list(id))[1]
+  _ = leader.send(Server.street_changes.add(id, closed.id, bin(5)))
+  leader.send(Server.blocks.delete(id, Seen.of(closed)))
   (id, helper)
 }
 

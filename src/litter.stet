@@ -127,6 +127,19 @@ fn history_of(db: State, member: Member, block_id: Str) -> History {
   History(hauls)
 }
 
+pub fn compared_changes(db: State, member: Member, block_id: Str) -> List<ComparedChange> {
+  claim any saved: Map<Text, ReportSummary> {
+    access.are_reports_for(db, member.neighborhood_id, block_id, saved)
+      and are_compared(
+        hauls_in(saved),
+        access.saved_changes(db, member.neighborhood_id, block_id),
+        result,
+      )
+  }
+
+  compared(history_of(db, member, block_id), access.street_changes(db, member, block_id))
+}
+
 fn compared(history: History, changes: StreetChanges) -> List<ComparedChange> {
   claim are_compared(history.days, changes, result)
 

@@ -4,6 +4,7 @@ import extra/data_table { Query }
 import server/backend { Now, User }
 import ./access
 import ./blocks
+import ./change_log
 import ./crew
 import ./litter
 import ./neighborhoods
@@ -22,6 +23,7 @@ pub type Question =
   | record(block_id: Text)
   | log(block_id: Text?, query: Query)
   | report(report_id: Text)
+  | changes(number: Int, size: Int)
 
 fn ask(user: User, db: State, now: Now, id: Text, question: Question) {
   match question {
@@ -33,6 +35,7 @@ fn ask(user: User, db: State, now: Now, id: Text, question: Question) {
     :record(block_id) => _ = litter.record(user, db, now, id, block_id)
     :log(block_id, query) => _ = report_log.page(user, db, id, block_id, query)
     :report(report_id) => _ = reports.current(user, db, id, report_id)
+    :changes(number, size) => _ = change_log.page(user, db, id, number, size)
   }
 }
 

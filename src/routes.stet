@@ -5,6 +5,7 @@ import server/verbs { Verbs }
 import ./account
 import ./account_mail
 import ./blocks
+import ./change_log
 import ./crew
 import ./litter
 import ./neighborhoods
@@ -27,6 +28,7 @@ pub fn config() -> http.Config {
 pub fn add(edit router: backend.Router) {
   account.add_routes(edit router)
   blocks.add_routes(edit router)
+  change_log.add_routes(edit router)
   crew.add_routes(edit router)
   litter.add_routes(edit router)
   neighborhoods.add_routes(edit router)
@@ -36,6 +38,7 @@ pub fn add(edit router: backend.Router) {
   reset.add_routes(edit router)
   street_changes.add_routes(edit router)
   router.read("GET /downloads/:id/reports.csv", spreadsheet.download)
+  router.read("GET /downloads/:id/street-changes.csv", spreadsheet.download_changes)
   backend.add_sign_out(edit router, database)
   router.background(() => account_mail.send_codes(database))
   router.background(() => account_mail.send_links(database))

@@ -5,6 +5,7 @@ import site
 import ./layout { Layout }
 import ./account_screen
 import ./block_screen
+import ./changes_screen
 import ./crew_screen
 import ./home_screen
 import ./join_screen

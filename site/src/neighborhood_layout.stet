@@ -34,6 +34,10 @@ pub view NeighborhoodLayout(id: Text, children: view()) at "/n/{id}" in Layout {
           <Icon name={icons.clipboard_list}/>
           "Reports"
         </a>
+        <a href="/n/{id}/changes" aria-current={if @section == "changes" { "page" }}>
+          <Icon name={icons.signpost}/>
+          "Changes"
+        </a>
         <a href="/n/{id}/crew" aria-current={if @section == "crew" { "page" }}>
           <Icon name={icons.users}/>
           "Crew"
