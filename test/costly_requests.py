@@ -38,6 +38,8 @@ def valid_calls():
     settings, details = dict(name="Downtown", zone="UTC"), dict(name="Oak St", note="")
     pickup = dict(block_id=block, date="2020-01-01", pieces=1, outcome="full", note="")
     report = call("reports/add", id=place, pickup=pickup)
+    new_bin = dict(label="New bin", date="2020-01-01")
+    change = call("street_changes/add", id=place, block_id=block, details=new_bin)
     code = call("crew/list", id=place)["invitation_code"]
     return {
         "neighborhoods/start": dict(settings=settings),
@@ -48,6 +50,9 @@ def valid_calls():
         "blocks/update": dict(id=place, block_id=block, change=dict(was=details, now=details)),
         "reports/add": dict(id=place, pickup=pickup, may_repeat=True),
         "reports/update": dict(id=place, report_id=report, change=dict(was=pickup, now=pickup)),
+        "street_changes/add": dict(id=place, block_id=block, details=dict(new_bin, date="2020-01-02")),
+        "street_changes/update": dict(id=place, block_id=block, change_id=change, change=dict(was=new_bin, now=new_bin)),
+        "street_changes/delete": dict(id=place, block_id=block, change_id=change, seen=new_bin),
         "report_log/page": dict(id=place, block_id=block, query=dict(search="", filter="", sort="")),
     }
 
@@ -91,6 +96,8 @@ def check_long_history():
 
     with ThreadPoolExecutor(8) as pool:
         list(pool.map(report, range(DAYS)))
+    for year in range(2001, 2021):
+        call("street_changes/add", id=place, block_id=block, details=dict(label="New bin", date=f"{year}-01-01"))
 
     # The partial pickups come before any full cleaning, after one, after two, and then between two.
     # At last, a third of the days have a full cleaning.

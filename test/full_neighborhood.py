@@ -7,9 +7,9 @@ import multiprocessing
 
 from built_server import URL, browser, call, new_account, refusal, signed_in_to_new_server, timed
 
-BLOCKS, REPORTS = 500, 50_000
+BLOCKS, REPORTS, CHANGES = 500, 50_000, 20
 CUP = "\N{CUP WITH STRAW}"  # No character takes more bytes.
-NOTE = CUP * 300
+NOTE, LABEL = CUP * 300, CUP * 80
 
 
 def volunteer(name):
@@ -35,17 +35,43 @@ def fill_with_reports():
     assert len(refusals) == 8 and all("50,000 reports" in it for it in refusals), refusals[:9]
 
 
+def record_change(block_id, n):
+    details = dict(label=LABEL, date=f"{2001 + n}-01-01")
+    return refusal("street_changes/add", id=place, block_id=block_id, details=details)
+
+
+def fill_with_street_changes():
+    # Two arrive at once for each block's last place.
+    wanted = [(it["id"], n) for it in call("blocks/list", id=place) for n in range(CHANGES + 1)]
+    with multiprocessing.get_context("fork").Pool(8) as pool:
+        refusals = [it for it in pool.starmap(record_change, wanted, chunksize=1) if it]
+    assert len(refusals) == BLOCKS and all("20 street changes" in it for it in refusals), refusals[:9]
+
+
+def spreadsheet(name):
+    with browser.open(f"{URL}/downloads/{place}/{name}.csv", timeout=30) as sheet:
+        yield from csv.reader(io.TextIOWrapper(sheet, "utf-8-sig"))
+
+
+def check_street_changes():
+    last_page = timed("change_log/page", id=place, number=100, size=100)
+    assert (last_page["total"], len(last_page["rows"])) == (BLOCKS * CHANGES, 100)
+    results = [row[10] for row in spreadsheet("street-changes") if row[3] == LABEL]
+    assert len(results) == BLOCKS * CHANGES
+    assert results.count("Not enough cleanings") == (BLOCKS - 1) * CHANGES
+
+
 def check_screens():
-    assert len(timed("litter/overview", id=place)["blocks"]) == BLOCKS
-    assert len(timed("litter/record", id=place, block_id=block)["stretches"]) == 8_999
+    overview = timed("litter/overview", id=place)
+    assert [len(it["reading"]["changes"]) for it in overview["blocks"]] == [CHANGES] * BLOCKS
+    record = timed("litter/record", id=place, block_id=block)
+    assert (len(record["stretches"]), len(record["changes"])) == (8_999, CHANGES)
     assert timed("crew/list", id=place)["total"]["pickups"] == REPORTS
     for block_id in [None, block]:
         for query in [{}, {"sort": "block"}, {"sort": "author"}, {"sort": "pieces"}, {"search": NOTE}]:
             assert timed("report_log/page", id=place, block_id=block_id, query=query)["total"] == REPORTS
 
-    with browser.open(f"{URL}/downloads/{place}/reports.csv", timeout=30) as sheet:
-        rows = csv.reader(io.TextIOWrapper(sheet, "utf-8-sig"))
-        assert sum(row[5] == NOTE for row in rows) == REPORTS
+    assert sum(row[5] == NOTE for row in spreadsheet("reports")) == REPORTS
 
 
 def check_limit():
@@ -64,6 +90,7 @@ def check_clearing_out():
     for person in call("crew/list", id=place)["people"]:
         timed("reports/delete_all_by", id=place, person_id=person["id"], shown_count=person["tally"]["pickups"])
     assert call("crew/list", id=place)["total"]["pickups"] == 0
+    assert call("change_log/page", id=place, number=1, size=25)["total"] == BLOCKS * CHANGES
 
 
 with signed_in_to_new_server():
@@ -73,6 +100,8 @@ with signed_in_to_new_server():
     block = call("blocks/list", id=place)[0]["id"]
     crew = [volunteer(name) for name in ["Ann", "Bo", "Cy"]]
     fill_with_reports()
+    fill_with_street_changes()
     check_screens()
+    check_street_changes()
     check_limit()
     check_clearing_out()
