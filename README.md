@@ -2,6 +2,8 @@
 
 A web app for neighborhood cleanup crews. A leader lists the blocks and shares an invitation link, and volunteers report what they pick up. The app works out how fast each block gets dirty again, draws its sawtooth chart, and estimates what's lying there today. So a block that's littered fast stands apart from one that has only been neglected.
 
+The leader can also record a street change, such as a new bin. The app compares the block's rate just before and just after it, and the crew can download those results for the city. A block's rate is then that of its latest period with at least 14 days between full cleanings.
+
     stet run --watch    # serves it at http://127.0.0.1:8081, and needs Node 22.15 or later
     stet test           # runs the tests, and with --scripts also tries the built server
     stet prove          # proves the claims
@@ -15,6 +17,7 @@ It needs no settings. Create an account with the code that the server prints in 
 | Neighborhoods that one account leads, whether started or handed to it | 10 |
 | Reports in a neighborhood | 50,000 |
 | Blocks in a neighborhood, counting retired ones | 500 |
+| Street changes on a block | 20 |
 
 A request that would pass a limit saves nothing, and deleting makes room. Data that's already over one still opens and is kept, though the spreadsheet of a neighborhood that's far over can be too large to download. To clear out junk, a leader can delete all of one person's reports from the Crew screen, even after that person has gone.
 
@@ -34,19 +37,29 @@ For every change that the server can save (src/state.stet):
 - A new report is in the name of the crew member who made it, keeps that author, and names whoever saved it last.
 - No report is saved with a date after the neighborhood's today, and none is added or moved to a retired block.
 - A report's block is in its own neighborhood, and isn't deleted while it has reports.
-- No account or neighborhood is taken past a limit. An account's reports and neighborhoods are counted by two indexes, and that those file each row under its author or leader is only tested.
+- Only the leader adds, corrects or deletes a street change. None is given a date after the neighborhood's today, or added to a retired block.
+- A street change is on a block of its neighborhood, and goes when that block does.
+- No account, neighborhood or block is taken past a limit. An account's reports and neighborhoods are counted by two indexes, and that those file each row under its author or leader is only tested.
 
 For any request about a report or the crew (src/reports.stet, src/crew.stet):
 - A valid report, correction or deletion from someone who may make it is accepted, unless it's a new report that would pass a limit or is an unconfirmed repeat. It's saved as it was sent, and no other report changes.
 - A new report needs confirming just when a saved one has the same block, date and pieces, and those aren't zero. That the page asks first, and whom it names, is only tested.
-- Only the leader deletes all of a person's reports at once. They all go if the count that was sent is right, and otherwise none do, and the reply has the right count. No report of another author or another neighborhood changes. That the page sends the count that it showed is only tested.
+- Only the leader deletes all of a person's reports at once. They all go if the count that was sent is right, and otherwise none do, and the reply has the right count. No report of another author or another neighborhood changes, and no street change. That the page sends the count that it showed is only tested.
 - The current link always lets someone join, and the leader can always replace it or remove a volunteer.
 - A volunteer can always leave. Leaving or being removed changes no report, and nobody else's place in a crew.
 - The lead can be handed to someone else just when they're in the crew, their account isn't disabled, and they lead fewer than 10 neighborhoods.
 
-For the figures that the server sends, whatever reports are saved (src/litter.stet, share/):
-- Anyone in the crew gets them. The overview has each block once, and a block's figures come from all of its saved reports and no others.
-- There's a rate just when the block has been fully cleaned on two different days. It counts exactly the pieces collected after the day of the first full cleaning, through the day of the last, including partial pickups.
+For any request about a street change (src/street_changes.stet):
+- A new one is accepted just when it's from the leader, for an active block that has fewer than 20, on a day that has come and has no other.
+- The leader's correction to such a day, or deletion, is accepted if their screen was up to date, even on a retired block.
+- It's saved as it was sent. No report changes, and no other street change.
+
+For the figures that the server sends, whatever reports and street changes are saved (src/litter.stet, share/):
+- Anyone in the crew gets them. The overview has each block once, and a block's figures come from all of its saved reports and street changes, and no others.
+- There's a rate just when the block has been fully cleaned on two different days, so street changes never take it away.
+- It's the rate of the latest period that covers at least 14 days. If there's none, or the block has no street change, it runs from the first full cleaning to the last. Either way it counts exactly the pieces collected after its first day, through its last, including partial pickups.
+- Every stretch counts whole in exactly one period, or in none if a street change falls inside it. Each street change comes with the periods just before and just after it.
+- A block is marked as still measuring just when it has a rate and a street change, and its last period covers fewer than 14 days.
 - The stretches run from each full cleaning through the next, with none skipped, and each counts exactly its own pieces.
 - The estimate is what counting day by day gives, to the nearest piece: each day since the last full cleaning adds the rate, and each partial pickup takes what it found, down to zero. Pickups never raise it, or lower it by more than they collected.
 - An estimate is marked as a floor just when some day after the last full cleaning, through today, had a partial pickup and ended with an estimate of 0. So an unmarked 0 means that nothing was picked up on any of those days.
@@ -56,35 +69,38 @@ For the figures that the server sends, whatever reports are saved (src/litter.st
 For what the page works out from those. These proofs stop at the values, before anything is drawn:
 - Unless a report is ahead of today, the line drops by exactly each day's haul, at every tooth whose height is known but the first. If there's an estimate, the line ends there. Its solid and dashed parts together are all of it.
 - A block "Litters fast" just when it gets at least a piece a day and one and a half times the median, with no rounding. So one is never called fast while a dirtier one isn't.
+- A street change's result is the first in NOTES.md that fits, and its percentage is the exact one with halves rounded up. "Down" always means a lower rate, by no more than 100%, and "Up" a higher one. The spreadsheet uses the same function.
 - A block is "Long neglected" just when its last full cleaning was 60 days ago or more.
 
 For what's private (src/privacy.stet, src/crew.stet):
-- Someone outside a crew, even an admin, gets one fixed refusal from each query about its neighborhood, and it isn't in their own list. That covers the queries in `privacy.Question`, so add any new one there. It doesn't cover mutations, the spreadsheet or timing.
+- Someone outside a crew, even an admin, gets one fixed refusal from each query about its neighborhood, and it isn't in their own list. That covers the queries in `privacy.Question`, so add any new one there. It doesn't cover mutations, the spreadsheets or timing.
 - An outsider who sends a report gets that same refusal, so it doesn't say whether the haul has been reported (src/reports.stet).
 - Opening a wrong or old link gets one fixed refusal.
 - The crew's list only has its invitation code filled in for the leader.
 
 ## What the compiler checks
-- Reports and invitations are private rows, which only the rules, the reports' indexes and src/access.stet can open.
+- Reports, street changes and invitations are private rows, which only the rules, the reports' indexes and src/access.stet can open.
 - Only src/state.stet can name the indexes of authors, dates and pieces. Its two searches need the Reader that the check on the crew gives, and are proved to find nothing in another neighborhood. Its count of an account's reports only answers for the caller.
-- The store can't hide everything. Any of the server's code can still list the ids of a neighborhood's or a block's reports, and test an exact guess at a whole row.
+- The store can't hide everything. Any of the server's code can still list the ids of a neighborhood's or a block's reports, tell which blocks have ever had a street change, and test an exact guess at a whole row.
 
 ## What's checked at run time
 - A new link differs from the one that it replaces. That it can't be guessed, and isn't an even older one, is left to the store's ids.
 - Only staff set someone else's name.
 - No two blocks in a neighborhood have the same name.
-- The limits on names, notes, searches, pieces and dates, as each request is read.
+- Whatever saves a block's street changes keeps them in order, with no two on one day.
+- The limits on names, labels, notes, searches, pieces and dates, as each request is read.
 
 ## What's only tested
-- All that the page shows: dividing pieces by days, the totals, the wording of a floor, the order of the blocks, and scaling and drawing the charts. So is that the line never falls between pickups, and that a small chart's line comes in from its left edge.
-- The list of reports, the crew's totals, the list of those who have gone, and the spreadsheet.
-- That the leader's changes to blocks and settings are accepted and saved, as are starting and deleting a neighborhood. So is that someone's own list has all of their neighborhoods.
-- That no mutation or download tells an outsider, an admin or a removed volunteer what was reported, and that no other reply gives a volunteer the link.
-- Screens that are out of date, two people saving at once, a removal that races with a rejoining, lost replies, a restart, and a neighborhood at its limits, with the longest notes and names.
+- All that the page shows: dividing pieces by days, the totals, the wording of a floor or a result, which cleanings a block that's still measuring needs, the order of the blocks, and scaling, drawing and marking the charts. So is that the line never falls between pickups, and that a small chart's line comes in from its left edge.
+- The list of reports, the crew's totals, the list of those who have gone, and both spreadsheets.
+- That the list of street changes has each one once, in order, beside its own block.
+- That the leader's changes to blocks and settings are accepted and saved, including deleting a block that has street changes, as are starting and deleting a neighborhood. So is that someone's own list has all of their neighborhoods.
+- That no other mutation or download tells an outsider, an admin or a removed volunteer what was reported or what has changed on a street, and that no other reply gives a volunteer the link.
+- Screens that are out of date, two people saving at once, a removal that races with a rejoining, lost replies, a restart, and a neighborhood at its limits, with the longest notes, labels and names.
 - That a very long text in a request about a neighborhood, or 9,000 days of pickups on one block, doesn't keep the server busy.
 
 ## Where things are
-- share/ has the sums, as pure functions: rates, estimates, the sawtooth, and how blocks compare.
+- share/ has the sums, as pure functions: rates, periods, estimates, the sawtooth, and how blocks compare.
 - src/ is the server. Start at state.stet, which has the saved data and its rules, and access.stet, which says who may see and do what. The .tests files open the page as several people.
 - share/proofs/ and src/proofs/ have the lemmas. Each claim is on its function, and the terms that it uses are at the foot of a file.
 - site/ is the page, which starts in site/src/app.stet.
