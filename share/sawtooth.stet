@@ -32,6 +32,7 @@ pub fn teeth(history: History, pace: Pace?) -> List<Tooth> {
 
   var found = List<Tooth>(), cleaned_on: DayNumber? = none, collected = 0
   for at, haul in history.days {
+    // Each tooth's height is settled as it's added.
     invariant every tooth in found { has_right_height(history.days, pace, tooth) }
     invariant match cleaned_on {
       some(start) => rates.is_cleaned_on(history.days, start)
@@ -63,6 +64,10 @@ pub fn teeth(history: History, pace: Pace?) -> List<Tooth> {
       prove if stretch_from.get(start) is some(stretch) { haul.day < stretch.to }
       prove if stretch_from.get(start) is some(stretch) {
         left is some(n) and is_left_within(history.days, stretch, haul.day, n)
+      } by {
+        if stretch_from.get(start) is some(stretch) {
+          left_within_is_right(history.days, stretch, haul.day, collected)
+        }
       }
 
       prove has_right_height(history.days, pace, Tooth { haul, left })

@@ -29,8 +29,5 @@ pub proof fn zero_has_run_out(hauls: [Haul], pace: Pace, day: Int) {
     has_run_out(hauls, pace, day)
   }
 
-  if day > pace.since {
-    zero_has_run_out(hauls, pace, day - 1)
-    rates.collected_splits(hauls, pace.since, day - 1, day)
-  }
+  if day > pace.since { zero_has_run_out(hauls, pace, day - 1) }
 }

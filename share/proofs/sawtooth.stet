@@ -12,12 +12,12 @@ pub proof fn same_chart(hauls: [Haul], others: [Haul], pace: Pace?, drawn: [Toot
   claim are_right(others, pace, drawn)
   claim every day: DayNumber { is_shown(others, drawn, day) == is_shown(hauls, drawn, day) }
 
-  prove every tooth in drawn { has_right_height(others, pace, tooth) } by {
-    same_height(hauls, others, pace, tooth)
-  }
+  prove every tooth in drawn { has_right_height(others, pace, tooth) }
 }
 
-proof fn same_height(hauls: [Haul], others: [Haul], pace: Pace?, tooth: Tooth) {
-  require rates.agree(hauls, others) and has_right_height(hauls, pace, tooth)
-  claim has_right_height(others, pace, tooth)
+proof fn left_within_is_right(hauls: [Haul], stretch: Stretch, day: DayNumber, collected: Int) {
+  require stretch.from < day < stretch.to and collected == rates.collected(hauls, stretch.from, day)
+  claim if left_within(stretch, day, collected) returns left {
+    is_left_within(hauls, stretch, day, left)
+  }
 }
