@@ -16,6 +16,10 @@ URL = os.environ["URL"].rstrip("/")
 EMAIL, PASSWORD = "lea@example.com", "a-long-test-password"
 SERVER_LOG = tempfile.NamedTemporaryFile("a")
 
+# These scripts fill every core while play.sh runs beside them. If they starve its Chromium, that's
+# still writing to its profile when the folder is removed, and play.sh fails with ENOTEMPTY.
+os.nice(19)
+
 
 def new_browser():
     return urllib.request.build_opener(
