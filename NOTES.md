@@ -1,7 +1,10 @@
 # Notes
 
 ## Open questions
-None.
+- Should a merge be an exception to any older rule? Its ticket says that everything moves, and names none of them, so for now they all stand. The merge is refused, and says what to do first, if it would:
+  - give the kept block more than 20 street changes, or two on one day, even with the same label;
+  - move a report or a street change to a retired block;
+  - move a report or a street change that a new time zone has left ahead of today.
 
 ## Rules that always hold
 Who may see and do what:
@@ -29,6 +32,10 @@ Street changes:
 - A retired block takes no new ones. Its own can be corrected and deleted.
 - They don't stop a block from being deleted, and go with it. Deleting reports deletes none of them.
 - They never alter a report or take away a block's rate.
+
+Merging blocks:
+- Only the leader merges blocks, and only two different ones in their own neighborhood.
+- A merge happens whole or not at all. It loses no report or street change, and leaves the totals on the Crew screen and every other block's records as they were.
 
 Limits:
 - No request takes an account past 20,000 saved reports over all neighborhoods, or past leading 10 neighborhoods, even when two arrive at once.
@@ -73,9 +80,13 @@ Figures:
 - Reports count toward their author's limit even in a neighborhood that they've left.
 - On the Crew screen, the leader can delete all of anyone's reports in that neighborhood, even their own. Whoever has left or been removed is listed there for the leader while they still have reports.
 - That confirmation gives the name and the count. If the count has changed since it was shown, nothing is deleted, and the leader is asked again.
-- A street change has a label of 1 to 80 characters, not blank, and a date in 2000 or later. It can't be moved to another block.
+- A street change has a label of 1 to 80 characters, not blank, and a date in 2000 or later. Only a merge moves it to another block.
 - One that a move of time zone leaves ahead of today still counts, and is marked at today on the charts. As with a report, a correction has to give a day that has come.
 - A block that has a rate and a street change says "Still measuring" while its last period isn't measured, even if it's retired. Its screen says which full cleanings are needed.
 - A street change compares the periods just before and just after it. Its result is the first that fits: "Not enough cleanings" if either isn't measured, "Up from 0" if only the earlier rate is zero, "About the same" if both are zero or the percentage rounds to 0, and otherwise "Down 80%" or "Up 25%".
 - That percentage is of the earlier rate, from the exact rates. Its size is rounded to a whole number, halves up, so a fall of 99.5% reads "Down 100%".
 - The list of street changes is newest first, then by block name, and marks retired blocks. Anyone in the crew can download it as a spreadsheet, in which a period that isn't measured has its pieces and days, and a blank rate.
+- A merge moves all of a block's reports and street changes to the kept block, and deletes the first, which may be retired. That frees its name and its place. The kept block keeps its own name and note, and its figures are as if everything had been recorded there.
+- A moved report changes only its block, and counts as corrected by the leader. Nobody is asked about a repeated haul. A moved street change keeps its label and date.
+- A merge's confirmation names both blocks, counts what will move, and says that it can't be undone. Whatever arrives while it's open moves too. If either block is edited, retired, brought back or deleted meanwhile, the merge is refused.
+- A merge that would be refused anyway says why before it asks for confirmation.
