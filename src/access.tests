@@ -9,6 +9,7 @@ import ./blocks { Elmwood, elmwood }
 import ./crew { code_of, id_in_crew, volunteer }
 import ./litter
 import ./main { play }
+import ./merging
 import ./neighborhoods { Settings }
 import ./people { invited }
 import ./report_log
@@ -240,6 +241,10 @@ fn set_up_neighborhood(leader: TestClient, name: Str) -> (Text, TestClient) {
   closed = copy leader.send(Server.blocks.list(id))[1]
   _ = leader.send(Server.street_changes.add(id, closed.id, bin(5)))
   leader.send(Server.blocks.delete(id, Seen.of(closed)))
+
+  leader.send(Server.blocks.add(id, "{name} St"))
+  [kept, double] = leader.send(Server.blocks.list(id)) else panic("there are two blocks")
+  leader.send(Server.merging.merge(id, Seen.of(double), Seen.of(kept)))
   (id, helper)
 }
 

@@ -8,6 +8,7 @@ import ./blocks
 import ./change_log
 import ./crew
 import ./litter
+import ./merging
 import ./neighborhoods
 import ./people
 import ./report_log
@@ -31,6 +32,7 @@ pub fn add(edit router: backend.Router) {
   change_log.add_routes(edit router)
   crew.add_routes(edit router)
   litter.add_routes(edit router)
+  merging.add_routes(edit router)
   neighborhoods.add_routes(edit router)
   people.add_routes(edit router)
   report_log.add_routes(edit router)

@@ -136,7 +136,7 @@ fn check_day(leader: Member, others: [StreetChange], date: PickupDate, now: Mome
   }
 }
 
-fn with_change(others: StreetChanges, change_id: Str, details: ChangeDetails) -> StreetChanges {
+pub fn with_change(others: StreetChanges, change_id: Str, details: ChangeDetails) -> StreetChanges {
   proved require every it in others { it.date.day_number() != details.date.day_number() }
   claim has_one_more(others, change_id, details, result)
 
