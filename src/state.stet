@@ -148,6 +148,9 @@ pub const store_options: saved_state.Options = saved_state.Options {
     // the rest, so say that in your README.
     top_role: Role.admin.rank(),
   },
+  // A merge rewrites up to 50,000 reports in one change, which with the longest notes is over the
+  // default of 64 MiB.
+  max_change_bytes: 128 << 20,
 }
 
 pub State is saved_state.Stored {

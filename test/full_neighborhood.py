@@ -8,6 +8,7 @@ import multiprocessing
 from built_server import URL, browser, call, new_account, refusal, signed_in_to_new_server, timed
 
 BLOCKS, REPORTS, CHANGES = 500, 50_000, 20
+DOUBLED = 20_000  # of the reports are made under the block's other name
 CUP = "\N{CUP WITH STRAW}"  # No character takes more bytes.
 NOTE, LABEL = CUP * 300, CUP * 80
 
@@ -19,9 +20,9 @@ def volunteer(name):
 
 
 def pickup(n):
-    """One block gets all of the reports, which is the most that its own screen can have to read."""
+    """One block ends up with all of the reports, which is the most that its screen can have to read."""
     date = datetime.date(2000, 1, 1) + datetime.timedelta(n % 9_000)
-    return dict(block_id=block, date=str(date), pieces=n + 1, outcome="full", note=NOTE)
+    return dict(block_id=double if n < DOUBLED else block, date=str(date), pieces=n + 1, outcome="full", note=NOTE)
 
 
 def report(n):
@@ -33,6 +34,21 @@ def fill_with_reports():
     with multiprocessing.get_context("fork").Pool(8) as pool:
         refusals = [it for it in pool.map(report, range(REPORTS + 8), chunksize=1) if it]
     assert len(refusals) == 8 and all("50,000 reports" in it for it in refusals), refusals[:9]
+
+
+def merge(double_id, kept_id):
+    listed = {it["id"]: it for it in call("blocks/list", id=place)}
+    crew_before = call("crew/list", id=place)
+    timed("merging/merge", id=place, double=listed[double_id], kept=listed[kept_id])
+    assert call("crew/list", id=place) == crew_before
+    assert call("report_log/page", id=place, block_id=kept_id, query={})["total"] == REPORTS
+
+
+def check_merge_makes_room():
+    assert call("report_log/page", id=place, block_id=double, query={})["total"] == DOUBLED
+    merge(double, block)
+    call("blocks/add", id=place, names="1".rjust(80, CUP))
+    assert "500 blocks" in refusal("blocks/add", id=place, names="One too many")
 
 
 def record_change(block_id, n):
@@ -86,6 +102,20 @@ def check_limit():
     assert "50,000 reports" in refusal("reports/add", by=newcomer, id=place, pickup=pickup(60_002))
 
 
+def check_largest_merge():
+    """It moves every report, and as many street changes as a block can have."""
+    kept = call("blocks/list", id=place)[-1]["id"]
+    for it in call("litter/record", id=place, block_id=kept)["changes"]:
+        call("street_changes/delete", id=place, block_id=kept, change_id=it["id"], seen=it["details"])
+    merge(block, kept)
+    assert len(call("litter/record", id=place, block_id=kept)["changes"]) == CHANGES
+
+    # This fills the neighborhood again.
+    call("blocks/add", id=place, names="0".rjust(80, CUP))
+    added = call("blocks/list", id=place)[-1]["id"]
+    assert not any(record_change(added, n) for n in range(CHANGES))
+
+
 def check_clearing_out():
     for person in call("crew/list", id=place)["people"]:
         timed("reports/delete_all_by", id=place, person_id=person["id"], shown_count=person["tally"]["pickups"])
@@ -97,11 +127,13 @@ with signed_in_to_new_server():
     place = call("neighborhoods/start", settings={"name": "Downtown", "zone": "UTC"})
     for first in range(0, BLOCKS, 100):
         call("blocks/add", id=place, names="\n".join(str(first + n).rjust(80, CUP) for n in range(100)))
-    block = call("blocks/list", id=place)[0]["id"]
+    block, double = (it["id"] for it in call("blocks/list", id=place)[:2])
     crew = [volunteer(name) for name in ["Ann", "Bo", "Cy"]]
     fill_with_reports()
+    check_merge_makes_room()
     fill_with_street_changes()
     check_screens()
     check_street_changes()
     check_limit()
+    check_largest_merge()
     check_clearing_out()
