@@ -26,6 +26,7 @@
 .brand span { overflow: hidden; text-overflow: ellipsis; white-space: nowrap }
 .narrow form { max-width: none }
 .form-dialog { width: 30rem }
+.form-dialog [role=option] { white-space: normal }
 
 .sign-in { width: 100%; max-width: 24rem; margin-inline: auto }
 .sign-in button { width: 100% }

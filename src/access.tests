@@ -244,6 +244,7 @@ fn set_up_neighborhood(leader: TestClient, name: Str) -> (Text, TestClient) {
 
   leader.send(Server.blocks.add(id, "{name} St"))
   [kept, double] = leader.send(Server.blocks.list(id)) else panic("there are two blocks")
+  _ = leader.send(Server.merging.preview(id, double.id, kept.id))
   leader.send(Server.merging.merge(id, Seen.of(double), Seen.of(kept)))
   (id, helper)
 }

@@ -1,13 +1,35 @@
 // Merging a block that was listed twice into the one that's kept. In each export, `id` is the
 // neighborhood's.
 import calls { Seen }
-import server/backend { Tx, User }
+import server/backend { Now, Tx, User }
 import server/private_rows { Private }
 import ./access { Member }
 import ./blocks { ListedBlock }
 import ./limits { street_changes_per_block }
 import ./state { Report, State, StreetChange, StreetChanges }
 import ./street_changes { ChangeDetails }
+
+// What the leader is asked to confirm.
+pub data Preview { double: ListedBlock, kept: ListedBlock, reports: Int, street_changes: Int }
+
+// This refuses whatever `merge` would, so that nobody confirms one in vain.
+export query preview(
+  user: User,
+  db: State,
+  now: Now,
+  id: Text,
+  double_id: Text,
+  kept_id: Text,
+) -> Preview {
+  leader = access.leader(db, user, id)
+  check_can_merge(db, leader, double_id, kept_id, now)
+  Preview {
+    double: ListedBlock(double_id, access.block(db, leader, double_id)),
+    kept: ListedBlock(kept_id, access.block(db, leader, kept_id)),
+    reports: db.reports.count_by(it => it.block, (id, double_id)),
+    street_changes: access.street_changes(db, leader, double_id).size,
+  }
+}
 
 // Moves whatever `double` has by now to `kept`, and deletes it.
 export mutation merge(

@@ -53,7 +53,7 @@ fn noted(leader: TestClient, id: Str, block_id: Str, note: state.Note) -> Listed
   listed(leader, id, block_id)
 }
 
-fn Doubled.retired(self, block: ListedBlock) -> ListedBlock {
+pub fn Doubled.retired(self, block: ListedBlock) -> ListedBlock {
   @lea.send(Server.blocks.set_retired(@id, block.id, true))
   listed(@lea, @id, block.id)
 }
@@ -188,6 +188,7 @@ test "only the current leader merges" {
       (anonymous(), 401),
     ] {
       expect person.post_call(merging).status() == status
+      expect person.post_call(Server.merging.preview(id, street.id, st.id)).status() == status
     }
 
     bo.send(Server.crew.hand_over(id, id_in_crew(lea, id)))

@@ -7,6 +7,7 @@ import ./blocks
 import ./change_log
 import ./crew
 import ./litter
+import ./merging
 import ./neighborhoods
 import ./report_log
 import ./reports
@@ -24,6 +25,7 @@ pub type Question =
   | log(block_id: Text?, query: Query)
   | report(report_id: Text)
   | changes(number: Int, size: Int)
+  | merge_preview(double_id: Text, kept_id: Text)
 
 fn ask(user: User, db: State, now: Now, id: Text, question: Question) {
   match question {
@@ -36,6 +38,7 @@ fn ask(user: User, db: State, now: Now, id: Text, question: Question) {
     :log(block_id, query) => _ = report_log.page(user, db, id, block_id, query)
     :report(report_id) => _ = reports.current(user, db, id, report_id)
     :changes(number, size) => _ = change_log.page(user, db, id, number, size)
+    :merge_preview(double_id, kept_id) => _ = merging.preview(user, db, now, id, double_id, kept_id)
   }
 }
 

@@ -36,17 +36,17 @@ def fill_with_reports():
     assert len(refusals) == 8 and all("50,000 reports" in it for it in refusals), refusals[:9]
 
 
-def merge(double_id, kept_id):
+def merge(double_id, kept_id, moving):
     listed = {it["id"]: it for it in call("blocks/list", id=place)}
     crew_before = call("crew/list", id=place)
+    assert timed("merging/preview", id=place, double_id=double_id, kept_id=kept_id)["reports"] == moving
     timed("merging/merge", id=place, double=listed[double_id], kept=listed[kept_id])
     assert call("crew/list", id=place) == crew_before
     assert call("report_log/page", id=place, block_id=kept_id, query={})["total"] == REPORTS
 
 
 def check_merge_makes_room():
-    assert call("report_log/page", id=place, block_id=double, query={})["total"] == DOUBLED
-    merge(double, block)
+    merge(double, block, DOUBLED)
     call("blocks/add", id=place, names="1".rjust(80, CUP))
     assert "500 blocks" in refusal("blocks/add", id=place, names="One too many")
 
@@ -107,7 +107,7 @@ def check_largest_merge():
     kept = call("blocks/list", id=place)[-1]["id"]
     for it in call("litter/record", id=place, block_id=kept)["changes"]:
         call("street_changes/delete", id=place, block_id=kept, change_id=it["id"], seen=it["details"])
-    merge(block, kept)
+    merge(block, kept, REPORTS)
     assert len(call("litter/record", id=place, block_id=kept)["changes"]) == CHANGES
 
     # This fills the neighborhood again.

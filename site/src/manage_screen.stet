@@ -7,12 +7,14 @@ import widgets/menus
 import ../../src/blocks { ListedBlock }
 import ../../src/neighborhoods
 import ./block_forms { AddBlocksForm, BlockEditor }
+import ./merge_form { MergeForm }
 import ./neighborhood_forms { SettingsForm }
 import ./neighborhood_layout { NeighborhoodLayout }
 
 view ManageScreen(id: Text) at "/n/{id}/manage" in NeighborhoodLayout {
   live place = await Server.neighborhoods.one(id)
   live listed = await Server.blocks.list(id)
+  var merging: ListedBlock? = none
 
   <main class="flow narrow">
     if @place.is_leader {
@@ -22,7 +24,9 @@ view ManageScreen(id: Text) at "/n/{id}/manage" in NeighborhoodLayout {
       </hgroup>
       <AddBlocksForm id={id}/>
       <ul class="list">
-        for block in @listed { <BlockRow id={id} block={block}/> }
+        for block in @listed {
+          <BlockRow id={id} block={block} on.merge={@merging = block}/>
+        }
       </ul>
       <section>
         <h2>"Settings"</h2>
@@ -39,9 +43,15 @@ view ManageScreen(id: Text) at "/n/{id}/manage" in NeighborhoodLayout {
       <h1>"Only {@place.leader}, the leader, can manage this neighborhood."</h1>
     }
   </main>
+
+  // The form stays open even if its block or the lead has gone, so that it can say why it's
+  // refused.
+  if @merging is some(double) {
+    <MergeForm id={id} double={double} listed={@listed} on.close={@merging = none}/>
+  }
 }
 
-view BlockRow(id: Text, block: ListedBlock) {
+view BlockRow(id: Text, block: ListedBlock, on.merge) {
   live name = block.details.name
   live decision = calls.deciding_on(block)
   var is_editing = false
@@ -60,6 +70,7 @@ view BlockRow(id: Text, block: ListedBlock) {
       >
         if block.is_retired { "Bring back" } else { "Retire" }
       </menus.MenuItem>
+      <menus.MenuItem on.click={on.merge()}>"Merge into…"</menus.MenuItem>
       <menus.MenuItem
         on.click={
           if await dialog.confirm(
