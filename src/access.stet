@@ -132,6 +132,9 @@ pub fn reports(db: State, caller: Member) -> Map<Text, ReportSummary> {
 
 pub fn reports_for(db: State, caller: Member, block_id: Str) -> Map<Text, ReportSummary> {
   claim are_reports_for(db, caller.neighborhood_id, block_id, result)
+  claim every ids, _ in db.reports.rows_with(it => it.block, (caller.neighborhood_id, block_id)) {
+    ids.0 == caller.neighborhood_id and result.has(ids.1)
+  }
 
   id = caller.neighborhood_id
   keys = db.reports.all_with_key(it => it.block, (id, block_id)).keys()
