@@ -41,6 +41,8 @@ def valid_calls():
     new_bin = dict(label="New bin", date="2020-01-01")
     change = call("street_changes/add", id=place, block_id=block, details=new_bin)
     code = call("crew/list", id=place)["invitation_code"]
+    call("blocks/add", id=place, names="Elm St\nElm Street")
+    kept, double = call("blocks/list", id=place)[1:]
     return {
         "neighborhoods/start": dict(settings=settings),
         "neighborhoods/update": dict(id=place, change=dict(was=settings, now=settings)),
@@ -48,6 +50,7 @@ def valid_calls():
         "crew/join": dict(id=place, code=code),
         "blocks/add": dict(id=place, names="Ash St"),
         "blocks/update": dict(id=place, block_id=block, change=dict(was=details, now=details)),
+        "merging/merge": dict(id=place, double=double, kept=kept),
         "reports/add": dict(id=place, pickup=pickup, may_repeat=True),
         "reports/update": dict(id=place, report_id=report, change=dict(was=pickup, now=pickup)),
         "street_changes/add": dict(id=place, block_id=block, details=dict(new_bin, date="2020-01-02")),
