@@ -30,7 +30,7 @@ Street changes:
 - A block has at most 20, and one a day, even when two arrive at once.
 - Nobody adds or corrects one to a day that hasn't come yet in the neighborhood.
 - A retired block takes no new ones. Its own can be corrected and deleted.
-- They don't stop a block from being deleted, and go with it. Deleting reports deletes none of them.
+- They don't stop a block from being deleted, and go with it unless it's merged. Deleting reports deletes none of them.
 - They never alter a report or take away a block's rate.
 
 Merging blocks:

@@ -4,6 +4,8 @@ A web app for neighborhood cleanup crews. A leader lists the blocks and shares a
 
 The leader can also record a street change, such as a new bin. The app compares the block's rate just before and just after it, and the crew can download those results for the city. A block's rate is then that of its latest period with at least 14 days between full cleanings.
 
+If a block was listed twice, the leader can merge one into the other from the Manage screen. All of its reports and street changes move in one step.
+
     stet run --watch    # serves it at http://127.0.0.1:8081, and needs Node 22.15 or later
     stet test           # runs the tests, and with --scripts also tries the built server
     stet prove          # proves the claims
@@ -20,6 +22,8 @@ It needs no settings. Create an account with the code that the server prints in 
 | Street changes on a block | 20 |
 
 A request that would pass a limit saves nothing, and deleting makes room. Data that's already over one still opens and is kept, though the spreadsheet of a neighborhood that's far over can be too large to download. To clear out junk, a leader can delete all of one person's reports from the Crew screen, even after that person has gone.
+
+A merge is saved as one change. The largest, 50,000 reports with the longest notes, holds up other saves for about two seconds and needs about 250 MB more memory.
 
 Anyone can make an account, so someone could use many to get round these. To close sign-up, set `anyone_may_join` to `false` in share/joining.stet, and release again. Existing accounts go on working, and staff invite new people and disable the culprits at /people.
 
@@ -38,7 +42,7 @@ For every change that the server can save (src/state.stet):
 - No report is saved with a date after the neighborhood's today, and none is added or moved to a retired block.
 - A report's block is in its own neighborhood, and isn't deleted while it has reports.
 - Only the leader adds, corrects or deletes a street change. None is given a date after the neighborhood's today, or added to a retired block.
-- A street change is on a block of its neighborhood, and goes when that block does.
+- A street change is on a block of its neighborhood, and none is left on a block that's deleted.
 - No account, neighborhood or block is taken past a limit. An account's reports and neighborhoods are counted by two indexes, and that those file each row under its author or leader is only tested.
 
 For any request about a report or the crew (src/reports.stet, src/crew.stet):
@@ -53,6 +57,14 @@ For any request about a street change (src/street_changes.stet):
 - A new one is accepted just when it's from the leader, for an active block that has fewer than 20, on a day that has come and has no other.
 - The leader's correction to such a day, or deletion, is accepted if their screen was up to date, even on a retired block.
 - It's saved as it was sent. No report changes, and no other street change.
+
+For any request to merge two blocks (src/merging.stet):
+- It's accepted just when it's from the leader, for two different blocks of that neighborhood that are as the leader saw them, and what would move fits. That means no more than 20 street changes between the two, no two on one day, nothing for a day that hasn't come, and nothing to a retired block.
+- The confirmation is only offered for blocks that could be merged at that moment. Its names and counts are only tested.
+- A refused merge changes nothing.
+- Every report of the first block gets the kept block, and the leader as whoever saved it last. Nothing else about it changes, and no other report does. So no report comes or goes, and each keeps its author and pieces.
+- The kept block ends up with just the street changes that the two had. Those of other blocks stay as they were.
+- The first block is deleted, and no other block or anyone's place in a crew changes.
 
 For the figures that the server sends, whatever reports and street changes are saved (src/litter.stet, share/):
 - Anyone in the crew gets them. The overview has each block once, and a block's figures come from all of its saved reports and street changes, and no others.
@@ -96,7 +108,8 @@ For what's private (src/privacy.stet, src/crew.stet):
 - That the list of street changes has each one once, in order, beside its own block.
 - That the leader's changes to blocks and settings are accepted and saved, including deleting a block that has street changes, as are starting and deleting a neighborhood. So is that someone's own list has all of their neighborhoods.
 - That no other mutation or download tells an outsider, an admin or a removed volunteer what was reported or what has changed on a street, and that no other reply gives a volunteer the link.
-- Screens that are out of date, two people saving at once, a removal that races with a rejoining, lost replies, a restart, and a neighborhood at its limits, with the longest notes, labels and names.
+- That a merged block reads as one that had everything from the start, that the other's name is free again, that each refusal gives the right reason, and that the largest merge fits the server's limits on memory and time.
+- Screens that are out of date, two people saving at once, a removal that races with a rejoining, a merge that races with a report or another merge, lost replies, a restart, and a neighborhood at its limits, with the longest notes, labels and names.
 - That a very long text in a request about a neighborhood, or 9,000 days of pickups on one block, doesn't keep the server busy.
 
 ## Where things are
@@ -108,7 +121,7 @@ For what's private (src/privacy.stet, src/crew.stet):
 The page uses Stet's look, data tables, dialogs, menus, toasts, tooltips, combobox and icons. Stet has no chart, so that's drawn here. These parts were left:
 - Tabs, since each section has its own address, and the other switches only reorder or rescale one view.
 - Zoomable, since it would enlarge a chart's labels too. A chart has a choice of periods instead.
-- The combobox for choosing a block, since a phone's own picker needs no typing out on the street.
+- The combobox for choosing a report's block, since a phone's own picker needs no typing out on the street.
 
 Accounts are apart from neighborhoods. Anyone can create one, with a code that's mailed to them. At /people, staff can invite and disable accounts, and admins give those roles and can demote or disable each other. Neither role gives access to a neighborhood.
 

@@ -230,7 +230,8 @@ spec fn are_reports_moved(
   }
 }
 
-// The kept block has just the street changes that the two had. No third block's change.
+// The kept block has just the street changes that the two had. Those of other blocks stay as they
+// were.
 spec fn are_changes_moved(before: State, after: State, id: Text, from: Text, into: Text) -> Bool {
   (moving, staying) = (saved_changes(before, id, from), saved_changes(before, id, into))
   all = saved_changes(after, id, into)
