@@ -30,12 +30,17 @@ Anyone can make an account, so someone could use many to get round these. To clo
 A report has no time of day, so a block's reports for one day count as one pickup. A partial pickup on the day of a full cleaning belongs to the stretch that ends that day, even if it came afterward. On the day of the first full cleaning, it's in no rate.
 
 ## What's proved
-The proofs take the store's word for how it keeps rows, and say nothing of a call that panics. They also trust sign-in to say who is calling, and `Neighborhood.date_at` to say what day it is. Both of those are only tested.
+A *stretch* runs from one full cleaning of a block through the next. A block's street changes cut its history into *periods*, and a period is *measured* once its stretches cover 14 days.
+
+These gaps apply to all of the rules below:
+- The proofs trust Stet's store to keep what's saved, sign-in to say who is calling, and `Neighborhood.date_at` to say what day it is. The last two are only tested.
+- "Accepted" means that the app's rules allow a request. It can still fail if the server is too busy, runs out of room or hits an internal error (a panic).
+- The proofs are about what the server receives, saves and sends, and a few of the page's sums. That the page sends what a person chose, and shows the right words, badges and charts, is only tested.
 
 For every change that the server can save (src/state.stet):
 - Someone only gets into a crew by starting the neighborhood, or by their own request with its current link.
-- Only the leader changes a neighborhood, its blocks or its invitation, or removes someone else. The leader is always in the crew.
-- Nobody is removed by the leader while the link stays as it was. This rests on a check at run time, listed below.
+- Only the leader changes a neighborhood, its blocks or its link, or removes someone else. The leader is always in the crew.
+- Removing someone replaces the link. That the new one differs is checked on every call.
 - A neighborhood is only deleted while it has no blocks or volunteers, and its crew and link go with it.
 - Only a report's author or the neighborhood's leader changes or deletes it, and only while they're in the crew.
 - A new report is in the name of the crew member who made it, keeps that author, and names whoever saved it last.
@@ -43,52 +48,62 @@ For every change that the server can save (src/state.stet):
 - A report's block is in its own neighborhood, and isn't deleted while it has reports.
 - Only the leader adds, corrects or deletes a street change. None is given a date after the neighborhood's today, or added to a retired block.
 - A street change is on a block of its neighborhood, and none is left on a block that's deleted.
-- No account, neighborhood or block is taken past a limit. An account's reports and neighborhoods are counted by two indexes, and that those file each row under its author or leader is only tested.
+- No account, neighborhood or block is taken past a limit. Counting an account's reports and neighborhoods is only tested, and so is that the limit on blocks is 500.
 
 For any request about a report or the crew (src/reports.stet, src/crew.stet):
-- A valid report, correction or deletion from someone who may make it is accepted, unless it's a new report that would pass a limit or is an unconfirmed repeat. It's saved as it was sent, and no other report changes.
-- A new report needs confirming just when a saved one has the same block, date and pieces, and those aren't zero. That the page asks first, and whom it names, is only tested.
-- Only the leader deletes all of a person's reports at once. They all go if the count that was sent is right, and otherwise none do, and the reply has the right count. No report of another author or another neighborhood changes, and no street change. That the page sends the count that it showed is only tested.
+- A crew member's valid report for an active block is accepted, unless it would pass a limit or is a repeat that they haven't confirmed.
+- A report is a repeat just when a saved one has the same block, date and pieces, and those aren't zero. Naming who made the other is only tested.
+- A valid correction or deletion by the author or the leader is accepted, if their screen was up to date.
+- A report or correction is saved as it was sent. Adding, correcting or deleting one report changes no other.
+- Only the leader deletes all of a person's reports at once. They all go if the leader confirmed the right number of them. Otherwise none do, and the reply has the right number. No report of another author or another neighborhood changes, and no street change.
 - The current link always lets someone join, and the leader can always replace it or remove a volunteer.
 - A volunteer can always leave. Leaving or being removed changes no report, and nobody else's place in a crew.
 - The lead can be handed to someone else just when they're in the crew, their account isn't disabled, and they lead fewer than 10 neighborhoods.
 
 For any request about a street change (src/street_changes.stet):
-- A new one is accepted just when it's from the leader, for an active block that has fewer than 20, on a day that has come and has no other.
-- The leader's correction to such a day, or deletion, is accepted if their screen was up to date, even on a retired block.
+- A new one is accepted just when it's from the leader, for an active block that has fewer than 20, on a day that has come and has no other on that block.
+- The leader can correct one to such a day, or delete it, if their screen was up to date. That's so even on a retired block.
 - It's saved as it was sent. No report changes, and no other street change.
 
 For any request to merge two blocks (src/merging.stet):
-- It's accepted just when it's from the leader, for two different blocks of that neighborhood that are as the leader saw them, and what would move fits. That means no more than 20 street changes between the two, no two on one day, nothing for a day that hasn't come, and nothing to a retired block.
-- The confirmation is only offered for blocks that could be merged at that moment. Its names and counts are only tested.
+- It's accepted just when all of these hold:
+  - It's from the leader, for two different blocks of that neighborhood.
+  - Both blocks are still as the leader saw them, apart from their reports and street changes.
+  - The two have at most 20 street changes between them, and no two on one day.
+  - Nothing would move to a retired block, and nothing that would move is dated after today.
+- Before the confirmation, the server says correctly whether the two could be merged. The confirmation's names and counts are only tested, and so is that the page then merges those two the right way round.
 - A refused merge changes nothing.
-- Every report of the first block gets the kept block, and the leader as whoever saved it last. Nothing else about it changes, and no other report does. So no report comes or goes, and each keeps its author and pieces.
+- Every report of the first block moves to the kept block, and names the leader as whoever saved it last. Nothing else about it changes. No other report changes, and none is added or lost.
 - The kept block ends up with just the street changes that the two had. Those of other blocks stay as they were.
 - The first block is deleted, and no other block or anyone's place in a crew changes.
 
 For the figures that the server sends, whatever reports and street changes are saved (src/litter.stet, share/):
 - Anyone in the crew gets them. The overview has each block once, and a block's figures come from all of its saved reports and street changes, and no others.
 - There's a rate just when the block has been fully cleaned on two different days, so street changes never take it away.
-- It's the rate of the latest period that covers at least 14 days. If there's none, or the block has no street change, it runs from the first full cleaning to the last. Either way it counts exactly the pieces collected after its first day, through its last, including partial pickups.
+- The rate comes from the latest measured period. If there's none, or the block has no street change, it runs from the first full cleaning to the last. Either way it counts exactly the pieces collected after its first day, through its last, including partial pickups.
+- No stretch is skipped, and each counts exactly its own pieces.
 - Every stretch counts whole in exactly one period, or in none if a street change falls inside it. Each street change comes with the periods just before and just after it.
-- A block is marked as still measuring just when it has a rate and a street change, and its last period covers fewer than 14 days.
-- The stretches run from each full cleaning through the next, with none skipped, and each counts exactly its own pieces.
-- The estimate is what counting day by day gives, to the nearest piece: each day since the last full cleaning adds the rate, and each partial pickup takes what it found, down to zero. Pickups never raise it, or lower it by more than they collected.
-- An estimate is marked as a floor just when some day after the last full cleaning, through today, had a partial pickup and ended with an estimate of 0. So an unmarked 0 means that nothing was picked up on any of those days.
-- The sawtooth has a tooth for each day with a pickup, which in the overview covers the last 150 days. A full cleaning leaves zero. A partial pickup leaves what had fallen at its stretch's rate less what had been picked up, or the estimate if the stretch hasn't ended, and never less than zero.
-- The typical rate is the exact median of the active blocks that have a rate.
+- A block is "Still measuring" just when it has a rate and a street change, and its last period isn't measured.
+- The estimate is what counting day by day gives, to the nearest piece: each day since the last full cleaning adds the rate, and each partial pickup takes what it found, down to zero. So partial pickups since then never raise it, or lower it by more than they collected.
+- An estimate is marked "Likely more" just when some day after the last full cleaning, through today, had a partial pickup and ended with an estimate of 0. So a plain 0 means that nothing was picked up on any of those days. A pickup on the day of the cleaning itself doesn't count here.
+- A block's chart has every day with a pickup, or in the overview those of the last 150 days.
+- On the chart, a full cleaning leaves zero. A partial pickup leaves what had fallen at its stretch's rate, less what had been picked up, and never less than zero. After the last full cleaning, it leaves that day's estimate.
+- The neighborhood's typical rate is the exact median of the active blocks that have a rate.
 
-For what the page works out from those. These proofs stop at the values, before anything is drawn:
-- Unless a report is ahead of today, the line drops by exactly each day's haul, at every tooth whose height is known but the first. If there's an estimate, the line ends there. Its solid and dashed parts together are all of it.
-- A block "Litters fast" just when it gets at least a piece a day and one and a half times the median, with no rounding. So one is never called fast while a dirtier one isn't.
-- A street change's result is the first in NOTES.md that fits, and its percentage is the exact one with halves rounded up. "Down" always means a lower rate, by no more than 100%, and "Up" a higher one. The spreadsheet uses the same function.
-- A block is "Long neglected" just when its last full cleaning was 60 days ago or more.
+For the sums that the page does with those figures (share/, site/src/chart_scale.stet):
+- Unless a report is ahead of today, a chart's line drops by exactly each day's haul. That leaves out the haul that starts the line, and partial pickups that came before the first full cleaning or on a block with no rate.
+- If there's an estimate, the line ends there. Splitting the line into solid and dashed parts loses none of it.
+- An active block "Litters fast" just when it gets at least a piece a day, and at least one and a half times the typical rate, with no rounding. So one is never called fast while a faster one isn't.
+- A street change's result follows the rule in NOTES.md, and its percentage is the exact one with halves rounded up. A fall always means a lower rate, by no more than 100%, and a rise a higher one. Writing that as "Down" or "Up", on the page or in the spreadsheet, is only tested.
+- An active block is "Long neglected" just when its last full cleaning was 60 days ago or more. One that has never been fully cleaned isn't.
 
-For what's private (src/privacy.stet, src/crew.stet):
-- Someone outside a crew, even an admin, gets one fixed refusal from each query about its neighborhood, and it isn't in their own list. That covers the queries in `privacy.Question`, so add any new one there. It doesn't cover mutations, the spreadsheets or timing.
-- An outsider who sends a report gets that same refusal, so it doesn't say whether the haul has been reported (src/reports.stet).
-- Opening a wrong or old link gets one fixed refusal.
-- The crew's list only has its invitation code filled in for the leader.
+For what's private (src/privacy.stet, src/crew.stet, src/reports.stet):
+- Someone outside a crew, even an admin, gets one fixed refusal when they ask for the neighborhood's details, blocks, figures, reports, street changes or crew. It isn't in their own list either.
+- An outsider who sends a report gets that same refusal, so it doesn't say whether the haul has been reported.
+- Opening any link but the current one gets one fixed refusal.
+- The crew's list only includes the invitation link for the leader.
+
+That the spreadsheets and an outsider's other requests give nothing away is only tested. Nothing is proved about how long a reply takes. The first rule covers the queries listed in `privacy.Question`, so add any new one there.
 
 ## What the compiler checks
 - Reports, street changes and invitations are private rows, which only the rules, the reports' indexes and src/access.stet can open.
@@ -98,12 +113,12 @@ For what's private (src/privacy.stet, src/crew.stet):
 ## What's checked at run time
 - A new link differs from the one that it replaces. That it can't be guessed, and isn't an even older one, is left to the store's ids.
 - Only staff set someone else's name.
-- No two blocks in a neighborhood have the same name.
+- No two blocks in a neighborhood have the same name. That misses names that differ only by a Turkish capital I or an invisible mark (REVIEWS.md).
 - Whatever saves a block's street changes keeps them in order, with no two on one day.
 - The limits on names, labels, notes, searches, pieces and dates, as each request is read.
 
 ## What's only tested
-- All that the page shows: dividing pieces by days, the totals, the wording of a floor or a result, which cleanings a block that's still measuring needs, the order of the blocks, and scaling, drawing and marking the charts. So is that the line never falls between pickups, and that a small chart's line comes in from its left edge.
+- All that the page shows: dividing pieces by days, the totals, the wording of an estimate or a result, which cleanings a block that's still measuring needs, the order of the blocks, and scaling, drawing and marking the charts. So is that the line never falls between pickups, and that a small chart's line comes in from its left edge.
 - The list of reports, the crew's totals, the list of those who have gone, and both spreadsheets.
 - That the list of street changes has each one once, in order, beside its own block.
 - That the leader's changes to blocks and settings are accepted and saved, including deleting a block that has street changes, as are starting and deleting a neighborhood. So is that someone's own list has all of their neighborhoods.
