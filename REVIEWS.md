@@ -31,3 +31,33 @@ Each of these follows README.md, NOTES.md or the ticket, but could hurt a user. 
 - The page: a merge while a report, a correction or a deletion was open, going back with a dialog open, a double click, and a changed report sent after a lost reply. Also a phone's width, a German browser, and 500 blocks with 50,000 reports, which opens in under 4 seconds.
 - Input: odd names, numbers, dates and page sizes, every listed time zone, formulas in notes, and downloads by outsiders.
 - Not tried: backing up and restoring, since `stet deploy docker` couldn't run with this copy of the toolchain, and mail through a real relay.
+
+## 2027-01-08, second review, at 1172a0b
+I looked where the review above didn't, and found two more small bugs, both on the page. I found no wrong figure, lost report, panic or leak. The code hasn't changed since that review, so its two bugs stand.
+
+### Bugs, worst first
+1. **After "Count both", the page warns that a saved report may not have been saved.**
+   - Input: Lea has reported 40 pieces on Oak St today. In Chromium, Ann reports 40 for the same block and day, and answers "Is this a separate haul?" with "Count both". The network is fine, and nobody else does anything.
+   - Right: only "Thank you! Your pickup is saved.", as after any other report. NOTES.md says that a repeat is saved once it's confirmed, and it was.
+   - Seen, every time: "This page has changed, and your text may not have been saved. You had typed: “40”". On a phone it hides the "Thank you" and covers the tabs, and it was still there 70 seconds later. It invites Ann to enter the haul again, which counts it twice if she gives the same answer.
+2. **A long neighborhood name pushes the tabs and the report form off a phone's screen.**
+   - Input: name a neighborhood `Prospect Lefferts Gardens Neighborhood Association`, which is 50 of the 80 characters allowed. Open any of its screens on a phone (Chromium's mobile mode, 390 × 800).
+   - Right: the name is shortened or wraps, and the rest fits as it does for `Elmwood`. Volunteers report from the street.
+   - Seen: the page is 516 pixels wide. The tabs (Blocks, Reports, Changes, Crew) are 200 pixels below the screen, and the account menu is off its right edge, until the person pans or zooms out. The report form is cut off through "Pieces collected" and "Save report". `Logan Square Neighborhood Association` is enough to lose the tabs, and also overflows a tablet that's 800 wide.
+   - A block's name does the same to its own screen if it has one long word: `Washington/Jefferson/Madison/Monroe` makes it 453 wide. Unlike the first review's bug, neither needs a note or a link.
+
+### For the owner to decide
+No rule forbids these, but each could hurt a user. I tried them all.
+- **One wrong year wrecks a block's rate, with no question.** A block had four weekly full cleanings of 70 pieces. A fifth, dated 2026-01-08 in place of 2027-01-08, took it from 10 a day to 0.78, and its estimate from 70 to 5. That slip is likely in January. The form could ask about a date that's months old.
+- **A tap just outside the report form throws away what was typed,** with no question or notice, and the form opens blank next time. The report isn't saved, though the form closes just as it does on saving.
+- **Nobody can change a person's name,** not even that person or an admin. A typo stays on every report and in the spreadsheet, and the account made by ADMIN_EMAIL is "Admin" for good.
+- **With sign-up closed as README.md advises, the leader's link is a dead end for a newcomer.** It still says "Sign in or create an account to join it", with no way to create one, and doesn't say whom to ask. I saw that in a scratch build with `anyone_may_join = false`.
+
+### What I tried
+- Accounts: joining from a link, codes for another address or used twice, addresses that are taken or invited, old reset links, staff acting on admins, 1,300 accounts at /people, and requests from another site.
+- Sessions: one that ends with a report half typed, and then the same or another person signs in. Also signing out with two tabs open, and going back.
+- Mail, through a plain relay on this machine that refused, delayed or hung on some addresses among good ones, and was down across a restart. The good ones arrived.
+- Saved data: an upgrade from the first release (8d4710b) with 603 blocks and an old page still open, a second server on the same folder, and a log that was cut short, emptied or had a byte changed. The upgrade kept everything, and the server refused to start in the other cases.
+- Forms: each of a neighborhood's forms with real keys, typing during a slow save, a block retired or a volunteer removed meanwhile, two people correcting one report, midnight, 45 minutes offline, and counts such as `1,200` and `٤٢` in three languages.
+- Screens: searches with quotes and accents, deleting a table's last page, odd addresses, browsers 14 hours ahead of UTC and 11 behind, and widths from 320 to 1,200. With 40 tabs open on 49,000 reports, another neighborhood's saves took 20 ms at most.
+- Not tried: any browser but Chromium, a relay with TLS or a login, and backups. `stet deploy backup` needs a tool that this copy of the toolchain lacks.
