@@ -1,10 +1,7 @@
 # Notes
 
 ## Open questions
-- Should a merge be an exception to any older rule? Its ticket says that everything moves, and names none of them, so for now they all stand. The merge is refused, and says what to do first, if it would:
-  - give the kept block more than 20 street changes, or two on one day, even with the same label;
-  - move a report or a street change to a retired block;
-  - move a report or a street change that a new time zone has left ahead of today.
+None.
 
 ## Rules that always hold
 Who may see and do what:
@@ -36,6 +33,10 @@ Street changes:
 Merging blocks:
 - Only the leader merges blocks, and only two different ones in their own neighborhood.
 - A merge happens whole or not at all. It loses no report or street change, and leaves the totals on the Crew screen and every other block's records as they were.
+- A merge is no exception to any other rule. It's refused, and says what to do first, if it would:
+  - give the kept block more than 20 street changes, or two on one day, even with the same label;
+  - move a report or a street change to a retired block;
+  - move a report or a street change that a new time zone has left ahead of today.
 
 Limits:
 - No request takes an account past 20,000 saved reports over all neighborhoods, or past leading 10 neighborhoods, even when two arrive at once.
