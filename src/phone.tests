@@ -1,6 +1,7 @@
 // Filling in the forms from a phone, in Chromium.
+import test_server { NetworkMode }
 import test_tabs { BrowserTab, css }
-import server/scenarios { TestClient, wait }
+import server/scenarios { TestClient, becomes_true, wait }
 import ./account { joined }
 import ./crew { volunteer }
 import ./main { play }
@@ -85,5 +86,89 @@ test "after Go back, another count is saved with no question and no warning" {
     tab.type("Pieces collected", "30")
     tab.click("Save report")
     expect notices(tab, ann) == [thanks] and rate_shown(tab) == "7"
+  })
+}
+
+// What may come between a first press of "Save report" and the one that saves it.
+type Detour = goes_back | escapes_question | mistypes_count | picks_tomorrow | cancels_and_reopens
+type Detours = List<Detour> where it.size <= 3
+
+fn take_detour(tab: BrowserTab, detour: Detour) {
+  match detour {
+    :goes_back => for step in ["Save report", "Go back"] { tab.click(step) }
+    :escapes_question => {
+      tab.click("Save report")
+      tab.press("escape")
+    }
+    :mistypes_count => refused_with(tab, "Pieces collected", "4o")
+    :picks_tomorrow => refused_with(tab, "Day", "2027-03-02")
+    :cancels_and_reopens => {
+      for step in ["Save report", "Go back", "Cancel"] { tab.click(step) }
+      enter_report(tab, "40")
+    }
+  }
+}
+
+fn refused_with(tab: BrowserTab, field: Str, slip: Str) {
+  meant = tab.value(field)
+  tab.type(field, slip)
+  tab.click(css("form .primary"))
+  tab.type(field, meant)
+}
+
+table Connection | mode: NetworkMode {
+  good           | :ok
+  lost_request   | :lost_request(1)
+  lost_reply     | :lost_reply(1)
+  slow           | :late_reply(10s)
+  repeating      | :repeat(5s)
+}
+
+type Afterward = stays | reloads | leaves_and_returns
+
+test "however a report came to be saved, the page never says that it may not be" (
+  detours: Detours,
+  is_repeat: Bool,
+  connection: Connection,
+  afterward: Afterward,
+) {
+  play(() => {
+    Street { id, ann, .. } = cleaned_today()
+    tab = ann.open_tab("/n/{id}")
+    tab.resize(390, 800)
+    enter_report(tab, "40", "Cups")
+    for detour in detours { take_detour(tab, detour) }
+    if is_repeat { tab.click("Save report") } else { tab.type("Pieces collected", "30") }
+    tab.set_network(connection.mode)
+    tab.click(if is_repeat { "Count both" } else { "Save report" })
+    expect becomes_true(30s, () => tab.has_text(css("body"), "Your pickup is saved."))
+    expect notices(tab, ann) == [thanks]
+
+    match afterward {
+      :stays => {}
+      :reloads => tab.reload()
+      :leaves_and_returns => {
+        tab.click("Crew")
+        tab.back()
+      }
+    }
+
+    wait(1m)
+    expect notices(tab, ann).is_empty() and rate_shown(tab) == if is_repeat { "8" } else { "7" }
+  })
+}
+
+test "nor does it once a correction has been saved" {
+  play(() => {
+    Street { id, oak, lea, .. } = cleaned_today()
+    tab = lea.open_tab("/n/{id}/blocks/{oak}")
+    tab.resize(390, 800)
+    for step in ["Options for 40 pieces from Oak St", "Correct"] { tab.click(step) }
+    tab.type("Pieces collected", "30")
+    refused_with(tab, "Day", "2027-03-02")
+    tab.set_network(each(Connection.all).mode)
+    tab.click("Save changes")
+    wait(30s)
+    expect notices(tab, lea).is_empty() and rate_shown(tab) == "3"
   })
 }
