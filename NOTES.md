@@ -20,6 +20,7 @@ Reports:
 - Only the leader deletes all of a person's reports at once, and that changes no report of another author or another neighborhood.
 - Nobody reports in someone else's name, and a correction never changes the author.
 - Nobody reports a pickup for a day that hasn't come yet in the neighborhood.
+- Once the server has said that a report is saved, the page never says that it may not be.
 - Every report is for a block of its own neighborhood, so a block that has reports is never deleted.
 - A neighborhood always has one leader, who is in its crew. The lead is never handed to a disabled account.
 

@@ -31,15 +31,19 @@ view NewReport(id: Text, listed: List<ListedBlock>, block_id: Text, today: Date,
     editing.enter(edit new.date, "{today}")
   })
 
+  // What the server has said of a saved report that's just like this one.
+  var repeated: Text? = none
+
   <FormDialog title="Your pickup" on.close={on.close()}>
     <form
       edits={edit @draft}
       key={block_id}
       on.submit={
+        @repeated = none
         _ = await Server.reports.add(id, form) catch refusal {
           if refusal.code != repeats.refusal_code { fail refusal }
-          if not await confirm_repeat(refusal.message) { return }
-          await Server.reports.add(id, form, may_repeat: true)
+          @repeated = refusal.message
+          return
         }
         toasts.show("Thank you! Your pickup is saved.", kind: :success)
         on.close()
@@ -47,17 +51,23 @@ view NewReport(id: Text, listed: List<ListedBlock>, block_id: Text, today: Date,
     >
       <PickupFields pickup={edit @draft} choices={listed.filter(block => not block.is_retired)}/>
       <FormButtons submit="Save report" on.cancel={on.close()}/>
+      if @repeated is some(told) { <RepeatQuestion told={told} on.close={@repeated = none}/> }
     </form>
   </FormDialog>
 }
 
-fn confirm_repeat(told: Text) -> Bool {
-  await dialog.confirm(
-    "Is this a separate haul?",
-    detail: "{told} If it's the same litter, saving it again would count it twice.",
-    accept: "Count both",
-    decline: "Go back",
-  )
+// "Count both" sends the form around it again. That has to be a press of its own, and not an answer
+// to `dialog.confirm`: once a press has had a call refused, the page warns that the text may be
+// unsaved, even if a later call saves it.
+view RepeatQuestion(told: Str, on.close) {
+  <dialog.AlertDialog aria-label="Is this a separate haul?" on.close={on.close()}>
+    <h2>"Is this a separate haul?"</h2>
+    <p>"{told} If it's the same litter, saving it again would count it twice."</p>
+    <footer>
+      <button type="button" autofocus on.click={on.close()}>"Go back"</button>
+      <button class="primary" name="may_repeat" value="true">"Count both"</button>
+    </footer>
+  </dialog.AlertDialog>
 }
 
 pub view ReportEditor(id: Text, listed: List<ListedBlock>, entry: Entry, on.close) {
