@@ -172,3 +172,27 @@ test "nor does it once a correction has been saved" {
     expect notices(tab, lea).is_empty() and rate_shown(tab) == "3"
   })
 }
+
+// ## A tap outside a form
+
+fn tap_outside(tab: BrowserTab) {
+  tab.finger_down(css("dialog"), -8.0, -8.0)
+  tab.finger_up()
+}
+
+test "a tap outside the report form leaves it as it was, to be saved or canceled" {
+  play(() => {
+    Street { id, oak, ann, .. } = street()
+    tab = phone(ann, "/n/{id}")
+    enter_report(tab, "55", "Cups")
+    tap_outside(tab)
+    expect tab.count(css("dialog")) == 1 and rate_shown(tab) == "–"
+    expect ["Which block?", "Day", "Pieces collected", "Note (optional)"].map(it => tab.value(it))
+      == [oak, "2027-03-01", "55", "Cups"]
+    expect tab.is_checked("Yes, fully clean")
+
+    (ending, rate) = each(("Save report", "5.5"), ("Cancel", "–"), ("escape", "–"))
+    if ending == "escape" { tab.press(ending) } else { tab.click(ending) }
+    expect tab.count(css("dialog")) == 0 and rate_shown(tab) == rate
+  })
+}
