@@ -6,7 +6,7 @@ import ./account { joined }
 import ./crew { volunteer }
 import ./main { play }
 import ./neighborhoods { start_elmwood }
-import ./street_changes { haul, new_block }
+import ./street_changes { bin, haul, new_block }
 import ./reports
 
 with scenarios, test_tabs
@@ -180,6 +180,12 @@ fn tap_outside(tab: BrowserTab) {
   tab.finger_up()
 }
 
+fn click_outside(tab: BrowserTab) {
+  tab.point_at(css("dialog"), -8.0, -8.0)
+  tab.pointer_down()
+  tab.pointer_up()
+}
+
 test "a tap outside the report form leaves it as it was, to be saved or canceled" {
   play(() => {
     Street { id, oak, ann, .. } = street()
@@ -194,5 +200,76 @@ test "a tap outside the report form leaves it as it was, to be saved or canceled
     (ending, rate) = each(("Save report", "5.5"), ("Cancel", "–"), ("escape", "–"))
     if ending == "escape" { tab.press(ending) } else { tab.click(ending) }
     expect tab.count(css("dialog")) == 0 and rate_shown(tab) == rate
+  })
+}
+
+// Every form that opens over a screen.
+pub type Form =
+  | new_report
+  | correct_report
+  | edit_block
+  | merge_blocks
+  | new_change
+  | correct_change
+  | start_neighborhood
+
+// Opens a form for the leader. The block has to be the first, and have a report and a street
+// change.
+pub fn open_form(tab: BrowserTab, id: Str, block_id: Str, form: Form) {
+  (block, manage) = ("/n/{id}/blocks/{block_id}", "/n/{id}/manage")
+  first_block = css("li:first-child > .ghost")
+  (address, steps): (Text, List<Text>) = match form {
+    :new_report => (block, ["Report a pickup"])
+    :correct_report => (block, [css(".reports tr:first-child .ghost"), "Correct"])
+    :edit_block => (manage, [first_block, "Edit"])
+    :merge_blocks => (manage, [first_block, "Merge into…"])
+    :new_change => (block, ["Add a street change"])
+    :correct_change => (block, [css(".changes tr:first-child .ghost"), "Correct"])
+    :start_neighborhood => ("/", ["Start a neighborhood"])
+  }
+
+  tab.visit(address)
+  for step in steps { tab.click(step) }
+}
+
+table text_field(form: Form) -> Str {
+  :new_report or :correct_report => "Note (optional)"
+  :edit_block                    => "Block name"
+  :merge_blocks                  => "Block to keep"
+  :new_change or :correct_change => "What changed?"
+  :start_neighborhood            => "Neighborhood name"
+}
+
+test "a tap or a click outside any form changes nothing, and Cancel or Escape closes it" {
+  play(() => {
+    Street { id, oak, lea, .. } = street()
+    _ = new_block(lea, id, "Ash St")
+    _ = lea.send(Server.street_changes.add(id, oak, bin(1)))
+    (tab, form) = (phone(lea, "/"), each(Form.all))
+    for is_touch in [true, false] {
+      open_form(tab, id, oak, form)
+      tab.type(text_field(form), "Ash")
+      if form is :merge_blocks { tab.click(css("[role=option]", text: "Ash St")) }
+      entered = tab.screen()
+      if is_touch { tap_outside(tab) } else { click_outside(tab) }
+      expect tab.screen() == entered and tab.value(text_field(form)).starts_with("Ash")
+
+      if is_touch { tab.click("Cancel") } else { tab.press("escape") }
+      expect tab.count(css("dialog")) == 0
+    }
+  })
+}
+
+test "a tap outside keeps a name that's half typed in a picker, with its list open" {
+  play(() => {
+    Street { id, oak, lea, .. } = street()
+    _ = new_block(lea, id, "Ash St")
+    (form, field) =
+      each((Form.merge_blocks, "Block to keep"), (Form.start_neighborhood, "Time zone"))
+    tab = phone(lea, "/")
+    open_form(tab, id, oak, form)
+    tab.type(field, "As")
+    tap_outside(tab)
+    expect tab.value(field) == "As"
   })
 }
