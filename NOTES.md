@@ -45,6 +45,9 @@ Limits:
 - A request that would pass a limit saves nothing, and its refusal says which limit.
 - Correcting and deleting work at a limit, and deleting makes room. Data that's already over a limit still opens, and is kept.
 
+The page:
+- A tap outside a form never discards what was entered. Cancel and Escape close it without saving.
+
 Figures:
 - A rate counts everything collected after one full cleaning through the next, including partial pickups.
 - A block's street changes cut its history into periods. A stretch is before a change if it ends on or before that date, and after it if it starts on or after that date.

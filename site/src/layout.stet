@@ -71,11 +71,12 @@ pub view AccountMenu(name: Str) {
 // the div.
 pub view Field(label: Str, ...input) {<div><label>{label} <input .../></label></div>}
 
+// Escape closes it, and a tap outside does nothing. Its role tells a screen reader that it's no alert.
 pub view FormDialog(title: Str, on.close, children: view()) {
-  <dialog.Dialog class="form-dialog" aria-label={title} on.close={on.close()}>
+  <dialog.AlertDialog role="dialog" class="form-dialog" aria-label={title} on.close={on.close()}>
     <h2>{title}</h2>
     children()
-  </dialog.Dialog>
+  </dialog.AlertDialog>
 }
 
 pub view FormButtons(submit: Str, on.cancel) {
