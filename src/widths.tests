@@ -8,6 +8,7 @@ import ./crew { code_of }
 import ./main { play }
 import ./neighborhoods { Settings }
 import ./people
+import ./phone { Form, open_form }
 import ./reports { Pickup }
 import ./reset
 import ./street_changes { ChangeDetails, ago, haul, new_block }
@@ -142,5 +143,139 @@ test "all of a block's note can be read, and the report form fits over it and sa
       for step in ["Yes, fully clean", "Save report"] { tab.click(step) }
       expect tab.is_visible(css("td", text: "{width}"))
     }
+  })
+}
+
+// ## The longest texts that are allowed
+
+// Each is repeated up to a text's limit: a wide letter with nowhere to break, and words that wrap.
+const fillers: List<Text> = ["W", "Wm "]
+
+fn longest(filler: Str) -> Words {
+  Words {
+    place: filled("P", filler, 80),
+    block: filled("B", filler, 80),
+    retired: filled("R", filler, 80),
+    label: filled("L", filler, 80),
+    note: filled("N", filler, 300),
+    person: filled("A", filler, 100),
+  }
+}
+
+fn filled(initial: Str, filler: Str, length: Int) -> Text {
+  "{initial}{filler.repeat(length)[..length - 2]}x"
+}
+
+test "every screen fits, for the leader and for a volunteer" {
+  play(() => {
+    shown = showing(longest(each(fillers)))
+    expect_screens_to_fit(shown, each(shown.lea, shown.ann))
+  })
+}
+
+test "so do a newcomer's invitation, an account's screens, and a neighborhood with no blocks" {
+  play(() => {
+    words = longest(each(fillers))
+    (Shown { id, lea, ann, .. }, admin) = (showing(words), signed_in("admin"))
+    bare = lea.send(Server.neighborhoods.start(Settings { name: words.place, zone: "UTC" }))
+    ann.send(Server.crew.join(bare, code_of(lea, bare)))
+    for (person, address) in [
+      (admin, "/join/{id}/{code_of(lea, id)}"),
+      (admin, "/people"),
+      (ann, "/account"),
+      (ann, "/n/{bare}"),
+    ] {
+      expect misfits(person.open_tab(address)).is_empty()
+    }
+  })
+}
+
+// What doesn't fit of the dialogs and toasts that are open. A tall one scrolls down to its buttons.
+fn overlay_misfits(tab: BrowserTab) -> List<Text> {
+  var found = List<Text>()
+  for width in widths {
+    tab.resize(width, height)
+    for part in [
+      "dialog",
+      "dialog :is(form, button, input, select)",
+      "[role=listbox]",
+      "[data-kind]",
+    ] {
+      if not tab.is_visible(css(part)) { continue }
+      if tab.bounding_boxes(css(part)).any(box => box.x < 0.0 or box.x + box.width > F64(width)) {
+        found.push("{part} is cut off at {width}")
+      }
+    }
+
+    for whole in ["dialog", "[role=listbox]", "[data-kind]"] {
+      if tab.is_visible(css(whole)) and tab.overflows_horizontally(css(whole)) {
+        found.push("{whole} overflows at {width}")
+      }
+    }
+  }
+
+  tab.resize(320, height)
+  found
+}
+
+test "every form fits" {
+  play(() => {
+    Shown { id, block, lea, .. } = showing(longest(each(fillers)))
+    tab = lea.open_tab("/")
+    for form in Form.all {
+      open_form(tab, id, block, form)
+      expect tab.is_visible(css("dialog")) and overlay_misfits(tab).is_empty()
+      tab.click("Cancel")
+    }
+  })
+}
+
+test "so does every question, refusal and notice that quotes a name" {
+  play(() => {
+    words = longest(each(fillers))
+    Shown { id, block, lea, .. } = showing(words)
+    tab = lea.open_tab("/")
+    for (screen, menu, item) in [
+      ("manage", "li:first-child", "Delete"),
+      ("blocks/{block}", ".reports tr:first-child", "Delete"),
+      ("blocks/{block}", ".changes tr:first-child", "Delete"),
+      ("crew", "li:not(:has(.badge))", "Hand over the lead"),
+      ("crew", "li:not(:has(.badge))", "Remove from the crew"),
+      ("crew", "li:not(:has(.badge))", "Delete all their reports"),
+    ] {
+      tab.visit("/n/{id}/{screen}")
+      for step in [css("{menu} .ghost"), item] { tab.click(step) }
+      expect tab.is_visible(css("dialog")) and overlay_misfits(tab).is_empty()
+      tab.click("Cancel")
+    }
+
+    open_form(tab, id, block, :new_report)
+    tab.type("Day", "{ago(2)}")
+    tab.type("Pieces collected", "10")
+    for step in ["Yes, fully clean", "Save report"] { tab.click(step) }
+    expect tab.is_visible("Count both") and overlay_misfits(tab).is_empty()
+    for step in ["Go back", "Cancel"] { tab.click(step) }
+
+    open_form(tab, id, block, :edit_block)
+    tab.type("Block name", words.retired)
+    tab.click("Save")
+    expect tab.has_text(css("dialog"), "twice") and overlay_misfits(tab).is_empty()
+    tab.click("Cancel")
+
+    tab.type("New blocks, one on each line", words.retired)
+    tab.click("Add blocks")
+    expect tab.has_text(css("main"), "twice") and misfits(tab).is_empty()
+
+    kept = filled("K", "W", 80)
+    _ = new_block(lea, id, kept)
+    open_form(tab, id, block, :merge_blocks)
+    tab.type("Block to keep", "KW")
+    expect tab.is_visible(css("[role=listbox]")) and overlay_misfits(tab).is_empty()
+    for step in [css("[role=option]", text: kept), "Continue", "Merge"] {
+      tab.click(step)
+      expect overlay_misfits(tab).is_empty()
+    }
+
+    expect tab.has_text(css("[data-kind]"), "Merged")
   })
 }
