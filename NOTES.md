@@ -47,6 +47,7 @@ Limits:
 
 The page:
 - A tap outside a form never discards what was entered. Cancel and Escape close it without saving.
+- At any width from 320 pixels up, no allowed name, label or note makes a screen or a form wider than the window, or puts the tabs, the account menu or a form's buttons out of reach.
 
 Figures:
 - A rate counts everything collected after one full cleaning through the next, including partial pickups.
@@ -69,6 +70,7 @@ Figures:
 - A block "litters fast" if its rate is at least one and a half times the median of the neighborhood's active blocks, and at least one piece a day. That goes by the exact rates, and not the rounded ones that are shown.
 - A block is "long neglected" from 60 days after its last full cleaning.
 - The neighborhood's small charts cover 150 days on one scale. A first full cleaning's haul doesn't set that scale, and shows its number if it's off the top.
+- Long names, labels and notes wrap, and all of a block's note is on its screen. The top bar shortens names instead, and under 960 pixels it shows a person's initials without their name.
 - A search of the reports has up to 300 characters.
 - Anyone in the crew can download all of its reports as a spreadsheet.
 - A report has 0 to 100,000 pieces, and a date in 2000 or later. Zero is only for a block that was found clean, and counts as a full cleaning.

@@ -9,7 +9,11 @@
   --street-change: light-dark(#3557c4, #93adff);
 }
 
+/* A name or a note may have no spaces, so any text can break where it would otherwise not fit. */
+body { overflow-wrap: anywhere }
+
 .logo {
+  flex: none;
   width: 1.75rem;
   height: 1.75rem;
   padding: 0.25rem;
@@ -22,8 +26,23 @@
   stroke-linejoin: round;
 }
 
-.shell > header > .brand { margin-inline-start: 0 }
-.brand span { overflow: hidden; text-overflow: ellipsis; white-space: nowrap }
+/* The names in the top bar are shortened, to leave room for the tabs and the account menu. */
+.shell > header > .brand { flex: 0 1 auto; min-width: 0; margin-inline-start: 0 }
+.shell > header > nav { flex-shrink: 0 }
+.brand span, .account-name { overflow: hidden; text-overflow: ellipsis; white-space: nowrap }
+.account-name { max-width: 12rem }
+
+@media (width < 60rem) {
+  .account-name { display: none }
+}
+
+.segmented { flex-wrap: wrap; max-width: 100% }
+
+@media (width < 22.5rem) {
+  .shell > header { column-gap: 0.5rem }
+  .segmented button { padding-inline: 0.4rem }
+}
+
 .narrow form { max-width: none }
 .form-dialog { width: 30rem }
 .form-dialog [role=option] { white-space: normal }

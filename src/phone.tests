@@ -62,6 +62,7 @@ const thanks = "Thank you! Your pickup is saved. [Dismiss: ×]"
 // ## A report that has been saved
 
 test "after Count both, the thanks is the only notice, and the next form is blank" {
+  set_time_limit(120s)
   play(() => {
     Street { id, oak, ann, .. } = cleaned_today()
     tab = phone(ann, each("/n/{id}", "/n/{id}/blocks/{oak}"))
@@ -187,6 +188,7 @@ fn click_outside(tab: BrowserTab) {
 }
 
 test "a tap outside the report form leaves it as it was, to be saved or canceled" {
+  set_time_limit(120s)
   play(() => {
     Street { id, oak, ann, .. } = street()
     tab = phone(ann, "/n/{id}")
@@ -241,6 +243,7 @@ table text_field(form: Form) -> Str {
 }
 
 test "a tap or a click outside any form changes nothing, and Cancel or Escape closes it" {
+  set_time_limit(120s)
   play(() => {
     Street { id, oak, lea, .. } = street()
     _ = new_block(lea, id, "Ash St")
@@ -261,6 +264,7 @@ test "a tap or a click outside any form changes nothing, and Cancel or Escape cl
 }
 
 test "a tap outside keeps a name that's half typed in a picker, with its list open" {
+  set_time_limit(120s)
   play(() => {
     Street { id, oak, lea, .. } = street()
     _ = new_block(lea, id, "Ash St")

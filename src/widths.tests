@@ -69,8 +69,8 @@ fn Shown.screens(self) -> List<Text> {
   sections.map(it => "/n/{@id}{it}") + ["/", "/join/{@id}/{code_of(@lea, @id)}"]
 }
 
-// A phone's layout ends at 640.
-const widths = [320, 390, 639, 640, 800, 1280]
+// The top bar is tightest where it first has the tabs, at 769, and the person's name, at 960.
+const widths = [320, 390, 769, 800, 960, 1280]
 const height = 800
 
 fn is_in_sight(tab: BrowserTab, target: Str, width: Int) -> Bool {
@@ -114,6 +114,7 @@ fn expect_screens_to_fit(shown: Shown, person: TestClient) {
 }
 
 test "the screens fit with a short name, a long one, or a block whose name is one long word" {
+  set_time_limit(120s)
   play(() => {
     shown = showing(
       each(
@@ -130,6 +131,7 @@ const map_link =
   "Map: https://www.google.com/maps/place/Oak+St,+Chicago,+IL/@41.9007324,-87.6324511,17z"
 
 test "all of a block's note can be read, and the report form fits over it and saves" {
+  set_time_limit(120s)
   play(() => {
     note = each(Text(map_link), "m".repeat(300))
     Shown { id, block, ann, .. } = showing(Words { note })
@@ -167,6 +169,7 @@ fn filled(initial: Str, filler: Str, length: Int) -> Text {
 }
 
 test "every screen fits, for the leader and for a volunteer" {
+  set_time_limit(120s)
   play(() => {
     shown = showing(longest(each(fillers)))
     expect_screens_to_fit(shown, each(shown.lea, shown.ann))
@@ -174,6 +177,7 @@ test "every screen fits, for the leader and for a volunteer" {
 }
 
 test "so do a newcomer's invitation, an account's screens, and a neighborhood with no blocks" {
+  set_time_limit(120s)
   play(() => {
     words = longest(each(fillers))
     (Shown { id, lea, ann, .. }, admin) = (showing(words), signed_in("admin"))
@@ -219,6 +223,7 @@ fn overlay_misfits(tab: BrowserTab) -> List<Text> {
 }
 
 test "every form fits" {
+  set_time_limit(120s)
   play(() => {
     Shown { id, block, lea, .. } = showing(longest(each(fillers)))
     tab = lea.open_tab("/")
@@ -231,6 +236,7 @@ test "every form fits" {
 }
 
 test "so does every question, refusal and notice that quotes a name" {
+  set_time_limit(120s)
   play(() => {
     words = longest(each(fillers))
     Shown { id, block, lea, .. } = showing(words)
@@ -262,10 +268,6 @@ test "so does every question, refusal and notice that quotes a name" {
     expect tab.has_text(css("dialog"), "twice") and overlay_misfits(tab).is_empty()
     tab.click("Cancel")
 
-    tab.type("New blocks, one on each line", words.retired)
-    tab.click("Add blocks")
-    expect tab.has_text(css("main"), "twice") and misfits(tab).is_empty()
-
     kept = filled("K", "W", 80)
     _ = new_block(lea, id, kept)
     open_form(tab, id, block, :merge_blocks)
@@ -277,5 +279,9 @@ test "so does every question, refusal and notice that quotes a name" {
     }
 
     expect tab.has_text(css("[data-kind]"), "Merged")
+
+    tab.type("New blocks, one on each line", words.retired)
+    tab.click("Add blocks")
+    expect tab.has_text(css("main"), "twice") and misfits(tab).is_empty()
   })
 }

@@ -1,3 +1,3 @@
 h2 { margin-inline-end: auto }
-.label { display: inline-block; min-width: 8rem; font-weight: 500; white-space: normal; overflow-wrap: anywhere }
+.label { display: inline-block; min-width: 8rem; font-weight: 500; white-space: normal }
 .period small { display: block }

@@ -11,7 +11,7 @@
 .levels, .plot, .days { position: relative }
 .levels { grid-area: 2 / 1 }
 .plot { grid-area: 2 / 2 }
-.levels span { position: absolute; right: 0.45rem; translate: 0 50% }
+.levels span { position: absolute; right: 0.45rem; translate: 0 50%; white-space: nowrap }
 .days { grid-area: 3 / 2 }
 .days span { position: absolute; top: 0.35rem; translate: -50%; white-space: nowrap }
 .days span:last-child { translate: -85% }
@@ -70,7 +70,6 @@ polyline {
   color: var(--street-change);
   font-weight: 600;
   line-height: 1.25;
-  overflow-wrap: anywhere;
   text-align: left;
 }
 

@@ -57,7 +57,7 @@ pub view AccountMenu(name: Str) {
     <menus.Menu class="ghost" aria-label="Your account menu">
       view label() {
         <Avatar name={name}/>
-        <span class="wide-only">{name}</span>
+        <span class="account-name">{name}</span>
         <Icon name={icons.chevron_down}/>
       }
       <menus.MenuLink href="/">"Your neighborhoods"</menus.MenuLink>
@@ -71,7 +71,7 @@ pub view AccountMenu(name: Str) {
 // the div.
 pub view Field(label: Str, ...input) {<div><label>{label} <input .../></label></div>}
 
-// Escape closes it, and a tap outside does nothing. Its role tells a screen reader that it's no alert.
+// Escape closes it, and a tap outside does nothing. The role says that it's no alert.
 pub view FormDialog(title: Str, on.close, children: view()) {
   <dialog.AlertDialog role="dialog" class="form-dialog" aria-label={title} on.close={on.close()}>
     <h2>{title}</h2>

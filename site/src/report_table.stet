@@ -85,7 +85,7 @@ view Cell(id: Text, entry: Entry, field: Str) {
     "pieces" => "{entry.pickup.pieces.with_commas()}"
     "outcome" if entry.pickup.outcome is :full => <span class="badge success">"Fully clean"</span>
     "outcome" => <span class="badge">"Partial"</span>
-    "author" => <span>
+    "author" => <span class="author">
       {entry.author}
       if entry.corrected_by is some(name) { <small class="muted">" (corrected by {name})"</small> }
     </span>
