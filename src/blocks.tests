@@ -124,3 +124,56 @@ test "renaming a retired block leaves it retired" {
       == ListedBlock { id: market, details: renamed, is_retired: true }
   })
 }
+
+// ## Names that only seem to differ
+
+fn rename(leader: TestClient, id: Str, block: ListedBlock, name: PlaceName) {
+  change = Edit.of(block.details, Details { ..block.details, name })
+  _ = leader.send(Server.blocks.update(id, block.id, change))
+}
+
+fn names_in(person: TestClient, id: Str) -> List<Text> {
+  person.send(Server.blocks.list(id)).map(it => Text(it.details.name))
+}
+
+test "a Turkish I or an invisible mark doesn't make a second block of the same name" {
+  play(() => {
+    Elmwood { id, lea, .. } = elmwood()
+    (first, second): (PlaceName, PlaceName) = each(
+      ("Işık Sokak", "IŞIK SOKAK"),
+      ("İnönü Cd", "inönü cd"),
+      ("Elm St", "Elm St\u{200e}"),
+      ("Maple St", "Ma\u{ad}ple St"),
+      ("Maple St", "Ma\u{feff}ple St"),
+    )
+    expect lea.send(Server.blocks.add(id, "{first}\n{second}")) fails e
+      and e.message.contains("twice")
+
+    lea.send(Server.blocks.add(id, first))
+    expect lea.send(Server.blocks.add(id, second)) fails e and e.message.contains("twice")
+    listed = lea.send(Server.blocks.list(id))
+    expect rename(lea, id, listed[0], second) fails e and e.message.contains("twice")
+    expect names_in(lea, id) == ["Market St", "Mill Lane", first]
+
+    rename(lea, id, listed[2], second)
+    expect names_in(lea, id) == ["Market St", "Mill Lane", second]
+  })
+}
+
+test "an invisible mark alone is a blank name" with test_tabs {
+  play(() => {
+    Elmwood { id, lea, .. } = elmwood()
+    tab = lea.open_tab("/n/{id}/manage")
+    tab.type("New blocks, one on each line", "\u{200e}")
+    tab.click("Add blocks")
+    expect tab.is_visible("Enter from 1 to 200 blocks at a time.")
+    tab.type("New blocks, one on each line", "Peña St\n\u{200e} \u{ad}\nPena St")
+    tab.click("Add blocks")
+
+    for step in ["Options for Market St", "Edit"] { tab.click(step) }
+    tab.type("Block name", "\u{200e}")
+    tab.click("Save")
+    expect tab.is_visible("Enter a name of up to 80 characters.")
+    expect names_in(lea, id) == ["Market St", "Mill Lane", "Peña St", "Pena St"]
+  })
+}
