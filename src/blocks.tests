@@ -1,3 +1,4 @@
+import sim
 import test_tabs { css }
 import server/scenarios { TestClient }
 import ./account { joined }
@@ -175,5 +176,71 @@ test "an invisible mark alone is a blank name" with test_tabs {
     tab.click("Save")
     expect tab.is_visible("Enter a name of up to 80 characters.")
     expect names_in(lea, id) == ["Market St", "Mill Lane", "Peña St", "Pena St"]
+  })
+}
+
+// Each of these can be typed in several ways, and no two of them are the same.
+type Letter = i | i_circumflex | n | n_tilde | n_dot | sharp_s | space | nothing
+
+fn Letter.spellings(self) -> List<Text> {
+  match self {
+    :i => ["i", "I", "ı", "İ", "I\u{307}", "i\u{307}", "I\u{200d}\u{307}"]
+    :i_circumflex => ["î", "Î", "ı\u{302}", "İ\u{302}"]
+    :n => ["n", "N"]
+    :n_tilde => ["ñ", "Ñ", "n\u{303}", "N\u{34f}\u{303}"]
+    :n_dot => ["ṅ", "N\u{307}"]
+    :sharp_s => ["ß", "ẞ", "SS"]
+    :space => [" ", "\t", "\u{a0}", "\u{3000}"]
+    :nothing => ["\u{ad}", "\u{200b}", "\u{200e}", "\u{202e}", "\u{3164}", "\u{feff}", "\u{e0041}"]
+  }
+}
+
+type Letters = List<Letter> where 1 <= it.size <= 6
+
+// What a reader sees, which is "" for a blank name.
+fn as_read(letters: [Letter]) -> Text {
+  letters
+    .filter(it => it is not :nothing)
+    .map(it => if it is :space { " " } else { "({it.name})" })
+    .join("")
+    .words()
+    .list()
+    .join(" ")
+}
+
+// Returns whether it was saved. With no block to rename, it adds one.
+fn try_name(leader: TestClient, id: Str, renamed: Int?, name: Text) -> Bool {
+  listed = leader.send(Server.blocks.list(id))
+  {
+    if renamed is some(at) {
+      rename(leader, id, listed[at], PlaceName.of(name) else return false)
+      return true
+    }
+
+    leader.send(Server.blocks.add(id, BlockNames.of(name) else return false))
+  } catch refusal {
+    expect refusal.kind is :invalid
+    return false
+  }
+
+  leader.send(Server.blocks.list(id)).size > listed.size
+}
+
+test "however it's typed, a name is saved just when it isn't blank and no other block has it" (
+  names: List<Letters>,
+) {
+  play(() => {
+    lea = joined("lea")
+    id = start_elmwood(lea)
+    var seen = List<Text>()
+    for letters in names + names {
+      typed = letters.map(it => sim.one_of(it.spellings())).join("")
+      renamed = if seen.is_empty() or Sim.below(2) == 0 { none } else { some(Sim.below(seen.size)) }
+      name = as_read(letters)
+      is_free = name != "" and (not seen.has(name) or seen.find(name) == renamed)
+      expect try_name(lea, id, renamed, typed) == is_free
+      if not is_free { continue }
+      if renamed is some(at) { seen[at] = name } else { seen.push(name) }
+    }
   })
 }
