@@ -1,7 +1,7 @@
 # Notes
 
 ## Open questions
-None.
+- Should a neighborhood's name, a person's name or a street change's label also count as blank if it has only invisible characters, such as U+200E? The rule was given for blocks, so for now those are still accepted.
 
 ## Rules that always hold
 Who may see and do what:
@@ -23,6 +23,10 @@ Reports:
 - Once the server has said that a report is saved, the page never says that it may not be.
 - Every report is for a block of its own neighborhood, so a block that has reports is never deleted.
 - A neighborhood always has one leader, who is in its crew. The lead is never handed to a disabled account.
+
+Block names:
+- No block is added or renamed to a blank name, or to one that another block in its neighborhood has.
+- Blocks that were already saved with such names are kept with their reports, and can be used, edited, renamed and merged.
 
 Street changes:
 - A block has at most 20, and one a day, even when two arrive at once.
@@ -77,7 +81,8 @@ Figures:
 - A new report with the same block, date and pieces as a saved one, by anyone, full or partial, is only saved once the person confirms it, and then both count. If they back out, the form keeps what they typed. Nobody is asked about zero pieces, on a correction, or about a report that would be refused anyway.
 - That question says who reported the other. If there are several, it names the authors of the latest ten.
 - A report that was last corrected by someone other than its author says by whom.
-- No two blocks in a neighborhood have the same name, whatever the capitals. A block's name is saved with single spaces.
+- Blocks' names are compared without their capitals, extra spaces, or the invisible characters that Unicode calls default ignorable. I, ı, İ and i are one letter, and other accents make a difference. A name is saved with single spaces.
+- A block's name is blank if it has nothing but spaces and those invisible characters. In a list of new blocks, such a line is skipped.
 - A retired block keeps its reports, which can still be corrected. It takes no new ones, and is left out of the neighborhood's figures.
 - Whoever starts a neighborhood leads it, until they hand it to someone in its crew. Anyone with an account can start one.
 - Two people in a crew may have the same name.

@@ -2,6 +2,7 @@
 import calls { Edit, Seen }
 import unicode
 import server/backend { Tx, User }
+import ../share/block_names
 import ./access
 import ./limits { blocks_per_neighborhood }
 import ./state { Block, Note, PlaceName, State }
@@ -11,7 +12,7 @@ pub data ListedBlock { key id: Text, details: Details, is_retired: Bool }
 
 // One name on each line.
 pub type BlockNames = Text
-  where 1 <= it.lines().count(line => not line.is_blank()) <= 200,
+  where 1 <= it.lines().count(line => not block_names.is_blank(line)) <= 200,
     "Enter from 1 to 200 blocks at a time."
 
 pub fn ListedBlock.new(id: Str, block: Block) -> ListedBlock {
@@ -31,11 +32,11 @@ export mutation add(user: User, edit db: State, edit tx: Tx, id: Text, names: Bl
       ids.0 == id or db.blocks.row(ids) == (old db).blocks.row(ids)
     }
 
-    if line.is_blank() { continue }
+    if block_names.is_blank(line) { continue }
     name = PlaceName.of(evenly_spaced(line))
       else fail calls.invalid("Keep each name to 80 characters.", field: "names")
-    if id_named(db, id, name) is not none { fail calls.invalid(taken(name), field: "names") }
     db.blocks.insert((id, tx.new_id()), Block { name })
+    check_name(db, id, name, field: "names")
   }
 
   // A refusal saves none of the list.
@@ -56,12 +57,12 @@ export mutation update(
 ) -> Details {
   saved = access.block(db, access.leader(db, user, id), block_id)
   typed = change.over(ListedBlock(block_id, saved).details)
-  details = Details { ..typed, name: evenly_spaced(typed.name) }
-  if id_named(db, id, details.name) is some(holder) and holder != block_id {
-    fail calls.invalid(taken(details.name), field: "name")
-  }
 
+  // A name that's left alone stands, even if it would be refused today.
+  is_renamed = typed.name != saved.name
+  details = if is_renamed { Details { ..typed, name: evenly_spaced(typed.name) } } else { typed }
   db.blocks.put((id, block_id), Block { ..saved, name: details.name, note: details.note })
+  if is_renamed { check_name(db, id, details.name, field: "name") }
   details
 }
 
@@ -89,15 +90,20 @@ export mutation delete(user: User, edit db: State, id: Text, seen: Seen<ListedBl
 
 // Names that differ only in their spaces look alike on the page, so they're saved alike.
 fn evenly_spaced(name: Str) -> Text {
-  unicode.words(name)
+  unicode
+    .split_where(name, c => c.is_space())
     .map(word => unicode.trim_where(word, c => c is '\u{200b}' | '\u{2060}' | '\u{feff}'))
     .filter(word => not word.is_empty())
     .join(" ")
 }
 
-fn id_named(db: State, id: Str, name: Str) -> Text? {
-  (ids, _) = try db.blocks.find(it => it.name, (id, unicode.name_key(name)))
-  ids.1
-}
+// This is called once the block has been given the name. A refusal takes that back.
+fn check_name(db: State, id: Text, name: Str, field: Str) {
+  if block_names.is_blank(name) {
+    fail calls.invalid("Enter a name of up to 80 characters.", field: field)
+  }
 
-fn taken(name: Str) -> Text { "“{name}” would be in the list twice." }
+  if db.count_named(id, name) > 1 {
+    fail calls.invalid("“{name}” would be in the list twice.", field: field)
+  }
+}

@@ -1,4 +1,5 @@
 import sim
+import tasks
 import test_tabs { css }
 import server/scenarios { TestClient }
 import ./account { joined }
@@ -242,5 +243,20 @@ test "however it's typed, a name is saved just when it isn't blank and no other 
       if not is_free { continue }
       if renamed is some(at) { seen[at] = name } else { seen.push(name) }
     }
+  })
+}
+
+test "if a block is added just as another is renamed to its name, only one is saved" {
+  play(() => {
+    Elmwood { id, lea, market, .. } = elmwood()
+    seen = Details { name: "Market St", note: "" }
+    renaming = Server.blocks.update(id, market, Edit.of(seen, Details { ..seen, name: "IŞIK" }))
+    simulate(only: [], () => {
+      replies = tasks.map_index(2, i => {
+        if i == 0 { lea.post_call(renaming) } else { lea.post_call(Server.blocks.add(id, "Işık")) }
+      })
+
+      expect replies.map(it => it.status()).sorted() == [200, 400]
+    })
   })
 }

@@ -2,12 +2,12 @@
 // synced to a log on disk before the reply is sent.
 import time { Date }
 import tzdata
-import unicode
 import server/backend { User }
 import server/members
 import server/private_rows { Private, Reader }
 import server/saved_state
 import server/store
+import ../share/block_names
 import ./limits
 import ./roles { Role }
 
@@ -49,11 +49,12 @@ pub type Note = Text where it.char_count() <= 300, "Keep the note to 300 charact
 
 pub data Block { name: PlaceName, note: Note = "", is_retired: Bool = false }
 
+// A name isn't a unique key, since an earlier release may have saved one twice.
 pub data BlockIndexes { name: store.Index<(Text, Text)> }
 
 pub BlockIndexes is store.Indexes<(Text, Text), Block> {
   fn add_keys(edit self, ids: (Text, Text), block: Block) {
-    @name.add_unique((ids.0, unicode.name_key(block.name)))
+    @name.add((ids.0, block_names.key(block.name)))
   }
 }
 
@@ -231,6 +232,16 @@ pub State is saved_state.Stored {
       blocks.all_changes(before.blocks, (ids, _, _) => before.is_leader(ids.0, tx.user_id))
     kept_blocks = tx.keeps_rule("only the leader changes the blocks", leader_lists)
     proved require kept_blocks
+
+    // This only looks at a name that's given, so a block keeps whichever it was saved with.
+    names_are_free = blocks.all_changes(before.blocks, (ids, old_row, new_row) => {
+      block = new_row else return true
+      old_row?.name == block.name
+        or (not block_names.is_blank(block.name) and after.count_named(ids.0, block.name) <= 1)
+    })
+
+    kept_names = tx.keeps_rule("no block is given a blank name, or another's", names_are_free)
+    proved require kept_names
 
     by_author_or_leader = reports.all_changes(before.reports, (ids, old_row, _) => {
       if not before.crew.has((ids.0, tx.user_id)) { return false }
@@ -410,6 +421,10 @@ pub fn State.is_leader(self, neighborhood_id: Str, user_id: Str) -> Bool {
 
 pub fn State.can_lead_another(self, user_id: Str) -> Bool {
   @neighborhoods.count_by(it => it.leader, user_id) < limits.neighborhoods_per_leader
+}
+
+pub fn State.count_named(self, neighborhood_id: Text, name: Str) -> Int {
+  @blocks.count_by(it => it.name, (neighborhood_id, block_names.key(name)))
 }
 
 pub fn State.street_changes_on(self, reader: Reader, block_id: Str) -> StreetChanges {

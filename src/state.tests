@@ -160,6 +160,25 @@ test "only the leader changes the blocks" {
     == "only the leader changes the blocks"
 }
 
+fn naming(before: State, block_id: Str, name: PlaceName) -> Text {
+  verdict_on(before, "lea", db => db.blocks.put(("elm", block_id), Block { name, note: "Edited" }))
+}
+
+test "no block is given a blank name, or another's, but it can keep the one that it has" {
+  rule = "no block is given a blank name, or another's"
+  expect naming(elm(), each("oak", "new"), each("OLD ST\u{200e}", "\u{200e}")) == rule
+
+  // Only another neighborhood has an Ash St.
+  expect naming(elm(), "new", "Ash St") == allowed and naming(elm(), "oak", "OAK ST") == allowed
+
+  var before = elm()
+  before.blocks.insert(("elm", "twin"), Block { name: "Oak St\u{200e}" })
+  before.blocks.insert(("elm", "blank"), Block { name: "\u{200e}" })
+  expect naming(before, "twin", "Oak St\u{200e}") == allowed
+  expect naming(before, "blank", "\u{200e}") == allowed
+  expect naming(before, "twin", "OAK ST") == rule
+}
+
 test "only the crew reports, and only the author or the leader changes a report" {
   rule = "only the crew reports, and only the author or the leader changes a report"
   for user_id in ["ann", "lea", "bo", "mal", ""] {
