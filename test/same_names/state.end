@@ -1,0 +1,2 @@
+
+3939292959 8486 11 2 4885
