@@ -7,7 +7,7 @@ The leader can also record a street change, such as a new bin. The app compares 
 If a block was listed twice, the leader can merge one into the other from the Manage screen. All of its reports and street changes move in one step.
 
     stet run --watch    # serves it at http://127.0.0.1:8081, and needs Node 22.15 or later
-    stet test           # runs the tests, and with --scripts also tries the built server
+    stet test           # runs the tests, some in Chromium, and with --scripts tries the built server
     stet prove          # proves the claims
 
 It needs no settings. Create an account with the code that the server prints in place of mailing it, and start a neighborhood. NOTES.md has the rules.
@@ -27,6 +27,8 @@ A merge is saved as one change. The largest, 50,000 reports with the longest not
 
 Anyone can make an account, so someone could use many to get round these. To close sign-up, set `anyone_may_join` to `false` in share/joining.stet, and release again. Existing accounts go on working, and staff invite new people and disable the culprits at /people.
 
+A block can't be given a name that another in its neighborhood has, whatever the capitals, spaces or invisible characters. Look-alike letters from different alphabets aren't caught, so "Oak St" with a Cyrillic О is another name. If an earlier release saved one name twice, both blocks are kept until the leader renames or merges them.
+
 A report has no time of day, so a block's reports for one day count as one pickup. A partial pickup on the day of a full cleaning belongs to the stretch that ends that day, even if it came afterward. On the day of the first full cleaning, it's in no rate.
 
 ## What's proved
@@ -41,6 +43,7 @@ For every change that the server can save (src/state.stet):
 - Someone only gets into a crew by starting the neighborhood, or by their own request with its current link.
 - Only the leader changes a neighborhood, its blocks or its link, or removes someone else. The leader is always in the crew.
 - Removing someone replaces the link. That the new one differs is checked on every call.
+- No block is added or renamed to a blank name, or to one that another block in its neighborhood has. Which names count as blank or as the same is only tested, and so is that a free name is accepted.
 - A neighborhood is only deleted while it has no blocks or volunteers, and its crew and link go with it.
 - Only a report's author or the neighborhood's leader changes or deletes it, and only while they're in the crew.
 - A new report is in the name of the crew member who made it, keeps that author, and names whoever saved it last.
@@ -108,17 +111,20 @@ That the spreadsheets and an outsider's other requests give nothing away is only
 ## What the compiler checks
 - Reports, street changes and invitations are private rows, which only the rules, the reports' indexes and src/access.stet can open.
 - Only src/state.stet can name the indexes of authors, dates and pieces. Its two searches need the Reader that the check on the crew gives, and are proved to find nothing in another neighborhood. Its count of an account's reports only answers for the caller.
+- The page can't use Stet's dialogs that close at a tap outside them (package.stet).
 - The store can't hide everything. Any of the server's code can still list the ids of a neighborhood's or a block's reports, tell which blocks have ever had a street change, and test an exact guess at a whole row.
 
 ## What's checked at run time
 - A new link differs from the one that it replaces. That it can't be guessed, and isn't an even older one, is left to the store's ids.
 - Only staff set someone else's name.
-- No two blocks in a neighborhood have the same name. That misses names that differ only by a Turkish capital I or an invisible mark (REVIEWS.md).
 - Whatever saves a block's street changes keeps them in order, with no two on one day.
 - The limits on names, labels, notes, searches, pieces and dates, as each request is read.
 
 ## What's only tested
 - All that the page shows: dividing pieces by days, the totals, the wording of an estimate or a result, which cleanings a block that's still measuring needs, the order of the blocks, and scaling, drawing and marking the charts. So is that the line never falls between pickups, and that a small chart's line comes in from its left edge.
+- That no warning follows a saved report, and that a tap outside a form keeps what was entered.
+- That the screens, forms and questions fit the window with the longest names, labels and notes. That's tried in Chromium alone, at six widths from 320 to 1,280 pixels.
+- That blocks which an earlier release saved with the same name or a blank one can still be used, renamed and merged.
 - The list of reports, the crew's totals, the list of those who have gone, and both spreadsheets.
 - That the list of street changes has each one once, in order, beside its own block.
 - That the leader's changes to blocks and settings are accepted and saved, including deleting a block that has street changes, as are starting and deleting a neighborhood. So is that someone's own list has all of their neighborhoods.
@@ -128,7 +134,7 @@ That the spreadsheets and an outsider's other requests give nothing away is only
 - That a very long text in a request about a neighborhood, or 9,000 days of pickups on one block, doesn't keep the server busy.
 
 ## Where things are
-- share/ has the sums, as pure functions: rates, periods, estimates, the sawtooth, and how blocks compare.
+- share/ has the sums, as pure functions: rates, periods, estimates, the sawtooth, and how blocks compare. It also says when two blocks' names are the same.
 - src/ is the server. Start at state.stet, which has the saved data and its rules, and access.stet, which says who may see and do what. The .tests files open the page as several people.
 - share/proofs/ and src/proofs/ have the lemmas. Each claim is on its function, and the terms that it uses are at the foot of a file.
 - site/ is the page, which starts in site/src/app.stet.
@@ -136,6 +142,8 @@ That the spreadsheets and an outsider's other requests give nothing away is only
 The page uses Stet's look, data tables, dialogs, menus, toasts, tooltips, combobox and icons. Stet has no chart, so that's drawn here. These parts were left:
 - Tabs, since each section has its own address, and the other switches only reorder or rescale one view.
 - Zoomable, since it would enlarge a chart's labels too. A chart has a choice of periods instead.
+- The plain Dialog, since a tap outside closes it. Forms use AlertDialog.
+- `dialog.confirm` for a repeated haul, since the page would then warn that the saved report may be unsaved.
 - The combobox for choosing a report's block, since a phone's own picker needs no typing out on the street.
 
 Accounts are apart from neighborhoods. Anyone can create one, with a code that's mailed to them. At /people, staff can invite and disable accounts, and admins give those roles and can demote or disable each other. Neither role gives access to a neighborhood.
