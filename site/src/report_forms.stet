@@ -51,7 +51,9 @@ view NewReport(id: Text, listed: List<ListedBlock>, block_id: Text, today: Date,
     >
       <PickupFields pickup={edit @draft} choices={listed.filter(block => not block.is_retired)}/>
       <FormButtons submit="Save report" on.cancel={on.close()}/>
-      if @repeated is some(told) { <RepeatQuestion told={told} on.close={@repeated = none}/> }
+      if @repeated is some(told) {
+        <RepeatQuestion told={told} on.close={@repeated = none}/>
+      }
     </form>
   </FormDialog>
 }
