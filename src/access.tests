@@ -5,16 +5,19 @@ import server/request_search
 import server/scenarios { TestClient, anonymous }
 import server/two_worlds
 import ./account { joined, signed_in }
-import ./blocks { Elmwood, elmwood }
-import ./crew { code_of, id_in_crew, volunteer }
+import ./blocks
+import ./crew
+import ./fixtures {
+  Elmwood, bin, code_of, elmwood, id_in_crew, littered_elmwood, pickup, volunteer,
+}
 import ./litter
 import ./main { play }
 import ./merging
 import ./neighborhoods { Settings }
 import ./people { invited }
 import ./report_log
-import ./reports { pickup }
-import ./street_changes { ChangeDetails, bin }
+import ./reports
+import ./street_changes { ChangeDetails }
 import ./change_log
 
 // This fails if a user can see or change what's another's, or use what's only for staff. It finds
@@ -142,7 +145,7 @@ test "an outsider's report is refused alike whether or not it repeats a saved ha
 // two_worlds can't test this, since it would hand the volunteer the link that the leader sees.
 test "no reply to a volunteer has the current link" with scenarios {
   play(() => {
-    Elmwood { id, lea, ann, market, .. } = litter.littered_elmwood()
+    Elmwood { id, lea, ann, market, .. } = littered_elmwood()
     joined_by = code_of(lea, id)
     _ = lea.send(Server.street_changes.add(id, market, bin(18)))
     lea.send(Server.crew.replace_link(id))

@@ -3,30 +3,10 @@ import tasks
 import test_tabs { css }
 import server/scenarios { TestClient }
 import ./account { joined }
-import ./crew { volunteer }
+import ./fixtures { Elmwood, elmwood, start_elmwood }
 import ./main { play }
-import ./neighborhoods { start_elmwood }
 
 with scenarios
-
-// Lea leads Elmwood, where Ann and Bo volunteer. `market` and `mill` are its blocks' ids.
-pub data Elmwood {
-  id: Text,
-  lea: TestClient,
-  ann: TestClient,
-  bo: TestClient,
-  market: Text,
-  mill: Text,
-}
-
-pub fn elmwood(zone: Str = "UTC") -> Elmwood {
-  lea = joined("lea")
-  id = start_elmwood(lea, zone)
-  (ann, bo) = (volunteer(lea, id, "ann"), volunteer(lea, id, "bo"))
-  lea.send(Server.blocks.add(id, "Market St\nMill Lane"))
-  listed = lea.send(Server.blocks.list(id))
-  Elmwood { id, lea, ann, bo, market: listed[0].id, mill: listed[1].id }
-}
 
 test "the leader lists, edits, retires and deletes blocks" with test_tabs {
   play(() => {

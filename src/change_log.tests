@@ -3,9 +3,10 @@ import test_tabs { css }
 import server/scenarios { TestClient, anonymous, kill, start }
 import ./account { signed_in }
 import ./blocks
-import ./crew { id_in_crew }
+import ./crew
+import ./fixtures { Oak, bin, cleaned_oak, id_in_crew, new_block }
 import ./main { play }
-import ./street_changes { ChangeDetails, Oak, bin, cleaned_oak, new_block }
+import ./street_changes { ChangeDetails }
 
 with scenarios, test_tabs
 

@@ -1,29 +1,13 @@
 import tasks
 import test_tabs { css, open_tab }
-import server/scenarios { TestClient, becomes_true }
+import server/scenarios { becomes_true }
 import ./account { join_by_form, joined, signed_in }
-import ./blocks { Elmwood }
-import ./litter { littered_elmwood }
+import ./fixtures { Elmwood, code_of, id_in_crew, littered_elmwood, start_elmwood, volunteer }
 import ./main { play }
-import ./neighborhoods { start_elmwood }
+import ./neighborhoods
 import ./people
 
 with scenarios
-
-pub fn code_of(leader: TestClient, id: Str) -> Text {
-  leader.send(Server.crew.list(id)).invitation_code else panic("a leader gets the code")
-}
-
-// Makes an account for someone, who then joins by the leader's link.
-pub fn volunteer(leader: TestClient, id: Str, name: Str) -> TestClient {
-  person = joined(name)
-  person.send(Server.crew.join(id, code_of(leader, id)))
-  person
-}
-
-pub fn id_in_crew(person: TestClient, id: Str) -> Text {
-  person.send(Server.crew.list(id)).people.filter(it => it.is_me)[0].id
-}
 
 test "only the current link lets someone in, and only the leader sees it" {
   play(() => {

@@ -3,10 +3,11 @@ import calls { Seen }
 import tasks
 import test_tabs { css }
 import server/scenarios { TestClient }
-import ./blocks { Elmwood, elmwood }
-import ./crew { code_of, id_in_crew }
+import ./blocks
+import ./crew
+import ./fixtures { Elmwood, code_of, elmwood, id_in_crew, start_elmwood }
 import ./main { play }
-import ./neighborhoods { Settings, start_elmwood }
+import ./neighborhoods { Settings }
 import ./litter
 
 // ## Blocks

@@ -1,54 +1,16 @@
 import calls { Edit, Seen }
 import test_tabs { BrowserTab, css }
-import server/scenarios { TestClient, wait }
+import server/scenarios { wait }
 import ./account { joined }
-import ./blocks { Elmwood, elmwood }
-import ./crew { volunteer }
+import ./blocks
+import ./fixtures {
+  Elmwood, OakStreet, elmwood, littered_elmwood, oak_street, pickup, start_elmwood,
+}
 import ./main { play }
-import ./neighborhoods { Settings, start_elmwood }
-import ./reports { pickup }
+import ./neighborhoods { Settings }
+import ./reports
 
 with scenarios
-
-// Today is March 1.
-// - Market St gathered 90 pieces in 10 days and then 150 in 10, which is 12 a day. It was fully
-//   cleaned 8 days ago, and 16 pieces have been picked up since, so 12 × 8 − 16 = 80 are left.
-// - Mill Lane gathered 30 pieces in 20 days, and has been left for 100, so it has 150.
-pub fn littered_elmwood(zone: Str = "UTC") -> Elmwood {
-  place = elmwood(zone)
-  pickups = [
-    pickup(place.market, "2027-02-21", 150),
-    pickup(place.market, "2027-01-30", 25, outcome: :partial),
-    pickup(place.market, "2027-02-01", 700),
-    pickup(place.market, "2027-02-05", 20, outcome: :partial),
-    pickup(place.market, "2027-02-11", 60),
-    pickup(place.market, "2027-02-11", 10, outcome: :partial),
-    pickup(place.market, "2027-02-25", 16, outcome: :partial),
-    pickup(place.mill, "2026-11-01", 400),
-    pickup(place.mill, "2026-11-21", 30),
-  ]
-  for i, made in pickups {
-    author = if i % 2 == 0 { place.ann } else { place.bo }
-    _ = author.send(Server.reports.add(place.id, made))
-  }
-
-  place
-}
-
-pub data OakStreet { id: Text, oak: Text, ann: TestClient, bo: TestClient }
-
-// Oak St is the only block. Ann fully cleaned it 17 days ago, and again 7 days ago, when she found
-// 20 pieces. So its rate is 2 a day, and its estimate is 14.
-pub fn oak_street() -> OakStreet {
-  lea = joined("lea")
-  id = start_elmwood(lea)
-  (ann, bo) = (volunteer(lea, id, "ann"), volunteer(lea, id, "bo"))
-  lea.send(Server.blocks.add(id, "Oak St"))
-  oak = copy lea.send(Server.blocks.list(id))[0].id
-  _ = ann.send(Server.reports.add(id, pickup(oak, "2027-02-12", 100)))
-  _ = ann.send(Server.reports.add(id, pickup(oak, "2027-02-22", 20)))
-  OakStreet { id, oak, ann, bo }
-}
 
 test "the estimates grow by each block's rate as the days pass" {
   play(() => {

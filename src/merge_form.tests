@@ -1,12 +1,13 @@
 // Merging blocks from the Manage screen, and what the page shows afterward.
-import calls { Edit, Seen }
+import calls { Edit }
 import test_tabs { BrowserTab, css, role }
 import server/scenarios { kill, start, wait }
-import ./crew { id_in_crew }
+import ./crew
+import ./fixtures { bin, haul, id_in_crew, new_block }
 import ./main { play }
 import ./merging { Doubled, doubled_oak }
 import ./report_log { column }
-import ./street_changes { ChangeDetails, bin, haul, new_block }
+import ./street_changes { ChangeDetails }
 import ./reports
 import ./blocks
 

@@ -4,13 +4,14 @@ import tasks
 import extra/data_table { Query }
 import server/scenarios { TestClient, anonymous, kill, start, wait }
 import ./account { joined, signed_in }
-import ./crew { id_in_crew, volunteer }
+import ./crew
+import ./fixtures { bin, haul, id_in_crew, new_block, start_elmwood, volunteer }
 import ./litter
 import ./main { play }
-import ./neighborhoods { Settings, start_elmwood }
+import ./neighborhoods { Settings }
 import ./report_log { Entry }
 import ./reports { Pickup }
-import ./street_changes { ago, bin, haul, new_block }
+import ./street_changes
 import ./change_log
 
 with scenarios

@@ -1,14 +1,10 @@
 import test_tabs { css, open_tab }
-import server/scenarios { TestClient }
+import server/scenarios
 import ./account { join_by_form, joined }
 import ./blocks
-import ./crew { volunteer }
+import ./crew
+import ./fixtures { start_elmwood, volunteer }
 import ./main { play }
-
-// Starts the neighborhood Elmwood, and returns its id.
-pub fn start_elmwood(leader: TestClient, zone: Str = "UTC") -> Text {
-  leader.send(Server.neighborhoods.start(Settings { name: "Elmwood", zone }))
-}
 
 test "a visitor is shown how a fast block differs from a neglected one" with scenarios, test_tabs {
   play(() => {

@@ -2,9 +2,10 @@
 import calls { Edit, Seen }
 import test_tabs { BrowserTab, css }
 import server/scenarios
+import ./fixtures { Oak, bin, cleaned_oak, haul, new_block }
 import ./main { play }
 import ./reports
-import ./street_changes { ChangeDetails, Oak, bin, cleaned_oak, haul, new_block }
+import ./street_changes { ChangeDetails }
 import ./blocks
 import ./state
 

@@ -3,10 +3,9 @@ import test_server { NetworkMode }
 import test_tabs { BrowserTab, css }
 import server/scenarios { TestClient, becomes_true, wait }
 import ./account { joined }
-import ./crew { volunteer }
+import ./fixtures { bin, haul, new_block, start_elmwood, volunteer }
 import ./main { play }
-import ./neighborhoods { start_elmwood }
-import ./street_changes { bin, haul, new_block }
+import ./street_changes
 import ./reports
 
 with scenarios, test_tabs

@@ -4,11 +4,10 @@ import tasks
 import test_tabs { BrowserTab, css }
 import server/scenarios { wait }
 import ../share/repeats
-import ./blocks { Elmwood, elmwood }
 import ./crew
-import ./litter { OakStreet, oak_street }
+import ./fixtures { Elmwood, OakStreet, elmwood, oak_street, pickup }
 import ./main { play }
-import ./reports { pickup }
+import ./reports
 
 with scenarios, test_tabs
 

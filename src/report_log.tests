@@ -1,9 +1,10 @@
 import calls { Edit, Seen }
 import test_tabs { BrowserTab, css }
 import server/scenarios { TestClient, kill, start, wait }
-import ./blocks { Elmwood, elmwood }
+import ./blocks
+import ./fixtures { Elmwood, elmwood, pickup }
 import ./main { play }
-import ./reports { pickup }
+import ./reports
 
 with scenarios, test_tabs
 

@@ -1,20 +1,13 @@
 import tasks
 import test_tabs { css }
-import time { Date }
 import server/scenarios { TestClient, anonymous, wait }
 import ./account { signed_in }
-import ./blocks { Elmwood, elmwood }
-import ./crew { id_in_crew }
+import ./blocks
+import ./crew
+import ./fixtures { Elmwood, elmwood, id_in_crew, pickup, start_elmwood }
 import ./main { play }
-import ./neighborhoods { start_elmwood }
 
 with scenarios
-
-// A scene starts on 2027-03-01, just after 09:00 UTC.
-pub fn pickup(block_id: Str, on_date: Str, pieces: Pieces, outcome: Outcome = :full) -> Pickup {
-  date = Date.parse(on_date) else panic("a test's date is valid")
-  Pickup { block_id, date, pieces, outcome, note: "" }
-}
 
 test "only its author or the leader can change a report" {
   play(() => {

@@ -7,11 +7,11 @@ import test_tabs { css }
 import server/scenarios { TestClient, anonymous, checkpoint, kill, start }
 import ./account { mailed_code, signed_in }
 import ./blocks
+import ./fixtures { haul }
 import ./main { play }
 import ./neighborhoods
 import ./reports
 import ./reset
-import ./street_changes { haul }
 
 with scenarios, test_tabs
 

@@ -1,8 +1,8 @@
 import server/scenarios { anonymous }
 import ./account { joined }
-import ./blocks { Elmwood, elmwood }
+import ./fixtures { Elmwood, elmwood, pickup }
 import ./main { play }
-import ./reports { Pickup, pickup }
+import ./reports { Pickup }
 
 test "only the crew can download the reports, and a note can't run as a formula" with scenarios {
   play(() => {

@@ -1,67 +1,16 @@
 import tasks
 import test_tabs { css }
-import time { Date }
-import server/scenarios { TestClient, anonymous, wait }
-import ./account { joined, signed_in }
+import server/scenarios { anonymous, wait }
+import ./account { signed_in }
 import ./blocks
-import ./crew { id_in_crew, volunteer }
+import ./crew
+import ./fixtures { Oak, bin, cleaned_oak, id_in_crew, new_block, volunteer }
 import ./litter
 import ./main { play }
-import ./neighborhoods { Settings, start_elmwood }
-import ./reports { Outcome, Pickup }
+import ./neighborhoods { Settings }
+import ./reports
 
 with scenarios
-
-// A scene starts on 2027-03-01.
-pub fn ago(days: Int) -> PickupDate {
-  Date { year: 2027, month: 3, day: 1 }.plus_days(-days) else panic("a test's date is valid")
-}
-
-pub fn bin(days_ago: Int) -> ChangeDetails {
-  ChangeDetails { label: "New bin", date: ago(days_ago) }
-}
-
-pub fn haul(
-  block_id: Str,
-  days_ago: Int,
-  pieces: state.Pieces,
-  outcome: Outcome = :full,
-) -> Pickup {
-  Pickup { block_id, date: ago(days_ago), pieces, outcome, note: "" }
-}
-
-// Lea leads, and Ann volunteers. `last_report` is the id of Oak St's last cleaning.
-pub data Oak { id: Text, oak: Text, lea: TestClient, ann: TestClient, last_report: Text }
-
-// Lea has fully cleaned Oak St four times. With no street change, its rate is 14 and its estimate
-// is 98.
-pub fn cleaned_oak() -> Oak {
-  lea = joined("lea")
-  id = start_elmwood(lea)
-  oak = new_block(lea, id, "Oak St", [(63, 500), (35, 560), (21, 168)])
-  last_report = lea.send(Server.reports.add(id, haul(oak, 7, 56)))
-  Oak { id, oak, ann: volunteer(lea, id, "ann"), lea, last_report }
-}
-
-// Each full cleaning is how many days ago it was, and its pieces. Returns the block's id.
-pub fn new_block(
-  leader: TestClient,
-  id: Str,
-  name: Str,
-  cleanings: [(Int, state.Pieces)] = [],
-) -> Text {
-  leader.send(Server.blocks.add(id, name))
-  block_id = copy leader.send(Server.blocks.list(id)).filter(it => it.details.name == name)[0].id
-  for (days_ago, pieces) in cleanings {
-    _ = leader.send(Server.reports.add(id, haul(block_id, days_ago, pieces)))
-  }
-
-  block_id
-}
-
-pub fn Oak.add(self, details: ChangeDetails) -> Text {
-  @lea.send(Server.street_changes.add(@id, @oak, details))
-}
 
 fn Oak.saved(self) -> List<ChangeDetails> {
   @ann.send(Server.litter.record(@id, @oak)).changes.map(it => it.details)

@@ -4,14 +4,15 @@ import test_tabs { BrowserTab, css }
 import server/scenarios { TestClient, anonymous, checkpoint }
 import ./account { mailed_code, signed_in }
 import ./blocks { Details }
-import ./crew { code_of }
+import ./crew
+import ./fixtures { ago, code_of, haul, new_block }
 import ./main { play }
 import ./neighborhoods { Settings }
 import ./people
 import ./phone { Form, open_form }
 import ./reports { Pickup }
 import ./reset
-import ./street_changes { ChangeDetails, ago, haul, new_block }
+import ./street_changes { ChangeDetails }
 
 with scenarios, test_tabs
 

@@ -1,0 +1,143 @@
+// What the scenes start from: crews, blocks, reports and street changes, all made by calls to the
+// server. A scene starts on 2027-03-01, just after 09:00 UTC.
+import time { Date }
+import server/scenarios { TestClient }
+import ./account { joined }
+import ./blocks
+import ./crew
+import ./neighborhoods { Settings }
+import ./reports { Outcome, Pickup }
+import ./state { PickupDate, Pieces }
+import ./street_changes { ChangeDetails }
+
+// ## Days, reports and street changes
+
+pub fn ago(days: Int) -> PickupDate {
+  Date { year: 2027, month: 3, day: 1 }.plus_days(-days) else panic("a test's date is valid")
+}
+
+pub fn pickup(block_id: Str, on_date: Str, pieces: Pieces, outcome: Outcome = :full) -> Pickup {
+  date = Date.parse(on_date) else panic("a test's date is valid")
+  Pickup { block_id, date, pieces, outcome, note: "" }
+}
+
+pub fn haul(block_id: Str, days_ago: Int, pieces: Pieces, outcome: Outcome = :full) -> Pickup {
+  Pickup { block_id, date: ago(days_ago), pieces, outcome, note: "" }
+}
+
+pub fn bin(days_ago: Int) -> ChangeDetails {
+  ChangeDetails { label: "New bin", date: ago(days_ago) }
+}
+
+// ## Crews and blocks
+
+// Starts the neighborhood Elmwood, and returns its id.
+pub fn start_elmwood(leader: TestClient, zone: Str = "UTC") -> Text {
+  leader.send(Server.neighborhoods.start(Settings { name: "Elmwood", zone }))
+}
+
+pub fn code_of(leader: TestClient, id: Str) -> Text {
+  leader.send(Server.crew.list(id)).invitation_code else panic("a leader gets the code")
+}
+
+// Makes an account for someone, who then joins by the leader's link.
+pub fn volunteer(leader: TestClient, id: Str, name: Str) -> TestClient {
+  person = joined(name)
+  person.send(Server.crew.join(id, code_of(leader, id)))
+  person
+}
+
+pub fn id_in_crew(person: TestClient, id: Str) -> Text {
+  person.send(Server.crew.list(id)).people.filter(it => it.is_me)[0].id
+}
+
+// Each full cleaning is how many days ago it was, and its pieces. Returns the block's id.
+pub fn new_block(leader: TestClient, id: Str, name: Str, cleanings: [(Int, Pieces)] = []) -> Text {
+  leader.send(Server.blocks.add(id, name))
+  block_id = copy leader.send(Server.blocks.list(id)).filter(it => it.details.name == name)[0].id
+  for (days_ago, pieces) in cleanings {
+    _ = leader.send(Server.reports.add(id, haul(block_id, days_ago, pieces)))
+  }
+
+  block_id
+}
+
+// ## Elmwood with two blocks
+
+// Lea leads Elmwood, where Ann and Bo volunteer. `market` and `mill` are its blocks' ids.
+pub data Elmwood {
+  id: Text,
+  lea: TestClient,
+  ann: TestClient,
+  bo: TestClient,
+  market: Text,
+  mill: Text,
+}
+
+pub fn elmwood(zone: Str = "UTC") -> Elmwood {
+  lea = joined("lea")
+  id = start_elmwood(lea, zone)
+  (ann, bo) = (volunteer(lea, id, "ann"), volunteer(lea, id, "bo"))
+  lea.send(Server.blocks.add(id, "Market St\nMill Lane"))
+  listed = lea.send(Server.blocks.list(id))
+  Elmwood { id, lea, ann, bo, market: listed[0].id, mill: listed[1].id }
+}
+
+// Today is March 1.
+// - Market St gathered 90 pieces in 10 days and then 150 in 10, which is 12 a day. It was fully
+//   cleaned 8 days ago, and 16 pieces have been picked up since, so 12 × 8 − 16 = 80 are left.
+// - Mill Lane gathered 30 pieces in 20 days, and has been left for 100, so it has 150.
+pub fn littered_elmwood(zone: Str = "UTC") -> Elmwood {
+  place = elmwood(zone)
+  pickups = [
+    pickup(place.market, "2027-02-21", 150),
+    pickup(place.market, "2027-01-30", 25, outcome: :partial),
+    pickup(place.market, "2027-02-01", 700),
+    pickup(place.market, "2027-02-05", 20, outcome: :partial),
+    pickup(place.market, "2027-02-11", 60),
+    pickup(place.market, "2027-02-11", 10, outcome: :partial),
+    pickup(place.market, "2027-02-25", 16, outcome: :partial),
+    pickup(place.mill, "2026-11-01", 400),
+    pickup(place.mill, "2026-11-21", 30),
+  ]
+  for i, made in pickups {
+    author = if i % 2 == 0 { place.ann } else { place.bo }
+    _ = author.send(Server.reports.add(place.id, made))
+  }
+
+  place
+}
+
+// ## Elmwood with just Oak St
+
+pub data OakStreet { id: Text, oak: Text, ann: TestClient, bo: TestClient }
+
+// Oak St is the only block. Ann fully cleaned it 17 days ago, and again 7 days ago, when she found
+// 20 pieces. So its rate is 2 a day, and its estimate is 14.
+pub fn oak_street() -> OakStreet {
+  lea = joined("lea")
+  id = start_elmwood(lea)
+  (ann, bo) = (volunteer(lea, id, "ann"), volunteer(lea, id, "bo"))
+  lea.send(Server.blocks.add(id, "Oak St"))
+  oak = copy lea.send(Server.blocks.list(id))[0].id
+  _ = ann.send(Server.reports.add(id, pickup(oak, "2027-02-12", 100)))
+  _ = ann.send(Server.reports.add(id, pickup(oak, "2027-02-22", 20)))
+  OakStreet { id, oak, ann, bo }
+}
+
+// Lea leads, and Ann volunteers. `last_report` is the id of Oak St's last cleaning.
+pub data Oak { id: Text, oak: Text, lea: TestClient, ann: TestClient, last_report: Text }
+
+// Lea has fully cleaned Oak St four times. With no street change, its rate is 14 and its estimate
+// is 98.
+pub fn cleaned_oak() -> Oak {
+  lea = joined("lea")
+  id = start_elmwood(lea)
+  oak = new_block(lea, id, "Oak St", [(63, 500), (35, 560), (21, 168)])
+  last_report = lea.send(Server.reports.add(id, haul(oak, 7, 56)))
+  Oak { id, oak, ann: volunteer(lea, id, "ann"), lea, last_report }
+}
+
+pub fn Oak.add(self, details: ChangeDetails) -> Text {
+  @lea.send(Server.street_changes.add(@id, @oak, details))
+}
