@@ -8,7 +8,7 @@ import ./account { joined, signed_in }
 import ./blocks
 import ./crew
 import ./fixtures {
-  Elmwood, bin, code_of, elmwood, id_in_crew, littered_elmwood, pickup, volunteer,
+  Elmwood, bin, code_of, dated, elmwood, id_in_crew, littered_elmwood, pickup, volunteer,
 }
 import ./litter
 import ./main { play }
@@ -77,8 +77,8 @@ test "someone who has been removed can't tell what the crew reports" with scenar
     _ = worlds.secretly_either(
       owner: ann,
       outsiders: [copy bo],
-      () => ann.post_call(Server.reports.add(id, pickup(market, "2027-02-01", 9))),
-      () => ann.post_call(Server.reports.add(id, pickup(market, "2027-02-20", 70))),
+      () => ann.post_call(Server.reports.add(id, pickup(market, dated("2027-02-01"), 9))),
+      () => ann.post_call(Server.reports.add(id, pickup(market, dated("2027-02-20"), 70))),
     )
 
     expect bo.send(Server.litter.overview(id)) fails e and e.kind is :not_found
@@ -96,8 +96,8 @@ test "an admin can't tell what a crew reports" with scenarios {
     _ = worlds.secretly_either(
       owner: ann,
       outsiders: [copy admin],
-      () => ann.post_call(Server.reports.add(id, pickup(market, "2027-02-01", 9))),
-      () => ann.post_call(Server.reports.add(id, pickup(market, "2027-02-20", 70))),
+      () => ann.post_call(Server.reports.add(id, pickup(market, dated("2027-02-01"), 9))),
+      () => ann.post_call(Server.reports.add(id, pickup(market, dated("2027-02-20"), 70))),
     )
 
     expect admin.send(Server.litter.record(id, market)) fails e and e.kind is :not_found
@@ -126,10 +126,14 @@ test "an outsider's report is refused alike whether or not it repeats a saved ha
   play(() => {
     Elmwood { id, lea, ann, bo, market, .. } = elmwood()
     lea.send(Server.crew.remove(id, id_in_crew(bo, id)))
-    haul = pickup(market, "2027-02-01", 20)
+    haul = pickup(market, dated("2027-02-01"), 20)
     _ = ann.send(Server.reports.add(id, haul))
     for outsider in [bo, joined("mal"), signed_in("admin")] {
-      for sent in [haul, pickup(market, "2027-02-01", 21), pickup(market, "2027-02-02", 20)] {
+      for sent in [
+        haul,
+        pickup(market, dated("2027-02-01"), 21),
+        pickup(market, dated("2027-02-02"), 20),
+      ] {
         for may_repeat in [false, true] {
           reply = outsider.post_call(Server.reports.add(id, sent, may_repeat: may_repeat))
           expect reply.status() == 404
@@ -149,7 +153,7 @@ test "no reply to a volunteer has the current link" with scenarios {
     joined_by = code_of(lea, id)
     _ = lea.send(Server.street_changes.add(id, market, bin(18)))
     lea.send(Server.crew.replace_link(id))
-    report_id = ann.send(Server.reports.add(id, pickup(market, "2027-02-01", 9)))
+    report_id = ann.send(Server.reports.add(id, pickup(market, dated("2027-02-01"), 9)))
     replies = [
       ann.post_call(Server.neighborhoods.mine()),
       ann.post_call(Server.neighborhoods.one(id)),
@@ -230,11 +234,11 @@ fn set_up_neighborhood(leader: TestClient, name: Str) -> (Text, TestClient) {
 
   // The tests send these reports again, so they have no pieces, and are never taken for repeats.
   set_up_reports(helper, id, reports.Pickup {
-    ..pickup(block.id, "2027-02-01", 0),
+    ..pickup(block.id, dated("2027-02-01"), 0),
     note: "{name}'s cups",
   })
 
-  junk = pickup(block.id, "2027-01-01", 9, outcome: :partial)
+  junk = pickup(block.id, dated("2027-01-01"), 9, :partial)
   _ = leader.send(Server.reports.add(id, junk, may_repeat: true))
   _ = leader.send(Server.reports.delete_all_by(id, id_in_crew(leader, id), 1))
   set_up_street_changes(leader, id, block.id, "{name}'s bin")

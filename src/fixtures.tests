@@ -16,13 +16,12 @@ pub fn ago(days: Int) -> PickupDate {
   Date { year: 2027, month: 3, day: 1 }.plus_days(-days) else panic("a test's date is valid")
 }
 
-pub fn pickup(block_id: Str, on_date: Str, pieces: Pieces, outcome: Outcome = :full) -> Pickup {
-  date = Date.parse(on_date) else panic("a test's date is valid")
-  Pickup { block_id, date, pieces, outcome, note: "" }
+pub fn dated(written: Str) -> PickupDate {
+  Date.parse(written) else panic("a test's date is valid")
 }
 
-pub fn haul(block_id: Str, days_ago: Int, pieces: Pieces, outcome: Outcome = :full) -> Pickup {
-  Pickup { block_id, date: ago(days_ago), pieces, outcome, note: "" }
+pub fn pickup(block_id: Str, date: PickupDate, pieces: Pieces, outcome: Outcome = :full) -> Pickup {
+  Pickup { block_id, date, pieces, outcome, note: "" }
 }
 
 pub fn bin(days_ago: Int) -> ChangeDetails {
@@ -56,7 +55,7 @@ pub fn new_block(leader: TestClient, id: Str, name: Str, cleanings: [(Int, Piece
   leader.send(Server.blocks.add(id, name))
   block_id = copy leader.send(Server.blocks.list(id)).filter(it => it.details.name == name)[0].id
   for (days_ago, pieces) in cleanings {
-    _ = leader.send(Server.reports.add(id, haul(block_id, days_ago, pieces)))
+    _ = leader.send(Server.reports.add(id, pickup(block_id, ago(days_ago), pieces)))
   }
 
   block_id
@@ -90,15 +89,15 @@ pub fn elmwood(zone: Str = "UTC") -> Elmwood {
 pub fn littered_elmwood(zone: Str = "UTC") -> Elmwood {
   place = elmwood(zone)
   pickups = [
-    pickup(place.market, "2027-02-21", 150),
-    pickup(place.market, "2027-01-30", 25, outcome: :partial),
-    pickup(place.market, "2027-02-01", 700),
-    pickup(place.market, "2027-02-05", 20, outcome: :partial),
-    pickup(place.market, "2027-02-11", 60),
-    pickup(place.market, "2027-02-11", 10, outcome: :partial),
-    pickup(place.market, "2027-02-25", 16, outcome: :partial),
-    pickup(place.mill, "2026-11-01", 400),
-    pickup(place.mill, "2026-11-21", 30),
+    pickup(place.market, dated("2027-02-21"), 150),
+    pickup(place.market, dated("2027-01-30"), 25, :partial),
+    pickup(place.market, dated("2027-02-01"), 700),
+    pickup(place.market, dated("2027-02-05"), 20, :partial),
+    pickup(place.market, dated("2027-02-11"), 60),
+    pickup(place.market, dated("2027-02-11"), 10, :partial),
+    pickup(place.market, dated("2027-02-25"), 16, :partial),
+    pickup(place.mill, dated("2026-11-01"), 400),
+    pickup(place.mill, dated("2026-11-21"), 30),
   ]
   for i, made in pickups {
     author = if i % 2 == 0 { place.ann } else { place.bo }
@@ -120,8 +119,8 @@ pub fn oak_street() -> OakStreet {
   (ann, bo) = (volunteer(lea, id, "ann"), volunteer(lea, id, "bo"))
   lea.send(Server.blocks.add(id, "Oak St"))
   oak = copy lea.send(Server.blocks.list(id))[0].id
-  _ = ann.send(Server.reports.add(id, pickup(oak, "2027-02-12", 100)))
-  _ = ann.send(Server.reports.add(id, pickup(oak, "2027-02-22", 20)))
+  _ = ann.send(Server.reports.add(id, pickup(oak, dated("2027-02-12"), 100)))
+  _ = ann.send(Server.reports.add(id, pickup(oak, dated("2027-02-22"), 20)))
   OakStreet { id, oak, ann, bo }
 }
 
@@ -134,7 +133,7 @@ pub fn cleaned_oak() -> Oak {
   lea = joined("lea")
   id = start_elmwood(lea)
   oak = new_block(lea, id, "Oak St", [(63, 500), (35, 560), (21, 168)])
-  last_report = lea.send(Server.reports.add(id, haul(oak, 7, 56)))
+  last_report = lea.send(Server.reports.add(id, pickup(oak, ago(7), 56)))
   Oak { id, oak, ann: volunteer(lea, id, "ann"), lea, last_report }
 }
 

@@ -4,7 +4,7 @@ import server/scenarios { wait }
 import ./account { joined }
 import ./blocks
 import ./fixtures {
-  Elmwood, OakStreet, elmwood, littered_elmwood, oak_street, pickup, start_elmwood,
+  Elmwood, OakStreet, dated, elmwood, littered_elmwood, oak_street, pickup, start_elmwood,
 }
 import ./main { play }
 import ./neighborhoods { Settings }
@@ -56,8 +56,8 @@ test "a block at exactly one and a half times the median litters fast" with test
     // The median of 3.3 and 1.1 a day is 2.2.
     Elmwood { id, ann, market, mill, .. } = elmwood()
     for (block_id, pieces) in [(market, 33), (mill, 11)] {
-      _ = ann.send(Server.reports.add(id, pickup(block_id, "2027-02-01", 5)))
-      _ = ann.send(Server.reports.add(id, pickup(block_id, "2027-02-11", pieces)))
+      _ = ann.send(Server.reports.add(id, pickup(block_id, dated("2027-02-01"), 5)))
+      _ = ann.send(Server.reports.add(id, pickup(block_id, dated("2027-02-11"), pieces)))
     }
 
     tab = ann.open_tab("/n/{id}")
@@ -70,7 +70,7 @@ test "a block at exactly one and a half times the median litters fast" with test
 test "a fast block soon overtakes one that has waited longer" with test_tabs {
   play(() => {
     Elmwood { id, ann, mill, .. } = littered_elmwood()
-    _ = ann.send(Server.reports.add(id, pickup(mill, "2027-03-01", 65, outcome: :partial)))
+    _ = ann.send(Server.reports.add(id, pickup(mill, dated("2027-03-01"), 65, :partial)))
     wait(24h)
     tab = ann.open_tab("/n/{id}")
     expect tab.texts(css(".block h2")) == ["Market St", "Mill Lane"]
@@ -95,9 +95,9 @@ test "the small charts share one scale, which leaves out the first hauls" with t
 test "a block whose last pickups are older than its small chart still has a line" with test_tabs {
   play(() => {
     Elmwood { id, ann, mill, .. } = elmwood()
-    _ = ann.send(Server.reports.add(id, pickup(mill, "2026-06-01", 400)))
-    _ = ann.send(Server.reports.add(id, pickup(mill, "2026-06-21", 30)))
-    _ = ann.send(Server.reports.add(id, pickup(mill, "2026-07-21", 10, outcome: :partial)))
+    _ = ann.send(Server.reports.add(id, pickup(mill, dated("2026-06-01"), 400)))
+    _ = ann.send(Server.reports.add(id, pickup(mill, dated("2026-06-21"), 30)))
+    _ = ann.send(Server.reports.add(id, pickup(mill, dated("2026-07-21"), 10, :partial)))
 
     // 35 pieces were left 73 days before the left edge, and there are 370 today. The top is 400.
     tab = ann.open_tab("/n/{id}")
@@ -132,11 +132,12 @@ test "a small chart is the last 150 days of the block's whole chart" with test_t
     lea.send(Server.blocks.add(id, List.filled_by(27, mix => "Mix {mix}").join("\n")))
     listed = lea.send(Server.blocks.list(id))
     for mix, block in listed[2..] {
-      _ = lea.send(Server.reports.add(id, pickup(block.id, "2026-06-01", 400)))
+      _ = lea.send(Server.reports.add(id, pickup(block.id, dated("2026-06-01"), 400)))
       for i, date in dates {
         choice = mix / 3.pow(i) % 3
         if choice == 0 { continue }
-        made = pickup(block.id, date, 40 + i, outcome: if choice == 1 { :full } else { :partial })
+        made =
+          pickup(block.id, dated(date), 40 + i, outcome: if choice == 1 { :full } else { :partial })
         _ = lea.send(Server.reports.add(id, made))
       }
     }
@@ -157,7 +158,7 @@ test "an open overview follows others' reports, the date, and a block's retireme
     Elmwood { id, lea, ann, bo, mill, .. } = littered_elmwood()
     wait(14h)
     tab = ann.open_tab("/n/{id}")
-    _ = bo.send(Server.reports.add(id, pickup(mill, "2027-03-01", 210)))
+    _ = bo.send(Server.reports.add(id, pickup(mill, dated("2027-03-01"), 210)))
     wait(15s)
     expect tab.texts(css(".block dd")) == ["80", "12", "8", "0", "2", "0"]
     wait(75m)
@@ -175,7 +176,7 @@ test "a block that has no rate says what it needs, and isn't in the total" with 
     Elmwood { id, lea, .. } = littered_elmwood()
     lea.send(Server.blocks.add(id, "Ash St\nBay St"))
     bay = copy lea.send(Server.blocks.list(id))[3].id
-    _ = lea.send(Server.reports.add(id, pickup(bay, "2027-02-26", 999)))
+    _ = lea.send(Server.reports.add(id, pickup(bay, dated("2027-02-26"), 999)))
     tab = lea.open_tab("/n/{id}")
     expect tab.texts(css("h1")) == ["About 230 pieces are lying out there"]
     expect tab.has_text(css("hgroup p"), "Not counting 2 blocks with no rate yet")
@@ -225,8 +226,8 @@ test "a block's screen shows how its rate and its estimate are worked out" with 
 test "the sums add up for a block that gets a piece or two a year" with test_tabs {
   play(() => {
     Elmwood { id, ann, mill, .. } = elmwood()
-    _ = ann.send(Server.reports.add(id, pickup(mill, "2026-01-01", 9)))
-    _ = ann.send(Server.reports.add(id, pickup(mill, "2026-09-01", 1)))
+    _ = ann.send(Server.reports.add(id, pickup(mill, dated("2026-01-01"), 9)))
+    _ = ann.send(Server.reports.add(id, pickup(mill, dated("2026-09-01"), 1)))
     expect ann.open_tab("/n/{id}/blocks/{mill}").texts(css(".working strong"))
       == ["1 piece ÷ 243 days = 0.0041 a day", "0.0041 a day × 181 days ≈ 1 piece"]
   })
@@ -265,7 +266,7 @@ test "a partial pickup that finds more than the estimate is explained" with test
     Elmwood { id, ann, market, .. } = littered_elmwood()
     tab = ann.open_tab("/n/{id}/blocks/{market}")
     expect not tab.has_text(css(".working"), "more than expected")
-    _ = ann.send(Server.reports.add(id, pickup(market, "2027-02-27", 300, outcome: :partial)))
+    _ = ann.send(Server.reports.add(id, pickup(market, dated("2027-02-27"), 300, :partial)))
     tab.reload()
     expect tab.has_text(css(".working"), "which leaves at least 24. One found more than expected")
   })
@@ -275,8 +276,8 @@ test "the sums and the chart agree when a new time zone puts reports ahead of to
     with test_tabs {
   play(() => {
     Elmwood { id, lea, market, mill, .. } = littered_elmwood()
-    _ = lea.send(Server.reports.add(id, pickup(mill, "2027-03-01", 210)))
-    _ = lea.send(Server.reports.add(id, pickup(market, "2027-03-01", 30, outcome: :partial)))
+    _ = lea.send(Server.reports.add(id, pickup(mill, dated("2027-03-01"), 210)))
+    _ = lea.send(Server.reports.add(id, pickup(market, dated("2027-03-01"), 30, :partial)))
     seen = lea.send(Server.neighborhoods.one(id)).settings
     _ = lea.send(Server.neighborhoods.update(id, Edit.of(seen, Settings {
       ..seen,
@@ -333,11 +334,11 @@ test "a partial pickup that takes the whole estimate leaves 0+, until it's delet
   play(() => {
     street = oak_street()
     OakStreet { id, oak, ann, .. } = street
-    var saved = pickup(oak, "2027-03-01", 13, outcome: :partial)
+    var saved = pickup(oak, dated("2027-03-01"), 13, :partial)
     report_id = ann.send(Server.reports.add(id, saved))
     expect shown_for(street) == ["1", "2"]
     for pieces in [14, 70] {
-      corrected = pickup(oak, "2027-03-01", pieces, outcome: :partial)
+      corrected = pickup(oak, dated("2027-03-01"), pieces, :partial)
       saved = ann.send(Server.reports.update(id, report_id, Edit.of(saved, corrected)))
       expect shown_for(street) == ["0+", "2", "Likely more"]
     }
@@ -352,7 +353,7 @@ test "a floor grows, is explained and makes the total a floor, until a full clea
   play(() => {
     street = oak_street()
     OakStreet { id, oak, ann, .. } = street
-    _ = ann.send(Server.reports.add(id, pickup(oak, "2027-02-26", 70, outcome: :partial)))
+    _ = ann.send(Server.reports.add(id, pickup(oak, dated("2027-02-26"), 70, :partial)))
     expect shown_for(street) == ["6+", "2", "Likely more"]
     tab = ann.open_tab("/n/{id}")
     expect tab.texts(css("h1")) == ["At least 6 pieces are lying out there"]
@@ -370,7 +371,7 @@ test "a floor grows, is explained and makes the total a floor, until a full clea
     expect tab.attribute(css(".chart"), "aria-label")
       == "Litter climbs by 2 a day, to at least 6 pieces today."
 
-    _ = ann.send(Server.reports.add(id, pickup(oak, "2027-03-01", 10)))
+    _ = ann.send(Server.reports.add(id, pickup(oak, dated("2027-03-01"), 10)))
     expect shown_for(street) == ["0", "5.9"]
     tab.reload()
     expect tab.is_visible("100 pieces ÷ 17 days = 5.9 a day")
@@ -383,7 +384,7 @@ test "a floor grows, is explained and makes the total a floor, until a full clea
 test "a floor keeps its place in the order, and a retired one isn't in the total" with test_tabs {
   play(() => {
     Elmwood { id, lea, market, .. } = littered_elmwood()
-    _ = lea.send(Server.reports.add(id, pickup(market, "2027-02-27", 300, outcome: :partial)))
+    _ = lea.send(Server.reports.add(id, pickup(market, dated("2027-02-27"), 300, :partial)))
     tab = lea.open_tab("/n/{id}")
     expect tab.texts(css("h1")) == ["At least 174 pieces are lying out there"]
     expect tab.texts(css(".block dd")) == ["150", "1.5", "100", "24+", "12", "8"]
@@ -399,10 +400,10 @@ test "a floor keeps its place in the order, and a retired one isn't in the total
 test "a pickup that's too old for the small chart still makes a floor" with test_tabs {
   play(() => {
     Elmwood { id, ann, mill, .. } = elmwood()
-    _ = ann.send(Server.reports.add(id, pickup(mill, "2026-06-01", 400)))
-    _ = ann.send(Server.reports.add(id, pickup(mill, "2026-06-21", 20)))
-    _ = ann.send(Server.reports.add(id, pickup(mill, "2026-07-01", 50, outcome: :partial)))
-    _ = ann.send(Server.reports.add(id, pickup(mill, "2026-08-01", 3, outcome: :partial)))
+    _ = ann.send(Server.reports.add(id, pickup(mill, dated("2026-06-01"), 400)))
+    _ = ann.send(Server.reports.add(id, pickup(mill, dated("2026-06-21"), 20)))
+    _ = ann.send(Server.reports.add(id, pickup(mill, dated("2026-07-01"), 50, :partial)))
+    _ = ann.send(Server.reports.add(id, pickup(mill, dated("2026-08-01"), 3, :partial)))
     expect ann.open_tab("/n/{id}").texts(css(".block dd"))[0] == "240+"
   })
 }

@@ -3,7 +3,7 @@ import calls { Edit }
 import test_tabs { BrowserTab, css, role }
 import server/scenarios { kill, start, wait }
 import ./crew
-import ./fixtures { bin, haul, id_in_crew, new_block }
+import ./fixtures { ago, bin, id_in_crew, new_block, pickup }
 import ./main { play }
 import ./merging { Doubled, doubled_oak }
 import ./report_log { column }
@@ -130,7 +130,7 @@ test "a merge asks nothing about a haul that both blocks have, and both count" {
   play(() => {
     oak = doubled_oak()
     for block in [oak.st, oak.street] {
-      _ = oak.ann.send(Server.reports.add(oak.id, haul(block.id, 2, 30, :partial)))
+      _ = oak.ann.send(Server.reports.add(oak.id, pickup(block.id, ago(2), 30, :partial)))
     }
 
     confirming(oak).click("Merge")
@@ -142,7 +142,7 @@ test "a report that arrives during the confirmation moves, and a later one is re
   play(() => {
     oak = doubled_oak()
     (tab, anns) = (confirming(oak), oak.ann.open_tab("/n/{oak.id}"))
-    late = Server.reports.add(oak.id, haul(oak.street.id, 1, 10, :partial))
+    late = Server.reports.add(oak.id, pickup(oak.street.id, ago(1), 10, :partial))
     _ = oak.ann.send(late)
     anns.click("Report a pickup")
     anns.type("Which block?", "Oak Street")

@@ -5,7 +5,7 @@ import extra/data_table { Query }
 import server/scenarios { TestClient, anonymous, kill, start, wait }
 import ./account { joined, signed_in }
 import ./crew
-import ./fixtures { bin, haul, id_in_crew, new_block, start_elmwood, volunteer }
+import ./fixtures { ago, bin, id_in_crew, new_block, pickup, start_elmwood, volunteer }
 import ./litter
 import ./main { play }
 import ./neighborhoods { Settings }
@@ -33,7 +33,8 @@ pub fn doubled_oak() -> Doubled {
   ann = volunteer(lea, id, "ann")
   st = noted(lea, id, new_block(lea, id, "Oak St", [(63, 500), (21, 168)]), "North side")
   street = noted(lea, id, new_block(lea, id, "Oak Street"), "By the shops")
-  for made in [Pickup { ..haul(street.id, 35, 560), note: "Cups" }, haul(street.id, 7, 56)] {
+  with_note = Pickup { ..pickup(street.id, ago(35), 560), note: "Cups" }
+  for made in [with_note, pickup(street.id, ago(7), 56)] {
     _ = ann.send(Server.reports.add(id, made))
   }
 
@@ -119,7 +120,9 @@ test "a merge moves the reports as the leader's correction, and changes nothing 
     expect ann.get("/downloads/{id}/reports.csv").contains("2027-01-25,Oak St,560,yes,ann,Cups")
 
     last = copy oak.entries()[0]
-    _ = ann.send(Server.reports.update(id, last.id, Edit.of(last.pickup, haul(st.id, 7, 57))))
+    _ = ann.send(
+      Server.reports.update(id, last.id, Edit.of(last.pickup, pickup(st.id, ago(7), 57)))
+    )
     expect oak.entries()[0].pickup.pieces == 57 and oak.entries()[0].corrected_by is none
   })
 }
@@ -155,9 +158,10 @@ test "a merged block reads as one that had everything from the start" (all: List
       for block_id in [if made.is_on_double { double.id } else { kept.id }, whole.id] {
         _ = match made.kind {
           :full(pieces) =>
-            lea.send(Server.reports.add(id, haul(block_id, days, pieces), may_repeat: true))
-          :partial =>
-            lea.send(Server.reports.add(id, haul(block_id, days, 30, :partial), may_repeat: true))
+            lea.send(Server.reports.add(id, pickup(block_id, ago(days), pieces), may_repeat: true))
+          :partial => lea.send(
+            Server.reports.add(id, pickup(block_id, ago(days), 30, :partial), may_repeat: true)
+          )
           :street_change => lea.send(Server.street_changes.add(id, block_id, ChangeDetails {
             ..bin(days),
             label: "Bin {days}",
@@ -264,7 +268,7 @@ test "what a new time zone has left ahead of today can stay where it is, and mov
     Doubled { id, lea, st, street, .. } = oak
     record = each("report", "street change")
     _ = if record == "report" {
-      lea.send(Server.reports.add(id, haul(street.id, 0, 5)))
+      lea.send(Server.reports.add(id, pickup(street.id, ago(0), 5)))
     } else {
       oak.record(street, bin(0))
     }
@@ -291,7 +295,7 @@ test "a report that races a merge is either moved or refused" {
     simulate(only: [], () => {
       replies = tasks.map_index(2, i => match i {
         0 => lea.post_call(Server.merging.merge(id, Seen.of(street), Seen.of(st)))
-        else => ann.post_call(Server.reports.add(id, haul(street.id, 1, 10, :partial)))
+        else => ann.post_call(Server.reports.add(id, pickup(street.id, ago(1), 10, :partial)))
       })
 
       blocks = oak.entries().map(it => it.block)

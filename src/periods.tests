@@ -2,7 +2,7 @@
 import calls { Edit, Seen }
 import test_tabs { BrowserTab, css }
 import server/scenarios
-import ./fixtures { Oak, bin, cleaned_oak, haul, new_block }
+import ./fixtures { Oak, ago, bin, cleaned_oak, new_block, pickup }
 import ./main { play }
 import ./reports
 import ./street_changes { ChangeDetails }
@@ -98,7 +98,11 @@ test "a last period of 13 days is still being measured, until another full clean
     Oak { id, oak, lea, ann, last_report } = street
     _ = street.add(bin(28))
     _ = lea.send(
-      Server.reports.update(id, last_report, Edit.of(haul(oak, 7, 56), haul(oak, 8, 56)))
+      Server.reports.update(
+        id,
+        last_report,
+        Edit.of(pickup(oak, ago(7), 56), pickup(oak, ago(8), 56)),
+      )
     )
     expect figures(street) == ["160", "20", "Still measuring"]
 
@@ -110,7 +114,7 @@ test "a last period of 13 days is still being measured, until another full clean
     expect tab.texts(css(".period"))[1] == "Not measured 56 pieces in 13 days"
     expect tab.has_text(css(".working"), "It needs a full cleaning on or after Feb 22, 2027,")
 
-    _ = ann.send(Server.reports.add(id, haul(oak, 0, 28)))
+    _ = ann.send(Server.reports.add(id, pickup(oak, ago(0), 28)))
     expect figures(street) == ["0", "4"] and results(street) == ["Down 80%"]
     tab.reload()
     expect tab.is_visible("84 pieces ÷ 21 days = 4 a day")
@@ -123,7 +127,7 @@ test "floors, totals, the order and the median all follow the new rate" {
     street = cleaned_oak()
     Oak { id, oak, lea, ann, .. } = street
     _ = new_block(lea, id, "Ash St", [(20, 9), (10, 40)])
-    _ = ann.send(Server.reports.add(id, haul(oak, 2, 30, outcome: :partial)))
+    _ = ann.send(Server.reports.add(id, pickup(oak, ago(2), 30, :partial)))
     tab = ann.open_tab("/n/{id}")
     expect figures(street) == ["68", "14", "Litters fast"]
     expect tab.texts(css(".block h2")) == ["Oak St", "Ash St"]

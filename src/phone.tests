@@ -3,7 +3,7 @@ import test_server { NetworkMode }
 import test_tabs { BrowserTab, css }
 import server/scenarios { TestClient, becomes_true, wait }
 import ./account { joined }
-import ./fixtures { bin, haul, new_block, start_elmwood, volunteer }
+import ./fixtures { ago, bin, new_block, pickup, start_elmwood, volunteer }
 import ./main { play }
 import ./street_changes
 import ./reports
@@ -23,7 +23,7 @@ fn street() -> Street {
 // Lea has also reported a full cleaning of 40 today, so Oak St gets 4 a day.
 fn cleaned_today() -> Street {
   place = street()
-  _ = place.lea.send(Server.reports.add(place.id, haul(place.oak, 0, 40)))
+  _ = place.lea.send(Server.reports.add(place.id, pickup(place.oak, ago(0), 40)))
   place
 }
 

@@ -5,7 +5,7 @@ import test_tabs { BrowserTab, css }
 import server/scenarios { wait }
 import ../share/repeats
 import ./crew
-import ./fixtures { Elmwood, OakStreet, elmwood, oak_street, pickup }
+import ./fixtures { Elmwood, OakStreet, dated, elmwood, oak_street, pickup }
 import ./main { play }
 import ./reports
 
@@ -80,12 +80,13 @@ test "a confirmed repeat is saved once whatever the network does, and the next f
 test "only a saved report with the same block, day and pieces is asked about" {
   play(() => {
     Elmwood { id, lea, ann, bo, market, mill } = elmwood()
-    first = pickup(market, "2027-02-01", 20)
-    (other, spotless) = (pickup(market, "2027-02-01", 21), pickup(market, "2027-02-01", 0))
+    first = pickup(market, dated("2027-02-01"), 20)
+    (other, spotless) =
+      (pickup(market, dated("2027-02-01"), 21), pickup(market, dated("2027-02-01"), 0))
     _ = ann.send(Server.reports.add(id, first))
     for made in [
-      pickup(mill, "2027-02-01", 20),
-      pickup(market, "2027-02-02", 20),
+      pickup(mill, dated("2027-02-01"), 20),
+      pickup(market, dated("2027-02-02"), 20),
       spotless,
       spotless,
     ] {
@@ -109,7 +110,8 @@ test "only a saved report with the same block, day and pieces is asked about" {
 test "if two people report one haul at once, the second is asked" {
   play(() => {
     Elmwood { id, ann, bo, market, .. } = elmwood()
-    (reporting, people) = (Server.reports.add(id, pickup(market, "2027-02-01", 20)), [ann, bo])
+    (reporting, people) =
+      (Server.reports.add(id, pickup(market, dated("2027-02-01"), 20)), [ann, bo])
     simulate(only: [], () => {
       replies = tasks.map_index(2, i => people[i].post_call(reporting))
       expect replies.count(it => it.status() == 200) == 1

@@ -2,7 +2,7 @@ import calls { Edit, Seen }
 import test_tabs { BrowserTab, css }
 import server/scenarios { TestClient, kill, start, wait }
 import ./blocks
-import ./fixtures { Elmwood, elmwood, pickup }
+import ./fixtures { Elmwood, dated, elmwood, pickup }
 import ./main { play }
 import ./reports
 
@@ -50,7 +50,7 @@ test "a volunteer reports a pickup, the leader corrects it, and its author delet
 test "saving a report as it was isn't a correction" {
   play(() => {
     Elmwood { id, lea, ann, mill, .. } = elmwood()
-    made = pickup(mill, "2027-02-01", 9)
+    made = pickup(mill, dated("2027-02-01"), 9)
     report_id = ann.send(Server.reports.add(id, made))
     _ = lea.send(Server.reports.update(id, report_id, Edit.of(made, made)))
     expect ann.send(Server.report_log.page(id, none, Query {})).rows[0].corrected_by is none
@@ -105,7 +105,7 @@ test "a report is saved once whatever the network does, and outlasts a restart" 
 test "a correction doesn't overwrite one that was made while its form was open" {
   play(() => {
     Elmwood { id, lea, ann, mill, .. } = elmwood()
-    first = pickup(mill, "2027-02-01", 9)
+    first = pickup(mill, dated("2027-02-01"), 9)
     report_id = ann.send(Server.reports.add(id, first))
     tab = ann.open_tab("/n/{id}/reports")
     for step in ["Options for 9 pieces from Mill Lane", "Correct"] { tab.click(step) }
@@ -124,9 +124,9 @@ test "a correction doesn't overwrite one that was made while its form was open" 
 test "the newest day comes first, and the list can be sorted, searched and narrowed" {
   play(() => {
     Elmwood { id, ann, bo, market, mill, .. } = elmwood()
-    _ = ann.send(Server.reports.add(id, pickup(market, "2027-02-10", 100)))
-    _ = bo.send(Server.reports.add(id, pickup(mill, "2027-02-20", 30)))
-    _ = ann.send(Server.reports.add(id, pickup(mill, "2027-02-01", 7)))
+    _ = ann.send(Server.reports.add(id, pickup(market, dated("2027-02-10"), 100)))
+    _ = bo.send(Server.reports.add(id, pickup(mill, dated("2027-02-20"), 30)))
+    _ = ann.send(Server.reports.add(id, pickup(mill, dated("2027-02-01"), 7)))
     tab = ann.open_tab("/n/{id}/reports")
     expect column(tab, 3) == ["30", "100", "7"]
     tab.click("Pieces")
@@ -150,7 +150,7 @@ test "the list sorts blocks and volunteers by name, as people would" {
       (ann, market),
       (bo, listed[3].id),
     ] {
-      _ = author.send(Server.reports.add(id, pickup(block_id, "2027-02-01", i + 1)))
+      _ = author.send(Server.reports.add(id, pickup(block_id, dated("2027-02-01"), i + 1)))
     }
 
     expect column(ann.open_tab("/n/{id}/reports?sort=block"), 3) == ["3", "4", "2", "1"]
@@ -163,7 +163,11 @@ test "a search ignores capitals and accents, and can be as long as a note" {
     Elmwood { id, ann, mill, .. } = elmwood()
     for note in ["Café cups ".repeat(30), "cups"] {
       _ = ann.send(
-        Server.reports.add(id, Pickup { ..pickup(mill, "2027-02-01", 9), note }, may_repeat: true)
+        Server.reports.add(
+          id,
+          Pickup { ..pickup(mill, dated("2027-02-01"), 9), note },
+          may_repeat: true,
+        )
       )
     }
 
@@ -181,12 +185,12 @@ test "a search ignores capitals and accents, and can be as long as a note" {
 test "a correction can be finished after newer reports have pushed its row to the next page" {
   play(() => {
     Elmwood { id, ann, bo, mill, .. } = elmwood()
-    _ = ann.send(Server.reports.add(id, pickup(mill, "2027-02-01", 9)))
+    _ = ann.send(Server.reports.add(id, pickup(mill, dated("2027-02-01"), 9)))
     tab = ann.open_tab("/n/{id}/reports")
     for step in ["Options for 9 pieces from Mill Lane", "Correct"] { tab.click(step) }
     tab.type("Pieces collected", "19")
     for _ in 0..25 {
-      _ = bo.send(Server.reports.add(id, pickup(mill, "2027-02-02", 1), may_repeat: true))
+      _ = bo.send(Server.reports.add(id, pickup(mill, dated("2027-02-02"), 1), may_repeat: true))
     }
 
     wait(15s)
@@ -208,12 +212,12 @@ fn expect_both_corrections_kept(tab: BrowserTab, ann: TestClient, id: Str) {
 test "a correction can be finished after the leader has moved its report to another block" {
   play(() => {
     Elmwood { id, lea, ann, market, mill, .. } = elmwood()
-    first = pickup(mill, "2027-02-01", 9)
+    first = pickup(mill, dated("2027-02-01"), 9)
     report_id = ann.send(Server.reports.add(id, first))
     tab = ann.open_tab("/n/{id}/blocks/{mill}")
     for step in ["Options for 9 pieces from Mill Lane", "Correct"] { tab.click(step) }
     tab.type("Note (optional)", "cups")
-    moved = pickup(market, "2027-02-01", 90)
+    moved = pickup(market, dated("2027-02-01"), 90)
     _ = lea.send(Server.reports.update(id, report_id, Edit.of(first, moved)))
     wait(15s)
     expect_both_corrections_kept(tab, ann, id)
@@ -223,8 +227,8 @@ test "a correction can be finished after the leader has moved its report to anot
 test "a correction follows its report, wherever the report's row has gone" {
   play(() => {
     Elmwood { id, lea, ann, bo, market, mill, .. } = elmwood()
-    first = pickup(mill, "2027-02-10", 9)
-    _ = bo.send(Server.reports.add(id, pickup(mill, "2027-02-05", 50)))
+    first = pickup(mill, dated("2027-02-10"), 9)
+    _ = bo.send(Server.reports.add(id, pickup(mill, dated("2027-02-05"), 50)))
     report_id = ann.send(Server.reports.add(id, first))
 
     // The row stays in the first of these. It leaves the rest by its date, pieces and block.
@@ -232,7 +236,7 @@ test "a correction follows its report, wherever the report's row has gone" {
     tab = ann.open_tab("/n/{id}/reports?" + shown)
     for step in ["Options for 9 pieces from Mill Lane", "Correct"] { tab.click(step) }
     tab.type("Note (optional)", "cups")
-    changed = pickup(market, "2027-02-01", 90)
+    changed = pickup(market, dated("2027-02-01"), 90)
     _ = lea.send(Server.reports.update(id, report_id, Edit.of(first, changed)))
     wait(each(0s, 15s))
     expect_both_corrections_kept(tab, ann, id)
@@ -242,7 +246,7 @@ test "a correction follows its report, wherever the report's row has gone" {
 test "a correction of a report that has been deleted says so, and keeps what was typed" {
   play(() => {
     Elmwood { id, lea, ann, mill, .. } = elmwood()
-    first = pickup(mill, "2027-02-01", 9)
+    first = pickup(mill, dated("2027-02-01"), 9)
     report_id = ann.send(Server.reports.add(id, first))
     tab = ann.open_tab("/n/{id}/reports")
     for step in ["Options for 9 pieces from Mill Lane", "Correct"] { tab.click(step) }
@@ -258,7 +262,7 @@ test "a correction of a report that has been deleted says so, and keeps what was
 test "a retired block's report can still be corrected" {
   play(() => {
     Elmwood { id, lea, ann, mill, .. } = elmwood()
-    _ = ann.send(Server.reports.add(id, pickup(mill, "2027-02-01", 9)))
+    _ = ann.send(Server.reports.add(id, pickup(mill, dated("2027-02-01"), 9)))
     lea.send(Server.blocks.set_retired(id, mill, true))
     tab = ann.open_tab("/n/{id}/reports")
     for step in ["Options for 9 pieces from Mill Lane", "Correct"] { tab.click(step) }

@@ -4,7 +4,7 @@ import server/scenarios { TestClient, anonymous, wait }
 import ./account { signed_in }
 import ./blocks
 import ./crew
-import ./fixtures { Elmwood, elmwood, id_in_crew, pickup, start_elmwood }
+import ./fixtures { Elmwood, dated, elmwood, id_in_crew, pickup, start_elmwood }
 import ./main { play }
 
 with scenarios
@@ -12,7 +12,8 @@ with scenarios
 test "only its author or the leader can change a report" {
   play(() => {
     Elmwood { id, lea, ann, bo, market, .. } = elmwood()
-    (first, second) = (pickup(market, "2027-02-01", 9), pickup(market, "2027-02-02", 90))
+    (first, second) =
+      (pickup(market, dated("2027-02-01"), 9), pickup(market, dated("2027-02-02"), 90))
     report_id = ann.send(Server.reports.add(id, first))
     correction = Server.reports.update(id, report_id, Edit.of(first, second))
     deletion = Server.reports.delete(id, report_id, Seen.of(first))
@@ -36,7 +37,7 @@ test "only its author or the leader can change a report" {
 test "a day can be reported once it has come in the neighborhood's time zone" {
   play(() => {
     Elmwood { id, ann, market, .. } = elmwood(zone: "Pacific/Honolulu")  // It's 23:00 there.
-    reporting = Server.reports.add(id, pickup(market, "2027-03-01", 9))
+    reporting = Server.reports.add(id, pickup(market, dated("2027-03-01"), 9))
     expect ann.send(reporting) fails e and e.message.starts_with("That day hasn't come")
     wait(1h)
     _ = ann.send(reporting)
@@ -46,7 +47,7 @@ test "a day can be reported once it has come in the neighborhood's time zone" {
 test "a block that has reports can only be retired, and they can still be corrected" {
   play(() => {
     Elmwood { id, lea, ann, market, mill, .. } = elmwood()
-    (here, there) = (pickup(market, "2027-02-01", 9), pickup(mill, "2027-02-01", 9))
+    (here, there) = (pickup(market, dated("2027-02-01"), 9), pickup(mill, dated("2027-02-01"), 9))
     (here_id, there_id) =
       (ann.send(Server.reports.add(id, here)), ann.send(Server.reports.add(id, there)))
     seen = Seen.of(copy lea.send(Server.blocks.list(id))[0])
@@ -63,7 +64,7 @@ test "a block that has reports can only be retired, and they can still be correc
 test "a report can't be for another neighborhood's block" {
   play(() => {
     Elmwood { ann, market, .. } = elmwood()
-    reporting = Server.reports.add(start_elmwood(ann), pickup(market, "2027-02-01", 9))
+    reporting = Server.reports.add(start_elmwood(ann), pickup(market, dated("2027-02-01"), 9))
     expect ann.send(reporting) fails e and e.kind is :not_found
   })
 }
@@ -71,7 +72,7 @@ test "a report can't be for another neighborhood's block" {
 test "if the author and the leader correct a report at once, just one is saved" {
   play(() => {
     Elmwood { id, lea, ann, market, .. } = elmwood()
-    first = pickup(market, "2027-02-01", 9)
+    first = pickup(market, dated("2027-02-01"), 9)
     (report_id, people) = (ann.send(Server.reports.add(id, first)), [lea, ann])
     simulate(only: [], () => {
       replies = tasks.map_index(2, i => {
@@ -90,7 +91,7 @@ test "if a block is deleted just as it's reported, only one of those is saved" {
     seen = Seen.of(copy lea.send(Server.blocks.list(id))[0])
     simulate(only: [], () => {
       replies = tasks.map_index(2, i => match i {
-        0 => ann.post_call(Server.reports.add(id, pickup(market, "2027-02-01", 9)))
+        0 => ann.post_call(Server.reports.add(id, pickup(market, dated("2027-02-01"), 9)))
         else => lea.post_call(Server.blocks.delete(id, seen))
       })
 
@@ -113,14 +114,14 @@ fn reported_here_and_elsewhere() -> (Elmwood, Text) {
   ann.send(Server.blocks.add(other_id, "Oak St"))
   oak = copy ann.send(Server.blocks.list(other_id))[0].id
   for i, block_id in [market, mill, market] {
-    _ = ann.send(Server.reports.add(id, pickup(block_id, "2027-02-01", i + 1)))
+    _ = ann.send(Server.reports.add(id, pickup(block_id, dated("2027-02-01"), i + 1)))
   }
 
   for pieces in 1..=2 {
-    _ = ann.send(Server.reports.add(other_id, pickup(oak, "2027-02-01", pieces)))
+    _ = ann.send(Server.reports.add(other_id, pickup(oak, dated("2027-02-01"), pieces)))
   }
 
-  _ = bo.send(Server.reports.add(id, pickup(market, "2027-02-01", 50)))
+  _ = bo.send(Server.reports.add(id, pickup(market, dated("2027-02-01"), 50)))
   (place, other_id)
 }
 
@@ -134,7 +135,7 @@ test "the leader is asked again if the count has changed, and can delete after a
     (Elmwood { id, lea, ann, mill, .. }, other_id) = reported_here_and_elsewhere()
     tab = lea.open_tab("/n/{id}/crew")
     for step in ["Options for ann", "Delete all their reports"] { tab.click(step) }
-    _ = ann.send(Server.reports.add(id, pickup(mill, "2027-02-02", 4)))
+    _ = ann.send(Server.reports.add(id, pickup(mill, dated("2027-02-02"), 4)))
 
     // What counts is the number in the question, even once the screen behind it has caught up.
     wait(each(0s, 15s))
@@ -162,7 +163,7 @@ test "the leader is still asked again if the person adds a report and leaves mea
     (Elmwood { id, lea, ann, mill, .. }, _) = reported_here_and_elsewhere()
     tab = lea.open_tab("/n/{id}/crew")
     for step in ["Options for ann", "Delete all their reports"] { tab.click(step) }
-    _ = ann.send(Server.reports.add(id, pickup(mill, "2027-02-02", 4)))
+    _ = ann.send(Server.reports.add(id, pickup(mill, dated("2027-02-02"), 4)))
     ann.send(Server.crew.leave(id))
     wait(each(0s, 15s))
     tab.click("Delete")
@@ -175,7 +176,7 @@ test "the leader is still asked again if the person adds a report and leaves mea
 test "the leader can delete their own reports, and is told if they've already gone" with test_tabs {
   play(() => {
     Elmwood { id, lea, mill, .. } = elmwood()
-    _ = lea.send(Server.reports.add(id, pickup(mill, "2027-02-02", 4)))
+    _ = lea.send(Server.reports.add(id, pickup(mill, dated("2027-02-02"), 4)))
     tab = lea.open_tab("/n/{id}/crew")
     for step in ["Options for lea", "Delete all your reports"] { tab.click(step) }
     expect tab.is_visible("Delete lea's 1 report?")
@@ -208,7 +209,7 @@ test "a report that's added just as its author's others are deleted is never los
     simulate(only: [], () => {
       (deletion, _) = tasks.all(
         () => lea.send(Server.reports.delete_all_by(id, ann_id, 3)),
-        () => ann.send(Server.reports.add(id, pickup(mill, "2027-02-02", 4))),
+        () => ann.send(Server.reports.add(id, pickup(mill, dated("2027-02-02"), 4))),
       )
       expect (deletion, count_saved(lea, id)) is (:done, 2) | (:count_changed(4), 5)
     })

@@ -7,7 +7,7 @@ import test_tabs { css }
 import server/scenarios { TestClient, anonymous, checkpoint, kill, start }
 import ./account { mailed_code, signed_in }
 import ./blocks
-import ./fixtures { haul }
+import ./fixtures { ago, pickup }
 import ./main { play }
 import ./neighborhoods
 import ./reports
@@ -40,7 +40,9 @@ test "blocks with the same name or a blank one take reports, and can be renamed 
   play_on_old_data((lea, id) => {
     listed = lea.send(Server.blocks.list(id))
     expect listed.map(it => Text(it.details.name)) == ["Işık Sokak", "IŞIK SOKAK", "\u{200e}"]
-    for n, block in listed { _ = lea.send(Server.reports.add(id, haul(block.id, n, 5))) }
+    for n, block in listed {
+      _ = lea.send(Server.reports.add(id, pickup(block.id, ago(n), 5)))
+    }
 
     tab = lea.open_tab("/n/{id}/manage")
     for step in [css("li:last-child > .ghost"), "Edit"] { tab.click(step) }

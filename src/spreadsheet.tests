@@ -1,6 +1,6 @@
 import server/scenarios { anonymous }
 import ./account { joined }
-import ./fixtures { Elmwood, elmwood, pickup }
+import ./fixtures { Elmwood, dated, elmwood, pickup }
 import ./main { play }
 import ./reports { Pickup }
 
@@ -8,11 +8,11 @@ test "only the crew can download the reports, and a note can't run as a formula"
   play(() => {
     Elmwood { id, ann, bo, market, mill, .. } = elmwood()
     _ = ann.send(Server.reports.add(id, Pickup {
-      ..pickup(market, "2027-02-10", 40),
+      ..pickup(market, dated("2027-02-10"), 40),
       note: "=1+1",
     }))
 
-    _ = bo.send(Server.reports.add(id, pickup(mill, "2027-02-01", 7, outcome: :partial)))
+    _ = bo.send(Server.reports.add(id, pickup(mill, dated("2027-02-01"), 7, :partial)))
 
     path = "/downloads/{id}/reports.csv"
     expect bo.get(path).body.replace("\"", "").lines()[1..]

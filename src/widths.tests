@@ -5,7 +5,7 @@ import server/scenarios { TestClient, anonymous, checkpoint }
 import ./account { mailed_code, signed_in }
 import ./blocks { Details }
 import ./crew
-import ./fixtures { ago, code_of, haul, new_block }
+import ./fixtures { ago, code_of, new_block, pickup }
 import ./main { play }
 import ./neighborhoods { Settings }
 import ./people
@@ -47,7 +47,7 @@ fn showing(words: Words) -> Shown {
     _ = lea.send(Server.blocks.update(id, block_id, noted))
     change = ChangeDetails { label: words.label, date: ago(20) }
     _ = lea.send(Server.street_changes.add(id, block_id, change))
-    made = haul(block_id, 2, 10)
+    made = pickup(block_id, ago(2), 10)
     report_id = ann.send(Server.reports.add(id, made))
     corrected = Edit.of(made, Pickup { ..made, note: words.note })
     _ = lea.send(Server.reports.update(id, report_id, corrected))
