@@ -4,7 +4,7 @@ import server/scenarios { TestClient, anonymous, kill, start }
 import ./account { signed_in }
 import ./blocks
 import ./crew
-import ./fixtures { Oak, bin, cleaned_oak, id_in_crew, new_block }
+import ./fixtures { Oak, bin, four_cleanings, id_in_crew, new_block, oak_street }
 import ./main { play }
 import ./street_changes { ChangeDetails }
 
@@ -17,7 +17,7 @@ fn sheet(person: TestClient, id: Str) -> List<Text> {
 
 test "a volunteer sees one result on the block's screen, in the list and in the spreadsheet" {
   play(() => {
-    street = cleaned_oak()
+    street = oak_street(four_cleanings)
     Oak { id, oak, ann, .. } = street
     tab = ann.open_tab("/n/{id}")
     tab.click("Changes")
@@ -49,7 +49,7 @@ test "a volunteer sees one result on the block's screen, in the list and in the 
 
 test "the list is newest first, then by block name, and has retired blocks but not deleted ones" {
   play(() => {
-    street = cleaned_oak()
+    street = oak_street(four_cleanings)
     Oak { id, lea, ann, .. } = street
     for days in [20, 70] { _ = street.add(bin(days)) }
     (pine, ash) =
@@ -82,7 +82,7 @@ test "the list is newest first, then by block name, and has retired blocks but n
 
 test "a long list comes a page at a time, and the spreadsheet has all of it" {
   play(() => {
-    Oak { id, oak, lea, ann, .. } = cleaned_oak()
+    Oak { id, oak, lea, ann } = oak_street(four_cleanings)
     for block_id in [oak, new_block(lea, id, "Ash St")] {
       for days in 0..14 {
         _ = lea.send(Server.street_changes.add(id, block_id, bin(days)))
@@ -100,7 +100,7 @@ test "a long list comes a page at a time, and the spreadsheet has all of it" {
 
 test "nobody outside the crew gets the list or its spreadsheet" {
   play(() => {
-    street = cleaned_oak()
+    street = oak_street(four_cleanings)
     Oak { id, lea, ann, .. } = street
     _ = street.add(bin(28))
     lea.send(Server.crew.remove(id, id_in_crew(ann, id)))

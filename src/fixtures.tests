@@ -1,5 +1,6 @@
 // What the scenes start from: crews, blocks, reports and street changes, all made by calls to the
 // server. A scene starts on 2027-03-01, just after 09:00 UTC.
+import calls { Edit }
 import time { Date }
 import server/scenarios { TestClient }
 import ./account { joined }
@@ -35,6 +36,13 @@ pub fn start_elmwood(leader: TestClient, zone: Str = "UTC") -> Text {
   leader.send(Server.neighborhoods.start(Settings { name: "Elmwood", zone }))
 }
 
+// Moves the time zone west, to where it's still the day before, until 10:00 UTC.
+pub fn move_to_honolulu(leader: TestClient, id: Str) {
+  seen = leader.send(Server.neighborhoods.one(id)).settings
+  moved = Settings { ..seen, zone: "Pacific/Honolulu" }
+  _ = leader.send(Server.neighborhoods.update(id, Edit.of(seen, moved)))
+}
+
 pub fn code_of(leader: TestClient, id: Str) -> Text {
   leader.send(Server.crew.list(id)).invitation_code else panic("a leader gets the code")
 }
@@ -50,8 +58,11 @@ pub fn id_in_crew(person: TestClient, id: Str) -> Text {
   person.send(Server.crew.list(id)).people.filter(it => it.is_me)[0].id
 }
 
-// Each full cleaning is how many days ago it was, and its pieces. Returns the block's id.
-pub fn new_block(leader: TestClient, id: Str, name: Str, cleanings: [(Int, Pieces)] = []) -> Text {
+// Each is how many days ago a full cleaning was, and its pieces.
+pub type Cleanings = List<(Int, Pieces)>
+
+// The leader reports the cleanings. Returns the block's id.
+pub fn new_block(leader: TestClient, id: Str, name: Str, cleanings: Cleanings = []) -> Text {
   leader.send(Server.blocks.add(id, name))
   block_id = copy leader.send(Server.blocks.list(id)).filter(it => it.details.name == name)[0].id
   for (days_ago, pieces) in cleanings {
@@ -109,32 +120,23 @@ pub fn littered_elmwood(zone: Str = "UTC") -> Elmwood {
 
 // ## Elmwood with just Oak St
 
-pub data OakStreet { id: Text, oak: Text, ann: TestClient, bo: TestClient }
+// Lea leads, and Ann volunteers. `oak` is the block's id.
+pub data Oak { id: Text, oak: Text, lea: TestClient, ann: TestClient }
 
-// Oak St is the only block. Ann fully cleaned it 17 days ago, and again 7 days ago, when she found
-// 20 pieces. So its rate is 2 a day, and its estimate is 14.
-pub fn oak_street() -> OakStreet {
+// The rate is 2 a day, and the estimate is 14.
+pub const two_cleanings: Cleanings = [(17, 100), (7, 20)]
+
+// With no street change, the rate is 14 a day, and the estimate is 98.
+pub const four_cleanings: Cleanings = [(63, 500), (35, 560), (21, 168), (7, 56)]
+
+// The last was today, and found 40 pieces. The rate is 4 a day.
+pub const cleaned_today: Cleanings = [(10, 100), (0, 40)]
+
+pub fn oak_street(cleanings: Cleanings = []) -> Oak {
   lea = joined("lea")
   id = start_elmwood(lea)
-  (ann, bo) = (volunteer(lea, id, "ann"), volunteer(lea, id, "bo"))
-  lea.send(Server.blocks.add(id, "Oak St"))
-  oak = copy lea.send(Server.blocks.list(id))[0].id
-  _ = ann.send(Server.reports.add(id, pickup(oak, dated("2027-02-12"), 100)))
-  _ = ann.send(Server.reports.add(id, pickup(oak, dated("2027-02-22"), 20)))
-  OakStreet { id, oak, ann, bo }
-}
-
-// Lea leads, and Ann volunteers. `last_report` is the id of Oak St's last cleaning.
-pub data Oak { id: Text, oak: Text, lea: TestClient, ann: TestClient, last_report: Text }
-
-// Lea has fully cleaned Oak St four times. With no street change, its rate is 14 and its estimate
-// is 98.
-pub fn cleaned_oak() -> Oak {
-  lea = joined("lea")
-  id = start_elmwood(lea)
-  oak = new_block(lea, id, "Oak St", [(63, 500), (35, 560), (21, 168)])
-  last_report = lea.send(Server.reports.add(id, pickup(oak, ago(7), 56)))
-  Oak { id, oak, ann: volunteer(lea, id, "ann"), lea, last_report }
+  oak = new_block(lea, id, "Oak St", cleanings)
+  Oak { id, oak, ann: volunteer(lea, id, "ann"), lea }
 }
 
 pub fn Oak.add(self, details: ChangeDetails) -> Text {

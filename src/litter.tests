@@ -4,10 +4,11 @@ import server/scenarios { wait }
 import ./account { joined }
 import ./blocks
 import ./fixtures {
-  Elmwood, OakStreet, dated, elmwood, littered_elmwood, oak_street, pickup, start_elmwood,
+  Elmwood, Oak, dated, elmwood, littered_elmwood, move_to_honolulu, oak_street, pickup,
+  start_elmwood, two_cleanings,
 }
 import ./main { play }
-import ./neighborhoods { Settings }
+import ./neighborhoods
 import ./reports
 
 with scenarios
@@ -278,11 +279,7 @@ test "the sums and the chart agree when a new time zone puts reports ahead of to
     Elmwood { id, lea, market, mill, .. } = littered_elmwood()
     _ = lea.send(Server.reports.add(id, pickup(mill, dated("2027-03-01"), 210)))
     _ = lea.send(Server.reports.add(id, pickup(market, dated("2027-03-01"), 30, :partial)))
-    seen = lea.send(Server.neighborhoods.one(id)).settings
-    _ = lea.send(Server.neighborhoods.update(id, Edit.of(seen, Settings {
-      ..seen,
-      zone: "Pacific/Honolulu",
-    })))
+    move_to_honolulu(lea, id)
 
     tab = lea.open_tab("/n/{id}/blocks/{market}?period=month")
     expect tab.has_text(css(".working"), "have taken 16 since, which leaves about 68.")
@@ -318,7 +315,7 @@ test "a block's screen works before it has any reports" with test_tabs {
 
 // The estimate, the rate and any label, which have to be the same on the card and the block's
 // screen.
-fn shown_for(street: OakStreet) -> List<Text> {
+fn shown_for(street: Oak) -> List<Text> {
   shown = ["/n/{street.id}", "/n/{street.id}/blocks/{street.oak}"].map(path => {
     tab = street.ann.open_tab(path)
     texts = tab.texts(css(".figures dd"))[..2] + tab.texts(css(".figures .badge"))
@@ -332,8 +329,8 @@ fn shown_for(street: OakStreet) -> List<Text> {
 
 test "a partial pickup that takes the whole estimate leaves 0+, until it's deleted" with test_tabs {
   play(() => {
-    street = oak_street()
-    OakStreet { id, oak, ann, .. } = street
+    street = oak_street(two_cleanings)
+    Oak { id, oak, ann, .. } = street
     var saved = pickup(oak, dated("2027-03-01"), 13, :partial)
     report_id = ann.send(Server.reports.add(id, saved))
     expect shown_for(street) == ["1", "2"]
@@ -351,8 +348,8 @@ test "a partial pickup that takes the whole estimate leaves 0+, until it's delet
 test "a floor grows, is explained and makes the total a floor, until a full cleaning"
     with test_tabs {
   play(() => {
-    street = oak_street()
-    OakStreet { id, oak, ann, .. } = street
+    street = oak_street(two_cleanings)
+    Oak { id, oak, ann, .. } = street
     _ = ann.send(Server.reports.add(id, pickup(oak, dated("2027-02-26"), 70, :partial)))
     expect shown_for(street) == ["6+", "2", "Likely more"]
     tab = ann.open_tab("/n/{id}")

@@ -5,10 +5,12 @@ import extra/data_table { Query }
 import server/scenarios { TestClient, anonymous, kill, start, wait }
 import ./account { joined, signed_in }
 import ./crew
-import ./fixtures { ago, bin, id_in_crew, new_block, pickup, start_elmwood, volunteer }
+import ./fixtures {
+  Oak, ago, bin, id_in_crew, move_to_honolulu, new_block, oak_street, pickup, start_elmwood,
+  volunteer,
+}
 import ./litter
 import ./main { play }
-import ./neighborhoods { Settings }
 import ./report_log { Entry }
 import ./reports { Pickup }
 import ./street_changes
@@ -28,10 +30,8 @@ pub data Doubled {
 // Oak St has Lea's two cleanings, and shows 4 a day and 84. Oak Street has Ann's, and shows 2
 // and 14.
 pub fn doubled_oak() -> Doubled {
-  lea = joined("lea")
-  id = start_elmwood(lea)
-  ann = volunteer(lea, id, "ann")
-  st = noted(lea, id, new_block(lea, id, "Oak St", [(63, 500), (21, 168)]), "North side")
+  Oak { id, oak, lea, ann } = oak_street([(63, 500), (21, 168)])
+  st = noted(lea, id, oak, "North side")
   street = noted(lea, id, new_block(lea, id, "Oak Street"), "By the shops")
   with_note = Pickup { ..pickup(street.id, ago(35), 560), note: "Cups" }
   for made in [with_note, pickup(street.id, ago(7), 56)] {
@@ -273,12 +273,7 @@ test "what a new time zone has left ahead of today can stay where it is, and mov
       oak.record(street, bin(0))
     }
 
-    seen = lea.send(Server.neighborhoods.one(id)).settings
-    _ = lea.send(Server.neighborhoods.update(id, Edit.of(seen, Settings {
-      ..seen,
-      zone: "Pacific/Honolulu",
-    })))
-
+    move_to_honolulu(lea, id)
     oak.expect_refused(street, st, "Oak Street has a {record} for a day that hasn't come")
 
     oak.merge(st, street)

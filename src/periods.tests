@@ -1,9 +1,11 @@
 // The figures and results that the page shows for a block that has street changes.
 import calls { Edit, Seen }
 import test_tabs { BrowserTab, css }
+import extra/data_table { Query }
 import server/scenarios
-import ./fixtures { Oak, ago, bin, cleaned_oak, new_block, pickup }
+import ./fixtures { Oak, ago, bin, four_cleanings, new_block, oak_street, pickup }
 import ./main { play }
+import ./report_log
 import ./reports
 import ./street_changes { ChangeDetails }
 import ./blocks
@@ -37,7 +39,7 @@ fn results(street: Oak) -> List<Text> {
 
 test "a block's figures follow the period after a street change, until that's deleted" {
   play(() => {
-    street = cleaned_oak()
+    street = oak_street(four_cleanings)
     Oak { id, oak, lea, .. } = street
     expect figures(street) == ["98", "14"]
     bin_id = street.add(bin(28))
@@ -74,7 +76,7 @@ test "a block's figures follow the period after a street change, until that's de
 
 test "correcting a street change's date moves the periods" {
   play(() => {
-    street = cleaned_oak()
+    street = oak_street(four_cleanings)
     Oak { id, oak, lea, .. } = street
     bin_id = street.add(bin(28))
     var saved = bin(28)
@@ -94,8 +96,9 @@ test "correcting a street change's date moves the periods" {
 
 test "a last period of 13 days is still being measured, until another full cleaning" {
   play(() => {
-    street = cleaned_oak()
-    Oak { id, oak, lea, ann, last_report } = street
+    street = oak_street(four_cleanings)
+    Oak { id, oak, lea, ann } = street
+    last_report = copy lea.send(Server.report_log.page(id, oak, Query {})).rows[0].id
     _ = street.add(bin(28))
     _ = lea.send(
       Server.reports.update(
@@ -124,8 +127,8 @@ test "a last period of 13 days is still being measured, until another full clean
 
 test "floors, totals, the order and the median all follow the new rate" {
   play(() => {
-    street = cleaned_oak()
-    Oak { id, oak, lea, ann, .. } = street
+    street = oak_street(four_cleanings)
+    Oak { id, oak, lea, ann } = street
     _ = new_block(lea, id, "Ash St", [(20, 9), (10, 40)])
     _ = ann.send(Server.reports.add(id, pickup(oak, ago(2), 30, :partial)))
     tab = ann.open_tab("/n/{id}")
@@ -150,7 +153,7 @@ test "floors, totals, the order and the median all follow the new rate" {
 
 test "with several street changes, the rate is the latest measured period's" {
   play(() => {
-    street = cleaned_oak()
+    street = oak_street(four_cleanings)
     for days in [35, 21, 3] { _ = street.add(bin(days)) }
     expect figures(street) == ["28", "4", "Still measuring"]
     expect results(street) == ["Not enough cleanings", "Down 67%", "Down 40%"]
@@ -169,7 +172,7 @@ test "with several street changes, the rate is the latest measured period's" {
 
 test "if no stretch is in a period, they all count" {
   play(() => {
-    street = cleaned_oak()
+    street = oak_street(four_cleanings)
     for days in [50, 28, 10] { _ = street.add(bin(days)) }
     expect figures(street) == ["98", "14", "Still measuring"]
     expect results(street) == List.filled(3, "Not enough cleanings")
@@ -181,7 +184,7 @@ test "if no stretch is in a period, they all count" {
 
 test "each kind of result is shown" {
   play(() => {
-    Oak { id, lea, ann, .. } = cleaned_oak()
+    Oak { id, lea, ann, .. } = oak_street(four_cleanings)
     cases: List<(state.Pieces, state.Pieces, Text)> = [
       (200, 201, "Up 1%"),
       (200, 199, "Down 1%"),
@@ -208,7 +211,7 @@ fn style_of(tab: BrowserTab, selector: Str) -> Text {
 
 test "the charts mark each street change that's in view, and the large one gives its label" {
   play(() => {
-    street = cleaned_oak()
+    street = oak_street(four_cleanings)
     Oak { id, oak, ann, .. } = street
     tab = ann.open_tab("/n/{id}/blocks/{oak}?period=month")
     finished = tab.attribute(css(".measured polyline"), "points")

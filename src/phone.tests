@@ -2,30 +2,11 @@
 import test_server { NetworkMode }
 import test_tabs { BrowserTab, css }
 import server/scenarios { TestClient, becomes_true, wait }
-import ./account { joined }
-import ./fixtures { ago, bin, new_block, pickup, start_elmwood, volunteer }
+import ./fixtures { Oak, bin, cleaned_today, new_block, oak_street }
 import ./main { play }
 import ./street_changes
-import ./reports
 
 with scenarios, test_tabs
-
-data Street { id: Text, oak: Text, lea: TestClient, ann: TestClient }
-
-// Lea leads, Ann volunteers, and Oak St was first fully cleaned 10 days ago.
-fn street() -> Street {
-  lea = joined("lea")
-  id = start_elmwood(lea)
-  oak = new_block(lea, id, "Oak St", [(10, 100)])
-  Street { id, oak, ann: volunteer(lea, id, "ann"), lea }
-}
-
-// Lea has also reported a full cleaning of 40 today, so Oak St gets 4 a day.
-fn cleaned_today() -> Street {
-  place = street()
-  _ = place.lea.send(Server.reports.add(place.id, pickup(place.oak, ago(0), 40)))
-  place
-}
 
 fn phone(person: TestClient, address: Str) -> BrowserTab {
   tab = person.open_tab(address)
@@ -63,7 +44,7 @@ const thanks = "Thank you! Your pickup is saved. [Dismiss: ×]"
 test "after Count both, the thanks is the only notice, and the next form is blank" {
   set_time_limit(120s)
   play(() => {
-    Street { id, oak, ann, .. } = cleaned_today()
+    Oak { id, oak, ann, .. } = oak_street(cleaned_today)
     tab = phone(ann, each("/n/{id}", "/n/{id}/blocks/{oak}"))
     expect rate_shown(tab) == "4"
     enter_report(tab, "40", each("", "Cups"))
@@ -78,7 +59,7 @@ test "after Count both, the thanks is the only notice, and the next form is blan
 
 test "after Go back, another count is saved with no question and no warning" {
   play(() => {
-    Street { id, ann, .. } = cleaned_today()
+    Oak { id, ann, .. } = oak_street(cleaned_today)
     tab = phone(ann, "/n/{id}")
     enter_report(tab, "40")
     for step in ["Save report", "Go back"] { tab.click(step) }
@@ -133,7 +114,7 @@ test "however a report came to be saved, the page never says that it may not be"
   afterward: Afterward,
 ) {
   play(() => {
-    Street { id, ann, .. } = cleaned_today()
+    Oak { id, ann, .. } = oak_street(cleaned_today)
     tab = ann.open_tab("/n/{id}")
     tab.resize(390, 800)
     enter_report(tab, "40", "Cups")
@@ -160,7 +141,7 @@ test "however a report came to be saved, the page never says that it may not be"
 
 test "nor does it once a correction has been saved" {
   play(() => {
-    Street { id, oak, lea, .. } = cleaned_today()
+    Oak { id, oak, lea, .. } = oak_street(cleaned_today)
     tab = lea.open_tab("/n/{id}/blocks/{oak}")
     tab.resize(390, 800)
     for step in ["Options for 40 pieces from Oak St", "Correct"] { tab.click(step) }
@@ -189,7 +170,7 @@ fn click_outside(tab: BrowserTab) {
 test "a tap outside the report form leaves it as it was, to be saved or canceled" {
   set_time_limit(120s)
   play(() => {
-    Street { id, oak, ann, .. } = street()
+    Oak { id, oak, ann, .. } = oak_street([(10, 100)])
     tab = phone(ann, "/n/{id}")
     enter_report(tab, "55", "Cups")
     tap_outside(tab)
@@ -244,7 +225,7 @@ table text_field(form: Form) -> Str {
 test "a tap or a click outside any form changes nothing, and Cancel or Escape closes it" {
   set_time_limit(120s)
   play(() => {
-    Street { id, oak, lea, .. } = street()
+    Oak { id, oak, lea, .. } = oak_street([(10, 100)])
     _ = new_block(lea, id, "Ash St")
     _ = lea.send(Server.street_changes.add(id, oak, bin(1)))
     (tab, form) = (phone(lea, "/"), each(Form.all))
@@ -265,7 +246,7 @@ test "a tap or a click outside any form changes nothing, and Cancel or Escape cl
 test "a tap outside keeps a name that's half typed in a picker, with its list open" {
   set_time_limit(120s)
   play(() => {
-    Street { id, oak, lea, .. } = street()
+    Oak { id, oak, lea, .. } = oak_street([(10, 100)])
     _ = new_block(lea, id, "Ash St")
     (form, field) =
       each((Form.merge_blocks, "Block to keep"), (Form.start_neighborhood, "Time zone"))

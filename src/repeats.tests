@@ -5,19 +5,19 @@ import test_tabs { BrowserTab, css }
 import server/scenarios { wait }
 import ../share/repeats
 import ./crew
-import ./fixtures { Elmwood, OakStreet, dated, elmwood, oak_street, pickup }
+import ./fixtures { Elmwood, Oak, dated, elmwood, oak_street, pickup, two_cleanings }
 import ./main { play }
 import ./reports
 
 with scenarios, test_tabs
 
-// This repeats the block, the date and the pieces of Ann's last cleaning in `oak_street`.
+// This repeats the block, the date and the pieces of the last of Lea's `two_cleanings`.
 fn report_again(tab: BrowserTab) {
   tab.click("Report a pickup")
   tab.type("Which block?", "Oak St")
   tab.type("Day", "2027-02-22")
   tab.type("Pieces collected", "20")
-  tab.type("Note (optional)", "With Ann")
+  tab.type("Note (optional)", "With Lea")
   for step in ["No, only part", "Save report"] { tab.click(step) }
 }
 
@@ -25,16 +25,16 @@ fn rate_shown(tab: BrowserTab) -> Text { tab.texts(css(".figures dd"))[1] }
 
 test "a haul that someone has already reported only counts once it's confirmed" {
   play(() => {
-    OakStreet { id, bo, .. } = oak_street()
-    tab = bo.open_tab("/n/{id}")
+    Oak { id, ann, .. } = oak_street(two_cleanings)
+    tab = ann.open_tab("/n/{id}")
     report_again(tab)
     expect rate_shown(tab) == "2"
-    expect tab.has_text(css("body"), "already been reported by ann.")
+    expect tab.has_text(css("body"), "already been reported by lea.")
 
     tab.click("Go back")
     expect rate_shown(tab) == "2" and tab.is_checked("No, only part")
     expect ["Day", "Pieces collected", "Note (optional)"].map(it => tab.value(it))
-      == ["2027-02-22", "20", "With Ann"]
+      == ["2027-02-22", "20", "With Lea"]
 
     for step in ["Save report", "Count both"] { tab.click(step) }
     expect rate_shown(tab) == "4" and not tab.is_visible("Save report")
@@ -43,8 +43,8 @@ test "a haul that someone has already reported only counts once it's confirmed" 
 
 test "after backing out, a different count is saved with no question" {
   play(() => {
-    OakStreet { id, bo, .. } = oak_street()
-    tab = bo.open_tab("/n/{id}")
+    Oak { id, ann, .. } = oak_street(two_cleanings)
+    tab = ann.open_tab("/n/{id}")
     report_again(tab)
     tab.press("escape")
     tab.type("Pieces collected", "21")
@@ -55,8 +55,8 @@ test "after backing out, a different count is saved with no question" {
 
 test "a stray Enter doesn't confirm a repeat" {
   play(() => {
-    OakStreet { id, bo, .. } = oak_street()
-    tab = bo.open_tab("/n/{id}")
+    Oak { id, ann, .. } = oak_street(two_cleanings)
+    tab = ann.open_tab("/n/{id}")
     report_again(tab)
     tab.press("enter")
     expect rate_shown(tab) == "2"
@@ -65,8 +65,8 @@ test "a stray Enter doesn't confirm a repeat" {
 
 test "a confirmed repeat is saved once whatever the network does, and the next form is blank" {
   play(() => {
-    OakStreet { id, bo, .. } = oak_street()
-    tab = bo.open_tab("/n/{id}")
+    Oak { id, ann, .. } = oak_street(two_cleanings)
+    tab = ann.open_tab("/n/{id}")
     report_again(tab)
     tab.set_network(each(:lost_request(1), :lost_reply(1), :repeat(5s)))
     tab.click("Count both")

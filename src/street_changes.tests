@@ -4,10 +4,11 @@ import server/scenarios { anonymous, wait }
 import ./account { signed_in }
 import ./blocks
 import ./crew
-import ./fixtures { Oak, bin, cleaned_oak, id_in_crew, new_block, volunteer }
+import ./fixtures {
+  Oak, bin, four_cleanings, id_in_crew, move_to_honolulu, new_block, oak_street, volunteer,
+}
 import ./litter
 import ./main { play }
-import ./neighborhoods { Settings }
 import ./reports
 
 with scenarios
@@ -19,8 +20,8 @@ fn Oak.saved(self) -> List<ChangeDetails> {
 test "the leader adds, corrects and deletes a street change, and a volunteer sees it"
     with test_tabs {
   play(() => {
-    street = cleaned_oak()
-    Oak { id, oak, lea, ann, .. } = street
+    street = oak_street(four_cleanings)
+    Oak { id, oak, lea, ann } = street
     (tab, anns) = (lea.open_tab("/n/{id}/blocks/{oak}"), ann.open_tab("/n/{id}/blocks/{oak}"))
     tab.click("Add a street change")
     expect tab.value("Day of the change") == "2027-03-01"
@@ -63,7 +64,7 @@ test "the leader adds, corrects and deletes a street change, and a volunteer see
 test "a block's screen has all 20 of its street changes, even with no reports, or retired"
     with test_tabs {
   play(() => {
-    Oak { id, lea, .. } = cleaned_oak()
+    Oak { id, lea, .. } = oak_street(four_cleanings)
     ash = new_block(lea, id, "Ash St")
     for days in 0..20 { _ = lea.send(Server.street_changes.add(id, ash, bin(days))) }
     lea.send(Server.blocks.set_retired(id, ash, true))
@@ -76,7 +77,7 @@ test "a block's screen has all 20 of its street changes, even with no reports, o
 
 test "a street change is saved once whatever the network does" with test_tabs {
   play(() => {
-    street = cleaned_oak()
+    street = oak_street(four_cleanings)
     tab = street.lea.open_tab("/n/{street.id}/blocks/{street.oak}")
     tab.click("Add a street change")
     tab.type("What changed?", "New bin")
@@ -89,7 +90,7 @@ test "a street change is saved once whatever the network does" with test_tabs {
 
 test "a block's street changes are kept in order, and never two on a day or one for tomorrow" {
   play(() => {
-    street = cleaned_oak()
+    street = oak_street(four_cleanings)
     Oak { id, oak, lea, .. } = street
     ids = [28, 0, 40].map(days => street.add(bin(days)))
     for (days, why) in [(-1, "That day hasn't come"), (28, "already has a street change")] {
@@ -111,7 +112,7 @@ test "a block's street changes are kept in order, and never two on a day or one 
 
 test "a correction or deletion from a screen that's out of date saves nothing" {
   play(() => {
-    street = cleaned_oak()
+    street = oak_street(four_cleanings)
     Oak { id, oak, lea, .. } = street
     bin_id = street.add(bin(28))
     correction = Server.street_changes.update(id, oak, bin_id, Edit.of(bin(28), bin(30)))
@@ -129,7 +130,7 @@ test "a correction or deletion from a screen that's out of date saves nothing" {
 test "of two street changes that arrive at once, just one gets the last place, or the day" {
   set_time_limit(120s)
   play(() => {
-    street = cleaned_oak()
+    street = oak_street(four_cleanings)
     Oak { id, oak, lea, .. } = street
     (count, gap, why) = each((19, 1, "at most 20"), (1, 0, "already has"))
     for days in 0..count { _ = street.add(bin(days)) }
@@ -146,7 +147,7 @@ test "of two street changes that arrive at once, just one gets the last place, o
 
 test "a block that's full or retired takes no new street change, but its own can be changed" {
   play(() => {
-    street = cleaned_oak()
+    street = oak_street(four_cleanings)
     Oak { id, oak, lea, .. } = street
     ids = List.filled_by(20, days => street.add(bin(days)))
     expect street.add(bin(50)) fails e and e.message.contains("at most 20")
@@ -163,8 +164,8 @@ test "a block that's full or retired takes no new street change, but its own can
 
 test "only the current leader adds, corrects or deletes a street change" {
   play(() => {
-    street = cleaned_oak()
-    Oak { id, oak, lea, ann, .. } = street
+    street = oak_street(four_cleanings)
+    Oak { id, oak, lea, ann } = street
     bin_id = street.add(bin(28))
     correction = Server.street_changes.update(id, oak, bin_id, Edit.of(bin(28), bin(35)))
     bo = volunteer(lea, id, "bo")
@@ -191,14 +192,10 @@ test "only the current leader adds, corrects or deletes a street change" {
 
 test "a street change that a new time zone leaves ahead of today still counts" with test_tabs {
   play(() => {
-    street = cleaned_oak()
+    street = oak_street(four_cleanings)
     Oak { id, oak, lea, .. } = street
     bin_id = street.add(bin(0))
-    seen = lea.send(Server.neighborhoods.one(id)).settings
-    _ = lea.send(Server.neighborhoods.update(id, Edit.of(seen, Settings {
-      ..seen,
-      zone: "Pacific/Honolulu",
-    })))
+    move_to_honolulu(lea, id)
 
     tab = lea.open_tab("/n/{id}/blocks/{oak}")
     expect tab.is_visible("Still measuring") and tab.texts(css(".flags p")) == ["New bin"]
@@ -216,7 +213,7 @@ test "a street change that a new time zone leaves ahead of today still counts" w
 
 test "deleting all of the leader's reports deletes no street change, and the block can then go" {
   play(() => {
-    street = cleaned_oak()
+    street = oak_street(four_cleanings)
     Oak { id, lea, .. } = street
     _ = street.add(bin(28))
     expect lea.send(Server.reports.delete_all_by(id, id_in_crew(lea, id), 4)) is :done
