@@ -7,7 +7,9 @@ import server/two_worlds
 import ./account { joined, signed_in }
 import ./blocks
 import ./crew
-import ./fixtures { Elmwood, bin, code_of, dated, elmwood, id_in_crew, littered_elmwood, pickup, volunteer }
+import ./fixtures {
+  Elmwood, bin, code_of, dated, elmwood, id_in_crew, littered_elmwood, pickup, volunteer,
+}
 import ./litter
 import ./main { play }
 import ./merging

@@ -3,6 +3,7 @@ import test_tabs { BrowserTab, css }
 import server/scenarios { wait }
 import ./account { joined }
 import ./blocks
+import ./browsing { figures }
 import ./fixtures {
   Elmwood, Oak, dated, elmwood, littered_elmwood, move_to_honolulu, oak_street, pickup,
   start_elmwood, two_cleanings,
@@ -313,35 +314,21 @@ test "a block's screen works before it has any reports" with test_tabs {
 
 // ## Estimates that are floors
 
-// The estimate, the rate and any label, which have to be the same on the card and the block's
-// screen.
-fn shown_for(street: Oak) -> List<Text> {
-  shown = ["/n/{street.id}", "/n/{street.id}/blocks/{street.oak}"].map(path => {
-    tab = street.ann.open_tab(path)
-    texts = tab.texts(css(".figures dd"))[..2] + tab.texts(css(".figures .badge"))
-    tab.close()
-    texts
-  })
-
-  expect shown[0] == shown[1]
-  shown[0]
-}
-
 test "a partial pickup that takes the whole estimate leaves 0+, until it's deleted" with test_tabs {
   play(() => {
     street = oak_street(two_cleanings)
     Oak { id, oak, ann, .. } = street
     var saved = pickup(oak, dated("2027-03-01"), 13, :partial)
     report_id = ann.send(Server.reports.add(id, saved))
-    expect shown_for(street) == ["1", "2"]
+    expect figures(street) == ["1", "2"]
     for pieces in [14, 70] {
       corrected = pickup(oak, dated("2027-03-01"), pieces, :partial)
       saved = ann.send(Server.reports.update(id, report_id, Edit.of(saved, corrected)))
-      expect shown_for(street) == ["0+", "2", "Likely more"]
+      expect figures(street) == ["0+", "2", "Likely more"]
     }
 
     ann.send(Server.reports.delete(id, report_id, Seen.of(saved)))
-    expect shown_for(street) == ["14", "2"]
+    expect figures(street) == ["14", "2"]
   })
 }
 
@@ -351,7 +338,7 @@ test "a floor grows, is explained and makes the total a floor, until a full clea
     street = oak_street(two_cleanings)
     Oak { id, oak, ann, .. } = street
     _ = ann.send(Server.reports.add(id, pickup(oak, dated("2027-02-26"), 70, :partial)))
-    expect shown_for(street) == ["6+", "2", "Likely more"]
+    expect figures(street) == ["6+", "2", "Likely more"]
     tab = ann.open_tab("/n/{id}")
     expect tab.texts(css("h1")) == ["At least 6 pieces are lying out there"]
 
@@ -369,7 +356,7 @@ test "a floor grows, is explained and makes the total a floor, until a full clea
       == "Litter climbs by 2 a day, to at least 6 pieces today."
 
     _ = ann.send(Server.reports.add(id, pickup(oak, dated("2027-03-01"), 10)))
-    expect shown_for(street) == ["0", "5.9"]
+    expect figures(street) == ["0", "5.9"]
     tab.reload()
     expect tab.is_visible("100 pieces ÷ 17 days = 5.9 a day")
       and not tab.has_text(css(".working"), "up to date")

@@ -2,11 +2,11 @@
 import calls { Edit }
 import test_tabs { BrowserTab, css, role }
 import server/scenarios { kill, start, wait }
+import ./browsing { column, fill_in_report, results }
 import ./crew
 import ./fixtures { ago, bin, id_in_crew, new_block, pickup }
 import ./main { play }
 import ./merging { Doubled, doubled_oak }
-import ./report_log { column }
 import ./street_changes { ChangeDetails }
 import ./reports
 import ./blocks
@@ -93,21 +93,19 @@ test "an empty block can be merged, and names that differ by an accent aren't co
   })
 }
 
-fn results(oak: Doubled, block_id: Str) -> List<Text> {
-  oak.ann.open_tab("/n/{oak.id}/blocks/{block_id}").texts(css(".changes .result"))
-}
-
 test "street changes move too, and their results follow the merged cleanings" {
   play(() => {
     oak = doubled_oak()
     _ = oak.record(oak.street, bin(28))
     _ = oak.record(oak.st, ChangeDetails { ..bin(70), label: "Sign" })
-    for block in [oak.st, oak.street] { expect results(oak, block.id) == ["Not enough cleanings"] }
+    for block in [oak.st, oak.street] {
+      expect results(oak.ann, oak.id, block.id) == ["Not enough cleanings"]
+    }
 
     tab = confirming(oak)
     expect tab.has_text(css("body"), "2 reports and 1 street change will move")
     tab.click("Merge")
-    expect results(oak, oak.st.id) == ["Down 80%", "Not enough cleanings"]
+    expect results(oak.ann, oak.id, oak.st.id) == ["Down 80%", "Not enough cleanings"]
     expect cards(oak) == ["Oak St: 4 and 28"]
     expect oak.ann.get("/downloads/{oak.id}/street-changes.csv")
       .contains("2027-02-01,Oak St,no,New bin")
@@ -144,10 +142,7 @@ test "a report that arrives during the confirmation moves, and a later one is re
     (tab, anns) = (confirming(oak), oak.ann.open_tab("/n/{oak.id}"))
     late = Server.reports.add(oak.id, pickup(oak.street.id, ago(1), 10, :partial))
     _ = oak.ann.send(late)
-    anns.click("Report a pickup")
-    anns.type("Which block?", "Oak Street")
-    anns.type("Pieces collected", "5")
-    anns.click("Yes, fully clean")
+    fill_in_report(anns, "Oak Street", "5")
     wait(15s)
     tab.click("Merge")
     expect cards(oak) == ["Oak St: 14 and 88"]

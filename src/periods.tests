@@ -3,6 +3,7 @@ import calls { Edit, Seen }
 import test_tabs { BrowserTab, css }
 import extra/data_table { Query }
 import server/scenarios
+import ./browsing { figures, results }
 import ./fixtures { Oak, ago, bin, four_cleanings, new_block, oak_street, pickup }
 import ./main { play }
 import ./report_log
@@ -13,28 +14,8 @@ import ./state
 
 with scenarios, test_tabs
 
-// Oak St's estimate, rate and labels, which have to be the same on its card and on its screen.
-fn figures(street: Oak) -> List<Text> {
-  tab = street.ann.open_tab("/n/{street.id}")
-  card = ".block:has([href$='{street.oak}'])"
-  on_card = tab.texts(css("{card} dd"))[..2] + tab.texts(css("{card} .badge"))
-  tab.click("Oak St")
-  expect on_card
-    == tab.texts(css(".figures dd"))[..2] + tab.texts(css("main > header .badge, .figures .badge"))
-  tab.close()
-  on_card
-}
-
 fn screen_of(street: Oak) -> BrowserTab {
   street.ann.open_tab("/n/{street.id}/blocks/{street.oak}")
-}
-
-// Newest first.
-fn results(street: Oak) -> List<Text> {
-  tab = screen_of(street)
-  texts = tab.texts(css(".changes .result"))
-  tab.close()
-  texts
 }
 
 test "a block's figures follow the period after a street change, until that's deleted" {
@@ -77,7 +58,7 @@ test "a block's figures follow the period after a street change, until that's de
 test "correcting a street change's date moves the periods" {
   play(() => {
     street = oak_street(four_cleanings)
-    Oak { id, oak, lea, .. } = street
+    Oak { id, oak, lea, ann } = street
     bin_id = street.add(bin(28))
     var saved = bin(28)
     cases: List<(Int, List<Text>, Text, List<Text>)> = [
@@ -88,7 +69,7 @@ test "correcting a street change's date moves the periods" {
     ]
     for (days, compared, result, shown) in cases {
       saved = lea.send(Server.street_changes.update(id, oak, bin_id, Edit.of(saved, bin(days))))
-      expect figures(street) == shown and results(street) == [result]
+      expect figures(street) == shown and results(ann, id, oak) == [result]
       expect screen_of(street).texts(css(".period b")) == compared
     }
   })
@@ -118,7 +99,7 @@ test "a last period of 13 days is still being measured, until another full clean
     expect tab.has_text(css(".working"), "It needs a full cleaning on or after Feb 22, 2027,")
 
     _ = ann.send(Server.reports.add(id, pickup(oak, ago(0), 28)))
-    expect figures(street) == ["0", "4"] and results(street) == ["Down 80%"]
+    expect figures(street) == ["0", "4"] and results(ann, id, oak) == ["Down 80%"]
     tab.reload()
     expect tab.is_visible("84 pieces ÷ 21 days = 4 a day")
       and not tab.has_text(css(".working"), "needs")
@@ -156,7 +137,8 @@ test "with several street changes, the rate is the latest measured period's" {
     street = oak_street(four_cleanings)
     for days in [35, 21, 3] { _ = street.add(bin(days)) }
     expect figures(street) == ["28", "4", "Still measuring"]
-    expect results(street) == ["Not enough cleanings", "Down 67%", "Down 40%"]
+    expect results(street.ann, street.id, street.oak)
+      == ["Not enough cleanings", "Down 67%", "Down 40%"]
     tab = screen_of(street)
     expect tab.has_text(
       css(".working"),
@@ -175,7 +157,7 @@ test "if no stretch is in a period, they all count" {
     street = oak_street(four_cleanings)
     for days in [50, 28, 10] { _ = street.add(bin(days)) }
     expect figures(street) == ["98", "14", "Still measuring"]
-    expect results(street) == List.filled(3, "Not enough cleanings")
+    expect results(street.ann, street.id, street.oak) == List.filled(3, "Not enough cleanings")
     tab = screen_of(street)
     expect tab.count(css(".stretches td small")) == 3
     expect tab.has_text(css(".working"), "so every stretch counts.")

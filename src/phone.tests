@@ -2,6 +2,7 @@
 import test_server { NetworkMode }
 import test_tabs { BrowserTab, css }
 import server/scenarios { TestClient, becomes_true, wait }
+import ./browsing { Form, fill_in_report, open_form, rate_shown }
 import ./fixtures { Oak, bin, cleaned_today, new_block, oak_street }
 import ./main { play }
 import ./street_changes
@@ -16,16 +17,6 @@ fn phone(person: TestClient, address: Str) -> BrowserTab {
   expect not tab.overflows_horizontally(css("html"))
   tab
 }
-
-fn enter_report(tab: BrowserTab, pieces: Str, note: Str = "") {
-  tab.click("Report a pickup")
-  tab.type("Which block?", "Oak St")
-  tab.type("Pieces collected", pieces)
-  tab.click("Yes, fully clean")
-  if note != "" { tab.type("Note (optional)", note) }
-}
-
-fn rate_shown(tab: BrowserTab) -> Text { tab.texts(css(".figures dd"))[1] }
 
 // The lines that a tab shows, and that the same screen doesn't on a device that has just opened it.
 fn notices(tab: BrowserTab, person: TestClient) -> List<Text> {
@@ -47,7 +38,7 @@ test "after Count both, the thanks is the only notice, and the next form is blan
     Oak { id, oak, ann, .. } = oak_street(cleaned_today)
     tab = phone(ann, each("/n/{id}", "/n/{id}/blocks/{oak}"))
     expect rate_shown(tab) == "4"
-    enter_report(tab, "40", each("", "Cups"))
+    fill_in_report(tab, "Oak St", "40", note: each(none, some("Cups")))
     for step in ["Save report", "Count both"] { tab.click(step) }
     expect notices(tab, ann) == [thanks]
     wait(1m)
@@ -61,7 +52,7 @@ test "after Go back, another count is saved with no question and no warning" {
   play(() => {
     Oak { id, ann, .. } = oak_street(cleaned_today)
     tab = phone(ann, "/n/{id}")
-    enter_report(tab, "40")
+    fill_in_report(tab, "Oak St", "40")
     for step in ["Save report", "Go back"] { tab.click(step) }
     expect tab.value("Pieces collected") == "40"
     tab.type("Pieces collected", "30")
@@ -85,7 +76,7 @@ fn take_detour(tab: BrowserTab, detour: Detour) {
     :picks_tomorrow => refused_with(tab, "Day", "2027-03-02")
     :cancels_and_reopens => {
       for step in ["Save report", "Go back", "Cancel"] { tab.click(step) }
-      enter_report(tab, "40")
+      fill_in_report(tab, "Oak St", "40")
     }
   }
 }
@@ -117,7 +108,7 @@ test "however a report came to be saved, the page never says that it may not be"
     Oak { id, ann, .. } = oak_street(cleaned_today)
     tab = ann.open_tab("/n/{id}")
     tab.resize(390, 800)
-    enter_report(tab, "40", "Cups")
+    fill_in_report(tab, "Oak St", "40", note: "Cups")
     for detour in detours { take_detour(tab, detour) }
     if is_repeat { tab.click("Save report") } else { tab.type("Pieces collected", "30") }
     tab.set_network(connection.mode)
@@ -172,7 +163,7 @@ test "a tap outside the report form leaves it as it was, to be saved or canceled
   play(() => {
     Oak { id, oak, ann, .. } = oak_street([(10, 100)])
     tab = phone(ann, "/n/{id}")
-    enter_report(tab, "55", "Cups")
+    fill_in_report(tab, "Oak St", "55", note: "Cups")
     tap_outside(tab)
     expect tab.count(css("dialog")) == 1 and rate_shown(tab) == "–"
     expect ["Which block?", "Day", "Pieces collected", "Note (optional)"].map(it => tab.value(it))
@@ -183,35 +174,6 @@ test "a tap outside the report form leaves it as it was, to be saved or canceled
     if ending == "escape" { tab.press(ending) } else { tab.click(ending) }
     expect tab.count(css("dialog")) == 0 and rate_shown(tab) == rate
   })
-}
-
-// Every form that opens over a screen.
-pub type Form =
-  | new_report
-  | correct_report
-  | edit_block
-  | merge_blocks
-  | new_change
-  | correct_change
-  | start_neighborhood
-
-// Opens a form for the leader. The block has to be the first, and have a report and a street
-// change.
-pub fn open_form(tab: BrowserTab, id: Str, block_id: Str, form: Form) {
-  (block, manage) = ("/n/{id}/blocks/{block_id}", "/n/{id}/manage")
-  first_block = css("li:first-child > .ghost")
-  (address, steps): (Text, List<Text>) = match form {
-    :new_report => (block, ["Report a pickup"])
-    :correct_report => (block, [css(".reports tr:first-child .ghost"), "Correct"])
-    :edit_block => (manage, [first_block, "Edit"])
-    :merge_blocks => (manage, [first_block, "Merge into…"])
-    :new_change => (block, ["Add a street change"])
-    :correct_change => (block, [css(".changes tr:first-child .ghost"), "Correct"])
-    :start_neighborhood => ("/", ["Start a neighborhood"])
-  }
-
-  tab.visit(address)
-  for step in steps { tab.click(step) }
 }
 
 table text_field(form: Form) -> Str {

@@ -1,33 +1,23 @@
 // A new report that has the same block, date and pieces as a saved one.
 import calls { Edit, Seen }
 import tasks
-import test_tabs { BrowserTab, css }
+import test_tabs { css }
 import server/scenarios { wait }
 import ../share/repeats
+import ./browsing { fill_in_report, rate_shown }
 import ./crew
-import ./fixtures { Elmwood, Oak, dated, elmwood, oak_street, pickup, two_cleanings }
+import ./fixtures { Elmwood, Oak, ago, dated, elmwood, oak_street, pickup, two_cleanings }
 import ./main { play }
 import ./reports
 
 with scenarios, test_tabs
 
-// This repeats the block, the date and the pieces of the last of Lea's `two_cleanings`.
-fn report_again(tab: BrowserTab) {
-  tab.click("Report a pickup")
-  tab.type("Which block?", "Oak St")
-  tab.type("Day", "2027-02-22")
-  tab.type("Pieces collected", "20")
-  tab.type("Note (optional)", "With Lea")
-  for step in ["No, only part", "Save report"] { tab.click(step) }
-}
-
-fn rate_shown(tab: BrowserTab) -> Text { tab.texts(css(".figures dd"))[1] }
-
 test "a haul that someone has already reported only counts once it's confirmed" {
   play(() => {
     Oak { id, ann, .. } = oak_street(two_cleanings)
     tab = ann.open_tab("/n/{id}")
-    report_again(tab)
+    fill_in_report(tab, "Oak St", "20", outcome: :partial, day: "{ago(7)}", note: "With Lea")
+    tab.click("Save report")
     expect rate_shown(tab) == "2"
     expect tab.has_text(css("body"), "already been reported by lea.")
 
@@ -45,7 +35,8 @@ test "after backing out, a different count is saved with no question" {
   play(() => {
     Oak { id, ann, .. } = oak_street(two_cleanings)
     tab = ann.open_tab("/n/{id}")
-    report_again(tab)
+    fill_in_report(tab, "Oak St", "20", outcome: :partial, day: "{ago(7)}", note: "With Lea")
+    tab.click("Save report")
     tab.press("escape")
     tab.type("Pieces collected", "21")
     tab.click("Save report")
@@ -57,7 +48,8 @@ test "a stray Enter doesn't confirm a repeat" {
   play(() => {
     Oak { id, ann, .. } = oak_street(two_cleanings)
     tab = ann.open_tab("/n/{id}")
-    report_again(tab)
+    fill_in_report(tab, "Oak St", "20", outcome: :partial, day: "{ago(7)}", note: "With Lea")
+    tab.click("Save report")
     tab.press("enter")
     expect rate_shown(tab) == "2"
   })
@@ -67,7 +59,8 @@ test "a confirmed repeat is saved once whatever the network does, and the next f
   play(() => {
     Oak { id, ann, .. } = oak_street(two_cleanings)
     tab = ann.open_tab("/n/{id}")
-    report_again(tab)
+    fill_in_report(tab, "Oak St", "20", outcome: :partial, day: "{ago(7)}", note: "With Lea")
+    tab.click("Save report")
     tab.set_network(each(:lost_request(1), :lost_reply(1), :repeat(5s)))
     tab.click("Count both")
     wait(45s)

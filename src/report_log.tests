@@ -2,28 +2,18 @@ import calls { Edit, Seen }
 import test_tabs { BrowserTab, css }
 import server/scenarios { TestClient, kill, start, wait }
 import ./blocks
+import ./browsing { column, fill_in_report }
 import ./fixtures { Elmwood, dated, elmwood, pickup }
 import ./main { play }
 import ./reports
 
 with scenarios, test_tabs
 
-pub fn column(tab: BrowserTab, number: Int) -> List<Text> {
-  tab.texts(css(".reports tbody td:nth-child({number})"))
-}
-
-fn fill_in(tab: BrowserTab, pieces: Str, outcome: Str) {
-  tab.click("Report a pickup")
-  tab.type("Which block?", "Mill Lane")
-  tab.type("Pieces collected", pieces)
-  tab.click(outcome)
-}
-
 test "a volunteer reports a pickup, the leader corrects it, and its author deletes it" {
   play(() => {
     Elmwood { id, lea, ann, bo, .. } = elmwood()
     tab = ann.open_tab("/n/{id}/reports")
-    fill_in(tab, "1200", "Yes, fully clean")
+    fill_in_report(tab, "Mill Lane", "1200")
     tab.click("Save report")
     expect tab.texts(css("tbody td"))[..5]
       == ["Mar 1, 2027", "Mill Lane", "1,200", "Fully clean", "ann"]
@@ -61,7 +51,7 @@ test "each mistake in a report is explained" {
   play(() => {
     Elmwood { id, ann, .. } = elmwood()
     tab = ann.open_tab("/n/{id}/reports")
-    fill_in(tab, "5", "No, only part")
+    fill_in_report(tab, "Mill Lane", "5", outcome: :partial)
     mistakes = [
       ("2027-03-02", "5", "That day hasn't come yet in this neighborhood."),
       ("1027-03-01", "5", "Check the year, which has to be 2000 or later."),
@@ -81,7 +71,8 @@ test "the form doesn't guess whether the block was left clean" {
   play(() => {
     Elmwood { id, ann, .. } = elmwood()
     tab = ann.open_tab("/n/{id}/reports")
-    fill_in(tab, "5", "Save report")
+    fill_in_report(tab, "Mill Lane", "5", outcome: none)
+    tab.click("Save report")
     expect not tab.is_checked("Yes, fully clean") and not tab.is_checked("No, only part")
     expect ann.send(Server.report_log.page(id, none, Query {})).total == 0
   })
@@ -91,7 +82,7 @@ test "a report is saved once whatever the network does, and outlasts a restart" 
   play(() => {
     Elmwood { id, ann, .. } = elmwood()
     tab = ann.open_tab("/n/{id}/reports")
-    fill_in(tab, "0", "Yes, fully clean")
+    fill_in_report(tab, "Mill Lane", "0")
     tab.set_network(each(:lost_request(1), :lost_reply(1), :repeat(5s)))
     tab.click("Save report")
     wait(45s)

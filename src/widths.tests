@@ -4,12 +4,12 @@ import test_tabs { BrowserTab, css }
 import server/scenarios { TestClient, anonymous, checkpoint }
 import ./account { mailed_code, signed_in }
 import ./blocks { Details }
+import ./browsing { Form, open_form }
 import ./crew
 import ./fixtures { ago, code_of, new_block, pickup }
 import ./main { play }
 import ./neighborhoods { Settings }
 import ./people
-import ./phone { Form, open_form }
 import ./reports { Pickup }
 import ./reset
 import ./street_changes { ChangeDetails }
