@@ -1,4 +1,5 @@
 // What the scenes do on the page and read back from it, where several features need the same.
+import test_server { NetworkMode }
 import test_tabs { BrowserTab, css }
 import server/scenarios { TestClient }
 import ./fixtures { Oak }
@@ -24,6 +25,14 @@ pub fn fill_in_report(
   }
 
   if note is some(typed) { tab.type("Note (optional)", typed) }
+}
+
+// Sends the open form with a slip in one field, and then puts that field right.
+pub fn refused_with(tab: BrowserTab, field: Str, slip: Str) {
+  meant = tab.value(field)
+  tab.type(field, slip)
+  tab.click(css("form .primary"))
+  tab.type(field, meant)
 }
 
 // Every form that opens over a screen.
@@ -83,4 +92,33 @@ pub fn results(person: TestClient, id: Str, block_id: Str) -> List<Text> {
 // A column of the table of reports, counting from 1.
 pub fn column(tab: BrowserTab, number: Int) -> List<Text> {
   tab.texts(css(".reports tbody td:nth-child({number})"))
+}
+
+// ## Phones and their notices
+
+pub fn phone(person: TestClient, address: Str) -> BrowserTab {
+  tab = person.open_tab(address)
+  tab.resize(390, 800)
+
+  // Asking about the layout is also what moves a test to Chromium.
+  expect not tab.overflows_horizontally(css("html"))
+  tab
+}
+
+pub table Connection | mode: NetworkMode {
+  good               | :ok
+  lost_request       | :lost_request(1)
+  lost_reply         | :lost_reply(1)
+  slow               | :late_reply(10s)
+  repeating          | :repeat(5s)
+}
+
+// The lines that a tab shows, and that the same screen doesn't on a device that has just opened it.
+pub fn notices(tab: BrowserTab, person: TestClient) -> List<Text> {
+  shown = tab.screen()
+  fresh = person.open_tab(tab.address(), browser: "another phone")
+  fresh.resize(390, 800)
+  plain = fresh.screen()
+  fresh.close()
+  shown.lines().filter(line => not plain.lines().has(line)).map(line => Text(line))
 }

@@ -1,151 +1,12 @@
-// Filling in the forms from a phone, in Chromium.
-import test_server { NetworkMode }
+// A tap outside a form, from a phone, in Chromium.
 import test_tabs { BrowserTab, css }
-import server/scenarios { TestClient, becomes_true, wait }
-import ./browsing { Form, fill_in_report, open_form, rate_shown }
-import ./fixtures { Oak, bin, cleaned_today, new_block, oak_street }
+import server/scenarios
+import ./browsing { Form, fill_in_report, open_form, phone, rate_shown }
+import ./fixtures { Oak, bin, new_block, oak_street }
 import ./main { play }
 import ./street_changes
 
 with scenarios, test_tabs
-
-fn phone(person: TestClient, address: Str) -> BrowserTab {
-  tab = person.open_tab(address)
-  tab.resize(390, 800)
-
-  // Asking about the layout is also what moves a test to Chromium.
-  expect not tab.overflows_horizontally(css("html"))
-  tab
-}
-
-// The lines that a tab shows, and that the same screen doesn't on a device that has just opened it.
-fn notices(tab: BrowserTab, person: TestClient) -> List<Text> {
-  shown = tab.screen()
-  fresh = person.open_tab(tab.address(), browser: "another phone")
-  fresh.resize(390, 800)
-  plain = fresh.screen()
-  fresh.close()
-  shown.lines().filter(line => not plain.lines().has(line)).map(line => Text(line))
-}
-
-const thanks = "Thank you! Your pickup is saved. [Dismiss: ×]"
-
-// ## A report that has been saved
-
-test "after Count both, the thanks is the only notice, and the next form is blank" {
-  set_time_limit(120s)
-  play(() => {
-    Oak { id, oak, ann, .. } = oak_street(cleaned_today)
-    tab = phone(ann, each("/n/{id}", "/n/{id}/blocks/{oak}"))
-    expect rate_shown(tab) == "4"
-    fill_in_report(tab, "Oak St", "40", note: each(none, some("Cups")))
-    for step in ["Save report", "Count both"] { tab.click(step) }
-    expect notices(tab, ann) == [thanks]
-    wait(1m)
-    expect notices(tab, ann).is_empty() and rate_shown(tab) == "8"
-    tab.click("Report a pickup")
-    expect tab.value("Pieces collected") == "" and tab.value("Note (optional)") == ""
-  })
-}
-
-test "after Go back, another count is saved with no question and no warning" {
-  play(() => {
-    Oak { id, ann, .. } = oak_street(cleaned_today)
-    tab = phone(ann, "/n/{id}")
-    fill_in_report(tab, "Oak St", "40")
-    for step in ["Save report", "Go back"] { tab.click(step) }
-    expect tab.value("Pieces collected") == "40"
-    tab.type("Pieces collected", "30")
-    tab.click("Save report")
-    expect notices(tab, ann) == [thanks] and rate_shown(tab) == "7"
-  })
-}
-
-// What may come between a first press of "Save report" and the one that saves it.
-type Detour = goes_back | escapes_question | mistypes_count | picks_tomorrow | cancels_and_reopens
-type Detours = List<Detour> where it.size <= 3
-
-fn take_detour(tab: BrowserTab, detour: Detour) {
-  match detour {
-    :goes_back => for step in ["Save report", "Go back"] { tab.click(step) }
-    :escapes_question => {
-      tab.click("Save report")
-      tab.press("escape")
-    }
-    :mistypes_count => refused_with(tab, "Pieces collected", "4o")
-    :picks_tomorrow => refused_with(tab, "Day", "2027-03-02")
-    :cancels_and_reopens => {
-      for step in ["Save report", "Go back", "Cancel"] { tab.click(step) }
-      fill_in_report(tab, "Oak St", "40")
-    }
-  }
-}
-
-fn refused_with(tab: BrowserTab, field: Str, slip: Str) {
-  meant = tab.value(field)
-  tab.type(field, slip)
-  tab.click(css("form .primary"))
-  tab.type(field, meant)
-}
-
-table Connection | mode: NetworkMode {
-  good           | :ok
-  lost_request   | :lost_request(1)
-  lost_reply     | :lost_reply(1)
-  slow           | :late_reply(10s)
-  repeating      | :repeat(5s)
-}
-
-type Afterward = stays | reloads | leaves_and_returns
-
-test "however a report came to be saved, the page never says that it may not be" (
-  detours: Detours,
-  is_repeat: Bool,
-  connection: Connection,
-  afterward: Afterward,
-) {
-  play(() => {
-    Oak { id, ann, .. } = oak_street(cleaned_today)
-    tab = ann.open_tab("/n/{id}")
-    tab.resize(390, 800)
-    fill_in_report(tab, "Oak St", "40", note: "Cups")
-    for detour in detours { take_detour(tab, detour) }
-    if is_repeat { tab.click("Save report") } else { tab.type("Pieces collected", "30") }
-    tab.set_network(connection.mode)
-    tab.click(if is_repeat { "Count both" } else { "Save report" })
-    expect becomes_true(30s, () => tab.has_text(css("body"), "Your pickup is saved."))
-    expect notices(tab, ann) == [thanks]
-
-    match afterward {
-      :stays => {}
-      :reloads => tab.reload()
-      :leaves_and_returns => {
-        tab.click("Crew")
-        tab.back()
-      }
-    }
-
-    wait(1m)
-    expect notices(tab, ann).is_empty() and rate_shown(tab) == if is_repeat { "8" } else { "7" }
-  })
-}
-
-test "nor does it once a correction has been saved" {
-  play(() => {
-    Oak { id, oak, lea, .. } = oak_street(cleaned_today)
-    tab = lea.open_tab("/n/{id}/blocks/{oak}")
-    tab.resize(390, 800)
-    for step in ["Options for 40 pieces from Oak St", "Correct"] { tab.click(step) }
-    tab.type("Pieces collected", "30")
-    refused_with(tab, "Day", "2027-03-02")
-    tab.set_network(each(Connection.all).mode)
-    tab.click("Save changes")
-    wait(30s)
-    expect notices(tab, lea).is_empty() and rate_shown(tab) == "3"
-  })
-}
-
-// ## A tap outside a form
 
 fn tap_outside(tab: BrowserTab) {
   tab.finger_down(css("dialog"), -8.0, -8.0)

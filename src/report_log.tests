@@ -2,8 +2,8 @@ import calls { Edit, Seen }
 import test_tabs { BrowserTab, css }
 import server/scenarios { TestClient, kill, start, wait }
 import ./blocks
-import ./browsing { column, fill_in_report }
-import ./fixtures { Elmwood, dated, elmwood, pickup }
+import ./browsing { Connection, column, fill_in_report, notices, rate_shown, refused_with }
+import ./fixtures { Elmwood, Oak, cleaned_today, dated, elmwood, oak_street, pickup }
 import ./main { play }
 import ./reports
 
@@ -90,6 +90,21 @@ test "a report is saved once whatever the network does, and outlasts a restart" 
     start([])
     expect ann.send(Server.report_log.page(id, none, Query {})).total == 1
     expect not tab.is_visible("Save report")
+  })
+}
+
+test "once a correction has been saved, the page never says that it may not be" {
+  play(() => {
+    Oak { id, oak, lea, .. } = oak_street(cleaned_today)
+    tab = lea.open_tab("/n/{id}/blocks/{oak}")
+    tab.resize(390, 800)
+    for step in ["Options for 40 pieces from Oak St", "Correct"] { tab.click(step) }
+    tab.type("Pieces collected", "30")
+    refused_with(tab, "Day", "2027-03-02")
+    tab.set_network(each(Connection.all).mode)
+    tab.click("Save changes")
+    wait(30s)
+    expect notices(tab, lea).is_empty() and rate_shown(tab) == "3"
   })
 }
 
