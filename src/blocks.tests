@@ -3,8 +3,11 @@ import tasks
 import test_tabs { css }
 import server/scenarios { TestClient }
 import ./account { joined }
-import ./fixtures { Elmwood, elmwood, start_elmwood }
+import ./fixtures { Elmwood, Oak, bin, elmwood, oak_street, start_elmwood }
+import ./litter
 import ./main { play }
+import ./neighborhoods { Settings }
+import ./street_changes { ChangeDetails }
 
 with scenarios
 
@@ -63,6 +66,41 @@ test "however a name is spaced, adding or renaming a block finds that it's taken
           and e.message.contains("twice")
       }
     }
+  })
+}
+
+test "a name is saved with single spaces, and can then have 80 characters" with test_tabs {
+  play(() => {
+    Oak { id, lea, .. } = oak_street()
+    (tab, longest) = (lea.open_tab("/n/{id}/manage"), "a".repeat(80))
+    tab.type("New blocks, one on each line", "Ash St\n{longest}a")
+    tab.click("Add blocks")
+    expect tab.is_visible("Keep each name to 80 characters.") and names_in(lea, id) == ["Oak St"]
+    tab.type("New blocks, one on each line", "   {longest}   ")
+    tab.click("Add blocks")
+
+    for step in ["Options for Oak St", "Edit"] { tab.click(step) }
+    tab.type("Block name", "  Oak   Ave ")
+    tab.click("Save")
+    expect names_in(lea, id) == ["Oak Ave", longest]
+  })
+}
+
+test "of the invisible characters, only a zero-width space at the edge of a word isn't saved" {
+  play(() => {
+    Oak { id, lea, .. } = oak_street()
+    (typed, saved): (PlaceName, Text) = each(
+      ("\u{feff}Elm\u{2060} \u{200b} St\u{200b}", "Elm St"),
+      ("E\u{200b}lm St", "E\u{200b}lm St"),
+      ("\u{200e}Elm\u{200d} St\u{ad}", "\u{200e}Elm\u{200d} St\u{ad}"),
+    )
+    if each(false, true) {
+      rename(lea, id, lea.send(Server.blocks.list(id))[0], typed)
+    } else {
+      lea.send(Server.blocks.add(id, typed))
+    }
+
+    expect names_in(lea, id).last() == saved
   })
 }
 
@@ -157,6 +195,18 @@ test "an invisible mark alone is a blank name" with test_tabs {
     tab.click("Save")
     expect tab.is_visible("Enter a name of up to 80 characters.")
     expect names_in(lea, id) == ["Market St", "Mill Lane", "Peña St", "Pena St"]
+  })
+}
+
+test "a neighborhood's name and a street change's label can be an invisible mark alone" {
+  play(() => {
+    Oak { id, oak, lea, .. } = oak_street()
+    _ = lea.send(Server.street_changes.add(id, oak, ChangeDetails { ..bin(1), label: "\u{200e}" }))
+    expect lea.send(Server.litter.record(id, oak)).changes[0].details.label == "\u{200e}"
+
+    settings = Settings { name: "\u{200e}", zone: "UTC" }
+    other_id = lea.send(Server.neighborhoods.start(settings))
+    expect lea.send(Server.neighborhoods.one(other_id)).settings == settings
   })
 }
 

@@ -2,7 +2,9 @@ import tasks
 import test_tabs { css, open_tab }
 import server/scenarios { becomes_true }
 import ./account { join_by_form, joined, signed_in }
-import ./fixtures { Elmwood, code_of, id_in_crew, littered_elmwood, start_elmwood, volunteer }
+import ./fixtures {
+  Elmwood, Oak, code_of, id_in_crew, littered_elmwood, oak_street, start_elmwood, volunteer,
+}
 import ./main { play }
 import ./neighborhoods
 import ./people
@@ -117,6 +119,27 @@ test "a visitor follows the leader's link, makes an account, joins, and leaves" 
     tab.click("Leave")
     expect tab.is_visible("You aren't in a crew yet")
   })
+}
+
+test "the leader replaces the link, which shuts out newcomers and nobody else" with test_tabs {
+  play(() => {
+    Oak { id, lea, .. } = oak_street()
+    (tab, bo) = (lea.open_tab("/n/{id}/crew"), joined("bo"))
+    old_link = tab.value("Invitation link")
+    for step in ["Replace link", "Replace"] { tab.click(step) }
+    new_link = tab.value("Invitation link")
+    expect new_link != old_link
+
+    bos_tab = bo.open_tab(path_of(old_link))
+    expect bos_tab.has_text(css("h1"), "That invitation link doesn't work.")
+    bos_tab.visit(path_of(new_link))
+    bos_tab.click("Join the crew")
+    expect lea.send(Server.crew.list(id)).people.map(it => it.name).sorted() == ["ann", "bo", "lea"]
+  })
+}
+
+fn path_of(link: Str) -> Text {
+  "/join/{link.cut_text("/join/").1 else panic("it's an invitation link")}"
 }
 
 test "the leader removes one volunteer, and hands the lead to another" with test_tabs {

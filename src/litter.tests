@@ -3,10 +3,10 @@ import test_tabs { BrowserTab, css }
 import server/scenarios { wait }
 import ./account { joined }
 import ./blocks
-import ./browsing { figures }
+import ./browsing { figures, fill_in_report }
 import ./fixtures {
-  Elmwood, Oak, dated, elmwood, littered_elmwood, move_to_honolulu, oak_street, pickup,
-  start_elmwood, two_cleanings,
+  Elmwood, Oak, ago, dated, elmwood, littered_elmwood, move_to_honolulu, new_block, oak_street,
+  pickup, start_elmwood, two_cleanings,
 }
 import ./main { play }
 import ./neighborhoods
@@ -66,6 +66,24 @@ test "a block at exactly one and a half times the median litters fast" with test
     expect tab.texts(css(".block .badge")) == ["Litters fast"]
     tab.click("Market St")
     expect tab.is_visible("Litters fast") and tab.has_text(css(".working"), "gets 2.2 a day")
+  })
+}
+
+test "one day is enough for a rate, and a block that was never fully cleaned has no label"
+    with test_tabs {
+  play(() => {
+    Oak { id, lea, ann, .. } = oak_street([(70, 100), (60, 20)])
+    ash = new_block(lea, id, "Ash St")
+    _ = ann.send(Server.reports.add(id, pickup(ash, ago(200), 300, :partial)))
+    _ = new_block(lea, id, "Elm St", [(31, 100), (30, 20)])
+    tab = ann.open_tab("/n/{id}")
+    expect tab.texts(css("h1")) == ["About 720 pieces are lying out there"]
+    expect tab.texts(css(".block h2, .block .badge"))
+      == ["Elm St", "Litters fast", "Oak St", "Long neglected", "Ash St"]
+    expect tab.texts(css(".block dd")) == ["600", "20", "30", "120", "2", "60", "–", "–", "–"]
+
+    tab.click("Longest wait")
+    expect tab.texts(css(".block h2")) == ["Oak St", "Elm St", "Ash St"]
   })
 }
 
@@ -300,6 +318,23 @@ test "deleting the first full cleaning makes the next one start the clock" with 
     tab = lea.open_tab("/n/{id}/blocks/{market}")
     for step in ["Options for 700 pieces from Market St", "Delete", "Delete"] { tab.click(step) }
     expect tab.texts(css(".figures dd")) == ["104", "15", "8"]
+  })
+}
+
+test "a report with the wrong year is saved with no question, and counts until it's corrected"
+    with test_tabs {
+  play(() => {
+    street = oak_street([(28, 70), (21, 70), (14, 70), (7, 70)])
+    expect figures(street) == ["70", "10"]
+    tab = street.ann.open_tab("/n/{street.id}/blocks/{street.oak}")
+    fill_in_report(tab, "Oak St", "70", day: "{ago(365)}")
+    tab.click("Save report")
+    expect tab.count(css("dialog")) == 0 and figures(street) == ["5", "0.78"]
+
+    for step in ["Options for 70 pieces from Oak St", "Correct"] { tab.click(step) }
+    tab.type("Day", "{ago(0)}")
+    tab.click("Save changes")
+    expect figures(street) == ["0", "10"]
   })
 }
 

@@ -3,7 +3,7 @@ import test_tabs { BrowserTab, css }
 import server/scenarios { TestClient, kill, start, wait }
 import ./blocks
 import ./browsing { Connection, column, fill_in_report, notices, rate_shown, refused_with }
-import ./fixtures { Elmwood, Oak, cleaned_today, dated, elmwood, oak_street, pickup }
+import ./fixtures { Elmwood, Oak, ago, cleaned_today, dated, elmwood, oak_street, pickup }
 import ./main { play }
 import ./reports
 
@@ -142,6 +142,36 @@ test "the newest day comes first, and the list can be sorted, searched and narro
     tab.type("Search reports", "mill")
     wait(1s)
     expect column(tab, 3) == ["7"]
+  })
+}
+
+test "the tick, the order and the page outlast a reload, on a block's screen and on Reports" {
+  play(() => {
+    Oak { id, oak, lea, ann } = oak_street()
+    for pieces in 1..=12 {
+      _ = ann.send(Server.reports.add(id, pickup(oak, ago(13 - pieces), pieces)))
+    }
+
+    _ = lea.send(Server.reports.add(id, pickup(oak, ago(0), 50)))
+
+    // A block's own screen has no column for the block, and has a table of stretches too.
+    next_page = css(".reports [aria-label='Next page']")
+    tab = ann.open_tab("/n/{id}/blocks/{oak}")
+    expect column(tab, 2) == ["50", "12", "11", "10", "9", "8", "7", "6", "5", "4"]
+    for step in ["Only mine", css(".reports th button", text: "Pieces"), next_page] {
+      tab.click(step)
+    }
+
+    expect column(tab, 2) == ["11", "12"]
+    tab.reload()
+    expect column(tab, 2) == ["11", "12"] and tab.is_checked("Only mine")
+
+    tab.click("Reports")
+    for step in ["Only mine", "Pieces"] { tab.click(step) }
+    all_hers = List.filled_by(12, n => "{n + 1}")
+    expect column(tab, 3) == all_hers
+    tab.reload()
+    expect column(tab, 3) == all_hers and tab.is_checked("Only mine")
   })
 }
 
