@@ -56,10 +56,11 @@ export mutation merge(
     db.blocks.row((id, from)) is none and db.blocks.differs_only_at(old db.blocks, (id, from))
   }
 
-  // No report that it saves is for a day that hasn't come.
+  // No report that it saves is on a retired block, or for a day that hasn't come.
   claim every ids: (Text, Text) {
     db.reports.row(ids) == (old db).reports.row(ids)
       or (saved_report(db, ids.0, ids.1) is some(saved)
+        and db.blocks.row((ids.0, saved.block_id))?.is_retired == false
         and db.neighborhoods.row(ids.0) is some(place)
         and saved.date <= place.date_at(tx.now))
   }

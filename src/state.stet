@@ -1,11 +1,13 @@
 // What the server saves, and the rules that it follows. Rows are held in memory, and each change is
 // synced to a log on disk before the reply is sent.
+part rules
+
 import time { Date }
 import tzdata
 import server/backend { User }
 import server/members
 import server/private_rows { Private, Reader }
-import server/saved_state
+import server/saved_state { Checks, Tx }
 import server/store
 import ../share/block_names
 import ./limits
@@ -160,258 +162,37 @@ pub State is saved_state.Stored {
   staff_role = Role.staff.rank()  // The lowest rank for an export that takes `Staff`.
 
   // This runs after every change, whichever mutation, job or sign-up made it. If a rule is broken,
-  // nothing is saved. `proved require` has `stet prove` show that no mutation can break it.
-  fn rules(before: State, after: State, edit tx: saved_state.Tx) {
-    // A new table won't compile until it's listed here.
-    State { names, neighborhoods, invitations, crew, blocks, reports, street_changes } = after
+  // nothing is saved. The rules for each kind of row are in rules.stet.
+  fn rules(before: State, after: State, edit tx: Tx) {
+    // A new table won't compile until it's listed here, so that it isn't left without rules.
+    State {
+      names: _,
+      neighborhoods: _,
+      invitations: _,
+      crew: _,
+      blocks: _,
+      reports: _,
+      street_changes: _,
+    } = after
 
-    only_own_name = names.all_changes(before.names, (member_id, _, _) => member_id == tx.user_id)
-    tx.guard_rule(
-      "only staff can set someone else's name",
-      only_own_name or tx.role >= Role.staff.rank(),
-    )
+    keep_name_rules(before, after, edit tx)
+    keep_crew_rules(before, after, edit tx)
+    keep_block_rules(before, after, edit tx)
+    keep_report_rules(before, after, edit tx)
+    keep_street_change_rules(before, after, edit tx)
+    keep_limits(before, after, edit tx)
 
-    by_its_leader =
-      neighborhoods.all_old_rows(before.neighborhoods, place => place.leader_id == tx.user_id)
-    kept_neighborhoods = tx.keeps_rule("only the leader changes a neighborhood", by_its_leader)
-    proved require kept_neighborhoods
-
-    leader_invites = invitations.all_changes(before.invitations, (id, _, _) => {
-      before.is_leader(id, tx.user_id) or after.is_leader(id, tx.user_id)
-    })
-
-    kept_invitations = tx.keeps_rule("only the leader replaces the invitation", leader_invites)
-    proved require kept_invitations
-
-    by_self_or_leader = crew.all_changes(before.crew, (ids, _, membership) => {
-      ids.1 == tx.user_id or (membership is none and before.is_leader(ids.0, tx.user_id))
-    })
-
-    kept_crew = tx.keeps_rule(
-      "people join by themselves, and only the leader removes them",
-      by_self_or_leader,
-    )
-    proved require kept_crew
-
-    is_invited = crew.all_changes(before.crew, (ids, old_row, new_row) => {
-      membership = new_row else return true
-      if old_row is not none { return true }
-      if not before.neighborhoods.has(ids.0) { return after.is_leader(ids.0, ids.1) }
-      reader = private_rows.read_as(ids.0)
-      shown = membership.shown_code else return false
-      invitation = before.invitations.get(ids.0) else return false
-      shown.read(reader) is some(code) and invitation.read(reader)?.code == code
-    })
-
-    kept_joining = tx.keeps_rule("only the current link lets someone join a crew", is_invited)
-    proved require kept_joining
-
-    shuts_out = crew.all_changes(before.crew, (ids, _, membership) => {
-      if membership is not none or ids.1 == tx.user_id { return true }
-      invitations.get(ids.0) != before.invitations.get(ids.0)
-    })
-
-    kept_removals = tx.keeps_rule("a removal replaces the link", shuts_out)
-    proved require kept_removals
-
-    // Otherwise, whoever started one with the same id would be let in to what was left.
-    was_empty = neighborhoods.all_changes(before.neighborhoods, (id, _, place) => {
-      place is not none
-        or (before.blocks.count_under(id) == 0
-          and before.crew.count_under(id) <= 1
-          and blocks.count_under(id) == 0
-          and crew.count_under(id) == 0
-          and not invitations.has(id))
-    })
-
-    kept_deletions =
-      tx.keeps_rule("only an empty neighborhood is deleted, and nothing of it stays", was_empty)
-    proved require kept_deletions
-
-    leader_lists =
-      blocks.all_changes(before.blocks, (ids, _, _) => before.is_leader(ids.0, tx.user_id))
-    kept_blocks = tx.keeps_rule("only the leader changes the blocks", leader_lists)
-    proved require kept_blocks
-
-    // This only looks at a name that's given, so a block keeps whichever it was saved with.
-    names_are_free = blocks.all_changes(before.blocks, (ids, old_row, new_row) => {
-      block = new_row else return true
-      old_row?.name == block.name
-        or (not block_names.is_blank(block.name) and after.count_named(ids.0, block.name) <= 1)
-    })
-
-    kept_names = tx.keeps_rule("no block is given a blank name, or another's", names_are_free)
-    proved require kept_names
-
-    by_author_or_leader = reports.all_changes(before.reports, (ids, old_row, _) => {
-      if not before.crew.has((ids.0, tx.user_id)) { return false }
-      stored = old_row else return true
-      author_id = stored.read(private_rows.read_as(ids.0))?.author_id
-      author_id == tx.user_id or before.is_leader(ids.0, tx.user_id)
-    })
-
-    kept_reports = tx.keeps_rule(
-      "only the crew reports, and only the author or the leader changes a report",
-      by_author_or_leader,
-    )
-    proved require kept_reports
-
-    names_its_author = reports.all_changes(before.reports, (ids, old_row, new_row) => {
-      (stored, reader) = (new_row else return true, private_rows.read_as(ids.0))
-      author_id = stored.read(reader)?.author_id
-      if old_row is some(was) {
-        author_id == was.read(reader)?.author_id
-      } else {
-        author_id == tx.user_id
-      }
-    })
-
-    kept_authors = tx.keeps_rule("a report is always in its author's name", names_its_author)
-    proved require kept_authors
-
-    names_its_editor = reports.all_changes(before.reports, (ids, _, new_row) => {
-      stored = new_row else return true
-      stored.read(private_rows.read_as(ids.0))?.changed_by == tx.user_id
-    })
-
-    kept_editors = tx.keeps_rule("a report names whoever saved it last", names_its_editor)
-    proved require kept_editors
-
-    block_is_active = reports.all_changes(before.reports, (ids, old_row, new_row) => {
-      (stored, reader) = (new_row else return true, private_rows.read_as(ids.0))
-      block_id = stored.read(reader)?.block_id else return false
-      if old_row is some(was) and was.read(reader)?.block_id == block_id { return true }
-      blocks.get((ids.0, block_id))?.is_retired != true
-    })
-
-    kept_retirements = tx.keeps_rule("a retired block takes no new reports", block_is_active)
-    proved require kept_retirements
-
-    has_happened = reports.all_changes(before.reports, (ids, _, new_row) => {
-      stored = new_row else return true
-      stored.read(private_rows.read_as(ids.0)) is some(report)
-        and neighborhoods.get(ids.0) is some(place)
-        and report.date <= place.date_at(tx.now)
-    })
-
-    kept_dates = tx.keeps_rule("nobody reports a day that hasn't come", has_happened)
-    proved require kept_dates
-
-    leader_records = street_changes.all_changes(before.street_changes, (ids, _, _) => {
-      before.is_leader(ids.0, tx.user_id)
-    })
-
-    kept_street_changes =
-      tx.keeps_rule("only the leader adds, corrects or deletes a street change", leader_records)
-    proved require kept_street_changes
-
-    were_made = street_changes.all_changes(before.street_changes, (ids, _, _) => {
-      reader = private_rows.read_as(ids.0)
-      earlier = before.street_changes_on(reader, ids.1)
-      after.street_changes_on(reader, ids.1).all(change => {
-        earlier.has(change)
-          or (neighborhoods.get(ids.0) is some(place) and change.date <= place.date_at(tx.now))
-      })
-    })
-
-    kept_change_dates = tx.keeps_rule("no street change is given a day that hasn't come", were_made)
-    proved require kept_change_dates
-
-    none_if_retired = street_changes.all_changes(before.street_changes, (ids, _, _) => {
-      if blocks.get(ids)?.is_retired != true { return true }
-      reader = private_rows.read_as(ids.0)
-      earlier = before.street_changes_on(reader, ids.1)
-      after.street_changes_on(reader, ids.1).all(change => earlier.any(it => it.id == change.id))
-    })
-
-    kept_retired_streets =
-      tx.keeps_rule("a retired block takes no new street changes", none_if_retired)
-    proved require kept_retired_streets
-
-    // The limits only look at what a change adds, so whatever is already over one can be kept,
-    // corrected and deleted.
-    author_has_room = reports.all_changes(before.reports, (ids, old_row, new_row) => {
-      (none, some(stored)) = (old_row, new_row) else return true
-      stored.read(private_rows.read_as(ids.0)) is some(report)
-        and reports.count_by(it => it.author, report.author_id) <= limits.reports_per_account
-    })
-
-    leader_has_room = neighborhoods.all_new_values(
-      before.neighborhoods,
-      place => place.leader_id,
-      id => neighborhoods.count_by(it => it.leader, id) <= limits.neighborhoods_per_leader,
-    )
-
-    kept_account_limits =
-      tx.keeps_rule("no account is taken past a limit", author_has_room and leader_has_room)
-    proved require kept_account_limits
-
-    reports_fit = reports.all_changes(before.reports, (ids, old_row, _) => {
-      old_row is not none or reports.count_under(ids.0) <= limits.reports_per_neighborhood
-    })
-
-    blocks_fit = blocks.all_changes(before.blocks, (ids, old_row, _) => {
-      old_row is not none or blocks.count_under(ids.0) <= limits.blocks_per_neighborhood
-    })
-
-    kept_neighborhood_limits =
-      tx.keeps_rule("no neighborhood is taken past a limit", reports_fit and blocks_fit)
-    proved require kept_neighborhood_limits
-
-    changes_fit = street_changes.all_changes(before.street_changes, (ids, _, _) => {
-      reader = private_rows.read_as(ids.0)
-      count = after.street_changes_on(reader, ids.1).size
-      count <= limits.street_changes_per_block
-        or count <= before.street_changes_on(reader, ids.1).size
-    })
-
-    kept_block_limits = tx.keeps_rule("no block is taken past its limit", changes_fit)
-    proved require kept_block_limits
+    // A function only passes its helpers' `proved require` lines on to its callers, which here are
+    // the mutations, if it has one of its own.
+    proved require true
   }
 
   // These are also tested on all the saved rows when a new release starts.
-  fn invariants(before: State, after: State, edit checks: saved_state.Checks) {
-    State { neighborhoods, crew, blocks, reports, street_changes, .. } = after
-
-    leader_is_in_crew = neighborhoods.all_changes(before.neighborhoods, (id, _, saved) => {
-      place = saved else return true
-      crew.has((id, place.leader_id))
-    })
-
-    leader_stays = crew.all_changes(before.crew, (ids, _, membership) => {
-      membership is not none or not after.is_leader(ids.0, ids.1)
-    })
-
-    kept_leader = checks.keeps_rule("the leader is in the crew", leader_is_in_crew and leader_stays)
-    proved require kept_leader
-
-    has_block = reports.all_changes(before.reports, (ids, _, new_row) => {
-      stored = new_row else return true
-      stored.read(private_rows.read_as(ids.0)) is some(report)
-        and blocks.has((ids.0, report.block_id))
-    })
-
-    block_stays = blocks.all_changes(before.blocks, (ids, _, block) => {
-      block is not none or reports.count_by(it => it.block, ids) == 0
-    })
-
-    kept_references =
-      checks.keeps_rule("a report's block is in its neighborhood", has_block and block_stays)
-    proved require kept_references
-
-    is_on_a_block = street_changes.all_changes(before.street_changes, (ids, old_row, _) => {
-      old_row is not none or blocks.has(ids)
-    })
-
-    go_with_block = blocks.all_changes(before.blocks, (ids, _, block) => {
-      block is not none or not street_changes.has(ids)
-    })
-
-    kept_streets = checks.keeps_rule(
-      "a street change is on a block, and goes with it",
-      is_on_a_block and go_with_block,
-    )
-    proved require kept_streets
+  fn invariants(before: State, after: State, edit checks: Checks) {
+    keep_crew_invariants(before, after, edit checks)
+    keep_report_invariants(before, after, edit checks)
+    keep_street_change_invariants(before, after, edit checks)
+    proved require true  // As in `rules`.
   }
 }
 
