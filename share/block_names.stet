@@ -1,4 +1,4 @@
-// When a block's name is blank, and when two are the same.
+// When a block's name is blank, how it's saved, and when two are the same.
 import unicode
 
 const dot_above = '\u{307}'
@@ -10,6 +10,20 @@ pub fn is_blank(name: Str) -> Bool {
 
   true
 }
+
+// Names that differ only in their spaces look alike on the page, so they're saved alike.
+pub fn evenly_spaced(name: Str) -> Text {
+  unicode
+    .split_where(name, c => c.is_space())
+    .map(word => unicode.trim_where(word, c => is_zero_width_space(c)))
+    .filter(word => not word.is_empty())
+    .join(" ")
+}
+
+// These invisible characters only say whether a line may break, which does nothing beside a space.
+// The others are saved, since a direction mark, a joiner or a variation selector can change how the
+// letters around it are drawn.
+fn is_zero_width_space(c: Char) -> Bool { c is '\u{200b}' | '\u{2060}' | '\u{feff}' }
 
 // Names are the same if they have the same key. It leaves out capitals, extra spaces and invisible
 // characters, and has one letter for I, ı, İ and i. Other accents count.

@@ -2,6 +2,11 @@ test "a name is blank just when nothing is left of it to compare" (name: Text) {
   expect is_blank(name) == key(name).is_empty()
 }
 
+test "spacing a name evenly leaves it the same name" (name: Text) {
+  expect key(evenly_spaced(name)) == key(name)
+  expect key(evenly_spaced("\u{feff}{name}\u{2060} \u{200b}")) == key(name)
+}
+
 test "every default ignorable character is blank, and is ignored inside a word" {
   var count = 0
   for code in 0..0xe1000 {

@@ -1,6 +1,6 @@
 // The leader's list of blocks. In each export, `id` is the neighborhood's.
 import calls { Edit, Seen }
-import unicode
+import json
 import server/backend { Tx, User }
 import ../share/block_names
 import ./access
@@ -33,10 +33,7 @@ export mutation add(user: User, edit db: State, edit tx: Tx, id: Text, names: Bl
     }
 
     if block_names.is_blank(line) { continue }
-    name = PlaceName.of(evenly_spaced(line))
-      else fail calls.invalid("Keep each name to 80 characters.", field: "names")
-    db.blocks.insert((id, tx.new_id()), Block { name })
-    check_name(db, id, name, field: "names")
+    _ = save_with_name(edit db, id, tx.new_id(), none, line, field: "names")
   }
 
   // A refusal saves none of the list.
@@ -56,13 +53,16 @@ export mutation update(
   change: Edit<Details>,
 ) -> Details {
   saved = access.block(db, access.leader(db, user, id), block_id)
-  typed = change.over(ListedBlock(block_id, saved).details)
+  var details = change.over(ListedBlock(block_id, saved).details)
+  edited = Block { ..saved, note: details.note }
 
   // A name that's left alone stands, even if it would be refused today.
-  is_renamed = typed.name != saved.name
-  details = if is_renamed { Details { ..typed, name: evenly_spaced(typed.name) } } else { typed }
-  db.blocks.put((id, block_id), Block { ..saved, name: details.name, note: details.note })
-  if is_renamed { check_name(db, id, details.name, field: "name") }
+  if details.name == saved.name {
+    db.blocks.put((id, block_id), edited)
+  } else {
+    details.name = save_with_name(edit db, id, block_id, edited, details.name, field: "name")
+  }
+
   details
 }
 
@@ -88,22 +88,35 @@ export mutation delete(user: User, edit db: State, id: Text, seen: Seen<ListedBl
   db.blocks.remove((id, block_id))
 }
 
-// Names that differ only in their spaces look alike on the page, so they're saved alike.
-fn evenly_spaced(name: Str) -> Text {
-  unicode
-    .split_where(name, c => c.is_space())
-    .map(word => unicode.trim_where(word, c => c is '\u{200b}' | '\u{2060}' | '\u{feff}'))
-    .filter(word => not word.is_empty())
-    .join(" ")
-}
+// Saves the block, or a new one if that's none, under the name that was typed. It refuses a name
+// that's too long, blank or another block's, and otherwise returns the name as it was saved.
+fn save_with_name(
+  edit db: State,
+  id: Text,
+  block_id: Text,
+  block: Block?,
+  typed: Str,
+  field: Str,
+) -> PlaceName {
+  name = PlaceName.of(block_names.evenly_spaced(typed))
+    else fail calls.invalid("Keep each name to 80 characters.", field: field)
+  if block_names.is_blank(name) { fail calls.invalid(blank_name_message, field: field) }
+  named = if block is some(was) { Block { ..was, name } } else { Block { name } }
+  db.blocks.put((id, block_id), named)
 
-// This is called once the block has been given the name. A refusal takes that back.
-fn check_name(db: State, id: Text, name: Str, field: Str) {
-  if block_names.is_blank(name) {
-    fail calls.invalid("Enter a name of up to 80 characters.", field: field)
-  }
-
+  // Counting last keeps the block's own old name out of it. A refusal undoes the whole request.
   if db.count_named(id, name) > 1 {
     fail calls.invalid("“{name}” would be in the list twice.", field: field)
   }
+
+  name
+}
+
+// A name that's all invisible characters is refused in the words that PlaceName has for an empty
+// one. Its `where` can't name a constant, so the build reads them from the type.
+const blank_name_message: Text = message_for_empty_name()
+
+fn message_for_empty_name() -> Text {
+  _ = json.decode<PlaceName>(`""`) catch refusal { return "{refusal.reason}" }
+  panic("a name can't be empty")
 }

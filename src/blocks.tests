@@ -105,7 +105,7 @@ test "of the invisible characters, only a zero-width space at the edge of a word
 }
 
 test "a name is still a name once it's evenly spaced" (name: PlaceName) {
-  expect PlaceName.of(evenly_spaced(name)) is not none
+  expect PlaceName.of(block_names.evenly_spaced(name)) is not none
 }
 
 test "blank lines aren't blocks" {

@@ -77,6 +77,11 @@ test "they can be given a note, retired and brought back, but not renamed to suc
     tab.type("Block name", "Işık sokak")
     tab.click("Save")
     expect tab.is_visible("“Işık sokak” would be in the list twice.")
+
+    // Its twin has the name, so even a space after its own is refused.
+    tab.type("Block name", "IŞIK SOKAK ")
+    tab.click("Save")
+    expect tab.is_visible("“IŞIK SOKAK” would be in the list twice.")
     expect lea.send(Server.blocks.add(id, "işik sokak")) fails e and e.message.contains("twice")
     lea.send(Server.blocks.add(id, "Oak St"))
   })
