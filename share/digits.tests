@@ -12,6 +12,6 @@ test "a plain rate has no commas or trailing zeros, and its halves go up" {
   counted: List<(Size, DayNumber)> = [
     (0, 14), (560, 28), (728, 42), (345, 20), (23, 20), (1, 9_000), (16_800, 14),
   ]
-  expect counted.map(((pieces, to)) => plain(Stretch { from: 0, to, pieces }))
+  expect counted.map(((pieces, to)) => plain(Buildup { from: 0, to, pieces }))
     == ["0", "20", "17.3", "17.3", "1.2", "0.00011", "1200"]
 }

@@ -2,11 +2,11 @@
 part proofs/estimates
 
 import time { DayNumber }
-import ./rates { Haul, History, Stretch }
+import ./rates { Haul, History, Buildup }
 
 // An estimate supposes that litter has fallen at `rate` since the last full cleaning. The rate may
 // have been measured up to an earlier one.
-pub data Pace { rate: Stretch, since: DayNumber }
+pub data Pace { rate: Buildup, since: DayNumber }
 
 // The pieces lying there at the end of `day`.
 pub fn lying(history: History, pace: Pace, day: DayNumber) -> Int {
@@ -104,7 +104,7 @@ pub fn after_each_pickup(history: History, pace: Pace) -> Map<DayNumber, Int> {
 }
 
 // A pickup that finds more than was expected leaves nothing, and the litter builds up from there.
-fn shares_left_by(haul: Haul, rate: Stretch, shares: Int, counted_to: DayNumber) -> Int {
+fn shares_left_by(haul: Haul, rate: Buildup, shares: Int, counted_to: DayNumber) -> Int {
   fallen = rate.pieces * (haul.day - counted_to)
   max(0, shares + fallen - haul.pieces * rate.days())
 }

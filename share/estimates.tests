@@ -35,7 +35,7 @@ test "the estimate is that of a block where litter falls day by day" (drawn: Lis
 
 test "a rate that was measured earlier counts from the last full cleaning" {
   history = History([full(0, 500), full(10, 20), partial(12, 99), full(15, 4), partial(17, 3)])
-  pace = Pace { rate: Stretch { from: 0, to: 10, pieces: 20 }, since: 15 }
+  pace = Pace { rate: Buildup { from: 0, to: 10, pieces: 20 }, since: 15 }
   expect [15, 16, 17, 20].map(day => lying(history, pace, day)) == [0, 2, 1, 7]
   expect not is_floor(history, pace, 20)
 }

@@ -2,19 +2,19 @@
 // `changes` is always their days, oldest first.
 import time { DayNumber }
 import ./estimates
-import ./rates { Haul, History, Stretch }
+import ./rates { Haul, History, Buildup }
 
 pub const days_to_measure = 14
 
 // The period before each change, and then the one after the last. A period's stretches join end to
-// end, so it's given as one long stretch, or as none if it has no stretches.
-pub fn cut(history: History, changes: [DayNumber]) -> List<Stretch?> {
+// end, so it's given as one buildup, or as none if it has no stretches.
+pub fn cut(history: History, changes: [DayNumber]) -> List<Buildup?> {
   claim are_periods(history.days, changes, result)
 
   List.filled_by(changes.size + 1, at => period_at(history.days, changes, at))
 }
 
-fn period_at(hauls: [Haul], changes: [DayNumber], at: Int) -> Stretch? {
+fn period_at(hauls: [Haul], changes: [DayNumber], at: Int) -> Buildup? {
   require 0 <= at <= changes.size
   claim is_period(hauls, changes, at, result)
 
@@ -24,7 +24,7 @@ fn period_at(hauls: [Haul], changes: [DayNumber], at: Int) -> Stretch? {
 }
 
 // The period, if it's long enough to have a rate.
-pub fn measured(period: Stretch?) -> Stretch? {
+pub fn measured(period: Buildup?) -> Buildup? {
   claim result == if period is some(known) and known.to - known.from >= 14 { period } else { none }
 
   known = try period
@@ -32,7 +32,7 @@ pub fn measured(period: Stretch?) -> Stretch? {
 }
 
 // The latest measured period, or else all of the block's stretches.
-pub fn block_rate(history: History, changes: [DayNumber]) -> Stretch? {
+pub fn block_rate(history: History, changes: [DayNumber]) -> Buildup? {
   claim if result is some(rate) { is_block_rate(history.days, changes, rate) }
 
   // Street changes never take away a rate, and a block that has none pools all of its stretches.
@@ -55,13 +55,13 @@ pub fn is_last_measured(history: History, changes: [DayNumber]) -> Bool {
   measured(period_at(history.days, changes, changes.size)) is not none
 }
 
-// Whether a change falls strictly inside the stretch, which is then in no period.
-pub fn is_split(stretch: Stretch, changes: [DayNumber]) -> Bool {
-  changes.any(day => stretch.from < day < stretch.to)
+// Whether a change falls strictly inside it. A stretch that's split is in no period.
+pub fn is_split(buildup: Buildup, changes: [DayNumber]) -> Bool {
+  changes.any(day => buildup.from < day < buildup.to)
 }
 
 // Every stretch counts whole in exactly one period, or in none if a change falls inside it.
-pub proof fn counts_once(hauls: [Haul], changes: [DayNumber], all: [Stretch?], stretch: Stretch) {
+pub proof fn counts_once(hauls: [Haul], changes: [DayNumber], all: [Buildup?], stretch: Buildup) {
   require are_in_order(changes) and are_periods(hauls, changes, all)
   require rates.is_stretch(hauls, stretch)
   claim if is_split(stretch, changes) {
@@ -82,7 +82,7 @@ pub proof fn counts_once(hauls: [Haul], changes: [DayNumber], all: [Stretch?], s
 // ## Whether a change worked
 
 // The periods just before and just after a change.
-pub data Comparison { before: Stretch?, after: Stretch? }
+pub data Comparison { before: Buildup?, after: Buildup? }
 
 pub type Verdict = not_enough | up_from_zero | same | down(percent: Int) | up(percent: Int)
 
@@ -131,7 +131,7 @@ pub spec fn are_in_order(changes: [DayNumber]) -> Bool {
   }
 }
 
-spec fn shares_a_day(period: Stretch?, stretch: Stretch) -> Bool {
+spec fn shares_a_day(period: Buildup?, stretch: Buildup) -> Bool {
   period is some(known) and known.from < stretch.to and stretch.from < known.to
 }
 
@@ -142,7 +142,7 @@ spec fn is_within(changes: [DayNumber], at: Int, from: Int, to: Int) -> Bool {
 }
 
 // It runs from the period's first full cleaning through its last, and counts just those pieces.
-pub spec fn is_period(hauls: [Haul], changes: [DayNumber], at: Int, found: Stretch?) -> Bool {
+pub spec fn is_period(hauls: [Haul], changes: [DayNumber], at: Int, found: Buildup?) -> Bool {
   match found {
     some(period) => rates.is_between_cleanings(hauls, period)
       and is_within(changes, at, period.from, period.to)
@@ -155,7 +155,7 @@ pub spec fn is_period(hauls: [Haul], changes: [DayNumber], at: Int, found: Stret
   }
 }
 
-pub spec fn are_periods(hauls: [Haul], changes: [DayNumber], all: [Stretch?]) -> Bool {
+pub spec fn are_periods(hauls: [Haul], changes: [DayNumber], all: [Buildup?]) -> Bool {
   all.size == changes.size + 1 and every at, period in all { is_period(hauls, changes, at, period) }
 }
 
@@ -175,7 +175,7 @@ pub spec fn is_measured(hauls: [Haul], changes: [DayNumber], at: Int) -> Bool {
   covers(hauls, changes, at, 14)
 }
 
-pub spec fn is_block_rate(hauls: [Haul], changes: [DayNumber], rate: Stretch) -> Bool {
+pub spec fn is_block_rate(hauls: [Haul], changes: [DayNumber], rate: Buildup) -> Bool {
   is_latest = any at in 0..=changes.size {
     is_period(hauls, changes, at, rate)
       and rate.to - rate.from >= 14
@@ -187,7 +187,7 @@ pub spec fn is_block_rate(hauls: [Haul], changes: [DayNumber], rate: Stretch) ->
   is_latest or is_pooled
 }
 
-spec fn is_verdict(was: Stretch, now: Stretch, verdict: Verdict) -> Bool {
+spec fn is_verdict(was: Buildup, now: Buildup, verdict: Verdict) -> Bool {
   // The later rate, less the earlier, is `gain / whole` percent of the earlier.
   whole = was.pieces * (now.to - now.from)
   gain = 100 * (now.pieces * (was.to - was.from) - whole)

@@ -5,25 +5,25 @@ fn oak() -> History {
   History([full(7, 500), full(35, 560), full(49, 168), full(63, 56)])
 }
 
-fn stretch(from: DayNumber, to: DayNumber, pieces: Size) -> Stretch { Stretch { from, to, pieces } }
+fn buildup(from: DayNumber, to: DayNumber, pieces: Size) -> Buildup { Buildup { from, to, pieces } }
 
 test "a stretch that has a change inside it is in no period, and one that ends on it is before" {
-  expect cut(oak(), [42]) == [stretch(7, 35, 560), stretch(49, 63, 56)]
-  expect cut(oak(), [35]) == [stretch(7, 35, 560), stretch(35, 63, 224)]
-  expect cut(oak(), [0]) == [none, stretch(7, 63, 784)]
+  expect cut(oak(), [42]) == [buildup(7, 35, 560), buildup(49, 63, 56)]
+  expect cut(oak(), [35]) == [buildup(7, 35, 560), buildup(35, 63, 224)]
+  expect cut(oak(), [0]) == [none, buildup(7, 63, 784)]
   expect cut(oak(), [20, 42, 60]) == [none, none, none, none]
 }
 
 test "a partial pickup on the day of a change and a cleaning counts before it" {
   history = History([full(0, 9), full(14, 20), partial(14, 8), partial(15, 3), full(28, 4)])
-  expect cut(history, [14]) == [stretch(0, 14, 28), stretch(14, 28, 7)]
+  expect cut(history, [14]) == [buildup(0, 14, 28), buildup(14, 28, 7)]
 }
 
 test "a block's rate is its latest period of 14 days or more, or else all of its stretches" {
-  expect block_rate(oak(), [49]) == stretch(49, 63, 56)
-  expect block_rate(oak(), [50]) == stretch(7, 49, 728)
-  expect block_rate(oak(), [20, 42, 60]) == stretch(7, 63, 784)
-  expect block_rate(History([full(0, 9), full(14, 28), full(27, 13)]), [14]) == stretch(0, 14, 28)
+  expect block_rate(oak(), [49]) == buildup(49, 63, 56)
+  expect block_rate(oak(), [50]) == buildup(7, 49, 728)
+  expect block_rate(oak(), [20, 42, 60]) == buildup(7, 63, 784)
+  expect block_rate(History([full(0, 9), full(14, 28), full(27, 13)]), [14]) == buildup(0, 14, 28)
   expect block_rate(History([full(0, 9)]), [0]) is none
 }
 
@@ -51,14 +51,14 @@ test "the periods and the rate are those of adding up stretch by stretch" (
   expect is_last_measured(history, changes) == (totals[changes.size].1 >= 14)
 }
 
-fn pieces_and_days(period: Stretch?) -> (Int, Int) {
+fn pieces_and_days(period: Buildup?) -> (Int, Int) {
   (period?.pieces else 0, period?.days() else 0)
 }
 
 fn result_of(before: Size, after: Size, days_after: DayNumber = 14) -> Text {
   Comparison {
-    before: stretch(0, 14, before),
-    after: stretch(14, 14 + days_after, after),
+    before: buildup(0, 14, before),
+    after: buildup(14, 14 + days_after, after),
   }.verdict().words()
 }
 
@@ -73,5 +73,5 @@ test "a percentage's size is rounded with halves up, whichever way it goes" {
 test "too few days come before a zero, and a zero before a percentage" {
   expect [result_of(0, 0), result_of(0, 14)] == ["About the same", "Up from 0"]
   expect result_of(0, 14, days_after: 13) == "Not enough cleanings"
-  expect Comparison { before: none, after: stretch(0, 14, 5) }.verdict() is :not_enough
+  expect Comparison { before: none, after: buildup(0, 14, 5) }.verdict() is :not_enough
 }

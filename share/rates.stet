@@ -6,21 +6,22 @@ import time { DayNumber }
 // What was collected on a day, and whether the block was left fully clean.
 pub data Haul { day: DayNumber, pieces: Size, is_full: Bool }
 
-// The time from one full cleaning to a later one. `pieces` is everything that was collected after
-// the day `from`, through the day `to`.
-pub data Stretch { from: DayNumber, to: DayNumber, pieces: Size } where from < to
+// The litter that built up from one full cleaning to a later one. `pieces` is everything that was
+// collected after the day `from`, through the day `to`. It's a stretch if no full cleaning comes
+// between them. A period, or a block's rate, is one or more stretches joined end to end.
+pub data Buildup { from: DayNumber, to: DayNumber, pieces: Size } where from < to
 
-pub fn Stretch.days(self) -> Int { @to - @from }
+pub fn Buildup.days(self) -> Int { @to - @from }
 
-pub fn Stretch.per_day(self) -> F64 { F64(@pieces) / F64(@days()) }
+pub fn Buildup.per_day(self) -> F64 { F64(@pieces) / F64(@days()) }
 
 // Rates are compared as fractions, since `per_day` rounds.
-pub fn Stretch.is_slower_than(self, other: Stretch) -> Bool {
+pub fn Buildup.is_slower_than(self, other: Buildup) -> Bool {
   i128(@pieces) * other.days() < i128(other.pieces) * @days()
 }
 
-// The stretch from a block's first full cleaning to its latest. The hauls may be in any order.
-pub fn overall(hauls: [Haul]) -> Stretch? {
+// The buildup from a block's first full cleaning to its latest. The hauls may be in any order.
+pub fn overall(hauls: [Haul]) -> Buildup? {
   // There's a rate just when the block has been fully cleaned on two different days.
   claim (result is not none) == any a in hauls {
     any b in hauls { a.is_full and b.is_full and a.day < b.day }
@@ -34,7 +35,7 @@ pub fn overall(hauls: [Haul]) -> Stretch? {
   }
 
   claim if result is some(rate) { rate.pieces == collected(hauls, rate.from, rate.to) }
-  claim every rate: Stretch { (result == rate) == is_rate(hauls, rate) }
+  claim every rate: Buildup { (result == rate) == is_rate(hauls, rate) }
 
   cleanings = hauls.filter(haul => haul.is_full)
   first = try cleanings.min_by(haul => haul.day)
@@ -46,7 +47,7 @@ pub fn overall(hauls: [Haul]) -> Stretch? {
     if haul.day > first.day and haul.day <= last.day { pieces += haul.pieces }
   }
 
-  Stretch { from: first.day, to: last.day, pieces }
+  Buildup { from: first.day, to: last.day, pieces }
 }
 
 // A block's hauls in order, with one for each day that had any. Reports have no time of day, so
@@ -100,7 +101,7 @@ pub fn History.cleaned_on(self) -> DayNumber? {
 }
 
 // The stretches from each full cleaning to the next, oldest first.
-pub fn History.stretches(self) -> List<Stretch> {
+pub fn History.stretches(self) -> List<Buildup> {
   claim are_stretches(@days, result)
 
   // Together they have all of the rate's days and pieces.
@@ -111,7 +112,7 @@ pub fn History.stretches(self) -> List<Stretch> {
       and result.sum(stretch => Int(stretch.pieces)) == rate.pieces
   }
 
-  var stretches = List<Stretch>(), cleaned_on: DayNumber? = none, pieces: Size = 0
+  var stretches = List<Buildup>(), cleaned_on: DayNumber? = none, pieces: Size = 0
   for at, haul in @days {
     invariant if cleaned_on is some(start) {
       pieces == collected_after(@days[..at], start)
@@ -140,8 +141,8 @@ pub fn History.stretches(self) -> List<Stretch> {
     if haul.is_full {
       if cleaned_on is some(from) {
         prove pieces == collected(@days, from, haul.day)
-        prove is_stretch(@days, Stretch { from, to: haul.day, pieces })
-        stretches.push(Stretch { from, to: haul.day, pieces })
+        prove is_stretch(@days, Buildup { from, to: haul.day, pieces })
+        stretches.push(Buildup { from, to: haul.day, pieces })
       }
 
       cleaned_on = haul.day
@@ -192,21 +193,21 @@ pub spec fn agree(hauls: [Haul], others: [Haul]) -> Bool {
 }
 
 // From the first full cleaning through the last.
-pub spec fn is_rate(hauls: [Haul], rate: Stretch) -> Bool {
+pub spec fn is_rate(hauls: [Haul], rate: Buildup) -> Bool {
   is_between_cleanings(hauls, rate) and every day: Int {
     if is_cleaned_on(hauls, day) { rate.from <= day <= rate.to }
   }
 }
 
 // From one full cleaning through the next.
-pub spec fn is_stretch(hauls: [Haul], stretch: Stretch) -> Bool {
+pub spec fn is_stretch(hauls: [Haul], stretch: Buildup) -> Bool {
   is_between_cleanings(hauls, stretch) and every day: Int {
     if is_cleaned_on(hauls, day) { not (stretch.from < day < stretch.to) }
   }
 }
 
 // Each begins where the one before it ended, and every full cleaning but the last begins one.
-pub spec fn are_stretches(hauls: [Haul], all: [Stretch]) -> Bool {
+pub spec fn are_stretches(hauls: [Haul], all: [Buildup]) -> Bool {
   (every stretch in all { is_stretch(hauls, stretch) })
     and (every i in 1..all.size { all[i - 1].to == all[i].from })
     and every day: Int {
@@ -218,10 +219,10 @@ pub spec fn are_stretches(hauls: [Haul], all: [Stretch]) -> Bool {
     }
 }
 
-pub spec fn is_between_cleanings(hauls: [Haul], stretch: Stretch) -> Bool {
-  is_cleaned_on(hauls, stretch.from)
-    and is_cleaned_on(hauls, stretch.to)
-    and stretch.pieces == collected(hauls, stretch.from, stretch.to)
+pub spec fn is_between_cleanings(hauls: [Haul], buildup: Buildup) -> Bool {
+  is_cleaned_on(hauls, buildup.from)
+    and is_cleaned_on(hauls, buildup.to)
+    and buildup.pieces == collected(hauls, buildup.from, buildup.to)
 }
 
 spec fn collected_after(hauls: [Haul], day: Int) -> Int {

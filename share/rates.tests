@@ -18,7 +18,7 @@ test "the first full cleaning only starts the clock" {
 
 test "partial pickups count toward the next full cleaning, and not before it comes" {
   hauls = [full(10, 30), partial(12, 99), full(0, 500), partial(4, 15), partial(10, 5)]
-  expect overall(hauls) == Stretch { from: 0, to: 10, pieces: 50 }
+  expect overall(hauls) == Buildup { from: 0, to: 10, pieces: 50 }
 }
 
 test "a long stretch weighs more than a short one" {

@@ -4,7 +4,7 @@ part proofs/readings
 import time { DayNumber }
 import ./estimates { Pace }
 import ./periods
-import ./rates { Haul, History, Stretch }
+import ./rates { Haul, History, Buildup }
 import ./sawtooth { Tooth }
 
 pub const days_until_neglected = 60
@@ -20,7 +20,7 @@ pub data Reading {
   started_on: DayNumber?,
   cleaned_on: DayNumber?,
   changes: List<DayNumber>,
-  rate: Stretch?,
+  rate: Buildup?,
   is_still_measuring: Bool,
   lying: Int?,
   is_floor: Bool,
@@ -48,7 +48,7 @@ pub fn Reading.new(history: History, today: DayNumber, changes: [DayNumber] = []
   }
 }
 
-fn pace_of(rate: Stretch?, cleaned_on: DayNumber?) -> Pace? {
+fn pace_of(rate: Buildup?, cleaned_on: DayNumber?) -> Pace? {
   Pace { rate: try rate, since: try cleaned_on }
 }
 
@@ -67,7 +67,7 @@ pub fn Reading.is_neglected(self) -> Bool {
 
 // A median is halfway between two rates, which are the same one if the number of rates is odd. It
 // keeps them whole, since in floating point 1.5 × 1.1 is more than 1.65.
-pub data Median { lower: Stretch, upper: Stretch }
+pub data Median { lower: Buildup, upper: Buildup }
 
 pub fn Median.per_day(self) -> F64 { (@lower.per_day() + @upper.per_day()) / 2.0 }
 
@@ -144,7 +144,7 @@ pub spec fn Reading.has_figures_of(self, hauls: [Haul]) -> Bool {
     none => @lying is none
       and not @is_floor
       and not @is_still_measuring
-      and every rate: Stretch { not rates.is_rate(hauls, rate) }
+      and every rate: Buildup { not rates.is_rate(hauls, rate) }
   }
 }
 
@@ -152,7 +152,7 @@ pub spec fn Reading.pace(self) -> Pace? { Pace { rate: try @rate, since: try @cl
 
 spec data Fraction { over: Int, under: Int }
 
-spec fn Fraction.of(rate: Stretch) -> Fraction {
+spec fn Fraction.of(rate: Buildup) -> Fraction {
   Fraction { over: rate.pieces, under: rate.to - rate.from }
 }
 
@@ -180,7 +180,7 @@ pub spec fn is_median_of(all: [Reading], typical: Median?) -> Bool {
 }
 
 // Whether `rate` would be at the index `rank`, if the rates were lined up from the slowest.
-spec fn has_rank(rated: [Stretch], rate: Stretch, rank: Int) -> Bool {
+spec fn has_rank(rated: [Buildup], rate: Buildup, rank: Int) -> Bool {
   slower = rated.count(other => not Fraction.of(other).is_at_least(Fraction.of(rate)))
   no_faster = rated.count(other => Fraction.of(rate).is_at_least(Fraction.of(other)))
   slower <= rank < no_faster

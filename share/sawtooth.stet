@@ -3,7 +3,7 @@ part proofs/sawtooth
 
 import time { DayNumber }
 import ./estimates { Pace }
-import ./rates { Haul, History, Stretch }
+import ./rates { Haul, History, Buildup }
 
 // A pickup, and the pieces that were left after it. That's unknown for a partial pickup before the
 // first full cleaning, or while the block has no rate.
@@ -16,7 +16,7 @@ pub data Point { day: Int, pieces: Int }
 pub fn teeth(history: History, pace: Pace?) -> List<Tooth> {
   proved require match pace {
     some(known) => rates.is_last_cleaning(history.days, known.since)
-    none => every whole: Stretch { not rates.is_rate(history.days, whole) }
+    none => every whole: Buildup { not rates.is_rate(history.days, whole) }
   }
 
   claim result.map(tooth => tooth.haul) == history.days
@@ -82,7 +82,7 @@ pub fn teeth(history: History, pace: Pace?) -> List<Tooth> {
 }
 
 // A finished stretch is drawn at its own rate, so that it ends at just what was found.
-fn left_within(stretch: Stretch, day: DayNumber, collected: Int) -> Int {
+fn left_within(stretch: Buildup, day: DayNumber, collected: Int) -> Int {
   claim if day >= stretch.from {
     estimates.rounds_to(
       max(0, stretch.pieces * (day - stretch.from) - collected * stretch.days()),
@@ -165,20 +165,20 @@ spec fn has_right_height(hauls: [Haul], pace: Pace?, tooth: Tooth) -> Bool {
   day = tooth.haul.day
   if tooth.haul.is_full { return tooth.left == 0 }
   match tooth.left {
-    some(left) => (any stretch: Stretch {
+    some(left) => (any stretch: Buildup {
       rates.is_stretch(hauls, stretch) and is_left_within(hauls, stretch, day, left)
     })
       or (pace is some(known)
         and known.since < day
         and estimates.is_estimate(hauls, known, day, left))
-    none => every rate: Stretch {
+    none => every rate: Buildup {
       if rates.is_rate(hauls, rate) { day < rate.from }
     }
   }
 }
 
 // It's what had fallen by then at the stretch's own rate, less what had been picked up.
-spec fn is_left_within(hauls: [Haul], stretch: Stretch, day: Int, left: Int) -> Bool {
+spec fn is_left_within(hauls: [Haul], stretch: Buildup, day: Int, left: Int) -> Bool {
   (fallen, taken) =
     (stretch.pieces * (day - stretch.from), rates.collected(hauls, stretch.from, day))
   stretch.from < day < stretch.to

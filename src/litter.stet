@@ -6,7 +6,7 @@ import fields
 import time { DayNumber }
 import server/backend { Now, User }
 import ../share/periods { Comparison }
-import ../share/rates { Haul, History, Stretch }
+import ../share/rates { Haul, History, Buildup }
 import ../share/readings { Median, Reading }
 import ../share/sawtooth
 import ./access { Member, ReportSummary }
@@ -23,7 +23,7 @@ pub ComparedChange is fields.Fields
 pub data BlockRecord {
   block: ListedBlock,
   reading: Reading,
-  stretches: List<Stretch>,
+  stretches: List<Buildup>,
   changes: List<ComparedChange>,
   typical_rate: Median?,
 }

@@ -6,7 +6,7 @@ import server/http { Request }
 import server/sheets
 import ../share/digits
 import ../share/periods
-import ../share/rates { Stretch }
+import ../share/rates { Buildup }
 import ./access { Member }
 import ./account
 import ./change_log { ListedChange }
@@ -71,7 +71,7 @@ fn change_sheet(listed: [ListedChange]) -> csv.Writer {
 }
 
 // The rate is left blank if the period isn't measured.
-fn period_cells(period: Stretch?) -> List<Text> {
+fn period_cells(period: Buildup?) -> List<Text> {
   rate = periods.measured(period).map(known => digits.plain(known)) else ""
   ["{period?.pieces else 0}", "{period?.days() else 0}", rate]
 }

@@ -6,7 +6,7 @@ pub proof fn collected_splits(hauls: [Haul], from: Int, middle: Int, to: Int) {
   claim collected(hauls, from, to) == collected(hauls, from, middle) + collected(hauls, middle, to)
 }
 
-proof fn joined_stretches_add_up(hauls: [Haul], joined: [Stretch]) {
+proof fn joined_stretches_add_up(hauls: [Haul], joined: [Buildup]) {
   require every stretch in joined { stretch.pieces == collected(hauls, stretch.from, stretch.to) }
   require every i in 1..joined.size { joined[i - 1].to == joined[i].from }
   claim if joined.first() is some(first) and joined.last() is some(last) {

@@ -6,7 +6,7 @@ pub proof fn same_figures(hauls: [Haul], others: [Haul], reading: Reading) {
   claim reading.has_figures_of(others)
 }
 
-proof fn sorting_gives_rank(rated: [Stretch], in_order: [Stretch], rank: Int) {
+proof fn sorting_gives_rank(rated: [Buildup], in_order: [Buildup], rank: Int) {
   require is_permutation(in_order, rated) and in_order.sorted((a, b) => a.is_slower_than(b))
   require 0 <= rank < in_order.size
   claim has_rank(rated, in_order[rank], rank)

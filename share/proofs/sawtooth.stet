@@ -15,7 +15,7 @@ pub proof fn same_chart(hauls: [Haul], others: [Haul], pace: Pace?, drawn: [Toot
   prove every tooth in drawn { has_right_height(others, pace, tooth) }
 }
 
-proof fn left_within_is_right(hauls: [Haul], stretch: Stretch, day: DayNumber, collected: Int) {
+proof fn left_within_is_right(hauls: [Haul], stretch: Buildup, day: DayNumber, collected: Int) {
   require stretch.from < day < stretch.to and collected == rates.collected(hauls, stretch.from, day)
   claim if left_within(stretch, day, collected) returns left {
     is_left_within(hauls, stretch, day, left)

@@ -15,16 +15,18 @@ import ./report_forms { ReportButton }
 import ./report_table { ReportTable }
 import ./working { StretchTable, Working }
 
-table Period | label: Str | days: Int? {
-  month      | "30 days"  | 30
-  half_year  | "6 months" | 183
-  everything | "All"      | none
+// How much of the chart is shown.
+table ChartRange | label: Str | days: Int? {
+  month          | "30 days"  | 30
+  half_year      | "6 months" | 183
+  everything     | "All"      | none
 }
 
+// `period` is the chart's range. It keeps that name because it's in the addresses that people save.
 view BlockScreen(
   id: Text,
   block_id: Text,
-  edit period: Period = :half_year,
+  edit period: ChartRange = :half_year,
   edit search: Text = "",
   edit filter: Text = "",
   edit sort: Text = "",
@@ -61,7 +63,7 @@ view BlockScreen(
     <ChartCard
       reading={@record.reading}
       changes={@record.changes.map(it => it.details)}
-      period={edit @period}
+      range={edit @period}
     />
     if @record.reading.rate is some(rate) {
       <div class="columns">
@@ -95,22 +97,20 @@ view BlockScreen(
   </main>
 }
 
-view ChartCard(reading: Reading, changes: List<ChangeDetails>, edit period: Period) {
+view ChartCard(reading: Reading, changes: List<ChangeDetails>, edit range: ChartRange) {
   <div class="card stack">
     <Figures reading={reading}/>
     <Chart
       reading={reading}
-      scale={Scale([reading], reading.today, days_shown(reading, @period))}
+      scale={Scale([reading], reading.today, days_shown(reading, @range))}
       is_large
       labeled={changes}
     />
     <div class="row">
       <Legend has_changes={not changes.is_empty()}/>
       <div class="segmented end" role="group" aria-label="Period">
-        for choice in Period.all {
-          <button aria-pressed={choice == @period} on.click={@period = choice}>
-            {choice.label}
-          </button>
+        for choice in ChartRange.all {
+          <button aria-pressed={choice == @range} on.click={@range = choice}>{choice.label}</button>
         }
       </div>
     </div>
@@ -118,8 +118,8 @@ view ChartCard(reading: Reading, changes: List<ChangeDetails>, edit period: Peri
 }
 
 // A chart goes back a month at least, and otherwise no more than a week before the first haul.
-fn days_shown(reading: Reading, period: Period) -> Int {
+fn days_shown(reading: Reading, range: ChartRange) -> Int {
   first_day = reading.teeth.first()?.haul.day else reading.today
   whole = max(30, reading.today - first_day + 7)
-  min(whole, period.days else whole)
+  min(whole, range.days else whole)
 }

@@ -6,7 +6,7 @@ import extra/data_table
 import widgets/dialog
 import widgets/menus
 import ../../share/periods
-import ../../share/rates { Stretch }
+import ../../share/rates { Buildup }
 import ../../src/litter { BlockRecord, ComparedChange }
 import ../../src/street_changes
 import ./change_forms { AddChangeButton, ChangeEditor }
@@ -89,7 +89,7 @@ pub view ChangeCell(change: ComparedChange, field: Str) {
   }
 }
 
-view PeriodFigures(period: Stretch?) {
+view PeriodFigures(period: Buildup?) {
   <span class="period">
     if periods.measured(period) is some(rate) {
       <b>"{wording.rate(rate.per_day())} a day"</b>

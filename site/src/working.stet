@@ -4,11 +4,11 @@ import time { Date, DayNumber }
 import extra/data_table
 import ../../share/estimates
 import ../../share/periods
-import ../../share/rates { Stretch }
+import ../../share/rates { Buildup }
 import ../../share/readings { Median, Reading }
 import ./wording
 
-pub view Working(reading: Reading, rate: Stretch, typical_rate: Median?, is_retired: Bool) {
+pub view Working(reading: Reading, rate: Buildup, typical_rate: Median?, is_retired: Bool) {
   live per_day = wording.rate(rate.per_day())
   live start: Str = if rate.from == reading.started_on {
     "the clock started"
@@ -82,7 +82,7 @@ data StretchRow { label: Text, to: Date, pieces: Int, days: Int, per_day: F64, i
 
 StretchRow is fields.Fields
 
-pub view StretchTable(stretches: List<Stretch>, changes: List<DayNumber>) {
+pub view StretchTable(stretches: List<Buildup>, changes: List<DayNumber>) {
   var query = data_table.Query { page_size: 10 }
   live rows = stretches.map(it => StretchRow {
     label: dates_of(it),
@@ -130,7 +130,7 @@ pub view StretchTable(stretches: List<Stretch>, changes: List<DayNumber>) {
 }
 
 // The year is only written once if both ends have the same one.
-fn dates_of(stretch: Stretch) -> Text {
+fn dates_of(stretch: Buildup) -> Text {
   is_one_year = Date.from_day_number(stretch.from).year == Date.from_day_number(stretch.to).year
   start = wording.day(stretch.from, if is_one_year { :month_and_day } else { :medium })
   "{start} – {wording.day(stretch.to)}"
