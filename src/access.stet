@@ -4,7 +4,7 @@ import calls
 import server/backend { User }
 import server/private_rows { Private, Reader }
 import ./state {
-  Block, Invitation, Neighborhood, PickupDate, Pieces, Report, State, StreetChange, StreetChanges,
+  Block, Invitation, Neighborhood, EventDate, Pieces, Report, State, StreetChange, StreetChanges,
 }
 
 // A caller who is in a neighborhood's crew. Only this module can make one.
@@ -110,7 +110,7 @@ pub fn street_changes(db: State, caller: Member, block_id: Str) -> StreetChanges
 // note of a flooded neighborhood.
 pub data ReportSummary {
   block_id: Text,
-  date: PickupDate,
+  date: EventDate,
   pieces: Pieces,
   is_full: Bool,
   author_id: Text,
@@ -170,7 +170,7 @@ pub fn authors_of_haul(
   db: State,
   caller: Member,
   block_id: Str,
-  date: PickupDate,
+  date: EventDate,
   pieces: Pieces,
 ) -> List<Text> {
   claim has_haul(db, caller.neighborhood_id, block_id, date, pieces) == (result.size > 0)
@@ -275,7 +275,7 @@ pub spec fn has_haul(
   db: State,
   neighborhood_id: Text,
   block_id: Text,
-  date: PickupDate,
+  date: EventDate,
   pieces: Int,
 ) -> Bool {
   any report_id: Text {
@@ -284,6 +284,6 @@ pub spec fn has_haul(
   }
 }
 
-spec fn is_haul(saved: Report, block_id: Text, date: PickupDate, pieces: Int) -> Bool {
+spec fn is_haul(saved: Report, block_id: Text, date: EventDate, pieces: Int) -> Bool {
   saved.block_id == block_id and saved.date == date and saved.pieces == pieces
 }

@@ -8,20 +8,18 @@ import ./blocks
 import ./crew
 import ./neighborhoods { Settings }
 import ./reports { Outcome, Pickup }
-import ./state { PickupDate, Pieces }
+import ./state { EventDate, Pieces }
 import ./street_changes { ChangeDetails }
 
 // ## Days, reports and street changes
 
-pub fn ago(days: Int) -> PickupDate {
+pub fn ago(days: Int) -> EventDate {
   Date { year: 2027, month: 3, day: 1 }.plus_days(-days) else panic("a test's date is valid")
 }
 
-pub fn dated(written: Str) -> PickupDate {
-  Date.parse(written) else panic("a test's date is valid")
-}
+pub fn dated(written: Str) -> EventDate { Date.parse(written) else panic("a test's date is valid") }
 
-pub fn pickup(block_id: Str, date: PickupDate, pieces: Pieces, outcome: Outcome = :full) -> Pickup {
+pub fn pickup(block_id: Str, date: EventDate, pieces: Pieces, outcome: Outcome = :full) -> Pickup {
   Pickup { block_id, date, pieces, outcome, note: "" }
 }
 

@@ -7,13 +7,13 @@ import ../share/repeats
 import ./access { Member }
 import ./account
 import ./limits
-import ./state { Block, Note, PickupDate, Pieces, Report, State }
+import ./state { Block, Note, EventDate, Pieces, Report, State }
 
 // This isn't a Bool, so that a form can start with neither answer chosen.
 pub type Outcome = full | partial
 
 // The part of a report that its author fills in.
-pub data Pickup { block_id: Text, date: PickupDate, pieces: Pieces, outcome: Outcome, note: Note }
+pub data Pickup { block_id: Text, date: EventDate, pieces: Pieces, outcome: Outcome, note: Note }
 
 pub fn Pickup.new(report: Report) -> Pickup {
   claim says(report, result)
@@ -208,10 +208,7 @@ fn names_of(db: State, caller: Member, user_ids: [Text]) -> Text {
 fn checked_report(member: Member, pickup: Pickup, author_id: Str, now: Moment) -> Report {
   Pickup { block_id, date, pieces, outcome, note } = pickup
   is_full = outcome is :full
-  if date > member.neighborhood.date_at(now) {
-    fail calls.invalid("That day hasn't come yet in this neighborhood.", field: "date")
-  }
-
+  member.neighborhood.check_has_come(date, now)
   if pieces == 0 and not is_full {
     fail calls.invalid("Enter at least 1, or say that the block was fully clean.", field: "pieces")
   }

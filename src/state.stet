@@ -2,6 +2,7 @@
 // synced to a log on disk before the reply is sent.
 part rules
 
+import calls
 import time { Date }
 import tzdata
 import server/backend { User }
@@ -62,13 +63,21 @@ pub BlockIndexes is store.Indexes<(Text, Text), Block> {
 
 pub type Pieces = Int where 0 <= it <= 100_000, "Enter a number from 0 to 100,000."
 
-// This catches a year that was typed as 27, which would wreck a block's rate.
-pub type PickupDate = Date where it.year >= 2000, "Check the year, which has to be 2000 or later."
+// The day of a pickup or a street change. This catches a year that was typed as 27, which would
+// wreck a block's rate.
+pub type EventDate = Date where it.year >= 2000, "Check the year, which has to be 2000 or later."
+
+// The other check on an EventDate, which a type can't make since it depends on the time.
+pub fn Neighborhood.check_has_come(self, date: EventDate, now: Moment) {
+  if date > @date_at(now) {
+    fail calls.invalid("That day hasn't come yet in this neighborhood.", field: "date")
+  }
+}
 
 // `is_full` says that the block was left fully clean. `changed_by` is whoever saved it last.
 pub data Report {
   block_id: Text,
-  date: PickupDate,
+  date: EventDate,
   pieces: Pieces,
   is_full: Bool,
   note: Note,
@@ -96,7 +105,7 @@ pub ReportIndexes is store.Indexes<(Text, Text), Private<Report>> {
 pub type ChangeLabel = Text
   where not it.is_blank() and it.char_count() <= 80, "Enter a label of up to 80 characters."
 
-pub data StreetChange { id: Text, label: ChangeLabel, date: PickupDate }
+pub data StreetChange { id: Text, label: ChangeLabel, date: EventDate }
 
 // A block's street changes, oldest first, with no two on one day.
 pub type StreetChanges = List<StreetChange> where are_one_a_day(it)

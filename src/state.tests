@@ -17,7 +17,7 @@ const today = Date { year: 2027, month: 3, day: 1 }
 fn report_by(
   author_id: Str,
   block_id: Str = "oak",
-  date: PickupDate = today,
+  date: EventDate = today,
   editor_id: Str? = none,
 ) -> Private<Report> {
   changed_by = editor_id else author_id
@@ -244,8 +244,8 @@ test "the day turns at the neighborhood's midnight, in summer time too" {
 test "a report has up to 100,000 pieces, and a date in 2000 or later" {
   expect [-1, 0, 100_000, 100_001].map(it => Pieces.of(it) is not none)
     == [false, true, true, false]
-  expect PickupDate.of(Date { year: 1999, month: 12, day: 31 }) is none
-  expect PickupDate.of(Date { year: 2000, month: 1, day: 1 }) is not none
+  expect EventDate.of(Date { year: 1999, month: 12, day: 31 }) is none
+  expect EventDate.of(Date { year: 2000, month: 1, day: 1 }) is not none
 }
 
 test "a report's block is in its neighborhood" {

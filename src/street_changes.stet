@@ -5,10 +5,10 @@ import server/backend { Tx, User }
 import server/private_rows { Private }
 import ./access { Member, saved_changes }
 import ./limits { street_changes_per_block }
-import ./state { ChangeLabel, PickupDate, State, StreetChange, StreetChanges }
+import ./state { ChangeLabel, EventDate, State, StreetChange, StreetChanges }
 
 // The part of a street change that the leader fills in.
-pub data ChangeDetails { label: ChangeLabel, date: PickupDate }
+pub data ChangeDetails { label: ChangeLabel, date: EventDate }
 
 pub fn ChangeDetails.new(saved: StreetChange) -> ChangeDetails {
   claim result.label == saved.label and result.date == saved.date
@@ -126,11 +126,8 @@ fn details_of(all: [StreetChange], change_id: Str) -> ChangeDetails {
   ChangeDetails(saved)
 }
 
-fn check_day(leader: Member, others: [StreetChange], date: PickupDate, now: Moment) {
-  if date > leader.neighborhood.date_at(now) {
-    fail calls.invalid("That day hasn't come yet in this neighborhood.", field: "date")
-  }
-
+fn check_day(leader: Member, others: [StreetChange], date: EventDate, now: Moment) {
+  leader.neighborhood.check_has_come(date, now)
   if others.any(it => it.date.day_number() == date.day_number()) {
     fail calls.invalid("This block already has a street change on that day.", field: "date")
   }
@@ -157,7 +154,7 @@ spec fn is_free_day(
   db: State,
   id: Text,
   others: [StreetChange],
-  date: PickupDate,
+  date: EventDate,
   now: Moment,
 ) -> Bool {
   db.neighborhoods.row(id) is some(place)
