@@ -1,6 +1,6 @@
 // How many of a rate's digits are written, which is the same on the page and in a spreadsheet.
-import ./estimates
 import ./rates { Buildup }
+import ./rounding
 
 pub type Decimals = Int where 1 <= it <= 6
 
@@ -16,5 +16,5 @@ pub fn decimals_for(per_day: F64) -> Decimals {
 // A plain number, such as 17.3 or 1200. A half is rounded up, as the page rounds it.
 pub fn plain(rate: Buildup) -> Text {
   unit = 10.pow(decimals_for(rate.per_day()))
-  "{F64(estimates.nearest_whole(rate.pieces * unit, rate.days())) / F64(unit)}"
+  "{F64(rounding.nearest_whole(rate.pieces * unit, rate.days())) / F64(unit)}"
 }

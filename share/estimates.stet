@@ -3,6 +3,7 @@ part proofs/estimates
 
 import time { DayNumber }
 import ./rates { Haul, History, Buildup }
+import ./rounding
 
 // An estimate supposes that litter has fallen at `rate` since the last full cleaning. The rate may
 // have been measured up to an earlier one.
@@ -30,7 +31,7 @@ pub fn lying(history: History, pace: Pace, day: DayNumber) -> Int {
   // Picking up litter never adds to the estimate, and never takes off more than was picked up.
   claim if day >= pace.since {
     every fallen: Int {
-      if rounds_to(fallen_shares, past.days(), fallen) {
+      if rounding.rounds_to(fallen_shares, past.days(), fallen) {
         fallen - rates.collected(history.days, pace.since, day) <= result <= fallen
       }
     }
@@ -38,7 +39,7 @@ pub fn lying(history: History, pace: Pace, day: DayNumber) -> Int {
 
   prove day <= pace.since or not rates.is_cleaned_on(history.days, day)
   proof pickups_take_no_more(history.days, pace, day)
-  nearest_whole(shares_lying(history, pace, day), pace.rate.days())
+  rounding.nearest_whole(shares_lying(history, pace, day), pace.rate.days())
 }
 
 // Whether there's likely more than the estimate for `day`. A partial pickup leaves some litter, so
@@ -96,7 +97,7 @@ pub fn after_each_pickup(history: History, pace: Pace) -> Map<DayNumber, Int> {
       proof grows_between_hauls(history.days, pace, counted_to, haul.day - 1)
       shares = shares_left_by(haul, pace.rate, shares, counted_to)
       counted_to = haul.day
-      by_day[haul.day] = nearest_whole(shares, pace.rate.days())
+      by_day[haul.day] = rounding.nearest_whole(shares, pace.rate.days())
     }
   }
 
@@ -109,16 +110,10 @@ fn shares_left_by(haul: Haul, rate: Buildup, shares: Int, counted_to: DayNumber)
   max(0, shares + fallen - haul.pieces * rate.days())
 }
 
-pub fn nearest_whole(shares: Int, per_piece: Int) -> Int {
-  claim if shares >= 0 and per_piece > 0 { rounds_to(shares, per_piece, result) }
-
-  (2 * shares + per_piece) / (2 * per_piece)
-}
-
 // ## The rule in NOTES.md, for the claims
 
 pub spec fn is_estimate(hauls: [Haul], pace: Pace, day: Int, pieces: Int) -> Bool {
-  rounds_to(shares_day_by_day(hauls, pace, day), pace.rate.to - pace.rate.from, pieces)
+  rounding.rounds_to(shares_day_by_day(hauls, pace, day), pace.rate.to - pace.rate.from, pieces)
 }
 
 // Whether some day after the last full cleaning had a partial pickup, and ended with an estimate
@@ -147,9 +142,4 @@ pub spec fn shares_day_by_day(hauls: [Haul], pace: Pace, day: Int) -> Int {
   if day <= pace.since { return 0 }
   taken = rates.collected(hauls, day - 1, day) * (pace.rate.to - pace.rate.from)
   max(0, shares_day_by_day(hauls, pace, day - 1) + pace.rate.pieces - taken)
-}
-
-// A half is rounded up.
-pub spec fn rounds_to(shares: Int, per_piece: Int, pieces: Int) -> Bool {
-  -per_piece < 2 * (pieces * per_piece - shares) <= per_piece
 }

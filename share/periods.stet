@@ -1,8 +1,8 @@
 // A block's street changes cut its history into periods, which say whether each change worked.
 // `changes` is always their days, oldest first.
 import time { DayNumber }
-import ./estimates
 import ./rates { Haul, History, Buildup }
+import ./rounding
 
 pub const days_to_measure = 14
 
@@ -195,7 +195,7 @@ spec fn is_verdict(was: Buildup, now: Buildup, verdict: Verdict) -> Bool {
     :not_enough => false
     :up_from_zero => was.pieces == 0 and now.pieces > 0
     :same => (was.pieces == 0 and now.pieces == 0) or -whole < 2 * gain < whole
-    :down(percent) => percent >= 1 and estimates.rounds_to(-gain, whole, percent)
-    :up(percent) => percent >= 1 and estimates.rounds_to(gain, whole, percent)
+    :down(percent) => percent >= 1 and rounding.rounds_to(-gain, whole, percent)
+    :up(percent) => percent >= 1 and rounding.rounds_to(gain, whole, percent)
   }
 }

@@ -4,6 +4,7 @@ part proofs/sawtooth
 import time { DayNumber }
 import ./estimates { Pace }
 import ./rates { Haul, History, Buildup }
+import ./rounding
 
 // A pickup, and the pieces that were left after it. That's unknown for a partial pickup before the
 // first full cleaning, or while the block has no rate.
@@ -84,14 +85,14 @@ pub fn teeth(history: History, pace: Pace?) -> List<Tooth> {
 // A finished stretch is drawn at its own rate, so that it ends at just what was found.
 fn left_within(stretch: Buildup, day: DayNumber, collected: Int) -> Int {
   claim if day >= stretch.from {
-    estimates.rounds_to(
+    rounding.rounds_to(
       max(0, stretch.pieces * (day - stretch.from) - collected * stretch.days()),
       stretch.days(),
       result,
     )
   }
 
-  fallen = estimates.nearest_whole(stretch.pieces * (day - stretch.from), stretch.days())
+  fallen = rounding.nearest_whole(stretch.pieces * (day - stretch.from), stretch.days())
   max(0, fallen - collected)
 }
 
@@ -182,5 +183,5 @@ spec fn is_left_within(hauls: [Haul], stretch: Buildup, day: Int, left: Int) -> 
   (fallen, taken) =
     (stretch.pieces * (day - stretch.from), rates.collected(hauls, stretch.from, day))
   stretch.from < day < stretch.to
-    and estimates.rounds_to(max(0, fallen - taken * stretch.days()), stretch.days(), left)
+    and rounding.rounds_to(max(0, fallen - taken * stretch.days()), stretch.days(), left)
 }

@@ -2,11 +2,11 @@
 import fields
 import time { Date, DayNumber }
 import extra/data_table
-import ../../share/estimates
 import ../../share/periods
 import ../../share/rates { Buildup }
 import ../../share/readings { Median, Reading }
 import ./wording
+import ../../share/rounding
 
 pub view Working(reading: Reading, rate: Buildup, typical_rate: Median?, is_retired: Bool) {
   live per_day = wording.rate(rate.per_day())
@@ -17,7 +17,7 @@ pub view Working(reading: Reading, rate: Buildup, typical_rate: Median?, is_reti
   }
 
   live days = reading.days_since_clean() else 0
-  live fallen = estimates.nearest_whole(rate.pieces * @days, rate.days())
+  live fallen = rounding.nearest_whole(rate.pieces * @days, rate.days())
   live taken = reading.teeth
     .filter(it => reading.today - @days < it.haul.day <= reading.today)
     .sum(it => it.haul.pieces)
