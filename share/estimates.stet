@@ -2,7 +2,7 @@
 part proofs/estimates
 
 import time { DayNumber }
-import ./rates { Haul, History, Buildup }
+import ./rates { Buildup, Haul, History }
 import ./rounding
 
 // An estimate supposes that litter has fallen at `rate` since the last full cleaning. The rate may
@@ -51,7 +51,15 @@ pub fn is_floor(history: History, pace: Pace, day: DayNumber) -> Bool {
   history.days.any(haul => haul.day <= day and haul.pieces > 0 and left.get(haul.day) == 0)
 }
 
-// This counts in shares, of which a piece has `rate.days()`, so that nothing is rounded on the way.
+// The estimate for each day that has had a pickup since the last full cleaning.
+pub fn after_each_pickup(history: History, pace: Pace) -> Map<DayNumber, Int> {
+  claim every haul in history.days {
+    is_estimate_if_due(history.days, pace, haul.day, result.get(haul.day))
+  }
+
+  Map.of(levels(history, pace), level => (level.day, level.pieces(pace)))
+}
+
 fn shares_lying(history: History, pace: Pace, day: DayNumber) -> Int {
   claim 0 <= result <= pace.rate.pieces * max(0, day - pace.since)
   claim if every haul in history.days { haul.day <= pace.since } {
@@ -60,54 +68,51 @@ fn shares_lying(history: History, pace: Pace, day: DayNumber) -> Int {
 
   claim result == shares_day_by_day(history.days, pace, day)
 
-  var shares = 0, counted_to = pace.since
-  for haul in history.days {
-    invariant shares == shares_day_by_day(history.days, pace, counted_to)
-    invariant pace.since <= counted_to <= max(pace.since, day)
-
-    if counted_to < haul.day <= day {
-      proof grows_between_hauls(history.days, pace, counted_to, haul.day - 1)
-      shares = shares_left_by(haul, pace.rate, shares, counted_to)
-      counted_to = haul.day
-    }
-  }
-
-  proof grows_between_hauls(history.days, pace, counted_to, max(counted_to, day))
-  shares + pace.rate.pieces * max(0, day - counted_to)
+  latest = levels(history, pace).last_where(level => level.day <= day) else Level.clean(pace)
+  proof grows_between_hauls(history.days, pace, latest.day, max(latest.day, day))
+  latest.shares_by(max(latest.day, day), pace)
 }
 
-// The estimate for each day that has had a pickup since the last full cleaning, all in one pass.
-pub fn after_each_pickup(history: History, pace: Pace) -> Map<DayNumber, Int> {
-  claim every haul in history.days {
-    is_estimate_if_due(history.days, pace, haul.day, result.get(haul.day))
+// ## The walk through the pickups
+
+// What's lying there at the end of a day. It's counted in shares, of which a piece has
+// `rate.days()`, so that nothing is rounded on the way.
+data Level { day: DayNumber, shares: Int }
+
+fn Level.clean(pace: Pace) -> Level { Level { day: pace.since, shares: 0 } }
+
+fn Level.pieces(self, pace: Pace) -> Int { rounding.nearest_whole(@shares, pace.rate.days()) }
+
+// What it grows to by a later day, if nothing is picked up.
+fn Level.shares_by(self, day: DayNumber, pace: Pace) -> Int {
+  @shares + pace.rate.pieces * (day - @day)
+}
+
+// The level after each pickup since the last full cleaning, oldest first.
+fn levels(history: History, pace: Pace) -> List<Level> {
+  claim result.map(it => it.day) == history.days.map(it => it.day).filter(day => day > pace.since)
+  claim every level in result {
+    level.shares == shares_day_by_day(history.days, pace, level.day)
   }
 
-  var by_day = Map<DayNumber, Int>(), shares = 0, counted_to = pace.since
+  var found = List<Level>(), level = Level.clean(pace)
   for at, haul in history.days {
-    invariant shares == shares_day_by_day(history.days, pace, counted_to)
-    invariant counted_to
+    invariant level.shares == shares_day_by_day(history.days, pace, level.day)
+    invariant level.day
       == if at == 0 { pace.since } else { max(pace.since, history.days[at - 1].day) }
-    invariant every day, pieces in by_day {
-      pace.since < day and is_estimate(history.days, pace, day, pieces)
-    }
 
-    invariant every done in history.days[..at] { done.day <= pace.since or by_day.has(done.day) }
+    invariant every it in found { it.shares == shares_day_by_day(history.days, pace, it.day) }
 
-    if counted_to < haul.day {
-      proof grows_between_hauls(history.days, pace, counted_to, haul.day - 1)
-      shares = shares_left_by(haul, pace.rate, shares, counted_to)
-      counted_to = haul.day
-      by_day[haul.day] = rounding.nearest_whole(shares, pace.rate.days())
-    }
+    if haul.day <= pace.since { continue }
+    proof grows_between_hauls(history.days, pace, level.day, haul.day - 1)
+
+    // A pickup that finds more than was expected leaves nothing, and litter builds up from there.
+    shares = max(0, level.shares_by(haul.day, pace) - haul.pieces * pace.rate.days())
+    level = Level { day: haul.day, shares }
+    found.push(level)
   }
 
-  by_day
-}
-
-// A pickup that finds more than was expected leaves nothing, and the litter builds up from there.
-fn shares_left_by(haul: Haul, rate: Buildup, shares: Int, counted_to: DayNumber) -> Int {
-  fallen = rate.pieces * (haul.day - counted_to)
-  max(0, shares + fallen - haul.pieces * rate.days())
+  found
 }
 
 // ## The rule in NOTES.md, for the claims
@@ -138,6 +143,7 @@ pub spec fn is_estimate_if_due(hauls: [Haul], pace: Pace, day: Int, found: Int?)
 // they found, or all that there is.
 pub spec fn shares_day_by_day(hauls: [Haul], pace: Pace, day: Int) -> Int {
   decreases max(0, day - pace.since)
+  claim 0 <= result <= pace.rate.pieces * max(0, day - pace.since)
 
   if day <= pace.since { return 0 }
   taken = rates.collected(hauls, day - 1, day) * (pace.rate.to - pace.rate.from)

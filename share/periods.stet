@@ -1,7 +1,7 @@
 // A block's street changes cut its history into periods, which say whether each change worked.
 // `changes` is always their days, oldest first.
 import time { DayNumber }
-import ./rates { Haul, History, Buildup }
+import ./rates { Buildup, Haul, History }
 import ./rounding
 
 pub const days_to_measure = 14

@@ -4,7 +4,7 @@ part proofs/readings
 import time { DayNumber }
 import ./estimates { Pace }
 import ./periods
-import ./rates { Haul, History, Buildup }
+import ./rates { Buildup, Haul, History }
 import ./sawtooth { Tooth }
 
 pub const days_until_neglected = 60

@@ -3,7 +3,7 @@ part proofs/sawtooth
 
 import time { DayNumber }
 import ./estimates { Pace }
-import ./rates { Haul, History, Buildup }
+import ./rates { Buildup, Haul, History }
 import ./rounding
 
 // A pickup, and the pieces that were left after it. That's unknown for a partial pickup before the

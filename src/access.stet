@@ -4,7 +4,7 @@ import calls
 import server/backend { User }
 import server/private_rows { Private, Reader }
 import ./state {
-  Block, Invitation, Neighborhood, EventDate, Pieces, Report, State, StreetChange, StreetChanges,
+  Block, EventDate, Invitation, Neighborhood, Pieces, Report, State, StreetChange, StreetChanges,
 }
 
 // A caller who is in a neighborhood's crew. Only this module can make one.

@@ -6,7 +6,7 @@ import fields
 import time { DayNumber }
 import server/backend { Now, User }
 import ../share/periods { Comparison }
-import ../share/rates { Haul, History, Buildup }
+import ../share/rates { Buildup, Haul, History }
 import ../share/readings { Median, Reading }
 import ../share/sawtooth
 import ./access { Member, ReportSummary }

@@ -7,7 +7,7 @@ import ../share/repeats
 import ./access { Member }
 import ./account
 import ./limits
-import ./state { Block, Note, EventDate, Pieces, Report, State }
+import ./state { Block, EventDate, Note, Pieces, Report, State }
 
 // This isn't a Bool, so that a form can start with neither answer chosen.
 pub type Outcome = full | partial
