@@ -1,5 +1,4 @@
 // One block: its chart, how its figures are worked out, its street changes and its reports.
-import extra/data_table { Query }
 import ../../share/readings { Reading }
 import ../../src/blocks
 import ../../src/litter
@@ -12,7 +11,7 @@ import ./chart { Chart, Legend }
 import ./chart_scale { Scale }
 import ./neighborhood_layout { NeighborhoodLayout }
 import ./report_forms { ReportButton }
-import ./report_table { ReportTable }
+import ./report_table { ReportTable, query_of }
 import ./working { StretchTable, Working }
 
 // How much of the chart is shown.
@@ -36,13 +35,8 @@ view BlockScreen(
   live place = await Server.neighborhoods.one(id)
   live record = await Server.litter.record(id, block_id)
   live listed = await Server.blocks.list(id)
-  live found = await Server.report_log.page(id, block_id, Query {
-    search: @search,
-    filter: @filter,
-    sort: @sort,
-    page: @page,
-    page_size: @page_size,
-  })
+  live found =
+    await Server.report_log.page(id, block_id, query_of(@search, @filter, @sort, @page, @page_size))
 
   live details = @record.block.details
 
@@ -83,13 +77,7 @@ view BlockScreen(
         id={id}
         listed={@listed}
         found={@found}
-        query={Query {
-          search: @search,
-          filter: @filter,
-          sort: @sort,
-          page: @page,
-          page_size: @page_size,
-        }}
+        query={query_of(@search, @filter, @sort, @page, @page_size)}
         shows_block={false}
         on.query={(@search, @filter, @sort, @page, @page_size) = value.parts()}
       />

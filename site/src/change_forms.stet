@@ -1,20 +1,15 @@
 // The leader's forms for adding a street change and for correcting one.
 import editing { Draft }
-import icons { Icon }
 import time { Date }
 import ../../src/litter { ComparedChange }
-import ../../src/neighborhoods
 import ../../src/street_changes { ChangeDetails }
+import ./add_button { AddButton }
 import ./layout { Field, FormButtons, FormDialog }
 
 pub view AddChangeButton(id: Text, block_id: Text) {
-  // The form is open while this is set. It's fetched afresh, since the page may be a day old.
   var today: Date? = none
 
-  <button on.click={@today = await Server.neighborhoods.today(id)}>
-    <Icon name={icons.plus}/>
-    "Add a street change"
-  </button>
+  <AddButton id={id} label="Add a street change" today={edit @today}/>
   if @today is some(today) {
     <NewChange id={id} block_id={block_id} today={today} on.close={@today = none}/>
   }

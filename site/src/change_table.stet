@@ -15,14 +15,7 @@ import ./wording
 pub view BlockChanges(id: Text, record: BlockRecord, is_leader: Bool) {
   var correcting: ComparedChange? = none
   live block_id = record.block.id
-  live columns = [
-    plain_column("date", "Date"),
-    plain_column("label", "Street change"),
-    plain_column("before", "Before"),
-    plain_column("after", "After"),
-    plain_column("result", "Result"),
-    data_table.actions_column("Options"),
-  ]
+  live columns = change_columns(shows_block: false) + [data_table.actions_column("Options")]
   live table = data_table.table(record.changes.reversed(), change => change.id, @columns)
 
   <section class="changes">
@@ -66,8 +59,19 @@ pub view BlockChanges(id: Text, record: BlockRecord, is_leader: Bool) {
   }
 }
 
+pub fn change_columns(shows_block: Bool) -> List<data_table.Column> {
+  [
+    plain_column("date", "Date"),
+    plain_column("block", "Block"),
+    plain_column("label", "Street change"),
+    plain_column("before", "Before"),
+    plain_column("after", "After"),
+    plain_column("result", "Result"),
+  ].filter(column => shows_block or column.field != "block")
+}
+
 // Street changes are always newest first.
-pub fn plain_column(field: Str, label: Str) -> data_table.Column {
+fn plain_column(field: Str, label: Str) -> data_table.Column {
   data_table.column(field, label, sortable: false, has_data: false)
 }
 

@@ -2,7 +2,7 @@
 import icons { Icon }
 import extra/data_table { Query }
 import ../../src/change_log
-import ./change_table { ChangeCell, plain_column }
+import ./change_table { ChangeCell, change_columns }
 import ./neighborhood_layout { NeighborhoodLayout }
 
 view ChangesScreen(
@@ -12,14 +12,7 @@ view ChangesScreen(
 ) at "/n/{id}/changes" in NeighborhoodLayout {
   live found = await Server.change_log.page(id, @page, @page_size)
   live query = Query { page: @page, page_size: @page_size }
-  live columns = [
-    plain_column("date", "Date"),
-    plain_column("block", "Block"),
-    plain_column("label", "Street change"),
-    plain_column("before", "Before"),
-    plain_column("after", "After"),
-    plain_column("result", "Result"),
-  ]
+  live columns = change_columns(shows_block: true)
   live table = data_table.table(
     @found.rows,
     it => it.change.id,

@@ -1,25 +1,20 @@
 // The forms for reporting a pickup and for correcting a report.
 import editing { Draft }
-import icons { Icon }
 import time { Date }
 import widgets/dialog
 import widgets/toasts
 import ../../share/repeats
 import ../../src/blocks { ListedBlock }
-import ../../src/neighborhoods
 import ../../src/report_log { Entry }
 import ../../src/reports { Pickup }
+import ./add_button { AddButton }
 import ./layout { Field, FormButtons, FormDialog }
 
 // With a `block_id`, the form starts with that block chosen.
 pub view ReportButton(id: Text, listed: List<ListedBlock>, block_id: Text = "") {
-  // The form is open while this is set. It's fetched afresh, since the page may be a day old.
   var today: Date? = none
 
-  <button class="primary" on.click={@today = await Server.neighborhoods.today(id)}>
-    <Icon name={icons.plus}/>
-    "Report a pickup"
-  </button>
+  <AddButton id={id} label="Report a pickup" today={edit @today} class="primary"/>
   if @today is some(today) {
     <NewReport id={id} listed={listed} block_id={block_id} today={today} on.close={@today = none}/>
   }

@@ -12,6 +12,13 @@ import ../../src/reports
 import ./report_forms { ReportEditor }
 import ./wording
 
+// The Query in a screen's address, from its parts in the order of `Query.parts`. A screen can't
+// keep it in a live value, since a call that the screen awaits may only use the screen's
+// parameters.
+pub fn query_of(search: Str, filter: Str, sort: Str, page: Int, page_size: Int) -> Query {
+  Query { search, filter, sort, page, page_size }
+}
+
 // `found` is the server's answer to `query`, or to the one before while that's on its way.
 pub view ReportTable(
   id: Text,

@@ -1,11 +1,10 @@
 // Every report in a neighborhood. The table's search, order and page are kept in the address.
 import icons { Icon }
-import extra/data_table { Query }
 import ../../src/blocks
 import ../../src/report_log
 import ./neighborhood_layout { NeighborhoodLayout }
 import ./report_forms { ReportButton }
-import ./report_table { ReportTable }
+import ./report_table { ReportTable, query_of }
 
 view ReportsScreen(
   id: Text,
@@ -16,13 +15,8 @@ view ReportsScreen(
   edit page_size: Int = 25,
 ) at "/n/{id}/reports" in NeighborhoodLayout {
   live listed = await Server.blocks.list(id)
-  live found = await Server.report_log.page(id, none, Query {
-    search: @search,
-    filter: @filter,
-    sort: @sort,
-    page: @page,
-    page_size: @page_size,
-  })
+  live found =
+    await Server.report_log.page(id, none, query_of(@search, @filter, @sort, @page, @page_size))
 
   <main class="flow">
     <header>
@@ -36,13 +30,7 @@ view ReportsScreen(
       id={id}
       listed={@listed}
       found={@found}
-      query={Query {
-        search: @search,
-        filter: @filter,
-        sort: @sort,
-        page: @page,
-        page_size: @page_size,
-      }}
+      query={query_of(@search, @filter, @sort, @page, @page_size)}
       on.query={(@search, @filter, @sort, @page, @page_size) = value.parts()}
     />
   </main>
