@@ -49,6 +49,22 @@ pub fn block_rate(history: History, changes: [DayNumber]) -> Buildup? {
   rates.overall(history.days)
 }
 
+// Whether a block's rate pools all of its stretches, because no period is measured. The rate itself
+// shows that. A measured period is long enough and has no change inside it, and if the pooled
+// stretches were like that too, they'd be a measured period.
+pub fn is_pooled(rate: Buildup, changes: [DayNumber]) -> Bool {
+  measured(rate) is none or is_split(rate, changes)
+}
+
+pub proof fn pooled_means_none_measured(hauls: [Haul], changes: [DayNumber], rate: Buildup) {
+  require are_in_order(changes) and is_block_rate(hauls, changes, rate)
+  claim is_pooled(rate, changes)
+    == every at in 0..=changes.size { not is_measured(hauls, changes, at) }
+
+  at = changes.partition_point(day => day <= rate.from)
+  prove is_split(rate, changes) or is_within(changes, at, rate.from, rate.to)
+}
+
 pub fn is_last_measured(history: History, changes: [DayNumber]) -> Bool {
   claim result == is_measured(history.days, changes, changes.size)
 

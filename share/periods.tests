@@ -48,6 +48,10 @@ test "the periods and the rate are those of adding up stretch by stretch" (
   expect cut(history, changes).map(it => pieces_and_days(it)) == totals
   expect pieces_and_days(block_rate(history, changes))
     == (totals.last_where(it => it.1 >= 14) else pooled)
+  if block_rate(history, changes) is some(rate) {
+    expect is_pooled(rate, changes) == totals.all(it => it.1 < 14)
+  }
+
   expect is_last_measured(history, changes) == (totals[changes.size].1 >= 14)
 }
 

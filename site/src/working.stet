@@ -2,11 +2,11 @@
 import fields
 import time { Date, DayNumber }
 import extra/data_table
+import ../../share/breakdown { Breakdown }
 import ../../share/periods
 import ../../share/rates { Buildup }
 import ../../share/readings { Median, Reading }
 import ./wording
-import ../../share/rounding
 
 pub view Working(reading: Reading, rate: Buildup, typical_rate: Median?, is_retired: Bool) {
   live per_day = wording.rate(rate.per_day())
@@ -16,11 +16,7 @@ pub view Working(reading: Reading, rate: Buildup, typical_rate: Median?, is_reti
     "the full cleaning"
   }
 
-  live days = reading.days_since_clean() else 0
-  live fallen = rounding.nearest_whole(rate.pieces * @days, rate.days())
-  live taken = reading.teeth
-    .filter(it => reading.today - @days < it.haul.day <= reading.today)
-    .sum(it => it.haul.pieces)
+  live sums = Breakdown(reading, rate)
 
   <section class="working">
     <h2>"How it's worked out"</h2>
@@ -30,7 +26,7 @@ pub view Working(reading: Reading, rate: Buildup, typical_rate: Median?, is_reti
       </strong>
       "That's everything collected after {@start} on {wording.day(rate.from)}, through the full cleaning on {wording.day(rate.to)}."
       if not reading.changes.is_empty() {
-        if periods.measured(rate) is none or periods.is_split(rate, reading.changes) {
+        if periods.is_pooled(rate, reading.changes) {
           " No period before or after a street change is measured yet, so every stretch counts."
         } else {
           " Street changes cut this block's history into periods, and that's the latest one that's measured."
@@ -41,11 +37,13 @@ pub view Working(reading: Reading, rate: Buildup, typical_rate: Median?, is_reti
       }
     </p>
     <p>
-      <strong>"{@per_day} a day × {wording.days(@days)} ≈ {wording.pieces(@fallen)}"</strong>
+      <strong>
+        "{@per_day} a day × {wording.days(@sums.days)} ≈ {wording.pieces(@sums.fallen)}"
+      </strong>
       "That's what should have landed since the block was last fully clean."
-      if @taken > 0 and reading.lying is some(lying) {
-        " Partial pickups have taken {@taken.with_commas()} since, which leaves {wording.about(reading.is_floor)} {lying.with_commas()}."
-        if lying > @fallen - @taken {
+      if @sums.taken > 0 and reading.lying is some(lying) {
+        " Partial pickups have taken {@sums.taken.with_commas()} since, which leaves {wording.about(reading.is_floor)} {lying.with_commas()}."
+        if @sums.began_again {
           " One found more than expected, so the count began again from zero."
         }
       }
@@ -72,8 +70,8 @@ pub view Working(reading: Reading, rate: Buildup, typical_rate: Median?, is_reti
 }
 
 fn cleanings_needed(reading: Reading, changed_on: DayNumber) -> Text {
-  match reading.teeth.first_where(it => it.haul.is_full and it.haul.day >= changed_on) {
-    some(first) => "a full cleaning on or after {wording.day(first.haul.day + periods.days_to_measure)}, which is {periods.days_to_measure} days from its first"
+  match breakdown.measurable_from(reading, changed_on) {
+    some(day) => "a full cleaning on or after {wording.day(day)}, which is {periods.days_to_measure} days from its first"
     none => "two full cleanings on or after that day, at least {periods.days_to_measure} days apart"
   }
 }
