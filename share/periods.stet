@@ -60,9 +60,6 @@ pub proof fn pooled_means_none_measured(hauls: [Haul], changes: [DayNumber], rat
   require are_in_order(changes) and is_block_rate(hauls, changes, rate)
   claim is_pooled(rate, changes)
     == every at in 0..=changes.size { not is_measured(hauls, changes, at) }
-
-  at = changes.partition_point(day => day <= rate.from)
-  prove is_split(rate, changes) or is_within(changes, at, rate.from, rate.to)
 }
 
 pub fn is_last_measured(history: History, changes: [DayNumber]) -> Bool {
