@@ -63,12 +63,13 @@ Reports:
 - A report that was last corrected by someone other than its author says by whom.
 - A search of the reports has up to 300 characters.
 
-Estimates and labels:
+Estimates, labels and charts:
 - Today's estimate is the rate times the days since the last full cleaning, less the partial pickups since, rounded to a whole piece. That's so even if the rate's period ended at an earlier cleaning.
 - If a partial pickup finds more than was estimated, the estimate falls to zero and grows again from that day. The pickup is in no rate until the next full cleaning.
 - An estimate is a floor when some day after the last full cleaning, through today, had a partial pickup and ended with an estimate of 0, as rounded. It's written as "0+" or "6+", with the label "Likely more", and the block's screen says why. A total that includes one begins "At least".
 - A block "Litters fast" if its rate is at least one and a half times the median of the neighborhood's active blocks, and at least one piece a day. That goes by the exact rates, and not the rounded ones that are shown.
 - A block is "Long neglected" from 60 days after its last full cleaning. One that has never been fully cleaned isn't, and comes last under "Longest wait".
+- A chart drops by each day's haul, and to zero at a full cleaning. A partial pickup leaves what had fallen at its stretch's own rate, less what had been picked up, and never less than zero. After the last full cleaning, it leaves that day's estimate.
 - The neighborhood's small charts cover 150 days on one scale. A first full cleaning's haul doesn't set that scale, and shows its number if it's off the top.
 
 Street changes:

@@ -58,14 +58,14 @@ NOTES.md has the rules. `stet prove` proves these, for every request and whateve
 - Only its author or the leader changes or deletes a report, and it always keeps its author.
 - No report or street change is given a day that hasn't come, or is added to a retired block.
 - No request passes a limit in the table, or gives a block a blank name or another's. Counting an account's reports and neighborhoods is only tested. So are the figure of 500 blocks, and which names count as blank or the same.
-- A report, a correction or a street change that the rules allow is accepted, and is saved as it was sent. A new report that repeats a haul is only saved once it's confirmed.
+- A report, a correction or a street change that the rules allow is accepted from an up-to-date screen, and is saved as it was sent. A new report that repeats a haul is only saved once it's confirmed.
 - A merge moves all of the block's reports and street changes, and loses none. A refused merge changes nothing.
-- The pieces and days behind each rate, each estimate, and the heights on each chart follow NOTES.md, from all of that block's reports and no others. So do the tests for "Litters fast" and "Long neglected", and each street change's result.
+- The server works out a block's estimate, its chart's heights, and the pieces and days of its rate as NOTES.md says, from all of that block's reports and no others. The sums that decide "Litters fast", "Long neglected" and a street change's result follow NOTES.md too.
 - Someone outside a crew gets one fixed refusal if they send it a report, or make any of the queries in src/privacy.stet.
 
 The proofs trust Stet's store to keep what's saved. They also trust sign-in to say who is calling, and the time zone to say what day it is, both of which are only tested. A request that the rules allow can still fail if the server is too busy, runs out of room or hits an internal error.
 
-A few rules aren't proved, but are checked on every call. A new link differs from the one that it replaces, only staff set someone else's name, and each text, number and date is within its bounds.
+A few rules aren't proved, but are checked on every call. A new link differs from the one that it replaces, only staff set someone else's name, and names, labels, notes, searches, pieces and dates are within their bounds.
 
 `stet test --scripts` runs the tests, some of which need Chromium. These things are only tested:
 - The page sends what a person chose, and shows the right words, figures and charts. That includes dividing pieces by days, and the example above.
